@@ -1,0 +1,78 @@
+// How one amount of an ingredient is shared out. A Division holds proportions and not weights, so
+// it's the same for any number of servings.
+import big { Nat }
+import ./fraction { Fraction, divide_evenly }
+
+// The amount is cut into `whole` equal parts. Each portion has some of them, and `left` has the
+// others.
+pub type Division {
+  pub readonly whole: Nat,
+  pub readonly portions: List<Nat>,
+  pub readonly left: Nat,
+}
+  claim @whole.value() > 0
+  // The portions and what's left add up exactly to the total.
+  claim @portions.sum(portion => portion.value()) + @left.value() == @whole.value()
+
+pub fn Division.new() -> Division {
+  claim result.portions.is_empty()
+
+  Division { whole: Nat.from_u64(1), portions: [], left: Nat.from_u64(1) }
+}
+
+pub fn Division.share_left(self) -> Fraction {
+  claim result.top.value() * @whole.value() == @left.value() * result.bottom.value()
+
+  Fraction.new(@left, @whole)
+}
+
+pub fn Division.share_of(self, portion: Size) -> Fraction {
+  Fraction.new(@portions[portion], @whole)
+}
+
+// Takes this share of the total as a new portion. Returns false if that's more than remains.
+pub fn Division.take_share(edit self, share: Fraction) -> Bool {
+  // It's refused if it's more than remains, and only then.
+  claim result
+    == (share.top.value() * (old @whole).value() <= (old @left).value() * share.bottom.value())
+  claim if not result { identical(self, old self) }
+
+  // The new portion is exactly the share that was asked for, and no earlier one grows or shrinks.
+  claim if result {
+    @portions.size == (old @portions).size + 1
+      and @portions[@portions.size - 1].value() * share.bottom.value()
+        == share.top.value() * @whole.value()
+  }
+
+  claim every at, portion in old @portions {
+    @portions[at].value() * (old @whole).value() == portion.value() * @whole.value()
+  }
+
+  // Each part is cut into `finer` smaller ones, so that the share is a whole number of them.
+  common = share.bottom.gcd(@whole)
+  finer = divide_evenly(share.bottom, common)
+  wanted = share.top.mul(divide_evenly(@whole, common))
+  left = @left.mul(finer).checked_sub(wanted) else return false
+
+  var portions = each_times(@portions, finer)
+  portions.push(wanted)
+  self = Division { whole: @whole.mul(finer), portions, left }
+  true
+}
+
+fn each_times(numbers: [Nat], factor: Nat) -> List<Nat> {
+  claim result.size == numbers.size
+  claim every at, number in numbers { result[at].value() == number.value() * factor.value() }
+  claim result.sum(n => n.value()) == numbers.sum(n => n.value()) * factor.value()
+
+  var products = List<Nat>()
+  for at, number in numbers {
+    invariant products.size == at
+    invariant every i in 0..at { products[i].value() == numbers[i].value() * factor.value() }
+    invariant products.sum(n => n.value()) == numbers[..at].sum(n => n.value()) * factor.value()
+
+    products.push(number.mul(factor))
+  }
+
+  products
+}
