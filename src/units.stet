@@ -1,0 +1,69 @@
+// Kitchen units, and which of them can be converted to which.
+
+// Spoons and cups are the metric ones, of 5, 15 and 240 ml. A `counted` unit, such as a clove or a
+// pint, is never converted: pints differ from one country to the next.
+pub type Family = grams | millilitres | spoons | ounces | counted
+
+// `size` is in the family's base unit, which is the gram, the millilitre, the ounce or one item.
+pub data Unit { singular: Text, plural: Text, family: Family = :counted, size: u64 = 1 }
+
+pub const gram = Unit { singular: "g", plural: "g", family: :grams }
+pub const kilogram = Unit { singular: "kg", plural: "kg", family: :grams, size: 1000 }
+pub const millilitre = Unit { singular: "ml", plural: "ml", family: :millilitres }
+const centilitre = Unit { singular: "cl", plural: "cl", family: :millilitres, size: 10 }
+const decilitre = Unit { singular: "dl", plural: "dl", family: :millilitres, size: 100 }
+pub const litre = Unit { singular: "litre", plural: "litres", family: :millilitres, size: 1000 }
+pub const teaspoon = Unit { singular: "tsp", plural: "tsp", family: :spoons, size: 5 }
+pub const tablespoon = Unit { singular: "tbsp", plural: "tbsp", family: :spoons, size: 15 }
+pub const cup = Unit { singular: "cup", plural: "cups", family: :spoons, size: 240 }
+pub const ounce = Unit { singular: "oz", plural: "oz", family: :ounces }
+pub const pound = Unit { singular: "lb", plural: "lb", family: :ounces, size: 16 }
+
+// The unit of a bare count, as in "2 eggs".
+pub const item = Unit { singular: "", plural: "" }
+
+const counted_words = "bag block bottle bulb bunch can clove cube dash drop gallon glass handful "
+  + "head jar knob pack packet piece pinch pint quart rasher sachet sheet slice splash sprig "
+  + "stalk stick tin"
+
+// Returns the unit that has this name, which is in lower case.
+pub fn named(word: Str) -> Unit? {
+  match word {
+    "g" | "gram" | "grams" => gram
+    "kg" | "kilo" | "kilos" | "kilogram" | "kilograms" => kilogram
+    "ml" | "millilitre" | "millilitres" | "milliliter" | "milliliters" => millilitre
+    "cl" => centilitre
+    "dl" => decilitre
+    "l" | "litre" | "litres" | "liter" | "liters" => litre
+    "tsp" | "tsps" | "teaspoon" | "teaspoons" => teaspoon
+    "tbsp" | "tbsps" | "tbs" | "tablespoon" | "tablespoons" => tablespoon
+    "cup" | "cups" => cup
+    "oz" | "ounce" | "ounces" => ounce
+    "lb" | "lbs" | "pound" | "pounds" => pound
+    "fl oz" | "mg" | "cm" | "dozen" => Unit { singular: word, plural: word }
+    else => counted_unit(word)
+  }
+}
+
+fn counted_unit(word: Str) -> Unit? {
+  for singular in counted_words.words() {
+    plural = if singular.ends_with("h") or singular.ends_with("s") {
+      "{singular}es"
+    } else {
+      "{singular}s"
+    }
+
+    if word == singular or word == plural { return Unit { singular, plural } }
+  }
+
+  none
+}
+
+// Returns true if amounts in the two units can be added, or one taken from the other.
+pub fn Unit.converts_to(self, other: Unit) -> Bool {
+  match @family {
+    :millilitres | :spoons => other.family is :millilitres | :spoons
+    :grams | :ounces => other.family == @family
+    :counted => self == other
+  }
+}
