@@ -1,0 +1,88 @@
+// The English in ingredients' names: plurals, and when two names mean the same thing.
+import unicode
+import ./units
+
+// Each is a singular and its plural.
+const irregular: List<(Text, Text)> = [
+  ("leaf", "leaves"),
+  ("loaf", "loaves"),
+  ("half", "halves"),
+  ("chilli", "chillies"),
+  ("chili", "chilies"),
+  ("cookie", "cookies"),
+  ("brownie", "brownies"),
+  ("pie", "pies"),
+  ("tomato", "tomatoes"),
+  ("potato", "potatoes"),
+  ("mango", "mangoes"),
+  ("brioche", "brioches"),
+  ("fish", "fish"),
+  ("squid", "squid"),
+  ("trout", "trout"),
+  ("anise", "anise"),
+]
+
+// These words begin a note, as in "water at 40 °C" or "oil for frying".
+const note_starts: List<Text> = [",", " (", " at ", " for ", " to ", " from "]
+
+fn takes_es(word: Str) -> Bool {
+  ["ch", "sh", "ss", "x"].any(ending => word.ends_with(ending))
+}
+
+fn singular(word: Str) -> Text {
+  if irregular.first_where(forms => forms.1 == word) is some(forms) { return forms.0 }
+  if word.strip_suffix("ies") is some(stem) { return "{stem}y" }
+  if word.strip_suffix("es") is some(stem) and takes_es(stem) { return stem }
+  if word.ends_with("ss") or word.ends_with("us") { word } else { word.trim_suffix("s") }
+}
+
+fn plural(word: Str) -> Text {
+  if irregular.first_where(forms => forms.0 == word) is some(forms) { return forms.1 }
+  if takes_es(word) { return "{word}es" }
+  if word.strip_suffix("y") is some(stem)
+      and stem.bytes.last() is some(last)
+      and not "aeou".has(last) {
+    return "{stem}ies"
+  }
+
+  if word.ends_with("s") { word } else { "{word}s" }
+}
+
+// Returns the name without any note that follows it: "butter, softened" gives "butter".
+pub fn without_note(words: Str) -> Str {
+  var name = words.trim_start()
+  for start in note_starts { name = name.cut_text(start).0 }
+  name.trim_end()
+}
+
+// Makes the thing that's counted singular or plural. That's "egg" in "large egg, beaten", and
+// "clove" in "fat clove garlic".
+pub fn inflect(words: Str, is_plural: Bool) -> Text {
+  name = without_note(words)
+  candidates = name.cut_text(" of ").0.split(' ').list()
+  head = candidates.find_where(word => units.named(word) is some(unit) and unit.family is :counted)
+    else candidates.size - 1
+  noun = candidates[head]
+  if not noun.chars.all(unicode.is_letter) or noun.is_empty() { return words }
+
+  start = words.size - words.trim_start().size + candidates[..head].sum(word => word.size + 1)
+  "{words[..start]}{if is_plural { plural(noun) } else { singular(noun) }}{words[start + noun.size..]}"
+}
+
+// Two names are one ingredient if their keys are equal, as those of "Eggs" and "egg" are.
+pub fn key(name: Str) -> Text {
+  lower = unicode.name_key(name)
+  lower.words().map(word => singular(word)).join(" ")
+}
+
+// Returns true if `short` may stand for `full`, as "sugar" may for "caster sugar", "garlic" for
+// "fat clove of garlic" and "yolk" for "egg yolk". Both are keys.
+pub fn is_short_for(short: Str, full: Str) -> Bool { full.ends_with(" {short}") }
+
+// Drops the first word of a key if it only says what was done to the ingredient, as "melted" does.
+pub fn without_treatment(name_key: Str) -> Str? {
+  (first, rest) = name_key.cut(' ')
+  is_treatment =
+    first.size > 4 and first.ends_with("ed") or first is "beaten" | "warm" | "hot" | "cold"
+  if is_treatment { rest } else { none }
+}

@@ -1,0 +1,24 @@
+test "a counted thing is made plural, and singular again" {
+  (one, several) = each(
+    (" egg", " eggs"),
+    (" large egg, beaten", " large eggs, beaten"),
+    (" bay leaf", " bay leaves"),
+    (" ripe peach (stoned)", " ripe peaches (stoned)"),
+    (" anchovy", " anchovies"),
+    (" turkey", " turkeys"),
+    (" fat clove garlic", " fat cloves garlic"),
+    (" rib of celery", " ribs of celery"),
+    (" jalapeño for the top", " jalapeños for the top"),
+  )
+  expect inflect(one, is_plural: true) == several and inflect(several, is_plural: false) == one
+}
+
+test "any words can be inflected" (words: Text, is_plural: Bool) {
+  expect inflect(words, is_plural).size >= words.size - 3
+}
+
+expect key("Large  Eggs") == key("large egg") and key("Tomatoes") == key("tomato")
+expect key("egg whites") != key("eggs")
+expect is_short_for("sugar", "caster sugar") and not is_short_for("nut", "walnut")
+expect without_treatment("melted butter") == "butter"
+expect without_treatment("peanut butter") is none and without_treatment("red onion") is none
