@@ -1,0 +1,248 @@
+// What the words between a pair of square brackets mean.
+import unicode
+import ./fraction { Fraction }
+import ./measure { Measure, next_word }
+import ./names
+import ./numbers
+import ./units
+
+pub type Meaning =
+  | fresh(Measure)                  // 200 g of sugar
+  | fresh_share(Fraction, Measure)  // half of 200 g of sugar
+  | unmeasured                      // salt
+  | mention                         // the sugar
+  | portion(Portion)
+  | misread(Misread)
+
+// A part of an amount that the method has already given.
+pub type Portion =
+  | of_total(Fraction)  // half the sugar
+  | of_rest(Fraction)   // the remaining sugar, or half the remaining sugar
+  | measured(Measure)   // 50 g of the sugar
+
+pub type Misread = time_or_heat | unclear_amount | no_name
+
+// `quantity` is the range of `words` that a change of servings rewrites, and is empty if there's
+// nothing to rewrite. `is_reserved` says that the mark names what was set aside.
+pub data Mark {
+  words: Text,
+  meaning: Meaning,
+  name: Text = "",
+  quantity: (Size, Size) = (0, 0),
+  is_reserved: Bool = false,
+}
+
+const fillers: List<Text> = ["about", "roughly", "another", "a further", "an extra", "the other"]
+
+const time_and_heat_words = "second seconds sec secs s minute minutes min mins m hour hours hr hrs "
+  + "h day days week weeks night nights degree degrees deg c f celsius centigrade fahrenheit fan oven gas"
+
+table share_size(word: Str) -> u64? {
+  "half" or "halves"    => 2
+  "third" or "thirds"   => 3
+  "quarter" or "quarters" or "fourth" or "fourths" => 4
+  "fifth" or "fifths"   => 5
+  "sixth" or "sixths"   => 6
+  "eighth" or "eighths" => 8
+  "tenth" or "tenths"   => 10
+  else                  => none
+}
+
+pub fn read(bracketed: Str) -> Mark {
+  words = bracketed.words().list().join(" ")
+  var mark = Mark { words, meaning: :unmeasured }
+  mark.interpret(words) catch problem { return Mark { words, meaning: :misread(problem) } }
+  mark
+}
+
+// Returns what follows the phrase, if the text begins with it in any case.
+fn after(text: Str, phrase: Str) -> Str? {
+  start = text.trim_start()
+  if not start.first_bytes(phrase.size + 1).equals_no_case_ascii("{phrase} ") { return none }
+  start[phrase.size + 1..]
+}
+
+fn after_any(text: Str, phrases: [Text]) -> Str? {
+  for phrase in phrases {
+    if after(text, phrase) is some(rest) { return rest }
+  }
+
+  none
+}
+
+// Reads "half", "a third", "two-thirds", "all of" or "1/3 of", and returns the share and what
+// follows.
+fn read_share(text: Str) -> (Fraction, Str)? {
+  if after(text, "all") is some(rest) and after_any(rest, ["of", "the"]) is not none {
+    return (Fraction.of(1), rest)
+  }
+
+  spaced = text.replace_first("-", " ")
+  (count, after_count) = measure.read_count(spaced) else (Fraction.of(1), spaced[..])
+  (word, rest) = next_word(after_count)
+  if share_size(word) is some(size) and text.last_bytes(rest.size).starts_with(" ") {
+    return (count.over(Fraction.of(size)), text.last_bytes(rest.size))
+  }
+
+  (number, after_number) = try numbers.read(text)
+  is_share = number.is_below(Fraction.of(1))
+    and after_any(after_number, ["of", "the", "a", "an"]) is not none
+  if is_share { (number, after_number) } else { none }
+}
+
+// In these methods, `text` is the end of the mark's words that hasn't been read yet.
+fn Mark.interpret(edit self, words: Str) {
+  text = after_any(words, fillers) else words
+  if read_share(text) is some((share, rest)) { return @read_after_share(text, share, rest) }
+  if is_reference(text) { return @read_reference(text, none) }
+
+  if measure.read(text) is some((amount, rest)) { return @read_after_measure(text, amount, rest) }
+
+  // A number further in, as in "juice of 2 lemons", would silently be left unscaled.
+  if names.without_note(text).words().any(numbers.starts_number) { fail Misread.unclear_amount }
+  @set_name(after_any(text, ["a little", "a few", "a bit of", "some"]) else text)
+}
+
+fn is_reference(text: Str) -> Bool {
+  after_any(text, ["the", "remaining", "rest of", "reserved"]) is not none
+}
+
+fn Mark.read_after_share(edit self, text: Str, share: Fraction, after_share: Str) {
+  if share.is_zero() { fail Misread.unclear_amount }
+  rest = after(after_share, "of") else after_share.trim_start()
+  has_of = after(after_share, "of") is not none
+  if is_reference(rest) { return @read_reference(rest, share) }
+
+  // "Half a cup" and "a half cup" are amounts of their own, and not parts of a larger one.
+  if after_any(rest, ["a", "an"]) is not none or not has_of and not numbers.starts_number(rest) {
+    counted = "1 {after_any(rest, ["a", "an"]) else rest}"
+    (one, after_one) = measure.read(counted) else panic("it begins with a number")
+    amount = Measure { ..one, amount: one.amount.times(share) }
+    return @read_after_measure(text, amount, text.last_bytes(after_one.size))
+  }
+
+  (amount, after_amount) = measure.read(rest) else return @read_reference(rest, share)
+  @read_after_measure(rest, amount, after_amount)
+  if @meaning is not :fresh(_) { fail Misread.unclear_amount }
+  @meaning = :fresh_share(share, amount)
+}
+
+fn Mark.read_after_measure(edit self, text: Str, amount: Measure, rest: Str) {
+  if measure_problem(amount, rest) is some(problem) { fail problem }
+  @quantity = (@words.size - text.size, @words.size - rest.size)
+
+  named = after(rest, "of") else rest
+  if is_reference(named) {
+    @set_name(@skip_reference(named).0)
+    @meaning = :portion(:measured(amount))
+  } else if names.without_note(named).is_empty() and amount.unit.family is :counted {
+    // In "4 cloves", what looked like a unit is the ingredient.
+    (count, noun) = measure.read_count(text) else fail Misread.no_name
+    if count != amount.amount { fail Misread.no_name }
+    @quantity.1 = @words.size - noun.size
+    @set_name(noun)
+    @meaning = :fresh(Measure { ..amount, unit: units.item })
+  } else {
+    @set_name(named)
+    @meaning = :fresh(amount)
+  }
+}
+
+// Says why a measure mustn't be scaled, given the text that follows it.
+fn measure_problem(amount: Measure, rest: Str) -> Misread? {
+  if amount.unit == units.item and is_time_or_heat(names.without_note(rest)) {
+    return :time_or_heat
+  }
+
+  // A range such as "2 to 3 eggs", or a second measure as in "100 g (4 oz)", would be half scaled.
+  is_range =
+    after_any(rest, ["to", "or", "-", "–", "/"]) is some(other) and measure.read(other) is not none
+  is_restated = amount.unit.family is not :counted
+    and measure.read(rest.trim_start().trim_prefix("(")) is some((other, _))
+    and other.unit.family is not :counted
+  is_joined = not rest.is_empty() and not rest.starts_with(" ") and not rest.starts_with(",")
+    or rest.starts_with(",") and numbers.starts_number(rest[1..])
+  if amount.amount.is_zero() or is_range or is_restated or is_joined {
+    :unclear_amount
+  } else {
+    none
+  }
+}
+
+fn is_time_or_heat(text: Str) -> Bool {
+  lower = unicode.lower(text)
+  ["°", "º", "℃", "℉"].any(sign => text.contains(sign))
+    or unicode
+      .split_where(lower, c => not unicode.is_letter(c) and c != '\'')
+      .any(word => time_and_heat_words.words().has(word))
+}
+
+// Reads words such as "the rest of the reserved". Returns what follows them, and whether they
+// speak of what remains.
+fn Mark.skip_reference(edit self, text: Str) -> (Str, Bool) {
+  var rest = text, is_remainder = false
+  loop {
+    if after(rest, "the") is some(next) {
+      rest = next
+    } else if after_any(rest, ["remaining", "rest of", "remainder of", "last of"]) is some(next) {
+      (rest, is_remainder) = (next, true)
+    } else if after_any(rest, ["reserved", "set-aside"]) is some(next) {
+      (rest, @is_reserved) = (next, true)
+    } else {
+      return (rest, is_remainder)
+    }
+  }
+}
+
+fn Mark.read_reference(edit self, text: Str, share: Fraction?) {
+  (rest, is_remainder) = @skip_reference(text)
+
+  // "The remaining 50 g of sugar" has a quantity, but "the 70% chocolate" only has a name.
+  if measure.read(rest) is some((amount, after_amount)) {
+    problem = measure_problem(amount, after_amount)
+    if problem is none and share is none {
+      @read_after_measure(rest, amount, after_amount)
+      if @meaning is :fresh(taken) { @meaning = :portion(:measured(copy taken)) }
+      return
+    }
+
+    if not rest.starts_with("00 ") and not after_amount.starts_with("%") {
+      fail problem else :unclear_amount
+    }
+  }
+
+  @set_name(rest)
+  @meaning = if is_remainder {
+    :portion(:of_rest(share else Fraction.of(1)))
+  } else if share is some(part) {
+    :portion(:of_total(part))
+  } else {
+    :mention
+  }
+}
+
+fn Mark.set_name(edit self, text: Str) {
+  @name = names.without_note(text)
+  if @name.is_empty() { fail Misread.no_name }
+}
+
+// Returns the amount that the mark spells out, if it has one.
+pub fn Mark.measure(self) -> Measure? {
+  match @meaning {
+    :fresh(amount) | :fresh_share(_, amount) | :portion(:measured(amount)) => amount
+    :unmeasured | :mention | :portion(_) | :misread(_) => none
+  }
+}
+
+pub fn Mark.written_quantity(self) -> Str { @words[@quantity.0..@quantity.1] }
+
+// Returns the mark's words with another amount in place of the written one.
+pub fn Mark.with_amount(self, amount: Measure) -> Text {
+  written = @measure() else return @words
+  tail = @words[@quantity.1..]
+  is_plural = Fraction.of(1).is_below(amount.amount)
+  is_inflected = amount.unit == units.item
+    and is_plural != Fraction.of(1).is_below(written.amount)
+    and after(tail, "of") is none
+  "{@words[..@quantity.0]}{amount.write()}{if is_inflected { names.inflect(tail, is_plural) } else { tail }}"
+}

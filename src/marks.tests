@@ -1,0 +1,110 @@
+fn grams(amount: u64) -> Measure { Measure { amount: Fraction.of(amount), unit: units.gram } }
+
+fn items(top: u64, bottom: u64 = 1) -> Measure {
+  Measure { amount: Fraction.of(top, bottom), unit: units.item }
+}
+
+fn means(words: Str, name: Str, meaning: Meaning) -> Bool {
+  mark = read(words)
+  mark.name == name and mark.meaning == meaning
+}
+
+fn scaled(words: Str, top: u64, bottom: u64 = 1) -> Text {
+  mark = read(words)
+  written = mark.measure() else panic("it has no quantity")
+  mark.with_amount(Measure { ..written, amount: written.amount.times(Fraction.of(top, bottom)) })
+}
+
+test "an amount brings in an ingredient" {
+  expect means("100 g of butter", "butter", :fresh(grams(100)))
+  expect means(" about 100g  butter, softened", "butter", :fresh(grams(100)))
+  expect means("100 g 70% chocolate", "70% chocolate", :fresh(grams(100)))
+  expect means("100 g water at 40 °C", "water", :fresh(grams(100)))
+  expect means("Two eggs", "eggs", :fresh(items(2)))
+  expect means("half a lemon", "lemon", :fresh(items(1, 2)))
+  expect means("4 cloves", "cloves", :fresh(items(4)))
+  expect means("half of 200 g sugar", "sugar", :fresh_share(Fraction.of(1, 2), grams(200)))
+}
+
+test "a name alone has no amount" {
+  expect means("salt to taste", "salt", :unmeasured)
+  expect means("a little oil", "oil", :unmeasured)
+  expect means("all purpose flour", "all purpose flour", :unmeasured)
+  expect means("half-and-half", "half-and-half", :unmeasured)
+  expect means("the melted butter", "melted butter", :mention)
+  expect means("the 70% chocolate", "70% chocolate", :mention)
+  expect means("the reserved sugar", "sugar", :mention) and read("the reserved sugar").is_reserved
+}
+
+test "a portion is a share, a weight or what remains" {
+  half = each("half the", "Half of the", "1/2 of the", "the other half of the", "one half of")
+  expect means("{half} sugar", "sugar", :portion(:of_total(Fraction.of(1, 2))))
+  expect means("two-thirds of the milk", "milk", :portion(:of_total(Fraction.of(2, 3))))
+  expect means("all the milk", "milk", :portion(:of_total(Fraction.of(1))))
+  expect means("the remaining flour", "flour", :portion(:of_rest(Fraction.of(1))))
+  expect means("a third of the rest of the flour", "flour", :portion(:of_rest(Fraction.of(1, 3))))
+  expect means("50 g of the sugar", "sugar", :portion(:measured(grams(50))))
+  expect means("the remaining 50 g of sugar", "sugar", :portion(:measured(grams(50))))
+  expect means("1 of the eggs", "eggs", :portion(:measured(items(1))))
+}
+
+test "a time or a temperature is never a quantity, even in brackets" {
+  words = each(
+    "180 °C",
+    "180C",
+    "350 F oven",
+    "200 fan",
+    "20 minutes",
+    "20-25 mins",
+    "half an hour",
+    "1h30",
+    "10 more minutes",
+    "a minute",
+    "the remaining 5 minutes",
+  )
+  expect read(words).meaning == :misread(:time_or_heat)
+}
+
+test "an amount that could be scaled wrongly is refused" {
+  words = each(
+    "2-3 eggs",
+    "2 to 3 eggs",
+    "1,5 kg flour",
+    "1/0 cup milk",
+    "0 g salt",
+    "9-inch tin",
+    "100 g (4 oz) butter",
+    "100g/4oz butter",
+    "juice of 2 lemons",
+    "half the 200 g of sugar",
+  )
+  expect read(words).meaning == :misread(:unclear_amount)
+}
+
+test "a mark has to name something" {
+  expect read(each("", "100 g", "2")).meaning == :misread(:no_name)
+}
+
+test "only the quantity is rewritten, and the noun agrees with it" {
+  expect scaled("about 100g of butter, in 1 cm cubes", 2) == "about 200 g of butter, in 1 cm cubes"
+  expect scaled("250 ml water at 40 °C for 10 minutes", 2) == "500 ml water at 40 °C for 10 minutes"
+  expect scaled("an egg, beaten", 3) == "3 eggs, beaten"
+  expect scaled("2 bay leaves", 1, 2) == "1 bay leaf"
+  expect scaled("half a lemon", 3) == "1½ lemons"
+  expect scaled("a quarter of a cup of milk", 2) == "½ cup of milk"
+  expect scaled("2 of the eggs", 1, 2) == "1 of the eggs"
+  expect scaled("2 (400 g) tins of tomatoes", 1, 2) == "1 (400 g) tin of tomatoes"
+  expect scaled("half of 200 g sugar", 2) == "half of 400 g sugar"
+}
+
+const vocabulary: List<Text> = [
+  "the ", "of ", "half ", "a ", "third", "remaining ", "reserved ", "rest of ", "all ", "2", "1/2",
+  "½", "0", " ", "g ", "cup", "clove", "eggs", "é", ",", "(", "-", ".", "minutes", "about ", "+",
+]
+
+test "any mix of a cook's words can be read and rewritten" (choices: List<u8>) {
+  mark = read(choices.first_items(8).map(choice => vocabulary[choice % vocabulary.size]).join(""))
+  expect (mark.measure() is none) == mark.written_quantity().is_empty()
+  expect mark.meaning is :misread(_) or not mark.name.is_empty()
+  expect mark.measure() is none or mark.with_amount(items(7)).contains("7")
+}
