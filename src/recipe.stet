@@ -1,0 +1,91 @@
+// A recipe as it's written: a title, a line that gives the servings, and then a step on each line.
+import ./marks { Mark }
+
+pub type Servings = Int where it >= 1
+
+// A line such as "Serves 4" or "Makes 12 muffins".
+pub data Yield { verb: Text, count: Servings, rest: Text }
+
+// A mark is named by its position in the recipe's `marks`.
+pub type Piece = prose(Text) | mark(Size)
+
+pub data Step { pieces: List<Piece>, has_stray_bracket: Bool }
+
+// `step` counts from 0. `start` and `end` are offsets in the text, and take in the brackets.
+pub data Placed { mark: Mark, step: Size, start: Size, end: Size }
+
+pub data Recipe {
+  title: Text? = none,
+  yield: Yield? = none,
+  steps: List<Step> = [],
+  marks: List<Placed> = [],
+}
+
+const digits = ascii_set("0123456789")
+
+// Any text is a recipe, since it's read after every key.
+pub fn read(text: Str) -> Recipe {
+  var recipe = Recipe {}, offset: Size = 0
+  for line in text.split('\n') {
+    recipe.add_line(line, offset)
+    offset += line.size + 1
+  }
+
+  recipe
+}
+
+fn Recipe.add_line(edit self, line: Str, offset: Size) {
+  words = line.trim()
+  if words.is_empty() { return }
+
+  if @title is none and words.strip_prefix("#") is some(title) {
+    @title = title.trim()
+  } else if @yield is none and read_yield(words) is some(found) {
+    @yield = found
+  } else {
+    step = without_number(words)
+    @add_step(step, offset + line.trim_end().size - step.size)
+  }
+}
+
+// The line can have only one number, or "Serves 4 to 6" would become "Serves 8 to 6".
+fn read_yield(line: Str) -> Yield? {
+  (verb, some(after_verb)) = line.cut(' ') else return none
+  if verb.lower_ascii().trim_suffix(":") is not "serves" | "makes" { return none }
+
+  number = after_verb.trim_start()
+  end = number.bytes.skip(0, digits)
+  rest = number[end..]
+  if rest.find_in(digits) is not none or rest.has('[') { return none }
+  Yield { verb, count: try Servings.of(try number[..end].to_int()), rest }
+}
+
+// Steps are numbered for the cook, so a "3. " that's typed isn't shown twice.
+fn without_number(line: Str) -> Str {
+  end = line.bytes.skip(0, digits)
+  if end > 0 and line[end..].strip_prefix(". ") is some(rest) { rest.trim_start() } else { line }
+}
+
+fn Recipe.add_step(edit self, line: Str, offset: Size) {
+  var pieces = List<Piece>(), done: Size = 0, opening: Size? = none, has_stray_bracket = false
+  for at, byte in line.bytes {
+    if byte == '[' {
+      if opening is not none { has_stray_bracket = true }
+      opening = at
+    } else if byte == ']' {
+      start = opening.take() else {
+        has_stray_bracket = true
+        continue
+      }
+
+      pieces.push(:prose(line[done..start]))
+      pieces.push(:mark(@marks.size))
+      done = at + 1
+      mark = marks.read(line[start + 1..at])
+      @marks.push(Placed { mark, step: @steps.size, start: offset + start, end: offset + done })
+    }
+  }
+
+  pieces.push(:prose(line[done..]))
+  @steps.push(Step { pieces, has_stray_bracket: has_stray_bracket or opening is not none })
+}

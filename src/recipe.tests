@@ -1,0 +1,35 @@
+test "a recipe has a title, servings and a step on each line" {
+  text =
+    "# Toffee\r\nMakes 12 squares\n\n 1. Melt [100 g of butter] gently.\nBoil for 10 minutes.\n"
+  recipe = read(text)
+  expect recipe.title == "Toffee"
+  expect recipe.yield == Yield { verb: "Makes", count: 12, rest: " squares" }
+  expect recipe.steps.size == 2
+  expect recipe.steps[0].pieces == [:prose("Melt "), :mark(0), :prose(" gently.")]
+  expect recipe.steps[1].pieces == [:prose("Boil for 10 minutes.")]
+  expect text[recipe.marks[0].start..recipe.marks[0].end] == "[100 g of butter]"
+}
+
+test "the servings are one whole number above zero" {
+  line = each("Serves 0", "Serves 4-6", "Serves 1.5", "Serves many", "Serves 99999999999999999999")
+  expect read(line).yield is none and read(line).steps.size == 1
+}
+
+test "a bracket without its partner stays in the prose, and is noticed" {
+  line = each("Add [salt and [pepper].", "Add salt] and [pepper].", "Add [pepper] and [salt.")
+  recipe = read(line)
+  expect recipe.steps[0].has_stray_bracket
+  expect recipe.marks.map(placed => placed.mark.name) == ["pepper"]
+}
+
+test "a step's pieces hold all of its line, in order" (choices: List<u8>) {
+  parts = ["[", "]", "é", "2 g ", "salt", " "]
+  line = "Add {choices.map(choice => parts[choice % parts.size]).join("")}."
+  recipe = read(line)
+  rebuilt = recipe.steps[0].pieces.map(piece => match piece {
+    :prose(words) => copy words
+    :mark(at) => copy line[recipe.marks[at].start..recipe.marks[at].end]
+  })
+
+  expect rebuilt.join("") == line
+}
