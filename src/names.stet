@@ -75,9 +75,12 @@ pub fn key(name: Str) -> Text {
   lower.words().map(word => singular(word)).join(" ")
 }
 
-// Returns true if `short` may stand for `full`, as "sugar" may for "caster sugar", "garlic" for
-// "fat clove of garlic" and "yolk" for "egg yolk". Both are keys.
-pub fn is_short_for(short: Str, full: Str) -> Bool { full.ends_with(" {short}") }
+// Returns true if `short` may stand for `full`, as "sugar" may for "caster sugar", and "garlic" for
+// "garlic clove". Both are keys.
+pub fn is_short_for(short: Str, full: Str) -> Bool {
+  full.strip_suffix(short) is some(start) and start.ends_with(" ")
+    or full.strip_prefix(short) is some(end) and end.starts_with(" ")
+}
 
 // Drops the first word of a key if it only says what was done to the ingredient, as "melted" does.
 pub fn without_treatment(name_key: Str) -> Str? {
