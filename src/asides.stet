@@ -1,0 +1,106 @@
+// Finds what the method's own words set aside.
+import unicode
+import ./recipe { Recipe }
+
+type Token = word(Text) | mark(Size)
+
+const verbs: List<Text> = [
+  "set", "setting", "put", "putting", "keep", "keeping", "leave", "leaving", "save", "saving",
+  "hold", "holding",
+]
+
+// These end the list of things that follows "set aside".
+const clause_words: List<Text> = [
+  "and", ",", "then", "while", "until", "to", "for", "with", "in", "on", "as", "before",
+]
+
+// Returns a group of marks for each thing that's set aside, in the order of their last marks. In
+// "set aside [A] and [B]" there are two things. In "mix [A] and [B], and set aside" there's one.
+pub fn find(recipe: Recipe) -> List<List<Size>> {
+  var groups = List<List<Size>>(), previous = List<Size>()
+  for sentence in sentences(recipe) {
+    // `mixed` has the marks since the sentence began, or since something was last set aside.
+    var mixed = List<Size>()
+    for at, token in sentence {
+      if token is :mark(mark) { mixed.push(mark) }
+      between = objects_before_cue(sentence[..=at]) else continue
+
+      objects = if between.is_empty() { objects_after_cue(sentence[at + 1..]) } else { between }
+      if not objects.is_empty() {
+        groups.extend(objects.map(mark => [mark]))
+      } else if not mixed.is_empty() {
+        groups.push(mixed)
+      } else if not previous.is_empty() {
+        groups.push(previous)
+      }
+
+      mixed = []
+      previous = []
+    }
+
+    // A mark that's been set aside by name isn't set aside again by the next sentence.
+    previous = mixed.filter(
+      mark => not (groups.last() is some(group) and group.last() is some(last) and mark <= last)
+    )
+  }
+
+  groups.sorted_by(group => group[group.size - 1])
+}
+
+fn sentences(recipe: Recipe) -> List<List<Token>> {
+  var all = List<List<Token>>(), tokens = List<Token>()
+  for step in recipe.steps {
+    for piece in step.pieces {
+      match piece {
+        :mark(mark) => tokens.push(:mark(mark))
+        :prose(text) => for at, clause in text.split_in(sentence_ends) {
+          if at > 0 { all.push(replace(edit tokens, [])) }
+          spaced = unicode.lower(clause).replace(",", " , ")
+          for word in unicode.split_where(spaced, c => not unicode.is_letter(c) and c != ',') {
+            if not word.is_empty() { tokens.push(:word(word)) }
+          }
+        }
+      }
+    }
+
+    all.push(replace(edit tokens, []))
+  }
+
+  all.filter(sentence => not sentence.is_empty())
+}
+
+const sentence_ends = ascii_set(".;!?")
+
+// If these tokens end with words that set something aside, returns the marks inside those words,
+// as in "put [A] aside" or "keep [A] for later".
+fn objects_before_cue(tokens: [Token]) -> List<Size>? {
+  :word(last) = tokens[tokens.size - 1] else return none
+  if last is "reserve" | "reserving" { return [] }
+
+  is_cue = last == "aside"
+    or last == "later" and ends_with_word(tokens[..tokens.size - 1], ["for"])
+    or last == "back"
+      and ends_with_word(tokens[..tokens.size - 1], ["keep", "keeping", "hold", "holding"])
+  if not is_cue { return none }
+
+  verb = tokens.find_last_where(token => token is :word(word) and verbs.has(word)) else return []
+  tokens[verb..].filter_map(token => if token is :mark(mark) { mark } else { none })
+}
+
+fn ends_with_word(tokens: [Token], words: [Text]) -> Bool {
+  tokens.last() is some(:word(word)) and words.has(word)
+}
+
+// Returns the marks in "[A], [B] and [C]", if the tokens begin with such a list.
+fn objects_after_cue(tokens: [Token]) -> List<Size> {
+  var objects = List<Size>()
+  for token in tokens {
+    match token {
+      :mark(mark) => objects.push(mark)
+      :word(word) if objects.is_empty() => if clause_words.has(word) { break }
+      :word(word) => if word is not "and" | "," { break }
+    }
+  }
+
+  objects
+}

@@ -1,0 +1,25 @@
+// Returns the names in each group, with + between those that are set aside together.
+fn set_aside(method: Str) -> Text {
+  written = recipe.read(method)
+  find(written).map(group => group.map(at => written.marks[at].mark.name).join("+")).join(" ")
+}
+
+test "marks that are named are set aside one by one" {
+  expect set_aside("Set aside [salt], [oil] and [rum], then beat [egg].") == "salt oil rum"
+  expect set_aside("Beat [egg] and put [salt] and [oil] aside.") == "salt oil"
+  expect set_aside("Drain [pasta], reserving a cup of [water] for the sauce.") == "water"
+  expect set_aside("Keep back [salt]. Save [oil] for later.") == "salt oil"
+}
+
+test "otherwise it's what was just mixed" {
+  expect set_aside("Warm [oil]. Whisk [egg] with [salt] and set aside, then fry [ham].")
+    == "egg+salt"
+  expect set_aside("Warm [oil]. Melt [butter].\nSet it aside to cool.") == "butter"
+  expect set_aside("Melt [butter] and set aside, then chop [ham] and set aside.") == "butter ham"
+  expect set_aside("Set aside [salt]. Set the pan aside.") == "salt"
+}
+
+test "other words set nothing aside" {
+  expect set_aside("Put [rice] back in the pan. Add [the reserved water] later.") == ""
+  expect set_aside("Grease a tin and set aside.") == ""
+}
