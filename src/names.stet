@@ -82,8 +82,11 @@ pub fn is_short_for(short: Str, full: Str) -> Bool {
     or full.strip_prefix(short) is some(end) and end.starts_with(" ")
 }
 
-// Drops the first word of a key if it only says what was done to the ingredient, as "melted" does.
+// Drops a word of a key that only says what was done to the ingredient, as in "melted butter" or
+// "flour mixture".
 pub fn without_treatment(name_key: Str) -> Str? {
+  if name_key.strip_suffix(" mixture") is some(name) { return name }
+
   (first, rest) = name_key.cut(' ')
   is_treatment =
     first.size > 4 and first.ends_with("ed") or first is "beaten" | "warm" | "hot" | "cold"

@@ -1,5 +1,6 @@
 // Follows each ingredient through the method: what's brought in, how it's divided and what goes
 // wrong. All of it is exact, and none of it depends on the servings.
+import ./asides
 import ./division { Division }
 import ./fraction { Fraction }
 import ./marks { Mark, Misread, Portion }
@@ -9,17 +10,36 @@ import ./recipe { Recipe }
 
 // Marks, ingredients and batches are named by their positions in their lists.
 
-// `mark` is the first that names it.
-pub data Ingredient { mark: Size, batches: List<Size> = [] }
+// `mark` is the first that names it. It isn't bought if it's made along the way, as pasta water is.
+// `reserves` has a batch for each of its portions that was set aside.
+pub data Ingredient {
+  mark: Size,
+  is_bought: Bool = true,
+  batches: List<Size> = [],
+  reserves: List<Size> = [],
+}
+
+pub data PortionId { batch: Size, index: Size }
+
+// A portion that's set aside is a batch too, so that it can be divided in its turn.
+pub type Source = bought | made | reserved(PortionId)
 
 // One amount of an ingredient, as `mark` measures it out. `takers` has the mark that took each of
 // the division's portions.
 pub data Batch {
   mark: Size,
   total: Measure,
+  source: Source,
   division: Division = Division.new(),
   takers: List<Size> = [],
 }
+
+// What a mark that was understood stands for.
+pub data Use { ingredient: Size, batch: Size? = none, portion: Size? = none }
+
+// One thing that was set aside. It's used again when any of its members is. A member with no batch
+// stands for the ingredient in general.
+data Aside { marks: List<Size>, members: List<Use>, is_used: Bool = false }
 
 // The shares are of the batch's total.
 pub type Problem =
@@ -31,47 +51,80 @@ pub type Problem =
   | too_much(batch: Size, wanted: Fraction, left: Fraction)
   | nothing_left
   | left_over(batch: Size)
+  | never_used(marks: List<Size>)
 
 pub data Flag { mark: Size, problem: Problem }
 
-// Ingredients are in the order of their first use, and flags in the order of their marks.
+// Ingredients are in the order of their first use, and flags in the order of their marks. `uses`
+// has an entry for each mark, which is none if the mark was refused.
 pub type Pantry {
   pub readonly ingredients: List<Ingredient> = [],
   pub readonly batches: List<Batch> = [],
   pub readonly flags: List<Flag> = [],
+  pub readonly uses: List<Use?> = [],
   by_key: Map<Text, Size> = Map(),
+  set_aside: List<Aside> = [],
 }
 
 pub fn follow(recipe: Recipe) -> Pantry {
-  var pantry = Pantry {}
+  groups = asides.find(recipe)
+  aside_marks = Set.of(groups.flat_map(group => copy group))
+  var pantry = Pantry {}, next_group = 0
   for at, placed in recipe.marks {
-    pantry.apply(at, placed.mark) catch problem { pantry.flags.push(Flag { mark: at, problem }) }
+    use: Use? = pantry.apply(at, placed.mark, aside_marks.has(at)) catch problem {
+      pantry.flags.push(Flag { mark: at, problem })
+      none
+    }
+
+    pantry.uses.push(use)
+    while groups.get(next_group) is some(group) and group.last() == at {
+      pantry.put_aside(group)
+      next_group += 1
+    }
   }
 
-  pantry.flag_leftovers()
+  pantry.flag_unused()
   pantry.flags.sort_by(flag => flag.mark)
   pantry
 }
 
-fn Pantry.apply(edit self, at: Size, mark: Mark) {
+fn Pantry.apply(edit self, at: Size, mark: Mark, is_set_aside: Bool) -> Use {
   match mark.meaning {
-    :fresh(total) => _ = @add_batch(@introduce(at, mark), at, total)
+    :fresh(total) => @add_batch(@introduce(at, mark), at, total, :bought)
     :fresh_share(share, total) => {
-      batch = @add_batch(@introduce(at, mark), at, total)
-      @take_portion(batch, at, :of_total(share))
+      ingredient = @add_batch(@introduce(at, mark), at, total, :bought).ingredient
+      @take_portion(ingredient, @batches.size - 1, at, :of_total(share))
     }
-    :unmeasured => _ = @introduce(at, mark)
-    :mention => _ = @find(mark.name)
-    :portion(portion) => @take_portion(@batch_for(@find(mark.name), portion), at, portion)
+    :unmeasured => @mention(@introduce(at, mark), at, mark)
+    :mention => @mention(@find_or_make(at, mark, is_set_aside), at, mark)
+    :portion(portion) => {
+      ingredient = @find_or_make(at, mark, is_set_aside and portion is :measured(_))
+      if @ingredients[ingredient].mark == at and portion is :measured(total) {
+        return @add_batch(ingredient, at, total, :made)
+      }
+
+      @take_portion(ingredient, @batch_for(ingredient, mark, portion), at, portion)
+    }
     :misread(reason) => fail Problem.misread(reason)
   }
 }
 
 // Returns the ingredient with just this name, which is added if it's new.
-fn Pantry.introduce(edit self, at: Size, mark: Mark) -> Size {
+fn Pantry.introduce(edit self, at: Size, mark: Mark, is_bought: Bool = true) -> Size {
   ingredient = @by_key.get_or_insert(names.key(mark.name), @ingredients.size)
-  if ingredient == @ingredients.size { @ingredients.push(Ingredient { mark: at }) }
+  if ingredient == @ingredients.size { @ingredients.push(Ingredient { mark: at, is_bought }) }
   ingredient
+}
+
+// Something that first appears as it's set aside, such as "the custard", was made along the way.
+fn Pantry.find_or_make(edit self, at: Size, mark: Mark, may_be_new: Bool) -> Size {
+  @find(mark.name) catch problem {
+    if problem is :unknown and may_be_new {
+      @introduce(at, mark, is_bought: false)
+    } else {
+      fail problem
+    }
+  }
 }
 
 // Finds the ingredient that a later mark means, though its name may have been shortened, or may
@@ -93,45 +146,129 @@ fn Pantry.find(self, name: Str) -> Size {
   }
 }
 
-fn Pantry.add_batch(edit self, ingredient: Size, at: Size, total: Measure) -> Size {
-  @ingredients[ingredient].batches.push(@batches.size)
-  @batches.push(Batch { mark: at, total })
-  @batches.size - 1
+fn Pantry.add_batch(edit self, ingredient: Size, at: Size, total: Measure, source: Source) -> Use {
+  batch = @batches.size
+  if source is :bought { @ingredients[ingredient].is_bought = true }
+  @ingredients[ingredient].batches.push(batch)
+  @batches.push(Batch { mark: at, total, source })
+  Use { ingredient, batch }
+}
+
+// A mention takes nothing, unless it picks up a portion that was set aside. It has to say so, as
+// "the reserved butter" and "the melted butter" do, since "the butter" may mean some other part.
+fn Pantry.mention(edit self, ingredient: Size, at: Size, mark: Mark) -> Use {
+  reserves = copy @ingredients[ingredient].reserves
+  key = names.key(mark.name)
+  is_treated = names.without_treatment(key) is not none and not @by_key.has(key)
+  if (mark.is_reserved or is_treated) and @last_with_some_left(reserves) is some(reserve) {
+    return @take_portion(ingredient, reserve, at, :of_rest(Fraction.of(1)))
+  }
+
+  var was_waiting = false
+  for edit aside in @set_aside {
+    if not aside.is_used
+        and aside.members.any(
+          member => member.ingredient == ingredient
+            and not reserves.any(reserve => member.batch == reserve)
+        ) {
+      (aside.is_used, was_waiting) = (true, true)
+    }
+  }
+
+  if mark.is_reserved and not reserves.is_empty() and not was_waiting { fail Problem.nothing_left }
+  Use { ingredient }
+}
+
+fn Pantry.last_with_some_left(self, batches: [Size]) -> Size? {
+  batches.last_where(batch => not @batches[batch].division.left.is_zero())
 }
 
 // A portion comes from the latest amount, but "the remaining" goes back to one that's part used.
-fn Pantry.batch_for(self, ingredient: Size, portion: Portion) -> Size {
-  batches = @ingredients[ingredient].batches
+// Once an amount is used up, all that can remain of it is what was set aside.
+fn Pantry.batch_for(self, ingredient: Size, mark: Mark, portion: Portion) -> Size {
+  Ingredient { batches, reserves, .. } = @ingredients[ingredient]
+  reserve = @last_with_some_left(reserves)
+  if mark.is_reserved and (reserve else reserves.last()) is some(batch) { return batch }
   if portion is :of_rest(_)
       and batches.last_where(batch => @batches[batch].is_part_used()) is some(batch) {
     return batch
   }
 
-  batches.last() else fail Problem.no_amount
+  latest = batches.last() else fail Problem.no_amount
+  is_used_up = @batches[latest].division.left.is_zero()
+  if is_used_up and portion is not :of_total(_) { reserve else latest } else { latest }
 }
 
 // An amount that's never divided is used whole, where it's measured.
 fn Batch.is_part_used(self) -> Bool { not @takers.is_empty() and not @division.left.is_zero() }
 
 // A portion that's refused takes nothing, so one mistake doesn't flag every portion after it.
-fn Pantry.take_portion(edit self, batch: Size, at: Size, portion: Portion) {
-  edit source = @batches[batch]
-  left = source.division.share_left()
+fn Pantry.take_portion(
+  edit self,
+  ingredient: Size,
+  batch: Size,
+  at: Size,
+  portion: Portion,
+) -> Use {
+  for edit aside in @set_aside {
+    if aside.members.any(member => member.batch == batch) { aside.is_used = true }
+  }
+
+  edit from = @batches[batch]
+  left = from.division.share_left()
   wanted = match portion {
     :of_total(share) => share
     :of_rest(share) => share.times(left)
     :measured(amount) => {
-      if not amount.unit.converts_to(source.total.unit) { fail Problem.wrong_unit(batch) }
-      amount.amount.over(source.total.amount)
+      if not amount.unit.converts_to(from.total.unit) { fail Problem.wrong_unit(batch) }
+      amount.amount.over(from.total.amount)
     }
   }
 
   if left.is_zero() { fail Problem.nothing_left }
-  if not source.division.take_share(wanted) { fail Problem.too_much(batch, wanted, left) }
-  source.takers.push(at)
+  if not from.division.take_share(wanted) { fail Problem.too_much(batch, wanted, left) }
+  from.takers.push(at)
+  Use { ingredient, batch, portion: from.takers.size - 1 }
 }
 
-fn Pantry.flag_leftovers(edit self) {
+fn Pantry.put_aside(edit self, group: [Size]) {
+  var aside = Aside { marks: [], members: [] }
+  for at in group {
+    use = @uses[at] else continue
+    aside.marks.push(at)
+    aside.members.push(
+      if use.batch is some(batch) and use.portion is some(index) {
+        @add_reserve(use.ingredient, at, PortionId { batch, index })
+      } else {
+        use
+      }
+    )
+  }
+
+  if not aside.marks.is_empty() { @set_aside.push(aside) }
+}
+
+fn Pantry.add_reserve(edit self, ingredient: Size, at: Size, parent: PortionId) -> Use {
+  from = @batches[parent.batch]
+  amount = from.total.amount.times(from.division.share_of(parent.index))
+  batch = @batches.size
+  @batches.push(Batch {
+    mark: at,
+    total: Measure { ..from.total, amount },
+    source: :reserved(parent),
+  })
+
+  @ingredients[ingredient].reserves.push(batch)
+  Use { ingredient, batch }
+}
+
+fn Pantry.flag_unused(edit self) {
+  for aside in @set_aside {
+    if not aside.is_used {
+      @flags.push(Flag { mark: aside.marks[0], problem: :never_used(aside.marks) })
+    }
+  }
+
   for at, batch in @batches {
     if batch.is_part_used() and batch.takers.last() is some(mark) {
       @flags.push(Flag { mark, problem: :left_over(at) })

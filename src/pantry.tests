@@ -84,3 +84,50 @@ test "exactly the portions that overdraw are flagged" (takes: List<Twelfths>) {
   expect flags.any(flag => flag.problem is :left_over(_)) == (0 < left < 12)
   expect followed(method).batches[0].division.share_left() == Fraction.of(u64(left), 12)
 }
+
+test "what's set aside is flagged until it's used again" {
+  (start, later) = each(
+    ("Melt [100 g butter] and set aside.", "Add [the melted butter]."),
+    ("Melt [100 g butter] and set aside.", "Add the [butter]."),
+    ("Sift [100 g flour] and set aside.", "Add [half the flour], then [the remaining flour]."),
+    ("Mix [2 eggs] and [salt]. Set aside.", "Add [the egg mixture]."),
+    ("Set aside [half of 100 g sugar]. Add [the remaining sugar].", "Add [the reserved sugar]."),
+    ("Set aside [half of 100 g sugar]. Add [half the sugar].", "Add [the remaining sugar]."),
+    ("Set aside [half of 100 g sugar]. Add [half the sugar].", "Add [50 g of the sugar]."),
+    ("Whisk well, and set [the custard] aside.", "Pour on [the custard]."),
+    ("Drain, reserving [a cup of the pasta water].", "Add [the reserved water]."),
+  )
+  expect problems(start) is [:never_used(_)]
+  expect problems("{start}\n{later}").is_empty()
+}
+
+test "using another part of an ingredient doesn't use what was set aside" {
+  start = "Weigh [100 g sugar], and set aside [20 g of the sugar]. Beat in [the remaining sugar]"
+  later = each("until [the sugar] dissolves.", "and [10 g sugar].")
+  expect problems("{start} {later}") == [:never_used([1])]
+  expect problems("Melt [50 g butter] and set aside. Add [50 g butter].") == [:never_used([0])]
+}
+
+test "what's set aside a second time has to be used a second time" {
+  expect problems("Melt [50 g butter] and set aside. Strain [the butter] and set aside.")
+    == [:never_used([1])]
+}
+
+test "a reserved portion can be divided, and overdrawn" {
+  method = "Weigh [100 g sugar]. Reserve [40 g of the sugar]. Add [the remaining sugar], and [a quarter of the reserved sugar]"
+  expect portions(method, batch: 1) == [Fraction.of(10)]
+  expect problems(method) == [:left_over(1)]
+  expect portions("{method} [the reserved sugar]", batch: 1) == [Fraction.of(10), Fraction.of(30)]
+  expect problems("{method} [31 g of the reserved sugar]")
+    .any(problem => problem is :too_much(1, _, _))
+}
+
+test "what's made along the way isn't bought" {
+  pantry = followed("Boil [200 g spaghetti], reserving [100 ml of the pasta water].")
+  expect pantry.ingredients.map(ingredient => ingredient.is_bought) == [true, false]
+}
+
+test "a reserved portion can't be used twice" {
+  start = "Reserve [half of 2 cups milk]. Add [the remaining milk] and [the reserved milk]."
+  expect problems("{start} Add [the reserved milk].") == [:nothing_left]
+}
