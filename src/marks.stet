@@ -236,13 +236,20 @@ pub fn Mark.measure(self) -> Measure? {
 
 pub fn Mark.written_quantity(self) -> Str { @words[@quantity.0..@quantity.1] }
 
+// Makes the thing that's counted in `words` agree with an amount that replaces the written one.
+fn Mark.agree(self, words: Str, amount: Measure) -> Text {
+  written = @measure() else return words
+  is_plural = Fraction.of(1).is_below(amount.amount)
+  is_changed = is_plural != Fraction.of(1).is_below(written.amount)
+  is_counted = amount.unit == units.item and after(words, "of") is none
+  if is_counted and is_changed { names.inflect(words, is_plural) } else { words }
+}
+
+pub fn Mark.name_for(self, amount: Measure) -> Text { @agree(@name, amount) }
+
 // Returns the mark's words with another amount in place of the written one.
 pub fn Mark.with_amount(self, amount: Measure) -> Text {
-  written = @measure() else return @words
-  tail = @words[@quantity.1..]
-  is_plural = Fraction.of(1).is_below(amount.amount)
-  is_inflected = amount.unit == units.item
-    and is_plural != Fraction.of(1).is_below(written.amount)
-    and after(tail, "of") is none
-  "{@words[..@quantity.0]}{amount.write()}{if is_inflected { names.inflect(tail, is_plural) } else { tail }}"
+  require @measure() is not none
+
+  "{@words[..@quantity.0]}{amount.write()}{@agree(@words[@quantity.1..], amount)}"
 }
