@@ -1,0 +1,67 @@
+// Puts each problem in a recipe into words.
+import ./amounts { Amounts }
+import ./measure { Measure }
+import ./method
+import ./pantry { Flag, Pantry }
+import ./recipe { Recipe }
+
+// `step` counts from 0. A mistake makes an amount wrong or unknown. Any other notice is about
+// something that's never used.
+pub data Notice { step: Size, message: Text, marks: List<Size>, is_mistake: Bool }
+
+pub fn Notice.text(self) -> Text { "Step {@step + 1}: {@message}" }
+
+// Returns the notices in the order of their steps.
+pub fn list(recipe: Recipe, pantry: Pantry, amounts: Amounts) -> List<Notice> {
+  var notices = pantry.flags.map(flag => Notice {
+    step: recipe.marks[flag.mark].step,
+    message: message(flag, recipe, pantry, amounts),
+    marks: if flag.problem is :never_used(marks) { marks } else { [flag.mark] },
+    is_mistake: flag.problem is not :never_used(_) | :left_over(_),
+  })
+
+  for step, written in recipe.steps {
+    if written.has_stray_bracket {
+      notices.push(Notice {
+        step,
+        message: "a square bracket has no partner.",
+        marks: [],
+        is_mistake: true,
+      })
+    }
+  }
+
+  notices.sorted_by(notice => notice.step)
+}
+
+fn message(flag: Flag, recipe: Recipe, pantry: Pantry, amounts: Amounts) -> Text {
+  mark = recipe.marks[flag.mark].mark
+  quoted = "“{method.write_mark(flag.mark, mark, pantry.uses[flag.mark], amounts).words}”"
+  match flag.problem {
+    :misread(:time_or_heat) =>
+      "{quoted} is a time or a temperature, so it isn't scaled. It needs no brackets."
+    :misread(:unclear_amount) => "{quoted} isn't listed or scaled. Begin it with one plain amount."
+    :misread(:no_name) => "{quoted} doesn't name an ingredient."
+    :unknown | :no_amount => "{quoted} comes before any amount of {mark.name}."
+    :ambiguous(first, second) => {
+      names = [first, second].map(at => copy recipe.marks[pantry.ingredients[at].mark].mark.name)
+      "{quoted} could be the {names.join(" or the ")}."
+    }
+    :wrong_unit(batch) =>
+      "{quoted} can't be taken from {amounts.total(batch).write()}. Use the same kind of unit."
+    :too_much(batch, wanted, left) => {
+      total = pantry.batches[batch].total
+      excess = amounts.scale(Measure { ..total, amount: total.amount.times(wanted.distance(left)) })
+      "{quoted} takes {excess.write()} more than remains."
+    }
+    :nothing_left => "{quoted} takes more than remains. It's all been used."
+    :left_over(batch) => {
+      left = amounts.left(batch).write()
+      "{left} of the {recipe.marks[pantry.batches[batch].mark].mark.name} is left over, and never used."
+    }
+    :never_used(marks) => {
+      name = if marks.size > 1 { "{mark.name} mixture" } else { copy mark.name }
+      "set aside and never used again: the {name}. Use it as [the reserved {name}]."
+    }
+  }
+}

@@ -1,0 +1,48 @@
+import ./recipe { Servings }
+
+// Returns the notices for a method that's written for 4.
+fn said(text: Str, servings: Servings = 4) -> List<Text> {
+  written = recipe.read("Serves 4\n{text}")
+  followed = pantry.follow(written)
+  list(written, followed, Amounts.new(written, followed, servings)).map(notice => notice.text())
+}
+
+test "an overdrawn portion says by how much, for the servings that are shown" {
+  text = "[100 g sugar]\n[half the sugar]\n[80 g of the sugar]"
+  expect said(text) == [
+    "Step 2: 50 g of the sugar is left over, and never used.",
+    "Step 3: “80 g of the sugar” takes 30 g more than remains.",
+  ]
+  expect said(text, 8)[1] == "Step 3: “160 g of the sugar” takes 60 g more than remains."
+}
+
+test "each other problem has its words" {
+  (text, expected) = each(
+    ("[salt", "a square bracket has no partner."),
+    ("[]", "“” doesn't name an ingredient."),
+    ("[180 °C]", "“180 °C” is a time or a temperature, so it isn't scaled. It needs no brackets."),
+    ("[2-3 eggs]", "“2-3 eggs” isn't listed or scaled. Begin it with one plain amount."),
+    ("[half the milk]", "“half the milk” comes before any amount of milk."),
+    ("[red wine] [white wine] [the wine]", "“the wine” could be the red wine or the white wine."),
+    (
+      "[90 g oats] [1 cup of the oats]",
+      "“1 cup of the oats” can't be taken from 90 g. Use the same kind of unit.",
+    ),
+    (
+      "[2 eggs] [all the eggs] [1 of the eggs]",
+      "“1 of the eggs” takes more than remains. It's all been used.",
+    ),
+  )
+  expect said(text) == ["Step 1: {expected}"]
+}
+
+test "the advice for something that's set aside clears its notice" {
+  (text, name) = each(
+    ("Melt [50 g butter] and set aside.", "butter"),
+    ("Mix [2 eggs] and [salt], and set aside.", "eggs mixture"),
+    ("Reserve [half of 1 cup cream], and whip [the remaining cream].", "cream"),
+  )
+  expect said(text)
+    == ["Step 1: set aside and never used again: the {name}. Use it as [the reserved {name}]."]
+  expect said("{text} Add [the reserved {name}].").is_empty()
+}
