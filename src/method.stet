@@ -3,6 +3,7 @@
 import ./amounts { Amounts }
 import ./marks { Mark }
 import ./measure { Measure }
+import ./numbers
 import ./pantry { Pantry, PortionId, Use }
 import ./recipe { Piece, Recipe, Step }
 
@@ -11,6 +12,22 @@ pub data Span { words: Text, mark: Size? = none, worked_out: Text? = none }
 
 pub fn Span.text(self) -> Text {
   if @worked_out is some(amount) { "{@words} ({amount})" } else { @words }
+}
+
+pub const no_break_space = "\u{a0}"
+
+// The same as `text`, but each quantity is held to its unit, so that no line ends between them.
+pub fn Span.text_to_wrap(self) -> Text {
+  if @mark is none { return @words }
+
+  var joined = "", separator = ""
+  text = @text()
+  for word in text.split(' ') {
+    joined.add("{separator}{word}")
+    separator = if numbers.starts_number(word.trim_prefix("(")) { no_break_space } else { " " }
+  }
+
+  joined
 }
 
 // True if the span has all that scaling has to leave as the cook wrote it. That's the prose, a

@@ -1,0 +1,90 @@
+import ./recipe
+
+const crumble = """
+  # Plum crumble
+  Serves 4
+
+  Heat the oven to 190 °C. Weigh out [150 g of caster sugar], and set aside [1/5 of the sugar].
+  Toss [8 plums, stoned] with [half the remaining sugar] and [½ tsp cinnamon].
+  Rub [100 g of butter] into [1½ cups flour] and [the remaining sugar].
+  Sprinkle with [the reserved sugar], and bake for 35 minutes.
+  """
+
+test "a card has no brackets, and is scaled to the servings" {
+  expect write(Sheet.new(recipe.read(crumble), 6)) == """
+    Plum crumble
+    ============
+    Serves 6
+
+    Ingredients
+    -----------
+    - 225 g caster sugar, divided
+    - 12 plums
+    - ¾ tsp cinnamon
+    - 150 g butter
+    - 2¼ cups flour
+
+    Method
+    ------
+    1. Heat the oven to 190 °C. Weigh out 225 g of caster sugar, and set
+       aside 1/5 of the sugar (45 g).
+
+    2. Toss 12 plums, stoned with half the remaining sugar (90 g) and ¾ tsp
+       cinnamon.
+
+    3. Rub 150 g of butter into 2¼ cups flour and the remaining sugar
+       (90 g).
+
+    4. Sprinkle with the reserved sugar (45 g), and bake for 35 minutes.
+
+    """
+}
+
+test "a card says what still needs checking" {
+  card = write(Sheet.new(recipe.read("Add [1 cup milk], then [2 cups of the milk]."), none))
+  expect card.ends_with(
+    "To check\n--------\n! Step 1: “2 cups of the milk” takes 1 cup more than remains.\n"
+  )
+}
+
+const phrases: List<Text> = [
+  "[100 g sugar]",
+  "[1 cup caster sugar]",
+  "[2 eggs]",
+  "[sugar]",
+  "[the sugar]",
+  "[half the sugar]",
+  "[a third of the remaining sugar]",
+  "[the remaining sugar]",
+  "[20 g of the sugar]",
+  "[1 tsp of the sugar]",
+  "[the reserved sugar]",
+  "[half the reserved sugar]",
+  "[the melted sugar]",
+  "[1 of the eggs]",
+  "[half of 1/3 oz sugar]",
+  "[1 ml of the juice]",
+  "[half the juice]",
+  "[9 minutes]",
+  " set aside ",
+  " reserve ",
+  " and ",
+  ". ",
+  "\n",
+  "[",
+  "]",
+]
+
+type Few = u8 where it > 0
+
+test "any method makes a card, and is flagged alike at any servings" (
+  choices: List<u8>,
+  servings: Few,
+) {
+  written =
+    recipe.read("Serves 4\n{choices.map(choice => phrases[choice % phrases.size]).join("")}")
+  scaled = Sheet.new(written, servings)
+  expect write(scaled).starts_with("Serves {servings}\n")
+  expect scaled.notices.map(notice => copy notice.marks)
+    == Sheet.new(written, none).notices.map(notice => copy notice.marks)
+}
