@@ -9,7 +9,8 @@ pub data Yield { verb: Text, count: Servings, rest: Text }
 // A mark is named by its position in the recipe's `marks`.
 pub type Piece = prose(Text) | mark(Size)
 
-pub data Step { pieces: List<Piece>, has_stray_bracket: Bool }
+// `line` counts all of the text's lines, from 0.
+pub data Step { line: Size, pieces: List<Piece>, has_stray_bracket: Bool }
 
 // `step` counts from 0. `start` and `end` are offsets in the text, and take in the brackets.
 pub data Placed { mark: Mark, step: Size, start: Size, end: Size }
@@ -26,15 +27,15 @@ const digits = ascii_set("0123456789")
 // Any text is a recipe, since it's read after every key.
 pub fn read(text: Str) -> Recipe {
   var recipe = Recipe {}, offset: Size = 0
-  for line in text.split('\n') {
-    recipe.add_line(line, offset)
+  for number, line in text.split('\n').list() {
+    recipe.add_line(line, number, offset)
     offset += line.size + 1
   }
 
   recipe
 }
 
-fn Recipe.add_line(edit self, line: Str, offset: Size) {
+fn Recipe.add_line(edit self, line: Str, number: Size, offset: Size) {
   words = line.trim()
   if words.is_empty() { return }
 
@@ -44,7 +45,7 @@ fn Recipe.add_line(edit self, line: Str, offset: Size) {
     @yield = found
   } else {
     step = without_number(words)
-    @add_step(step, offset + line.trim_end().size - step.size)
+    @add_step(step, number, offset + line.trim_end().size - step.size)
   }
 }
 
@@ -66,7 +67,7 @@ fn without_number(line: Str) -> Str {
   if end > 0 and line[end..].strip_prefix(". ") is some(rest) { rest.trim_start() } else { line }
 }
 
-fn Recipe.add_step(edit self, line: Str, offset: Size) {
+fn Recipe.add_step(edit self, line: Str, number: Size, offset: Size) {
   var pieces = List<Piece>(), done: Size = 0, opening: Size? = none, has_stray_bracket = false
   for at, byte in line.bytes {
     if byte == '[' {
@@ -87,5 +88,9 @@ fn Recipe.add_step(edit self, line: Str, offset: Size) {
   }
 
   pieces.push(:prose(line[done..]))
-  @steps.push(Step { pieces, has_stray_bracket: has_stray_bracket or opening is not none })
+  @steps.push(Step {
+    line: number,
+    pieces,
+    has_stray_bracket: has_stray_bracket or opening is not none,
+  })
 }
