@@ -2,12 +2,20 @@
 import extra/tui
 import ./draft { Draft }
 import ./notices { Notice }
+import ./recipe { Servings }
 
-// `top_row` is the first of the editor's wrapped rows that's on the screen.
+pub type Page = method | card
+
+pub data Message { text: Text, is_error: Bool = false }
+
+// `top_row` is the first of the editor's wrapped rows that's on the screen. `message` is shown
+// until the next key.
 pub type App {
   pub readonly editor: tui.Editor,
   pub readonly draft: Draft,
   pub readonly top_row: Size = 0,
+  pub readonly page: Page = :method,
+  pub message: Message? = none,
 }
 
 pub const new_recipe = "# My recipe\nServes 4\n\n"
@@ -35,6 +43,30 @@ pub fn App.type_event(edit self, event: tui.Event, columns: Size) -> Bool {
   true
 }
 
+pub fn App.turn_page(edit self) {
+  @page = if @page is :method { :card } else { :method }
+}
+
+// Does nothing if that would leave nobody to cook for.
+pub fn App.add_servings(edit self, change: Int) {
+  current = @draft.servings() else {
+    @message = Message {
+      text: "To scale the recipe, give it a line such as “Serves 4”.",
+      is_error: true,
+    }
+
+    return
+  }
+
+  if current.checked_add(change) is some(sum) and Servings.of(sum) is some(servings) {
+    @draft.set_servings(servings)
+  }
+}
+
+pub fn App.restore_servings(edit self) {
+  if @draft.written_servings() is some(servings) { @draft.set_servings(servings) }
+}
+
 // Scrolls as little as it takes to show the cursor's row, and to keep the screen full.
 pub fn App.scroll_to(edit self, cursor_row: Size, row_count: Size, height: Size) {
   @top_row =
@@ -45,7 +77,7 @@ pub fn App.scroll_to(edit self, cursor_row: Size, row_count: Size, height: Size)
 pub fn App.notices(self) -> List<Notice> {
   before = @editor.before_cursor
   typed = before[(before.find_last('\n') else 0)..]
-  is_in_mark = typed.cut_last('[').1 is some(inside) and not inside.has(']')
+  is_in_mark = @page is :method and typed.cut_last('[').1 is some(inside) and not inside.has(']')
   line = before.count("\n")
   @draft.sheet.notices.filter(notice => {
     not (is_in_mark and notice.marks.is_empty() and @draft.recipe.steps[notice.step].line == line)

@@ -1,5 +1,6 @@
 // A Session runs the view with no terminal.
 import extra/tui { Frame }
+import ./method
 
 type Kitchen { app: App, session: ui.Session }
 
@@ -13,7 +14,9 @@ fn Kitchen.frame_after(edit self, keys: Str) -> Frame {
 }
 
 // Returns the text on the screen after these keys are typed.
-fn Kitchen.press(edit self, keys: Str) -> Text { @frame_after(keys).text() }
+fn Kitchen.press(edit self, keys: Str) -> Text {
+  @frame_after(keys).text().replace(method.no_break_space, " ")
+}
 
 const up = "\x1b[A"
 const page_down = "\x1b[6~"
@@ -58,4 +61,68 @@ test "the editor and the list both scroll" {
   screen = kitchen.press(up.repeat(34))
   expect screen.contains(" 1 Add [1 g spice0]") and not screen.contains("spice39")
   expect kitchen.press(page_down.repeat(3)).contains("│ 1 g spice39")
+}
+
+const toffee = "Serves 4\nMelt [1 cup sugar] at 150 °C for 10 minutes.\nAdd [100 g butter]."
+
+test "single keys change the servings, and bring back the original ones" {
+  var kitchen = Kitchen.new(toffee)
+  original = kitchen.press("\t")
+  expect original.contains("Melt 1 cup sugar at 150 °C for 10 minutes.")
+
+  scaled = kitchen.press("++")
+  expect scaled.contains("Melt 1½ cups sugar at 150 °C for 10")
+  expect scaled.contains("Serves 6") and scaled.contains("│ 150 g butter")
+  expect kitchen.press("--") == original
+  expect kitchen.press("---------").contains("Serves 1")
+  expect kitchen.press("0") == original and kitchen.app.draft.text == toffee
+}
+
+test "the editor keeps the written amounts while the list is scaled" {
+  var kitchen = Kitchen.new(toffee)
+  screen = kitchen.press("\t++++\t Add [1 egg]+")
+  expect screen.contains("Add [100 g butter]. Add [1 egg]+") and screen.contains("│ 2 eggs")
+  expect screen.contains("The list and the card are for 8.")
+}
+
+test "a recipe with no servings says how to give it some" {
+  var kitchen = Kitchen.new("Add [1 egg].")
+  expect kitchen.press("\t+").contains("give it a line such as “Serves 4”")
+  expect not kitchen.press("\t").contains("give it a line")
+}
+
+test "a long card scrolls" {
+  var kitchen = Kitchen.new(List.filled_by(40, at => "Stir {at} times.").join("\n"))
+  expect not kitchen.press("\t").contains("Stir 39 times")
+  expect kitchen.press("\x1b[F").contains("Stir 39 times")
+}
+
+test "the list and the card always follow the text, on a screen of any size" (
+  choices: List<u8>,
+  columns: u8,
+  rows: u8,
+) {
+  keys = [
+    "[",
+    "]",
+    "2 g",
+    " é",
+    "half the",
+    "\r",
+    "\x7f",
+    "\t",
+    "+",
+    "-",
+    "0",
+    up,
+    "\x1b[D",
+    "\x1a",
+    "\x12",
+    page_down,
+  ]
+  var kitchen = Kitchen.new(toffee, (columns % 100, rows % 30))
+  for choice in choices.first_items(20) {
+    _ = kitchen.frame_after(keys[choice % keys.size])
+    expect kitchen.app.draft.text == kitchen.app.editor.text()
+  }
 }
