@@ -1,8 +1,11 @@
 // The state of the interface, and what the cook can do to it.
+import io
 import extra/tui
+import ./card
 import ./draft { Draft }
 import ./notices { Notice }
 import ./recipe { Servings }
+import ./storage { Files }
 
 pub type Page = method | card
 
@@ -13,18 +16,52 @@ pub data Message { text: Text, is_error: Bool = false }
 pub type App {
   pub readonly editor: tui.Editor,
   pub readonly draft: Draft,
+  pub readonly files: Files,
   pub readonly top_row: Size = 0,
   pub readonly page: Page = :method,
   pub message: Message? = none,
+  pub is_confirming_quit: Bool = false,
 }
 
-pub const new_recipe = "# My recipe\nServes 4\n\n"
-
-pub fn App.new(text: Str) -> App {
-  App { editor: tui.Editor.with_text(text, []), draft: Draft.new(text) }
+pub fn App.new(take files: Files) -> App {
+  App {
+    editor: tui.Editor.with_text(files.saved_text, []),
+    draft: Draft.new(files.saved_text),
+    files,
+  }
 }
 
-pub fn App.cursor(self) -> Size { @editor.before_cursor.size }
+pub fn App.has_changes(self) -> Bool { @draft.text != @files.saved_text }
+
+// Saves the recipe as it's written, and the card for the chosen servings. Returns true if both were
+// saved, and either way, says what happened.
+pub fn App.save(edit self) -> Bool {
+  claim if result { not @has_changes() }
+
+  recipe_name = @files.recipe.display()
+  @files.save_recipe(@draft.text) catch e {
+    text = match e {
+      storage.ChangedElsewhere(_) =>
+        "Not saved: {recipe_name} was changed elsewhere. Save again to replace it."
+      io.Error(reason) => "Not saved: {reason}"
+    }
+
+    @message = Message { text, is_error: true }
+    return false
+  }
+
+  @files.save_card(card.write(@draft.sheet.value)) catch e {
+    @message = Message { text: "Saved {recipe_name}, but not its card: {e}", is_error: true }
+    return false
+  }
+
+  servings = if @draft.servings() is some(count) { " for {count}" } else { "" }
+  @message = Message {
+    text: "Saved {recipe_name}, and the card{servings} as {@files.card.display()}.",
+  }
+
+  true
+}
 
 // Returns false if the event isn't one that edits the text or moves in it.
 pub fn App.type_event(edit self, event: tui.Event, columns: Size) -> Bool {

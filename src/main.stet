@@ -1,24 +1,30 @@
-// program
+// recipe [FILE]
 //
-// Shows a screen on the terminal until the user quits.
+// Edits a recipe on the terminal, and saves it with its card.
 import cli
 import io
 import screen_io { ScreenIo }
+import system { Setting }
 import terminal
 import extra/term_ui as ui
 import ./app { App }
+import ./storage { Files }
 import ./view
 
-// Edits a recipe.
-data Options is cli.Cli {}
+// Edits the recipe in FILE, or in recipe.txt. Its card is saved beside it, as NAME.card.txt.
+data Options { file: cli.File? }
+
+Options is cli.Cli { file as "FILE" }
 
 // How long the program has to finish after a signal such as SIGTERM.
 const time_to_stop = 5s
 
 // Takes over the terminal, runs the view until it ends, and then puts the terminal back.
-fn run_on_screen(edit app: App) -> ui.Ending {
+fn run_on_screen(edit state: App) -> ui.Ending {
+  // With the mouse left to the terminal, the list can be selected and copied.
+  options = ui.Options { uses_mouse: false }
   (ending, received) = terminal.full_screen(time_to_stop, screen => with ScreenIo = screen.io() {
-    ui.run(edit app, (edit draft, edit provider) => with ui.View = edit provider {
+    ui.run(edit state, options, (edit draft, edit provider) => with ui.View = edit provider {
       view.show(edit draft)
     })
   })
@@ -28,16 +34,33 @@ fn run_on_screen(edit app: App) -> ui.Ending {
   ending
 }
 
-fn main() -> u8 {
-  _ = cli.read<Options>("program") catch e { return cli.report(e) }
-  var state = App.new(app.new_recipe)
-  ending = run_on_screen(edit state) catch e {
-    return io.report(1, "program: can't use the terminal: {e}")
+// The cook had no chance to choose, so the recipe's own file is left as it was.
+fn rescue_changes(state: App) {
+  if not state.has_changes() { return }
+
+  path = state.files.rescue(state.draft.text) catch e {
+    Console.print(state.draft.text)
+    return io.print_error("recipe: can't keep your changes, so they're printed above: {e}")
   }
 
-  // Save the user's work however it ended, but act on what they chose only after a quit.
-  match ending {
-    :quit => 0
-    :interrupted => 130  // as a shell reports Ctrl-C
+  io.print_error("recipe: your unsaved changes are in {path.display()}")
+}
+
+fn main() -> u8 {
+  options = cli.read<Options>("recipe") catch e { return cli.report(e) }
+  name: Setting = if options.file is some(file) { file.setting() } else { "recipe.txt" }
+  card = name.with_extension("card.txt") else return io.report(2, "recipe: FILE has to name a file")
+  files = Files.open("{name}", "{card}") catch e {
+    return io.report(1, "recipe: can't open the recipe: {e}")
   }
+
+  var state = App.new(files)
+  ending = run_on_screen(edit state) catch e {
+    rescue_changes(state)
+    return io.report(1, "recipe: can't use the terminal: {e}")
+  }
+
+  if ending is :quit { return 0 }
+  rescue_changes(state)
+  130
 }

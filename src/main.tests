@@ -1,38 +1,65 @@
-// These tests run the real main on a fake terminal. Time is simulated, so waiting takes no time.
-import sockets { FakeSignals }
-import system { FakeEnv, FakeLog, FakeStdin, FakeStdout }
-import unix { FakeTerminal }
-
-with Env = FakeEnv.new(),
-  Log = FakeLog.new(),
-  Signals = FakeSignals.new(),
-  Stdin = FakeStdin { input: [], stays_open: true },
-  Stdout, Console = FakeStdout.new(),
-  Terminal = FakeTerminal.new()
-
-test "Ctrl-Q quits, and the terminal is put back" {
-  // If the key were lost, the program would rightly keep running.
-  run_as_written()
-  Stdin.after(1s, "[2 eggs]")
-  Stdin.after(2s, "\x11")
-  expect main() == 0 and Terminal.mode is :normal
-  expect Stdout.out.contains("Shopping")
+// These tests run the real main on a simulated machine, with a terminal and a disk.
+import unix
+import extra/tui
+import server/scenarios {
+  HostProcess, becomes_true, read_file, run_command, start_command, write_file,
 }
 
-test "Ctrl-C isn't a success" {
-  run_as_written()
-  Stdin.after(1s, "\x03")
-  expect main() == 130
+fn screen(program: HostProcess) -> Text {
+  var pane = tui.Pane.new(80, 24, 0)
+  _ = pane.push(program.terminal_output().bytes)
+  pane.frame(0).text()
 }
 
-test "the terminal is put back after SIGTERM" {
-  run_as_written()  // If the signal were lost, the program would rightly keep running.
-  Signals.after(1s, :term)
-  _ = main()
-  expect Terminal.mode is :normal and Signals.exit_signal == :term
+// Types the keys, and waits for the screen to show the text.
+fn press(program: HostProcess, keys: Str, expected: Str) {
+  program.type_text(keys)
+  expect becomes_true(1s, () => screen(program).contains(expected))
 }
 
-test "it says so if there's no terminal" {
-  Terminal.attached = false
-  expect main() == 1 and Log.lines.any(line => line.contains("can't use the terminal"))
+test "a new recipe is saved with its card, and opens again" with scenarios {
+  scenarios.run(main, autostart: false, () => {
+    first = start_command("", has_terminal: true)
+    press(first, "Beat [an egg] and [2 eggs].", "3 eggs")
+    first.type_text("\x11s")
+    expect first.wait_for_exit(1s) == 0
+    expect read_file("recipe.txt") == "# My recipe\nServes 4\n\nBeat [an egg] and [2 eggs]."
+    expect read_file("recipe.card.txt") is some(card) and card.contains("- 3 eggs, divided\n")
+
+    second = start_command("recipe.txt", has_terminal: true)
+    press(second, "", "3 eggs")
+    second.type_text("\x03")
+    expect second.wait_for_exit(1s) == 0
+  })
+}
+
+test "after a signal, changes are kept beside the recipe" with scenarios {
+  scenarios.run(main, autostart: false, () => {
+    write_file("soup.txt", "Boil")
+    for number, signal in [unix.SignalKind.term, :hup] {
+      program = start_command("soup.txt", has_terminal: true)
+      press(program, " {number} times", "{number} times")
+      program.signal(signal)
+      expect program.wait_for_exit(6s) is some(code) and code != 0
+    }
+
+    expect read_file("soup.txt") == "Boil"
+    expect read_file("soup.txt.unsaved-1") == "Boil 0 times"
+    expect read_file("soup.txt.unsaved-2") == "Boil 1 times"
+  })
+}
+
+test "a file that isn't text is left alone" with scenarios {
+  scenarios.run(main, autostart: false, () => {
+    write_file("photo.jpg", [0xff, 0xd8])
+    ended = run_command("photo.jpg")
+    expect ended.exit_code == 1 and ended.stderr.contains("can't open the recipe")
+  })
+}
+
+test "it says so if there's no terminal" with scenarios {
+  scenarios.run(main, autostart: false, () => {
+    ended = run_command("")
+    expect ended.exit_code == 1 and ended.stderr.contains("can't use the terminal")
+  })
 }

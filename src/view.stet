@@ -12,6 +12,7 @@ const rows_per_page = 8
 // Each is a key, and what it does.
 const method_keys: List<(Text, Text)> = [
   ("Tab", "card & servings"),
+  ("^S", "save"),
   ("^Z", "undo"),
   ("PgUp/Dn", "list"),
   ("^Q", "quit"),
@@ -20,15 +21,19 @@ const method_keys: List<(Text, Text)> = [
 const card_keys: List<(Text, Text)> = [
   ("+/-", "servings"),
   ("0", "original"),
+  ("s", "save"),
   ("Tab", "write"),
   ("PgUp/Dn", "list"),
   ("q", "quit"),
 ]
 
+const quit_keys: List<(Text, Text)> = [("s", "save and quit"), ("d", "discard"), ("Esc", "go back")]
+
 // This runs again after every key.
 pub fn show(edit app: App) {
   ui.intercept_keys(event => {
     app.message = none
+    if app.is_confirming_quit { return answer_quit(edit app, event) }
     handle_anywhere(edit app, event) or app.page is :card and handle_on_card(edit app, event)
   })
 
@@ -43,6 +48,9 @@ pub fn show(edit app: App) {
 
   show_status(app)
   show_keys(if app.page is :method { method_keys } else { card_keys })
+  if app.is_confirming_quit {
+    ui.dialog("quit", "Save your changes?", () => show_keys(quit_keys))
+  }
 }
 
 fn handle_anywhere(edit app: App, event: tui.Event) -> Bool {
@@ -50,7 +58,8 @@ fn handle_anywhere(edit app: App, event: tui.Event) -> Bool {
     :key(:tab, _) => app.turn_page()
     :key(:page_up, :plain) => ui.scroll_by(side_view.shopping_list, -rows_per_page)
     :key(:page_down, :plain) => ui.scroll_by(side_view.shopping_list, rows_per_page)
-    :key(:char('q'), :ctrl) => ui.quit()
+    :key(:char('s'), :ctrl) => _ = app.save()
+    :key(:char('q' | 'c'), :ctrl) => ask_to_quit(edit app)
     else => return false
   }
 
@@ -63,10 +72,28 @@ fn handle_on_card(edit app: App, event: tui.Event) -> Bool {
     :key(:char('-') | :left, :plain) => app.add_servings(-1)
     :key(:char('0'), :plain) => app.restore_servings()
     :key(:escape, :plain) => app.turn_page()
-    :key(:char('q'), :plain) => ui.quit()
+    :key(:char('s'), :plain) => _ = app.save()
+    :key(:char('q'), :plain) => ask_to_quit(edit app)
     else => return false
   }
 
+  true
+}
+
+fn ask_to_quit(edit app: App) {
+  if app.has_changes() { app.is_confirming_quit = true } else { ui.quit() }
+}
+
+// Takes every key, so that none is typed behind the question.
+fn answer_quit(edit app: App, event: tui.Event) -> Bool {
+  match event {
+    :key(:char('s'), _) => if app.save() { ui.quit() }
+    :key(:char('d'), :plain) => ui.quit()
+    :key(:escape, :plain) => {}
+    else => return true
+  }
+
+  app.is_confirming_quit = false
   true
 }
 

@@ -1,11 +1,16 @@
 // A Session runs the view with no terminal.
+import system { FakeDisk, FakeLog }
 import extra/tui { Frame }
 import ./method
+import ./storage { Files }
+
+with Fs, Disk, FileInfo, FileControl = FakeDisk.new(), Log = FakeLog.new()
 
 type Kitchen { app: App, session: ui.Session }
 
-fn Kitchen.new(text: Str = app.new_recipe, size: (Int, Int) = (80, 24)) -> Kitchen {
-  Kitchen { app: App.new(text), session: ui.Session.new(size) }
+fn Kitchen.new(text: Str? = none, size: (Int, Int) = (80, 24)) -> Kitchen {
+  if text is some(written) { Fs.files["dish.txt"] = copy written.bytes }
+  Kitchen { app: App.new(Files.open("dish.txt", "dish.card.txt")), session: ui.Session.new(size) }
 }
 
 fn Kitchen.frame_after(edit self, keys: Str) -> Frame {
@@ -125,4 +130,47 @@ test "the list and the card always follow the text, on a screen of any size" (
     _ = kitchen.frame_after(keys[choice % keys.size])
     expect kitchen.app.draft.text == kitchen.app.editor.text()
   }
+}
+
+fn saved(name: Str) -> Text? { (try Fs.files.get(name)).utf8_lossy() }
+
+test "the recipe is saved as it's written, and the card as it's scaled" {
+  var kitchen = Kitchen.new(toffee)
+  expect kitchen.press("!").contains("(not saved)")
+  screen = kitchen.press("\t++++s")
+  expect screen.contains("Saved dish.txt, and the card for 8 as dish.card.txt.")
+  expect saved("dish.txt") == "{toffee}!"
+  expect saved("dish.card.txt") is some(card) and card.contains("- 2 cups sugar\n- 200 g butter\n")
+  expect not kitchen.press("\t").contains("(not saved)")
+}
+
+test "quitting asks about changes, and only then" {
+  var kitchen = Kitchen.new(toffee)
+  quit = each("\x11", "\x03", "\tq")
+  expect kitchen.press("!{quit}x\x03").contains("Save your changes?")
+  expect not kitchen.session.has_quit() and kitchen.app.draft.text == "{toffee}!"
+
+  (answer, kept) = each(("s", "!"), ("d", ""))
+  _ = kitchen.press(answer)
+  expect kitchen.session.has_quit() and saved("dish.txt") == "{toffee}{kept}"
+
+  var unchanged = Kitchen.new(toffee)
+  _ = unchanged.press(quit)
+  expect unchanged.session.has_quit()
+}
+
+test "a save that fails says so, and doesn't quit" {
+  var kitchen = Kitchen.new(toffee)
+  Fs.free_bytes = 0
+  expect kitchen.press("!\x11s").contains("Not saved")
+  expect not kitchen.session.has_quit() and kitchen.app.has_changes()
+  expect saved("dish.txt") == toffee
+}
+
+test "of two copies that edit one recipe, the second is warned before it replaces the first" {
+  var first = Kitchen.new(toffee), second = Kitchen.new(toffee)
+  _ = first.press("1\x13")
+  expect second.press("2\x13").contains("dish.txt was changed elsewhere")
+  expect saved("dish.txt") == "{toffee}1"
+  expect second.press("\x13").contains("Saved") and saved("dish.txt") == "{toffee}2"
 }

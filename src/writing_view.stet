@@ -6,7 +6,8 @@ import ./draft { Draft }
 import ./styles
 
 pub fn show(edit app: App) {
-  ui.panel("Method", width: :fill, height: :fill, () => ui.with_size((columns, height) => {
+  title = if app.has_changes() { "Method (not saved)" } else { "Method" }
+  ui.panel(title, width: :fill, height: :fill, () => ui.with_size((columns, height) => {
     margin = max("{app.draft.recipe.steps.size}".size, 2) + 1
     width = max(columns - margin, 2)
     ui.on_event(event => app.type_event(event, width))

@@ -32,7 +32,7 @@ fn main() {
   wait_for(terminal, edit screen, "Serves 4")
   terminal.add("[an egg] [2 eggs]".bytes)
   wait_for(terminal, edit screen, "3 eggs")
-  terminal.add("\x11".bytes)
+  terminal.add("\x11d".bytes)
 
   // Read to the end, since it can't end while the terminal's buffer is full.
   while tasks.limit_waits(10s, () => terminal.next()) is not none {}
