@@ -30,9 +30,9 @@ pub fn Amounts.new(recipe: Recipe, pantry: Pantry, servings: Servings?) -> Amoun
       (none, _) => rounding.exactly(batch.division, amount)
       (some(_), :reserved(parent)) => {
         shown = batches[parent.batch].0.part(parent.index)
-        rounding.for_kitchen(batch.division, shown, unit.family, keeps_total: true)
+        rounding.for_kitchen(batch.division, shown, unit, keeps_total: true)
       }
-      (some(times), _) => rounding.for_kitchen(batch.division, amount.times(times), unit.family)
+      (some(times), _) => rounding.for_kitchen(batch.division, amount.times(times), unit)
     }
 
     batches.push((rounded, unit))
@@ -56,6 +56,6 @@ pub fn Amounts.left(self, batch: Size) -> Measure {
 // Scales an amount that isn't part of any batch, such as a portion that was refused.
 pub fn Amounts.scale(self, written: Measure) -> Measure {
   times = @factor else return written
-  rounded = rounding.for_kitchen(Division.new(), written.amount.times(times), written.unit.family)
+  rounded = rounding.for_kitchen(Division.new(), written.amount.times(times), written.unit)
   Measure { ..written, amount: rounded.total() }
 }

@@ -3,7 +3,7 @@
 import big { Nat }
 import ./division { Division }
 import ./fraction { Fraction }
-import ./units { Family }
+import ./units { Family, Unit }
 
 // Amounts as whole numbers of one `step`, such as a gram or a quarter of a cup. `parts` has each
 // portion, and then what's left.
@@ -101,12 +101,13 @@ pub fn exactly(division: Division, total: Fraction) -> Rounded {
 // The steps to try, in a family's base unit, with the friendliest first. Each is a top and a
 // bottom. For spoons they're a quarter and a third of a cup, a tablespoon, and so on down to an
 // eighth of a teaspoon.
-fn ladder(family: Family) -> List<(u64, u64)> {
-  match family {
+fn ladder(unit: Unit) -> List<(u64, u64)> {
+  match unit.family {
+    :counted if unit.is_rough() => [(1, 1)]
     :grams | :millilitres => [(1, 1), (1, 2), (1, 4)]
     :spoons => [(60, 1), (80, 1), (15, 1), (15, 2), (5, 1), (5, 2), (5, 4), (5, 8)]
     :ounces => [(1, 1), (1, 2), (1, 4), (1, 8)]
-    :counted => [(1, 1), (1, 2), (1, 4), (1, 3), (1, 8)]
+    :counted => [(1, 1), (1, 2), (1, 3), (1, 4)]
   }
 }
 
@@ -127,17 +128,17 @@ const small_tolerance = 4
 pub fn for_kitchen(
   division: Division,
   total: Fraction,
-  family: Family,
+  unit: Unit,
   keeps_total: Bool = false,
 ) -> Rounded {
   require not total.is_zero()
 
-  steps = ladder(family).map(((top, bottom)) => {
+  steps = ladder(unit).map(((top, bottom)) => {
     step = Fraction.of(top, bottom)
     if keeps_total { step.common_measure(total) } else { step }
   })
 
-  for step in steps[..friendly_steps(family)] {
+  for step in steps.first_items(friendly_steps(unit.family)) {
     if attempt(division, total, step, none) is some(rounded) { return rounded }
   }
 

@@ -12,7 +12,7 @@ fn divided(bottoms: [u64]) -> Division {
 // Returns the rounded total, and then each portion. Each of `bottoms` takes 1 / bottom.
 fn shown(written: Str, top: u64, bottom: u64, bottoms: [u64] = []) -> Text {
   (Measure { amount, unit }, _) = measure.read(written) else panic("it's a measure")
-  rounded = for_kitchen(divided(bottoms), amount.times(Fraction.of(top, bottom)), unit.family)
+  rounded = for_kitchen(divided(bottoms), amount.times(Fraction.of(top, bottom)), unit)
   amounts = [rounded.total()] + List.filled_by(bottoms.size, at => rounded.part(at))
   amounts.map(each_amount => Measure { amount: each_amount, unit }.write()).join(", ")
 }
@@ -27,6 +27,8 @@ test "scaled amounts come out in kitchen fractions" {
   expect shown("⅛ tsp", 1, 2) == "1/16 tsp"
   expect shown("3", 5, 4) == "3¾"
   expect shown("2", 1, 3) == "⅔"
+  expect shown("½", 7, 4) == "1"
+  expect shown("a pinch", 7, 4) == "2 pinches"
 }
 
 test "rounded portions add up to the rounded total" {
@@ -39,12 +41,12 @@ test "no amount is rounded away, or by more than a quarter" (
   top: Positive,
   bottom: Positive,
   bottoms: List<Small>,
-  family: Family,
   keeps_total: Bool,
 ) {
   division = divided(bottoms.first_items(5).map(small => u64(small)))
   total = Fraction.of(top, bottom)
-  rounded = for_kitchen(division, total, family, keeps_total)
+  unit = units.named(each("g", "ml", "cup", "oz", "clove", "pinch")) else panic("it's a unit")
+  rounded = for_kitchen(division, total, unit, keeps_total)
 
   var sum = Fraction.of(0)
   for at, size in sizes(division) {

@@ -59,6 +59,11 @@ fn counted_unit(word: Str) -> Unit? {
   none
 }
 
+// Returns true for a unit that's judged by eye, where 1¾ would be no better than 2.
+pub fn Unit.is_rough(self) -> Bool {
+  @singular is "pinch" | "dash" | "drop" | "splash" | "knob" | "handful"
+}
+
 // Returns true if amounts in the two units can be added, or one taken from the other.
 pub fn Unit.converts_to(self, other: Unit) -> Bool {
   match @family {
