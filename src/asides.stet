@@ -1,6 +1,6 @@
 // Finds what the method's own words set aside.
 import unicode
-import ./recipe { Recipe }
+import ./recipe { Recipe, Step }
 
 type Token = word(Text) | mark(Size)
 
@@ -8,6 +8,9 @@ const verbs: List<Text> = [
   "set", "setting", "put", "putting", "keep", "keeping", "leave", "leaving", "save", "saving",
   "hold", "holding",
 ]
+
+const tin_words: List<Text> = ["grease", "line"]
+const sentence_ends = ascii_set(".;!?")
 
 // These end the list of things that follows "set aside".
 const clause_words: List<Text> = [
@@ -17,59 +20,63 @@ const clause_words: List<Text> = [
 // Returns a group of marks for each thing that's set aside, in the order of their last marks. In
 // "set aside [A] and [B]" there are two things. In "mix [A] and [B], and set aside" there's one.
 pub fn find(recipe: Recipe) -> List<List<Size>> {
-  var groups = List<List<Size>>(), previous = List<Size>()
-  for sentence in sentences(recipe) {
-    // `mixed` has the marks since the sentence began, or since something was last set aside.
-    var mixed = List<Size>()
-    for at, token in sentence {
-      if token is :mark(mark) { mixed.push(mark) }
-      between = objects_before_cue(sentence[..=at]) else continue
+  // `latest` has the marks of the last sentence that had any, unless they've been set aside.
+  var groups = List<List<Size>>(), latest = List<Size>()
+  for step in recipe.steps {
+    for number, sentence in sentences(step) {
+      // A new step is about something new, unless it opens with words such as "Set it aside".
+      if number == 0 and not begins_with(sentence, verbs) { latest = [] }
 
-      objects = if between.is_empty() { objects_after_cue(sentence[at + 1..]) } else { between }
-      if not objects.is_empty() {
-        groups.extend(objects.map(mark => [mark]))
-      } else if not mixed.is_empty() {
-        groups.push(mixed)
-      } else if not previous.is_empty() {
-        groups.push(previous)
+      // What's set aside after "grease a tin with [butter]" is the tin.
+      if begins_with(sentence, tin_words) {
+        latest = []
+      } else {
+        read_sentence(sentence, edit latest, edit groups)
       }
-
-      mixed = []
-      previous = []
     }
-
-    // A mark that's been set aside by name isn't set aside again by the next sentence.
-    previous = mixed.filter(
-      mark => not (groups.last() is some(group) and group.last() is some(last) and mark <= last)
-    )
   }
 
   groups.sorted_by(group => group[group.size - 1])
 }
 
-fn sentences(recipe: Recipe) -> List<List<Token>> {
+fn read_sentence(sentence: [Token], edit latest: List<Size>, edit groups: List<List<Size>>) {
+  var has_marks = false, named = List<Size>()
+  for at, token in sentence {
+    if token is :mark(mark) and not named.has(mark) {
+      if not has_marks { latest = [] }
+      has_marks = true
+      latest.push(mark)
+    }
+
+    between = objects_before_cue(sentence[..=at]) else continue
+    named = if between.is_empty() { objects_after_cue(sentence[at + 1..]) } else { between }
+    groups.extend(named.map(mark => [mark]))
+    if named.is_empty() and not latest.is_empty() { groups.push(latest) }
+    latest = []
+  }
+}
+
+fn sentences(step: Step) -> List<List<Token>> {
   var all = List<List<Token>>(), tokens = List<Token>()
-  for step in recipe.steps {
-    for piece in step.pieces {
-      match piece {
-        :mark(mark) => tokens.push(:mark(mark))
-        :prose(text) => for at, clause in text.split_in(sentence_ends) {
-          if at > 0 { all.push(replace(edit tokens, [])) }
-          spaced = unicode.lower(clause).replace(",", " , ")
-          for word in unicode.split_where(spaced, c => not unicode.is_letter(c) and c != ',') {
-            if not word.is_empty() { tokens.push(:word(word)) }
-          }
+  for piece in step.pieces {
+    match piece {
+      :mark(mark) => tokens.push(:mark(mark))
+      :prose(text) => for at, clause in text.split_in(sentence_ends) {
+        if at > 0 { all.push(replace(edit tokens, [])) }
+        spaced = unicode.lower(clause).replace(",", " , ")
+        for word in unicode.split_where(spaced, c => not unicode.is_letter(c) and c != ',') {
+          if not word.is_empty() { tokens.push(:word(word)) }
         }
       }
     }
-
-    all.push(replace(edit tokens, []))
   }
 
-  all.filter(sentence => not sentence.is_empty())
+  all + [tokens]
 }
 
-const sentence_ends = ascii_set(".;!?")
+fn begins_with(tokens: [Token], words: [Text]) -> Bool {
+  tokens.first() is some(:word(word)) and words.has(word)
+}
 
 // If these tokens end with words that set something aside, returns the marks inside those words,
 // as in "put [A] aside" or "keep [A] for later".

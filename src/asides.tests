@@ -23,3 +23,12 @@ test "other words set nothing aside" {
   expect set_aside("Put [rice] back in the pan. Add [the reserved water] later.") == ""
   expect set_aside("Grease a tin and set aside.") == ""
 }
+
+test "what was mixed is remembered to the end of its step" {
+  expect set_aside("Melt [butter]. Stir for 1.5 min. Take off the heat and set aside.") == "butter"
+  expect set_aside("Melt [butter].\nWipe the pan and set aside.") == ""
+}
+
+test "a greased tin isn't an ingredient" {
+  expect set_aside("Chop [ham]. Grease a tin with [butter]. Set aside.") == ""
+}
