@@ -37,6 +37,9 @@ const fillers: List<Text> = ["about", "roughly", "another", "a further", "an ext
 const time_and_heat_words = "second seconds sec secs s minute minutes min mins m hour hours hr hrs "
   + "h day days week weeks night nights degree degrees deg c f celsius centigrade fahrenheit fan oven gas"
 
+const large_numbers = "thirteen fourteen fifteen sixteen seventeen eighteen nineteen twenty thirty "
+  + "forty fifty sixty seventy eighty ninety"
+
 table share_size(word: Str) -> u64? {
   "half" or "halves"    => 2
   "third" or "thirds"   => 3
@@ -98,8 +101,12 @@ fn Mark.interpret(edit self, words: Str) {
 
   if measure.read(text) is some((amount, rest)) { return @read_after_measure(text, amount, rest) }
 
-  // A number further in, as in "juice of 2 lemons", would silently be left unscaled.
-  if names.without_note(text).words().any(numbers.starts_number) { fail Misread.unclear_amount }
+  // A number that wasn't read, as in "juice of 2 lemons", would silently be left unscaled.
+  if names.without_note(text).words().any(numbers.starts_number)
+      or large_numbers.words().has(next_word(text).0) {
+    fail Misread.unclear_amount
+  }
+
   @set_name(after_any(text, ["a little", "a few", "a bit of", "some"]) else text)
 }
 
@@ -173,7 +180,7 @@ fn is_time_or_heat(text: Str) -> Bool {
   lower = unicode.lower(text)
   ["°", "º", "℃", "℉"].any(sign => text.contains(sign))
     or unicode
-      .split_where(lower, c => not unicode.is_letter(c) and c != '\'')
+      .split_where(lower, c => not unicode.is_letter(c) and c is not '\'' | '’')
       .any(word => time_and_heat_words.words().has(word))
 }
 

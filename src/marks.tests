@@ -21,6 +21,7 @@ test "an amount brings in an ingredient" {
   expect means("100 g 70% chocolate", "70% chocolate", :fresh(grams(100)))
   expect means("100 g water at 40 °C", "water", :fresh(grams(100)))
   expect means("Two eggs", "eggs", :fresh(items(2)))
+  expect means("2 hen’s eggs", "hen’s eggs", :fresh(items(2)))
   expect means("half a lemon", "lemon", :fresh(items(1, 2)))
   expect means("4 cloves", "cloves", :fresh(items(4)))
   expect means("half of 200 g sugar", "sugar", :fresh_share(Fraction.of(1, 2), grams(200)))
@@ -76,6 +77,7 @@ test "an amount that could be scaled wrongly is refused" {
     "100 g (4 oz) butter",
     "100g/4oz butter",
     "juice of 2 lemons",
+    "twenty-four almonds",
     "half the 200 g of sugar",
   )
   expect read(words).meaning == :misread(:unclear_amount)
