@@ -1,0 +1,50 @@
+#!/usr/bin/env python3
+"""Opens a very long recipe in the built program, $PROGRAM, scales it, and checks the card."""
+import fcntl
+import os
+import pty
+import struct
+import subprocess
+import termios
+
+FILLINGS = 300
+HALVINGS = 100
+HUGE = 10**40
+
+lines = ["# Feast", "Serves 4", f"Weigh [{HUGE} g salt] and [1 cup sugar]."]
+lines += ["Add [half the remaining sugar]."] * HALVINGS + ["Add [the remaining sugar]."]
+for number in range(FILLINGS):
+    name = f"filling{number}"
+    lines.append(f"Weigh [100 g {name}], and set aside [a third of the {name}].")
+    lines.append(f"Bake [the remaining {name}] for 20 minutes, then add [the reserved {name}].")
+
+# The recipe is in another folder, where its card has to go too.
+os.mkdir("work")
+with open("feast.txt", "w") as file:
+    file.write("\n".join(lines))
+
+keyboard, terminal = pty.openpty()
+fcntl.ioctl(terminal, termios.TIOCSWINSZ, struct.pack("4H", 24, 80, 0, 0))
+program = subprocess.Popen(
+    [os.environ["PROGRAM"], "../feast.txt"], stdin=terminal, stdout=terminal, cwd="work"
+)
+os.close(terminal)
+
+screen = b""
+while b"Shopping" not in screen:
+    screen += os.read(keyboard, 4096)
+
+os.write(keyboard, b" Add [an egg].\t++++sq")
+try:
+    while os.read(keyboard, 4096):
+        pass
+except OSError:
+    pass  # On Linux, this is how a read says that the program has closed the terminal.
+
+assert program.wait() == 0
+with open("feast.card.txt") as file:
+    card = file.read()
+assert f"- {2 * HUGE // 1000} kg salt\n- 2 cups sugar, divided\n" in card
+assert "- 200 g filling299, divided\n- 2 eggs\n" in card
+assert card.count("for 20 minutes") == FILLINGS
+assert "To check" not in card
