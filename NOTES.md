@@ -13,3 +13,20 @@
 5. The shopping list has everything that I marked, in the order that I first use it.
 6. If I set something aside and never use it again, I'm told.
 7. What I've written isn't lost unless I choose to discard it.
+
+## Other rules
+- An amount that's never divided counts as used whole. Amounts of one name are added up on the list, whatever their case or plural.
+- A name ends at a comma, a parenthesis, or "at", "for", "to" or "from". What follows is a note, and isn't listed or scaled.
+- A later mark may shorten a name, as "the sugar" does "caster sugar". If that could mean two ingredients, it's flagged.
+- A portion has to come after its amount. One that's flagged takes nothing.
+- "The remaining" goes back to the latest amount that's part used. Once an amount is used up, "the remaining" or a measured portion draws on what was set aside from it.
+- A teaspoon is 5 ml, a tablespoon 15 ml and a cup 240 ml. Weights and volumes are never converted to each other, and nor are grams and ounces, or pints and anything else.
+- A range such as "2-3 eggs", an amount given twice such as "100 g (4 oz)", and a number with a comma are flagged, and are neither listed nor scaled. A lone "c" is Celsius, and not a cup.
+- Things are set aside by "aside", "reserve", "reserving", "keep back", "hold back" and "for later". If those words name no mark, they mean the marks just before, which count as used when any one of them is. Sentences that begin with "grease" or "line" set nothing aside.
+- Only a mark uses something again. A portion that's set aside needs a mark that says which part is meant, as "the reserved sugar" and "the melted butter" do.
+- Something that's first marked with "the" as it's set aside, such as "the pasta water", is made along the way. The side panel says so, and the card's list leaves it out.
+- At the original servings nothing is rounded, so a third of 100 g is 33⅓ g. At others an amount moves by at most 4%, or by up to a quarter if it's small for its unit, as in 1¾ pinches or ⅞ of a lemon. Nothing is rounded to zero. The parts of a reserved portion are rounded from that portion as it's shown.
+- The editor always shows the amounts as written. Editing the "Serves" line says what they're for, and scales nothing.
+- A card is saved even if there are notices, and lists them under "To check". Each save replaces the card.
+- If another program has changed the recipe's file, the first save is refused, and the second replaces it.
+- If a signal or a closed terminal ends the program, unsaved changes go to FILE.unsaved-1, or the next free number.
