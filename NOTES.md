@@ -25,7 +25,7 @@
 - Things are set aside by "aside", "reserve", "reserving", "keep back", "hold back" and "for later". If those words name no mark, they mean the marks just before, which count as used when any one of them is. Sentences that begin with "grease" or "line" set nothing aside.
 - Only a mark uses something again. A portion that's set aside needs a mark that says which part is meant, as "the reserved sugar" and "the melted butter" do.
 - Something that's first marked with "the" as it's set aside, such as "the pasta water", is made along the way. The side panel says so, and the card's list leaves it out.
-- At the original servings nothing is rounded, so a third of 100 g is 33⅓ g. At others an amount moves by at most 4%, or by up to a quarter if it's small for its unit, as in 1¾ pinches or ⅞ of a lemon. Nothing is rounded to zero. The parts of a reserved portion are rounded from that portion as it's shown.
+- At the original servings nothing is rounded, so a third of 100 g is 33⅓ g. At others an amount moves by at most 4%, or by up to a quarter if it's small for its unit, so that 1¾ pinches become 2, and ⅞ of a lemon becomes 1. Nothing is rounded to zero. The parts of a reserved portion are rounded from that portion as it's shown.
 - The editor always shows the amounts as written. Editing the "Serves" line says what they're for, and scales nothing.
 - A card is saved even if there are notices, and lists them under "To check". Each save replaces the card.
 - If another program has changed the recipe's file, the first save is refused, and the second replaces it.

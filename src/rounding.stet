@@ -48,6 +48,7 @@ fn apportion(sizes: [Nat], top: Nat, bottom: Nat) -> (List<Nat>, Nat) {
 
   var parts = List<Nat>(), exact = Nat.zero(), rounded = Nat.zero()
   for at, size in sizes {
+    // Each part is the gap between two rounded running totals, so the parts add up to the last.
     invariant parts.size == at and parts.sum(n => n.value()) == rounded.value()
     invariant exact.value() == sizes[..at].sum(n => n.value()) * top.value()
     invariant 2 * rounded.value() * bottom.value() <= 2 * exact.value() + bottom.value()

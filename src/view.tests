@@ -174,3 +174,10 @@ test "of two copies that edit one recipe, the second is warned before it replace
   expect saved("dish.txt") == "{toffee}1"
   expect second.press("\x13").contains("Saved") and saved("dish.txt") == "{toffee}2"
 }
+
+test "any text can be opened and shown, and moving in it changes nothing" (text: Text) {
+  var kitchen = Kitchen.new("Add\t[1 égg].\r\n\x07[{text}]\r\n{text}")
+  _ = kitchen.press(up)
+  _ = kitchen.press("\t")
+  expect not kitchen.app.has_changes()
+}

@@ -45,6 +45,6 @@ assert program.wait() == 0
 with open("feast.card.txt") as file:
     card = file.read()
 assert f"- {2 * HUGE // 1000} kg salt\n- 2 cups sugar, divided\n" in card
-assert "- 200 g filling299, divided\n- 2 eggs\n" in card
+assert f"- 200 g filling{FILLINGS - 1}, divided\n- 2 eggs\n" in card
 assert card.count("for 20 minutes") == FILLINGS
 assert "To check" not in card
