@@ -17,3 +17,22 @@ test "a number and a half is one amount" {
   expect sheet.step() == "Add 3 cups milk and 3 cups of cream."
   expect sheet.said().is_empty()
 }
+
+type Few = u8 where 1 <= it <= 12
+
+test "a whole number and a fraction come to their sum, however they're worded" (whole: Few) {
+  (part, figures) = each(
+    ("1/2", "1/2"),
+    ("¾", "3/4"),
+    ("a half", "1/2"),
+    ("a quarter", "1/4"),
+    ("two thirds", "2/3"),
+    ("three-quarters", "3/4"),
+  )
+  unit = each("cups", "lb", "pints")
+  words = each("{whole} and {part} {unit}", "{whole} {unit} and {part}")
+  sheet = doubled("[{words} of milk]")
+  plain = doubled("[{whole} {figures} {unit} of milk]")
+  expect (sheet.to_buy(), sheet.step()) == (plain.to_buy(), plain.step())
+  expect sheet.said().is_empty()
+}
