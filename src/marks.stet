@@ -40,17 +40,6 @@ const time_and_heat_words = "second seconds sec secs s minute minutes min mins m
 const large_numbers = "thirteen fourteen fifteen sixteen seventeen eighteen nineteen twenty thirty "
   + "forty fifty sixty seventy eighty ninety"
 
-table share_size(word: Str) -> u64? {
-  "half" or "halves"    => 2
-  "third" or "thirds"   => 3
-  "quarter" or "quarters" or "fourth" or "fourths" => 4
-  "fifth" or "fifths"   => 5
-  "sixth" or "sixths"   => 6
-  "eighth" or "eighths" => 8
-  "tenth" or "tenths"   => 10
-  else                  => none
-}
-
 pub fn read(bracketed: Str) -> Mark {
   words = bracketed.words().list().join(" ")
   var mark = Mark { words, meaning: :unmeasured }
@@ -83,7 +72,7 @@ fn read_share(text: Str) -> (Fraction, Str)? {
   spaced = text.replace_first("-", " ")
   (count, after_count) = measure.read_count(spaced) else (Fraction.of(1), spaced[..])
   (word, rest) = next_word(after_count)
-  if share_size(word) is some(size) and text.last_bytes(rest.size).starts_with(" ") {
+  if measure.share_size(word) is some(size) and text.last_bytes(rest.size).starts_with(" ") {
     return (count.over(Fraction.of(size)), text.last_bytes(rest.size))
   }
 

@@ -13,6 +13,17 @@ const number_words: List<Text> = [
 
 const vague_words: List<Text> = ["little", "few", "bit", "couple", "touch"]
 
+pub table share_size(word: Str) -> u64? {
+  "half" or "halves"    => 2
+  "third" or "thirds"   => 3
+  "quarter" or "quarters" or "fourth" or "fourths" => 4
+  "fifth" or "fifths"   => 5
+  "sixth" or "sixths"   => 6
+  "eighth" or "eighths" => 8
+  "tenth" or "tenths"   => 10
+  else                  => none
+}
+
 // Returns the letters at the start of the text, in lower case, and the text that follows them.
 pub fn next_word(text: Str) -> (Text, Str) {
   (word, rest) = unicode.split_prefix_where(text.trim_start(), unicode.is_letter)
@@ -20,7 +31,7 @@ pub fn next_word(text: Str) -> (Text, Str) {
 }
 
 // Reads a number in figures or in words. The "a" of "a lemon" is one, but not that of "a little".
-pub fn read_count(text: Str) -> (Fraction, Str)? {
+fn read_number(text: Str) -> (Fraction, Str)? {
   if numbers.read(text) is some(found) { return found }
 
   (word, rest) = next_word(text)
@@ -29,12 +40,31 @@ pub fn read_count(text: Str) -> (Fraction, Str)? {
     return if vague_words.has(next_word(rest).0) { none } else { (Fraction.of(1), rest) }
   }
 
-  count = Fraction.of(u64(try number_words.find(word) + 1))
-  if rest.strip_prefix(" and a half") is some(after) {
-    return (count.plus(Fraction.of(1, 2)), after)
+  (Fraction.of(u64(try number_words.find(word) + 1)), rest)
+}
+
+// Reads "and 1/2", "and a half" or "and three-quarters".
+fn read_added_fraction(text: Str) -> (Fraction, Str)? {
+  (joiner, after_joiner) = next_word(text)
+  if joiner != "and" { return none }
+
+  spaced = after_joiner.trim_start().replace_first("-", " ")
+  (count, after_count) = try read_number(spaced)
+  (word, after_word) = next_word(after_count)
+  (part, rest) = if share_size(word) is some(size) {
+    (count.over(Fraction.of(size)), after_word)
+  } else {
+    (count, after_count)
   }
 
-  (count, rest)
+  if part.is_below(Fraction.of(1)) { (part, text.last_bytes(rest.size)) } else { none }
+}
+
+// Reads a number, with any fraction that "and" adds to it.
+pub fn read_count(text: Str) -> (Fraction, Str)? {
+  (count, after_count) = try read_number(text)
+  (part, rest) = read_added_fraction(after_count) else return (count, after_count)
+  (count.plus(part), rest)
 }
 
 fn read_unit(text: Str) -> (Unit, Str)? {
@@ -45,11 +75,20 @@ fn read_unit(text: Str) -> (Unit, Str)? {
   (try units.named(word), rest.trim_prefix("."))
 }
 
+// Reads the end of "a cup and a half". In "a cup and a half teaspoon" or "a cup and a half of a
+// lemon", the half isn't of the cup.
+fn read_fraction_of_unit(text: Str) -> (Fraction, Str)? {
+  (part, rest) = try read_added_fraction(text)
+  is_of_other = read_unit(rest) is not none or next_word(rest.trim_prefix(" of ")).0 is "a" | "an"
+  if is_of_other { none } else { (part, rest) }
+}
+
 // Reads one number, and its unit if it has one.
 fn read_term(text: Str) -> (Measure, Str)? {
   (count, after_count) = try read_count(text)
-  (unit, rest) = read_unit(after_count) else (units.item, after_count)
-  (Measure { amount: count.times(Fraction.of(unit.size)), unit }, rest)
+  (unit, after_unit) = read_unit(after_count) else (units.item, after_count)
+  (part, rest) = read_fraction_of_unit(after_unit) else (Fraction.of(0), after_unit)
+  (Measure { amount: count.plus(part).times(Fraction.of(unit.size)), unit }, rest)
 }
 
 // Reads the measure at the start of the text, and returns it with the text that follows it. Terms

@@ -41,3 +41,9 @@ test "what's written reads back as exactly the same amount" (top: u16, bottom: S
     and found.amount == amount
     and found.unit.converts_to(unit)
 }
+
+test "a fraction of something else isn't added to the unit before it" {
+  rest = each(" and 1/2 tsp salt", " and a half teaspoon", " and a half of a lemon", " and 2 eggs")
+  text = "1 cup{rest}"
+  expect read(text) == (Measure { amount: Fraction.of(240), unit: units.cup }, rest)
+}
