@@ -36,3 +36,33 @@ test "a whole number and a fraction come to their sum, however they're worded" (
   expect (sheet.to_buy(), sheet.step()) == (plain.to_buy(), plain.step())
   expect sheet.said().is_empty()
 }
+
+// True if the mark is neither listed nor scaled, and the cook is told so.
+fn is_refused(words: Str) -> Bool {
+  sheet = doubled("[{words}]")
+  sheet.items.is_empty()
+    and sheet.step() == words
+    and sheet.said() == ["“{words}” isn't listed or scaled. Begin it with one plain amount."]
+}
+
+test "a mark with a second amount is flagged" {
+  sheet = doubled("Add [1 cup flour (120 g)], [1 cup (2 sticks) butter] and [2 eggs plus 1 yolk].")
+  expect sheet.items.is_empty()
+  expect sheet.step() == "Add 1 cup flour (120 g), 1 cup (2 sticks) butter and 2 eggs plus 1 yolk."
+  expect sheet.said().size == 3
+  expect is_refused("1 stick (113 g) butter") and is_refused("100 g (about 4 oz) butter")
+}
+
+test "a size is no second amount" {
+  sheet = doubled(
+    "Add [1 can tomatoes (400 g)], [2 salmon fillets (150 g each)], [4 (6 oz) steaks] and [1 lemon, cut into 8 wedges]."
+  )
+  expect sheet.step()
+    == "Add 2 cans tomatoes (400 g), 4 salmon fillets (150 g each), 8 (6 oz) steaks and 2 lemons, cut into 8 wedges."
+  expect sheet.said().is_empty()
+}
+
+test "an amount in two units is still one amount" {
+  sheet = doubled("[1 lb 2 oz beef] [1 cup plus 2 tbsp milk]")
+  expect sheet.to_buy() == "2¼ lb beef; 2¼ cups milk" and sheet.said().is_empty()
+}
