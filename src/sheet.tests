@@ -66,3 +66,50 @@ test "an amount in two units is still one amount" {
   sheet = doubled("[1 lb 2 oz beef] [1 cup plus 2 tbsp milk]")
   expect sheet.to_buy() == "2¼ lb beef; 2¼ cups milk" and sheet.said().is_empty()
 }
+
+const weights_and_volumes: List<Text> = [
+  "120 g", "120g", "1.5 KG", "1 lb 2 oz", "6-oz", "8 fl oz", "8 fl. oz.", "½ cup", "1 and 1/2 cups",
+  "2 heaped tbsp", "half a pint", "a quarter of a cup", "two hundred grams", "twenty ml", "500 mg",
+  "150-200 g", "150 g/5 oz",
+]
+
+test "a weight, a volume or sticks are never left behind when an amount is scaled" {
+  second = each(weights_and_volumes + ["2 sticks", "a stick", "half a stick"])
+  first = each("100 g", "1 cup", "1 stick", "2 slices", "half a pint of", "2", "half the", "the")
+  for words in [
+    "{first} butter ({second})",
+    "{first} butter, about {second} in all",
+    "{first} butter or {second} lard",
+    "{first} butter for the top ({second}), each cubed",
+  ] {
+    expect is_refused(words)
+  }
+
+  expect first is "2" | "half the" | "the" or is_refused("{first} (about {second}) butter")
+}
+
+test "nor is anything that's added to an amount" {
+  first = each("2 eggs", "100 g egg", "1 can eggs", "2 eggs,", "the remaining eggs")
+  joiner = each(" plus ", " and ", " + ", "+", " PLUS about ")
+  added = each("1 yolk", "one yolk", "a yolk", "half a yolk", "another yolk", "20 g yolk")
+  expect is_refused("{first}{joiner}{added}")
+}
+
+test "a size stays as it's written, wherever it may stand" {
+  size = each(weights_and_volumes)
+  for rest in [
+    "steaks ({size} each)",
+    "steaks, about {size} each",
+    "steaks ({size}) each",
+    "({size}) steaks",
+    "(about {size}) steaks",
+    "x {size} steaks",
+    "large ({size}) steaks",
+    "cans ({size}) of steak",
+    "large tins of steak ({size})",
+  ] {
+    sheet = doubled("[3 {rest}]")
+    expect sheet.step() == "6 {rest}" and sheet.said().is_empty()
+    expect sheet.to_buy().starts_with("6 ") and sheet.to_buy().contains("steak")
+  }
+}
