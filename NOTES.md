@@ -4,6 +4,7 @@
 - The spec doesn't say what a mark looks like. Here it's square brackets around the cook's own words, as in `melt [100 g of butter]`.
 - If the same ingredient is measured twice, which amount is "half the sugar" half of? Here it's the latest one.
 - Does "set aside" cover only a spare part of an ingredient, or also something made along the way? Here it covers both, and any part of a divided ingredient that's left over is pointed out too.
+- In `[1 can tomatoes plus 100 ml water]`, is 100 ml a size, since the mark counts cans? Here it's a second amount, or the water would be left unscaled with no notice. After "plus", "and" or "+", only "each" makes a size.
 
 ## Rules that must always hold
 1. The portions of a divided ingredient, with whatever is left, add up exactly to its total. That's true of the rounded amounts that I'm shown, too.
@@ -13,15 +14,16 @@
 5. The shopping list has everything that I marked, in the order that I first use it.
 6. If I set something aside and never use it again, I'm told.
 7. What I've written isn't lost unless I choose to discard it.
+8. An amount that I marked is scaled whole, or I'm told that it isn't.
 
 ## Other rules
 - An amount that's never divided counts as used whole. Amounts of one name are added up on the list, whatever their case or plural.
-- A name ends at a comma, a parenthesis, or "at", "for", "to" or "from". What follows is a note, and isn't listed or scaled.
+- A name ends at a comma, a parenthesis, or "at", "for", "to" or "from". What follows is a note, and isn't listed or scaled. A parenthesis that follows only a word such as "large", as in "large (6 oz) steaks", is part of the name.
 - A later mark may shorten a name, as "the sugar" does "caster sugar". If that could mean two ingredients, it's flagged.
 - A portion has to come after its amount. One that's flagged takes nothing.
 - "The remaining" goes back to the latest amount that's part used. Once an amount is used up, "the remaining" or a measured portion draws on what was set aside from it.
 - A teaspoon is 5 ml, a tablespoon 15 ml and a cup 240 ml. Weights and volumes are never converted to each other, and nor are grams and ounces, or pints and anything else.
-- A range such as "2-3 eggs", an amount given twice such as "100 g (4 oz)", and a number with a comma are flagged, and are neither listed nor scaled. A lone "c" is Celsius, and not a cup.
+- A range such as "2-3 eggs" and a number with a comma are flagged, and are neither listed nor scaled. A lone "c" is Celsius, and not a cup.
 - Things are set aside by "aside", "reserve", "reserving", "keep back", "hold back" and "for later". If those words name no mark, they mean the marks just before, which count as used when any one of them is. Sentences that begin with "grease" or "line" set nothing aside.
 - Only a mark uses something again. A portion that's set aside needs a mark that says which part is meant, as "the reserved sugar" and "the melted butter" do.
 - Something that's first marked with "the" as it's set aside, such as "the pasta water", is made along the way. The side panel says so, and the card's list leaves it out.

@@ -21,6 +21,18 @@ A line that begins with `#` is the title, and `Serves 4` or `Makes 12 buns` give
 | `set aside [50 g of the sugar]`, `melt [100 g butter] and set aside` | be reminded until it's used again |
 | `[the reserved sugar]`, `[the melted butter]` | use what you set aside |
 
+## Limits of the wording
+Your words are read by short lists of English words, so unusual wording can be missed.
+
+**A second amount** can't be scaled along with the first, so its mark is flagged, and is neither listed nor scaled. A second amount is:
+- a weight, a volume or a number of sticks anywhere after the first amount, even in a note, as in `[1 cup flour (120 g)]` or `[half the butter (1 stick)]`
+- an amount after "plus", "and", "+" or "&", as in `[2 eggs plus 1 yolk]` or `[1 can tomatoes plus 100 ml water]`
+
+Any other number stays as you wrote it, with no notice, as in `[1 lemon, cut into 8 wedges]`. So does **a size**. A weight or a volume is a size if:
+- "each" follows it, as in `[2 salmon fillets (150 g each)]`
+- it stands between a bare count and the name, as in `[4 (6 oz) steaks]` or `[2 large 150 g steaks]`
+- the mark counts cans, tins, jars, bottles, bags, packs, packets, sachets or blocks, as in `[1 can tomatoes (400 g)]`
+
 ## Keys
 | Key | What it does |
 |-|-|

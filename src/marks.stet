@@ -1,10 +1,10 @@
 // What the words between a pair of square brackets mean.
-import unicode
 import ./fraction { Fraction }
 import ./measure { Measure, next_word }
 import ./names
 import ./numbers
 import ./units
+import ./unscaled
 
 pub type Meaning =
   | fresh(Measure)                  // 200 g of sugar
@@ -33,12 +33,6 @@ pub data Mark {
 }
 
 const fillers: List<Text> = ["about", "roughly", "another", "a further", "an extra", "the other"]
-
-const time_and_heat_words = "second seconds sec secs s minute minutes min mins m hour hours hr hrs "
-  + "h day days week weeks night nights degree degrees deg c f celsius centigrade fahrenheit fan oven gas"
-
-const large_numbers = "thirteen fourteen fifteen sixteen seventeen eighteen nineteen twenty thirty "
-  + "forty fifty sixty seventy eighty ninety"
 
 pub fn read(bracketed: Str) -> Mark {
   words = bracketed.words().list().join(" ")
@@ -92,7 +86,7 @@ fn Mark.interpret(edit self, words: Str) {
 
   // A number that wasn't read, as in "juice of 2 lemons", would silently be left unscaled.
   if names.without_note(text).words().any(numbers.starts_number)
-      or large_numbers.words().has(next_word(text).0) {
+      or measure.large_numbers.words().has(next_word(text).0) {
     fail Misread.unclear_amount
   }
 
@@ -146,31 +140,23 @@ fn Mark.read_after_measure(edit self, text: Str, amount: Measure, rest: Str) {
 
 // Says why a measure mustn't be scaled, given the text that follows it.
 fn measure_problem(amount: Measure, rest: Str) -> Misread? {
-  if amount.unit == units.item and is_time_or_heat(names.without_note(rest)) {
+  if amount.unit == units.item and units.is_time_or_heat(names.without_note(rest)) {
     return :time_or_heat
   }
 
-  // A range such as "2 to 3 eggs", or a second measure as in "100 g (4 oz)", would be half scaled.
+  // A range such as "2 to 3 eggs", or a second amount as in "100 g (4 oz)", would be half scaled.
   is_range =
     after_any(rest, ["to", "or", "-", "–", "/"]) is some(other) and measure.read(other) is not none
-  is_restated = amount.unit.family is not :counted
-    and measure.read(rest.trim_start().trim_prefix("(")) is some((other, _))
-    and other.unit.family is not :counted
   is_joined = not rest.is_empty() and not rest.starts_with(" ") and not rest.starts_with(",")
     or rest.starts_with(",") and numbers.starts_number(rest[1..])
-  if amount.amount.is_zero() or is_range or is_restated or is_joined {
+  if amount.amount.is_zero()
+      or is_range
+      or is_joined
+      or unscaled.has_second_amount(amount.unit, rest) {
     :unclear_amount
   } else {
     none
   }
-}
-
-fn is_time_or_heat(text: Str) -> Bool {
-  lower = unicode.lower(text)
-  ["°", "º", "℃", "℉"].any(sign => text.contains(sign))
-    or unicode
-      .split_where(lower, c => not unicode.is_letter(c) and c is not '\'' | '’')
-      .any(word => time_and_heat_words.words().has(word))
 }
 
 // Reads words such as "the rest of the reserved". Returns what follows them, and whether they
@@ -207,6 +193,7 @@ fn Mark.read_reference(edit self, text: Str, share: Fraction?) {
     }
   }
 
+  if unscaled.has_second_amount(units.item, rest) { fail Misread.unclear_amount }
   @set_name(rest)
   @meaning = if is_remainder {
     :portion(:of_rest(share else Fraction.of(1)))

@@ -110,3 +110,34 @@ test "any mix of a cook's words can be read and rewritten" (choices: List<u8>) {
   expect mark.meaning is :misread(_) or not mark.name.is_empty()
   expect mark.measure() is none or mark.with_amount(items(7)).contains("7")
 }
+
+test "other numbers in a note are no second amount" {
+  words = each(
+    "1 lemon, half sliced and half juiced",
+    "2 eggs, boiled for between 6 and 8 minutes",
+    "2 carrots, peeled and 1 cm thick",
+    "1 cup milk and half and half",
+    "100 g butter, plus a little for greasing",
+    "2 cinnamon sticks",
+    "4 steaks, between 6 and 8 oz each",
+    "4 steaks, 150 g (5 oz) each",
+  )
+  expect read(words).meaning is :fresh(_)
+}
+
+test "a weight that's near a size isn't taken for one" {
+  words = each(
+    "2 steaks, 300 g (150 g each)",
+    "400 g can tomatoes (14 oz)",
+    "2 peaches from a can (400 g)",
+    "1 pack butter (4 sticks)",
+    "2 (100 g)",
+  )
+  expect read(words).meaning == :misread(:unclear_amount)
+}
+
+test "each kind of container has a size" {
+  container = each("can", "tin", "jar", "bottle", "bag", "pack", "packet", "sachet", "block")
+  expect scaled("1 {container} jelly (400 g)", 2) == "2 {container}s jelly (400 g)"
+  expect scaled("1 small (4 oz) {container} jelly", 2) == "2 small (4 oz) {container}s jelly"
+}

@@ -11,6 +11,10 @@ const number_words: List<Text> = [
   "one", "two", "three", "four", "five", "six", "seven", "eight", "nine", "ten", "eleven", "twelve",
 ]
 
+pub const large_numbers =
+  "thirteen fourteen fifteen sixteen seventeen eighteen nineteen twenty thirty "
+    + "forty fifty sixty seventy eighty ninety hundred"
+
 const vague_words: List<Text> = ["little", "few", "bit", "couple", "touch"]
 
 pub table share_size(word: Str) -> u64? {
@@ -22,6 +26,11 @@ pub table share_size(word: Str) -> u64? {
   "eighth" or "eighths" => 8
   "tenth" or "tenths"   => 10
   else                  => none
+}
+
+// Returns true for a number in words, even one that's too large for `read_count`.
+pub fn is_number_word(word: Str) -> Bool {
+  number_words.has(word) or large_numbers.words().has(word)
 }
 
 // Returns the letters at the start of the text, in lower case, and the text that follows them.

@@ -25,6 +25,11 @@ const irregular: List<(Text, Text)> = [
 // These words begin a note, as in "water at 40 °C" or "oil for frying".
 const note_starts: List<Text> = [",", " (", " at ", " for ", " to ", " from "]
 
+// These may come before a size, as in "2 large (6 oz) steaks".
+const adjectives = "large small medium big extra thick thin whole fresh ripe lean boneless skinless"
+
+pub fn is_adjective(word: Str) -> Bool { adjectives.words().has(word) }
+
 fn takes_es(word: Str) -> Bool {
   ["ch", "sh", "ss", "x"].any(ending => word.ends_with(ending))
 }
@@ -50,9 +55,19 @@ fn plural(word: Str) -> Text {
 
 // Returns the name without any note that follows it: "butter, softened" gives "butter".
 pub fn without_note(words: Str) -> Str {
-  var name = words.trim_start()
+  text = words.trim_start()
+
+  // In "large (6 oz) steaks" the noun is still to come, so the parenthesis begins no note.
+  (before, after) = text.cut_text(" (")
+  kept = if after is some(rest) and before.words().all(is_adjective) {
+    text.size - rest.size
+  } else {
+    0
+  }
+
+  var name = text[kept..]
   for start in note_starts { name = name.cut_text(start).0 }
-  name.trim_end()
+  text[..kept + name.size].trim_end()
 }
 
 // Makes the thing that's counted singular or plural. That's "egg" in "large egg, beaten", and

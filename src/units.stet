@@ -1,4 +1,5 @@
 // Kitchen units, and which of them can be converted to which.
+import unicode
 
 // Spoons and cups are the metric ones, of 5, 15 and 240 ml. A `counted` unit, such as a clove or a
 // pint, is never converted: pints differ from one country to the next.
@@ -25,6 +26,14 @@ pub const item = Unit { singular: "", plural: "" }
 const counted_words = "bag block bottle bulb bunch can clove cube dash drop gallon glass handful "
   + "head jar knob pack packet piece pinch pint quart rasher sachet sheet slice splash sprig "
   + "stalk stick tin"
+
+// These are weights and volumes too, though `named` treats them as counts, or doesn't know them.
+const other_weights_and_volumes = "mg milligram milligrams gr gm gms gramme grammes kgs mls floz "
+  + "pint pints pt quart quarts qt gallon gallons tbl tblsp dessertspoon dessertspoons teaspoonful "
+  + "teaspoonfuls tablespoonful tablespoonfuls cupful cupfuls"
+
+const time_and_heat_words = "second seconds sec secs s minute minutes min mins m hour hours hr hrs "
+  + "h day days week weeks night nights degree degrees deg c f celsius centigrade fahrenheit fan oven gas"
 
 // Returns the unit that has this name, which is in lower case.
 pub fn named(word: Str) -> Unit? {
@@ -57,6 +66,24 @@ fn counted_unit(word: Str) -> Unit? {
   }
 
   none
+}
+
+pub fn is_weight_or_volume(word: Str) -> Bool {
+  other_weights_and_volumes.words().has(word)
+    or named(word) is some(unit) and unit.family is not :counted
+}
+
+pub fn is_time_or_heat(text: Str) -> Bool {
+  lower = unicode.lower(text)
+  ["°", "º", "℃", "℉"].any(sign => text.contains(sign))
+    or unicode
+      .split_where(lower, c => not unicode.is_letter(c) and c is not '\'' | '’')
+      .any(word => time_and_heat_words.words().has(word))
+}
+
+// Returns true for a unit that's sold in a size, as in "1 can tomatoes (400 g)".
+pub fn Unit.is_container(self) -> Bool {
+  @singular is "can" | "tin" | "jar" | "bottle" | "bag" | "pack" | "packet" | "sachet" | "block"
 }
 
 // Returns true for a unit that's judged by eye, where 1¾ would be no better than 2.

@@ -1,0 +1,139 @@
+// Finds amounts in the words of a mark that a change of servings leaves alone. They only have to be
+// noticed and not read, so this knows more ways to write one than `measure` does.
+import unicode
+import ./measure { next_word }
+import ./names
+import ./numbers
+import ./units { Unit }
+
+// `bulk` is a weight or a volume. A `word` is in lower case, and may be a sign, such as a comma.
+type Term = count | bulk | sticks | word(Text)
+
+const joiners: List<Text> = ["plus", "and", "+", "&"]
+const hedges: List<Text> = ["about", "roughly", "around", "approx", "approximately", "~", "."]
+
+// These may come between a number and its unit, as in "2 heaped tbsp" or "8 fl. oz".
+const unit_adjectives: List<Text> = [
+  "heaped", "heaping", "level", "rounded", "scant", "generous", "good", "full", "packed", "large",
+  "small", "more", "extra", "us", "metric", "fl", "fluid",
+]
+
+// These join the parts of one size, as in "150-200 g" or "150 g (5 oz)".
+const size_links: List<Text> = ["-", "–", "/", "to", "or", "(", ")"]
+
+// These may come between a count and its name, as in "2 x 400 g tins" or "2 of the 6 oz steaks".
+const name_links: List<Text> = ["x", "×", "of", "the", "remaining", "reserved"]
+
+// `rest` is what follows the mark's first amount, which is in `unit`.
+pub fn has_second_amount(unit: Unit, rest: Str) -> Bool {
+  terms = read_terms(rest)
+  name_start = if unit == units.item { find_name(terms) else 0 } else { 0 }
+  for at, term in terms {
+    is_added = follows(terms[..at], joiners)
+    is_second = match term {
+      :word(_) => false
+      :sticks => true
+      :count => is_added
+      :bulk => not leads_to_each(terms[at + 1..])
+        and (is_added or at >= name_start and not counts_containers(unit, rest))
+    }
+
+    if is_second { return true }
+  }
+
+  false
+}
+
+fn Term.is_one_of(self, words: [Text]) -> Bool { self is :word(word) and words.has(word) }
+
+// Returns true if the terms end with one of the words, but for an "about".
+fn follows(before: [Term], words: [Text]) -> Bool {
+  before.last_where(term => not term.is_one_of(hedges)) is some(last) and last.is_one_of(words)
+}
+
+// In "300 g (150 g each)", only the weight in the parentheses leads to "each".
+fn leads_to_each(after: [Term]) -> Bool {
+  end = after.find_where(term => term is :word(_) and not term.is_one_of(size_links))
+    else return false
+  between = after[..end]
+  after[end] == :word("each")
+    and between.count(term => term == :word("(")) <= between.count(term => term == :word(")"))
+}
+
+// Returns where the name begins, in the terms that follow a count.
+fn find_name(terms: [Term]) -> Size? {
+  var is_in_parentheses = false
+  for at, term in terms {
+    :word(word) = term else continue
+    if word is "(" | ")" { is_in_parentheses = word == "(" }
+    is_link = size_links.has(word) or name_links.has(word) or hedges.has(word)
+    if not is_in_parentheses and not is_link and not names.is_adjective(word) { return at }
+  }
+
+  none
+}
+
+// In "2 large cans of beans", the can is read as part of the name.
+fn counts_containers(unit: Unit, rest: Str) -> Bool {
+  if unit != units.item { return unit.is_container() }
+
+  counted = unicode.lower(names.without_note(rest).cut_text(" of ").0.cut_text(" in ").0)
+  counted.words().any(word => units.named(word) is some(named) and named.is_container())
+}
+
+fn read_terms(text: Str) -> List<Term> {
+  lower = unicode.lower(text).replace("half and half", "half-and-half")
+  var terms = List<Term>(), rest = lower.trim_start()
+  while not rest.is_empty() {
+    (term, after) = read_amount(rest) else read_word(rest)
+    terms.push(term)
+    rest = after.trim_start()
+  }
+
+  terms
+}
+
+fn read_word(text: Str) -> (Term, Str) {
+  letters = unicode.split_prefix_where(text, unicode.is_letter).0
+  word = if letters.is_empty() { text.first_chars(1) } else { letters }
+  (:word(word), text[word.size..])
+}
+
+fn read_amount(text: Str) -> (Term, Str)? {
+  (word, after_word) = next_word(text)
+  is_share = measure.share_size(word) is not none
+  rest = if measure.read_count(text) is some((_, after_count)) {
+    after_count
+  } else if is_share or measure.is_number_word(word) or word == "another" {
+    after_word
+  } else {
+    return none
+  }
+
+  if read_unit(rest.trim_prefix("-")) is some(found) { return found }
+  if numbers.starts_number(text) and is_no_count(rest) {
+    return (:word(text[..text.size - rest.size]), rest)
+  }
+
+  // The "half" of "half a lemon" is a count, but not that of "half sliced" or "half-and-half".
+  if is_share and next_word(rest).0 is not "a" | "an" | "the" | "of" { return none }
+  (:count, rest)
+}
+
+fn read_unit(text: Str) -> (Term, Str)? {
+  (first, after_first) = next_word(text)
+  (word, rest) = if unit_adjectives.has(first) {
+    next_word(after_first.trim_prefix("."))
+  } else {
+    (first, after_first)
+  }
+
+  if word is "stick" | "sticks" { return (:sticks, rest) }
+  if units.is_weight_or_volume(word) { (:bulk, rest.trim_prefix(".")) } else { none }
+}
+
+// Returns true if the number before this text is a time, a temperature, a length or a percentage.
+fn is_no_count(text: Str) -> Bool {
+  :word(word) = read_word(text.trim_start().trim_prefix("-")).0 else return false
+  word is "mm" | "cm" | "inch" | "inches" | "%" or units.is_time_or_heat(word)
+}
