@@ -113,3 +113,28 @@ test "a size stays as it's written, wherever it may stand" {
     expect sheet.to_buy().starts_with("6 ") and sheet.to_buy().contains("steak")
   }
 }
+
+test "the other eggs come from the eggs that I have" {
+  sheet = doubled("Take [3 eggs]. Beat [1 of the eggs]. Boil [the other two eggs].")
+  expect sheet.to_buy() == "6 eggs"
+  expect sheet.step().ends_with("Boil the other 4 eggs.") and sheet.said().is_empty()
+
+  overdrawn = doubled("Take [3 eggs]. Beat [1 of the eggs]. Boil [the other three eggs].")
+  expect overdrawn.to_buy() == "6 eggs"
+  expect overdrawn.said().has("“the other 6 eggs” takes 2 more than remains.")
+}
+
+test "the remaining two thirds are two thirds of the total" {
+  sheet = doubled(
+    "Weigh [300 g sugar]. Add [a third of the sugar], then [the remaining two thirds of the sugar]."
+  )
+  expect sheet.to_buy() == "600 g sugar"
+  expect sheet.step()
+    .ends_with("a third of the sugar (200 g), then the remaining two thirds of the sugar (400 g).")
+  expect sheet.said().is_empty()
+}
+
+test "half the remaining sugar is half of what's left" {
+  sheet = doubled("[300 g sugar] [a third of the sugar] [half the remaining sugar]")
+  expect sheet.step().ends_with("half the remaining sugar (200 g)")
+}
