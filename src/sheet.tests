@@ -138,3 +138,39 @@ test "half the remaining sugar is half of what's left" {
   sheet = doubled("[300 g sugar] [a third of the sugar] [half the remaining sugar]")
   expect sheet.step().ends_with("half the remaining sugar (200 g)")
 }
+
+// Each method buys 12 eggs and leaves 3 of them, which are a quarter.
+const three_eggs_left: List<Text> = [
+  "Take [12 eggs]. Beat [9 of the eggs].",
+  "Take [12 eggs]. Beat [three quarters of the eggs]. Glaze with [2 eggs].",
+  "Take [12 eggs]. Set aside [a quarter of the eggs]. Beat [the remaining eggs].",
+]
+
+test "what remains is taken exactly, and nothing more is bought, however it's worded" {
+  start = each(three_eggs_left)
+  which = each("the remaining", "the other", "The Other", "the last", "remaining")
+  (written, shown) = each(
+    ("eggs", "eggs (6)"),
+    ("3 eggs", "6 eggs"),
+    ("three of the eggs", "6 of the eggs"),
+    ("quarter of the eggs", "quarter of the eggs (6)"),
+    ("1/4 of the eggs", "1/4 of the eggs (6)"),
+    ("two eighths of the eggs", "two eighths of the eggs (6)"),
+  )
+  sheet = doubled("{start} Boil [{which} {written}]")
+  expect sheet.to_buy() == doubled(start).to_buy()
+  expect sheet.step().ends_with("Boil {which} {shown}") and sheet.said().is_empty()
+}
+
+test "no way to speak of an earlier amount adds to the list" {
+  start = "Take [400 g sugar]. Reserve [half the sugar]."
+  which =
+    each("the", "the other", "the last", "that", "remaining", "remainder of the", "last of the")
+  for amount in ["", "50 g of ", "50 g from ", "half ", "half of ", "all ", "half a cup of "] {
+    for part in [
+      "", "100 g ", "half of the ", "two thirds of the ", "half of 200 g ", "half cup of ",
+    ] {
+      expect doubled("{start} Add [{amount}{which} {part}sugar]").to_buy() == "800 g sugar"
+    }
+  }
+}
