@@ -15,13 +15,15 @@
 6. If I set something aside and never use it again, I'm told.
 7. What I've written isn't lost unless I choose to discard it.
 8. An amount that I marked is scaled whole, or I'm told that it isn't.
+9. Taking a portion of an earlier amount never adds to what I have to buy.
 
 ## Other rules
 - An amount that's never divided counts as used whole. Amounts of one name are added up on the list, whatever their case or plural.
 - A name ends at a comma, a parenthesis, or "at", "for", "to" or "from". What follows is a note, and isn't listed or scaled. A parenthesis that follows only a word such as "large", as in "large (6 oz) steaks", is part of the name.
 - A later mark may shorten a name, as "the sugar" does "caster sugar". If that could mean two ingredients, it's flagged.
 - A portion has to come after its amount. One that's flagged takes nothing.
-- "The remaining" goes back to the latest amount that's part used. Once an amount is used up, "the remaining" or a measured portion draws on what was set aside from it.
+- "The other" and "the last" mean "the remaining", and "that", "this", "those" and "these" mean "the".
+- "The remaining" goes back to the latest amount that's part used, with or without a number. Once an amount is used up, "the remaining" or a measured portion draws on what was set aside from it.
 - A teaspoon is 5 ml, a tablespoon 15 ml and a cup 240 ml. Weights and volumes are never converted to each other, and nor are grams and ounces, or pints and anything else.
 - A range such as "2-3 eggs" and a number with a comma are flagged, and are neither listed nor scaled. A lone "c" is Celsius, and not a cup.
 - Things are set aside by "aside", "reserve", "reserving", "keep back", "hold back" and "for later". If those words name no mark, they mean the marks just before, which count as used when any one of them is. Sentences that begin with "grease" or "line" set nothing aside.

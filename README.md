@@ -15,7 +15,8 @@ A line that begins with `#` is the title, and `Serves 4` or `Makes 12 buns` give
 | `[100 g of butter]`, `[1½ cups flour]`, `[an egg]`, `[salt]` | put it on the list |
 | `[1 lb 2 oz beef]`, `[1 cup plus 2 tbsp milk]`, `[1 and 1/2 cups milk]`, `[a cup and a half of milk]` | give one amount in two parts |
 | `[half the sugar]`, `[two thirds of the milk]`, `[50 g of the sugar]` | take a portion of an amount that you gave earlier |
-| `[the remaining flour]`, `[half the remaining flour]` | take from what's left |
+| `[the remaining flour]`, `[half the remaining flour]`, `[the other two eggs]` | take from what's left |
+| `[the remaining two thirds of the sugar]`, `[the last third of the sugar]` | take that share of the total from what's left |
 | `[half of 200 g sugar]` | give the total and take a portion at once |
 | `[the butter]` | mention it again, and take nothing |
 | `set aside [50 g of the sugar]`, `melt [100 g butter] and set aside` | be reminded until it's used again |

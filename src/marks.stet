@@ -16,23 +16,31 @@ pub type Meaning =
 
 // A part of an amount that the method has already given.
 pub type Portion =
-  | of_total(Fraction)  // half the sugar
-  | of_rest(Fraction)   // the remaining sugar, or half the remaining sugar
-  | measured(Measure)   // 50 g of the sugar
+  | of_total(Fraction)     // half the sugar, or the remaining half of the sugar
+  | of_rest(Fraction)      // the remaining sugar, or half the remaining sugar
+  | of_reserved(Fraction)  // half the reserved sugar
+  | measured(Measure)      // 50 g of the sugar
 
 pub type Misread = time_or_heat | unclear_amount | no_name
 
 // `quantity` is the range of `words` that a change of servings rewrites, and is empty if there's
-// nothing to rewrite. `is_reserved` says that the mark names what was set aside.
+// nothing to rewrite. `is_reserved` says that the mark names what was set aside, and `is_remainder`
+// that it names what's left of an amount.
 pub data Mark {
   words: Text,
   meaning: Meaning,
   name: Text = "",
   quantity: (Size, Size) = (0, 0),
   is_reserved: Bool = false,
+  is_remainder: Bool = false,
 }
 
-const fillers: List<Text> = ["about", "roughly", "another", "a further", "an extra", "the other"]
+// Words such as "the rest of the reserved", and the text that follows them.
+data Reference { rest: Str, is_remainder: Bool = false, is_reserved: Bool = false }
+
+const fillers: List<Text> = ["about", "roughly", "another", "a further", "an extra"]
+const pointers: List<Text> = ["the", "that", "this", "those", "these"]
+const remainders: List<Text> = ["remaining", "rest of", "remainder of", "last of"]
 
 pub fn read(bracketed: Str) -> Mark {
   words = bracketed.words().list().join(" ")
@@ -57,16 +65,17 @@ fn after_any(text: Str, phrases: [Text]) -> Str? {
 }
 
 // Reads "half", "a third", "two-thirds", "all of" or "1/3 of", and returns the share and what
-// follows.
+// follows. There's none in "half-and-half" or "half fat milk".
 fn read_share(text: Str) -> (Fraction, Str)? {
-  if after(text, "all") is some(rest) and after_any(rest, ["of", "the"]) is not none {
+  if after(text, "all") is some(rest) and (after(rest, "of") is not none or is_reference(rest)) {
     return (Fraction.of(1), rest)
   }
 
   spaced = text.replace_first("-", " ")
   (count, after_count) = measure.read_count(spaced) else (Fraction.of(1), spaced[..])
   (word, rest) = next_word(after_count)
-  if measure.share_size(word) is some(size) and text.last_bytes(rest.size).starts_with(" ") {
+  is_name = not text.last_bytes(rest.size).starts_with(" ") or next_word(rest).0 is "and" | "fat"
+  if measure.share_size(word) is some(size) and not is_name {
     return (count.over(Fraction.of(size)), text.last_bytes(rest.size))
   }
 
@@ -94,7 +103,8 @@ fn Mark.interpret(edit self, words: Str) {
 }
 
 fn is_reference(text: Str) -> Bool {
-  after_any(text, ["the", "remaining", "rest of", "reserved"]) is not none
+  (after_any(text, pointers) else after_any(text, remainders) else after(text, "reserved"))
+    is not none
 }
 
 fn Mark.read_after_share(edit self, text: Str, share: Fraction, after_share: Str) {
@@ -122,8 +132,9 @@ fn Mark.read_after_measure(edit self, text: Str, amount: Measure, rest: Str) {
   @quantity = (@words.size - text.size, @words.size - rest.size)
 
   named = after(rest, "of") else rest
-  if is_reference(named) {
-    @set_name(@skip_reference(named).0)
+  source = after(named, "from") else named
+  if is_reference(source) {
+    @set_name(@skip_reference(source).rest)
     @meaning = :portion(:measured(amount))
   } else if names.without_note(named).is_empty() and amount.unit.family is :counted {
     // In "4 cloves", what looked like a unit is the ingredient.
@@ -159,33 +170,39 @@ fn measure_problem(amount: Measure, rest: Str) -> Misread? {
   }
 }
 
-// Reads words such as "the rest of the reserved". Returns what follows them, and whether they
-// speak of what remains.
-fn Mark.skip_reference(edit self, text: Str) -> (Str, Bool) {
-  var rest = text, is_remainder = false
+fn Mark.skip_reference(edit self, text: Str) -> Reference {
+  var found = Reference { rest: text }
   loop {
-    if after(rest, "the") is some(next) {
-      rest = next
-    } else if after_any(rest, ["remaining", "rest of", "remainder of", "last of"]) is some(next) {
-      (rest, is_remainder) = (next, true)
-    } else if after_any(rest, ["reserved", "set-aside"]) is some(next) {
-      (rest, @is_reserved) = (next, true)
+    if after_any(found.rest, pointers) is some(next) {
+      found.rest = next
+    } else if (after_any(found.rest, remainders) else after_any(found.rest, ["other", "last"]))
+        is some(next) {
+      (found.rest, found.is_remainder, @is_remainder) = (next, true, true)
+    } else if after_any(found.rest, ["reserved", "set-aside"]) is some(next) {
+      (found.rest, found.is_reserved, @is_reserved) = (next, true, true)
     } else {
-      return (rest, is_remainder)
+      return found
     }
   }
 }
 
 fn Mark.read_reference(edit self, text: Str, share: Fraction?) {
-  (rest, is_remainder) = @skip_reference(text)
+  Reference { rest, is_remainder, is_reserved } = @skip_reference(text)
+
+  // "The other half of the sugar" has a share, but "the third egg" only has a name.
+  if read_share(rest) is some((part, after_part))
+      and (is_remainder or is_reserved or after(after_part, "of") is not none) {
+    if share is not none { fail Misread.unclear_amount }
+    @read_after_share(rest, part, after_part)
+    return @take_from_earlier()
+  }
 
   // "The remaining 50 g of sugar" has a quantity, but "the 70% chocolate" only has a name.
   if measure.read(rest) is some((amount, after_amount)) {
     problem = measure_problem(amount, after_amount)
     if problem is none and share is none {
       @read_after_measure(rest, amount, after_amount)
-      if @meaning is :fresh(taken) { @meaning = :portion(:measured(copy taken)) }
-      return
+      return @take_from_earlier()
     }
 
     if not rest.starts_with("00 ") and not after_amount.starts_with("%") {
@@ -198,10 +215,16 @@ fn Mark.read_reference(edit self, text: Str, share: Fraction?) {
   @meaning = if is_remainder {
     :portion(:of_rest(share else Fraction.of(1)))
   } else if share is some(part) {
-    :portion(:of_total(part))
+    :portion(if is_reserved { :of_reserved(part) } else { :of_total(part) })
   } else {
     :mention
   }
+}
+
+// An amount that comes after "the" is nothing new to buy.
+fn Mark.take_from_earlier(edit self) {
+  if @meaning is :fresh_share(..) { fail Misread.unclear_amount }
+  if @meaning is :fresh(taken) { @meaning = :portion(:measured(copy taken)) }
 }
 
 fn Mark.set_name(edit self, text: Str) {

@@ -141,3 +141,10 @@ test "each kind of container has a size" {
   expect scaled("1 {container} jelly (400 g)", 2) == "2 {container}s jelly (400 g)"
   expect scaled("1 small (4 oz) {container} jelly", 2) == "2 small (4 oz) {container}s jelly"
 }
+
+test "a share after the other may be an amount, or part of a name" {
+  expect means("the other half lemon", "lemon", :portion(:measured(items(1, 2))))
+  expect scaled("the remaining half a cup of milk", 2) == "the remaining 1 cup of milk"
+  name = each("half and half", "half-and-half", "half fat milk")
+  expect means("the remaining {name}", name, :portion(:of_rest(Fraction.of(1))))
+}

@@ -189,18 +189,29 @@ fn Pantry.batch_for(self, ingredient: Size, mark: Mark, portion: Portion) -> Siz
   Ingredient { batches, reserves, .. } = @ingredients[ingredient]
   reserve = @last_with_some_left(reserves)
   if mark.is_reserved and (reserve else reserves.last()) is some(batch) { return batch }
-  if portion is :of_rest(_)
+  if mark.is_remainder
       and batches.last_where(batch => @batches[batch].is_part_used()) is some(batch) {
     return batch
   }
 
   latest = batches.last() else fail Problem.no_amount
   is_used_up = @batches[latest].division.left.is_zero()
-  if is_used_up and portion is not :of_total(_) { reserve else latest } else { latest }
+  if is_used_up and (mark.is_remainder or portion is :measured(_)) {
+    reserve else latest
+  } else {
+    latest
+  }
 }
 
 // An amount that's never divided is used whole, where it's measured.
 fn Batch.is_part_used(self) -> Bool { not @takers.is_empty() and not @division.left.is_zero() }
+
+// Returns the amount that was measured out, even if the batch is only a reserved part of it.
+fn Pantry.first_total(self, batch: Size) -> Fraction {
+  var at = batch
+  while @batches[at].source is :reserved(parent) { at = parent.batch }
+  @batches[at].total.amount
+}
 
 // A portion that's refused takes nothing, so one mistake doesn't flag every portion after it.
 fn Pantry.take_portion(
@@ -214,10 +225,12 @@ fn Pantry.take_portion(
     if aside.members.any(member => member.batch == batch) { aside.is_used = true }
   }
 
+  total = @first_total(batch)
   edit from = @batches[batch]
   left = from.division.share_left()
   wanted = match portion {
-    :of_total(share) => share
+    :of_total(share) => share.times(total).over(from.total.amount)
+    :of_reserved(share) => share
     :of_rest(share) => share.times(left)
     :measured(amount) => {
       if not amount.unit.converts_to(from.total.unit) { fail Problem.wrong_unit(batch) }

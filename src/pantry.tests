@@ -131,3 +131,17 @@ test "a reserved portion can't be used twice" {
   start = "Reserve [half of 2 cups milk]. Add [the remaining milk] and [the reserved milk]."
   expect problems("{start} Add [the reserved milk].") == [:nothing_left]
 }
+
+test "the reserved half is half of the total, and half the reserved sugar is half of that" {
+  start = "Weigh [100 g sugar]. Reserve [half the sugar]."
+  expect portions("{start} [the reserved half of the sugar]", batch: 1) == [Fraction.of(50)]
+  expect portions(
+    "{start} [half the reserved sugar] [the other half of the reserved sugar]",
+    batch: 1,
+  ) == [Fraction.of(25), Fraction.of(25)]
+}
+
+test "the remaining half is flagged if less than half remains" {
+  expect problems("[90 g sugar] [two thirds of the sugar] [the remaining half of the sugar]")
+    == [:left_over(0), :too_much(0, Fraction.of(1, 2), Fraction.of(1, 3))]
+}
