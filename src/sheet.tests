@@ -174,3 +174,10 @@ test "no way to speak of an earlier amount adds to the list" {
     }
   }
 }
+
+test "another adds to the list" {
+  expect doubled("Take [3 eggs]. Add [another 2 eggs].").to_buy() == "10 eggs"
+
+  sheet = doubled("Take [3 eggs]. Add [another egg].")
+  expect sheet.to_buy() == "8 eggs" and sheet.step().ends_with("Add another 2 eggs.")
+}
