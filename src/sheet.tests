@@ -181,3 +181,12 @@ test "another adds to the list" {
   sheet = doubled("Take [3 eggs]. Add [another egg].")
   expect sheet.to_buy() == "8 eggs" and sheet.step().ends_with("Add another 2 eggs.")
 }
+
+test "one more of anything is the same with or without its number" {
+  more = each("another", "Another", "a further", "an extra")
+  what = each("egg", "large egg, beaten", "cup of milk", "pinch of salt", "of the eggs")
+  sheet = doubled("[3 eggs] [{more} {what}]")
+  plain = doubled("[3 eggs] [{more} 1 {what}]")
+  expect (sheet.to_buy(), sheet.step(), sheet.said())
+    == (plain.to_buy(), plain.step(), plain.said())
+}
