@@ -22,6 +22,7 @@
 - A name ends at a comma, a parenthesis, or "at", "for", "to" or "from". What follows is a note, and isn't listed or scaled. A parenthesis that follows only a word such as "large", as in "large (6 oz) steaks", is part of the name.
 - A later mark may shorten a name, as "the sugar" does "caster sugar". If that could mean two ingredients, it's flagged.
 - A portion has to come after its amount. One that's flagged takes nothing.
+- "Another", "a further" and "an extra" add to the list, and with no number they add one.
 - "The other" and "the last" mean "the remaining", and "that", "this", "those" and "these" mean "the".
 - "The remaining" goes back to the latest amount that's part used, with or without a number. Once an amount is used up, "the remaining" or a measured portion draws on what was set aside from it.
 - A teaspoon is 5 ml, a tablespoon 15 ml and a cup 240 ml. Weights and volumes are never converted to each other, and nor are grams and ounces, or pints and anything else.

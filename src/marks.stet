@@ -23,8 +23,8 @@ pub type Portion =
 
 pub type Misread = time_or_heat | unclear_amount | no_name
 
-// `quantity` is the range of `words` that a change of servings rewrites, and is empty if there's
-// nothing to rewrite. `is_reserved` says that the mark names what was set aside, and `is_remainder`
+// `quantity` is the range of `words` that a change of servings rewrites, and is empty if no
+// amount is written. `is_reserved` says that the mark names what was set aside, and `is_remainder`
 // that it names what's left of an amount.
 pub data Mark {
   words: Text,
@@ -38,7 +38,8 @@ pub data Mark {
 // Words such as "the rest of the reserved", and the text that follows them.
 data Reference { rest: Str, is_remainder: Bool = false, is_reserved: Bool = false }
 
-const fillers: List<Text> = ["about", "roughly", "another", "a further", "an extra"]
+const fillers: List<Text> = ["about", "roughly"]
+const additions: List<Text> = ["another", "a further", "an extra"]
 const pointers: List<Text> = ["the", "that", "this", "those", "these"]
 const remainders: List<Text> = ["remaining", "rest of", "remainder of", "last of"]
 
@@ -87,11 +88,17 @@ fn read_share(text: Str) -> (Fraction, Str)? {
 
 // In these methods, `text` is the end of the mark's words that hasn't been read yet.
 fn Mark.interpret(edit self, words: Str) {
-  text = after_any(words, fillers) else words
+  added = after_any(words, additions)
+  text = added else after_any(words, fillers) else words
   if read_share(text) is some((share, rest)) { return @read_after_share(text, share, rest) }
   if is_reference(text) { return @read_reference(text, none) }
 
   if measure.read(text) is some((amount, rest)) { return @read_after_measure(text, amount, rest) }
+
+  // "Another egg" is one more, though no word says one.
+  if added is not none and measure.read("a {text}") is some((one, rest)) {
+    return @read_after_measure(words.last_bytes(text.size + 1), one, words.last_bytes(rest.size))
+  }
 
   // A number that wasn't read, as in "juice of 2 lemons", would silently be left unscaled.
   if names.without_note(text).words().any(numbers.starts_number)
@@ -257,5 +264,6 @@ pub fn Mark.name_for(self, amount: Measure) -> Text { @agree(@name, amount) }
 pub fn Mark.with_amount(self, amount: Measure) -> Text {
   require @measure() is not none
 
-  "{@words[..@quantity.0]}{amount.write()}{@agree(@words[@quantity.1..], amount)}"
+  before = @words[..@quantity.0].trim_end()
+  "{before} {amount.write()}{@agree(@words[@quantity.1..], amount)}".trim_start()
 }
