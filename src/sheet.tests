@@ -190,3 +190,10 @@ test "one more of anything is the same with or without its number" {
   expect (sheet.to_buy(), sheet.step(), sheet.said())
     == (plain.to_buy(), plain.step(), plain.said())
 }
+
+test "an amount in words that can't be scaled is flagged" {
+  sheet = doubled("Add [juice of half a lemon], [zest of one orange] and [cream of tartar].")
+  expect sheet.to_buy() == "cream of tartar"
+  expect sheet.notices.map(notice => copy notice.marks) == [[0], [1]]
+  expect is_refused("juice of a lemon")
+}
