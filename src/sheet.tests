@@ -197,3 +197,54 @@ test "an amount in words that can't be scaled is flagged" {
   expect sheet.notices.map(notice => copy notice.marks) == [[0], [1]]
   expect is_refused("juice of a lemon")
 }
+
+test "an amount that doesn't begin its mark is flagged, in words as in figures" {
+  amount = each(
+    "1",
+    "a",
+    "One",
+    "two",
+    "twenty-four",
+    "half",
+    "half a",
+    "a quarter of a",
+    "one-and-a-half",
+    "another",
+    "a dozen",
+    "half a pound of",
+  )
+  for start in [
+    "juice of", "zest and juice of", "juice from", "the juice of", "juice of about", "salt plus",
+  ] {
+    expect is_refused("{start} {amount} lemon")
+  }
+}
+
+test "so is an amount that comes after its name, or after some other word" {
+  expect is_refused(
+    each(
+      "flour (120 g)",
+      "flour, half a cup",
+      "eggs (2)",
+      "eggs, two large",
+      "salt, a pinch",
+      "just one egg",
+      "scant half cup milk",
+    )
+  )
+}
+
+test "a name that only sounds like an amount is listed" {
+  name = each(
+    "Chinese five spice",
+    "five-spice powder",
+    "three-cheese blend",
+    "splash of half and half",
+    "pecan halves",
+    "grade A syrup",
+    "juice of a few limes",
+  )
+  note = each("", ", one at a time", " for a 20 cm tin", " (00)", " (70% or more)", ", a good one")
+  sheet = doubled("[{name}{note}]")
+  expect sheet.to_buy() == name and sheet.said().is_empty()
+}
