@@ -34,6 +34,8 @@ Any other number stays as you wrote it, with no notice, as in `[1 lemon, cut int
 - it stands between a bare count and the name, as in `[4 (6 oz) steaks]` or `[2 large 150 g steaks]`
 - the mark counts cans, tins, jars, bottles, bags, packs, packets, sachets or blocks, as in `[1 can tomatoes (400 g)]`
 
+**An amount that doesn't begin its mark** is flagged in the same way, in figures or in words, as in `[juice of half a lemon]`, `[flour (120 g)]` or `[eggs, 2]`. Write `juice of [half a lemon]`. Vague words such as "a few" or "a couple" are no amount, and are never scaled.
+
 ## Keys
 | Key | What it does |
 |-|-|

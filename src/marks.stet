@@ -100,12 +100,7 @@ fn Mark.interpret(edit self, words: Str) {
     return @read_after_measure(words.last_bytes(text.size + 1), one, words.last_bytes(rest.size))
   }
 
-  // A number that wasn't read, as in "juice of 2 lemons", would silently be left unscaled.
-  if names.without_note(text).words().any(numbers.starts_number)
-      or measure.large_numbers.words().has(next_word(text).0) {
-    fail Misread.unclear_amount
-  }
-
+  if unscaled.hides_amount(text) { fail Misread.unclear_amount }
   @set_name(after_any(text, ["a little", "a few", "a bit of", "some"]) else text)
 }
 
@@ -217,7 +212,7 @@ fn Mark.read_reference(edit self, text: Str, share: Fraction?) {
     }
   }
 
-  if unscaled.has_second_amount(units.item, rest) { fail Misread.unclear_amount }
+  if unscaled.reference_hides_amount(rest) { fail Misread.unclear_amount }
   @set_name(rest)
   @meaning = if is_remainder {
     :portion(:of_rest(share else Fraction.of(1)))

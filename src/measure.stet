@@ -11,9 +11,8 @@ const number_words: List<Text> = [
   "one", "two", "three", "four", "five", "six", "seven", "eight", "nine", "ten", "eleven", "twelve",
 ]
 
-pub const large_numbers =
-  "thirteen fourteen fifteen sixteen seventeen eighteen nineteen twenty thirty "
-    + "forty fifty sixty seventy eighty ninety hundred"
+const large_numbers = "thirteen fourteen fifteen sixteen seventeen eighteen nineteen twenty thirty "
+  + "forty fifty sixty seventy eighty ninety hundred"
 
 const vague_words: List<Text> = ["little", "few", "bit", "couple", "touch"]
 

@@ -6,8 +6,13 @@ import ./names
 import ./numbers
 import ./units { Unit }
 
-// `bulk` is a weight or a volume. A `word` is in lower case, and may be a sign, such as a comma.
-type Term = count | bulk | sticks | word(Text)
+type Term =
+  | count    // 2, two, or the "half" of "half a lemon"
+  | article  // a, an or another, which may or may not mean one
+  | share    // a lone "half", as in "half lemon" or "half sliced"
+  | bulk     // a weight or a volume
+  | sticks
+  | word(Text)  // in lower case, or a sign such as a comma
 
 const joiners: List<Text> = ["plus", "and", "+", "&"]
 const hedges: List<Text> = ["about", "roughly", "around", "approx", "approximately", "~", "."]
@@ -33,12 +38,42 @@ pub fn has_second_amount(unit: Unit, rest: Str) -> Bool {
     is_second = match term {
       :word(_) => false
       :sticks => true
-      :count => is_added
+      :count | :article => is_added
+      :share => follows(terms[..at], ["plus", "+"])
       :bulk => not leads_to_each(terms[at + 1..])
         and (is_added or at >= name_start and not counts_containers(unit, rest))
     }
 
     if is_second { return true }
+  }
+
+  false
+}
+
+// `rest` is what follows "the" or "the remaining". A number may be part of the name that it refers
+// to, as in "the type 1 flour", but not in "the juice of 1 lemon".
+pub fn reference_hides_amount(rest: Str) -> Bool {
+  terms = read_terms(rest)
+  has_second_amount(units.item, rest) or any at in 0..terms.size {
+    terms[at] is not :word(_) and follows(terms[..at], ["of", "from"])
+  }
+}
+
+// For a mark that doesn't begin with an amount, such as "juice of a lemon" or "eggs (2)".
+pub fn hides_amount(words: Str) -> Bool {
+  name = names.without_note(words)
+  name.words().any(numbers.starts_number)
+    or read_terms(name).any(term => term is :count | :bulk | :sticks)
+    or reference_hides_amount(words)
+    or has_count_as_note(read_terms(words))
+}
+
+// That's "eggs (2)", "eggs, two large" or "salt, a pinch", but not "eggs, one at a time".
+fn has_count_as_note(terms: [Term]) -> Bool {
+  for at, term in terms {
+    if term is not :count | :article or not follows(terms[..at], ["(", ","]) { continue }
+    some(:word(next)) = terms.get(at + 1) else return true
+    if next == ")" or names.is_adjective(next) or units.named(next) is not none { return true }
   }
 
   false
@@ -85,7 +120,8 @@ fn read_terms(text: Str) -> List<Term> {
   lower = unicode.lower(text).replace("half and half", "half-and-half")
   var terms = List<Term>(), rest = lower.trim_start()
   while not rest.is_empty() {
-    (term, after) = read_amount(rest) else read_word(rest)
+    (word, after_word) = read_word(rest)
+    (term, after) = read_amount(rest) else (Term.word(word), after_word)
     terms.push(term)
     rest = after.trim_start()
   }
@@ -93,10 +129,11 @@ fn read_terms(text: Str) -> List<Term> {
   terms
 }
 
-fn read_word(text: Str) -> (Term, Str) {
-  letters = unicode.split_prefix_where(text, unicode.is_letter).0
+// Returns a word, or else one sign, and what follows it.
+fn read_word(text: Str) -> (Str, Str) {
+  letters = unicode.split_prefix_where(text, c => unicode.is_letter(c) or c.is_digit()).0
   word = if letters.is_empty() { text.first_chars(1) } else { letters }
-  (:word(word), text[word.size..])
+  (word, text[word.size..])
 }
 
 fn read_amount(text: Str) -> (Term, Str)? {
@@ -111,13 +148,19 @@ fn read_amount(text: Str) -> (Term, Str)? {
   }
 
   if read_unit(rest.trim_prefix("-")) is some(found) { return found }
-  if numbers.starts_number(text) and is_no_count(rest) {
-    return (:word(text[..text.size - rest.size]), rest)
+
+  number = text[..text.size - rest.size]
+  term: Term = if is_no_count(number, rest) {
+    :word(number)
+  } else if word is "a" | "an" | "another" {
+    :article
+  } else if is_share and next_word(rest).0 is not "a" | "an" | "the" | "of" {
+    :share
+  } else {
+    :count
   }
 
-  // The "half" of "half a lemon" is a count, but not that of "half sliced" or "half-and-half".
-  if is_share and next_word(rest).0 is not "a" | "an" | "the" | "of" { return none }
-  (:count, rest)
+  (term, rest)
 }
 
 fn read_unit(text: Str) -> (Term, Str)? {
@@ -132,8 +175,17 @@ fn read_unit(text: Str) -> (Term, Str)? {
   if units.is_weight_or_volume(word) { (:bulk, rest.trim_prefix(".")) } else { none }
 }
 
-// Returns true if the number before this text is a time, a temperature, a length or a percentage.
-fn is_no_count(text: Str) -> Bool {
-  :word(word) = read_word(text.trim_start().trim_prefix("-")).0 else return false
-  word is "mm" | "cm" | "inch" | "inches" | "%" or units.is_time_or_heat(word)
+// Returns true for a time, a temperature, a length or a percentage, and for a number that's part of
+// a name, as in "00 flour", "five spice", "three-cheese blend" or "half-and-half".
+fn is_no_count(number: Str, rest: Str) -> Bool {
+  next = read_word(rest.trim_start().trim_prefix("-")).0
+  if number == "00" or next is "spice" | "fat" { return true }
+  if numbers.starts_number(number) {
+    return next is "mm" | "cm" | "inch" | "inches" | "%" or units.is_time_or_heat(next)
+  }
+
+  is_longer_number = measure.is_number_word(next)
+    or measure.share_size(next) is not none
+    or rest.starts_with("-and-a")
+  rest.starts_with("-") and not is_longer_number
 }
