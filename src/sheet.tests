@@ -248,3 +248,11 @@ test "a name that only sounds like an amount is listed" {
   sheet = doubled("[{name}{note}]")
   expect sheet.to_buy() == name and sheet.said().is_empty()
 }
+
+test "a vague portion is flagged, and takes nothing" {
+  vague = each("some of the sugar", "a little of the sugar", "most of the sugar")
+  sheet = doubled("Weigh [200 g sugar]. Add [{vague}], then [the remaining sugar].")
+  expect sheet.to_buy() == "400 g sugar"
+  expect sheet.said() == ["“{vague}” needs an amount. Give a share, a weight or a measure."]
+  expect sheet.step().ends_with("Add {vague}, then the remaining sugar (400 g).")
+}
