@@ -256,3 +256,41 @@ test "a vague portion is flagged, and takes nothing" {
   expect sheet.said() == ["“{vague}” needs an amount. Give a share, a weight or a measure."]
   expect sheet.step().ends_with("Add {vague}, then the remaining sugar (400 g).")
 }
+
+fn takes_nothing_and_says_so(portion: Str) -> Bool {
+  sheet = doubled("Weigh [200 g caster sugar]. Add [{portion}], then [the remaining sugar].")
+  sheet.to_buy() == "400 g caster sugar"
+    and sheet.step().ends_with("the remaining sugar (400 g).")
+    and sheet.said() is [message]
+    and message.contains("needs an amount")
+}
+
+test "a part that can't be measured is flagged, and is never bought" {
+  part = each(
+    "Some of",
+    "a little more of",
+    "a bit of",
+    "a few spoons of",
+    "a lot of",
+    "a spoonful of",
+    "2 heaped ladles of",
+    "nearly all",
+    "what's left of",
+  )
+  whole = each("the sugar", "the caster sugar, sifted", "the remaining sugar", "reserved sugar")
+  expect takes_nothing_and_says_so("{part} {whole}")
+}
+
+type Letters = List<u8> where 1 <= it.size <= 8
+
+test "no word for a part of an earlier amount puts it on the list" (letters: Letters) {
+  word = letters.map(letter => "{Char('a' + letter % 26)}").join("")
+  count = each("", "a ", "2 ", "1 cup ", "some ")
+  expect doubled("[200 g sugar] [{count}{word} of the sugar]").to_buy() == "400 g sugar"
+}
+
+test "a name with of in it is still listed" {
+  sheet = doubled("[100 g hen of the woods] [fruits of the forest] [a bit of butter] [some salt]")
+  expect sheet.to_buy() == "200 g hen of the woods; fruits of the forest; butter; salt"
+  expect sheet.said().is_empty()
+}
