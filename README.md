@@ -36,6 +36,8 @@ Any other number stays as you wrote it, with no notice, as in `[1 lemon, cut int
 
 **An amount that doesn't begin its mark** is flagged in the same way, in figures or in words, as in `[juice of half a lemon]`, `[flour (120 g)]` or `[eggs, 2]`. Write `juice of [half a lemon]`. Vague words such as "a few" or "a couple" are no amount, and are never scaled.
 
+**A vague portion** is flagged as needing an amount, and takes nothing. That's `[some of the sugar]`, `[most of the sugar]`, or any other part of an earlier ingredient that has no share, count or known unit, such as `[a spoonful of the sugar]`.
+
 ## Keys
 | Key | What it does |
 |-|-|

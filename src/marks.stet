@@ -21,7 +21,7 @@ pub type Portion =
   | of_reserved(Fraction)  // half the reserved sugar
   | measured(Measure)      // 50 g of the sugar
 
-pub type Misread = time_or_heat | unclear_amount | no_name
+pub type Misread = time_or_heat | unclear_amount | vague_portion | no_name
 
 // `quantity` is the range of `words` that a change of servings rewrites, and is empty if no
 // amount is written. `is_reserved` says that the mark names what was set aside, and `is_remainder`
@@ -42,6 +42,14 @@ const fillers: List<Text> = ["about", "roughly"]
 const additions: List<Text> = ["another", "a further", "an extra"]
 const pointers: List<Text> = ["the", "that", "this", "those", "these"]
 const remainders: List<Text> = ["remaining", "rest of", "remainder of", "last of"]
+
+// "Of" always makes one of these a portion, but "a bit of butter" is just some butter.
+const vague_parts: List<Text> = ["some", "most", "any", "much", "more", "part", "a little", "a few"]
+
+const vague_amounts: List<Text> = [
+  "a bit of", "a couple of", "a touch of", "a lot of", "a portion of", "a small amount of",
+  "plenty of",
+]
 
 pub fn read(bracketed: Str) -> Mark {
   words = bracketed.words().list().join(" ")
@@ -90,6 +98,7 @@ fn read_share(text: Str) -> (Fraction, Str)? {
 fn Mark.interpret(edit self, words: Str) {
   added = after_any(words, additions)
   text = added else after_any(words, fillers) else words
+  if is_vague_portion(text) { fail Misread.vague_portion }
   if read_share(text) is some((share, rest)) { return @read_after_share(text, share, rest) }
   if is_reference(text) { return @read_reference(text, none) }
 
@@ -107,6 +116,15 @@ fn Mark.interpret(edit self, words: Str) {
 fn is_reference(text: Str) -> Bool {
   (after_any(text, pointers) else after_any(text, remainders) else after(text, "reserved"))
     is not none
+}
+
+fn is_vague_portion(text: Str) -> Bool {
+  if after_any(text, vague_parts) is some(rest)
+      and (after(rest, "of") is not none or is_reference(rest)) {
+    return true
+  }
+
+  after_any(text, vague_amounts) is some(rest) and is_reference(rest)
 }
 
 fn Mark.read_after_share(edit self, text: Str, share: Fraction, after_share: Str) {
@@ -172,20 +190,27 @@ fn measure_problem(amount: Measure, rest: Str) -> Misread? {
   }
 }
 
-fn Mark.skip_reference(edit self, text: Str) -> Reference {
+fn Reference.read(text: Str) -> Reference {
   var found = Reference { rest: text }
   loop {
     if after_any(found.rest, pointers) is some(next) {
       found.rest = next
     } else if (after_any(found.rest, remainders) else after_any(found.rest, ["other", "last"]))
         is some(next) {
-      (found.rest, found.is_remainder, @is_remainder) = (next, true, true)
+      (found.rest, found.is_remainder) = (next, true)
     } else if after_any(found.rest, ["reserved", "set-aside"]) is some(next) {
-      (found.rest, found.is_reserved, @is_reserved) = (next, true, true)
+      (found.rest, found.is_reserved) = (next, true)
     } else {
       return found
     }
   }
+}
+
+fn Mark.skip_reference(edit self, text: Str) -> Reference {
+  found = Reference.read(text)
+  @is_remainder = @is_remainder or found.is_remainder
+  @is_reserved = @is_reserved or found.is_reserved
+  found
 }
 
 fn Mark.read_reference(edit self, text: Str, share: Fraction?) {
@@ -232,6 +257,19 @@ fn Mark.take_from_earlier(edit self) {
 fn Mark.set_name(edit self, text: Str) {
   @name = names.without_note(text)
   if @name.is_empty() { fail Misread.no_name }
+}
+
+// Returns the "sugar" of "spoonful of the sugar" or "nearly all the sugar". Only the rest of the
+// recipe can tell such a portion from a name such as "hen of the woods".
+pub fn Mark.name_of_whole(self) -> Str? {
+  var rest = @name[..]
+  loop {
+    if after_any(rest, ["of", "all", "both"]) is some(whole) and is_reference(whole) {
+      return Reference.read(whole).rest
+    }
+
+    rest = try rest.cut(' ').1
+  }
 }
 
 // Returns the amount that the mark spells out, if it has one.

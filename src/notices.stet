@@ -41,6 +41,7 @@ fn message(flag: Flag, recipe: Recipe, pantry: Pantry, amounts: Amounts) -> Text
     :misread(:time_or_heat) =>
       "{quoted} is a time or a temperature, so it isn't scaled. It needs no brackets."
     :misread(:unclear_amount) => "{quoted} isn't listed or scaled. Begin it with one plain amount."
+    :misread(:vague_portion) => "{quoted} needs an amount. Give a share, a weight or a measure."
     :misread(:no_name) => "{quoted} doesn't name an ingredient."
     :unknown | :no_amount => "{quoted} comes before any amount of {mark.name}."
     :ambiguous(first, second) => {

@@ -89,6 +89,8 @@ pub fn follow(recipe: Recipe) -> Pantry {
 }
 
 fn Pantry.apply(edit self, at: Size, mark: Mark, is_set_aside: Bool) -> Use {
+  if @is_vague_portion(mark) { fail Problem.misread(:vague_portion) }
+
   match mark.meaning {
     :fresh(total) => @add_batch(@introduce(at, mark), at, total, :bought)
     :fresh_share(share, total) => {
@@ -107,6 +109,15 @@ fn Pantry.apply(edit self, at: Size, mark: Mark, is_set_aside: Bool) -> Use {
     }
     :misread(reason) => fail Problem.misread(reason)
   }
+}
+
+// Returns true if what reads as a new ingredient is a part of an earlier one.
+fn Pantry.is_vague_portion(self, mark: Mark) -> Bool {
+  if mark.meaning is not :fresh(_) | :fresh_share(..) | :unmeasured { return false }
+
+  whole = mark.name_of_whole() else return false
+  _ = @find(whole) catch problem { return problem is not :unknown }
+  true
 }
 
 // Returns the ingredient with just this name, which is added if it's new.
