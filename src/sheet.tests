@@ -294,3 +294,15 @@ test "a name with of in it is still listed" {
   expect sheet.to_buy() == "200 g hen of the woods; fruits of the forest; butter; salt"
   expect sheet.said().is_empty()
 }
+
+const forgotten_cheese =
+  "set aside and never used again: the cheese. Use it as [the reserved cheese]."
+
+test "what I keep back is flagged until I use it" {
+  start =
+    "Grate [100 g cheese]. Keep [a quarter of the cheese] back. Stir in [the remaining cheese]."
+  expect doubled(start).said() == [forgotten_cheese]
+
+  sheet = doubled("{start} Top with [the reserved cheese].")
+  expect sheet.said().is_empty() and sheet.step().ends_with("the reserved cheese (50 g).")
+}
