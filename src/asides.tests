@@ -32,3 +32,25 @@ test "what was mixed is remembered to the end of its step" {
 test "a greased tin isn't an ingredient" {
   expect set_aside("Chop [ham]. Grease a tin with [butter]. Set aside.") == ""
 }
+
+test "back and to one side take the same marks as aside" {
+  cue = each("back", "to one side")
+  expect set_aside("Beat [egg] and keep [salt], [oil], and [rum] {cue}.") == "salt oil rum"
+  expect set_aside("Keep [salt] and a little of [oil] {cue}.") == "salt oil"
+  expect set_aside("Mix [egg] and [salt], and keep it {cue}.") == "egg+salt"
+  expect set_aside("Set [salt] aside and hold [oil] {cue}.") == "salt oil"
+  expect set_aside("Keep [salt] aside and [oil] to one side.") == "salt oil"
+}
+
+test "another back or side sets nothing aside" {
+  method = each(
+    "Keep warm, then pour [sauce] back into the pan.",
+    "Keep [sauce] warm and pour it back.",
+    "Keep pouring [sauce] back over the meat.",
+    "Keep [sauce] at the back of the stove.",
+    "Hold [sauce] on a back burner.",
+    "Push [onions] to one side of the pan.",
+    "Brown [fish] on one side.",
+  )
+  expect set_aside(method) == ""
+}

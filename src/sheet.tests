@@ -306,3 +306,19 @@ test "what I keep back is flagged until I use it" {
   sheet = doubled("{start} Top with [the reserved cheese].")
   expect sheet.said().is_empty() and sheet.step().ends_with("the reserved cheese (50 g).")
 }
+
+test "each way to set something aside gives one notice, which using it clears" {
+  verb = each("Keep", "Then hold", "Stir, keeping", "Stir well, holding about")
+  cue = each("back", "aside", "to one side")
+  mark = "[a quarter of the cheese]"
+  for words in [
+    "{mark} {cue}",
+    "{cue} {mark}",
+    "{mark} {cue} for later",
+    "{cue} {mark} for later",
+  ] {
+    start = "Grate [100 g cheese]. {verb} {words}, and stir in [the remaining cheese]."
+    expect doubled(start).said() == [forgotten_cheese]
+    expect doubled("{start} Top with [the reserved cheese].").said().is_empty()
+  }
+}
