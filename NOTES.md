@@ -28,7 +28,7 @@
 - A teaspoon is 5 ml, a tablespoon 15 ml and a cup 240 ml. Weights and volumes are never converted to each other, and nor are grams and ounces, or pints and anything else.
 - A range such as "2-3 eggs" and a number with a comma are flagged, and are neither listed nor scaled. A lone "c" is Celsius, and not a cup.
 - In a mark that begins with no amount, a number in the name is flagged, unless it's in words and is joined to the name, as in "three-cheese blend", or is the five of "five spice". "A" counts as one after "of", "from", "plus" or "and".
-- Things are set aside by "aside", "reserve", "reserving", "keep back", "hold back" and "for later". If those words name no mark, they mean the marks just before, which count as used when any one of them is. Sentences that begin with "grease" or "line" set nothing aside.
+- If the words that set something aside name no mark, they mean the marks just before, which count as used when any one of them is. Sentences that begin with "grease" or "line" set nothing aside.
 - Only a mark uses something again. A portion that's set aside needs a mark that says which part is meant, as "the reserved sugar" and "the melted butter" do.
 - Something that's first marked with "the" as it's set aside, such as "the pasta water", is made along the way. The side panel says so, and the card's list leaves it out.
 - At the original servings nothing is rounded, so a third of 100 g is 33⅓ g. At others an amount moves by at most 4%, or by up to a quarter if it's small for its unit, so that 1¾ pinches become 2, and ⅞ of a lemon becomes 1. Nothing is rounded to zero. The parts of a reserved portion are rounded from that portion as it's shown.

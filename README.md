@@ -38,6 +38,11 @@ Any other number stays as you wrote it, with no notice, as in `[1 lemon, cut int
 
 **A vague portion** is flagged as needing an amount, and takes nothing. That's `[some of the sugar]`, `[most of the sugar]`, or any other part of an earlier ingredient that has no share, count or known unit, such as `[a spoonful of the sugar]`.
 
+**These words set something aside,** and no others do:
+- "aside", "to one side" and "for later", but not "to one side of the pan"
+- "reserve" and "reserving"
+- "keep", "keeping", "hold" or "holding" with "back", as in `keep back [2 eggs]` or `keep [a quarter of the cheese] back`. Only what's kept may come between them, so "keep warm, then pour it back" sets nothing aside
+
 ## Keys
 | Key | What it does |
 |-|-|

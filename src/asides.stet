@@ -9,6 +9,7 @@ const verbs: List<Text> = [
   "hold", "holding",
 ]
 
+const keeping_verbs: List<Text> = ["keep", "keeping", "hold", "holding"]
 const tin_words: List<Text> = ["grease", "line"]
 const sentence_ends = ascii_set(".;!?")
 
@@ -40,18 +41,20 @@ pub fn find(recipe: Recipe) -> List<List<Size>> {
 }
 
 fn read_sentence(sentence: [Token], edit latest: List<Size>, edit groups: List<List<Size>>) {
-  var has_marks = false, named = List<Size>()
+  // "Keep [A] back for later" says twice that A is set aside, and `done` makes that count once.
+  var has_marks = false, done = List<Size>()
   for at, token in sentence {
-    if token is :mark(mark) and not named.has(mark) {
+    if token is :mark(mark) and not done.has(mark) {
       if not has_marks { latest = [] }
       has_marks = true
       latest.push(mark)
     }
 
-    between = objects_before_cue(sentence[..=at]) else continue
+    between = objects_before_cue(sentence[..=at], sentence[at + 1..]) else continue
     named = if between.is_empty() { objects_after_cue(sentence[at + 1..]) } else { between }
-    groups.extend(named.map(mark => [mark]))
+    groups.extend(named.filter(mark => not done.has(mark)).map(mark => [mark]))
     if named.is_empty() and not latest.is_empty() { groups.push(latest) }
+    done.extend(if named.is_empty() { latest } else { named })
     latest = []
   }
 }
@@ -80,18 +83,42 @@ fn begins_with(tokens: [Token], words: [Text]) -> Bool {
 
 // If these tokens end with words that set something aside, returns the marks inside those words,
 // as in "put [A] aside" or "keep [A] for later".
-fn objects_before_cue(tokens: [Token]) -> List<Size>? {
+fn objects_before_cue(tokens: [Token], after: [Token]) -> List<Size>? {
   :word(last) = tokens[tokens.size - 1] else return none
   if last is "reserve" | "reserving" { return [] }
 
+  before = tokens[..tokens.size - 1]
   is_cue = last == "aside"
-    or last == "later" and ends_with_word(tokens[..tokens.size - 1], ["for"])
-    or last == "back"
-      and ends_with_word(tokens[..tokens.size - 1], ["keep", "keeping", "hold", "holding"])
+    or last == "later" and ends_with_word(before, ["for"])
+    or last == "back" and ends_with_keeping(before)
+    or last == "side"
+      and before.last_items(2) == [:word("to"), :word("one")]
+      and not begins_with(after, ["of"])
   if not is_cue { return none }
 
   verb = tokens.find_last_where(token => token is :word(word) and verbs.has(word)) else return []
   tokens[verb..].filter_map(token => if token is :mark(mark) { mark } else { none })
+}
+
+// Returns true if the tokens end with "keep" or "hold", and then no more than what's kept. So
+// "back" sets nothing aside in "keep warm, then pour [A] back" or "keep pouring [A] back".
+fn ends_with_keeping(tokens: [Token]) -> Bool {
+  verb = tokens.find_last_where(token => token is :word(word) and keeping_verbs.has(word))
+    else return false
+  kept = tokens[verb + 1..]
+  if kept.first() is some(:word(word)) and word.ends_with("ing") { return false }
+  if ends_with_word(kept, ["the"]) { return false }
+
+  for at, token in kept {
+    :word(word) = token else continue
+    if not clause_words.has(word) { continue }
+    is_in_list = word is "and" | ","
+      and kept[..at].last_where(earlier => earlier != :word(",")) is some(:mark(_))
+      and kept[at..].any(later => later is :mark(_))
+    if not is_in_list { return false }
+  }
+
+  true
 }
 
 fn ends_with_word(tokens: [Token], words: [Text]) -> Bool {
