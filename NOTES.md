@@ -5,6 +5,7 @@
 - If the same ingredient is measured twice, which amount is "half the sugar" half of? Here it's the latest one.
 - Does "set aside" cover only a spare part of an ingredient, or also something made along the way? Here it covers both, and any part of a divided ingredient that's left over is pointed out too.
 - In `[1 can tomatoes plus 100 ml water]`, is 100 ml a size, since the mark counts cans? Here it's a second amount, or the water would be left unscaled with no notice. After "plus", "and" or "+", only "each" makes a size.
+- Is `[zest of the lemon]` a portion of an earlier lemon? Here it is, so it's flagged as needing an amount, and isn't listed. `zest of [the lemon]` gives no notice.
 
 ## Rules that must always hold
 1. The portions of a divided ingredient, with whatever is left, add up exactly to its total. That's true of the rounded amounts that I'm shown, too.

@@ -31,7 +31,7 @@ Your words are read by short lists of English words, so unusual wording can be m
 
 Any other number stays as you wrote it, with no notice, as in `[1 lemon, cut into 8 wedges]`. So does **a size**. A weight or a volume is a size if:
 - "each" follows it, as in `[2 salmon fillets (150 g each)]`
-- it stands between a bare count and the name, as in `[4 (6 oz) steaks]` or `[2 large 150 g steaks]`
+- it stands between a bare count and the name, as in `[4 (6 oz) steaks]`. Only a common word such as "large" or "boneless" may come before it
 - the mark counts cans, tins, jars, bottles, bags, packs, packets, sachets or blocks, as in `[1 can tomatoes (400 g)]`
 
 **An amount that doesn't begin its mark** is flagged in the same way, in figures or in words, as in `[juice of half a lemon]`, `[flour (120 g)]` or `[eggs, 2]`. Write `juice of [half a lemon]`. Vague words such as "a few" or "a couple" are no amount, and are never scaled.

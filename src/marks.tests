@@ -148,3 +148,10 @@ test "a share after the other may be an amount, or part of a name" {
   name = each("half and half", "half-and-half", "half fat milk")
   expect means("the remaining {name}", name, :portion(:of_rest(Fraction.of(1))))
 }
+
+test "a size may follow a word that describes the thing" {
+  word = each("Large", "mini", "skin-on", "thick boneless")
+  expect scaled("1 {word} 150 g fillet", 2) == "2 {word} 150 g fillets"
+  expect scaled("1 {word} (6 oz) fillet", 2) == "2 {word} (6 oz) fillets"
+  expect scaled("1 dozen (2 oz) rolls", 2) == "2 dozen (2 oz) rolls"
+}

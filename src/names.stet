@@ -26,9 +26,11 @@ const irregular: List<(Text, Text)> = [
 const note_starts: List<Text> = [",", " (", " at ", " for ", " to ", " from "]
 
 // These may come before a size, as in "2 large (6 oz) steaks".
-const adjectives = "large small medium big extra thick thin whole fresh ripe lean boneless skinless"
+const adjectives =
+  "large small medium big extra mini jumbo thick thin whole fresh frozen ripe lean "
+    + "boneless skinless bone-in skin-on free-range"
 
-pub fn is_adjective(word: Str) -> Bool { adjectives.words().has(word) }
+pub fn is_adjective(word: Str) -> Bool { adjectives.words().has(word.lower_ascii()) }
 
 fn takes_es(word: Str) -> Bool {
   ["ch", "sh", "ss", "x"].any(ending => word.ends_with(ending))

@@ -32,7 +32,8 @@ const name_links: List<Text> = ["x", "×", "of", "the", "remaining", "reserved"]
 // `rest` is what follows the mark's first amount, which is in `unit`.
 pub fn has_second_amount(unit: Unit, rest: Str) -> Bool {
   terms = read_terms(rest)
-  name_start = if unit == units.item { find_name(terms) else 0 } else { 0 }
+  is_bare_count = unit == units.item or unit.singular == "dozen"
+  name_start = if is_bare_count { find_name(terms) else 0 } else { 0 }
   for at, term in terms {
     is_added = follows(terms[..at], joiners)
     is_second = match term {
@@ -131,6 +132,8 @@ fn read_terms(text: Str) -> List<Term> {
 
 // Returns a word, or else one sign, and what follows it.
 fn read_word(text: Str) -> (Str, Str) {
+  if text.cut(' ') is (first, some(rest)) and names.is_adjective(first) { return (first, rest) }
+
   letters = unicode.split_prefix_where(text, c => unicode.is_letter(c) or c.is_digit()).0
   word = if letters.is_empty() { text.first_chars(1) } else { letters }
   (word, text[word.size..])
