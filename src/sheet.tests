@@ -322,3 +322,18 @@ test "each way to set something aside gives one notice, which using it clears" {
     expect doubled("{start} Top with [the reserved cheese].").said().is_empty()
   }
 }
+
+const vocabulary: List<Text> = [
+  "the ", "other ", "last ", "remaining ", "reserved ", "another ", "some ", "of ", "from ", "a ",
+  "half ", "two ", "thirds ", "and ", "plus ", "1/2 ", "0 ", "2", "g ", "cup ", "can ", "each ",
+  "large ", "eggs ", "É", "İ", "(", ") ", ", ", "-",
+]
+
+test "any mix of these words gives a sheet, and the other ones are never bought" (
+  choices: List<u8>,
+) {
+  words = choices.first_items(8).map(choice => vocabulary[choice % vocabulary.size]).join("")
+  start = "Take [6 eggs]. Keep [half the eggs] back."
+  expect doubled("{start} Add [{words}].").to_buy().contains("eggs")
+  expect doubled("{start} Add [the other {words}].").to_buy() == "12 eggs"
+}
