@@ -136,6 +136,9 @@ test "a weight that's near a size isn't taken for one" {
   expect read(words).meaning == :misread(:unclear_amount)
 }
 
+expect read("1 leek and 1 fat clove garlic").meaning == :misread(:unclear_amount)
+expect read("1 leek and a spice bag").meaning == :misread(:unclear_amount)
+
 test "each kind of container has a size" {
   container = each("can", "tin", "jar", "bottle", "bag", "pack", "packet", "sachet", "block")
   expect scaled("1 {container} jelly (400 g)", 2) == "2 {container}s jelly (400 g)"

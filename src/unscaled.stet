@@ -182,7 +182,7 @@ fn read_unit(text: Str) -> (Term, Str)? {
 // a name, as in "00 flour", "five spice", "three-cheese blend" or "half-and-half".
 fn is_no_count(number: Str, rest: Str) -> Bool {
   next = read_word(rest.trim_start().trim_prefix("-")).0
-  if number == "00" or next is "spice" | "fat" { return true }
+  if (number, next) is ("00", _) | ("five" | "5", "spice") | ("half", "fat") { return true }
   if numbers.starts_number(number) {
     return next is "mm" | "cm" | "inch" | "inches" | "%" or units.is_time_or_heat(next)
   }
