@@ -60,4 +60,4 @@ Any other number stays as you wrote it, with no notice, as in `[1 lemon, cut int
 - Changing the servings never changes your text. Back at the original servings, the list, the steps and the notices are the same as if you'd never left, and each mark has the words that were read from it.
 
 ## What's only tested
-Reading marks, the order and the sums of the shopping list, finding what's set aside, the card's layout, the screen and saving. That a fraction is reduced by a true divisor is checked on every call.
+Reading marks, noticing amounts that can't be scaled, keeping portions off the shopping list, the order and the sums of that list, finding what's set aside, the card's layout, the screen and saving. That a fraction is reduced by a true divisor is checked on every call.
