@@ -1,11 +1,7 @@
 # Notes
 
 ## Open questions about the spec
-- The spec doesn't say what a mark looks like. Here it's square brackets around the cook's own words, as in `melt [100 g of butter]`.
-- If the same ingredient is measured twice, which amount is "half the sugar" half of? Here it's the latest one.
-- Does "set aside" cover only a spare part of an ingredient, or also something made along the way? Here it covers both, and any part of a divided ingredient that's left over is pointed out too.
-- In `[1 can tomatoes plus 100 ml water]`, is 100 ml a size, since the mark counts cans? Here it's a second amount, or the water would be left unscaled with no notice. After "plus", "and" or "+", only "each" makes a size.
-- Is `[zest of the lemon]` a portion of an earlier lemon? Here it is, so it's flagged as needing an amount, and isn't listed. `zest of [the lemon]` gives no notice.
+None.
 
 ## Rules that must always hold
 1. The portions of a divided ingredient, with whatever is left, add up exactly to its total. That's true of the rounded amounts that I'm shown, too.
@@ -19,6 +15,10 @@
 9. Taking a portion of an earlier amount never adds to what I have to buy.
 
 ## Other rules
+- If an ingredient is measured twice, "half the sugar" is half of the latest amount.
+- "Set aside" covers a spare part of an ingredient, and also something made along the way. Any part of a divided ingredient that's left over is pointed out too.
+- After "plus", "and" or "+", only "each" makes a size, even in a mark that counts cans.
+- `[zest of the lemon]` is a portion of an earlier lemon, so it's flagged as needing an amount, and isn't listed. `zest of [the lemon]` gives no notice.
 - An amount that's never divided counts as used whole. Amounts of one name are added up on the list, whatever their case or plural.
 - A name ends at a comma, a parenthesis, or "at", "for", "to" or "from". What follows is a note, and isn't listed or scaled. A parenthesis that follows only a word such as "large", as in "large (6 oz) steaks", is part of the name.
 - A later mark may shorten a name, as "the sugar" does "caster sugar". If that could mean two ingredients, it's flagged.
