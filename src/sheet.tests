@@ -1,4 +1,5 @@
 // Everyday wording, from what the cook types to what the card says.
+import ./card
 
 // Returns the sheet for 8 of a step that's written for 4.
 fn doubled(step: Str) -> Sheet { Sheet.new(recipe.read("Serves 4\n{step}"), 8) }
@@ -336,4 +337,32 @@ test "any mix of these words gives a sheet, and the other ones are never bought"
   start = "Take [6 eggs]. Keep [half the eggs] back."
   expect doubled("{start} Add [{words}].").to_buy().contains("eggs")
   expect doubled("{start} Add [the other {words}].").to_buy() == "12 eggs"
+}
+
+// Returns the lines of the card's list, which say what's divided.
+fn Sheet.listed(self) -> List<Text> {
+  card.write(self).lines().filter_map(line => line.strip_prefix("- ").map(entry => copy entry))
+}
+
+test "the chicken is the boneless chicken thighs" {
+  sheet = doubled(
+    "Cube [600 g boneless chicken thighs]. Fry [half the chicken], then [the remaining chicken]."
+  )
+  expect sheet.step().ends_with("Fry half the chicken (600 g), then the remaining chicken (600 g).")
+  expect sheet.said().is_empty()
+}
+
+test "the chicken could be the thighs or the stock, and takes from neither" {
+  sheet = doubled(
+    "Brown [600 g boneless chicken thighs]. Add [500 ml chicken stock]. Add [half the chicken]."
+  )
+  expect sheet.step().ends_with("Add half the chicken.")
+  expect sheet.listed() == ["1.2 kg boneless chicken thighs", "1 litre chicken stock"]
+  expect sheet.said()
+    == ["“half the chicken” could be the boneless chicken thighs or the chicken stock."]
+}
+
+test "the chocolate is the dark chocolate chips that I set aside" {
+  sheet = doubled("Melt [200 g dark chocolate chips] and set aside. Pour in [the chocolate].")
+  expect sheet.listed() == ["400 g dark chocolate chips"] and sheet.said().is_empty()
 }
