@@ -145,3 +145,35 @@ test "the remaining half is flagged if less than half remains" {
   expect problems("[90 g sugar] [two thirds of the sugar] [the remaining half of the sugar]")
     == [:left_over(0), :too_much(0, Fraction.of(1, 2), Fraction.of(1, 3))]
 }
+
+// Some of these words end or begin with others, which mustn't make them match.
+const name_words: List<Text> = ["nut", "walnut", "nutmeg", "oil"]
+
+type Name = List<u8> where 1 <= it.size <= 4
+type Names = List<Name> where 1 <= it.size <= 4
+
+fn words_of(name: Name) -> List<Text> { name.map(at => copy name_words[at % name_words.size]) }
+
+test "a portion comes from the exact name, or the only one that has its words, or from none" (
+  drawn: Names,
+) {
+  var earlier = List<List<Text>>()
+  for name in drawn { earlier.push_unique(words_of(name)) }
+  method = earlier.map(name => "[100 g {name.join(" ")}]").join(" ")
+  for start in 0..earlier[0].size {
+    for end in start + 1..=earlier[0].size {
+      run = earlier[0][start..end]
+      fits =
+        earlier.filter(name => any at in 0..name.size { name[at..].first_items(run.size) == run })
+      meant = earlier.find_where(name => name == run) else if fits.size == 1 { 0 } else { none }
+
+      pantry = followed("{method} [all the {run.join(" ")}]")
+      expect pantry.batches.find_where(batch => not batch.takers.is_empty()) == meant
+      expect if meant is none {
+        pantry.flags is [Flag { problem: :ambiguous(..), .. }]
+      } else {
+        pantry.flags.is_empty()
+      }
+    }
+  }
+}
