@@ -13,6 +13,7 @@ None.
 7. What I've written isn't lost unless I choose to discard it.
 8. An amount that I marked is scaled whole, or I'm told that it isn't.
 9. Taking a portion of an earlier amount never adds to what I have to buy.
+10. A portion is never taken from one ingredient when its words fit another just as well.
 
 ## Other rules
 - If an ingredient is measured twice, "half the sugar" is half of the latest amount.
@@ -21,7 +22,7 @@ None.
 - `[zest of the lemon]` is a portion of an earlier lemon, so it's flagged as needing an amount, and isn't listed. `zest of [the lemon]` gives no notice.
 - An amount that's never divided counts as used whole. Amounts of one name are added up on the list, whatever their case or plural.
 - A name ends at a comma, a parenthesis, or "at", "for", "to" or "from". What follows is a note, and isn't listed or scaled. A parenthesis that follows only a word such as "large", as in "large (6 oz) steaks", is part of the name.
-- A later mark may shorten a name, as "the sugar" does "caster sugar". If that could mean two ingredients, it's flagged.
+- A later mark may use any unbroken run of whole words from an earlier name, and a hyphenated word is one word. An ingredient with exactly that name wins. Otherwise, if the words fit two ingredients, the mark is flagged.
 - A portion has to come after its amount. One that's flagged takes nothing.
 - "Another", "a further" and "an extra" add to the list, and with no number they add one.
 - "The other" and "the last" mean "the remaining", and "that", "this", "those" and "these" mean "the".

@@ -92,11 +92,10 @@ pub fn key(name: Str) -> Text {
   lower.words().map(word => singular(word)).join(" ")
 }
 
-// Returns true if `short` may stand for `full`, as "sugar" may for "caster sugar", and "garlic" for
-// "garlic clove". Both are keys.
+// Returns true if `short` is a run of whole words from `full`, as "chicken" is from "boneless
+// chicken thigh". Both are keys. The first test saves building two texts for most names.
 pub fn is_short_for(short: Str, full: Str) -> Bool {
-  full.strip_suffix(short) is some(start) and start.ends_with(" ")
-    or full.strip_prefix(short) is some(end) and end.starts_with(" ")
+  full.contains(short) and " {full} ".contains(" {short} ")
 }
 
 // Drops a word of a key that only says what was done to the ingredient, as in "melted butter" or
