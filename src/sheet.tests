@@ -1,8 +1,12 @@
 // Everyday wording, from what the cook types to what the card says.
 import ./card
 
-// Returns the sheet for 8 of a step that's written for 4.
-fn doubled(step: Str) -> Sheet { Sheet.new(recipe.read("Serves 4\n{step}"), 8) }
+// Returns the sheet of a step that's written for 4.
+fn for_servings(step: Str, servings: Servings) -> Sheet {
+  Sheet.new(recipe.read("Serves 4\n{step}"), servings)
+}
+
+fn doubled(step: Str) -> Sheet { for_servings(step, 8) }
 
 fn Sheet.to_buy(self) -> Text {
   @items.filter(item => item.is_bought).map(item => item.text()).join("; ")
@@ -365,4 +369,12 @@ test "the chicken could be the thighs or the stock, and takes from neither" {
 test "the chocolate is the dark chocolate chips that I set aside" {
   sheet = doubled("Melt [200 g dark chocolate chips] and set aside. Pour in [the chocolate].")
   expect sheet.listed() == ["400 g dark chocolate chips"] and sheet.said().is_empty()
+}
+
+test "an x keeps a count apart from the size that follows it" {
+  step = "Add [a 400 g can of tomatoes]."
+  expect doubled(step).step() == "Add 2 x 400 g cans of tomatoes."
+  expect doubled(step).listed() == ["2 x 400 g cans of tomatoes"]
+  expect for_servings(step, 4).step() == "Add a 400 g can of tomatoes."
+  expect for_servings(step, 4).listed() == ["1 x 400 g can of tomatoes"]
 }
