@@ -378,3 +378,26 @@ test "an x keeps a count apart from the size that follows it" {
   expect for_servings(step, 4).step() == "Add a 400 g can of tomatoes."
   expect for_servings(step, 4).listed() == ["1 x 400 g can of tomatoes"]
 }
+
+test "a count never runs into a figure, on the list or in a scaled step" (servings: Few) {
+  count = each("4", "four")
+  size = each("400 g", "400g", "1.5 kg", "6-oz", "9 inch", ".5 lb", "70%")
+  sheet = for_servings("[{count} {size} trout]", servings)
+  expect sheet.to_buy() == "{servings} x {size} trout"
+  expect sheet.step() == if servings == 4 { "{count} {size} trout" } else { sheet.to_buy() }
+}
+
+test "nor does a count that's a sum, a share or a portion" {
+  expect doubled("[a 1/2 lb trout] [a 1/2 lb trout]").listed()[0] == "4 x 1/2 lb trout, divided"
+  expect doubled("[half a 400 g can]").step() == "1 x 400 g can"
+  expect doubled("[half of two 400 g cans]").step() == "half of 4 x 400 g cans (2)"
+  expect doubled("[two 400 g cans] [the other two 400 g cans]")
+    .step()
+    .ends_with("the other 4 x 400 g cans")
+}
+
+test "no x is added where something already parts the two figures" {
+  rest = each("g 70% chocolate", "g 00 flour", "x 400 g cans", "(6 oz) steaks", "large 6 oz steaks")
+  sheet = doubled("[2 {rest}]")
+  expect sheet.to_buy() == "4 {rest}" and sheet.step() == "4 {rest}"
+}
