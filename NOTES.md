@@ -34,6 +34,7 @@ None.
 - Only a mark uses something again. A portion that's set aside needs a mark that says which part is meant, as "the reserved sugar" and "the melted butter" do.
 - Something that's first marked with "the" as it's set aside, such as "the pasta water", is made along the way. The side panel says so, and the card's list leaves it out.
 - At the original servings nothing is rounded, so a third of 100 g is 33⅓ g. At others an amount moves by at most 4%, or by up to a quarter if it's small for its unit, so that 1¾ pinches become 2, and ⅞ of a lemon becomes 1. Nothing is rounded to zero. The parts of a reserved portion are rounded from that portion as it's shown.
+- Where a count would come straight before another figure, on the list or in a scaled step, an "x" goes between them, as in "2 x 400 g cans". At the original servings a step keeps my words.
 - The editor always shows the amounts as written. Editing the "Serves" line says what they're for, and scales nothing.
 - A card is saved even if there are notices, and lists them under "To check". Each save replaces the card.
 - If another program has changed the recipe's file, the first save is refused, and the second replaces it.

@@ -298,5 +298,6 @@ pub fn Mark.with_amount(self, amount: Measure) -> Text {
   require @measure() is not none
 
   before = @words[..@quantity.0].trim_end()
-  "{before} {amount.write()}{@agree(@words[@quantity.1..], amount)}".trim_start()
+  rest = @agree(@words[@quantity.1..], amount)
+  "{before} {amount.write()}{amount.separator(rest)}{rest}".trim_start()
 }

@@ -133,6 +133,12 @@ pub fn Measure.write(self) -> Text {
   }
 }
 
+// Returns what has to follow the measure if `next` comes after it, so that "2 x 400 g cans" can't
+// be read as 2,400 g.
+pub fn Measure.separator(self, next: Str) -> Str {
+  if @unit == units.item and numbers.starts_number(next.trim_start()) { " x" } else { "" }
+}
+
 fn Measure.write_in(self, unit: Unit) -> Text {
   count = @count_in(unit)
   name = if Fraction.of(1).is_below(count) { unit.plural } else { unit.singular }

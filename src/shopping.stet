@@ -43,10 +43,12 @@ fn item(ingredient: Ingredient, recipe: Recipe, pantry: Pantry, amounts: Amounts
     totals.map(total => total.write()).join(" + ")
   }
 
+  last = totals[totals.size - 1]
+  name = mark.name_for(last)
   parts = batches.flat_map(batch => parts_of(batch, ingredient, recipe, pantry, amounts))
   Item {
-    amount: if first.meaning is :unmeasured { "{amount} + extra" } else { amount },
-    name: mark.name_for(totals[totals.size - 1]),
+    amount: amount + if first.meaning is :unmeasured { " + extra" } else { last.separator(name) },
+    name,
     is_bought,
     parts: if parts.size > 1 { parts } else { [] },
   }
