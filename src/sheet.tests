@@ -401,3 +401,11 @@ test "no x is added where something already parts the two figures" {
   sheet = doubled("[2 {rest}]")
   expect sheet.to_buy() == "4 {rest}" and sheet.step() == "4 {rest}"
 }
+
+test "a comma before the noun doesn't hide the name" {
+  sheet = doubled("[1 boneless, skinless chicken breast] [500 ml chicken stock] [half the chicken]")
+  expect sheet.step()
+    == "2 boneless, skinless chicken breasts 1 litre chicken stock half the chicken"
+  expect sheet.said()
+    == ["“half the chicken” could be the boneless, skinless chicken breast or the chicken stock."]
+}
