@@ -409,3 +409,24 @@ test "a comma before the noun doesn't hide the name" {
   expect sheet.said()
     == ["“half the chicken” could be the boneless, skinless chicken breast or the chicken stock."]
 }
+
+// Checks the step and the list, as one of a thing is doubled and as two are halved. Only the noun's
+// ending may change, and the note isn't listed.
+fn expect_counted(before: Str, one: Str, several: Str, after: Str = "", note: Str = "") {
+  for (written, servings, shown) in [
+    ("1 {before}{one}{after}", 8, "2 {before}{several}{after}"),
+    ("2 {before}{several}{after}", 2, "1 {before}{one}{after}"),
+  ] {
+    sheet = for_servings("[{written}{note}]", Servings(servings))
+    expect sheet.step() == "{shown}{note}"
+    expect sheet.to_buy() == shown and sheet.said().is_empty()
+  }
+}
+
+test "words that describe a thing are part of its name, with or without commas" {
+  before = each("large, ripe ", "Large, ripe, fresh ", "small, tart ", "extra large, red ")
+  expect_counted(before, "plum", "plums", note: each("", ", stoned", " (red)", " for the top"))
+
+  name = "{before}plums"
+  expect doubled("[4 {name}] [all the {name.replace(",", "")}]").step().ends_with("plums (8)")
+}
