@@ -55,18 +55,19 @@ fn plural(word: Str) -> Text {
   if word.ends_with("s") { word } else { "{word}s" }
 }
 
+// Returns the size of the words at the start of the text that only describe what follows. In "large
+// (6 oz) steaks" or "large, ripe plums" the noun is still to come, so no note begins among them.
+fn description_size(text: Str) -> Size {
+  words = text.split(' ').list()
+  end = words.find_where(word => not is_adjective(word.trim_suffix(","))) else return 0
+  if end == 0 or note_starts.has(" {words[end]} ") { return 0 }
+  words[..end].sum(word => word.size + 1)
+}
+
 // Returns the name without any note that follows it: "butter, softened" gives "butter".
 pub fn without_note(words: Str) -> Str {
   text = words.trim_start()
-
-  // In "large (6 oz) steaks" the noun is still to come, so the parenthesis begins no note.
-  (before, after) = text.cut_text(" (")
-  kept = if after is some(rest) and before.words().all(is_adjective) {
-    text.size - rest.size
-  } else {
-    0
-  }
-
+  kept = description_size(text)
   var name = text[kept..]
   for start in note_starts { name = name.cut_text(start).0 }
   text[..kept + name.size].trim_end()
@@ -88,7 +89,7 @@ pub fn inflect(words: Str, is_plural: Bool) -> Text {
 
 // Two names are one ingredient if their keys are equal, as those of "Eggs" and "egg" are.
 pub fn key(name: Str) -> Text {
-  lower = unicode.name_key(name)
+  lower = unicode.name_key(name).replace(",", "")
   lower.words().map(word => singular(word)).join(" ")
 }
 
