@@ -430,3 +430,25 @@ test "words that describe a thing are part of its name, with or without commas" 
   name = "{before}plums"
   expect doubled("[4 {name}] [all the {name.replace(",", "")}]").step().ends_with("plums (8)")
 }
+
+test "words of preparation after a name are a note" {
+  sheet = doubled(
+    "Add [1 onion finely chopped], [1 egg lightly beaten], [1 apple peeled and cored] and [1 onion cut into wedges]."
+  )
+  expect sheet.listed() == ["4 onions, divided", "2 eggs", "2 apples"]
+  expect sheet.step()
+    == "Add 2 onions finely chopped, 2 eggs lightly beaten, 2 apples peeled and cored and 2 onions cut into wedges."
+  expect for_servings("[2 eggs beaten]", 2).step() == "1 egg beaten"
+}
+
+test "words of preparation before a name are part of it" {
+  sheet = doubled(
+    "Add [1 can chopped tomatoes], [50 g finely chopped parsley], [1 cardamom seed] and [1 hard-boiled egg]."
+  )
+  expect sheet.listed() == [
+    "2 cans chopped tomatoes",
+    "100 g finely chopped parsley",
+    "2 cardamom seeds",
+    "2 hard-boiled eggs",
+  ]
+}
