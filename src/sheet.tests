@@ -452,3 +452,47 @@ test "words of preparation before a name are part of it" {
     "2 hard-boiled eggs",
   ]
 }
+
+const preparations: List<Text> = [
+  "chopped",
+  "Finely Chopped",
+  "very thinly sliced",
+  "chopped finely",
+  "peeled and cored",
+  "peeled & roughly grated",
+  "peeled, cored and sliced",
+  "sliced or diced",
+  "hard-boiled",
+  "beaten",
+  "halved lengthways",
+  "cut into wedges",
+  "cut into 2 cm cubes",
+  "peeled and cut into slices",
+  "roughly cut into pieces",
+  "sliced into rings",
+  "cut in half",
+  "grated (optional)",
+  "melted for the top",
+]
+
+test "preparation is never listed, and scaling leaves its words alone" {
+  note = " {each(preparations)}"
+  expect_counted("", "pear", "pears", note: note)
+  expect_counted("large dried ", "bay leaf", "bay leaves", note: note)
+  expect_counted("", "clove", "cloves", note: note)
+  expect_counted("fat ", "clove", "cloves", " of garlic", note)
+}
+
+test "preparation means the same with or without a comma, in any kind of mark" {
+  note = each(preparations)
+  thing = each("pears", "100 g pears", "half the pears", "2 of the pears", "the remaining pears")
+  sheet = doubled("[4 pears] [{thing} {note}]")
+  plain = doubled("[4 pears] [{thing}, {note}]")
+  expect sheet.items == plain.items and sheet.said() == plain.said()
+  expect sheet.step().replace(",", "") == plain.step().replace(",", "")
+}
+
+test "preparation that no name comes before is part of the name" {
+  name = each("dried", "peeled and chopped plums", "cooked, peeled prawns", "steel cut oats")
+  expect doubled("[50 g {name}]").to_buy() == "100 g {name}"
+}
