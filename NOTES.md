@@ -14,6 +14,7 @@ None.
 8. An amount that I marked is scaled whole, or I'm told that it isn't.
 9. Taking a portion of an earlier amount never adds to what I have to buy.
 10. A portion is never taken from one ingredient when its words fit another just as well.
+11. Scaling a mark changes its amount, its unit and the ending of the thing that's counted, and none of my other words.
 
 ## Other rules
 - If an ingredient is measured twice, "half the sugar" is half of the latest amount.
@@ -22,6 +23,7 @@ None.
 - `[zest of the lemon]` is a portion of an earlier lemon, so it's flagged as needing an amount, and isn't listed. `zest of [the lemon]` gives no notice.
 - An amount that's never divided counts as used whole. Amounts of one name are added up on the list, whatever their case or plural.
 - A name ends at a comma, a parenthesis, or "at", "for", "to" or "from". What follows is a note, and isn't listed or scaled. A comma or a parenthesis that follows only words such as "large", as in "large (6 oz) steaks" or "boneless, skinless thighs", is part of the name.
+- Words of preparation at the end of a name are a note too. Before the name they're part of it, and with no other name, as in `[1 tsp dried]`, they are the name.
 - A later mark may use any unbroken run of whole words from an earlier name, and a hyphenated word is one word. An ingredient with exactly that name wins. Otherwise, if the words fit two ingredients, the mark is flagged.
 - A portion has to come after its amount. One that's flagged takes nothing.
 - "Another", "a further" and "an extra" add to the list, and with no number they add one.

@@ -156,7 +156,7 @@ fn Mark.read_after_measure(edit self, text: Str, amount: Measure, rest: Str) {
   if is_reference(source) {
     @set_name(@skip_reference(source).rest)
     @meaning = :portion(:measured(amount))
-  } else if names.without_note(named).is_empty() and amount.unit.family is :counted {
+  } else if names.is_only_note(named) and amount.unit.family is :counted {
     // In "4 cloves", what looked like a unit is the ingredient.
     (count, noun) = measure.read_count(text) else fail Misread.no_name
     if count != amount.amount { fail Misread.no_name }

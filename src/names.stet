@@ -1,5 +1,6 @@
 // The English in ingredients' names: plurals, and when two names mean the same thing.
 import unicode
+import ./preparation
 import ./units
 
 // Each is a singular and its plural.
@@ -55,22 +56,36 @@ fn plural(word: Str) -> Text {
   if word.ends_with("s") { word } else { "{word}s" }
 }
 
+fn describes(word: Str) -> Bool { is_adjective(word) or preparation.is_known(word) }
+
 // Returns the size of the words at the start of the text that only describe what follows. In "large
 // (6 oz) steaks" or "large, ripe plums" the noun is still to come, so no note begins among them.
 fn description_size(text: Str) -> Size {
   words = text.split(' ').list()
-  end = words.find_where(word => not is_adjective(word.trim_suffix(","))) else return 0
+  end = words.find_where(word => not describes(word.trim_suffix(","))) else return 0
   if end == 0 or note_starts.has(" {words[end]} ") { return 0 }
-  words[..end].sum(word => word.size + 1)
+
+  // No noun is to come in "dried (optional)".
+  size = words[..end].sum(word => word.size + 1)
+  if text[size..].starts_with("(") and text[size..].cut(')').1 == "" { 0 } else { size }
 }
 
-// Returns the name without any note that follows it: "butter, softened" gives "butter".
+// Returns the name without any note that follows it: "butter, softened" and "butter softened" give
+// "butter". Preparation is the name if there's no other, as in "or 1 tsp dried".
 pub fn without_note(words: Str) -> Str {
   text = words.trim_start()
   kept = description_size(text)
   var name = text[kept..]
   for start in note_starts { name = name.cut_text(start).0 }
-  text[..kept + name.size].trim_end()
+  name = text[..kept + name.size].trim_end()
+
+  unprepared = preparation.strip(name.split(' ').list()).join(" ").trim_suffix(",").size
+  if unprepared == 0 { name } else { name[..unprepared] }
+}
+
+// Returns true if the words have no noun, like those that follow "4 cloves" in "4 cloves crushed".
+pub fn is_only_note(words: Str) -> Bool {
+  preparation.strip(without_note(words).words().list()).is_empty()
 }
 
 // Makes the thing that's counted singular or plural. That's "egg" in "large egg, beaten", and

@@ -1,0 +1,47 @@
+// The words that say how an ingredient is prepared, such as "peeled and finely chopped". They're
+// fixed lists, since no ending tells "cardamom seed" from "onion sliced". README.md gives them.
+
+const actions = word_set(
+  "baked beaten blanched boiled bruised chilled chopped cleaned cooked cooled cored cracked "
+    + "crumbled crushed cubed defrosted deseeded deveined diced divided drained dried flaked "
+    + "fried grated grilled ground halved hulled juiced julienned mashed melted minced peeled "
+    + "pitted poached pureed puréed quartered rinsed roasted scrubbed seeded separated shaved "
+    + "shelled shredded sieved sifted skinned sliced smashed snipped soaked softened split "
+    + "squeezed steamed stoned thawed toasted torn trimmed warmed washed whipped whisked zested"
+)
+
+// These count only beside an action.
+const manners = word_set(
+  "coarsely diagonally evenly finely freshly gently lightly loosely roughly slightly thickly "
+    + "thinly very well hard soft crosswise lengthways lengthwise and & or then"
+)
+
+fn word_set(words: Str) -> Set<Text> { Set.of(words.words().map(word => copy word)) }
+
+// Each part of a word such as "hard-boiled" has to be known.
+pub fn is_known(word: Str) -> Bool {
+  word.lower_ascii().split('-').all(part => actions.has(part) or manners.has(part))
+}
+
+fn is_action(word: Str) -> Bool {
+  is_known(word) and word.lower_ascii().split('-').any(part => actions.has(part))
+}
+
+// Whatever follows "cut into" or "sliced into" is a shape, so those words needn't be known.
+fn begins_shape(words: [Str]) -> Bool {
+  [first, second, ..] = words else return false
+  match (first.lower_ascii(), second.lower_ascii()) {
+    ("cut", "into" | "in") => true
+    (_, "into") => is_action(first)
+    else => false
+  }
+}
+
+// Returns the words that come before any preparation at their end.
+pub fn strip(words: [Str]) -> [Str] {
+  var end: Size = 0
+  while end < words.size and not begins_shape(words[end..]) { end += 1 }
+
+  start = words[..end].find_last_where(word => not is_known(word)).map(at => at + 1) else 0
+  if end < words.size or words[start..].any(is_action) { words[..start] } else { words }
+}
