@@ -496,3 +496,17 @@ test "preparation that no name comes before is part of the name" {
   name = each("dried", "peeled and chopped plums", "cooked, peeled prawns", "steel cut oats")
   expect doubled("[50 g {name}]").to_buy() == "100 g {name}"
 }
+
+test "a heaped spoon or a packed cup is a measure" {
+  sheet = doubled(
+    "Add [1 heaped tbsp flour], [1 packed cup brown sugar] and [100 g flour]. Measure [3 heaped tbsp cocoa]. Add [a third of the cocoa], then [the remaining cocoa]."
+  )
+  expect sheet.listed() == [
+    "2 heaped tbsp + 200 g flour, divided",
+    "2 packed cups brown sugar",
+    "6 heaped tbsp cocoa, divided",
+  ]
+  expect sheet.step()
+    .ends_with("a third of the cocoa (2 heaped tbsp), then the remaining cocoa (4 heaped tbsp).")
+  expect sheet.said().is_empty()
+}
