@@ -510,3 +510,49 @@ test "a heaped spoon or a packed cup is a measure" {
     .ends_with("a third of the cocoa (2 heaped tbsp), then the remaining cocoa (4 heaped tbsp).")
   expect sheet.said().is_empty()
 }
+
+const fills: List<Text> = [
+  "heaped", "heaping", "level", "rounded", "scant", "generous", "packed", "firmly packed",
+]
+
+// 4 tsp would become tablespoons at 12 servings, and 48 tsp or 16 tbsp a cup.
+test "a filled measure keeps its word and its unit at any servings" {
+  fill = each(fills)
+  (written, one, several) = each(
+    ("tsp", "tsp", "tsp"),
+    ("Tablespoons of", "tbsp", "tbsp"),
+    ("cups", "cup", "cups"),
+    ("dessertspoons", "dessertspoon", "dessertspoons"),
+  )
+  for servings in [1, 2, 3, 12, 16, 48] {
+    amount = "{servings} {fill} {if servings == 1 { one } else { several }}"
+    sheet = for_servings("[4 {fill} {written} oats] [all the oats]", Servings(servings))
+    expect sheet.to_buy() == "{amount} oats" and sheet.said().is_empty()
+    expect sheet.step().replace(" of ", " ") == "{amount} oats all the oats ({amount})"
+  }
+
+  expect for_servings("[1 {fill} {written} oats]", 1).to_buy() == "¼ {fill} {one} oats"
+}
+
+test "a filled measure is added to, and taken from, only the very same one" {
+  measures = ["heaped tbsp", "heaping tbsp", "level tbsp", "heaped tsp", "tbsp", "ml"]
+  (first, second) = (each(measures[..4]), each(measures))
+  sum = doubled("[3 {first} oil] [1 {second} oil]")
+  portion = doubled("[3 {first} oil] [1 {second} of the oil] [the remaining oil]")
+  if first == second {
+    expect sum.to_buy() == "8 {first} oil"
+    expect portion.step().ends_with("(4 {first})") and portion.said().is_empty()
+  } else {
+    expect sum.to_buy() == "6 {first} + 2 {second} oil"
+    expect portion.step().ends_with("(6 {first})")
+    expect portion.said() is [message] and message.contains("can't be taken from 6 {first}.")
+    expect doubled("[90 {second} oil] [1 {first} of the oil]").said()[0].contains("can't be taken")
+  }
+}
+
+test "a filled measure is no ingredient, and is noticed as a second amount" {
+  fill = each(fills)
+  expect doubled("[1 {fill} cup]").said() == ["“1 {fill} cup” doesn't name an ingredient."]
+  expect is_refused("100 g sugar (1 {fill} cup)") and is_refused("1 {fill} cup sugar (100 g)")
+  expect doubled("[1 {fill} lettuce]").to_buy() == "2 {fill} lettuces"
+}
