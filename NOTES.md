@@ -30,6 +30,7 @@ None.
 - "The other" and "the last" mean "the remaining", and "that", "this", "those" and "these" mean "the".
 - "The remaining" goes back to the latest amount that's part used, with or without a number. Once an amount is used up, "the remaining" or a measured portion draws on what was set aside from it.
 - A teaspoon is 5 ml, a tablespoon 15 ml and a cup 240 ml. Weights and volumes are never converted to each other, and nor are grams and ounces, or pints and anything else.
+- A spoon or a cup such as a heaped tablespoon is a measure of its own. It keeps its word and its unit at any servings, and is added up with, or taken from, only the very same measure. So "heaped" isn't "heaping", though "tablespoon" is still "tbsp".
 - A range such as "2-3 eggs" and a number with a comma are flagged, and are neither listed nor scaled. A lone "c" is Celsius, and not a cup.
 - In a mark that begins with no amount, a number in the name is flagged, unless it's in words and is joined to the name, as in "three-cheese blend", or is the five of "five spice". "A" counts as one after "of", "from", "plus" or "and".
 - If the words that set something aside name no mark, they mean the marks just before, which count as used when any one of them is. Sentences that begin with "grease" or "line" set nothing aside.

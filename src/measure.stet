@@ -75,7 +75,26 @@ pub fn read_count(text: Str) -> (Fraction, Str)? {
   (count.plus(part), rest)
 }
 
+// Reads "heaped tbsp" or "firmly packed cups".
+pub fn read_filled_unit(text: Str) -> (Unit, Str)? {
+  (first, after_first) = next_word(text)
+  has_manner = first is "firmly" | "tightly" | "lightly" | "loosely" | "slightly" | "well"
+  (last, after_fill) = if has_manner {
+    next_word(after_first.trim_prefix("-"))
+  } else {
+    (first, after_first)
+  }
+
+  if not units.is_fill(last) { return none }
+
+  (word, rest) = next_word(after_fill)
+  fill = text[..text.size - after_fill.size].trim_start().lower_ascii()
+  (try units.filled(fill, word), rest.trim_prefix("."))
+}
+
 fn read_unit(text: Str) -> (Unit, Str)? {
+  if read_filled_unit(text) is some(found) { return found }
+
   (word, rest) = next_word(text)
   (second, after) = next_word(rest)
   if units.named("{word} {second}") is some(unit) { return (unit, after.trim_prefix(".")) }
@@ -129,7 +148,7 @@ pub fn Measure.write(self) -> Text {
     :millilitres => @write_metric(units.millilitre, units.litre)
     :spoons => @write_cups()
     :ounces => @write_pounds()
-    :counted => @write_in(@unit)
+    :counted | :filled => @write_in(@unit)
   }
 }
 

@@ -108,7 +108,7 @@ fn ladder(unit: Unit) -> List<(u64, u64)> {
     :grams | :millilitres => [(1, 1), (1, 2), (1, 4)]
     :spoons => [(60, 1), (80, 1), (15, 1), (15, 2), (5, 1), (5, 2), (5, 4), (5, 8)]
     :ounces => [(1, 1), (1, 2), (1, 4), (1, 8)]
-    :counted => [(1, 1), (1, 2), (1, 3), (1, 4)]
+    :counted | :filled => [(1, 1), (1, 2), (1, 3), (1, 4)]
   }
 }
 
@@ -116,7 +116,7 @@ fn ladder(unit: Unit) -> List<(u64, u64)> {
 table friendly_steps(family: Family) -> Size {
   :grams or :millilitres => 1
   :spoons or :ounces     => 3
-  :counted               => 4
+  :counted or :filled    => 4
 }
 
 // An amount is rounded by at most 1 part in 25. One that's too small for that on the finest step

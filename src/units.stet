@@ -2,8 +2,9 @@
 import unicode
 
 // Spoons and cups are the metric ones, of 5, 15 and 240 ml. A `counted` unit, such as a clove or a
-// pint, is never converted: pints differ from one country to the next.
-pub type Family = grams | millilitres | spoons | ounces | counted
+// pint, is never converted: pints differ from one country to the next. Nor is a `filled` one,
+// such as a heaped tablespoon.
+pub type Family = grams | millilitres | spoons | ounces | counted | filled
 
 // `size` is in the family's base unit, which is the gram, the millilitre, the ounce or one item.
 pub data Unit { singular: Text, plural: Text, family: Family = :counted, size: u64 = 1 }
@@ -32,6 +33,9 @@ const other_weights_and_volumes = "mg milligram milligrams gr gm gms gramme gram
   + "pint pints pt quart quarts qt gallon gallons tbl tblsp dessertspoon dessertspoons teaspoonful "
   + "teaspoonfuls tablespoonful tablespoonfuls cupful cupfuls"
 
+// These are measures only when they're filled, as in "1 heaped spoon".
+const other_spoons = "spoon spoonful dessertspoon teaspoonful tablespoonful cupful"
+
 const time_and_heat_words = "second seconds sec secs s minute minutes min mins m hour hours hr hrs "
   + "h day days week weeks night nights degree degrees deg c f celsius centigrade fahrenheit fan oven gas"
 
@@ -50,12 +54,12 @@ pub fn named(word: Str) -> Unit? {
     "oz" | "ounce" | "ounces" => ounce
     "lb" | "lbs" | "pound" | "pounds" => pound
     "fl oz" | "mg" | "cm" | "dozen" => Unit { singular: word, plural: word }
-    else => counted_unit(word)
+    else => counted_unit(word, counted_words)
   }
 }
 
-fn counted_unit(word: Str) -> Unit? {
-  for singular in counted_words.words() {
+fn counted_unit(word: Str, singulars: Str) -> Unit? {
+  for singular in singulars.words() {
     plural = if singular.ends_with("h") or singular.ends_with("s") {
       "{singular}es"
     } else {
@@ -66,6 +70,21 @@ fn counted_unit(word: Str) -> Unit? {
   }
 
   none
+}
+
+pub fn is_fill(word: Str) -> Bool {
+  word is "heaped" | "heaping" | "level" | "rounded" | "scant" | "generous" | "packed"
+}
+
+// Returns the spoon or the cup that `word` names, as a unit of its own that begins with `fill`.
+pub fn filled(fill: Str, word: Str) -> Unit? {
+  plain = if named(word) is some(unit) and unit.family is :spoons {
+    unit
+  } else {
+    try counted_unit(word, other_spoons)
+  }
+
+  Unit { singular: "{fill} {plain.singular}", plural: "{fill} {plain.plural}", family: :filled }
 }
 
 pub fn is_weight_or_volume(word: Str) -> Bool {
@@ -96,6 +115,6 @@ pub fn Unit.converts_to(self, other: Unit) -> Bool {
   match @family {
     :millilitres | :spoons => other.family is :millilitres | :spoons
     :grams | :ounces => other.family == @family
-    :counted => self == other
+    :counted | :filled => self == other
   }
 }

@@ -17,7 +17,7 @@ type Term =
 const joiners: List<Text> = ["plus", "and", "+", "&"]
 const hedges: List<Text> = ["about", "roughly", "around", "approx", "approximately", "~", "."]
 
-// These may come between a number and its unit, as in "2 heaped tbsp" or "8 fl. oz".
+// These may come between a number and its unit, as in "a generous pint" or "8 fl. oz".
 const unit_adjectives: List<Text> = [
   "heaped", "heaping", "level", "rounded", "scant", "generous", "good", "full", "packed", "large",
   "small", "more", "extra", "us", "metric", "fl", "fluid",
@@ -167,6 +167,8 @@ fn read_amount(text: Str) -> (Term, Str)? {
 }
 
 fn read_unit(text: Str) -> (Term, Str)? {
+  if measure.read_filled_unit(text) is some((_, rest)) { return (:bulk, rest) }
+
   (first, after_first) = next_word(text)
   (word, rest) = if unit_adjectives.has(first) {
     next_word(after_first.trim_prefix("."))
