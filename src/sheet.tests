@@ -556,3 +556,13 @@ test "a filled measure is no ingredient, and is noticed as a second amount" {
   expect is_refused("100 g sugar (1 {fill} cup)") and is_refused("1 {fill} cup sugar (100 g)")
   expect doubled("[1 {fill} lettuce]").to_buy() == "2 {fill} lettuces"
 }
+
+test "a length after a count is a size" {
+  step = "Add [a 3 cm piece of ginger] and [a 400 g can of tomatoes]."
+  expect doubled(step).step() == "Add 2 x 3 cm pieces of ginger and 2 x 400 g cans of tomatoes."
+  expect doubled(step).listed() == ["2 x 3 cm pieces of ginger", "2 x 400 g cans of tomatoes"]
+
+  original = for_servings(step, 4)
+  expect original.step() == "Add a 3 cm piece of ginger and a 400 g can of tomatoes."
+  expect original.listed() == ["1 x 3 cm piece of ginger", "1 x 400 g can of tomatoes"]
+}
