@@ -22,7 +22,7 @@ None.
 - After "plus", "and" or "+", only "each" makes a size, even in a mark that counts cans.
 - `[zest of the lemon]` is a portion of an earlier lemon, so it's flagged as needing an amount, and isn't listed. `zest of [the lemon]` gives no notice.
 - An amount that's never divided counts as used whole. Amounts of one name are added up on the list, whatever their case or plural.
-- A name ends at a comma, a parenthesis, or "at", "for", "to" or "from". What follows is a note, and isn't listed or scaled. A comma or a parenthesis that follows only words such as "large", as in "large (6 oz) steaks" or "boneless, skinless thighs", is part of the name.
+- A name ends at a comma, a parenthesis, or "at", "for", "to" or "from". What follows is a note, and isn't listed or scaled. A comma or a parenthesis that follows only a size or words such as "large", as in "large (6 oz) steaks" or "boneless, skinless thighs", is part of the name.
 - Words of preparation at the end of a name are a note too. Before the name they're part of it, and with no other name, as in `[1 tsp dried]`, they are the name.
 - A later mark may use any unbroken run of whole words from an earlier name, and a hyphenated word is one word. An ingredient with exactly that name wins. Otherwise, if the words fit two ingredients, the mark is flagged.
 - A portion has to come after its amount. One that's flagged takes nothing.

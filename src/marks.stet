@@ -74,7 +74,7 @@ fn after_any(text: Str, phrases: [Text]) -> Str? {
 }
 
 // Reads "half", "a third", "two-thirds", "all of" or "1/3 of", and returns the share and what
-// follows. There's none in "half-and-half" or "half fat milk".
+// follows. There's none in "half-and-half", "half fat milk" or "2 half inch slices".
 fn read_share(text: Str) -> (Fraction, Str)? {
   if after(text, "all") is some(rest) and (after(rest, "of") is not none or is_reference(rest)) {
     return (Fraction.of(1), rest)
@@ -83,8 +83,10 @@ fn read_share(text: Str) -> (Fraction, Str)? {
   spaced = text.replace_first("-", " ")
   (count, after_count) = measure.read_count(spaced) else (Fraction.of(1), spaced[..])
   (word, rest) = next_word(after_count)
-  is_name = not text.last_bytes(rest.size).starts_with(" ") or next_word(rest).0 is "and" | "fat"
-  if measure.share_size(word) is some(size) and not is_name {
+  (next, after_next) = next_word(rest)
+  is_name = not text.last_bytes(rest.size).starts_with(" ") or next is "and" | "fat"
+  is_size = after_count != spaced and units.is_length(next) and after(after_next, "of") is none
+  if measure.share_size(word) is some(size) and not is_name and not is_size {
     return (count.over(Fraction.of(size)), text.last_bytes(rest.size))
   }
 

@@ -1,6 +1,7 @@
 // The English in ingredients' names: plurals, and when two names mean the same thing.
 import unicode
 import ./preparation
+import ./sizes
 import ./units
 
 // Each is a singular and its plural.
@@ -59,10 +60,11 @@ fn plural(word: Str) -> Text {
 fn describes(word: Str) -> Bool { is_adjective(word) or preparation.is_known(word) }
 
 // Returns the size of the words at the start of the text that only describe what follows. In "large
-// (6 oz) steaks" or "large, ripe plums" the noun is still to come, so no note begins among them.
+// (6 oz) steaks" or "2 to 3 cm piece" the noun is still to come, so no note begins among them.
 fn description_size(text: Str) -> Size {
   words = text.split(' ').list()
-  end = words.find_where(word => not describes(word.trim_suffix(","))) else return 0
+  end = sizes.other_words(words).first_where(at => not describes(words[at].trim_suffix(",")))
+    else return 0
   if end == 0 or note_starts.has(" {words[end]} ") { return 0 }
 
   // No noun is to come in "dried (optional)".
@@ -93,8 +95,12 @@ pub fn is_only_note(words: Str) -> Bool {
 pub fn inflect(words: Str, is_plural: Bool) -> Text {
   name = without_note(words)
   candidates = name.cut_text(" of ").0.split(' ').list()
-  head = candidates.find_where(word => units.named(word) is some(unit) and unit.family is :counted)
-    else candidates.size - 1
+  others = sizes.other_words(candidates)
+  head = others.first_where(
+    at => units.named(candidates[at]) is some(unit) and unit.family is :counted
+  )
+    else others.last()
+    else return words
   noun = candidates[head]
   if not noun.chars.all(unicode.is_letter) or noun.is_empty() { return words }
 

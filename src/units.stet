@@ -87,6 +87,11 @@ pub fn filled(fill: Str, word: Str) -> Unit? {
   Unit { singular: "{fill} {plain.singular}", plural: "{fill} {plain.plural}", family: :filled }
 }
 
+pub fn is_length(word: Str) -> Bool {
+  word is "mm" | "cm" | "inch" | "inches"
+    or word.trim_suffix("s") is "centimetre" | "centimeter" | "millimetre" | "millimeter"
+}
+
 pub fn is_weight_or_volume(word: Str) -> Bool {
   other_weights_and_volumes.words().has(word)
     or named(word) is some(unit) and unit.family is not :counted

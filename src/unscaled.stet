@@ -186,7 +186,7 @@ fn is_no_count(number: Str, rest: Str) -> Bool {
   next = read_word(rest.trim_start().trim_prefix("-")).0
   if (number, next) is ("00", _) | ("five" | "5", "spice") | ("half", "fat") { return true }
   if numbers.starts_number(number) {
-    return next is "mm" | "cm" | "inch" | "inches" | "%" or units.is_time_or_heat(next)
+    return next == "%" or units.is_length(next) or units.is_time_or_heat(next)
   }
 
   is_longer_number = measure.is_number_word(next)
