@@ -594,3 +594,8 @@ test "a length with no count before it is an amount, and a half may be a noun" {
     == "6 cm of ginger 2 inches of leek 1 inch of mooli"
   expect_counted("peach ", "half", "halves")
 }
+
+test "an anchovy in oil counts anchovies" {
+  expect doubled("[1 anchovy in oil] [1 onion blitzed]").step()
+    == "2 anchovies in oil 2 onion blitzed"
+}
