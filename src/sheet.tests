@@ -599,3 +599,14 @@ test "an anchovy in oil counts anchovies" {
   expect doubled("[1 anchovy in oil] [1 onion blitzed]").step()
     == "2 anchovies in oil 2 onion blitzed"
 }
+
+test "words that say what a thing comes in or with are left alone" {
+  after = each(" in oil", " In Thin Slices", " with skin", " without bones", " mashed with a fork")
+  expect_counted(each("", "bone in ", "12 cm "), "sardine", "sardines", after)
+}
+
+test "no ending is put on a word of preparation that isn't known" (letters: Letters) {
+  word = letters.map(letter => "{Char('a' + letter % 26)}").join("") + "zzed"
+  expect doubled("[1 onion {word}]").step() == "2 onion {word}"
+  expect_counted("cardamom ", "seed", "seeds")
+}
