@@ -90,21 +90,37 @@ pub fn is_only_note(words: Str) -> Bool {
   preparation.strip(without_note(words).words().list()).is_empty()
 }
 
-// Makes the thing that's counted singular or plural. That's "egg" in "large egg, beaten", and
-// "clove" in "fat clove garlic".
-pub fn inflect(words: Str, is_plural: Bool) -> Text {
-  name = without_note(words)
-  candidates = name.cut_text(" of ").0.split(' ').list()
-  others = sizes.other_words(candidates)
-  head = others.first_where(
-    at => units.named(candidates[at]) is some(unit) and unit.family is :counted
-  )
-    else others.last()
-    else return words
-  noun = candidates[head]
-  if not noun.chars.all(unicode.is_letter) or noun.is_empty() { return words }
+// Returns the position of the thing that's counted among the words of a name. That's "egg" in
+// "large egg", "clove" in "fat clove garlic" and "anchovy" in "anchovy in oil".
+fn find_noun(words: [Str]) -> Size? {
+  others = sizes.other_words(words)
+  end = others.first_where(at => at > 0 and is_preposition(words[at - 1], words[at]))
+    else words.size
+  before = preparation.strip(words[..end])
+  candidates = others.filter(at => at < before.size)
+  candidates.first_where(at => units.named(words[at]) is some(unit) and unit.family is :counted)
+    else candidates.last()
+}
 
-  start = words.size - words.trim_start().size + candidates[..head].sum(word => word.size + 1)
+fn is_preposition(previous: Str, word: Str) -> Bool {
+  lower = word.lower_ascii()
+  lower is "of" | "with" | "without" or lower == "in" and previous.lower_ascii() != "bone"
+}
+
+// A word such as "blitzed" is surely no noun, though `preparation` doesn't know it.
+fn can_inflect(word: Str) -> Bool {
+  is_participle = word.size > 4 and word.ends_with("ed") and not word.ends_with("eed")
+  not word.is_empty() and word.chars.all(unicode.is_letter) and not is_participle
+}
+
+// Makes the thing that's counted singular or plural, and leaves every other word alone.
+pub fn inflect(words: Str, is_plural: Bool) -> Text {
+  name = without_note(words).split(' ').list()
+  head = find_noun(name) else return words
+  noun = name[head]
+  if not can_inflect(noun) { return words }
+
+  start = words.size - words.trim_start().size + name[..head].sum(word => word.size + 1)
   "{words[..start]}{if is_plural { plural(noun) } else { singular(noun) }}{words[start + noun.size..]}"
 }
 

@@ -602,7 +602,7 @@ test "an anchovy in oil counts anchovies" {
 
 test "words that say what a thing comes in or with are left alone" {
   after = each(" in oil", " In Thin Slices", " with skin", " without bones", " mashed with a fork")
-  expect_counted(each("", "bone in ", "12 cm "), "sardine", "sardines", after)
+  expect_counted(each("", "bone in ", "x 12 cm "), "sardine", "sardines", after)
 }
 
 test "no ending is put on a word of preparation that isn't known" (letters: Letters) {
