@@ -610,3 +610,11 @@ test "no ending is put on a word of preparation that isn't known" (letters: Lett
   expect doubled("[1 onion {word}]").step() == "2 onion {word}"
   expect_counted("cardamom ", "seed", "seeds")
 }
+
+test "the rest needs the ingredient's name" {
+  words = each("the rest", "the other half")
+  expect doubled("Weigh [200 g sugar]. Add [half the sugar], then [{words}].").said() == [
+    "200 g of the sugar is left over, and never used.",
+    "“{words}” needs the ingredient's name.",
+  ]
+}
