@@ -25,6 +25,7 @@ None.
 - A name ends at a comma, a parenthesis, or "at", "for", "to" or "from". What follows is a note, and isn't listed or scaled. A comma or a parenthesis that follows only a size or words such as "large", as in "large (6 oz) steaks" or "boneless, skinless thighs", is part of the name.
 - Words of preparation at the end of a name are a note too. Before the name they're part of it, and with no other name, as in `[1 tsp dried]`, they are the name.
 - A later mark may use any unbroken run of whole words from an earlier name, and a hyphenated word is one word. An ingredient with exactly that name wins. Otherwise, if the words fit two ingredients, the mark is flagged.
+- A part with no name, such as `[the rest]` or `[the other half]`, takes nothing, and I'm told that it needs the ingredient's name. That holds even after "pecan halves", which `[the remaining halves]` does find.
 - A portion has to come after its amount. One that's flagged takes nothing.
 - "Another", "a further" and "an extra" add to the list, and with no number they add one.
 - "The other" and "the last" mean "the remaining", and "that", "this", "those" and "these" mean "the".

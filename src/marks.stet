@@ -21,7 +21,7 @@ pub type Portion =
   | of_reserved(Fraction)  // half the reserved sugar
   | measured(Measure)      // 50 g of the sugar
 
-pub type Misread = time_or_heat | unclear_amount | vague_portion | no_name
+pub type Misread = time_or_heat | unclear_amount | vague_portion | no_name | stand_in
 
 // `quantity` is the range of `words` that a change of servings rewrites, and is empty if no
 // amount is written. `is_reserved` says that the mark names what was set aside, and `is_remainder`
@@ -101,6 +101,7 @@ fn Mark.interpret(edit self, words: Str) {
   added = after_any(words, additions)
   text = added else after_any(words, fillers) else words
   if is_vague_portion(text) { fail Misread.vague_portion }
+  if names.is_stand_in(names.without_note(text)) { fail Misread.stand_in }
   if read_share(text) is some((share, rest)) { return @read_after_share(text, share, rest) }
   if is_reference(text) { return @read_reference(text, none) }
 
@@ -155,7 +156,7 @@ fn Mark.read_after_measure(edit self, text: Str, amount: Measure, rest: Str) {
 
   named = after(rest, "of") else rest
   source = after(named, "from") else named
-  if is_reference(source) {
+  if is_reference(source) or names.is_stand_in(names.without_note(source)) {
     @set_name(@skip_reference(source).rest)
     @meaning = :portion(:measured(amount))
   } else if names.is_only_note(named) and amount.unit.family is :counted {

@@ -1,5 +1,7 @@
 // The English in ingredients' names: plurals, and when two names mean the same thing.
 import unicode
+import ./measure
+import ./numbers
 import ./preparation
 import ./sizes
 import ./units
@@ -31,6 +33,13 @@ const note_starts: List<Text> = [",", " (", " at ", " for ", " to ", " from "]
 const adjectives =
   "large small medium big extra mini jumbo thick thin whole fresh frozen ripe lean "
     + "boneless skinless bone-in skin-on free-range"
+
+// These speak of some part of an ingredient, and don't say of which.
+const stand_ins: List<Text> = [
+  "the", "that", "this", "those", "these", "a", "an", "of", "all", "it", "them", "rest",
+  "remainder", "remaining", "other", "others", "first", "second", "last", "reserved", "set",
+  "aside", "what", "what's", "what’s", "is", "left", "remains",
+]
 
 pub fn is_adjective(word: Str) -> Bool { adjectives.words().has(word.lower_ascii()) }
 
@@ -122,6 +131,33 @@ pub fn inflect(words: Str, is_plural: Bool) -> Text {
 
   start = words.size - words.trim_start().size + name[..head].sum(word => word.size + 1)
   "{words[..start]}{if is_plural { plural(noun) } else { singular(noun) }}{words[start + noun.size..]}"
+}
+
+// Returns true for words that stand in for a name, such as "the rest" or "the other two thirds".
+// It's false for "two of them", whose count can still be scaled.
+pub fn is_stand_in(name: Str) -> Bool {
+  spaced = name.lower_ascii().replace("-", " ")
+  words = spaced.words().list()
+  not words.is_empty() and every at, word in words {
+    stand_ins.has(word)
+      or is_share(words, at)
+      or if at + 1 < words.size {
+        preparation.is_action(word) or is_number(word) and is_share(words, at + 1)
+      } else {
+        measure.is_number_word(word)
+      }
+  }
+}
+
+fn is_number(word: Str) -> Bool { numbers.starts_number(word) or measure.is_number_word(word) }
+
+// "Halves" and "quarters" may be short for "peach halves" and "chicken quarters".
+fn is_share(words: [Str], at: Size) -> Bool {
+  match words[at] {
+    "halves" => false
+    "quarters" => at > 0 and words[at - 1] == "three"
+    else => measure.share_size(words[at]) is not none
+  }
 }
 
 // Two names are one ingredient if their keys are equal, as those of "Eggs" and "egg" are.

@@ -43,6 +43,7 @@ fn message(flag: Flag, recipe: Recipe, pantry: Pantry, amounts: Amounts) -> Text
     :misread(:unclear_amount) => "{quoted} isn't listed or scaled. Begin it with one plain amount."
     :misread(:vague_portion) => "{quoted} needs an amount. Give a share, a weight or a measure."
     :misread(:no_name) => "{quoted} doesn't name an ingredient."
+    :misread(:stand_in) => "{quoted} needs the ingredient's name."
     :unknown | :no_amount => "{quoted} comes before any amount of {mark.name}."
     :ambiguous(first, second) => {
       names = [first, second].map(at => copy recipe.marks[pantry.ingredients[at].mark].mark.name)

@@ -141,6 +141,8 @@ fn Pantry.find_or_make(edit self, at: Size, mark: Mark, may_be_new: Bool) -> Siz
 // Finds the ingredient that a later mark means, though its name may have been shortened, or may
 // say what's been done to it.
 fn Pantry.find(self, name: Str) -> Size {
+  if names.is_stand_in(name) { fail Problem.misread(:stand_in) }
+
   var key = names.key(name)
   loop {
     if @by_key.get(key) is some(ingredient) { return ingredient }

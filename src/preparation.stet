@@ -23,7 +23,7 @@ pub fn is_known(word: Str) -> Bool {
   word.lower_ascii().split('-').all(part => actions.has(part) or manners.has(part))
 }
 
-fn is_action(word: Str) -> Bool {
+pub fn is_action(word: Str) -> Bool {
   is_known(word) and word.lower_ascii().split('-').any(part => actions.has(part))
 }
 
