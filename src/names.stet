@@ -36,9 +36,13 @@ const adjectives =
 
 // These speak of some part of an ingredient, and don't say of which.
 const stand_ins: List<Text> = [
-  "the", "that", "this", "those", "these", "a", "an", "of", "all", "it", "them", "rest",
-  "remainder", "remaining", "other", "others", "first", "second", "last", "reserved", "set",
-  "aside", "what", "what's", "what’s", "is", "left", "remains",
+  "that", "this", "those", "these", "all", "it", "them", "rest", "remainder", "remaining", "other",
+  "others", "last", "lot", "reserved", "aside", "left", "remains",
+]
+
+// These may come before one of those, but don't stand in for a name by themselves.
+const stand_in_links: List<Text> = [
+  "the", "a", "an", "of", "first", "second", "set", "what", "what's", "what’s", "is",
 ]
 
 pub fn is_adjective(word: Str) -> Bool { adjectives.words().has(word.lower_ascii()) }
@@ -142,7 +146,9 @@ pub fn is_stand_in(name: Str) -> Bool {
     stand_ins.has(word)
       or is_share(words, at)
       or if at + 1 < words.size {
-        preparation.is_action(word) or is_number(word) and is_share(words, at + 1)
+        stand_in_links.has(word)
+          or preparation.is_action(word)
+          or is_number(word) and is_share(words, at + 1)
       } else {
         measure.is_number_word(word)
       }

@@ -670,3 +670,8 @@ test "halves and quarters may be what an earlier name is shortened to" {
   sheet = doubled("[4 peach {pieces}] [2 of the {pieces}] [{which} {pieces}]")
   expect sheet.listed() == ["8 peach {pieces}, divided"] and sheet.said().is_empty()
 }
+
+test "a name that's only preparation, or a time, is no stand-in" {
+  expect doubled("[1 tsp dried] [all the dried]").step() == "2 tsp dried all the dried (2 tsp)"
+  expect doubled("[a second]").said()[0].contains("is a time")
+}
