@@ -120,10 +120,10 @@ fn is_preposition(previous: Str, word: Str) -> Bool {
   lower is "of" | "with" | "without" or lower == "in" and previous.lower_ascii() != "bone"
 }
 
-// A word such as "blitzed" is surely no noun, though `preparation` doesn't know it.
+// "Blitzed" and the "on" of "skin on" are surely no nouns, though `preparation` doesn't know them.
 fn can_inflect(word: Str) -> Bool {
   is_participle = word.size > 4 and word.ends_with("ed") and not word.ends_with("eed")
-  not word.is_empty() and word.chars.all(unicode.is_letter) and not is_participle
+  word is not "" | "on" | "in" | "off" and word.chars.all(unicode.is_letter) and not is_participle
 }
 
 // Makes the thing that's counted singular or plural, and leaves every other word alone.

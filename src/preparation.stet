@@ -13,7 +13,7 @@ const actions = word_set(
 // These count only beside an action.
 const manners = word_set(
   "coarsely diagonally evenly finely freshly gently lightly loosely roughly slightly thickly "
-    + "thinly very well hard soft crosswise lengthways lengthwise and & or then"
+    + "thinly very well fine thin hard soft up crosswise lengthways lengthwise and & or then"
 )
 
 fn word_set(words: Str) -> Set<Text> { Set.of(words.words().map(word => copy word)) }
@@ -27,14 +27,15 @@ pub fn is_action(word: Str) -> Bool {
   is_known(word) and word.lower_ascii().split('-').any(part => actions.has(part))
 }
 
-// Whatever follows "cut into" or "sliced into" is a shape, so those words needn't be known.
+// Whatever follows "cut into" or "sliced thinly into" is a shape, so those words needn't be known.
+// "Cut" is no action by itself, because of "steel cut oats" and "cold cut".
 fn begins_shape(words: [Str]) -> Bool {
-  [first, second, ..] = words else return false
-  match (first.lower_ascii(), second.lower_ascii()) {
-    ("cut", "into" | "in") => true
-    (_, "into") => is_action(first)
-    else => false
-  }
+  is_cut = words[0].equals_no_case_ascii("cut")
+  if not is_cut and not is_action(words[0]) { return false }
+
+  next = words[1..].first_where(word => not manners.has(word.lower_ascii()))
+    else return is_cut and words.size > 1
+  next.equals_no_case_ascii("into") or is_cut and next.equals_no_case_ascii("in")
 }
 
 // Returns the words that come before any preparation at their end.

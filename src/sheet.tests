@@ -470,6 +470,10 @@ const preparations: List<Text> = [
   "peeled and cut into slices",
   "roughly cut into pieces",
   "sliced into rings",
+  "sliced very thinly into rings",
+  "cut lengthways into quarters",
+  "cut up",
+  "chopped fine",
   "cut in half",
   "grated (optional)",
   "melted for the top",
@@ -608,6 +612,7 @@ test "words that say what a thing comes in or with are left alone" {
 test "no ending is put on a word of preparation that isn't known" (letters: Letters) {
   word = letters.map(letter => "{Char('a' + letter % 26)}").join("") + "zzed"
   expect doubled("[1 onion {word}]").step() == "2 onion {word}"
+  expect doubled("[1 fillet skin on]").step() == "2 fillet skin on"
   expect_counted("cardamom ", "seed", "seeds")
 }
 
