@@ -680,3 +680,15 @@ test "a name that's only preparation, or a time, is no stand-in" {
   expect doubled("[1 tsp dried] [all the dried]").step() == "2 tsp dried all the dried (2 tsp)"
   expect doubled("[a second]").said()[0].contains("is a time")
 }
+
+test "a noun with a capital gets the same ending as one without" {
+  (one, several) = each(
+    ("Tomato", "Tomatoes"),
+    ("Bay Leaf", "Bay Leaves"),
+    ("Chilli", "Chillies"),
+    ("Pie", "Pies"),
+    ("Trout", "Trout"),
+    ("Large Can tomatoes", "Large Cans tomatoes"),
+  )
+  expect_counted("", one, several)
+}
