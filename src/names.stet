@@ -103,8 +103,8 @@ pub fn is_only_note(words: Str) -> Bool {
   preparation.strip(without_note(words).words().list()).is_empty()
 }
 
-// Returns the position of the thing that's counted among the words of a name. That's "egg" in
-// "large egg", "clove" in "fat clove garlic" and "anchovy" in "anchovy in oil".
+// Returns the position of the thing that's counted among the words of a name, in lower case. That's
+// "egg" in "large egg", "clove" in "fat clove garlic" and "anchovy" in "anchovy in oil".
 fn find_noun(words: [Str]) -> Size? {
   others = sizes.other_words(words)
   end = others.first_where(at => at > 0 and is_preposition(words[at - 1], words[at]))
@@ -116,8 +116,7 @@ fn find_noun(words: [Str]) -> Size? {
 }
 
 fn is_preposition(previous: Str, word: Str) -> Bool {
-  lower = word.lower_ascii()
-  lower is "of" | "with" | "without" or lower == "in" and previous.lower_ascii() != "bone"
+  word is "of" | "with" | "without" or word == "in" and previous != "bone"
 }
 
 // "Blitzed" and the "on" of "skin on" are surely no nouns, though `preparation` doesn't know them.
@@ -128,13 +127,19 @@ fn can_inflect(word: Str) -> Bool {
 
 // Makes the thing that's counted singular or plural, and leaves every other word alone.
 pub fn inflect(words: Str, is_plural: Bool) -> Text {
-  name = without_note(words).split(' ').list()
+  lower = without_note(words).lower_ascii()
+  name = lower.split(' ').list()
   head = find_noun(name) else return words
   noun = name[head]
   if not can_inflect(noun) { return words }
 
+  // The stem is kept as it was typed, with any capitals.
+  changed = if is_plural { plural(noun) } else { singular(noun) }
+  var stem = min(noun.size, changed.size)
+  while noun.bytes[..stem] != changed.bytes[..stem] { stem -= 1 }
+
   start = words.size - words.trim_start().size + name[..head].sum(word => word.size + 1)
-  "{words[..start]}{if is_plural { plural(noun) } else { singular(noun) }}{words[start + noun.size..]}"
+  "{words[..start + stem]}{changed[stem..]}{words[start + noun.size..]}"
 }
 
 // Returns true for words that stand in for a name, such as "the rest" or "the other two thirds".
