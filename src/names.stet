@@ -122,7 +122,8 @@ fn is_preposition(previous: Str, word: Str) -> Bool {
 // "Blitzed" and the "on" of "skin on" are surely no nouns, though `preparation` doesn't know them.
 fn can_inflect(word: Str) -> Bool {
   is_participle = word.size > 4 and word.ends_with("ed") and not word.ends_with("eed")
-  word is not "" | "on" | "in" | "off" and word.chars.all(unicode.is_letter) and not is_participle
+  is_no_noun = is_participle or preparation.is_known(word) or word is "" | "on" | "in" | "off"
+  not is_no_noun and word.chars.all(unicode.is_letter)
 }
 
 // Makes the thing that's counted singular or plural, and leaves every other word alone.

@@ -612,6 +612,7 @@ test "words that say what a thing comes in or with are left alone" {
 test "no ending is put on a word of preparation that isn't known" (letters: Letters) {
   word = letters.map(letter => "{Char('a' + letter % 26)}").join("") + "zzed"
   expect doubled("[1 onion {word}]").step() == "2 onion {word}"
+  expect doubled("[1 onion {word} finely]").step() == "2 onion {word} finely"
   expect doubled("[1 fillet skin on]").step() == "2 fillet skin on"
   expect_counted("cardamom ", "seed", "seeds")
 }
@@ -691,4 +692,29 @@ test "a noun with a capital gets the same ending as one without" {
     ("Large Can tomatoes", "Large Cans tomatoes"),
   )
   expect_counted("", one, several)
+}
+
+const name_vocabulary: List<Text> = [
+  "large ", "large, ", "3 ", "cm ", "x ", "to ", "in ", "of ", "half ", "(", ") ", "finely ",
+  "chopped ", "and ", "cut ", "into ", "Leaf ", "slices ", "heaped ", "é ", "İ ", ", ", "-",
+]
+
+test "whatever follows a count, scaling changes the end of one word at most" (choices: List<u8>) {
+  rest =
+    choices.first_items(8).map(choice => name_vocabulary[choice % name_vocabulary.size]).join("")
+  for (count, servings) in [(1, 8), (2, 2)] {
+    written = "fat {rest} egg".words().map(word => copy word)
+    shown = for_servings("[{count} fat {rest} egg]", Servings(servings))
+      .step()
+      .words()
+      .map(word => copy word)
+    expect shown.size == written.size + 1
+
+    changed = List
+      .filled_by(written.size, at => (written[at], shown[at + 1]))
+      .filter(pair => pair.0 != pair.1)
+    expect changed.size <= 1
+    expect changed.all(pair => pair.0.lower_ascii() is not "finely" | "chopped")
+      and changed.all(pair => pair.1.starts_with(pair.0.first_chars(3)))
+  }
 }
