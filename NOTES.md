@@ -24,6 +24,7 @@ None.
 - An amount that's never divided counts as used whole. Amounts of one name are added up on the list, whatever their case or plural.
 - A name ends at a comma, a parenthesis, or "at", "for", "to" or "from". What follows is a note, and isn't listed or scaled. A comma or a parenthesis that follows only a size or words such as "large", as in "large (6 oz) steaks" or "boneless, skinless thighs", is part of the name.
 - Words of preparation at the end of a name are a note too. Before the name they're part of it, and with no other name, as in `[1 tsp dried]`, they are the name.
+- The thing that's counted comes before any "of", "in", "with" or "without", so `[1 anchovy in oil]` doubles to "2 anchovies in oil". An unknown word such as "blitzed" never gets an ending.
 - A later mark may use any unbroken run of whole words from an earlier name, and a hyphenated word is one word. An ingredient with exactly that name wins. Otherwise, if the words fit two ingredients, the mark is flagged.
 - A part with no name, such as `[the rest]` or `[the other half]`, takes nothing, and I'm told that it needs the ingredient's name. That holds even after "pecan halves", which `[the remaining halves]` does find.
 - A portion has to come after its amount. One that's flagged takes nothing.

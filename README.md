@@ -14,6 +14,9 @@ A line that begins with `#` is the title, and `Serves 4` or `Makes 12 buns` give
 |-|-|
 | `[100 g of butter]`, `[1½ cups flour]`, `[an egg]`, `[salt]` | put it on the list |
 | `[1 lb 2 oz beef]`, `[1 cup plus 2 tbsp milk]`, `[1 and 1/2 cups milk]`, `[a cup and a half of milk]` | give one amount in two parts |
+| `[1 heaped tbsp flour]`, `[1 packed cup brown sugar]` | use a measure that's never converted |
+| `[1 onion, chopped]`, `[1 onion finely chopped]` | add a note, which isn't listed |
+| `[a 400 g can of tomatoes]`, `[a 3 cm piece of ginger]` | count something of a size, as in "2 x 400 g cans" |
 | `[half the sugar]`, `[two thirds of the milk]`, `[50 g of the sugar]` | take a portion of an amount that you gave earlier |
 | `[the remaining flour]`, `[half the remaining flour]`, `[the other two eggs]` | take from what's left |
 | `[the remaining two thirds of the sugar]`, `[the last third of the sugar]` | take that share of the total from what's left |
@@ -25,6 +28,20 @@ A line that begins with `#` is the title, and `Serves 4` or `Makes 12 buns` give
 ## Limits of the wording
 Your words are read by short lists of English words, so unusual wording can be missed.
 
+**A shortened name** may be any unbroken run of whole words from an earlier one, as "the chicken" is from "boneless chicken thighs". If it fits two ingredients, and is the exact name of neither, the mark is flagged and takes nothing. So is a mark with no name, such as `[the rest]`. Leave out a size that begins the name, and write `[the ginger]`, since the 3 cm of `[the 3 cm piece of ginger]` is read as an amount.
+
+**Words of preparation** at the end of a name are a note. Put a comma before any that aren't here, or they're listed as part of the name, and the wrong word may be made plural, or none. These are known:
+- baked, beaten, blanched, boiled, bruised, chilled, chopped, cleaned, cooked, cooled, cored, cracked, crumbled, crushed, cubed, defrosted, deseeded, deveined, diced, divided, drained, dried, flaked, fried, grated, grilled, ground, halved, hulled, juiced, julienned, mashed, melted, minced, peeled, pitted, poached, pureed, puréed, quartered, rinsed, roasted, scrubbed, seeded, separated, shaved, shelled, shredded, sieved, sifted, skinned, sliced, smashed, snipped, soaked, softened, split, squeezed, steamed, stoned, thawed, toasted, torn, trimmed, warmed, washed, whipped, whisked, zested
+- beside one of those: coarsely, diagonally, evenly, finely, freshly, gently, lightly, loosely, roughly, slightly, thickly, thinly, very, well, fine, thin, hard, soft, up, crosswise, lengthways, lengthwise, "and", "&", "or" and "then"
+- everything from "cut into" or "cut in" on, or from a word of the first list and "into", as in "sliced into rings"
+
+**These measures are known:**
+- g, kg, mg, oz, lb, ml, cl, dl, litre, fl oz, pint, quart, gallon, tsp, tbsp, cup, cm and dozen
+- bag, block, bottle, bulb, bunch, can, clove, cube, dash, drop, glass, handful, head, jar, knob, pack, packet, piece, pinch, rasher, sachet, sheet, slice, splash, sprig, stalk, stick and tin
+- a spoon or a cup after "heaped", "heaping", "level", "rounded", "scant", "generous" or "packed". Only "firmly", "tightly", "lightly", "loosely", "slightly" or "well" may come between that word and the number
+
+Any other measure needs "of", as in `[1 tub of cream]`. Without it, the last word is taken for the thing that's counted, and you get "2 tub creams".
+
 **A second amount** can't be scaled along with the first, so its mark is flagged, and is neither listed nor scaled. A second amount is:
 - a weight, a volume or a number of sticks anywhere after the first amount, even in a note, as in `[1 cup flour (120 g)]` or `[half the butter (1 stick)]`
 - an amount after "plus", "and", "+" or "&", as in `[2 eggs plus 1 yolk]` or `[1 can tomatoes plus 100 ml water]`
@@ -33,6 +50,8 @@ Any other number stays as you wrote it, with no notice, as in `[1 lemon, cut int
 - "each" follows it, as in `[2 salmon fillets (150 g each)]`
 - it stands between a bare count and the name, as in `[4 (6 oz) steaks]`. Only a common word such as "large" or "boneless" may come before it
 - the mark counts cans, tins, jars, bottles, bags, packs, packets, sachets or blocks, as in `[1 can tomatoes (400 g)]`
+
+A length between a count and the name is a size too. Write `[2 x 1/2 inch slices]` with its "x", since "2 1/2" is one number.
 
 **An amount that doesn't begin its mark** is flagged in the same way, in figures or in words, as in `[juice of half a lemon]`, `[flour (120 g)]` or `[eggs, 2]`. Write `juice of [half a lemon]`. Vague words such as "a few" or "a couple" are no amount, and are never scaled.
 
@@ -60,4 +79,4 @@ Any other number stays as you wrote it, with no notice, as in `[1 lemon, cut int
 - Changing the servings never changes your text. Back at the original servings, the list, the steps and the notices are the same as if you'd never left, and each mark has the words that were read from it.
 
 ## What's only tested
-Reading marks, noticing amounts that can't be scaled, keeping portions off the shopping list, the order and the sums of that list, finding what's set aside, the card's layout, the screen and saving. That a fraction is reduced by a true divisor is checked on every call.
+Reading marks, finding the ingredient that a shortened name means, changing no other word inside a scaled mark, noticing amounts that can't be scaled, keeping portions off the shopping list, the order and the sums of that list, finding what's set aside, the card's layout, the screen and saving. That a fraction is reduced by a true divisor is checked on every call.
