@@ -11,8 +11,10 @@ const number_words: List<Text> = [
   "one", "two", "three", "four", "five", "six", "seven", "eight", "nine", "ten", "eleven", "twelve",
 ]
 
-const large_numbers = "thirteen fourteen fifteen sixteen seventeen eighteen nineteen twenty thirty "
-  + "forty fifty sixty seventy eighty ninety hundred"
+const large_numbers = word_set(
+  "thirteen fourteen fifteen sixteen seventeen eighteen nineteen twenty thirty "
+    + "forty fifty sixty seventy eighty ninety hundred"
+)
 
 const vague_words: List<Text> = ["little", "few", "bit", "couple", "touch"]
 
@@ -28,9 +30,9 @@ pub table share_size(word: Str) -> u64? {
 }
 
 // Returns true for a number in words, even one that's too large for `read_count`.
-pub fn is_number_word(word: Str) -> Bool {
-  number_words.has(word) or large_numbers.words().has(word)
-}
+pub fn is_number_word(word: Str) -> Bool { number_words.has(word) or large_numbers.has(word) }
+
+pub fn word_set(words: Str) -> Set<Text> { Set.of(words.words().map(word => copy word)) }
 
 // Returns the letters at the start of the text, in lower case, and the text that follows them.
 pub fn next_word(text: Str) -> (Text, Str) {

@@ -30,9 +30,10 @@ const irregular: List<(Text, Text)> = [
 const note_starts: List<Text> = [",", " (", " at ", " for ", " to ", " from "]
 
 // These may come before a size, as in "2 large (6 oz) steaks".
-const adjectives =
+const adjectives = measure.word_set(
   "large small medium big extra mini jumbo thick thin whole fresh frozen ripe lean "
     + "boneless skinless bone-in skin-on free-range"
+)
 
 // These speak of some part of an ingredient, and don't say of which.
 const stand_ins: List<Text> = [
@@ -45,7 +46,7 @@ const stand_in_links: List<Text> = [
   "the", "a", "an", "of", "first", "second", "set", "what", "what's", "what’s", "is",
 ]
 
-pub fn is_adjective(word: Str) -> Bool { adjectives.words().has(word.lower_ascii()) }
+pub fn is_adjective(word: Str) -> Bool { adjectives.has(word.lower_ascii()) }
 
 fn takes_es(word: Str) -> Bool {
   ["ch", "sh", "ss", "x"].any(ending => word.ends_with(ending))
@@ -179,10 +180,8 @@ pub fn key(name: Str) -> Text {
 }
 
 // Returns true if `short` is a run of whole words from `full`, as "chicken" is from "boneless
-// chicken thigh". Both are keys. The first test saves building two texts for most names.
-pub fn is_short_for(short: Str, full: Str) -> Bool {
-  full.contains(short) and " {full} ".contains(" {short} ")
-}
+// chicken thigh". Both are keys.
+pub fn is_short_for(short: Str, full: Str) -> Bool { " {full} ".contains(" {short} ") }
 
 // Drops a word of a key that only says what was done to the ingredient, as in "melted butter" or
 // "flour mixture".

@@ -56,13 +56,15 @@ pub type Problem =
 pub data Flag { mark: Size, problem: Problem }
 
 // Ingredients are in the order of their first use, and flags in the order of their marks. `uses`
-// has an entry for each mark, which is none if the mark was refused.
+// has an entry for each mark, which is none if the mark was refused. `by_word` has the keys
+// that each word is in, so that a shortened name isn't tried against them all.
 pub type Pantry {
   pub readonly ingredients: List<Ingredient> = [],
   pub readonly batches: List<Batch> = [],
   pub readonly flags: List<Flag> = [],
   pub readonly uses: List<Use?> = [],
   by_key: Map<Text, Size> = Map(),
+  by_word: Map<Text, List<Text>> = Map(),
   set_aside: List<Aside> = [],
 }
 
@@ -122,9 +124,13 @@ fn Pantry.is_vague_portion(self, mark: Mark) -> Bool {
 
 // Returns the ingredient with just this name, which is added if it's new.
 fn Pantry.introduce(edit self, at: Size, mark: Mark, is_bought: Bool = true) -> Size {
-  ingredient = @by_key.get_or_insert(names.key(mark.name), @ingredients.size)
-  if ingredient == @ingredients.size { @ingredients.push(Ingredient { mark: at, is_bought }) }
-  ingredient
+  key = names.key(mark.name)
+  if @by_key.get(key) is some(known) { return known }
+
+  for word in measure.word_set(key) { @by_word.get_or_insert(word, []).push(key) }
+  @by_key[key] = @ingredients.size
+  @ingredients.push(Ingredient { mark: at, is_bought })
+  @ingredients.size - 1
 }
 
 // Something that first appears as it's set aside, such as "the custard", was made along the way.
@@ -147,11 +153,13 @@ fn Pantry.find(self, name: Str) -> Size {
   loop {
     if @by_key.get(key) is some(ingredient) { return ingredient }
 
-    match @by_key.filter_map((full, ingredient) => if names.is_short_for(key, full) {
-      ingredient
+    fits = if @by_word.get(key.cut(' ').0) is some(keys) {
+      keys.filter_map(full => if names.is_short_for(key, full) { @by_key.get(full) } else { none })
     } else {
-      none
-    }) {
+      []
+    }
+
+    match fits {
       [] => key = copy names.without_treatment(key) else fail Problem.unknown
       [only] => return only
       [first, second, ..] => fail Problem.ambiguous(first, second)

@@ -1,5 +1,6 @@
 // The words that say how an ingredient is prepared, such as "peeled and finely chopped". They're
 // fixed lists, since no ending tells "cardamom seed" from "onion sliced". README.md gives them.
+import ./measure { word_set }
 
 const actions = word_set(
   "baked beaten blanched boiled bruised chilled chopped cleaned cooked cooled cored cracked "
@@ -15,8 +16,6 @@ const manners = word_set(
   "coarsely diagonally evenly finely freshly gently lightly loosely roughly slightly thickly "
     + "thinly very well fine thin hard soft up crosswise lengthways lengthwise and & or then"
 )
-
-fn word_set(words: Str) -> Set<Text> { Set.of(words.words().map(word => copy word)) }
 
 // Each part of a word such as "hard-boiled" has to be known.
 pub fn is_known(word: Str) -> Bool {
