@@ -17,6 +17,8 @@ for number in range(FILLINGS):
     name = f"filling{number}"
     lines.append(f"Weigh [100 g {name}], and set aside [a third of the {name}].")
     lines.append(f"Bake [the remaining {name}] for 20 minutes, then add [the reserved {name}].")
+lines.append(f"Add [a 3 cm piece of fresh ginger root {'finely chopped and ' * 1000}bruised].")
+lines.append("Add [1 heaped tbsp flour] and [all the ginger].")
 
 # The recipe is in another folder, where its card has to go too.
 os.mkdir("work")
@@ -45,6 +47,9 @@ assert program.wait() == 0
 with open("feast.card.txt") as file:
     card = file.read()
 assert f"- {2 * HUGE // 1000} kg salt\n- 2 cups sugar, divided\n" in card
-assert f"- 200 g filling{FILLINGS - 1}, divided\n- 2 eggs\n" in card
+assert (
+    f"- 200 g filling{FILLINGS - 1}, divided\n"
+    "- 2 x 3 cm pieces of fresh ginger root\n- 2 heaped tbsp flour\n- 2 eggs\n"
+) in card
 assert card.count("for 20 minutes") == FILLINGS
 assert "To check" not in card
