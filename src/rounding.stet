@@ -3,6 +3,7 @@
 import big { Nat }
 import ./division { Division }
 import ./fraction { Fraction }
+import ./tolerance { Quotient, Tolerance }
 import ./units { Family, Unit }
 
 // Amounts as whole numbers of one `step`, such as a gram or a quarter of a cup. `parts` has each
@@ -105,6 +106,16 @@ pub fn exactly(division: Division, total: Fraction) -> Rounded {
 fn ladder(unit: Unit) -> List<(u64, u64)> {
   match unit.family {
     :counted if unit.is_rough() => [(1, 1)]
+    :counted | :filled if unit.is_finely_divided() => [
+      (1, 1),
+      (1, 2),
+      (1, 3),
+      (1, 4),
+      (1, 8),
+      (1, 6),
+      (1, 12),
+      (1, 16),
+    ]
     :grams | :millilitres => [(1, 1), (1, 2), (1, 4)]
     :spoons => [(60, 1), (80, 1), (15, 1), (15, 2), (5, 1), (5, 2), (5, 4), (5, 8)]
     :ounces => [(1, 1), (1, 2), (1, 4), (1, 8)]
@@ -118,11 +129,6 @@ table friendly_steps(family: Family) -> Size {
   :spoons or :ounces     => 3
   :counted or :filled    => 4
 }
-
-// An amount is rounded by at most 1 part in 25. One that's too small for that on the finest step
-// of its ladder, such as a sixth of a teaspoon, may be rounded by 1 part in 4.
-const usual_tolerance = 25
-const small_tolerance = 4
 
 // Rounds to the friendliest step that keeps every amount close. With `keeps_total`, the total has
 // been shown already, and only its portions are rounded.
@@ -140,38 +146,34 @@ pub fn for_kitchen(
   })
 
   for step in steps.first_items(friendly_steps(unit.family)) {
-    if attempt(division, total, step, none) is some(rounded) { return rounded }
+    if attempt(division, total, step, :exact) is some(rounded) { return rounded }
   }
 
   for step in steps {
-    if attempt(division, total, step, usual_tolerance) is some(rounded) { return rounded }
+    if attempt(division, total, step, :usual) is some(rounded) { return rounded }
   }
 
-  // This ends at the latest when the step is a quarter of the smallest portion.
+  // This ends at the latest when the step is 4% of the smallest portion.
+  widest = tolerance.widest_for(unit)
   var step = steps[steps.size - 1]
   loop {
-    if attempt(division, total, step, small_tolerance) is some(rounded) { return rounded }
+    if attempt(division, total, step, widest) is some(rounded) { return rounded }
     step = step.times(Fraction.of(1, 2))
   }
 }
 
-// Returns none if this step would move any amount by more than 1 part in `tolerance`, or with no
-// tolerance, if it would move any at all.
-fn attempt(division: Division, total: Fraction, step: Fraction, tolerance: u64?) -> Rounded? {
-  in_steps = total.over(step)
-  rounded = to_steps(division, in_steps, step)
-  bottom = division.whole.mul(in_steps.bottom)
+// Returns none if this step would move the total, a portion or what's left by too much.
+fn attempt(division: Division, total: Fraction, step: Fraction, limit: Tolerance) -> Rounded? {
+  rounded = to_steps(division, total.over(step), step)
   for at, size in sizes(division) {
-    (exact, shown) = (size.mul(in_steps.top), rounded.parts[at].mul(bottom))
-    error = exact.checked_sub(shown) else shown.checked_sub(exact) else panic("one is the larger")
-    is_close = if tolerance is some(parts) {
-      error.mul(Nat.from_u64(parts)).compare(exact) <= 0
-    } else {
-      error.is_zero()
-    }
-
-    if not is_close { return none }
+    exact = Quotient { top: total.top.mul(size), bottom: total.bottom.mul(division.whole) }
+    if not limit.allows(length_of(rounded.parts[at], step), exact) { return none }
   }
 
-  rounded
+  exact = Quotient { top: total.top, bottom: total.bottom }
+  if limit.allows(length_of(rounded.steps, step), exact) { rounded } else { none }
+}
+
+fn length_of(steps: Nat, step: Fraction) -> Quotient {
+  Quotient { top: step.top.mul(steps), bottom: step.bottom }
 }

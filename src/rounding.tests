@@ -58,3 +58,51 @@ test "no amount is rounded away, or by more than a quarter" (
   expect sum == rounded.total()
   expect not keeps_total or sum == total
 }
+
+test "a measure that's never converted isn't rounded as an egg is" {
+  expect shown("3/4 packed cup", 3, 2) == "1⅛ packed cups"
+  expect shown("3/4 pint", 3, 2) == "1⅛ pints"
+  expect shown("1/2 stick", 7, 4) == "⅞ stick"
+  expect shown("1 heaped tbsp", 6, 5) == "1⅙ heaped tbsp"
+}
+
+test "a small portion doesn't let a larger one move further" {
+  // In quarters, these would be 4¼ and ½, and so would leave 3¾ where 3.54 is exact.
+  expect shown("33", 1, 8, [7]) == "4⅛, ⅝"
+}
+
+// Each is the least amount that isn't small, from NOTES.md.
+const smallest_usual: List<Text> = [
+  "3 g", "0.003 kg", "3 ml", "0.03 dl", "1½ tsp", "1/32 cup", "1½ oz", "3/32 lb", "3", "3 cloves",
+  "3 cans", "12 pinches", "12 handfuls", "¼ packed cup", "¼ heaped tsp", "¼ pint", "¼ quart",
+  "¼ gallon", "¼ fl oz", "¼ stick", "¼ dozen",
+]
+
+test "only an amount that's small for its unit moves by over 4%" {
+  (least, _) = measure.read(each(smallest_usual)) else panic("it's a measure")
+  for bottoms in [List<u64>(), [2], [3, 3], [7, 20]] {
+    division = divided(bottoms)
+    for sevenths in 1..=42 {
+      total = least.amount.times(Fraction.of(u64(sevenths), 7))
+      rounded = for_kitchen(division, total, least.unit)
+      var pairs: List<(Fraction, Fraction)> = [(rounded.total(), total)]
+      for at, size in sizes(division) {
+        pairs.push((rounded.part(at), total.times(Fraction.new(size, division.whole))))
+      }
+
+      for (given, exact) in pairs {
+        parts = Fraction.of(if exact.is_below(least.amount) { 4 } else { 25 })
+        expect not exact.is_below(given.distance(exact).times(parts))
+      }
+    }
+  }
+}
+
+test "an amount that isn't divided and isn't small keeps to a cook's fractions" (top: Positive) {
+  (least, _) = measure.read(each("3 g", "3", "12 pinches")) else panic("it's a measure")
+  total = least.amount.plus(Fraction.of(top, 1000))
+  expect Measure {
+    ..least,
+    amount: for_kitchen(Division.new(), total, least.unit).total(),
+  }.is_friendly()
+}

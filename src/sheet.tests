@@ -515,6 +515,11 @@ test "a heaped spoon or a packed cup is a measure" {
   expect sheet.said().is_empty()
 }
 
+test "a packed cup is scaled as closely as a plain one" {
+  sheet = for_servings("[3/4 packed cup brown sugar]", 6)
+  expect sheet.to_buy() == "1⅛ packed cups brown sugar" and sheet.step() == sheet.to_buy()
+}
+
 const fills: List<Text> = [
   "heaped", "heaping", "level", "rounded", "scant", "generous", "packed", "firmly packed",
 ]

@@ -115,6 +115,12 @@ pub fn Unit.is_rough(self) -> Bool {
   @singular is "pinch" | "dash" | "drop" | "splash" | "knob" | "handful"
 }
 
+// Returns true for a measure that has no smaller unit to move to, so that it needs finer fractions
+// than an egg does.
+pub fn Unit.is_finely_divided(self) -> Bool {
+  @family is :filled or @singular is "fl oz" | "pint" | "quart" | "gallon" | "stick" | "dozen"
+}
+
 // Returns true if amounts in the two units can be added, or one taken from the other.
 pub fn Unit.converts_to(self, other: Unit) -> Bool {
   match @family {
