@@ -1,0 +1,118 @@
+// Exact arithmetic on fractions, for claims. None of this is built into the program, and it shares
+// no code with Fraction.
+
+// A Ratio is only made by `ratio`, which reduces it, so `==` compares values.
+pub spec data Ratio { top: Int, bottom: Int } where top >= 0 and bottom > 0
+
+// Returns top / bottom in its lowest terms, by Euclid's method, or 0 if that isn't above zero.
+pub spec fn ratio(top: Int, bottom: Int) -> Ratio {
+  opaque
+
+  decreases max(bottom, 0)
+  claim if top >= 0 and bottom > 0 { result.top * bottom == top * result.bottom }
+  claim (result.top > 0) == (top > 0 and bottom > 0)
+
+  if top <= 0 or bottom <= 0 { return Ratio { top: 0, bottom: 1 } }
+  if top % bottom == 0 { return Ratio { top: top / bottom, bottom: 1 } }
+
+  inverse = ratio(bottom, top % bottom)
+  Ratio { top: top / bottom * inverse.top + inverse.bottom, bottom: inverse.top }
+}
+
+pub spec fn Ratio.plus(self, other: Ratio) -> Ratio {
+  opaque
+  ratio(@top * other.bottom + other.top * @bottom, @bottom * other.bottom)
+}
+
+pub spec fn Ratio.times(self, other: Ratio) -> Ratio {
+  opaque
+
+  claim (result.top > 0) == (@top > 0 and other.top > 0)
+
+  ratio(@top * other.top, @bottom * other.bottom)
+}
+
+pub spec fn Ratio.over(self, divisor: Ratio) -> Ratio {
+  opaque
+  ratio(@top * divisor.bottom, @bottom * divisor.top)
+}
+
+pub spec fn Ratio.is_below(self, other: Ratio) -> Bool {
+  opaque
+  @top * other.bottom < other.top * @bottom
+}
+
+// True if this differs from `exact` by no more than that percentage of it.
+pub spec fn Ratio.is_within(self, percent: Int, exact: Ratio) -> Bool {
+  opaque
+  (given, wanted) = (@top * exact.bottom, exact.top * @bottom)
+  (100 - percent) * wanted <= 100 * given <= (100 + percent) * wanted
+}
+
+pub proof fn same_ratio(a: Int, b: Int, c: Int, d: Int) {
+  require a >= 0, b > 0, c >= 0, d > 0, a * d == c * b
+  decreases b
+  claim ratio(a, b) == ratio(c, d)
+
+  // The two have the same whole part, and what's left of each is the same too.
+  same_sign(a - c / d * b, d, c % d, b)
+  same_sign(c - a / b * d, b, a % b, d)
+  prove a / b >= c / d
+  prove a / b <= c / d
+  prove (a % b) * d == (c % d) * b
+
+  if a % b != 0 { same_ratio(b, a % b, d, c % d) }
+  unfold ratio(a, b)
+  unfold ratio(c, d)
+}
+
+pub proof fn sum_of(a: Int, b: Int, c: Int, d: Int) {
+  require a >= 0, b > 0, c >= 0, d > 0
+  claim ratio(a, b).plus(ratio(c, d)) == ratio(a * d + c * b, b * d)
+
+  (x, y) = (ratio(a, b), ratio(c, d))
+  same_ratio(x.top * y.bottom + y.top * x.bottom, x.bottom * y.bottom, a * d + c * b, b * d)
+}
+
+pub proof fn product_of(a: Int, b: Int, c: Int, d: Int) {
+  require a >= 0, b > 0, c >= 0, d > 0
+  claim ratio(a, b).times(ratio(c, d)) == ratio(a * c, b * d)
+
+  (x, y) = (ratio(a, b), ratio(c, d))
+  same_ratio(x.top * y.top, x.bottom * y.bottom, a * c, b * d)
+}
+
+pub proof fn quotient_of(a: Int, b: Int, c: Int, d: Int) {
+  require a >= 0, b > 0, c > 0, d > 0
+  claim ratio(a, b).over(ratio(c, d)) == ratio(a * d, b * c)
+
+  (x, y) = (ratio(a, b), ratio(c, d))
+  same_ratio(x.top * y.bottom, x.bottom * y.top, a * d, b * c)
+}
+
+pub proof fn order_of(a: Int, b: Int, c: Int, d: Int) {
+  require a >= 0, b > 0, c >= 0, d > 0
+  claim ratio(a, b).is_below(ratio(c, d)) == (a * d < c * b)
+
+  (x, y) = (ratio(a, b), ratio(c, d))
+  prove (y.top * x.bottom - x.top * y.bottom) * (b * d) == (c * b - a * d) * (x.bottom * y.bottom)
+  same_sign(y.top * x.bottom - x.top * y.bottom, b * d, c * b - a * d, x.bottom * y.bottom)
+}
+
+pub proof fn closeness_of(a: Int, b: Int, percent: Int, c: Int, d: Int) {
+  require a >= 0, b > 0, c >= 0, d > 0
+  claim ratio(a, b).is_within(percent, ratio(c, d))
+    == ((100 - percent) * (c * b) <= 100 * (a * d) <= (100 + percent) * (c * b))
+
+  (x, y) = (ratio(a, b), ratio(c, d))
+  (given, wanted, scale) = (x.top * y.bottom, y.top * x.bottom, x.bottom * y.bottom)
+  prove given * (b * d) == a * d * scale and wanted * (b * d) == c * b * scale
+  (low, high) = (100 - percent, 100 + percent)
+  same_sign(100 * given - low * wanted, b * d, 100 * (a * d) - low * (c * b), scale)
+  same_sign(100 * given - high * wanted, b * d, 100 * (a * d) - high * (c * b), scale)
+}
+
+proof fn same_sign(x: Int, x_factor: Int, y: Int, y_factor: Int) {
+  require x_factor > 0, y_factor > 0, x * x_factor == y * y_factor
+  claim (x > 0) == (y > 0) and (x < 0) == (y < 0)
+}
