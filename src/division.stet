@@ -2,6 +2,7 @@
 // it's the same for any number of servings.
 import big { Nat }
 import ./fraction { Fraction, divide_evenly }
+import ./ratio as ratios { Ratio, ratio }
 
 // The amount is cut into `whole` equal parts. Each portion has some of them, and `left` has the
 // others.
@@ -13,6 +14,13 @@ pub type Division {
   claim @whole.value() > 0
   // The portions and what's left add up exactly to the total.
   claim @portions.sum(portion => portion.value()) + @left.value() == @whole.value()
+
+// Each portion, as a share of the total.
+pub spec fn Division.shares(self) -> [Ratio] {
+  @portions.map(portion => ratio(portion.value(), @whole.value()))
+}
+
+pub spec fn Division.rest(self) -> Ratio { ratio(@left.value(), @whole.value()) }
 
 pub fn Division.new() -> Division {
   claim result.portions.is_empty()

@@ -112,6 +112,24 @@ pub proof fn closeness_of(a: Int, b: Int, percent: Int, c: Int, d: Int) {
   same_sign(100 * given - high * wanted, b * d, 100 * (a * d) - high * (c * b), scale)
 }
 
+pub proof fn within_more(given: Ratio, percent: Int, more: Int, exact: Ratio) {
+  require percent <= more
+  claim if given.is_within(percent, exact) { given.is_within(more, exact) }
+}
+
+pub proof fn within_keeps_sign(given: Ratio, percent: Int, exact: Ratio) {
+  require 0 <= percent < 100
+  claim if given.is_within(percent, exact) { (given.top > 0) == (exact.top > 0) }
+}
+
+pub proof fn within_nothing(a: Int, b: Int, c: Int, d: Int) {
+  require a >= 0, b > 0, c >= 0, d > 0
+  claim if ratio(a, b).is_within(0, ratio(c, d)) { ratio(a, b) == ratio(c, d) }
+
+  closeness_of(a, b, 0, c, d)
+  if a * d == c * b { same_ratio(a, b, c, d) }
+}
+
 proof fn same_sign(x: Int, x_factor: Int, y: Int, y_factor: Int) {
   require x_factor > 0, y_factor > 0, x * x_factor == y * y_factor
   claim (x > 0) == (y > 0) and (x < 0) == (y < 0)

@@ -3,7 +3,8 @@
 import big { Nat }
 import ./division { Division }
 import ./fraction { Fraction }
-import ./tolerance { Quotient, Tolerance }
+import ./ratio as ratios { Ratio, ratio }
+import ./tolerance { Quotient, Tolerance, is_fair }
 import ./units { Family, Unit }
 
 // Amounts as whole numbers of one `step`, such as a gram or a quarter of a cup. `parts` has each
@@ -16,11 +17,33 @@ pub type Rounded {
   // The rounded portions and what's left add up exactly to the rounded total.
   claim @parts.sum(part => part.value()) == @steps.value()
 
-pub fn Rounded.total(self) -> Fraction { @step.times(Fraction.whole(@steps)) }
+pub spec fn Rounded.amount_of(self, steps: Nat) -> Ratio {
+  @step.value().times(ratio(steps.value(), 1))
+}
 
-pub fn Rounded.part(self, index: Size) -> Fraction { @step.times(Fraction.whole(@parts[index])) }
+pub fn Rounded.total(self) -> Fraction {
+  claim result.value() == @amount_of(@steps)
+
+  @step.times(Fraction.whole(@steps))
+}
+
+pub fn Rounded.part(self, index: Size) -> Fraction {
+  claim index < @parts.size and result.value() == @amount_of(@parts[index])
+
+  @step.times(Fraction.whole(@parts[index]))
+}
 
 pub fn Rounded.left(self) -> Fraction { @part(@parts.size - 1) }
+
+// True if a cook may be shown these amounts for that total, its portions and what's left.
+pub spec fn Rounded.is_fair_for(self, division: Division, total: Ratio, unit: Unit) -> Bool {
+  @parts.size == division.portions.size + 1
+    and is_fair(@amount_of(@steps), total, unit)
+    and is_fair(@amount_of(@parts[@parts.size - 1]), total.times(division.rest()), unit)
+    and every at, share in division.shares() {
+      is_fair(@amount_of(@parts[at]), total.times(share), unit)
+    }
+}
 
 // Returns top / bottom to the nearest whole number. A half goes up.
 fn nearest(top: Nat, bottom: Nat) -> Nat {
@@ -139,41 +162,172 @@ pub fn for_kitchen(
   keeps_total: Bool = false,
 ) -> Rounded {
   require not total.is_zero()
+  claim result.is_fair_for(division, total.value(), unit)
+  claim if keeps_total { result.amount_of(result.steps) == total.value() }
 
-  steps = ladder(unit).map(((top, bottom)) => {
+  steps = steps_for(unit, total, keeps_total)
+  widest = tolerance.widest_for(unit)
+  rounded = choose(division, total, steps, friendly_steps(unit.family), widest)
+  if keeps_total and rounded.total() != total { panic("each step goes evenly into the total") }
+
+  proof {
+    met_is_fair(rounded, :exact, division, total.value(), unit)
+    met_is_fair(rounded, :usual, division, total.value(), unit)
+    met_is_fair(rounded, widest, division, total.value(), unit)
+  }
+
+  rounded
+}
+
+fn steps_for(unit: Unit, total: Fraction, keeps_total: Bool) -> List<Fraction> {
+  ladder(unit).map(((top, bottom)) => {
     step = Fraction.of(top, bottom)
     if keeps_total { step.common_measure(total) } else { step }
   })
+}
 
-  for step in steps.first_items(friendly_steps(unit.family)) {
-    if attempt(division, total, step, :exact) is some(rounded) { return rounded }
+fn choose(
+  division: Division,
+  total: Fraction,
+  steps: [Fraction],
+  friendly_count: Size,
+  widest: Tolerance,
+) -> Rounded {
+  spec is_exact = result.meets(:exact, division, total.value())
+  spec is_usual = result.meets(:usual, division, total.value())
+  claim is_exact or is_usual or result.meets(widest, division, total.value())
+
+  // Nothing is rounded if a friendly step fits exactly.
+  claim every at, step in steps {
+    if at < friendly_count and round(division, total, step).meets(:exact, division, total.value()) {
+      is_exact
+    }
   }
 
-  for step in steps {
-    if attempt(division, total, step, :usual) is some(rounded) { return rounded }
+  // If a step keeps every amount within 4%, then none moves further, and no later step is used but
+  // for an exact fit.
+  claim every at, step in steps {
+    if round(division, total, step).meets(:usual, division, total.value()) {
+      is_exact or is_usual and steps[..=at].has(result.step)
+    }
   }
+
+  if first_fit(division, total, steps.first_items(friendly_count), :exact) is some(rounded) {
+    return rounded
+  }
+
+  if first_fit(division, total, steps, :usual) is some(rounded) { return rounded }
 
   // This ends at the latest when the step is 4% of the smallest portion.
-  widest = tolerance.widest_for(unit)
   var step = steps[steps.size - 1]
   loop {
-    if attempt(division, total, step, widest) is some(rounded) { return rounded }
+    rounded = round(division, total, step)
+    if rounded.is_close(widest, division, total) { return rounded }
     step = step.times(Fraction.of(1, 2))
   }
 }
 
-// Returns none if this step would move the total, a portion or what's left by too much.
-fn attempt(division: Division, total: Fraction, step: Fraction, limit: Tolerance) -> Rounded? {
-  rounded = to_steps(division, total.over(step), step)
-  for at, size in sizes(division) {
-    exact = Quotient { top: total.top.mul(size), bottom: total.bottom.mul(division.whole) }
-    if not limit.allows(length_of(rounded.parts[at], step), exact) { return none }
+fn first_fit(division: Division, total: Fraction, steps: [Fraction], limit: Tolerance) -> Rounded? {
+  claim if result is some(rounded) { rounded.meets(limit, division, total.value()) }
+  claim every at, step in steps {
+    if round(division, total, step).meets(limit, division, total.value()) {
+      result is some(rounded) and steps[..=at].has(rounded.step)
+    }
   }
 
-  exact = Quotient { top: total.top, bottom: total.bottom }
-  if limit.allows(length_of(rounded.steps, step), exact) { rounded } else { none }
+  for at, step in steps {
+    invariant every i in 0..at {
+      not round(division, total, steps[i]).meets(limit, division, total.value())
+    }
+
+    rounded = round(division, total, step)
+    if rounded.is_close(limit, division, total) { return rounded }
+  }
+
+  none
 }
 
-fn length_of(steps: Nat, step: Fraction) -> Quotient {
-  Quotient { top: step.top.mul(steps), bottom: step.bottom }
+fn round(division: Division, total: Fraction, step: Fraction) -> Rounded {
+  claim result.step == step and result.parts.size == division.portions.size + 1
+
+  to_steps(division, total.over(step), step)
+}
+
+// True if the total, each portion and what's left are all within the limit of their exact amounts.
+spec fn Rounded.meets(self, limit: Tolerance, division: Division, total: Ratio) -> Bool {
+  opaque
+  @parts.size == division.portions.size + 1
+    and limit.covers(@amount_of(@steps), total)
+    and every at in 0..@parts.size { @part_meets(at, limit, division, total) }
+}
+
+spec fn Rounded.part_meets(
+  self,
+  at: Int,
+  limit: Tolerance,
+  division: Division,
+  total: Ratio,
+) -> Bool {
+  share = division.shares().get(at) else division.rest()
+  @parts.get(at) is some(part) and limit.covers(@amount_of(part), total.times(share))
+}
+
+fn Rounded.is_close(self, limit: Tolerance, division: Division, total: Fraction) -> Bool {
+  require @parts.size == division.portions.size + 1
+  claim result == @meets(limit, division, total.value())
+
+  proof unfold @meets(limit, division, total.value())
+  for at, size in sizes(division) {
+    invariant every i in 0..at { @part_meets(i, limit, division, total.value()) }
+
+    proof ratios.product_of(
+      total.top.value(),
+      total.bottom.value(),
+      size.value(),
+      division.whole.value(),
+    )
+    exact = Quotient { top: total.top.mul(size), bottom: total.bottom.mul(division.whole) }
+    prove @part_meets(at, limit, division, total.value())
+      == limit.covers(@amount_of(@parts[at]), exact.value())
+    if not limit.allows(@quotient_of(@parts[at]), exact) { return false }
+  }
+
+  limit.allows(@quotient_of(@steps), Quotient { top: total.top, bottom: total.bottom })
+}
+
+fn Rounded.quotient_of(self, steps: Nat) -> Quotient {
+  claim result.value() == @amount_of(steps) by {
+    ratios.product_of(@step.top.value(), @step.bottom.value(), steps.value(), 1)
+  }
+
+  Quotient { top: @step.top.mul(steps), bottom: @step.bottom }
+}
+
+proof fn met_is_fair(
+  rounded: Rounded,
+  limit: Tolerance,
+  division: Division,
+  total: Ratio,
+  unit: Unit,
+) {
+  require if limit is :widest(small) { small.value() == tolerance.small_below(unit) }
+  claim if rounded.meets(limit, division, total) { rounded.is_fair_for(division, total, unit) }
+
+  if not rounded.meets(limit, division, total) { return }
+  unfold rounded.meets(limit, division, total)
+  last = rounded.parts.size - 1
+  prove rounded.part_meets(last, limit, division, total)
+  tolerance.covered_is_fair(limit, unit, rounded.amount_of(rounded.steps), total)
+  tolerance.covered_is_fair(
+    limit,
+    unit,
+    rounded.amount_of(rounded.parts[last]),
+    total.times(division.rest()),
+  )
+  prove every at, share in division.shares() {
+    is_fair(rounded.amount_of(rounded.parts[at]), total.times(share), unit)
+  } by {
+    prove rounded.part_meets(at, limit, division, total)
+    tolerance.covered_is_fair(limit, unit, rounded.amount_of(rounded.parts[at]), total.times(share))
+  }
 }
