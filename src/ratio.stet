@@ -112,6 +112,19 @@ pub proof fn closeness_of(a: Int, b: Int, percent: Int, c: Int, d: Int) {
   same_sign(100 * given - high * wanted, b * d, 100 * (a * d) - high * (c * b), scale)
 }
 
+// Some of an amount's equal parts come to that share of it.
+pub proof fn parts_of(top: Int, bottom: Int, whole: Int, count: Int) {
+  require top >= 0, bottom > 0, whole > 0, count >= 0
+
+  spec parts = ratio(top, bottom * whole).times(ratio(count, 1))
+  claim parts == ratio(top, bottom).times(ratio(count, whole))
+  claim if count == whole { parts == ratio(top, bottom) }
+
+  product_of(top, bottom * whole, count, 1)
+  product_of(top, bottom, count, whole)
+  same_ratio(top * whole, bottom * whole, top, bottom)
+}
+
 pub proof fn within_more(given: Ratio, percent: Int, more: Int, exact: Ratio) {
   require percent <= more
   claim if given.is_within(percent, exact) { given.is_within(more, exact) }
@@ -120,14 +133,6 @@ pub proof fn within_more(given: Ratio, percent: Int, more: Int, exact: Ratio) {
 pub proof fn within_keeps_sign(given: Ratio, percent: Int, exact: Ratio) {
   require 0 <= percent < 100
   claim if given.is_within(percent, exact) { (given.top > 0) == (exact.top > 0) }
-}
-
-pub proof fn within_nothing(a: Int, b: Int, c: Int, d: Int) {
-  require a >= 0, b > 0, c >= 0, d > 0
-  claim if ratio(a, b).is_within(0, ratio(c, d)) { ratio(a, b) == ratio(c, d) }
-
-  closeness_of(a, b, 0, c, d)
-  if a * d == c * b { same_ratio(a, b, c, d) }
 }
 
 proof fn same_sign(x: Int, x_factor: Int, y: Int, y_factor: Int) {

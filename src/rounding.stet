@@ -35,6 +35,14 @@ pub fn Rounded.part(self, index: Size) -> Fraction {
 
 pub fn Rounded.left(self) -> Fraction { @part(@parts.size - 1) }
 
+// True if these amounts are just that total, its portions and what's left.
+pub spec fn Rounded.is_exact_for(self, division: Division, total: Ratio) -> Bool {
+  @parts.size == division.portions.size + 1
+    and @amount_of(@steps) == total
+    and @amount_of(@parts[@parts.size - 1]) == total.times(division.rest())
+    and every at, share in division.shares() { @amount_of(@parts[at]) == total.times(share) }
+}
+
 // True if a cook may be shown these amounts for that total, its portions and what's left.
 pub spec fn Rounded.is_fair_for(self, division: Division, total: Ratio, unit: Unit) -> Bool {
   @parts.size == division.portions.size + 1
@@ -118,6 +126,17 @@ pub fn exactly(division: Division, total: Fraction) -> Rounded {
   claim result.parts == division.portions + [division.left] and result.steps == division.whole
   claim result.step.top.value() * result.steps.value() * total.bottom.value()
     == total.top.value() * result.step.bottom.value()
+
+  claim result.is_exact_for(division, total.value()) by {
+    (top, bottom, whole) = (total.top.value(), total.bottom.value(), division.whole.value())
+    ratios.parts_of(top, bottom, whole, whole)
+    ratios.parts_of(top, bottom, whole, division.left.value())
+    prove every at, share in division.shares() {
+      result.amount_of(result.parts[at]) == total.value().times(share)
+    } by {
+      ratios.parts_of(top, bottom, whole, division.portions[at].value())
+    }
+  }
 
   step = Fraction.new(total.top, total.bottom.mul(division.whole))
   Rounded { step, steps: division.whole, parts: sizes(division) }
