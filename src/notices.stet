@@ -11,8 +11,23 @@ pub data Notice { step: Size, message: Text, marks: List<Size>, is_mistake: Bool
 
 pub fn Notice.text(self) -> Text { "Step {@step + 1}: {@message}" }
 
+// True if the notice is about this flag, and points to its marks.
+pub spec fn Notice.is_for(self, flag: Flag) -> Bool {
+  @is_mistake == flag.problem.is_refusal()
+    and if flag.problem is :never_used(marks) { @marks == marks } else { @marks == [flag.mark] }
+}
+
 // Returns the notices in the order of their steps.
 pub fn list(recipe: Recipe, pantry: Pantry, amounts: Amounts) -> List<Notice> {
+  // Every flag has its notice, and any other notice is about no mark.
+  claim every flag in pantry.flags {
+    any notice in result { notice.is_for(flag) }
+  }
+
+  claim every notice in result {
+    notice.marks.is_empty() or any flag in pantry.flags { notice.is_for(flag) }
+  }
+
   var notices = pantry.flags.map(flag => Notice {
     step: recipe.marks[flag.mark].step,
     message: message(flag, recipe, pantry, amounts),

@@ -6,7 +6,7 @@ import ./fraction { Fraction }
 import ./marks { Mark, Misread, Portion }
 import ./measure { Measure }
 import ./names
-import ./recipe { Recipe }
+import ./recipe { Placed, Recipe }
 
 // Marks, ingredients and batches are named by their positions in their lists.
 
@@ -55,6 +55,9 @@ pub type Problem =
 
 pub data Flag { mark: Size, problem: Problem }
 
+// True if the problem is why a mark was refused. The others are found once the method has ended.
+pub spec fn Problem.is_refusal(self) -> Bool { self is not :left_over(_) | :never_used(_) }
+
 // Ingredients are in the order of their first use, and flags in the order of their marks. `uses`
 // has an entry for each mark, which is none if the mark was refused. `by_word` has the keys
 // that each word is in, so that a shortened name isn't tried against them all.
@@ -66,31 +69,72 @@ pub type Pantry {
   by_key: Map<Text, Size> = Map(),
   by_word: Map<Text, List<Text>> = Map(),
   set_aside: List<Aside> = [],
+  pub readonly marks: ProofOnly<List<Placed>>,
 }
+  claim every method { @marks == old @marks }
+  claim every method except [read_mark] { @uses == old @uses }
+  claim every method except [read_mark, flag_unused] { @flags == old @flags }
+  claim @uses.size <= @marks.size
+
+  // A mark is flagged as refused if it was refused, and only then.
+  claim every at, use in @uses {
+    if use is none {
+      any flag in @flags { flag.mark == at and flag.problem.is_refusal() }
+    }
+  }
+  claim every flag in @flags {
+    if flag.problem.is_refusal() { flag.mark < @uses.size and @uses[flag.mark] is none }
+  }
+
+  // A mark whose amount couldn't be read is always refused.
+  claim every at, use in @uses {
+    if @marks[at].mark.meaning is :misread(_) { use is none }
+  }
 
 pub fn follow(recipe: Recipe) -> Pantry {
+  claim result.marks == recipe.marks and result.uses.size == recipe.marks.size
+
   groups = asides.find(recipe)
   aside_marks = Set.of(groups.flat_map(group => copy group))
-  var pantry = Pantry {}, next_group = 0
+  var pantry = Pantry { marks: proof_only(recipe.marks) }, next_group = 0
   for at, placed in recipe.marks {
-    use: Use? = pantry.apply(at, placed.mark, aside_marks.has(at)) catch problem {
-      pantry.flags.push(Flag { mark: at, problem })
-      none
-    }
+    invariant pantry.marks == recipe.marks and pantry.uses.size == at
 
-    pantry.uses.push(use)
+    pantry.read_mark(placed.mark, aside_marks.has(at))
     while groups.get(next_group) is some(group) and group.last() == at {
+      invariant pantry.marks == recipe.marks and pantry.uses.size == at + 1
+
       pantry.put_aside(group)
       next_group += 1
     }
   }
 
   pantry.flag_unused()
-  pantry.flags.sort_by(flag => flag.mark)
   pantry
 }
 
+spec fn Pantry.is_next(self, at: Int, mark: Mark) -> Bool {
+  at == @uses.size and at < @marks.size and @marks[at].mark == mark
+}
+
+fn Pantry.read_mark(edit self, mark: Mark, is_set_aside: Bool) {
+  proved require @is_next(@uses.size, mark)
+  claim @uses.size == old @uses.size + 1
+
+  at = @uses.size
+  use = @apply(at, mark, is_set_aside) catch problem {
+    @flags.push(Flag { mark: at, problem })
+    return @uses.push(none)
+  }
+
+  @uses.push(use)
+}
+
 fn Pantry.apply(edit self, at: Size, mark: Mark, is_set_aside: Bool) -> Use {
+  proved require @is_next(at, mark)
+  claim if mark.meaning is :misread(_) { fails }
+  claim if fails problem { problem.is_refusal() }
+
   if @is_vague_portion(mark) { fail Problem.misread(:vague_portion) }
 
   match mark.meaning {
@@ -308,4 +352,6 @@ fn Pantry.flag_unused(edit self) {
       @flags.push(Flag { mark, problem: :left_over(at) })
     }
   }
+
+  @flags.sort_by(flag => flag.mark)
 }

@@ -15,6 +15,10 @@ pub data Sheet {
   notices: List<Notice>,
 }
 
+spec fn Sheet.has_mistake_at(self, mark: Int) -> Bool {
+  any notice in @notices { notice.is_mistake and notice.marks == [mark] }
+}
+
 // With no `servings`, the recipe is shown for as many as it's written for.
 pub fn Sheet.new(recipe: Recipe, servings: Servings?) -> Sheet {
   // Scaling leaves the prose alone, and the original servings give the original words.
@@ -26,6 +30,13 @@ pub fn Sheet.new(recipe: Recipe, servings: Servings?) -> Sheet {
       recipe,
       servings is none or recipe.yield is none or servings == recipe.yield?.count,
     )
+  }
+
+  // A mark has a notice of a mistake if it's refused, and only then. So one whose amount couldn't
+  // be read has one.
+  claim every at, use in pantry.follow(recipe).uses { (use is none) == result.has_mistake_at(at) }
+  claim every at, placed in recipe.marks {
+    if placed.mark.meaning is :misread(_) { result.has_mistake_at(at) }
   }
 
   followed = pantry.follow(recipe)
