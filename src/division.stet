@@ -30,11 +30,14 @@ pub fn Division.new() -> Division {
 
 pub fn Division.share_left(self) -> Fraction {
   claim result.top.value() * @whole.value() == @left.value() * result.bottom.value()
+  claim result.value() == @rest()
 
   Fraction.new(@left, @whole)
 }
 
 pub fn Division.share_of(self, portion: Size) -> Fraction {
+  claim result.value() == @shares().get(portion)
+
   Fraction.new(@portions[portion], @whole)
 }
 
@@ -56,6 +59,18 @@ pub fn Division.take_share(edit self, share: Fraction) -> Bool {
     @portions[at].value() * (old @whole).value() == portion.value() * @whole.value()
   }
 
+  // The same again, as ratios.
+  claim result == not (old self).rest().is_below(share.value()) by {
+    ratios.order_of(
+      (old @left).value(),
+      (old @whole).value(),
+      share.top.value(),
+      share.bottom.value(),
+    )
+  }
+
+  claim if result { @shares() == (old self).shares() + [share.value()] }
+
   // Each part is cut into `finer` smaller ones, so that the share is a whole number of them.
   common = share.bottom.gcd(@whole)
   finer = divide_evenly(share.bottom, common)
@@ -64,7 +79,25 @@ pub fn Division.take_share(edit self, share: Fraction) -> Bool {
 
   var portions = each_times(@portions, finer)
   portions.push(wanted)
+  spec before = self
   self = Division { whole: @whole.mul(finer), portions, left }
+  proof {
+    ratios.same_ratio(
+      @portions[before.portions.size].value(),
+      @whole.value(),
+      share.top.value(),
+      share.bottom.value(),
+    )
+    prove every at, earlier in before.shares() { @shares()[at] == earlier } by {
+      ratios.same_ratio(
+        @portions[at].value(),
+        @whole.value(),
+        before.portions[at].value(),
+        before.whole.value(),
+      )
+    }
+  }
+
   true
 }
 

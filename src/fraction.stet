@@ -84,6 +84,16 @@ pub fn Fraction.over(self, divisor: Fraction) -> Fraction {
     ratios.quotient_of(@top.value(), @bottom.value(), divisor.top.value(), divisor.bottom.value())
   }
 
+  claim divisor.value().times(result.value()) == @value() by {
+    ratios.quotient_of(@top.value(), @bottom.value(), divisor.top.value(), divisor.bottom.value())
+    ratios.over_undoes_times(
+      @top.value(),
+      @bottom.value(),
+      divisor.top.value(),
+      divisor.bottom.value(),
+    )
+  }
+
   Fraction.new(@top.mul(divisor.bottom), @bottom.mul(divisor.top))
 }
 

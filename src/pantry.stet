@@ -6,6 +6,7 @@ import ./fraction { Fraction }
 import ./marks { Mark, Misread, Portion }
 import ./measure { Measure }
 import ./names
+import ./ratio as ratios { Ratio, ratio }
 import ./recipe { Placed, Recipe }
 
 // Marks, ingredients and batches are named by their positions in their lists.
@@ -91,6 +92,45 @@ pub type Pantry {
     if @marks[at].mark.meaning is :misread(_) { use is none }
   }
 
+  // Each mark that's accepted has just the amount that it asks for, and no two have the same
+  // portion. A Division's portions can't come to more than its total, so none is overdrawn.
+  claim every batch in @batches { batch.takers.size == batch.division.portions.size }
+  claim every at, found in @uses {
+    if found is some(use) { has_amount(@batches, at, @marks[at].mark, use) }
+  }
+
+// The share of its batch that the mark at `at` took.
+pub spec fn Batch.share_for(self, at: Int, use: Use) -> Ratio? {
+  index = try use.portion
+  if @takers.get(index) == at { @division.shares().get(index) } else { none }
+}
+
+pub spec fn has_amount(batches: [Batch], at: Int, mark: Mark, use: Use) -> Bool {
+  opaque
+  number = use.batch else return use.portion is none and mark.meaning is :mention | :unmeasured
+  batch = batches.get(number) else return false
+  share = batch.share_for(at, use)
+  (use.portion is none or share is not none) and match mark.meaning {
+    :fresh(total) => batch.source is :bought and batch.total == total and use.portion is none
+    :fresh_share(part, total) =>
+      batch.source is :bought and batch.total == total and share == part.value()
+    :portion(:measured(amount)) => if share is some(taken) {
+      batch.total.amount.value().times(taken) == amount.amount.value()
+        and amount.unit.converts_to(batch.total.unit)
+    } else {
+      batch.source is :made and batch.total == amount
+    }
+    :portion(:of_total(part)) => if batch.source is :reserved(_) {
+      share is not none
+    } else {
+      share == part.value()
+    }
+    :portion(:of_reserved(part)) => share == part.value()
+    :portion(:of_rest(_)) | :mention | :unmeasured => share is not none
+    :misread(_) => false
+  }
+}
+
 pub fn follow(recipe: Recipe) -> Pantry {
   claim result.marks == recipe.marks and result.uses.size == recipe.marks.size
 
@@ -117,9 +157,25 @@ spec fn Pantry.is_next(self, at: Int, mark: Mark) -> Bool {
   at == @uses.size and at < @marks.size and @marks[at].mark == mark
 }
 
+// True unless the problem says that the mark takes more than remains, and it doesn't.
+spec fn is_deserved(problem: Problem, mark: Mark, batches: [Batch]) -> Bool {
+  :too_much(batch, wanted, _) = problem else return true
+  from = batches.get(batch) else return false
+  from.division.rest().is_below(wanted.value()) and match mark.meaning {
+    :portion(portion) => from.is_share_for(wanted.value(), portion)
+    :fresh_share(share, _) => wanted.value() == share.value()
+    :mention | :unmeasured => wanted.value() == ratio(1, 1).times(from.division.rest())
+    :fresh(_) | :misread(_) => false
+  }
+}
+
 fn Pantry.read_mark(edit self, mark: Mark, is_set_aside: Bool) {
   proved require @is_next(@uses.size, mark)
   claim @uses.size == old @uses.size + 1
+  claim @flags == old @flags
+    or @flags.last() is some(flag)
+      and @flags == old @flags + [flag]
+      and is_deserved(flag.problem, mark, @batches)
 
   at = @uses.size
   use = @apply(at, mark, is_set_aside) catch problem {
@@ -133,7 +189,11 @@ fn Pantry.read_mark(edit self, mark: Mark, is_set_aside: Bool) {
 fn Pantry.apply(edit self, at: Size, mark: Mark, is_set_aside: Bool) -> Use {
   proved require @is_next(at, mark)
   claim if mark.meaning is :misread(_) { fails }
-  claim if fails problem { problem.is_refusal() }
+  claim if fails problem {
+    problem.is_refusal() and is_deserved(problem, mark, @batches)
+  }
+
+  claim if succeeds { has_amount(@batches, at, mark, result) }
 
   if @is_vague_portion(mark) { fail Problem.misread(:vague_portion) }
 
@@ -272,10 +332,55 @@ fn Pantry.batch_for(self, ingredient: Size, mark: Mark, portion: Portion) -> Siz
 fn Batch.is_part_used(self) -> Bool { not @takers.is_empty() and not @division.left.is_zero() }
 
 // Returns the amount that was measured out, even if the batch is only a reserved part of it.
-fn Pantry.first_total(self, batch: Size) -> Fraction {
+fn first_total(batches: [Batch], batch: Size) -> Fraction {
+  claim if batches.get(batch) is some(from) and from.source is not :reserved(_) {
+    result == from.total.amount
+  }
+
   var at = batch
-  while @batches[at].source is :reserved(parent) { at = parent.batch }
-  @batches[at].total.amount
+  while batches[at].source is :reserved(parent) { at = parent.batch }
+  batches[at].total.amount
+}
+
+// Returns the share of the batch that a portion asks for.
+fn share_wanted(batches: [Batch], batch: Size, portion: Portion) -> Fraction {
+  spec from = batches[batch]
+  claim batch < batches.size
+  claim fails == (portion is :measured(amount) and not amount.unit.converts_to(from.total.unit))
+  claim if fails problem { problem is :wrong_unit(_) }
+  claim if succeeds { from.is_share_for(result.value(), portion) }
+
+  Batch { total, division, .. } = batches[batch]
+  match portion {
+    :of_total(share) => {
+      wanted = share.times(first_total(batches, batch)).over(total.amount)
+      proof ratios.over_undoes_times(
+        share.top.value(),
+        share.bottom.value(),
+        total.amount.top.value(),
+        total.amount.bottom.value(),
+      )
+      wanted
+    }
+    :of_reserved(share) => share
+    :of_rest(share) => share.times(division.share_left())
+    :measured(amount) => {
+      if not amount.unit.converts_to(total.unit) { fail Problem.wrong_unit(batch) }
+      amount.amount.over(total.amount)
+    }
+  }
+}
+
+// True if the portion is that share of this batch. What "half the sugar" is of a reserved part of
+// the sugar is left out.
+spec fn Batch.is_share_for(self, share: Ratio, portion: Portion) -> Bool {
+  match portion {
+    :of_total(part) => @source is :reserved(_) or share == part.value()
+    :of_reserved(part) => share == part.value()
+    :of_rest(part) => share == part.value().times(@division.rest())
+    :measured(amount) => @total.amount.value().times(share) == amount.amount.value()
+      and amount.unit.converts_to(@total.unit)
+  }
 }
 
 // A portion that's refused takes nothing, so one mistake doesn't flag every portion after it.
@@ -286,27 +391,43 @@ fn Pantry.take_portion(
   at: Size,
   portion: Portion,
 ) -> Use {
+  spec from = (old @batches)[batch]
+  claim batch < (old @batches).size
+  claim if fails problem { problem.is_refusal() and @batches == old @batches }
+
+  // It's refused as more than remains if it's more, or if nothing remains, and only then.
+  claim if share_wanted(old @batches, batch, portion) returns wanted {
+    if from.division.left.value() == 0 {
+      fails :nothing_left
+    } else if from.division.rest().is_below(wanted.value()) {
+      fails :too_much(batch, wanted, _)
+    } else {
+      succeeds
+    }
+  } else {
+    fails :wrong_unit(_)
+  }
+
+  claim if succeeds {
+    result == Use { ingredient, batch, portion: from.takers.size }
+      and @batches.size == (old @batches).size
+      and @batches[batch].total == from.total
+      and @batches[batch].source == from.source
+      and @batches[batch].share_for(at, result) is some(share)
+      and from.is_share_for(share, portion)
+  }
+
   for edit aside in @set_aside {
     if aside.members.any(member => member.batch == batch) { aside.is_used = true }
   }
 
-  total = @first_total(batch)
-  edit from = @batches[batch]
-  left = from.division.share_left()
-  wanted = match portion {
-    :of_total(share) => share.times(total).over(from.total.amount)
-    :of_reserved(share) => share
-    :of_rest(share) => share.times(left)
-    :measured(amount) => {
-      if not amount.unit.converts_to(from.total.unit) { fail Problem.wrong_unit(batch) }
-      amount.amount.over(from.total.amount)
-    }
-  }
-
+  wanted = share_wanted(@batches, batch, portion)
+  edit taken = @batches[batch]
+  left = taken.division.share_left()
   if left.is_zero() { fail Problem.nothing_left }
-  if not from.division.take_share(wanted) { fail Problem.too_much(batch, wanted, left) }
-  from.takers.push(at)
-  Use { ingredient, batch, portion: from.takers.size - 1 }
+  if not taken.division.take_share(wanted) { fail Problem.too_much(batch, wanted, left) }
+  taken.takers.push(at)
+  Use { ingredient, batch, portion: taken.takers.size - 1 }
 }
 
 fn Pantry.put_aside(edit self, group: [Size]) {

@@ -112,6 +112,37 @@ pub proof fn closeness_of(a: Int, b: Int, percent: Int, c: Int, d: Int) {
   same_sign(100 * given - high * wanted, b * d, 100 * (a * d) - high * (c * b), scale)
 }
 
+pub proof fn times_in_any_order(x: Ratio, y: Ratio, z: Ratio) {
+  claim x.times(y).times(z) == x.times(z).times(y)
+
+  product_of_three(x, y, z)
+  product_of_three(x, z, y)
+}
+
+proof fn product_of_three(x: Ratio, y: Ratio, z: Ratio) {
+  claim x.times(y).times(z) == ratio(x.top * y.top * z.top, x.bottom * y.bottom * z.bottom)
+
+  (top, bottom, pair) = (x.top * y.top, x.bottom * y.bottom, x.times(y))
+  unfold x.times(y)
+  unfold pair.times(z)
+  same_ratio(pair.top * z.top, pair.bottom * z.bottom, top * z.top, bottom * z.bottom)
+}
+
+pub proof fn over_undoes_times(a: Int, b: Int, c: Int, d: Int) {
+  require a >= 0, b > 0, c > 0, d > 0
+
+  spec (amount, divisor) = (ratio(a, b), ratio(c, d))
+  claim divisor.times(amount.over(divisor)) == amount
+  claim amount.times(divisor).over(divisor) == amount
+
+  quotient_of(a, b, c, d)
+  product_of(c, d, a * d, b * c)
+  same_ratio(c * (a * d), d * (b * c), a, b)
+  product_of(a, b, c, d)
+  quotient_of(a * c, b * d, c, d)
+  same_ratio(a * c * d, b * d * c, a, b)
+}
+
 // Some of an amount's equal parts come to that share of it.
 pub proof fn parts_of(top: Int, bottom: Int, whole: Int, count: Int) {
   require top >= 0, bottom > 0, whole > 0, count >= 0
