@@ -4,7 +4,7 @@ import ./division { Division }
 import ./fraction { Fraction }
 import ./measure { Measure }
 import ./pantry { Batch, Pantry, PortionId }
-import ./ratio { Ratio, ratio }
+import ./ratio as ratios { Ratio, ratio }
 import ./recipe { Recipe, Servings }
 import ./rounding { Rounded }
 import ./tolerance { is_fair }
@@ -25,6 +25,8 @@ pub spec fn Amounts.times(self) -> Ratio? { (try @factor).value() }
 pub spec fn Amounts.shown_total(self, batch: Int) -> Ratio? { shown_total(@batches, batch) }
 
 pub spec fn Amounts.shown_portion(self, id: PortionId) -> Ratio? { shown_portion(@batches, id) }
+
+pub spec fn Amounts.unit_of(self, batch: Int) -> Unit? { (try @batches.get(batch)).1 }
 
 spec fn shown_total(batches: [(Rounded, Unit)], batch: Int) -> Ratio? {
   rounded = (try batches.get(batch)).0
@@ -55,6 +57,12 @@ spec fn is_right(shown: [(Rounded, Unit)], at: Int, batch: Batch, times: Ratio?)
 pub spec fn Amounts.are_right_for(self, pantry: Pantry) -> Bool {
   @batches.size == pantry.batches.size
     and every at, batch in pantry.batches { is_right(@batches, at, batch, @times()) }
+}
+
+// True if a cook may be shown this for the written amount, when the recipe is scaled by `times`.
+pub spec fn stands_for(shown: Measure, written: Ratio, times: Ratio?, unit: Unit) -> Bool {
+  scale = times else return shown.amount.value() == written
+  is_fair(shown.amount.value(), written.times(scale), unit)
 }
 
 pub fn Amounts.new(recipe: Recipe, pantry: Pantry, servings: Servings?) -> Amounts {
@@ -98,13 +106,13 @@ pub fn Amounts.new(recipe: Recipe, pantry: Pantry, servings: Servings?) -> Amoun
 }
 
 pub fn Amounts.total(self, batch: Size) -> Measure {
-  claim result.amount.value() == @shown_total(batch)
+  claim result.amount.value() == @shown_total(batch) and result.unit == @unit_of(batch)
 
   Measure { amount: @batches[batch].0.total(), unit: @batches[batch].1 }
 }
 
 pub fn Amounts.portion(self, id: PortionId) -> Measure {
-  claim result.amount.value() == @shown_portion(id)
+  claim result.amount.value() == @shown_portion(id) and result.unit == @unit_of(id.batch)
 
   Measure { amount: @batches[id.batch].0.part(id.index), unit: @batches[id.batch].1 }
 }
@@ -116,13 +124,24 @@ pub fn Amounts.left(self, batch: Size) -> Measure {
 // Scales an amount that isn't part of any batch, such as a portion that was refused.
 pub fn Amounts.scale(self, written: Measure) -> Measure {
   claim result.unit == written.unit
-  claim if @times() is some(times) {
-    is_fair(result.amount.value(), written.amount.value().times(times), written.unit)
-  } else {
-    result == written
-  }
+  claim stands_for(result, written.amount.value(), @times(), written.unit)
 
   times = @factor else return written
   rounded = rounding.for_kitchen(Division.new(), written.amount.times(times), written.unit)
   Measure { ..written, amount: rounded.total() }
+}
+
+pub proof fn portion_is_scaled(amounts: Amounts, pantry: Pantry, id: PortionId, shown: Measure) {
+  require amounts.are_right_for(pantry), shown.amount.value() == amounts.shown_portion(id)
+  claim if pantry.batches.get(id.batch) is some(batch)
+      and batch.source is not :reserved(_)
+      and batch.division.shares().get(id.index) is some(share) {
+    stands_for(shown, batch.total.amount.value().times(share), amounts.times(), batch.total.unit)
+  }
+
+  if pantry.batches.get(id.batch) is some(batch)
+      and batch.division.shares().get(id.index) is some(share)
+      and amounts.times() is some(times) {
+    ratios.times_in_any_order(batch.total.amount.value(), times, share)
+  }
 }

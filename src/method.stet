@@ -1,11 +1,12 @@
 // The method as the cook reads it: without brackets, with its quantities scaled, and with the
 // amount of each share worked out.
-import ./amounts { Amounts }
+import ./amounts as scaling { Amounts, stands_for }
 import ./marks { Mark }
 import ./measure { Measure }
 import ./numbers
-import ./pantry { Pantry, PortionId, Use }
-import ./recipe { Piece, Recipe, Step }
+import ./pantry { Batch, Pantry, PortionId, Use }
+import ./ratio { Ratio }
+import ./recipe { Piece, Placed, Recipe, Step }
 
 // `worked_out` is the amount of a share, such as the 100 g that "half the sugar" comes to.
 pub data Span { words: Text, mark: Size? = none, worked_out: Text? = none }
@@ -48,36 +49,94 @@ pub spec fn keeps_step(spans: [Span], step: Step, recipe: Recipe, is_original: B
     and every at, piece in step.pieces { keeps_words(spans[at], piece, recipe, is_original) }
 }
 
+// True if `shown` is the written amount times `times`, within the limits for the unit that its
+// batch was measured in. The parts of a reserved portion are left to `Amounts.are_right_for`.
+spec fn is_scaled(shown: Measure, written: Measure, batch: Batch?, times: Ratio?) -> Bool {
+  from = batch else return shown.unit == written.unit
+    and stands_for(shown, written.amount.value(), times, written.unit)
+  (shown.unit == written.unit or shown.unit == from.total.unit)
+    and (from.source is :reserved(_)
+      or stands_for(shown, written.amount.value(), times, from.total.unit))
+}
+
+// True if `shown` is that share of the batch's written amount, times `times`.
+spec fn is_worked_out(shown: Measure, share: Ratio, batch: Batch, times: Ratio?) -> Bool {
+  shown.unit == batch.total.unit
+    and (batch.source is :reserved(_)
+      or stands_for(shown, batch.total.amount.value().times(share), times, batch.total.unit))
+}
+
+// True if the span for the mark at `at` has its quantity scaled, and its share worked out.
+pub spec fn shows_amounts(span: Span, at: Int, pantry: Pantry, times: Ratio?) -> Bool {
+  opaque
+  Placed { mark, .. } = pantry.marks.get(at) else return false
+  use = pantry.uses.get(at) else return false
+  batch = pantry.batch_of(use)
+  (if times is not none and mark.measure() is some(written) {
+    any shown: Measure {
+      span.words == mark.with_amount(shown) and is_scaled(shown, written, batch, times)
+    }
+  } else {
+    span.words == mark.words
+  })
+    and if mark.meaning is not :portion(:measured(_))
+        and use is some(found)
+        and batch is some(from)
+        and from.share_for(at, found) is some(share) {
+          any shown: Measure {
+            span.worked_out == shown.write() and is_worked_out(shown, share, from, times)
+          }
+        } else {
+          span.worked_out is none
+        }
+}
+
+pub spec fn scales_step(spans: [Span], step: Step, pantry: Pantry, times: Ratio?) -> Bool {
+  spans.size == step.pieces.size and every at, piece in step.pieces {
+    if piece is :mark(mark) { shows_amounts(spans[at], mark, pantry, times) }
+  }
+}
+
 pub fn write(recipe: Recipe, pantry: Pantry, amounts: Amounts) -> List<List<Span>> {
+  proved require pantry.marks == recipe.marks and amounts.are_right_for(pantry)
   claim result.size == recipe.steps.size
   claim every at, step in recipe.steps {
     keeps_step(result[at], step, recipe, amounts.factor is none)
+      and scales_step(result[at], step, pantry, amounts.times())
   }
 
   recipe.steps.map(step => write_step(step, recipe, pantry, amounts))
 }
 
 fn write_step(step: Step, recipe: Recipe, pantry: Pantry, amounts: Amounts) -> List<Span> {
+  proved require pantry.marks == recipe.marks and amounts.are_right_for(pantry)
   claim keeps_step(result, step, recipe, amounts.factor is none)
+  claim scales_step(result, step, pantry, amounts.times())
 
   step.pieces.map(piece => match piece {
     :prose(words) => Span { words }
-    :mark(at) => write_mark(at, recipe.marks[at].mark, pantry.uses[at], amounts)
+    :mark(at) => write_mark(at, recipe.marks[at].mark, pantry, amounts)
   })
 }
 
-pub fn write_mark(at: Size, mark: Mark, use: Use?, amounts: Amounts) -> Span {
+pub fn write_mark(at: Size, mark: Mark, pantry: Pantry, amounts: Amounts) -> Span {
   claim if amounts.factor is none or mark.meaning is :misread(_) { result.words == mark.words }
+  claim if pantry.marks.get(at)?.mark == mark and amounts.are_right_for(pantry) {
+    shows_amounts(result, at, pantry, amounts.times())
+  }
 
+  use = pantry.uses[at]
   words = if amounts.factor is not none and mark.measure() is some(written) {
-    mark.with_amount(scaled_quantity(mark, written, use, amounts))
+    mark.with_amount(scaled_quantity(at, mark, written, pantry, amounts))
   } else {
     copy mark.words
   }
 
   is_spelled_out = mark.meaning is :portion(:measured(_))
   worked_out = if not is_spelled_out and portion_of(use) is some(id) {
-    amounts.portion(id).write()
+    shown = amounts.portion(id)
+    proof if amounts.are_right_for(pantry) { scaling.portion_is_scaled(amounts, pantry, id, shown) }
+    shown.write()
   } else {
     none
   }
@@ -90,12 +149,28 @@ fn portion_of(use: Use?) -> PortionId? {
   PortionId { batch: try found.batch, index: try found.portion }
 }
 
-fn scaled_quantity(mark: Mark, written: Measure, use: Use?, amounts: Amounts) -> Measure {
+fn scaled_quantity(
+  at: Size,
+  mark: Mark,
+  written: Measure,
+  pantry: Pantry,
+  amounts: Amounts,
+) -> Measure {
+  claim at < pantry.uses.size
+  claim if pantry.marks[at].mark == mark
+      and mark.measure() == written
+      and amounts.are_right_for(pantry) {
+    is_scaled(result, written, pantry.batch_of(pantry.uses[at]), amounts.times())
+  }
+
+  use = pantry.uses[at]
   batch = (use else return amounts.scale(written)).batch else panic("a quantity has a batch")
   if mark.meaning is not :portion(_) { return amounts.total(batch) }
 
   // Spoons that are taken from millilitres stay as spoons, if they come out evenly.
-  shown = amounts.portion(portion_of(use) else return amounts.total(batch))
+  id = portion_of(use) else return amounts.total(batch)
+  shown = amounts.portion(id)
+  proof if amounts.are_right_for(pantry) { scaling.portion_is_scaled(amounts, pantry, id, shown) }
   as_written = Measure { ..shown, unit: written.unit }
   if written.unit.family == shown.unit.family or as_written.is_friendly() {
     as_written

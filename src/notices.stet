@@ -51,7 +51,7 @@ pub fn list(recipe: Recipe, pantry: Pantry, amounts: Amounts) -> List<Notice> {
 
 fn message(flag: Flag, recipe: Recipe, pantry: Pantry, amounts: Amounts) -> Text {
   mark = recipe.marks[flag.mark].mark
-  quoted = "“{method.write_mark(flag.mark, mark, pantry.uses[flag.mark], amounts).words}”"
+  quoted = "“{method.write_mark(flag.mark, mark, pantry, amounts).words}”"
   match flag.problem {
     :misread(:time_or_heat) =>
       "{quoted} is a time or a temperature, so it isn't scaled. It needs no brackets."

@@ -99,6 +99,8 @@ pub type Pantry {
     if found is some(use) { has_amount(@batches, at, @marks[at].mark, use) }
   }
 
+pub spec fn Pantry.batch_of(self, use: Use?) -> Batch? { @batches.get(try (try use).batch) }
+
 // The share of its batch that the mark at `at` took.
 pub spec fn Batch.share_for(self, at: Int, use: Use) -> Ratio? {
   index = try use.portion

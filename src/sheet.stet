@@ -1,5 +1,5 @@
 // All that's shown or saved for a recipe at some number of servings.
-import ./amounts { Amounts }
+import ./amounts { Amounts, ratio_of }
 import ./method { Span }
 import ./notices { Notice }
 import ./pantry
@@ -30,6 +30,11 @@ pub fn Sheet.new(recipe: Recipe, servings: Servings?) -> Sheet {
       recipe,
       servings is none or recipe.yield is none or servings == recipe.yield?.count,
     )
+  }
+
+  // Each amount in a step is the written one times the ratio of the servings, within the limits.
+  claim every at, step in recipe.steps {
+    method.scales_step(result.steps[at], step, pantry.follow(recipe), ratio_of(recipe, servings))
   }
 
   // A mark has a notice of a mistake if it's refused, and only then. So one whose amount couldn't
