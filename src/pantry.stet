@@ -28,6 +28,7 @@ pub type Source = bought | made | reserved(PortionId)
 // One amount of an ingredient, as `mark` measures it out. `takers` has the mark that took each of
 // the division's portions.
 pub data Batch {
+  ingredient: Size,
   mark: Size,
   total: Measure,
   source: Source,
@@ -99,6 +100,87 @@ pub type Pantry {
     if found is some(use) { has_amount(@batches, at, @marks[at].mark, use) }
   }
 
+  // There's one ingredient for each name, and they're in the order of their first marks.
+  claim every at, ingredient in @ingredients {
+    ingredient.mark <= @uses.size
+      and ingredient.mark < @marks.size
+      and @by_key.get(names.key(@marks[ingredient.mark].mark.name)) == at
+  }
+  claim every key, at in @by_key {
+    at < @ingredients.size and key == names.key(@marks[@ingredients[at].mark].mark.name)
+  }
+  claim every later, ingredient in @ingredients {
+    every at in 0..later { @ingredients[at].mark < ingredient.mark }
+  }
+
+  // Each batch is in its own ingredient's lists, once, and in no other's.
+  claim every at, batch in @batches {
+    @ingredients.get(batch.ingredient) is some(ingredient)
+      and if batch.source is :reserved(_) {
+        ingredient.reserves.has(at)
+      } else {
+        ingredient.batches.has(at)
+      }
+  }
+  claim every at, ingredient in @ingredients { ingredient.owns_lists(at, @batches) }
+
+  // An accepted mark has an ingredient that comes no later, and one that brings something in has
+  // the ingredient of just its name.
+  claim every at, found in @uses {
+    if found is some(use) {
+      is_in_stock(use, at, @ingredients, @batches)
+        and if brings_in(@marks[at].mark) {
+          @by_key.get(names.key(@marks[at].mark.name)) == use.ingredient
+        }
+    }
+  }
+
+  // What's bought is just what a mark brings in, and is bought once. So no portion adds to it.
+  claim every batch in @batches {
+    if batch.source is :bought {
+      batch.mark <= @uses.size
+        and @marks.get(batch.mark) is some(placed)
+        and buys(placed.mark, batch.total)
+        and @by_key.get(names.key(placed.mark.name)) == batch.ingredient
+        and @ingredients[batch.ingredient].is_bought
+    }
+  }
+  claim every later, batch in @batches {
+    every at in 0..later {
+      if batch.source is :bought and @batches[at].source is :bought {
+        @batches[at].mark < batch.mark
+      }
+    }
+  }
+
+spec fn brings_in(mark: Mark) -> Bool { mark.meaning is :fresh(_) | :fresh_share(..) | :unmeasured }
+
+spec fn buys(mark: Mark, total: Measure) -> Bool {
+  mark.meaning is :fresh(written) | :fresh_share(_, written) and written == total
+}
+
+spec fn Ingredient.owns_lists(self, at: Int, batches: [Batch]) -> Bool {
+  (every number in @batches {
+    batches.get(number) is some(batch)
+      and batch.ingredient == at
+      and batch.source is not :reserved(_)
+  })
+    and (every number in @reserves {
+      batches.get(number) is some(batch) and batch.ingredient == at and batch.source is :reserved(_)
+    })
+    and every later, number in @batches {
+      every i in 0..later { @batches[i] < number }
+    }
+}
+
+spec fn is_in_stock(use: Use, at: Int, ingredients: [Ingredient], batches: [Batch]) -> Bool {
+  ingredients.get(use.ingredient) is some(ingredient)
+    and ingredient.mark <= at
+    and if use.batch is some(number) {
+      batches.get(number) is some(batch) and batch.ingredient == use.ingredient
+    }
+}
+
 pub spec fn Pantry.batch_of(self, use: Use?) -> Batch? { @batches.get(try (try use).batch) }
 
 // The share of its batch that the mark at `at` took.
@@ -113,9 +195,12 @@ pub spec fn has_amount(batches: [Batch], at: Int, mark: Mark, use: Use) -> Bool 
   batch = batches.get(number) else return false
   share = batch.share_for(at, use)
   (use.portion is none or share is not none) and match mark.meaning {
-    :fresh(total) => batch.source is :bought and batch.total == total and use.portion is none
-    :fresh_share(part, total) =>
-      batch.source is :bought and batch.total == total and share == part.value()
+    :fresh(total) =>
+      batch.source is :bought and batch.mark == at and batch.total == total and use.portion is none
+    :fresh_share(part, total) => batch.source is :bought
+      and batch.mark == at
+      and batch.total == total
+      and share == part.value()
     :portion(:measured(amount)) => if share is some(taken) {
       batch.total.amount.value().times(taken) == amount.amount.value()
         and amount.unit.converts_to(batch.total.unit)
@@ -140,11 +225,13 @@ pub fn follow(recipe: Recipe) -> Pantry {
   aside_marks = Set.of(groups.flat_map(group => copy group))
   var pantry = Pantry { marks: proof_only(recipe.marks) }, next_group = 0
   for at, placed in recipe.marks {
-    invariant pantry.marks == recipe.marks and pantry.uses.size == at
+    invariant pantry.marks == recipe.marks and pantry.uses.size == at and pantry.is_between_marks()
 
     pantry.read_mark(placed.mark, aside_marks.has(at))
     while groups.get(next_group) is some(group) and group.last() == at {
-      invariant pantry.marks == recipe.marks and pantry.uses.size == at + 1
+      invariant pantry.marks == recipe.marks
+        and pantry.uses.size == at + 1
+        and pantry.is_between_marks()
 
       pantry.put_aside(group)
       next_group += 1
@@ -153,6 +240,19 @@ pub fn follow(recipe: Recipe) -> Pantry {
 
   pantry.flag_unused()
   pantry
+}
+
+// True if the next mark has added nothing yet.
+spec fn Pantry.is_between_marks(self) -> Bool { @has_no_new_name() and @has_no_new_purchase() }
+
+spec fn Pantry.has_no_new_name(self) -> Bool {
+  every ingredient in @ingredients { ingredient.mark < @uses.size }
+}
+
+spec fn Pantry.has_no_new_purchase(self) -> Bool {
+  every batch in @batches {
+    if batch.source is :bought { batch.mark < @uses.size }
+  }
 }
 
 spec fn Pantry.is_next(self, at: Int, mark: Mark) -> Bool {
@@ -172,8 +272,8 @@ spec fn is_deserved(problem: Problem, mark: Mark, batches: [Batch]) -> Bool {
 }
 
 fn Pantry.read_mark(edit self, mark: Mark, is_set_aside: Bool) {
-  proved require @is_next(@uses.size, mark)
-  claim @uses.size == old @uses.size + 1
+  proved require @is_next(@uses.size, mark) and @is_between_marks()
+  claim @uses.size == old @uses.size + 1 and @is_between_marks()
   claim @flags == old @flags
     or @flags.last() is some(flag)
       and @flags == old @flags + [flag]
@@ -189,13 +289,24 @@ fn Pantry.read_mark(edit self, mark: Mark, is_set_aside: Bool) {
 }
 
 fn Pantry.apply(edit self, at: Size, mark: Mark, is_set_aside: Bool) -> Use {
-  proved require @is_next(at, mark)
+  proved require @is_next(at, mark) and @is_between_marks()
   claim if mark.meaning is :misread(_) { fails }
   claim if fails problem {
     problem.is_refusal() and is_deserved(problem, mark, @batches)
   }
 
-  claim if succeeds { has_amount(@batches, at, mark, result) }
+  claim if succeeds {
+    has_amount(@batches, at, mark, result) and is_in_stock(result, at, @ingredients, @batches)
+  }
+
+  claim if succeeds and brings_in(mark) { @by_key.get(names.key(mark.name)) == result.ingredient }
+
+  // Only a mark that brings something in changes what's to be bought.
+  claim if not brings_in(mark) {
+    every number, ingredient in @ingredients {
+      ingredient.is_bought == ((old @ingredients).get(number) is some(was) and was.is_bought)
+    }
+  }
 
   if @is_vague_portion(mark) { fail Problem.misread(:vague_portion) }
 
@@ -230,6 +341,11 @@ fn Pantry.is_vague_portion(self, mark: Mark) -> Bool {
 
 // Returns the ingredient with just this name, which is added if it's new.
 fn Pantry.introduce(edit self, at: Size, mark: Mark, is_bought: Bool = true) -> Size {
+  proved require @is_next(at, mark) and @has_no_new_name()
+  claim @by_key.get(names.key(mark.name)) == result and @batches == old @batches
+  claim @ingredients == old @ingredients
+    or @ingredients == old @ingredients + [Ingredient { mark: at, is_bought }]
+
   key = names.key(mark.name)
   if @by_key.get(key) is some(known) { return known }
 
@@ -241,6 +357,12 @@ fn Pantry.introduce(edit self, at: Size, mark: Mark, is_bought: Bool = true) -> 
 
 // Something that first appears as it's set aside, such as "the custard", was made along the way.
 fn Pantry.find_or_make(edit self, at: Size, mark: Mark, may_be_new: Bool) -> Size {
+  proved require @is_next(at, mark) and @has_no_new_name()
+  claim if succeeds { result < @ingredients.size }
+  claim @batches == old @batches
+  claim @ingredients == old @ingredients
+    or @ingredients == old @ingredients + [Ingredient { mark: at, is_bought: false }]
+
   @find(mark.name) catch problem {
     if problem is :unknown and may_be_new {
       @introduce(at, mark, is_bought: false)
@@ -253,6 +375,9 @@ fn Pantry.find_or_make(edit self, at: Size, mark: Mark, may_be_new: Bool) -> Siz
 // Finds the ingredient that a later mark means, though its name may have been shortened, or may
 // say what's been done to it.
 fn Pantry.find(self, name: Str) -> Size {
+  claim if succeeds { result < @ingredients.size }
+  claim if fails problem { problem is :misread(_) | :unknown | :ambiguous(..) }
+
   if names.is_stand_in(name) { fail Problem.misread(:stand_in) }
 
   var key = names.key(name)
@@ -274,10 +399,19 @@ fn Pantry.find(self, name: Str) -> Size {
 }
 
 fn Pantry.add_batch(edit self, ingredient: Size, at: Size, total: Measure, source: Source) -> Use {
+  proved require source is not :reserved(_)
+    and if source is :bought {
+      at == @uses.size
+        and @has_no_new_purchase()
+        and @marks.get(at) is some(placed)
+        and buys(placed.mark, total)
+        and @by_key.get(names.key(placed.mark.name)) == ingredient
+    }
+
   batch = @batches.size
   if source is :bought { @ingredients[ingredient].is_bought = true }
   @ingredients[ingredient].batches.push(batch)
-  @batches.push(Batch { mark: at, total, source })
+  @batches.push(Batch { ingredient, mark: at, total, source })
   Use { ingredient, batch }
 }
 
@@ -313,6 +447,9 @@ fn Pantry.last_with_some_left(self, batches: [Size]) -> Size? {
 // A portion comes from the latest amount, but "the remaining" goes back to one that's part used.
 // Once an amount is used up, all that can remain of it is what was set aside.
 fn Pantry.batch_for(self, ingredient: Size, mark: Mark, portion: Portion) -> Size {
+  claim if succeeds { @batches.get(result)?.ingredient == ingredient }
+  claim if fails problem { problem is :no_amount }
+
   Ingredient { batches, reserves, .. } = @ingredients[ingredient]
   reserve = @last_with_some_left(reserves)
   if mark.is_reserved and (reserve else reserves.last()) is some(batch) { return batch }
@@ -396,6 +533,7 @@ fn Pantry.take_portion(
   spec from = (old @batches)[batch]
   claim batch < (old @batches).size
   claim if fails problem { problem.is_refusal() and @batches == old @batches }
+  claim @ingredients == old @ingredients and identical(@by_key, old @by_key)
 
   // It's refused as more than remains if it's more, or if nothing remains, and only then.
   claim if share_wanted(old @batches, batch, portion) returns wanted {
@@ -413,8 +551,8 @@ fn Pantry.take_portion(
   claim if succeeds {
     result == Use { ingredient, batch, portion: from.takers.size }
       and @batches.size == (old @batches).size
-      and @batches[batch].total == from.total
-      and @batches[batch].source == from.source
+      and @batches[batch]
+        == Batch { ..from, division: @batches[batch].division, takers: @batches[batch].takers }
       and @batches[batch].share_for(at, result) is some(share)
       and from.is_share_for(share, portion)
   }
@@ -433,8 +571,13 @@ fn Pantry.take_portion(
 }
 
 fn Pantry.put_aside(edit self, group: [Size]) {
+  proved require @is_between_marks()
+  claim @is_between_marks()
+
   var aside = Aside { marks: [], members: [] }
   for at in group {
+    invariant @is_between_marks()
+
     use = @uses[at] else continue
     aside.marks.push(at)
     aside.members.push(
@@ -450,10 +593,14 @@ fn Pantry.put_aside(edit self, group: [Size]) {
 }
 
 fn Pantry.add_reserve(edit self, ingredient: Size, at: Size, parent: PortionId) -> Use {
+  proved require @is_between_marks()
+  claim @is_between_marks()
+
   from = @batches[parent.batch]
   amount = from.total.amount.times(from.division.share_of(parent.index))
   batch = @batches.size
   @batches.push(Batch {
+    ingredient,
     mark: at,
     total: Measure { ..from.total, amount },
     source: :reserved(parent),
