@@ -21,6 +21,8 @@ spec fn Sheet.has_mistake_at(self, mark: Int) -> Bool {
 
 // With no `servings`, the recipe is shown for as many as it's written for.
 pub fn Sheet.new(recipe: Recipe, servings: Servings?) -> Sheet {
+  spec stock = pantry.follow(recipe)
+
   // Scaling leaves the prose alone, and the original servings give the original words.
   claim result.steps.size == recipe.steps.size
   claim every at, step in recipe.steps {
@@ -34,12 +36,24 @@ pub fn Sheet.new(recipe: Recipe, servings: Servings?) -> Sheet {
 
   // Each amount in a step is the written one times the ratio of the servings, within the limits.
   claim every at, step in recipe.steps {
-    method.scales_step(result.steps[at], step, pantry.follow(recipe), ratio_of(recipe, servings))
+    method.scales_step(result.steps[at], step, stock, ratio_of(recipe, servings))
+  }
+
+  // The list has an item for each ingredient, in their order, with the sum of its amounts.
+  claim result.items.size == stock.ingredients.size
+  claim every at, ingredient in stock.ingredients {
+    shopping.lists(
+      result.items[at],
+      ingredient,
+      recipe,
+      stock,
+      Amounts.new(recipe, stock, servings),
+    )
   }
 
   // A mark has a notice of a mistake if it's refused, and only then. So one whose amount couldn't
   // be read has one.
-  claim every at, use in pantry.follow(recipe).uses { (use is none) == result.has_mistake_at(at) }
+  claim every at, use in stock.uses { (use is none) == result.has_mistake_at(at) }
   claim every at, placed in recipe.marks {
     if placed.mark.meaning is :misread(_) { result.has_mistake_at(at) }
   }

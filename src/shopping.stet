@@ -3,7 +3,9 @@ import ./amounts { Amounts }
 import ./measure { Measure }
 import ./numbers
 import ./pantry { Ingredient, Pantry, PortionId }
+import ./ratio { Ratio }
 import ./recipe { Recipe }
+import ./units { Family, Unit }
 
 // `step` counts from 0, and is none for what's left over.
 pub data Part { amount: Text, step: Size?, is_set_aside: Bool = false }
@@ -19,29 +21,111 @@ pub fn Part.place(self) -> Text {
   if @is_set_aside { "aside in step {step + 1}" } else { "in step {step + 1}" }
 }
 
+// Amounts can be added if their units are of one kind.
+spec fn kind_of(unit: Unit) -> (Family, Unit?) {
+  (unit.family, if unit.family is :counted | :filled { unit } else { none })
+}
+
+// The sum of the measures of one kind, or none if there are none.
+spec fn sum_of(measures: [Measure], kind: (Family, Unit?)) -> Ratio? {
+  claim (result is none) == every measure in measures { kind_of(measure.unit) != kind }
+
+  last = measures.last() else return none
+  earlier = sum_of(measures[..measures.size - 1], kind)
+  if kind_of(last.unit) != kind { return earlier }
+  if earlier is some(sum) { sum.plus(last.amount.value()) } else { last.amount.value() }
+}
+
+// True if there's just one total for each kind of measure, and it's the exact sum of that kind.
+spec fn are_sums(totals: [Measure], measures: [Measure]) -> Bool {
+  (every total in totals {
+    total.amount.value() == sum_of(measures, kind_of(total.unit))
+  })
+    and (every measure in measures {
+      any total in totals { kind_of(total.unit) == kind_of(measure.unit) }
+    })
+    and every later, total in totals {
+      every at in 0..later { kind_of(totals[at].unit) != kind_of(total.unit) }
+    }
+}
+
+// True if the item names the ingredient, and begins with the sum of what the steps show for each
+// amount of it that's bought. A lone amount that isn't scaled may be given as it was typed.
+pub spec fn lists(
+  item: Item,
+  ingredient: Ingredient,
+  recipe: Recipe,
+  pantry: Pantry,
+  amounts: Amounts,
+) -> Bool {
+  opaque
+  batches = listed_batches(ingredient, pantry)
+  item.is_bought == ingredient.is_bought
+    and if batches.is_empty() {
+      item.amount.is_empty() and item.name == recipe.marks.get(ingredient.mark)?.mark.name
+    } else {
+      pantry.batches.get(batches[0]) is some(first)
+        and recipe.marks.get(first.mark) is some(placed)
+        and any totals: List<Measure> {
+          are_sums(totals, shown_totals(batches, amounts))
+            and totals.last() is some(last)
+            and item.name == placed.mark.name_for(last)
+            and (item.amount.starts_with(write_all(totals))
+              or amounts.factor is none
+                and batches.size == 1
+                and item.amount.starts_with(placed.mark.written_quantity()))
+        }
+    }
+}
+
 // Returns an item for each ingredient, in the order of their first use.
 pub fn list(recipe: Recipe, pantry: Pantry, amounts: Amounts) -> List<Item> {
+  claim result.size == pantry.ingredients.size
+  claim every at, ingredient in pantry.ingredients {
+    lists(result[at], ingredient, recipe, pantry, amounts)
+  }
+
   pantry.ingredients.map(ingredient => item(ingredient, recipe, pantry, amounts))
 }
 
+// What's made along the way is left out, unless that's all that there is.
+fn listed_batches(ingredient: Ingredient, pantry: Pantry) -> List<Size> {
+  claim result == ingredient.batches.filter(
+    batch => not ingredient.is_bought or pantry.batches.get(batch)?.source == :bought
+  )
+
+  ingredient.batches.filter(
+    batch => not ingredient.is_bought or pantry.batches[batch].source is :bought
+  )
+}
+
+fn shown_totals(batches: [Size], amounts: Amounts) -> List<Measure> {
+  claim result.size == batches.size
+  claim every at, batch in batches {
+    result[at].amount.value() == amounts.shown_total(batch)
+      and result[at].unit == amounts.unit_of(batch)
+  }
+
+  batches.map(batch => amounts.total(batch))
+}
+
+fn write_all(totals: [Measure]) -> Text { totals.map(total => total.write()).join(" + ") }
+
 fn item(ingredient: Ingredient, recipe: Recipe, pantry: Pantry, amounts: Amounts) -> Item {
+  claim lists(result, ingredient, recipe, pantry, amounts)
+
   is_bought = ingredient.is_bought
-  batches =
-    ingredient.batches.filter(batch => not is_bought or pantry.batches[batch].source is :bought)
+  batches = listed_batches(ingredient, pantry)
   first = recipe.marks[ingredient.mark].mark
   if batches.is_empty() {
     return Item { amount: "", name: first.name, is_bought, parts: [] }
   }
 
-  totals = add_up(batches.map(batch => amounts.total(batch)))
+  totals = add_up(shown_totals(batches, amounts))
   mark = recipe.marks[pantry.batches[batches[0]].mark].mark
   is_as_written =
     amounts.factor is none and batches.size == 1 and numbers.starts_number(mark.written_quantity())
-  amount = if is_as_written {
-    copy mark.written_quantity()
-  } else {
-    totals.map(total => total.write()).join(" + ")
-  }
+  amount = if is_as_written { copy mark.written_quantity() } else { write_all(totals) }
 
   last = totals[totals.size - 1]
   name = mark.name_for(last)
@@ -56,8 +140,12 @@ fn item(ingredient: Ingredient, recipe: Recipe, pantry: Pantry, amounts: Amounts
 
 // Grams and spoons of one ingredient can't be added, so there may be several totals.
 fn add_up(measures: [Measure]) -> List<Measure> {
+  claim are_sums(result, measures)
+
   var totals = List<Measure>()
-  for next in measures {
+  for at, next in measures {
+    invariant are_sums(totals, measures[..at])
+
     if edit totals.first_where(
       total => total.unit.family == next.unit.family and total.unit.converts_to(next.unit)
     ) is some(total) {
