@@ -18,9 +18,16 @@ const clause_words: List<Text> = [
   "and", ",", "then", "while", "until", "to", "for", "with", "in", "on", "as", "before",
 ]
 
+pub spec fn last_of(group: [Size]) -> Int { group.last() else 0 }
+
 // Returns a group of marks for each thing that's set aside, in the order of their last marks. In
 // "set aside [A] and [B]" there are two things. In "mix [A] and [B], and set aside" there's one.
 pub fn find(recipe: Recipe) -> List<List<Size>> {
+  claim every group in result { not group.is_empty() }
+  claim every later, group in result {
+    every at in 0..later { last_of(result[at]) <= last_of(group) }
+  }
+
   // `latest` has the marks of the last sentence that had any, unless they've been set aside.
   var groups = List<List<Size>>(), latest = List<Size>()
   for step in recipe.steps {

@@ -39,9 +39,9 @@ pub data Batch {
 // What a mark that was understood stands for.
 pub data Use { ingredient: Size, batch: Size? = none, portion: Size? = none }
 
-// One thing that was set aside. It's used again when any of its members is. A member with no batch
-// stands for the ingredient in general.
-data Aside { marks: List<Size>, members: List<Use>, is_used: Bool = false }
+// One thing that was set aside. It's used again when any of its members is, and `used_by` is the
+// first mark that does so. A member with no batch stands for the ingredient in general.
+pub data Aside { marks: List<Size>, members: List<Use>, used_by: Size? = none }
 
 // The shares are of the batch's total.
 pub type Problem =
@@ -70,10 +70,11 @@ pub type Pantry {
   pub readonly uses: List<Use?> = [],
   by_key: Map<Text, Size> = Map(),
   by_word: Map<Text, List<Text>> = Map(),
-  set_aside: List<Aside> = [],
+  pub readonly set_aside: List<Aside> = [],
   pub readonly marks: ProofOnly<List<Placed>>,
 }
   claim every method { @marks == old @marks }
+  claim every method except [put_aside] { @aside_marks() == (old self).aside_marks() }
   claim every method except [read_mark] { @uses == old @uses }
   claim every method except [read_mark, flag_unused] { @flags == old @flags }
   claim @uses.size <= @marks.size
@@ -153,6 +154,39 @@ pub type Pantry {
     }
   }
 
+  // What's set aside counts as used only once a later mark has picked it up, or has been refused.
+  claim every aside in @set_aside {
+    aside.is_from(@uses, @batches)
+      and if aside.used_by is some(user) {
+        user <= @uses.size
+          and (every mark in aside.marks { mark < user })
+          and if @uses.get(user) is some(some(use)) {
+            picks_up(use, @marks[user].mark, aside, @batches)
+          }
+      }
+  }
+
+// True if each member is of the ingredient of one of the marks that were set aside.
+spec fn Aside.is_from(self, uses: [Use?], batches: [Batch]) -> Bool {
+  not @marks.is_empty()
+    and @members.size == @marks.size
+    and (every mark in @marks { mark < uses.size })
+    and every at, member in @members {
+      uses[@marks[at]]?.ingredient == member.ingredient
+        and if member.batch is some(number) { batches.get(number)?.ingredient == member.ingredient }
+    }
+}
+
+// A new amount of an ingredient doesn't use what was set aside, and nor does some other part of it.
+spec fn picks_up(use: Use, mark: Mark, aside: Aside, batches: [Batch]) -> Bool {
+  mark.meaning is not :fresh(_) and any member in aside.members {
+    member.ingredient == use.ingredient
+      and if member.batch is some(number) and batches.get(number)?.source is some(:reserved(_)) {
+        use.batch == number
+      }
+  }
+}
+
 spec fn brings_in(mark: Mark) -> Bool { mark.meaning is :fresh(_) | :fresh_share(..) | :unmeasured }
 
 spec fn buys(mark: Mark, total: Measure) -> Bool {
@@ -220,12 +254,21 @@ pub spec fn has_amount(batches: [Batch], at: Int, mark: Mark, use: Use) -> Bool 
 
 pub fn follow(recipe: Recipe) -> Pantry {
   claim result.marks == recipe.marks and result.uses.size == recipe.marks.size
+  claim result.flags_what_is_unused()
+
+  // Whatever the method's words set aside is kept track of, unless its mark was refused.
+  claim every group in asides.find(recipe) {
+    if asides.last_of(group) < recipe.marks.size { result.keeps_track_of(group) }
+  }
 
   groups = asides.find(recipe)
   aside_marks = Set.of(groups.flat_map(group => copy group))
   var pantry = Pantry { marks: proof_only(recipe.marks) }, next_group = 0
   for at, placed in recipe.marks {
     invariant pantry.marks == recipe.marks and pantry.uses.size == at and pantry.is_between_marks()
+    invariant 0 <= next_group <= groups.size and pantry.has_only_refusals()
+    invariant every i in 0..next_group { pantry.keeps_track_of(groups[i]) }
+    invariant every i in next_group..groups.size { asides.last_of(groups[i]) >= at }
 
     pantry.read_mark(placed.mark, aside_marks.has(at))
     while groups.get(next_group) is some(group) and group.last() == at {
@@ -243,7 +286,70 @@ pub fn follow(recipe: Recipe) -> Pantry {
 }
 
 // True if the next mark has added nothing yet.
-spec fn Pantry.is_between_marks(self) -> Bool { @has_no_new_name() and @has_no_new_purchase() }
+spec fn Pantry.is_between_marks(self) -> Bool {
+  @has_no_new_name() and @has_no_new_purchase() and @has_no_new_user()
+}
+
+spec fn Pantry.has_no_new_user(self) -> Bool {
+  every aside in @set_aside { aside.used_by != @uses.size }
+}
+
+spec fn Pantry.has_only_refusals(self) -> Bool {
+  every flag in @flags { flag.problem.is_refusal() }
+}
+
+// The marks of each thing that's been set aside.
+spec fn Pantry.aside_marks(self) -> [[Size]] { @set_aside.map(aside => aside.marks) }
+
+spec fn Pantry.keeps_track_of(self, group: [Size]) -> Bool {
+  every mark in group {
+    mark < @uses.size
+      and if @uses[mark] is not none {
+        any marks in @aside_marks() { marks.has(mark) }
+      }
+  }
+}
+
+// True if there's a flag for each thing that's set aside and not used, and for each divided amount
+// that has some left, and for nothing else but refusals.
+spec fn Pantry.flags_what_is_unused(self) -> Bool {
+  @flags_asides(@set_aside.size)
+    and @flags_leftovers(@batches.size)
+    and every flag in @flags { is_true_of_end(flag.problem, @set_aside, @batches) }
+}
+
+spec fn Pantry.flags_asides(self, count: Int) -> Bool {
+  every at, aside in @set_aside {
+    if at < count and aside.used_by is none {
+      any flag in @flags { flag.problem == :never_used(aside.marks) }
+    }
+  }
+}
+
+spec fn Pantry.flags_leftovers(self, count: Int) -> Bool {
+  every at, batch in @batches {
+    if at < count and batch.has_leftover() {
+      any flag in @flags { flag.problem is :left_over(number) and number == at }
+    }
+  }
+}
+
+spec fn Batch.has_leftover(self) -> Bool { @takers.size > 0 and @division.left.value() > 0 }
+
+spec fn is_true_of_end(problem: Problem, set_aside: [Aside], batches: [Batch]) -> Bool {
+  match problem {
+    :never_used(marks) => any aside in set_aside { aside.used_by is none and aside.marks == marks }
+    :left_over(at) => batches.get(at) is some(batch) and batch.has_leftover()
+    else => true
+  }
+}
+
+// True if this use picks up each thing that the next mark has been said to use.
+spec fn Pantry.is_picked_up_by(self, use: Use, mark: Mark) -> Bool {
+  every aside in @set_aside {
+    if aside.used_by == @uses.size { picks_up(use, mark, aside, @batches) }
+  }
+}
 
 spec fn Pantry.has_no_new_name(self) -> Bool {
   every ingredient in @ingredients { ingredient.mark < @uses.size }
@@ -273,7 +379,8 @@ spec fn is_deserved(problem: Problem, mark: Mark, batches: [Batch]) -> Bool {
 
 fn Pantry.read_mark(edit self, mark: Mark, is_set_aside: Bool) {
   proved require @is_next(@uses.size, mark) and @is_between_marks()
-  claim @uses.size == old @uses.size + 1 and @is_between_marks()
+  claim @uses.size == old @uses.size + 1 and (old @uses).is_prefix_of(@uses) and @is_between_marks()
+  claim if (old self).has_only_refusals() { @has_only_refusals() }
   claim @flags == old @flags
     or @flags.last() is some(flag)
       and @flags == old @flags + [flag]
@@ -299,6 +406,7 @@ fn Pantry.apply(edit self, at: Size, mark: Mark, is_set_aside: Bool) -> Use {
     has_amount(@batches, at, mark, result) and is_in_stock(result, at, @ingredients, @batches)
   }
 
+  claim if succeeds { @is_picked_up_by(result, mark) }
   claim if succeeds and brings_in(mark) { @by_key.get(names.key(mark.name)) == result.ingredient }
 
   // Only a mark that brings something in changes what's to be bought.
@@ -342,7 +450,9 @@ fn Pantry.is_vague_portion(self, mark: Mark) -> Bool {
 // Returns the ingredient with just this name, which is added if it's new.
 fn Pantry.introduce(edit self, at: Size, mark: Mark, is_bought: Bool = true) -> Size {
   proved require @is_next(at, mark) and @has_no_new_name()
-  claim @by_key.get(names.key(mark.name)) == result and @batches == old @batches
+  claim @by_key.get(names.key(mark.name)) == result
+    and @batches == old @batches
+    and @set_aside == old @set_aside
   claim @ingredients == old @ingredients
     or @ingredients == old @ingredients + [Ingredient { mark: at, is_bought }]
 
@@ -359,7 +469,7 @@ fn Pantry.introduce(edit self, at: Size, mark: Mark, is_bought: Bool = true) -> 
 fn Pantry.find_or_make(edit self, at: Size, mark: Mark, may_be_new: Bool) -> Size {
   proved require @is_next(at, mark) and @has_no_new_name()
   claim if succeeds { result < @ingredients.size }
-  claim @batches == old @batches
+  claim @batches == old @batches and @set_aside == old @set_aside
   claim @ingredients == old @ingredients
     or @ingredients == old @ingredients + [Ingredient { mark: at, is_bought: false }]
 
@@ -418,6 +528,21 @@ fn Pantry.add_batch(edit self, ingredient: Size, at: Size, total: Measure, sourc
 // A mention takes nothing, unless it picks up a portion that was set aside. It has to say so, as
 // "the reserved butter" and "the melted butter" do, since "the butter" may mean some other part.
 fn Pantry.mention(edit self, ingredient: Size, at: Size, mark: Mark) -> Use {
+  proved require @is_next(at, mark)
+    and @has_no_new_user()
+    and mark.meaning is :mention | :unmeasured
+  claim @ingredients == old @ingredients and identical(@by_key, old @by_key)
+  claim if fails problem {
+    problem.is_refusal() and is_deserved(problem, mark, @batches)
+  }
+
+  claim if succeeds {
+    result.ingredient == ingredient
+      and has_amount(@batches, at, mark, result)
+      and @is_picked_up_by(result, mark)
+      and if result.batch is some(number) { @batches.get(number)?.ingredient == ingredient }
+  }
+
   reserves = copy @ingredients[ingredient].reserves
   key = names.key(mark.name)
   is_treated = names.without_treatment(key) is not none and not @by_key.has(key)
@@ -427,12 +552,12 @@ fn Pantry.mention(edit self, ingredient: Size, at: Size, mark: Mark) -> Use {
 
   var was_waiting = false
   for edit aside in @set_aside {
-    if not aside.is_used
+    if aside.used_by is none
         and aside.members.any(
           member => member.ingredient == ingredient
             and not reserves.any(reserve => member.batch == reserve)
         ) {
-      (aside.is_used, was_waiting) = (true, true)
+      (aside.used_by, was_waiting) = (at, true)
     }
   }
 
@@ -530,22 +655,30 @@ fn Pantry.take_portion(
   at: Size,
   portion: Portion,
 ) -> Use {
+  proved require at == @uses.size and @has_no_new_user()
   spec from = (old @batches)[batch]
+  claim every aside in @set_aside {
+    if aside.used_by == at {
+      any member in aside.members { member.batch == batch }
+    }
+  }
+
   claim batch < (old @batches).size
-  claim if fails problem { problem.is_refusal() and @batches == old @batches }
+  claim if fails { @batches == old @batches }
   claim @ingredients == old @ingredients and identical(@by_key, old @by_key)
 
-  // It's refused as more than remains if it's more, or if nothing remains, and only then.
-  claim if share_wanted(old @batches, batch, portion) returns wanted {
-    if from.division.left.value() == 0 {
-      fails :nothing_left
-    } else if from.division.rest().is_below(wanted.value()) {
-      fails :too_much(batch, wanted, _)
-    } else {
-      succeeds
+  // It's refused if it's more than remains, if nothing remains or if its unit is of another kind,
+  // and only then.
+  claim if fails problem {
+    match problem {
+      :too_much(number, wanted, _) => number == batch
+        and from.is_share_for(wanted.value(), portion)
+        and from.division.rest().is_below(wanted.value())
+      :nothing_left => from.division.left.value() == 0
+      :wrong_unit(_) =>
+        portion is :measured(amount) and not amount.unit.converts_to(from.total.unit)
+      else => false
     }
-  } else {
-    fails :wrong_unit(_)
   }
 
   claim if succeeds {
@@ -555,10 +688,13 @@ fn Pantry.take_portion(
         == Batch { ..from, division: @batches[batch].division, takers: @batches[batch].takers }
       and @batches[batch].share_for(at, result) is some(share)
       and from.is_share_for(share, portion)
+      and not from.division.rest().is_below(share)
   }
 
   for edit aside in @set_aside {
-    if aside.members.any(member => member.batch == batch) { aside.is_used = true }
+    if aside.used_by is none and aside.members.any(member => member.batch == batch) {
+      aside.used_by = at
+    }
   }
 
   wanted = share_wanted(@batches, batch, portion)
@@ -572,11 +708,18 @@ fn Pantry.take_portion(
 
 fn Pantry.put_aside(edit self, group: [Size]) {
   proved require @is_between_marks()
-  claim @is_between_marks()
+  claim @is_between_marks() and @keeps_track_of(group)
+  claim (old self).aside_marks().is_prefix_of(@aside_marks())
 
   var aside = Aside { marks: [], members: [] }
-  for at in group {
+  for done, at in group {
     invariant @is_between_marks()
+      and @aside_marks() == (old self).aside_marks()
+      and aside.used_by is none
+    invariant aside.marks.is_empty() and aside.members.is_empty() or aside.is_from(@uses, @batches)
+    invariant every mark in group[..done] {
+      mark < @uses.size and if @uses[mark] is not none { aside.marks.has(mark) }
+    }
 
     use = @uses[at] else continue
     aside.marks.push(at)
@@ -611,13 +754,22 @@ fn Pantry.add_reserve(edit self, ingredient: Size, at: Size, parent: PortionId) 
 }
 
 fn Pantry.flag_unused(edit self) {
-  for aside in @set_aside {
-    if not aside.is_used {
+  proved require @has_only_refusals()
+  claim @flags_what_is_unused()
+
+  for at, aside in @set_aside {
+    invariant @flags_asides(at)
+    invariant every flag in @flags { is_true_of_end(flag.problem, @set_aside, @batches) }
+
+    if aside.used_by is none {
       @flags.push(Flag { mark: aside.marks[0], problem: :never_used(aside.marks) })
     }
   }
 
   for at, batch in @batches {
+    invariant @flags_asides(@set_aside.size) and @flags_leftovers(at)
+    invariant every flag in @flags { is_true_of_end(flag.problem, @set_aside, @batches) }
+
     if batch.is_part_used() and batch.takers.last() is some(mark) {
       @flags.push(Flag { mark, problem: :left_over(at) })
     }

@@ -58,6 +58,13 @@ pub fn Sheet.new(recipe: Recipe, servings: Servings?) -> Sheet {
     if placed.mark.meaning is :misread(_) { result.has_mistake_at(at) }
   }
 
+  // Something has a reminder if it's set aside and no later mark uses it.
+  claim every aside in stock.set_aside {
+    if aside.used_by is none {
+      any notice in result.notices { not notice.is_mistake and notice.marks == aside.marks }
+    }
+  }
+
   followed = pantry.follow(recipe)
   amounts = Amounts.new(recipe, followed, servings)
   Sheet {
