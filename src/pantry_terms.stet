@@ -1,0 +1,198 @@
+// The terms that the pantry's claims use. None of this is built into the program.
+part of pantry
+
+// True if the problem is why a mark was refused. The others are found once the method has ended.
+pub spec fn Problem.is_refusal(self) -> Bool { self is not :left_over(_) | :never_used(_) }
+
+// True unless the problem says that the mark takes more than remains, and it doesn't.
+spec fn is_deserved(problem: Problem, mark: Mark, batches: [Batch]) -> Bool {
+  :too_much(batch, wanted, _) = problem else return true
+  from = batches.get(batch) else return false
+  from.division.rest().is_below(wanted.value()) and match mark.meaning {
+    :portion(portion) => from.is_share_for(wanted.value(), portion)
+    :fresh_share(share, _) => wanted.value() == share.value()
+    :mention | :unmeasured => wanted.value() == ratio(1, 1).times(from.division.rest())
+    :fresh(_) | :misread(_) => false
+  }
+}
+
+// True if the portion is that share of this batch. What "half the sugar" is of a reserved part of
+// the sugar is left out.
+spec fn Batch.is_share_for(self, share: Ratio, portion: Portion) -> Bool {
+  match portion {
+    :of_total(part) => @source is :reserved(_) or share == part.value()
+    :of_reserved(part) => share == part.value()
+    :of_rest(part) => share == part.value().times(@division.rest())
+    :measured(amount) => @total.amount.value().times(share) == amount.amount.value()
+      and amount.unit.converts_to(@total.unit)
+  }
+}
+
+pub spec fn Pantry.batch_of(self, use: Use?) -> Batch? { @batches.get(try (try use).batch) }
+
+// The share of its batch that the mark at `at` took.
+pub spec fn Batch.share_for(self, at: Int, use: Use) -> Ratio? {
+  index = try use.portion
+  if @takers.get(index) == at { @division.shares().get(index) } else { none }
+}
+
+pub spec fn has_amount(batches: [Batch], at: Int, mark: Mark, use: Use) -> Bool {
+  opaque
+  number = use.batch else return use.portion is none and mark.meaning is :mention | :unmeasured
+  batch = batches.get(number) else return false
+  share = batch.share_for(at, use)
+  (use.portion is none or share is not none) and match mark.meaning {
+    :fresh(total) =>
+      batch.source is :bought and batch.mark == at and batch.total == total and use.portion is none
+    :fresh_share(part, total) => batch.source is :bought
+      and batch.mark == at
+      and batch.total == total
+      and share == part.value()
+    :portion(:measured(amount)) => if share is some(taken) {
+      batch.total.amount.value().times(taken) == amount.amount.value()
+        and amount.unit.converts_to(batch.total.unit)
+    } else {
+      batch.source is :made and batch.total == amount
+    }
+    :portion(:of_total(part)) => if batch.source is :reserved(_) {
+      share is not none
+    } else {
+      share == part.value()
+    }
+    :portion(:of_reserved(part)) => share == part.value()
+    :portion(:of_rest(_)) | :mention | :unmeasured => share is not none
+    :misread(_) => false
+  }
+}
+
+spec fn brings_in(mark: Mark) -> Bool { mark.meaning is :fresh(_) | :fresh_share(..) | :unmeasured }
+
+spec fn buys(mark: Mark, total: Measure) -> Bool {
+  mark.meaning is :fresh(written) | :fresh_share(_, written) and written == total
+}
+
+spec fn Ingredient.owns_lists(self, at: Int, batches: [Batch]) -> Bool {
+  (every number in @batches {
+    batches.get(number) is some(batch)
+      and batch.ingredient == at
+      and batch.source is not :reserved(_)
+  })
+    and (every number in @reserves {
+      batches.get(number) is some(batch) and batch.ingredient == at and batch.source is :reserved(_)
+    })
+    and every later, number in @batches {
+      every i in 0..later { @batches[i] < number }
+    }
+}
+
+spec fn is_in_stock(use: Use, at: Int, ingredients: [Ingredient], batches: [Batch]) -> Bool {
+  ingredients.get(use.ingredient) is some(ingredient)
+    and ingredient.mark <= at
+    and if use.batch is some(number) {
+      batches.get(number) is some(batch) and batch.ingredient == use.ingredient
+    }
+}
+
+// The marks of each thing that's been set aside.
+spec fn Pantry.aside_marks(self) -> [[Size]] { @set_aside.map(aside => aside.marks) }
+
+spec fn Pantry.keeps_track_of(self, group: [Size]) -> Bool {
+  every mark in group {
+    mark < @uses.size
+      and if @uses[mark] is not none {
+        any marks in @aside_marks() { marks.has(mark) }
+      }
+  }
+}
+
+// True if each member is of the ingredient of one of the marks that were set aside.
+spec fn Aside.is_from(self, uses: [Use?], batches: [Batch]) -> Bool {
+  not @marks.is_empty()
+    and @members.size == @marks.size
+    and (every mark in @marks { mark < uses.size })
+    and every at, member in @members {
+      uses[@marks[at]]?.ingredient == member.ingredient
+        and if member.batch is some(number) { batches.get(number)?.ingredient == member.ingredient }
+    }
+}
+
+// A new amount of an ingredient doesn't use what was set aside, and nor does some other part of it.
+spec fn picks_up(use: Use, mark: Mark, aside: Aside, batches: [Batch]) -> Bool {
+  mark.meaning is not :fresh(_) and any member in aside.members {
+    member.ingredient == use.ingredient
+      and if member.batch is some(number) and batches.get(number)?.source is some(:reserved(_)) {
+        use.batch == number
+      }
+  }
+}
+
+// True if there's a flag for each thing that's set aside and not used, and for each divided amount
+// that has some left, and for nothing else but refusals.
+spec fn Pantry.flags_what_is_unused(self) -> Bool {
+  @flags_asides(@set_aside.size)
+    and @flags_leftovers(@batches.size)
+    and every flag in @flags { is_true_of_end(flag.problem, @set_aside, @batches) }
+}
+
+spec fn Pantry.flags_asides(self, count: Int) -> Bool {
+  every at, aside in @set_aside {
+    if at < count and aside.used_by is none {
+      any flag in @flags { flag.problem == :never_used(aside.marks) }
+    }
+  }
+}
+
+spec fn Pantry.flags_leftovers(self, count: Int) -> Bool {
+  every at, batch in @batches {
+    if at < count and batch.has_leftover() {
+      any flag in @flags { flag.problem is :left_over(number) and number == at }
+    }
+  }
+}
+
+spec fn Batch.has_leftover(self) -> Bool { @takers.size > 0 and @division.left.value() > 0 }
+
+spec fn is_true_of_end(problem: Problem, set_aside: [Aside], batches: [Batch]) -> Bool {
+  match problem {
+    :never_used(marks) => any aside in set_aside { aside.used_by is none and aside.marks == marks }
+    :left_over(at) => batches.get(at) is some(batch) and batch.has_leftover()
+    else => true
+  }
+}
+
+// The rest are about the mark that's being read, and only carry the proofs from one mark to the
+// next.
+
+spec fn Pantry.is_next(self, at: Int, mark: Mark) -> Bool {
+  at == @uses.size and at < @marks.size and @marks[at].mark == mark
+}
+
+// True if the next mark has added nothing yet.
+spec fn Pantry.is_between_marks(self) -> Bool {
+  @has_no_new_name() and @has_no_new_purchase() and @has_no_new_user()
+}
+
+spec fn Pantry.has_no_new_name(self) -> Bool {
+  every ingredient in @ingredients { ingredient.mark < @uses.size }
+}
+
+spec fn Pantry.has_no_new_purchase(self) -> Bool {
+  every batch in @batches {
+    if batch.source is :bought { batch.mark < @uses.size }
+  }
+}
+
+spec fn Pantry.has_no_new_user(self) -> Bool {
+  every aside in @set_aside { aside.used_by != @uses.size }
+}
+
+spec fn Pantry.has_only_refusals(self) -> Bool {
+  every flag in @flags { flag.problem.is_refusal() }
+}
+
+// True if this use picks up each thing that the next mark has been said to use.
+spec fn Pantry.is_picked_up_by(self, use: Use, mark: Mark) -> Bool {
+  every aside in @set_aside {
+    if aside.used_by == @uses.size { picks_up(use, mark, aside, @batches) }
+  }
+}
