@@ -93,11 +93,23 @@ pub type Pantry {
     if @marks[at].mark.meaning is :misread(_) { use is none }
   }
 
+  // A new amount is always accepted, unless its name may be that of a part of an earlier one.
+  claim every at, use in @uses {
+    if @marks[at].mark.meaning is :fresh(_) and @marks[at].mark.name_of_whole() is none {
+      use is not none
+    }
+  }
+
   // Each mark that's accepted has just the amount that it asks for, and no two have the same
   // portion. A Division's portions can't come to more than its total, so none is overdrawn.
   claim every batch in @batches { batch.takers.size == batch.division.portions.size }
   claim every at, found in @uses {
     if found is some(use) { has_amount(@batches, at, @marks[at].mark, use) }
+  }
+
+  // A reserve is exactly the portion that was set aside.
+  claim every batch in @batches {
+    if batch.source is :reserved(parent) { is_portion(batch.total, parent, @batches) }
   }
 
   // There's one ingredient for each name, and they're in the order of their first marks.
@@ -219,6 +231,7 @@ fn Pantry.read_mark(edit self, mark: Mark, is_set_aside: Bool) {
 fn Pantry.apply(edit self, at: Size, mark: Mark, is_set_aside: Bool) -> Use {
   proved require @is_next(at, mark) and @is_between_marks()
   claim if mark.meaning is :misread(_) { fails }
+  claim if mark.meaning is :fresh(_) and mark.name_of_whole() is none { succeeds }
   claim if fails problem {
     problem.is_refusal() and is_deserved(problem, mark, @batches)
   }
@@ -546,7 +559,12 @@ fn Pantry.put_aside(edit self, group: [Size]) {
 
 fn Pantry.add_reserve(edit self, ingredient: Size, at: Size, parent: PortionId) -> Use {
   proved require @is_between_marks()
-  claim @is_between_marks()
+  claim @is_between_marks() and @set_aside == old @set_aside
+  claim result == Use { ingredient, batch: (old @batches).size }
+  claim @batches.last() is some(added)
+    and @batches == old @batches + [added]
+    and added.ingredient == ingredient
+    and added.source == :reserved(parent)
 
   from = @batches[parent.batch]
   amount = from.total.amount.times(from.division.share_of(parent.index))

@@ -65,6 +65,13 @@ pub spec fn has_amount(batches: [Batch], at: Int, mark: Mark, use: Use) -> Bool 
   }
 }
 
+spec fn is_portion(amount: Measure, id: PortionId, batches: [Batch]) -> Bool {
+  batches.get(id.batch) is some(batch)
+    and batch.division.shares().get(id.index) is some(share)
+    and amount.amount.value() == batch.total.amount.value().times(share)
+    and amount.unit == batch.total.unit
+}
+
 spec fn brings_in(mark: Mark) -> Bool { mark.meaning is :fresh(_) | :fresh_share(..) | :unmeasured }
 
 spec fn buys(mark: Mark, total: Measure) -> Bool {
@@ -105,7 +112,8 @@ spec fn Pantry.keeps_track_of(self, group: [Size]) -> Bool {
   }
 }
 
-// True if each member is of the ingredient of one of the marks that were set aside.
+// True if each member is of the ingredient of one of the marks that were set aside, and is a
+// reserve if that mark took a portion.
 spec fn Aside.is_from(self, uses: [Use?], batches: [Batch]) -> Bool {
   not @marks.is_empty()
     and @members.size == @marks.size
@@ -113,6 +121,10 @@ spec fn Aside.is_from(self, uses: [Use?], batches: [Batch]) -> Bool {
     and every at, member in @members {
       uses[@marks[at]]?.ingredient == member.ingredient
         and if member.batch is some(number) { batches.get(number)?.ingredient == member.ingredient }
+        and if uses[@marks[at]] is some(Use { batch: some(batch), portion: some(index), .. }) {
+          member.batch is some(number)
+            and batches.get(number)?.source == :reserved(PortionId { batch, index })
+        }
     }
 }
 
