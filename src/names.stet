@@ -181,7 +181,40 @@ pub fn key(name: Str) -> Text {
 
 // Returns true if `short` is a run of whole words from `full`, as "chicken" is from "boneless
 // chicken thigh". Both are keys.
-pub fn is_short_for(short: Str, full: Str) -> Bool { " {full} ".contains(" {short} ") }
+pub fn is_short_for(short: Str, full: Str) -> Bool {
+  claim result == is_run_of(short, full)
+
+  " {full} ".contains(" {short} ")
+}
+
+// True if `short` is somewhere in `full`, with a space or an end of `full` on each side.
+pub spec fn is_run_of(short: [u8], full: [u8]) -> Bool {
+  opaque
+  padded = [' '] + full + [' ']
+  any at in 0..padded.size { appears_at(padded, [' '] + short + [' '], at) }
+}
+
+// So it's enough to look among the names that have its first word.
+pub proof fn run_has_first_word(short: Text, full: Text) {
+  require is_run_of(short, full)
+  claim full.parts(' ').has(short.cut(' ').0)
+
+  padded = [' '] + full + [' ']
+  first = short.cut(' ').0
+  prove every at in 0..padded.size {
+    if appears_at(padded, [' '] + short + [' '], at) { full.parts(' ').has(first) }
+  } by {
+    (before, after) = (padded[..at], padded[at + first.size + 2..])
+    prove padded == before + [' '] + (first + [' '] + after)
+    parts_join(before, ' ', first + [' '] + after)
+    parts_join(first, ' ', after)
+    prove padded == "".bytes + [' '] + (full + [' '] + "".bytes)
+    parts_join("", ' ', full + [' '] + "".bytes)
+    parts_join(full, ' ', "")
+    prove padded.parts(' ')[before.parts(' ').size] == first
+    prove full.parts(' ')[before.parts(' ').size - 1] == first
+  }
+}
 
 // Drops a word of a key that only says what was done to the ingredient, as in "melted butter" or
 // "flour mixture".

@@ -147,6 +147,14 @@ pub type Pantry {
     }
   }
 
+  // A later mark has an ingredient of just its name, or else its words fit no other earlier one.
+  claim every key, _ in @by_key { is_indexed(key, @by_word) }
+  claim every at, found in @uses {
+    if found is some(use) {
+      has_no_rival(names.key(@marks[at].mark.name), use.ingredient, at, @by_key, @ingredients)
+    }
+  }
+
   // What's bought is just what a mark brings in, and is bought once. So no portion adds to it.
   claim every batch in @batches {
     if batch.source is :bought {
@@ -241,6 +249,10 @@ fn Pantry.apply(edit self, at: Size, mark: Mark, is_set_aside: Bool) -> Use {
   }
 
   claim if succeeds { @is_picked_up_by(result, mark) }
+  claim if succeeds {
+    has_no_rival(names.key(mark.name), result.ingredient, at, @by_key, @ingredients)
+  }
+
   claim if succeeds and brings_in(mark) { @by_key.get(names.key(mark.name)) == result.ingredient }
 
   // Only a mark that brings something in changes what's to be bought.
@@ -293,16 +305,39 @@ fn Pantry.introduce(edit self, at: Size, mark: Mark, is_bought: Bool = true) -> 
   key = names.key(mark.name)
   if @by_key.get(key) is some(known) { return known }
 
-  for word in measure.word_set(key) { @by_word.get_or_insert(word, []).push(key) }
+  add_to_index(edit @by_word, key)
   @by_key[key] = @ingredients.size
   @ingredients.push(Ingredient { mark: at, is_bought })
   @ingredients.size - 1
 }
 
+fn add_to_index(edit by_word: Map<Text, List<Text>>, key: Text) {
+  claim is_indexed(key, by_word)
+  claim every other: Text {
+    if is_indexed(other, old by_word) { is_indexed(other, by_word) }
+  }
+
+  words = key.split(' ').list()
+  for at, word in words {
+    invariant every i in 0..at { by_word.get(words[i]) is some(keys) and keys.has(key) }
+    invariant every earlier, keys in old by_word {
+      by_word.get(earlier) is some(now) and keys.is_prefix_of(now)
+    }
+
+    // A word that's in the key twice mustn't make it fit twice.
+    edit keys = by_word.get_or_insert(word, [])
+    if keys.last() != key { keys.push(key) }
+  }
+}
+
 // Something that first appears as it's set aside, such as "the custard", was made along the way.
 fn Pantry.find_or_make(edit self, at: Size, mark: Mark, may_be_new: Bool) -> Size {
   proved require @is_next(at, mark) and @has_no_new_name()
-  claim if succeeds { result < @ingredients.size }
+  claim if succeeds {
+    result < @ingredients.size
+      and has_no_rival(names.key(mark.name), result, at, @by_key, @ingredients)
+  }
+
   claim @batches == old @batches and @set_aside == old @set_aside
   claim @ingredients == old @ingredients
     or @ingredients == old @ingredients + [Ingredient { mark: at, is_bought: false }]
@@ -321,25 +356,58 @@ fn Pantry.find_or_make(edit self, at: Size, mark: Mark, may_be_new: Bool) -> Siz
 fn Pantry.find(self, name: Str) -> Size {
   claim if succeeds { result < @ingredients.size }
   claim if fails problem { problem is :misread(_) | :unknown | :ambiguous(..) }
+  claim if succeeds { is_only_fit(names.key(name), result, @by_key) }
 
   if names.is_stand_in(name) { fail Problem.misread(:stand_in) }
 
   var key = names.key(name)
   loop {
-    if @by_key.get(key) is some(ingredient) { return ingredient }
+    invariant key == names.key(name) or fits_nothing(names.key(name), @by_key)
 
-    fits = if @by_word.get(key.cut(' ').0) is some(keys) {
-      keys.filter_map(full => if names.is_short_for(key, full) { @by_key.get(full) } else { none })
+    if @find_by_key(key) is some(ingredient) { return ingredient }
+    key = copy names.without_treatment(key) else fail Problem.unknown
+  }
+}
+
+// Returns none if the key fits no ingredient.
+fn Pantry.find_by_key(self, key: Text) -> Size? {
+  claim if fails problem { problem is :ambiguous(..) }
+  claim if succeeds {
+    if result is some(found) {
+      found < @ingredients.size and is_only_fit(key, found, @by_key)
     } else {
-      []
-    }
-
-    match fits {
-      [] => key = copy names.without_treatment(key) else fail Problem.unknown
-      [only] => return only
-      [first, second, ..] => fail Problem.ambiguous(first, second)
+      fits_nothing(key, @by_key)
     }
   }
+
+  if @by_key.get(key) is some(ingredient) { return ingredient }
+
+  match @shortened_to(key) {
+    [] => none
+    [only] => only
+    [first, second, ..] => fail Problem.ambiguous(first, second)
+  }
+}
+
+// Returns the ingredients whose names this key is short for.
+fn Pantry.shortened_to(self, key: Text) -> List<Size> {
+  claim every found in result { found < @ingredients.size }
+  claim every full, ingredient in @by_key {
+    if names.is_run_of(key, full) { result.has(ingredient) }
+  }
+
+  proof {
+    prove every full, _ in @by_key {
+      if names.is_run_of(key, full) {
+        @by_word.get(key.cut(' ').0) is some(keys) and keys.has(full)
+      }
+    } by {
+      names.run_has_first_word(key, full)
+    }
+  }
+
+  keys = @by_word.get(key.cut(' ').0) else return []
+  keys.filter_map(full => if names.is_short_for(key, full) { @by_key.get(full) } else { none })
 }
 
 fn Pantry.add_batch(edit self, ingredient: Size, at: Size, total: Measure, source: Source) -> Use {

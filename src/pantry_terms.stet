@@ -100,6 +100,40 @@ spec fn is_in_stock(use: Use, at: Int, ingredients: [Ingredient], batches: [Batc
     }
 }
 
+spec fn is_indexed(key: Text, by_word: Map<Text, List<Text>>) -> Bool {
+  every word: Text {
+    if key.parts(' ').has(word) { by_word.get(word) is some(keys) and keys.has(key) }
+  }
+}
+
+spec fn fits_nothing(key: Text, by_key: Map<Text, Size>) -> Bool {
+  not by_key.has(key) and every full, _ in by_key { not names.is_run_of(key, full) }
+}
+
+// True if the ingredient has just this key, or else no other has the key or the words of it.
+spec fn is_only_fit(key: Text, ingredient: Int, by_key: Map<Text, Size>) -> Bool {
+  by_key.get(key) == ingredient or every full, other in by_key {
+    if full == key or names.is_run_of(key, full) { other == ingredient }
+  }
+}
+
+// The same, of the ingredients that come before the mark at `at`.
+spec fn has_no_rival(
+  key: Text,
+  ingredient: Int,
+  at: Int,
+  by_key: Map<Text, Size>,
+  ingredients: [Ingredient],
+) -> Bool {
+  by_key.get(key) == ingredient or every full, other in by_key {
+    if (full == key or names.is_run_of(key, full))
+        and ingredients.get(other) is some(rival)
+        and rival.mark < at {
+      other == ingredient
+    }
+  }
+}
+
 // The marks of each thing that's been set aside.
 spec fn Pantry.aside_marks(self) -> [[Size]] { @set_aside.map(aside => aside.marks) }
 
