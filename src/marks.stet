@@ -285,8 +285,15 @@ pub fn Mark.measure(self) -> Measure? {
 
 pub fn Mark.written_quantity(self) -> Str { @words[@quantity.0..@quantity.1] }
 
+// True if the words are the same, but for one at most if the amount is a bare count.
+spec fn keeps_words(before: [u8], after: [u8], amount: Measure) -> Bool {
+  after == before or amount.unit == units.item and names.changes_one_word_at_most(before, after)
+}
+
 // Makes the thing that's counted in `words` agree with an amount that replaces the written one.
 fn Mark.agree(self, words: Str, amount: Measure) -> Text {
+  claim keeps_words(words, result, amount)
+
   written = @measure() else return words
   is_plural = Fraction.of(1).is_below(amount.amount)
   is_changed = is_plural != Fraction.of(1).is_below(written.amount)
@@ -294,11 +301,30 @@ fn Mark.agree(self, words: Str, amount: Measure) -> Text {
   if is_counted and is_changed { names.inflect(words, is_plural) } else { words }
 }
 
-pub fn Mark.name_for(self, amount: Measure) -> Text { @agree(@name, amount) }
+pub fn Mark.name_for(self, amount: Measure) -> Text {
+  claim keeps_words(@name, result, amount)
+
+  @agree(@name, amount)
+}
+
+spec fn is_trimmed_from(trimmed: [u8], text: [u8]) -> Bool {
+  text.ends_with(trimmed) and every byte in text[..text.size - trimmed.size] { byte.is_space() }
+}
 
 // Returns the mark's words with another amount in place of the written one.
 pub fn Mark.with_amount(self, amount: Measure) -> Text {
   require @measure() is not none
+
+  // All that's new is the amount, any "x" after it, and the noun's ending.
+  claim @quantity.0 <= @words.size and @quantity.1 <= @words.size
+  claim any following: Text {
+    keeps_words(@words[@quantity.1..], following, amount) and any link in ["", " x"] {
+      is_trimmed_from(
+        result,
+        @words[..@quantity.0].trim_end() + " " + amount.write() + link + following,
+      )
+    }
+  }
 
   before = @words[..@quantity.0].trim_end()
   rest = @agree(@words[@quantity.1..], amount)

@@ -53,6 +53,8 @@ fn takes_es(word: Str) -> Bool {
 }
 
 fn singular(word: Str) -> Text {
+  claim if not word.has(' ') { not result.has(' ') }
+
   if irregular.first_where(forms => forms.1 == word) is some(forms) { return forms.0 }
   if word.strip_suffix("ies") is some(stem) { return "{stem}y" }
   if word.strip_suffix("es") is some(stem) and takes_es(stem) { return stem }
@@ -60,6 +62,8 @@ fn singular(word: Str) -> Text {
 }
 
 fn plural(word: Str) -> Text {
+  claim if not word.has(' ') { not result.has(' ') }
+
   if irregular.first_where(forms => forms.0 == word) is some(forms) { return forms.1 }
   if takes_es(word) { return "{word}es" }
   if word.strip_suffix("y") is some(stem)
@@ -89,6 +93,8 @@ fn description_size(text: Str) -> Size {
 // Returns the name without any note that follows it: "butter, softened" and "butter softened" give
 // "butter". Preparation is the name if there's no other, as in "or 1 tsp dried".
 pub fn without_note(words: Str) -> Str {
+  claim words.trim_start().starts_with(result)
+
   text = words.trim_start()
   kept = description_size(text)
   var name = text[kept..]
@@ -127,8 +133,48 @@ fn can_inflect(word: Str) -> Bool {
   not is_no_noun and word.chars.all(unicode.is_letter)
 }
 
+// True if `after` is `before` with `ending` in place of the bytes from `start` to `end`, and
+// neither has a space. So no word is added or dropped, and all but one are the same.
+spec fn swaps_within_word(before: [u8], after: [u8], start: Int, end: Int, ending: [u8]) -> Bool {
+  0 <= start <= end <= before.size
+    and after == before[..start] + ending + before[end..]
+    and not before[start..end].has(' ')
+    and not ending.has(' ')
+}
+
+pub spec fn changes_one_word_at_most(before: [u8], after: [u8]) -> Bool {
+  opaque
+  after == before or any start in 0..=before.size {
+    any end in start..=before.size {
+      any ending: Text { swaps_within_word(before, after, start, end, ending) }
+    }
+  }
+}
+
+// A part of a text begins after all the earlier parts and their spaces.
+proof fn part_is_at(text: [u8], number: Int) {
+  require 0 <= number < text.parts(' ').size
+  decreases number
+  claim appears_at(
+    text,
+    text.parts(' ')[number],
+    text.parts(' ')[..number].sum(part => part.size + 1),
+  )
+
+  if text.cut(' ') is (first, some(rest)) {
+    parts_join(first, ' ', rest)
+    prove text == first + [' '] + rest
+    if number > 0 {
+      part_is_at(rest, number - 1)
+      prove text.parts(' ')[..number] == [first] + rest.parts(' ')[..number - 1]
+    }
+  }
+}
+
 // Makes the thing that's counted singular or plural, and leaves every other word alone.
 pub fn inflect(words: Str, is_plural: Bool) -> Text {
+  claim changes_one_word_at_most(words, result)
+
   lower = without_note(words).lower_ascii()
   name = lower.split(' ').list()
   head = find_noun(name) else return words
@@ -141,7 +187,21 @@ pub fn inflect(words: Str, is_plural: Bool) -> Text {
   while noun.bytes[..stem] != changed.bytes[..stem] { stem -= 1 }
 
   start = words.size - words.trim_start().size + name[..head].sum(word => word.size + 1)
-  "{words[..start + stem]}{changed[stem..]}{words[start + noun.size..]}"
+  ending = copy changed[stem..]
+  inflected = "{words[..start + stem]}{ending}{words[start + noun.size..]}"
+  proof {
+    part_is_at(lower, head)
+    offset = start - (words.size - words.trim_start().size)
+    prove appears_at(lower, noun, offset) and not noun.has(' ')
+    prove every i in 0..noun.size { words[start + i] != ' ' } by {
+      prove lower[offset + i] == noun[i]
+      prove words[start + i] == without_note(words)[offset + i]
+    }
+
+    prove swaps_within_word(words, inflected, start + stem, start + noun.size, ending)
+  }
+
+  inflected
 }
 
 // Returns true for words that stand in for a name, such as "the rest" or "the other two thirds".
