@@ -37,6 +37,9 @@ pub fn App.has_changes(self) -> Bool { @draft.text != @files.saved_text }
 // saved, and either way, says what happened.
 pub fn App.save(edit self) -> Bool {
   claim if result { not @has_changes() }
+  claim if result {
+    any Files.save_recipe(_, text) returned _ { text == @draft.text }
+  }
 
   recipe_name = @files.recipe.display()
   @files.save_recipe(@draft.text) catch e {

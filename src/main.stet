@@ -36,6 +36,10 @@ fn run_on_screen(edit state: App) -> ui.Ending {
 
 // The cook had no chance to choose, so the recipe's own file is left as it was.
 fn rescue_changes(state: App) {
+  claim if state.draft.text != state.files.saved_text {
+    Files.rescue(text: state.draft.text) returned _ or Console.print called
+  }
+
   if not state.has_changes() { return }
 
   path = state.files.rescue(state.draft.text) catch e {
@@ -47,6 +51,10 @@ fn rescue_changes(state: App) {
 }
 
 fn main() -> u8 {
+  // However the screen is left, other than by quitting, the changes are rescued.
+  claim after run_on_screen(_) returned :interrupted { rescue_changes called }
+  claim after run_on_screen(_) failed _ { rescue_changes called }
+
   options = cli.read<Options>("recipe") catch e { return cli.report(e) }
   name: Setting = if options.file is some(file) { file.setting() } else { "recipe.txt" }
   card = name.with_extension("card.txt") else return io.report(2, "recipe: FILE has to name a file")

@@ -31,6 +31,8 @@ const quit_keys: List<(Text, Text)> = [("s", "save and quit"), ("d", "discard"),
 
 // This runs again after every key.
 pub fn show(edit app: App) {
+  claim never uses ui.quit except [ask_to_quit, answer_quit]
+
   ui.intercept_keys(event => {
     app.message = none
     if app.is_confirming_quit { return answer_quit(edit app, event) }
@@ -81,11 +83,18 @@ fn handle_on_card(edit app: App, event: tui.Event) -> Bool {
 }
 
 fn ask_to_quit(edit app: App) {
+  claim before ui.quit() { (old app).draft.text == (old app).files.saved_text }
+
   if app.has_changes() { app.is_confirming_quit = true } else { ui.quit() }
 }
 
 // Takes every key, so that none is typed behind the question.
 fn answer_quit(edit app: App, event: tui.Event) -> Bool {
+  // Changes are only left behind if they've been saved, or the cook chose to discard them.
+  claim before ui.quit() {
+    event is :key(:char('d'), :plain) or last App.save returned true
+  }
+
   match event {
     :key(:char('s'), _) => if app.save() { ui.quit() }
     :key(:char('d'), :plain) => ui.quit()
