@@ -31,6 +31,51 @@ test "scaled amounts come out in kitchen fractions" {
   expect shown("a pinch", 7, 4) == "2 pinches"
 }
 
+// The proofs hold for any ladder, so these say which steps each one has.
+test "each step is used where it's the first that's close enough" {
+  (written, expected) = each(
+    ("10.3 g", "10 g"),
+    ("4.63 g", "4½ g"),
+    ("2.32 g", "2¼ g"),
+    ("2.07 cups", "2 cups"),
+    ("1.37 cups", "1⅓ cups"),
+    ("9.3 tbsp", "9 tbsp"),
+    ("4.47 tbsp", "4½ tbsp"),
+    ("6.74 tsp", "2 tbsp + 1 tsp"),
+    ("3.63 tsp", "3½ tsp"),
+    ("2.32 tsp", "2¼ tsp"),
+    ("1.1 tsp", "1⅛ tsp"),
+    ("10.3 oz", "10 oz"),
+    ("4.63 oz", "4½ oz"),
+    ("2.32 oz", "2¼ oz"),
+    ("1.07 oz", "1⅛ oz"),
+    ("10.3", "10"),
+    ("4.63", "4½"),
+    ("2.28", "2⅓"),
+    ("1.22", "1¼"),
+    ("10.3 pints", "10 pints"),
+    ("4.63 pints", "4½ pints"),
+    ("2.28 pints", "2⅓ pints"),
+    ("1.22 pints", "1¼ pints"),
+    ("1.15 pints", "1⅛ pints"),
+    ("1.2 pints", "1⅙ pints"),
+    ("0.41 pint", "5/12 pint"),
+    ("0.2 pint", "3/16 pint"),
+  )
+  expect shown(written, 1, 1) == expected
+}
+
+test "an exact fit beats a coarser step only if it's a friendly one" {
+  for kept in ["2 cups + 1 tbsp", "10¼ oz", "10¼", "10¼ packed cups"] {
+    expect shown(kept, 1, 1) == kept
+  }
+
+  expect shown("20½ g", 1, 1) == "21 g"
+  expect shown("2 cups + ½ tbsp", 1, 1) == "2 cups"
+  expect shown("10⅛ oz", 1, 1) == "10 oz"
+  expect shown("10⅛ packed cups", 1, 1) == "10 packed cups"
+}
+
 test "rounded portions add up to the rounded total" {
   expect shown("50 g", 2, 1, [3, 3, 3]) == "100 g, 33 g, 34 g, 33 g"
   expect shown("250 g", 1, 2, [2, 2]) == "125 g, 63 g, 62 g"
