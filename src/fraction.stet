@@ -85,7 +85,6 @@ pub fn Fraction.over(self, divisor: Fraction) -> Fraction {
   }
 
   claim divisor.value().times(result.value()) == @value() by {
-    ratios.quotient_of(@top.value(), @bottom.value(), divisor.top.value(), divisor.bottom.value())
     ratios.over_undoes_times(
       @top.value(),
       @bottom.value(),

@@ -162,8 +162,6 @@ proof fn part_is_at(text: [u8], number: Int) {
   )
 
   if text.cut(' ') is (first, some(rest)) {
-    parts_join(first, ' ', rest)
-    prove text == first + [' '] + rest
     if number > 0 {
       part_is_at(rest, number - 1)
       prove text.parts(' ')[..number] == [first] + rest.parts(' ')[..number - 1]
@@ -195,7 +193,6 @@ pub fn inflect(words: Str, is_plural: Bool) -> Text {
     prove appears_at(lower, noun, offset) and not noun.has(' ')
     prove every i in 0..noun.size { words[start + i] != ' ' } by {
       prove lower[offset + i] == noun[i]
-      prove words[start + i] == without_note(words)[offset + i]
     }
 
     prove swaps_within_word(words, inflected, start + stem, start + noun.size, ending)
@@ -265,14 +262,8 @@ pub proof fn run_has_first_word(short: Text, full: Text) {
     if appears_at(padded, [' '] + short + [' '], at) { full.parts(' ').has(first) }
   } by {
     (before, after) = (padded[..at], padded[at + first.size + 2..])
-    prove padded == before + [' '] + (first + [' '] + after)
     parts_join(before, ' ', first + [' '] + after)
-    parts_join(first, ' ', after)
-    prove padded == "".bytes + [' '] + (full + [' '] + "".bytes)
-    parts_join("", ' ', full + [' '] + "".bytes)
-    parts_join(full, ' ', "")
     prove padded.parts(' ')[before.parts(' ').size] == first
-    prove full.parts(' ')[before.parts(' ').size - 1] == first
   }
 }
 

@@ -205,10 +205,6 @@ pub fn follow(recipe: Recipe) -> Pantry {
 
     pantry.read_mark(placed.mark, aside_marks.has(at))
     while groups.get(next_group) is some(group) and group.last() == at {
-      invariant pantry.marks == recipe.marks
-        and pantry.uses.size == at + 1
-        and pantry.is_between_marks()
-
       pantry.put_aside(group)
       next_group += 1
     }
@@ -603,9 +599,6 @@ fn Pantry.put_aside(edit self, group: [Size]) {
 
   var aside = Aside { marks: [], members: [] }
   for done, at in group {
-    invariant @is_between_marks()
-      and @aside_marks() == (old self).aside_marks()
-      and aside.used_by is none
     invariant aside.marks.is_empty() and aside.members.is_empty() or aside.is_from(@uses, @batches)
     invariant every mark in group[..done] {
       mark < @uses.size and if @uses[mark] is not none { aside.marks.has(mark) }

@@ -57,13 +57,8 @@ pub proof fn same_ratio(a: Int, b: Int, c: Int, d: Int) {
   // The two have the same whole part, and what's left of each is the same too.
   same_sign(a - c / d * b, d, c % d, b)
   same_sign(c - a / b * d, b, a % b, d)
-  prove a / b >= c / d
-  prove a / b <= c / d
-  prove (a % b) * d == (c % d) * b
 
   if a % b != 0 { same_ratio(b, a % b, d, c % d) }
-  unfold ratio(a, b)
-  unfold ratio(c, d)
 }
 
 pub proof fn sum_of(a: Int, b: Int, c: Int, d: Int) {
@@ -93,10 +88,6 @@ pub proof fn quotient_of(a: Int, b: Int, c: Int, d: Int) {
 pub proof fn order_of(a: Int, b: Int, c: Int, d: Int) {
   require a >= 0, b > 0, c >= 0, d > 0
   claim ratio(a, b).is_below(ratio(c, d)) == (a * d < c * b)
-
-  (x, y) = (ratio(a, b), ratio(c, d))
-  prove (y.top * x.bottom - x.top * y.bottom) * (b * d) == (c * b - a * d) * (x.bottom * y.bottom)
-  same_sign(y.top * x.bottom - x.top * y.bottom, b * d, c * b - a * d, x.bottom * y.bottom)
 }
 
 pub proof fn closeness_of(a: Int, b: Int, percent: Int, c: Int, d: Int) {
@@ -106,7 +97,6 @@ pub proof fn closeness_of(a: Int, b: Int, percent: Int, c: Int, d: Int) {
 
   (x, y) = (ratio(a, b), ratio(c, d))
   (given, wanted, scale) = (x.top * y.bottom, y.top * x.bottom, x.bottom * y.bottom)
-  prove given * (b * d) == a * d * scale and wanted * (b * d) == c * b * scale
   (low, high) = (100 - percent, 100 + percent)
   same_sign(100 * given - low * wanted, b * d, 100 * (a * d) - low * (c * b), scale)
   same_sign(100 * given - high * wanted, b * d, 100 * (a * d) - high * (c * b), scale)
@@ -116,15 +106,12 @@ pub proof fn times_in_any_order(x: Ratio, y: Ratio, z: Ratio) {
   claim x.times(y).times(z) == x.times(z).times(y)
 
   product_of_three(x, y, z)
-  product_of_three(x, z, y)
 }
 
 proof fn product_of_three(x: Ratio, y: Ratio, z: Ratio) {
   claim x.times(y).times(z) == ratio(x.top * y.top * z.top, x.bottom * y.bottom * z.bottom)
 
   (top, bottom, pair) = (x.top * y.top, x.bottom * y.bottom, x.times(y))
-  unfold x.times(y)
-  unfold pair.times(z)
   same_ratio(pair.top * z.top, pair.bottom * z.bottom, top * z.top, bottom * z.bottom)
 }
 
@@ -135,12 +122,9 @@ pub proof fn over_undoes_times(a: Int, b: Int, c: Int, d: Int) {
   claim divisor.times(amount.over(divisor)) == amount
   claim amount.times(divisor).over(divisor) == amount
 
-  quotient_of(a, b, c, d)
   product_of(c, d, a * d, b * c)
   same_ratio(c * (a * d), d * (b * c), a, b)
-  product_of(a, b, c, d)
   quotient_of(a * c, b * d, c, d)
-  same_ratio(a * c * d, b * d * c, a, b)
 }
 
 // Some of an amount's equal parts come to that share of it.
@@ -152,18 +136,7 @@ pub proof fn parts_of(top: Int, bottom: Int, whole: Int, count: Int) {
   claim if count == whole { parts == ratio(top, bottom) }
 
   product_of(top, bottom * whole, count, 1)
-  product_of(top, bottom, count, whole)
   same_ratio(top * whole, bottom * whole, top, bottom)
-}
-
-pub proof fn within_more(given: Ratio, percent: Int, more: Int, exact: Ratio) {
-  require percent <= more
-  claim if given.is_within(percent, exact) { given.is_within(more, exact) }
-}
-
-pub proof fn within_keeps_sign(given: Ratio, percent: Int, exact: Ratio) {
-  require 0 <= percent < 100
-  claim if given.is_within(percent, exact) { (given.top > 0) == (exact.top > 0) }
 }
 
 proof fn same_sign(x: Int, x_factor: Int, y: Int, y_factor: Int) {

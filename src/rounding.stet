@@ -189,6 +189,7 @@ pub fn for_kitchen(
   rounded = choose(division, total, steps, friendly_steps(unit.family), widest)
   if keeps_total and rounded.total() != total { panic("each step goes evenly into the total") }
 
+  // It meets one of the three tolerances, and each of those is fair.
   proof {
     met_is_fair(rounded, :exact, division, total.value(), unit)
     met_is_fair(rounded, :usual, division, total.value(), unit)
@@ -254,11 +255,7 @@ fn first_fit(division: Division, total: Fraction, steps: [Fraction], limit: Tole
     }
   }
 
-  for at, step in steps {
-    invariant every i in 0..at {
-      not round(division, total, steps[i]).meets(limit, division, total.value())
-    }
-
+  for step in steps {
     rounded = round(division, total, step)
     if rounded.is_close(limit, division, total) { return rounded }
   }
@@ -295,10 +292,7 @@ fn Rounded.is_close(self, limit: Tolerance, division: Division, total: Fraction)
   require @parts.size == division.portions.size + 1
   claim result == @meets(limit, division, total.value())
 
-  proof unfold @meets(limit, division, total.value())
   for at, size in sizes(division) {
-    invariant every i in 0..at { @part_meets(i, limit, division, total.value()) }
-
     proof ratios.product_of(
       total.top.value(),
       total.bottom.value(),
@@ -333,10 +327,7 @@ proof fn met_is_fair(
   claim if rounded.meets(limit, division, total) { rounded.is_fair_for(division, total, unit) }
 
   if not rounded.meets(limit, division, total) { return }
-  unfold rounded.meets(limit, division, total)
   last = rounded.parts.size - 1
-  prove rounded.part_meets(last, limit, division, total)
-  tolerance.covered_is_fair(limit, unit, rounded.amount_of(rounded.steps), total)
   tolerance.covered_is_fair(
     limit,
     unit,
@@ -346,7 +337,6 @@ proof fn met_is_fair(
   prove every at, share in division.shares() {
     is_fair(rounded.amount_of(rounded.parts[at]), total.times(share), unit)
   } by {
-    prove rounded.part_meets(at, limit, division, total)
     tolerance.covered_is_fair(limit, unit, rounded.amount_of(rounded.parts[at]), total.times(share))
   }
 }

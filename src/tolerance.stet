@@ -98,9 +98,6 @@ pub fn Tolerance.allows(self, shown: Quotient, exact: Quotient) -> Bool {
 pub proof fn covered_is_fair(limit: Tolerance, unit: Unit, shown: Ratio, exact: Ratio) {
   require if limit is :widest(small) { small.value() == small_below(unit) }
   claim if limit.covers(shown, exact) { is_fair(shown, exact, unit) }
-
-  ratios.within_more(shown, limit.percent(exact), 25, exact)
-  if limit is not :widest(_) { ratios.within_more(shown, limit.percent(exact), 4, exact) }
 }
 
 // A fair amount is zero only if the exact one is, and is never more than a quarter off.
@@ -108,7 +105,4 @@ pub proof fn fair_is_harmless(shown: Ratio, exact: Ratio, unit: Unit) {
   require is_fair(shown, exact, unit)
   claim (shown.top > 0) == (exact.top > 0)
   claim shown.is_within(25, exact)
-
-  ratios.within_more(shown, 4, 25, exact)
-  ratios.within_keeps_sign(shown, 25, exact)
 }
