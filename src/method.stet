@@ -66,15 +66,30 @@ spec fn is_worked_out(shown: Measure, share: Ratio, batch: Batch, times: Ratio?)
       or stands_for(shown, batch.total.amount.value().times(share), times, batch.total.unit))
 }
 
+// True if `shown` is the very amount that was rounded together with the rest of its batch, so that
+// the steps add up as the list does. A refused mark has no batch.
+spec fn is_rounded(shown: Measure, found: Use?, is_portion: Bool, amounts: Amounts) -> Bool {
+  use = found else return true
+  batch = use.batch else return false
+  if is_portion and use.portion is some(index) {
+    shown.amount.value() == amounts.shown_portion(PortionId { batch, index })
+  } else {
+    shown.amount.value() == amounts.shown_total(batch)
+  }
+}
+
 // True if the span for the mark at `at` has its quantity scaled, and its share worked out.
-pub spec fn shows_amounts(span: Span, at: Int, pantry: Pantry, times: Ratio?) -> Bool {
+pub spec fn shows_amounts(span: Span, at: Int, pantry: Pantry, amounts: Amounts) -> Bool {
   opaque
+  times = amounts.times()
   Placed { mark, .. } = pantry.marks.get(at) else return false
   use = pantry.uses.get(at) else return false
   batch = pantry.batch_of(use)
   (if times is not none and mark.measure() is some(written) {
     any shown: Measure {
-      span.words == mark.with_amount(shown) and is_scaled(shown, written, batch, times)
+      span.words == mark.with_amount(shown)
+        and is_scaled(shown, written, batch, times)
+        and is_rounded(shown, use, mark.meaning is :portion(_), amounts)
     }
   } else {
     span.words == mark.words
@@ -84,16 +99,18 @@ pub spec fn shows_amounts(span: Span, at: Int, pantry: Pantry, times: Ratio?) ->
         and batch is some(from)
         and from.share_for(at, found) is some(share) {
           any shown: Measure {
-            span.worked_out == shown.write() and is_worked_out(shown, share, from, times)
+            span.worked_out == shown.write()
+              and is_worked_out(shown, share, from, times)
+              and is_rounded(shown, use, true, amounts)
           }
         } else {
           span.worked_out is none
         }
 }
 
-pub spec fn scales_step(spans: [Span], step: Step, pantry: Pantry, times: Ratio?) -> Bool {
+pub spec fn scales_step(spans: [Span], step: Step, pantry: Pantry, amounts: Amounts) -> Bool {
   spans.size == step.pieces.size and every at, piece in step.pieces {
-    if piece is :mark(mark) { shows_amounts(spans[at], mark, pantry, times) }
+    if piece is :mark(mark) { shows_amounts(spans[at], mark, pantry, amounts) }
   }
 }
 
@@ -102,7 +119,7 @@ pub fn write(recipe: Recipe, pantry: Pantry, amounts: Amounts) -> List<List<Span
   claim result.size == recipe.steps.size
   claim every at, step in recipe.steps {
     keeps_step(result[at], step, recipe, amounts.factor is none)
-      and scales_step(result[at], step, pantry, amounts.times())
+      and scales_step(result[at], step, pantry, amounts)
   }
 
   recipe.steps.map(step => write_step(step, recipe, pantry, amounts))
@@ -111,7 +128,7 @@ pub fn write(recipe: Recipe, pantry: Pantry, amounts: Amounts) -> List<List<Span
 fn write_step(step: Step, recipe: Recipe, pantry: Pantry, amounts: Amounts) -> List<Span> {
   proved require pantry.marks == recipe.marks and amounts.are_right_for(pantry)
   claim keeps_step(result, step, recipe, amounts.factor is none)
-  claim scales_step(result, step, pantry, amounts.times())
+  claim scales_step(result, step, pantry, amounts)
 
   step.pieces.map(piece => match piece {
     :prose(words) => Span { words }
@@ -122,7 +139,7 @@ fn write_step(step: Step, recipe: Recipe, pantry: Pantry, amounts: Amounts) -> L
 pub fn write_mark(at: Size, mark: Mark, pantry: Pantry, amounts: Amounts) -> Span {
   claim if amounts.factor is none or mark.meaning is :misread(_) { result.words == mark.words }
   claim if pantry.marks.get(at)?.mark == mark and amounts.are_right_for(pantry) {
-    shows_amounts(result, at, pantry, amounts.times())
+    shows_amounts(result, at, pantry, amounts)
   }
 
   use = pantry.uses[at]
@@ -162,6 +179,8 @@ fn scaled_quantity(
       and amounts.are_right_for(pantry) {
     is_scaled(result, written, pantry.batch_of(pantry.uses[at]), amounts.times())
   }
+
+  claim is_rounded(result, pantry.uses[at], mark.meaning is :portion(_), amounts)
 
   use = pantry.uses[at]
   batch = (use else return amounts.scale(written)).batch else panic("a quantity has a batch")

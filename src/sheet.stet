@@ -22,6 +22,7 @@ spec fn Sheet.has_mistake_at(self, mark: Int) -> Bool {
 // With no `servings`, the recipe is shown for as many as it's written for.
 pub fn Sheet.new(recipe: Recipe, servings: Servings?) -> Sheet {
   spec stock = pantry.follow(recipe)
+  spec scaled = Amounts.new(recipe, stock, servings)
 
   // Scaling leaves the prose alone, and the original servings give the original words.
   claim result.steps.size == recipe.steps.size
@@ -35,20 +36,18 @@ pub fn Sheet.new(recipe: Recipe, servings: Servings?) -> Sheet {
   }
 
   // Each amount in a step is the written one times the ratio of the servings, within the limits.
-  claim every at, step in recipe.steps {
-    method.scales_step(result.steps[at], step, stock, ratio_of(recipe, servings))
-  }
+  claim scaled.times() == ratio_of(recipe, servings) and scaled.are_right_for(stock)
+  claim every at, step in recipe.steps { method.scales_step(result.steps[at], step, stock, scaled) }
 
   // The list has an item for each ingredient, in their order, with the sum of its amounts.
   claim result.items.size == stock.ingredients.size
   claim every at, ingredient in stock.ingredients {
-    shopping.lists(
-      result.items[at],
-      ingredient,
-      recipe,
-      stock,
-      Amounts.new(recipe, stock, servings),
-    )
+    shopping.lists(result.items[at], ingredient, recipe, stock, scaled)
+  }
+
+  // No flag goes without its notice.
+  claim every flag in stock.flags {
+    any notice in result.notices { notice.is_for(flag) }
   }
 
   // A mark has a notice of a mistake if it's refused, and only then. So one whose amount couldn't
