@@ -73,10 +73,35 @@ A length between a count and the name is a size too. Write `[2 x 1/2 inch slices
 | Ctrl-Q or Ctrl-C, or `q` on the card | quits, and asks first if there are changes |
 
 ## What's proved
-- The portions of a divided amount and what's left add up exactly to its total. A share of the total is refused if it's more than remains, and only then. Turning your words into that share, and a refusal into a notice, is only tested.
-- After rounding to whole steps, such as grams or quarter cups, the portions and what's left still add up exactly to the rounded total. Choosing the step and writing the amounts out are only tested.
-- Scaling changes no word of a step outside its brackets, nor a bracketed time or temperature once it's recognized as one. Finding the brackets and recognizing a time or temperature are only tested.
+The proofs begin once your words have been read into marks, and end before amounts are written out as text. They cover the calls that return, so they don't rule out a crash.
+
+**Amounts**
+- The portions of a divided amount and what's left add up exactly to its total, both before rounding and after it. The steps and the list's sums use those same rounded amounts.
+- Each amount in a step, whether it's read from a mark or worked out from a share, is the written one times the ratio of the servings. It's within 4% of that, or within a quarter if it's small for its unit as NOTES.md defines, and so is never zero. At the original servings it's exact.
+- The one exception is what's taken from a portion that was set aside. It's held to the same limits, but as a share of the amount that was shown for that portion.
+- Nothing is rounded if one of a unit's friendly steps fits exactly. Otherwise, if some step keeps every part within 4%, no later step is used, unless it's exact. Which steps a unit has is only tested.
+- Scaling changes no word of a step outside its brackets, nor a bracketed time or temperature once it's recognized as one.
+- Inside a mark, scaling replaces the amount, may add an "x", and changes one other word at most, and that only after a bare count. That this word is the noun, and gets the right ending, is only tested.
 - Changing the servings never changes your text. Back at the original servings, the list, the steps and the notices are the same as if you'd never left, and each mark has the words that were read from it.
 
+**Portions and notices**
+- Each mark is either accepted or has a notice of a mistake, and never both. A mark that's found to have an unclear or second amount always has one. Noticing such amounts is only tested.
+- An accepted portion takes just the weight or the share that it asks for, and no more than remains. It's refused as too much only if it's more than remains of the amount that it's taken from. Choosing among several amounts of one ingredient is only tested, and so are what "half the sugar" takes from a reserved part and the refusal of a second `[the reserved sugar]`.
+- A later mark is never given one ingredient when its words are also a run of whole words in another earlier name, unless the first has exactly that name. Telling that two spellings are one name, and dropping a word such as "melted" to find a match, are only tested.
+- Whatever is found to be set aside gets a notice, unless a later mark uses it or is itself refused. A new amount doesn't count as using it, and nor does another part of the same ingredient when a portion was set aside. Any part of a divided amount that's left over gets a notice too. Finding the words that set something aside is only tested.
+
+**The shopping list**
+- It has one item for each name, in the order of first use. Every accepted mark has its item, and a new amount is always accepted unless its name reads like a part of something, as "spoonful of the sugar" does.
+- An item's amount begins with the exact sum, for each kind of unit, of the amounts that are shown for it. A lone amount at the original servings may be given as you typed it. The "+ extra" and the parts below an item are only tested.
+- Only a mark that's read as a new amount adds to what you buy, and it adds once. One that's read as a portion never does. Telling the two apart is only tested.
+
+**Your text**
+- The editor quits only if nothing has changed, a save has succeeded or you chose to discard. If it's ended in another way, it goes on to rescue your changes. What then reaches the disk is only tested.
+
+## What's checked on every call
+- The rounding limits hold because each step is checked against them before it's used. That the search always finds a step is only tested.
+- Dividing a reserved portion doesn't change the total that was shown for it.
+- A fraction is reduced by a true divisor.
+
 ## What's only tested
-Reading marks, finding the ingredient that a shortened name means, changing no other word inside a scaled mark, noticing amounts that can't be scaled, keeping portions off the shopping list, the order and the sums of that list, finding what's set aside, the card's layout, the screen and saving. That a fraction is reduced by a true divisor is checked on every call.
+Besides what's named above: finding the brackets and the "Serves" line, reading marks, which units convert to which, writing amounts and notices in words, the card's layout and the screen. src/cook.tests compares generated methods, from their words to their sheet, with a plain model. test/terminal.py checks that the terminal is put back as it was after each way to quit, and after SIGTERM, SIGINT, SIGHUP and SIGQUIT.
