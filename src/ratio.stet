@@ -97,6 +97,8 @@ pub proof fn closeness_of(a: Int, b: Int, percent: Int, c: Int, d: Int) {
 
   (x, y) = (ratio(a, b), ratio(c, d))
   (given, wanted, scale) = (x.top * y.bottom, y.top * x.bottom, x.bottom * y.bottom)
+
+  // Reducing the two scales the distance to each limit, and so keeps its sign.
   (low, high) = (100 - percent, 100 + percent)
   same_sign(100 * given - low * wanted, b * d, 100 * (a * d) - low * (c * b), scale)
   same_sign(100 * given - high * wanted, b * d, 100 * (a * d) - high * (c * b), scale)
