@@ -1,4 +1,5 @@
 // A Session runs the view with no terminal.
+import file_details
 import system { FakeDisk, FakeLog }
 import extra/tui { Frame }
 import ./method
@@ -180,4 +181,12 @@ test "any text can be opened and shown, and moving in it changes nothing" (text:
   _ = kitchen.press(up)
   _ = kitchen.press("\t")
   expect not kitchen.app.has_changes()
+}
+
+test "a card that's a link to the recipe doesn't replace it" {
+  var kitchen = Kitchen.new(toffee)
+  file_details.make_symlink("dish.txt", "dish.card.txt")
+  screen = kitchen.press("!\x11s")
+  expect saved("dish.txt") == "{toffee}!"
+  expect screen.contains("Saved dish.txt, but not its card") and not kitchen.session.has_quit()
 }
