@@ -47,7 +47,13 @@ pub fn Files.save_recipe(edit self, text: Str) {
   @on_disk = copy text.bytes
 }
 
-pub fn Files.save_card(self, card: Str) { io.save(@card, card) }
+pub fn Files.save_card(self, card: Str) {
+  // The card is never written over the recipe, by whatever name.
+  claim before io.save(path, _) { last io.is_same_file(path, @recipe) returned false }
+  claim never uses files except [io.save, io.is_same_file]
+
+  io.save(@card, card)
+}
 
 // Keeps text that was never saved in a new file beside the recipe, and returns its path.
 pub fn Files.rescue(self, text: Str) -> Path {
