@@ -42,6 +42,6 @@
 - An amount is small for its unit if its exact size is under 3 g, 3 ml, 1½ tsp or 1½ oz; under 12 pinches, dashes, drops, splashes, knobs or handfuls; under ¼ of a fl oz, a pint, a quart, a gallon, a stick, a dozen or a measure such as a packed cup; or under 3 of anything else. A total, each portion and what's left are each judged by their own size, in the unit that the total was measured in.
 - Where a count would come straight before another figure, on the list or in a scaled step, an "x" goes between them, as in "2 x 400 g cans". At the original servings a step keeps my words.
 - The editor always shows the amounts as written. Editing the "Serves" line says what they're for, and scales nothing.
-- A card is saved even if there are notices, and lists them under "To check". Each save replaces the card.
+- A card is saved even if there are notices, and lists them under "To check". Each save replaces the card, unless a link makes it the recipe's own file.
 - If another program has changed the recipe's file, the first save is refused, and the second replaces it.
 - If a signal or a closed terminal ends the program, unsaved changes go to FILE.unsaved-1, or the next free number.

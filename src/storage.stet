@@ -12,6 +12,13 @@ pub type Files {
 
 pub type ChangedElsewhere {}
 
+// One of the two names is a link to the other.
+pub type CardIsRecipe {}
+
+pub CardIsRecipe is Shown {
+  fn text(self) -> LogLine { "a link makes them one file" }
+}
+
 const new_recipe = "# My recipe\nServes 4\n\n"
 const byte_order_mark = "\u{feff}"
 
@@ -52,6 +59,7 @@ pub fn Files.save_card(self, card: Str) {
   claim before io.save(path, _) { last io.is_same_file(path, @recipe) returned false }
   claim never uses files except [io.save, io.is_same_file]
 
+  if io.is_same_file(@card, @recipe) { fail CardIsRecipe {} }
   io.save(@card, card)
 }
 
