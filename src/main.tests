@@ -63,3 +63,23 @@ test "it says so if there's no terminal" with scenarios {
     expect ended.exit_code == 1 and ended.stderr.contains("can't use the terminal")
   })
 }
+
+// Saves a recipe under each name, with that name as its step, and then looks for each one's card.
+fn expect_own_cards(names: [Text]) {
+  for name in names {
+    write_file(name, "Bake {name} well.")
+    program = start_command(name, has_terminal: true)
+    press(program, "\x13", "Saved")
+    program.type_text("\x11")
+    expect program.wait_for_exit(1s) == 0
+  }
+
+  for name in names {
+    expect read_file("{name.trim_suffix(".txt")}.card.txt") is some(card)
+      and card.contains("Bake {name} well.")
+  }
+}
+
+test "a dot in a recipe's name doesn't give it another's card" with scenarios {
+  scenarios.run(main, autostart: false, () => expect_own_cards(["Mrs.Smith-pie", "Mrs.Jones-stew"]))
+}
