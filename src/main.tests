@@ -83,3 +83,10 @@ fn expect_own_cards(names: [Text]) {
 test "a dot in a recipe's name doesn't give it another's card" with scenarios {
   scenarios.run(main, autostart: false, () => expect_own_cards(["Mrs.Smith-pie", "Mrs.Jones-stew"]))
 }
+
+test "recipes whose names differ by more than .txt never share a card" with scenarios {
+  scenarios.run(main, autostart: false, () => {
+    stem = each("pie", "no.1-pie", ".pie", "pie.txt")
+    expect_own_cards([".txt", ".md", ".v1", ".v2.txt", ".txt.bak"].map(ending => stem + ending))
+  })
+}
