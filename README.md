@@ -5,7 +5,7 @@ A full-screen recipe editor for the terminal. Write the method in sentences, wit
     stet build
     tmp/main examples/plum-crumble.txt
 
-Name a new file to start a recipe, or none to use recipe.txt. Saving writes the recipe as you typed it, and beside it the card for the chosen servings, such as plum-crumble.card.txt.
+Name a new file to start a recipe, or none to use recipe.txt. Saving writes the recipe as you typed it, and beside it the card for the chosen servings, such as plum-crumble.card.txt. Only ".txt" is dropped from the name, so the card of pie.v2 is pie.v2.card.txt.
 
 ## Writing a recipe
 A line that begins with `#` is the title, and `Serves 4` or `Makes 12 buns` gives the servings. Every other line is a step.

@@ -50,6 +50,12 @@ fn rescue_changes(state: App) {
   io.print_error("recipe: your unsaved changes are in {path.display()}")
 }
 
+// Only ".txt" is dropped, since any other ending may be all that tells two recipes apart.
+fn card_name(recipe: Setting) -> Setting? {
+  replaced = try recipe.with_extension("card.txt")
+  if recipe.lower_ascii().ends_with(".txt") { replaced } else { "{recipe}.card.txt" }
+}
+
 fn main() -> u8 {
   // However the screen is left, other than by quitting, the changes are rescued.
   claim after run_on_screen(_) returned :interrupted { rescue_changes called }
@@ -57,7 +63,7 @@ fn main() -> u8 {
 
   options = cli.read<Options>("recipe") catch e { return cli.report(e) }
   name: Setting = if options.file is some(file) { file.setting() } else { "recipe.txt" }
-  card = name.with_extension("card.txt") else return io.report(2, "recipe: FILE has to name a file")
+  card = card_name(name) else return io.report(2, "recipe: FILE has to name a file")
   files = Files.open("{name}", "{card}") catch e {
     return io.report(1, "recipe: can't open the recipe: {e}")
   }
