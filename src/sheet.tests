@@ -723,3 +723,10 @@ test "whatever follows a count, scaling changes the end of one word at most" (ch
       and changed.all(pair => pair.1.starts_with(pair.0.first_chars(3)))
   }
 }
+
+test "a portion that's set aside as its amount is weighed isn't used along with the rest" {
+  start = "Grate [100 g cheese], take out [a quarter of the cheese] and set aside."
+  rest = "Stir in [the remaining cheese] until [the cheese] melts."
+  expect doubled("{start} {rest}").said() == [forgotten_cheese]
+  expect doubled("{start} {rest} Top with [the reserved cheese].").said().is_empty()
+}
