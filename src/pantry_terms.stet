@@ -164,12 +164,17 @@ spec fn Aside.is_from(self, uses: [Use?], batches: [Batch]) -> Bool {
 
 // A new amount of an ingredient doesn't use what was set aside, and nor does some other part of it.
 spec fn picks_up(use: Use, mark: Mark, aside: Aside, batches: [Batch]) -> Bool {
-  mark.meaning is not :fresh(_) and any member in aside.members {
-    member.ingredient == use.ingredient
-      and if member.batch is some(number) and batches.get(number)?.source is some(:reserved(_)) {
-        use.batch == number
+  mark.meaning is not :fresh(_)
+    and (any member in aside.members { member.ingredient == use.ingredient })
+    and every member in aside.members {
+      if member.ingredient == use.ingredient and is_reserve(member, batches) {
+        is_reserve(use, batches) and any other in aside.members { other.batch == use.batch }
       }
-  }
+    }
+}
+
+spec fn is_reserve(use: Use, batches: [Batch]) -> Bool {
+  use.batch is some(number) and batches.get(number)?.source is some(:reserved(_))
 }
 
 // True if there's a flag for each thing that's set aside and not used, and for each divided amount
