@@ -77,7 +77,9 @@ fn message(flag: Flag, recipe: Recipe, pantry: Pantry, amounts: Amounts) -> Text
       "{left} of the {recipe.marks[pantry.batches[batch].mark].mark.name} is left over, and never used."
     }
     :never_used(marks) => {
-      name = if marks.size > 1 { "{mark.name} mixture" } else { copy mark.name }
+      is_mixture =
+        marks.any(at => pantry.uses[at]?.ingredient != pantry.uses[flag.mark]?.ingredient)
+      name = if is_mixture { "{mark.name} mixture" } else { copy mark.name }
       "set aside and never used again: the {name}. Use it as [the reserved {name}]."
     }
   }

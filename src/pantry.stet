@@ -45,6 +45,23 @@ pub data Use { ingredient: Size, batch: Size? = none, portion: Size? = none }
 // first mark that does so. A member with no batch stands for the ingredient in general.
 pub data Aside { marks: List<Size>, members: List<Use>, used_by: Size? = none }
 
+// Returns true if using this batch of the ingredient, or with none just mentioning it, uses what
+// was set aside. If that has a portion of the ingredient, then no other part of it counts.
+fn Aside.is_used_with(self, use: Use, batches: [Batch]) -> Bool {
+  has_portion =
+    @members.any(member => member.ingredient == use.ingredient and member.is_of_reserve(batches))
+  if has_portion and not use.is_of_reserve(batches) { return false }
+
+  @members.any(
+    member => member.ingredient == use.ingredient
+      and (use.batch is none or member.batch == use.batch)
+  )
+}
+
+fn Use.is_of_reserve(self, batches: [Batch]) -> Bool {
+  @batch is some(batch) and batches[batch].source is :reserved(_)
+}
+
 // The shares are of the batch's total.
 pub type Problem =
   | misread(Misread)
@@ -450,11 +467,7 @@ fn Pantry.mention(edit self, ingredient: Size, at: Size, mark: Mark) -> Use {
 
   var was_waiting = false
   for edit aside in @set_aside {
-    if aside.used_by is none
-        and aside.members.any(
-          member => member.ingredient == ingredient
-            and not reserves.any(reserve => member.batch == reserve)
-        ) {
+    if aside.used_by is none and aside.is_used_with(Use { ingredient }, @batches) {
       (aside.used_by, was_waiting) = (at, true)
     }
   }
@@ -544,9 +557,7 @@ fn Pantry.take_portion(
   proved require at == @uses.size and @has_no_new_user()
   spec from = (old @batches)[batch]
   claim every aside in @set_aside {
-    if aside.used_by == at {
-      any member in aside.members { member.batch == batch }
-    }
+    if aside.used_by == at { fits(Use { ingredient, batch }, aside, @batches) }
   }
 
   claim batch < (old @batches).size
@@ -578,7 +589,7 @@ fn Pantry.take_portion(
   }
 
   for edit aside in @set_aside {
-    if aside.used_by is none and aside.members.any(member => member.batch == batch) {
+    if aside.used_by is none and aside.is_used_with(Use { ingredient, batch }, @batches) {
       aside.used_by = at
     }
   }

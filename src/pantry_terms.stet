@@ -164,8 +164,11 @@ spec fn Aside.is_from(self, uses: [Use?], batches: [Batch]) -> Bool {
 
 // A new amount of an ingredient doesn't use what was set aside, and nor does some other part of it.
 spec fn picks_up(use: Use, mark: Mark, aside: Aside, batches: [Batch]) -> Bool {
-  mark.meaning is not :fresh(_)
-    and (any member in aside.members { member.ingredient == use.ingredient })
+  mark.meaning is not :fresh(_) and fits(use, aside, batches)
+}
+
+spec fn fits(use: Use, aside: Aside, batches: [Batch]) -> Bool {
+  (any member in aside.members { member.ingredient == use.ingredient })
     and every member in aside.members {
       if member.ingredient == use.ingredient and is_reserve(member, batches) {
         is_reserve(use, batches) and any other in aside.members { other.batch == use.batch }
