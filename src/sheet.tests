@@ -730,3 +730,12 @@ test "a portion that's set aside as its amount is weighed isn't used along with 
   expect doubled("{start} {rest}").said() == [forgotten_cheese]
   expect doubled("{start} {rest} Top with [the reserved cheese].").said().is_empty()
 }
+
+test "the nuts that I chopped aren't the ones that I reserved" {
+  sheet = doubled(
+    "Weigh [100 g nuts]. Reserve [a fifth of the nuts]. Chop [the remaining nuts]. Stir in [the chopped nuts]."
+  )
+  expect sheet.step().ends_with("Stir in the chopped nuts.")
+  expect sheet.said()
+    == ["set aside and never used again: the nuts. Use it as [the reserved nuts]."]
+}
