@@ -739,3 +739,30 @@ test "the nuts that I chopped aren't the ones that I reserved" {
   expect sheet.said()
     == ["set aside and never used again: the nuts. Use it as [the reserved nuts]."]
 }
+
+// Each is something that's done to some cheese, and what that cheese is then called.
+const treatments: List<(Text, Text)> = [
+  ("Melt _", "melted cheese"),
+  ("Finely chop _", "chopped cheese"),
+  ("Slice _", "sliced cheese"),
+  ("Fry _", "fried cheese"),
+  ("Put _ in a bowl, beat it well", "beaten cheese"),
+  ("Warm _", "warm cheese"),
+  ("Grill _. Leave to cool", "cooled grilled cheese"),
+  ("Stir _ into [2 eggs]", "cheese mixture"),
+  ("Mix _ with water", "cheese mixture"),
+]
+
+test "what was done to a part picks up a set-aside portion only if it was done to that portion" {
+  (action, name) = each(treatments)
+  (quarter, rest) = ("[a quarter of the cheese]", "[the remaining cheese]")
+  treated = doubled(
+    "Weigh [100 g cheese]. {action.replace("_", quarter)} and set aside. Add {rest}, then [the {name}]."
+  )
+  expect treated.step().ends_with("the {name} (50 g).") and treated.said().is_empty()
+
+  for put_by in ["Reserve {quarter}.", "Measure out {quarter} and set aside."] {
+    plain = doubled("Weigh [100 g cheese]. {put_by} {action.replace("_", rest)}. Add [the {name}].")
+    expect plain.step().ends_with("the {name}.") and plain.said() == [forgotten_cheese]
+  }
+}
