@@ -36,7 +36,7 @@
 - A range such as "2-3 eggs" and a number with a comma are flagged, and are neither listed nor scaled. A lone "c" is Celsius, and not a cup.
 - In a mark that begins with no amount, a number in the name is flagged, unless it's in words and is joined to the name, as in "three-cheese blend", or is the five of "five spice". "A" counts as one after "of", "from", "plus" or "and".
 - If the words that set something aside name no mark, they mean the marks just before, which count as used when any one of them is. Sentences that begin with "grease" or "line" set nothing aside.
-- Only a mark uses something again. A portion that's set aside needs a mark that says which part is meant, as "the reserved sugar" and "the melted butter" do.
+- Only a mark uses something again. A portion that's set aside needs a mark that says which part is meant, as "the reserved sugar" does. A word such as "melted" does so only if that portion's own words have the verb, as in "melt it and set aside" or "set it aside to melt". "Mixture" does so if it was set aside with another ingredient, or after "mix".
 - Something that's first marked with "the" as it's set aside, such as "the pasta water", is made along the way. The side panel says so, and the card's list leaves it out.
 - At the original servings nothing is rounded, so a third of 100 g is 33⅓ g. At others an amount moves by at most 4%, or by up to a quarter if it's small for its unit, so that 1¾ pinches become 2, and ⅞ of a lemon becomes 1. Nothing is rounded to zero. The parts of a reserved portion are rounded from that portion as it's shown, and a sum on the list adds up the amounts as they're shown.
 - An amount is small for its unit if its exact size is under 3 g, 3 ml, 1½ tsp or 1½ oz; under 12 pinches, dashes, drops, splashes, knobs or handfuls; under ¼ of a fl oz, a pint, a quart, a gallon, a stick, a dozen or a measure such as a packed cup; or under 3 of anything else. A total, each portion and what's left are each judged by their own size, in the unit that the total was measured in.

@@ -4,6 +4,10 @@ import ./recipe { Recipe, Step }
 
 type Token = word(Text) | mark(Size)
 
+// One thing that's set aside. `words` say what was done to it, as in "melt [A] and set aside" or
+// "set [A] aside to cool", and are in lower case.
+pub data Group { marks: List<Size> = [], words: List<Text> = [] }
+
 const verbs: List<Text> = [
   "set", "setting", "put", "putting", "keep", "keeping", "leave", "leaving", "save", "saving",
   "hold", "holding",
@@ -18,52 +22,72 @@ const clause_words: List<Text> = [
   "and", ",", "then", "while", "until", "to", "for", "with", "in", "on", "as", "before",
 ]
 
-pub spec fn last_of(group: [Size]) -> Int { group.last() else 0 }
+pub spec fn last_of(group: Group) -> Int { group.marks.last() else 0 }
 
 // Returns a group of marks for each thing that's set aside, in the order of their last marks. In
 // "set aside [A] and [B]" there are two things. In "mix [A] and [B], and set aside" there's one.
-pub fn find(recipe: Recipe) -> List<List<Size>> {
-  claim every group in result { not group.is_empty() }
+pub fn find(recipe: Recipe) -> List<Group> {
+  claim every group in result { not group.marks.is_empty() }
   claim every later, group in result {
     every at in 0..later { last_of(result[at]) <= last_of(group) }
   }
 
   // `latest` has the marks of the last sentence that had any, unless they've been set aside.
-  var groups = List<List<Size>>(), latest = List<Size>()
+  var groups = List<Group>(), latest = Group {}
   for step in recipe.steps {
     for number, sentence in sentences(step) {
       // A new step is about something new, unless it opens with words such as "Set it aside".
-      if number == 0 and not begins_with(sentence, verbs) { latest = [] }
+      if number == 0 and not begins_with(sentence, verbs) { latest = Group {} }
 
       // What's set aside after "grease a tin with [butter]" is the tin.
       if begins_with(sentence, tin_words) {
-        latest = []
+        latest = Group {}
       } else {
         read_sentence(sentence, edit latest, edit groups)
       }
     }
   }
 
-  groups.sorted_by(group => group[group.size - 1])
+  groups.sorted_by(group => group.marks[group.marks.size - 1])
 }
 
-fn read_sentence(sentence: [Token], edit latest: List<Size>, edit groups: List<List<Size>>) {
+fn read_sentence(sentence: [Token], edit latest: Group, edit groups: List<Group>) {
   // "Keep [A] back for later" says twice that A is set aside, and `done` makes that count once.
-  var has_marks = false, done = List<Size>()
+  var has_marks = false, done = List<Size>(), after_cue: Size = 0
   for at, token in sentence {
     if token is :mark(mark) and not done.has(mark) {
-      if not has_marks { latest = [] }
+      if not has_marks { latest = Group {} }
       has_marks = true
-      latest.push(mark)
+      latest.marks.push(mark)
     }
 
-    between = objects_before_cue(sentence[..=at], sentence[at + 1..]) else continue
-    named = if between.is_empty() { objects_after_cue(sentence[at + 1..]) } else { between }
-    groups.extend(named.filter(mark => not done.has(mark)).map(mark => [mark]))
-    if named.is_empty() and not latest.is_empty() { groups.push(latest) }
-    done.extend(if named.is_empty() { latest } else { named })
-    latest = []
+    rest = sentence[at + 1..]
+    between = objects_before_cue(sentence[..=at], rest) else continue
+    named = if between.is_empty() { objects_after_cue(rest) } else { between }
+    purpose = purpose_after_cue(rest)
+    for mark in named {
+      if not done.has(mark) { groups.push(Group { marks: [mark], words: purpose }) }
+    }
+
+    if named.is_empty() and not latest.marks.is_empty() {
+      words = latest.words + words_of(sentence[after_cue..at]) + purpose
+      groups.push(Group { marks: latest.marks, words })
+    }
+
+    done.extend(if named.is_empty() { latest.marks } else { named })
+    (latest, after_cue) = (Group {}, at + 1)
   }
+
+  latest.words.extend(words_of(sentence[after_cue..]))
+}
+
+fn words_of(tokens: [Token]) -> List<Text> {
+  tokens.filter_map(token => if token is :word(word) { copy word } else { none })
+}
+
+// Returns the "cool" of "set aside to cool" or "set aside [A] to cool".
+fn purpose_after_cue(tokens: [Token]) -> List<Text> {
+  if words_of(tokens) is ["to", verb, ..] { [verb] } else { [] }
 }
 
 fn sentences(step: Step) -> List<List<Token>> {

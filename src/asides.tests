@@ -1,7 +1,7 @@
 // Returns the names in each group, with + between those that are set aside together.
 fn set_aside(method: Str) -> Text {
   written = recipe.read(method)
-  find(written).map(group => group.map(at => written.marks[at].mark.name).join("+")).join(" ")
+  find(written).map(group => group.marks.map(at => written.marks[at].mark.name).join("+")).join(" ")
 }
 
 test "marks that are named are set aside one by one" {

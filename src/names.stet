@@ -277,3 +277,20 @@ pub fn without_treatment(name_key: Str) -> Str? {
     first.size > 4 and first.ends_with("ed") or first is "beaten" | "warm" | "hot" | "cold"
   if is_treatment { rest } else { none }
 }
+
+pub fn is_mixture(name_key: Str) -> Bool { name_key.ends_with(" mixture") }
+
+// Returns true if the words, which are in lower case, tell the cook to do what the key says was
+// done. So "melt" gives "melted butter", and "mix" gives "flour mixture".
+pub fn is_result_of(name_key: Str, words: [Text]) -> Bool {
+  name = without_treatment(name_key) else return false
+  verb = if is_mixture(name_key) { "mix" } else { stem(name_key.cut(' ').0) }
+  words.any(word => word.replace("y", "i").starts_with(verb)) or is_result_of(name, words)
+}
+
+// Returns what each form of a verb begins with, once "y" is spelled "i": "chop", "slic" or "fri".
+fn stem(participle: Str) -> Text {
+  start = (participle.strip_suffix("ed") else participle.trim_suffix("en")).replace("y", "i")
+  last = start.last_bytes(1)
+  if start.ends_with(last.repeat(2)) { start.trim_suffix(last) } else { start }
+}

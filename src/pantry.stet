@@ -2,7 +2,7 @@
 // wrong. All of it is exact, and none of it depends on the servings.
 part pantry_terms
 
-import ./asides
+import ./asides { Group }
 import ./division { Division }
 import ./fraction { Fraction }
 import ./marks { Mark, Misread, Portion }
@@ -42,8 +42,15 @@ pub data Batch {
 pub data Use { ingredient: Size, batch: Size? = none, portion: Size? = none }
 
 // One thing that was set aside. It's used again when any of its members is, and `used_by` is the
-// first mark that does so. A member with no batch stands for the ingredient in general.
-pub data Aside { marks: List<Size>, members: List<Use>, used_by: Size? = none }
+// first mark that does so. A member with no batch stands for the ingredient in general. `words`
+// say what was done to it.
+pub data Aside { marks: List<Size>, members: List<Use>, words: List<Text>, used_by: Size? = none }
+
+// Returns true if the name, such as "melted butter", says what was done to this.
+fn Aside.is_described_by(self, name_key: Str) -> Bool {
+  is_mixture = @members.any(member => member.ingredient != @members[0].ingredient)
+  is_mixture and names.is_mixture(name_key) or names.is_result_of(name_key, @words)
+}
 
 // Returns true if using this batch of the ingredient, or with none just mentioning it, uses what
 // was set aside. If that has a portion of the ingredient, then no other part of it counts.
@@ -208,20 +215,20 @@ pub fn follow(recipe: Recipe) -> Pantry {
 
   // Whatever the method's words set aside is kept track of, unless its mark was refused.
   claim every group in asides.find(recipe) {
-    if asides.last_of(group) < recipe.marks.size { result.keeps_track_of(group) }
+    if asides.last_of(group) < recipe.marks.size { result.keeps_track_of(group.marks) }
   }
 
   groups = asides.find(recipe)
-  aside_marks = Set.of(groups.flat_map(group => copy group))
+  aside_marks = Set.of(groups.flat_map(group => copy group.marks))
   var pantry = Pantry { marks: proof_only(recipe.marks) }, next_group = 0
   for at, placed in recipe.marks {
     invariant pantry.marks == recipe.marks and pantry.uses.size == at and pantry.is_between_marks()
     invariant 0 <= next_group <= groups.size and pantry.has_only_refusals()
-    invariant every i in 0..next_group { pantry.keeps_track_of(groups[i]) }
+    invariant every i in 0..next_group { pantry.keeps_track_of(groups[i].marks) }
     invariant every i in next_group..groups.size { asides.last_of(groups[i]) >= at }
 
     pantry.read_mark(placed.mark, aside_marks.has(at))
-    while groups.get(next_group) is some(group) and group.last() == at {
+    while groups.get(next_group) is some(group) and group.marks.last() == at {
       pantry.put_aside(group)
       next_group += 1
     }
@@ -458,10 +465,8 @@ fn Pantry.mention(edit self, ingredient: Size, at: Size, mark: Mark) -> Use {
       and if result.batch is some(number) { @batches.get(number)?.ingredient == ingredient }
   }
 
-  reserves = copy @ingredients[ingredient].reserves
-  key = names.key(mark.name)
-  is_treated = names.without_treatment(key) is not none and not @by_key.has(key)
-  if (mark.is_reserved or is_treated) and @last_with_some_left(reserves) is some(reserve) {
+  reserves = @reserves_named(ingredient, mark)
+  if @last_with_some_left(reserves) is some(reserve) {
     return @take_portion(ingredient, reserve, at, :of_rest(Fraction.of(1)))
   }
 
@@ -474,6 +479,22 @@ fn Pantry.mention(edit self, ingredient: Size, at: Size, mark: Mark) -> Use {
 
   if mark.is_reserved and not reserves.is_empty() and not was_waiting { fail Problem.nothing_left }
   Use { ingredient }
+}
+
+// Returns the set-aside portions that the mark's words point to.
+fn Pantry.reserves_named(self, ingredient: Size, mark: Mark) -> List<Size> {
+  claim every batch in result { @batches.get(batch)?.ingredient == ingredient }
+
+  key = names.key(mark.name)
+  is_treated = names.without_treatment(key) is not none and not @by_key.has(key)
+  reserves = @ingredients[ingredient].reserves
+  described = reserves.filter(
+    reserve => is_treated
+      and @set_aside.any(
+        aside => aside.members.any(member => member.batch == reserve) and aside.is_described_by(key)
+      )
+  )
+  if described.is_empty() and mark.is_reserved { copy reserves } else { described }
 }
 
 fn Pantry.last_with_some_left(self, batches: [Size]) -> Size? {
@@ -603,15 +624,15 @@ fn Pantry.take_portion(
   Use { ingredient, batch, portion: taken.takers.size - 1 }
 }
 
-fn Pantry.put_aside(edit self, group: [Size]) {
+fn Pantry.put_aside(edit self, group: Group) {
   proved require @is_between_marks()
-  claim @is_between_marks() and @keeps_track_of(group)
+  claim @is_between_marks() and @keeps_track_of(group.marks)
   claim (old self).aside_marks().is_prefix_of(@aside_marks())
 
-  var aside = Aside { marks: [], members: [] }
-  for done, at in group {
+  var aside = Aside { marks: [], members: [], words: group.words }
+  for done, at in group.marks {
     invariant aside.marks.is_empty() and aside.members.is_empty() or aside.is_from(@uses, @batches)
-    invariant every mark in group[..done] {
+    invariant every mark in group.marks[..done] {
       mark < @uses.size and if @uses[mark] is not none { aside.marks.has(mark) }
     }
 
