@@ -766,3 +766,30 @@ test "what was done to a part picks up a set-aside portion only if it was done t
     expect plain.step().ends_with("the {name}.") and plain.said() == [forgotten_cheese]
   }
 }
+
+test "half the melted butter is half of what I melted" {
+  sheet = doubled(
+    "Weigh [100 g butter]. Melt [40 g of the butter] and set aside. Add [half the melted butter]."
+  )
+  expect sheet.step().ends_with("half the melted butter (40 g).")
+}
+
+test "half the reserved sugar is half of what I set aside, though more was weighed since" {
+  sheet =
+    doubled("Sift [100 g sugar] and set aside. Add [40 g sugar] and [half the reserved sugar].")
+  expect sheet.step().ends_with("half the reserved sugar (100 g).")
+}
+
+test "two reserved weights can be used in the order that they were set aside" {
+  sheet = doubled(
+    "Weigh [50 g sugar]. Reserve [30 g of the sugar]. Reserve [20 g of the sugar]. Add [the reserved 30 g sugar], then [the reserved 20 g sugar]."
+  )
+  expect sheet.said().is_empty()
+}
+
+test "using all of the parsley in parts uses the parsley that I set aside" {
+  sheet = doubled(
+    "Chop [20 g parsley]. Set [the parsley] aside. Add [half the parsley], then [the remaining parsley]."
+  )
+  expect sheet.said().is_empty()
+}
