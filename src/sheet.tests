@@ -793,3 +793,41 @@ test "using all of the parsley in parts uses the parsley that I set aside" {
   )
   expect sheet.said().is_empty()
 }
+
+// Each melts 40 g of butter and sets it aside, and then uses any other butter.
+const melted_and_kept: List<Text> = [
+  "Melt [40 g butter] and set aside. _",
+  "Weigh [40 g butter]. Melt [the butter] and set aside. _",
+  "Weigh [100 g butter]. Melt [40 g of the butter] and set aside. Add [the remaining butter]. _",
+  "Weigh [100 g butter]. Melt [two fifths of the butter] and set aside. _ Add [the remaining butter].",
+]
+
+test "what was set aside is divided by itself, whatever other amounts there are" {
+  method = each(melted_and_kept)
+  (before, between) = (each("", "Add [7 g butter]. "), each("", "Add [9 g butter]. "))
+  name = each("reserved butter", "melted butter", "reserved melted butter")
+  (part, shown) = each(
+    ("a quarter of the {name}", "a quarter of the {name} (20 g)"),
+    ("10 g of the {name}", "20 g of the {name}"),
+  )
+  rest = each("the remaining {name}", "three quarters of the {name}")
+  uses = "{between}Add [{part}], then [{rest}]."
+  sheet = doubled(before + method.replace("_", uses))
+  expect sheet.step().contains("Add {shown}, then {rest} (60 g).") and sheet.said().is_empty()
+
+  overdrawn = doubled(before + method.replace("_", "{uses} Add [1 g of the {name}]."))
+  expect overdrawn.said() == ["“2 g of the {name}” takes more than remains. It's all been used."]
+}
+
+test "reserved weights can be used in any order" (first: Few, second: Few, third: Few) {
+  weights = [Int(first), Int(second), Int(third)]
+  var method = "Weigh [{weights.sum()} g sugar]."
+  for grams in weights { method.add(" Reserve [{grams} g of the sugar].") }
+
+  which = each("the reserved", "the")
+  for at in each([0, 1, 2], [0, 2, 1], [1, 0, 2], [1, 2, 0], [2, 0, 1], [2, 1, 0]) {
+    method.add(" Add [{weights[at]} g of {which} sugar].")
+  }
+
+  expect doubled(method).said().is_empty()
+}
