@@ -68,10 +68,23 @@ fn Cook.bowl_for(self, food: Food, action: Action) -> Size? {
       started = @bowls.find_last_where(
         bowl => bowl.food == food and not bowl.is_reserve and bowl.is_part_used()
       )
-      started else if @bowls[latest].left.is_zero() { reserve else latest } else { latest }
+      spare = if action is :take_amount(quarters) {
+        @reserve_with(food, Fraction.of(food.size * quarters, 4)) else reserve
+      } else {
+        reserve
+      }
+
+      started else if @bowls[latest].left.is_zero() { spare else latest } else { latest }
     }
     :weigh(_) | :take_share(_) | :reserve(_) => latest
   }
+}
+
+fn Cook.reserve_with(self, food: Food, wanted: Fraction) -> Size? {
+  @bowls.find_last_where(bowl => bowl.food == food and bowl.is_reserve and bowl.left == wanted)
+    else @bowls.find_last_where(
+      bowl => bowl.food == food and bowl.is_reserve and wanted.is_below(bowl.left)
+    )
 }
 
 fn amount_in(text: Str) -> Fraction { (measure.read(text) else panic("it's a measure")).0.amount }

@@ -298,7 +298,15 @@ fn Pantry.apply(edit self, at: Size, mark: Mark, is_set_aside: Bool) -> Use {
         return @add_batch(ingredient, at, total, :made)
       }
 
-      @take_portion(ingredient, @batch_for(ingredient, mark, portion), at, portion)
+      kept = @kept_batch_for(ingredient, mark, portion)
+        else return @take_portion(ingredient, @batch_for(ingredient, mark, portion), at, portion)
+
+      // "Half the melted butter" is half of what was melted, unlike "the reserved half".
+      if portion is :of_total(share) and not mark.is_reserved {
+        @take_portion(ingredient, kept, at, :of_reserved(share))
+      } else {
+        @take_portion(ingredient, kept, at, portion)
+      }
     }
     :misread(reason) => fail Problem.misread(reason)
   }
@@ -465,10 +473,9 @@ fn Pantry.mention(edit self, ingredient: Size, at: Size, mark: Mark) -> Use {
       and if result.batch is some(number) { @batches.get(number)?.ingredient == ingredient }
   }
 
-  reserves = @reserves_named(ingredient, mark)
-  if @last_with_some_left(reserves) is some(reserve) {
-    return @take_portion(ingredient, reserve, at, :of_rest(Fraction.of(1)))
-  }
+  reserves = @kept_as(ingredient, mark).filter(batch => @batches[batch].source is :reserved(_))
+  all = Portion.of_rest(Fraction.of(1))
+  if @best_of(reserves, all) is some(reserve) { return @take_portion(ingredient, reserve, at, all) }
 
   var was_waiting = false
   for edit aside in @set_aside {
@@ -481,24 +488,76 @@ fn Pantry.mention(edit self, ingredient: Size, at: Size, mark: Mark) -> Use {
   Use { ingredient }
 }
 
-// Returns the set-aside portions that the mark's words point to.
-fn Pantry.reserves_named(self, ingredient: Size, mark: Mark) -> List<Size> {
+// Returns the set-aside batches that the mark's words point to, as "reserved" or "melted" may.
+fn Pantry.kept_as(self, ingredient: Size, mark: Mark) -> List<Size> {
   claim every batch in result { @batches.get(batch)?.ingredient == ingredient }
 
   key = names.key(mark.name)
-  is_treated = names.without_treatment(key) is not none and not @by_key.has(key)
-  reserves = @ingredients[ingredient].reserves
-  described = reserves.filter(
-    reserve => is_treated
-      and @set_aside.any(
-        aside => aside.members.any(member => member.batch == reserve) and aside.is_described_by(key)
-      )
-  )
-  if described.is_empty() and mark.is_reserved { copy reserves } else { described }
+  if names.without_treatment(key) is not none and not @by_key.has(key) {
+    described = @kept_of(ingredient, aside => aside.is_described_by(key))
+    if not described.is_empty() { return described }
+  }
+
+  if mark.is_reserved { @kept_of(ingredient, _ => true) } else { [] }
 }
 
-fn Pantry.last_with_some_left(self, batches: [Size]) -> Size? {
-  batches.last_where(batch => not @batches[batch].division.left.is_zero())
+// Returns the whole amounts, and then the portions, in the things set aside that are wanted. A
+// whole amount is left out once a mention has used it, or a portion of it has been set aside.
+fn Pantry.kept_of(self, ingredient: Size, is_wanted: fn(Aside) -> Bool) -> List<Size> {
+  claim every batch in result { @batches.get(batch)?.ingredient == ingredient }
+
+  var wholes = List<Size>(), portions = List<Size>()
+  for aside in @set_aside {
+    for member in aside.members {
+      batch = member.batch else continue
+      if member.ingredient != ingredient or not is_wanted(aside) { continue }
+      if @batches[batch].source is :reserved(parent) {
+        wholes.retain(whole => whole != parent.batch)
+        portions.push(batch)
+      } else if aside.used_by is none or not @batches[batch].takers.is_empty() {
+        wholes.push(batch)
+      }
+    }
+  }
+
+  wholes + portions
+}
+
+// Returns the last batch that has some left. For a measured portion, one that has just that much is
+// better, and so is one that has enough.
+fn Pantry.best_of(self, batches: [Size], portion: Portion) -> Size? {
+  claim if result is some(batch) { batches.has(batch) }
+
+  open = batches.filter(batch => not @batches[batch].division.left.is_zero())
+  :measured(wanted) = portion else return open.last()
+  enough = open.filter(batch => {
+    @batches[batch].total.unit.converts_to(wanted.unit)
+      and not @batches[batch].amount_left().is_below(wanted.amount)
+  })
+
+  enough.last_where(batch => @batches[batch].amount_left() == wanted.amount)
+    else enough.last()
+    else open.last()
+}
+
+fn Batch.amount_left(self) -> Fraction { @total.amount.times(@division.share_left()) }
+
+// Returns none unless the mark's words say that its portion is of something that was set aside.
+fn Pantry.kept_batch_for(self, ingredient: Size, mark: Mark, portion: Portion) -> Size? {
+  claim if result is some(batch) { @batches.get(batch)?.ingredient == ingredient }
+
+  kept = @kept_as(ingredient, mark)
+  if mark.is_reserved { return @best_of(kept, portion) else kept.last() }
+  if mark.is_remainder {
+    return @best_of(kept.filter(batch => @batches[batch].is_part_used()), portion)
+  }
+
+  if @best_of(kept, portion) is some(batch) { return batch }
+
+  // Once it's used up, "the melted butter" may be some that's been measured since.
+  used_up = try kept.last()
+  latest = try @ingredients[ingredient].batches.last()
+  if @batches[used_up].takers.any(taker => taker > @batches[latest].mark) { used_up } else { none }
 }
 
 // A portion comes from the latest amount, but "the remaining" goes back to one that's part used.
@@ -508,8 +567,6 @@ fn Pantry.batch_for(self, ingredient: Size, mark: Mark, portion: Portion) -> Siz
   claim if fails problem { problem is :no_amount }
 
   Ingredient { batches, reserves, .. } = @ingredients[ingredient]
-  reserve = @last_with_some_left(reserves)
-  if mark.is_reserved and (reserve else reserves.last()) is some(batch) { return batch }
   if mark.is_remainder
       and batches.last_where(batch => @batches[batch].is_part_used()) is some(batch) {
     return batch
@@ -518,7 +575,7 @@ fn Pantry.batch_for(self, ingredient: Size, mark: Mark, portion: Portion) -> Siz
   latest = batches.last() else fail Problem.no_amount
   is_used_up = @batches[latest].division.left.is_zero()
   if is_used_up and (mark.is_remainder or portion is :measured(_)) {
-    reserve else latest
+    @best_of(reserves, portion) else latest
   } else {
     latest
   }
@@ -642,12 +699,21 @@ fn Pantry.put_aside(edit self, group: Group) {
       if use.batch is some(batch) and use.portion is some(index) {
         @add_reserve(use.ingredient, at, PortionId { batch, index })
       } else {
-        use
+        Use { ..use, batch: use.batch else @undivided_batch(use.ingredient) }
       }
     )
   }
 
   if not aside.marks.is_empty() { @set_aside.push(aside) }
+}
+
+// Returns the amount that "the parsley" stands for, which is the latest, unless that's been
+// divided.
+fn Pantry.undivided_batch(self, ingredient: Size) -> Size? {
+  claim if result is some(batch) { @batches.get(batch)?.ingredient == ingredient }
+
+  latest = try @ingredients[ingredient].batches.last()
+  if @batches[latest].takers.is_empty() { latest } else { none }
 }
 
 fn Pantry.add_reserve(edit self, ingredient: Size, at: Size, parent: PortionId) -> Use {
