@@ -831,3 +831,10 @@ test "reserved weights can be used in any order" (first: Few, second: Few, third
 
   expect doubled(method).said().is_empty()
 }
+
+test "sugar that went into a mixture can't be taken again" {
+  sheet = doubled(
+    "Weigh [100 g sugar]. Whisk [half the sugar] with [2 eggs] and set aside. Add [the remaining sugar]. Fold in [the egg mixture]. Top with [the remaining sugar]."
+  )
+  expect sheet.said() == ["“the remaining sugar” takes more than remains. It's all been used."]
+}
