@@ -838,3 +838,20 @@ test "sugar that went into a mixture can't be taken again" {
   )
   expect sheet.said() == ["“the remaining sugar” takes more than remains. It's all been used."]
 }
+
+test "once a mixture is used, however it's named, none of its portions remains" {
+  mixed = each("[half the sugar] with [half the flour]", "[half the flour] with [half the sugar]")
+  used = each(
+    "[the flour mixture]",
+    "[the sugar mixture]",
+    "[the reserved flour]",
+    "[the egg]",
+    "[half the egg mixture] and [the remaining egg mixture]",
+  )
+  start = "Weigh [100 g sugar] and [100 g flour]. Whisk {mixed} and [2 eggs], and set aside. "
+    + "Add [the remaining sugar] and [the remaining flour]. Fold in {used}."
+  expect doubled(start).said().is_empty()
+
+  more = each("the remaining", "10 g of the", "the last tenth of the") + each(" sugar", " flour")
+  expect doubled("{start} Add [{more}].").said() is [message] and message.contains("than remains")
+}
