@@ -30,7 +30,7 @@
 - A portion has to come after its amount. One that's flagged takes nothing.
 - "Another", "a further" and "an extra" add to the list, and with no number they add one.
 - "The other" and "the last" mean "the remaining", and "that", "this", "those" and "these" mean "the".
-- "The remaining" goes back to the latest amount that's part used, with or without a number. Once an amount is used up, "the remaining" or a measured portion draws on what was set aside from it.
+- "The remaining" goes back to the latest amount that's part used, with or without a number. Once an amount is used up, "the remaining" or a measured portion draws on what was set aside from it, unless that was in a mixture that's been used.
 - A part of "the reserved butter" or "the melted butter" comes from what was set aside, even if more has been measured since, and a share is a share of that. "The remaining melted butter" does so once some of it has been used. Of several set-aside portions the latest with some left is meant, but a measured part prefers one that has just that much, and then one that has enough.
 - A teaspoon is 5 ml, a tablespoon 15 ml and a cup 240 ml. Weights and volumes are never converted to each other, and nor are grams and ounces, or pints and anything else.
 - A spoon or a cup such as a heaped tablespoon is a measure of its own. It keeps its word and its unit at any servings, and is added up with, or taken from, only the very same measure. So "heaped" isn't "heaping", though "tablespoon" is still "tbsp".

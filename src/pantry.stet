@@ -575,10 +575,23 @@ fn Pantry.batch_for(self, ingredient: Size, mark: Mark, portion: Portion) -> Siz
   latest = batches.last() else fail Problem.no_amount
   is_used_up = @batches[latest].division.left.is_zero()
   if is_used_up and (mark.is_remainder or portion is :measured(_)) {
-    @best_of(reserves, portion) else latest
+    mixed_in = @used_along_with_others(ingredient)
+    @best_of(reserves.filter(reserve => not mixed_in.has(reserve)), portion) else latest
   } else {
     latest
   }
+}
+
+// Returns the batches in each mixture that's been used by the name of some other ingredient.
+fn Pantry.used_along_with_others(self, ingredient: Size) -> Set<Size> {
+  var used = Set<Size>()
+  for aside in @set_aside {
+    if aside.used_by is some(user) and @uses[user] is some(use) and use.ingredient != ingredient {
+      used.extend(aside.members.filter_map(member => member.batch))
+    }
+  }
+
+  used
 }
 
 // An amount that's never divided is used whole, where it's measured.
