@@ -54,3 +54,12 @@ test "another back or side sets nothing aside" {
   )
   expect set_aside(method) == ""
 }
+
+test "a second thing is set aside too, though words come between" {
+  expect set_aside("Set aside [sugar] for the top and [nuts] for the base.") == "sugar nuts"
+  expect set_aside("Reserve about [sugar] and about [nuts].") == "sugar nuts"
+}
+
+test "a mark that's named is set aside, even beside a greased tin" {
+  expect set_aside("Grease a tin, and set aside [sugar].") == "sugar"
+}
