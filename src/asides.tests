@@ -63,3 +63,20 @@ test "a second thing is set aside too, though words come between" {
 test "a mark that's named is set aside, even beside a greased tin" {
   expect set_aside("Grease a tin, and set aside [sugar].") == "sugar"
 }
+
+test "each thing in a list is set aside, and nothing that the next verb acts on" {
+  start = each("Set aside", "Reserve", "Drain, reserving", "Line a tin with [paper] and set aside")
+  before = each("", "the ", "about ", "a little of ")
+  after = each("", " for the top", " to serve", " for later")
+  end = each(
+    "",
+    ", then beat [egg] and [milk]",
+    " and beat [egg] and [milk]",
+    ", and whisk in the [egg]",
+    " while the rum and [milk] warm",
+    " to go with [egg] and [milk]",
+  )
+  things = ["salt", "oil", "rum"].map(name => "{before}[{name}]{after}")
+  list = "{things[0]}, {things[1]}{each(" and", ", and")} {things[2]}"
+  expect set_aside("{start} {list}{end}.") == "salt oil rum"
+}
