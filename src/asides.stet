@@ -22,6 +22,9 @@ const clause_words: List<Text> = [
   "and", ",", "then", "while", "until", "to", "for", "with", "in", "on", "as", "before",
 ]
 
+// These may come before a later thing in that list.
+const list_words: List<Text> = ["the", "about", "roughly", "a", "little", "some", "all", "of"]
+
 pub spec fn last_of(group: Group) -> Int { group.marks.last() else 0 }
 
 // Returns a group of marks for each thing that's set aside, in the order of their last marks. In
@@ -38,13 +41,7 @@ pub fn find(recipe: Recipe) -> List<Group> {
     for number, sentence in sentences(step) {
       // A new step is about something new, unless it opens with words such as "Set it aside".
       if number == 0 and not begins_with(sentence, verbs) { latest = Group {} }
-
-      // What's set aside after "grease a tin with [butter]" is the tin.
-      if begins_with(sentence, tin_words) {
-        latest = Group {}
-      } else {
-        read_sentence(sentence, edit latest, edit groups)
-      }
+      read_sentence(sentence, edit latest, edit groups)
     }
   }
 
@@ -52,10 +49,14 @@ pub fn find(recipe: Recipe) -> List<Group> {
 }
 
 fn read_sentence(sentence: [Token], edit latest: Group, edit groups: List<Group>) {
+  // Unless a mark is named, what's set aside after "grease a tin with [butter]" is the tin.
+  is_about_tin = begins_with(sentence, tin_words)
+  if is_about_tin { latest = Group {} }
+
   // "Keep [A] back for later" says twice that A is set aside, and `done` makes that count once.
   var has_marks = false, done = List<Size>(), after_cue: Size = 0
   for at, token in sentence {
-    if token is :mark(mark) and not done.has(mark) {
+    if token is :mark(mark) and not done.has(mark) and not is_about_tin {
       if not has_marks { latest = Group {} }
       has_marks = true
       latest.marks.push(mark)
@@ -156,14 +157,18 @@ fn ends_with_word(tokens: [Token], words: [Text]) -> Bool {
   tokens.last() is some(:word(word)) and words.has(word)
 }
 
-// Returns the marks in "[A], [B] and [C]", if the tokens begin with such a list.
+// Returns the marks in "[A], [B] for the top and about [C]", if the tokens begin with such a list.
 fn objects_after_cue(tokens: [Token]) -> List<Size> {
-  var objects = List<Size>()
+  var objects = List<Size>(), is_in_purpose = false
   for token in tokens {
     match token {
+      :mark(_) if is_in_purpose => break
       :mark(mark) => objects.push(mark)
       :word(word) if objects.is_empty() => if clause_words.has(word) { break }
-      :word(word) => if word is not "and" | "," { break }
+      :word("and" | ",") => is_in_purpose = false
+      :word("for" | "to") => is_in_purpose = true
+      :word(word) if is_in_purpose => if clause_words.has(word) { break }
+      :word(word) => if not list_words.has(word) { break }
     }
   }
 
