@@ -855,3 +855,10 @@ test "once a mixture is used, however it's named, none of its portions remains" 
   more = each("the remaining", "10 g of the", "the last tenth of the") + each(" sugar", " flour")
   expect doubled("{start} Add [{more}].").said() is [message] and message.contains("than remains")
 }
+
+test "a count that scaling would leave behind is flagged" {
+  expect is_refused("500 g potatoes (about 4)") and is_refused("1 large onion or 2 small")
+  expect is_refused("2 —3 eggs") and is_refused("10 to fifteen olives")
+  expect is_refused("up to 2 eggs")
+  expect doubled("[⅕ cup oil]").step() != "⅕ cup oil"
+}
