@@ -862,3 +862,45 @@ test "a count that scaling would leave behind is flagged" {
   expect is_refused("up to 2 eggs")
   expect doubled("[⅕ cup oil]").step() != "⅕ cup oil"
 }
+
+test "a range is flagged, however it's joined and spaced" {
+  (low, high) = (each("2", "ten", "1½"), each("12", "twelve", "fifteen", "twenty-four"))
+  link = each(" to ", " or ", each("", " ") + each("-", "–", "—") + each("", " "))
+  expect is_refused("{low}{link}{high} olives") and is_refused("up to {high} olives")
+}
+
+test "a count that's given as a note or as a choice is flagged" {
+  first = each("500 g potatoes", "2 cups potatoes", "2 large potatoes", "half the potatoes")
+  count = each("4", "four", "about 4", "3-4", "3 or 4", "1½") + each("", " small", " yams")
+  expect is_refused(first + each(" ({count})", ", {count}", " or {count}", " (or {count})"))
+}
+
+test "a number that doesn't grow with the servings is no second amount" {
+  note = each(
+    ", one at a time",
+    " (2 per person)",
+    " (2 each)",
+    ", cut into 6 or 8 wedges",
+    " (3 x 2 cm)",
+    ", 2-3 cm wide",
+    " (2\" wide)",
+    " or a similar root",
+    ", a large variety",
+  )
+  sheet = doubled("[500 g potatoes{note}] [1 pack tortillas (8)]")
+  expect sheet.step() == "1 kg potatoes{note} 2 packs tortillas (8)" and sheet.said().is_empty()
+}
+
+test "each fraction that has a character of its own is scaled" {
+  (glyph, figures) = each(
+    ("⅕", "1/5"),
+    ("⅖", "2/5"),
+    ("⅗", "3/5"),
+    ("⅘", "4/5"),
+    ("⅐", "1/7"),
+    ("⅑", "1/9"),
+    ("⅒", "1/10"),
+  )
+  whole = each("", "1 ")
+  expect doubled("[{whole}{glyph} kg flour]") == doubled("[{whole}{figures} kg flour]")
+}
