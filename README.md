@@ -45,6 +45,7 @@ Any other measure needs "of", as in `[1 tub of cream]`. Without it, the last wor
 **A second amount** can't be scaled along with the first, so its mark is flagged, and is neither listed nor scaled. A second amount is:
 - a weight, a volume or a number of sticks anywhere after the first amount, even in a note, as in `[1 cup flour (120 g)]` or `[half the butter (1 stick)]`
 - an amount after "plus", "and", "+" or "&", as in `[2 eggs plus 1 yolk]` or `[1 can tomatoes plus 100 ml water]`
+- a count straight after a parenthesis, a comma or "or", as in `[500 g potatoes (about 4)]` or `[1 onion or 2 shallots]`. That leaves out "one at a time", "2 each", "2 per person" and what a container holds, as in `[1 pack tortillas (8)]`
 
 Any other number stays as you wrote it, with no notice, as in `[1 lemon, cut into 8 wedges]`. So does **a size**. A weight or a volume is a size if:
 - "each" follows it, as in `[2 salmon fillets (150 g each)]`

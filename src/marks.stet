@@ -1,4 +1,5 @@
 // What the words between a pair of square brackets mean.
+import unicode
 import ./fraction { Fraction }
 import ./measure { Measure, next_word }
 import ./names
@@ -179,18 +180,24 @@ fn measure_problem(amount: Measure, rest: Str) -> Misread? {
   }
 
   // A range such as "2 to 3 eggs", or a second amount as in "100 g (4 oz)", would be half scaled.
-  is_range =
-    after_any(rest, ["to", "or", "-", "–", "/"]) is some(other) and measure.read(other) is not none
   is_joined = not rest.is_empty() and not rest.starts_with(" ") and not rest.starts_with(",")
     or rest.starts_with(",") and numbers.starts_number(rest[1..])
   if amount.amount.is_zero()
-      or is_range
+      or continues_range(rest)
       or is_joined
       or unscaled.has_second_amount(amount.unit, rest) {
     :unclear_amount
   } else {
     none
   }
+}
+
+// Returns true for the "to 3" or the "– three" that makes a range of the number before it.
+fn continues_range(text: Str) -> Bool {
+  (sign, after_sign) =
+    unicode.split_prefix_where(text.trim_start(), c => c is '-' | '–' | '—' | '/')
+  other = if sign.is_empty() { after_any(text, ["to", "or"]) else return false } else { after_sign }
+  measure.read(other.trim_start()) is not none or measure.is_number_word(next_word(other).0)
 }
 
 fn Reference.read(text: Str) -> Reference {

@@ -19,6 +19,19 @@ const glyphs: List<Glyph> = [
   Glyph { text: "⅞", top: 7, bottom: 8 },
 ]
 
+// These are read but never written, since 1.2 kg is plainer than 1⅕ kg.
+const rare_glyphs: List<Glyph> = [
+  Glyph { text: "⅕", top: 1, bottom: 5 },
+  Glyph { text: "⅖", top: 2, bottom: 5 },
+  Glyph { text: "⅗", top: 3, bottom: 5 },
+  Glyph { text: "⅘", top: 4, bottom: 5 },
+  Glyph { text: "⅐", top: 1, bottom: 7 },
+  Glyph { text: "⅑", top: 1, bottom: 9 },
+  Glyph { text: "⅒", top: 1, bottom: 10 },
+]
+
+const all_glyphs: List<Glyph> = glyphs + rare_glyphs
+
 const digits = ascii_set("0123456789")
 
 // Returns true if the text begins as a number does, even one that can't be read, such as 1/0.
@@ -46,7 +59,7 @@ fn read_digits(text: Str) -> (Nat, Str)? {
 }
 
 fn read_glyph(text: Str) -> (Fraction, Str)? {
-  glyph = try glyphs.first_where(each_glyph => text.starts_with(each_glyph.text))
+  glyph = try all_glyphs.first_where(each_glyph => text.starts_with(each_glyph.text))
   (Fraction.of(glyph.top, glyph.bottom), text[glyph.text.size..])
 }
 

@@ -26,6 +26,12 @@ const unit_adjectives: List<Text> = [
 // These join the parts of one size, as in "150-200 g" or "150 g (5 oz)".
 const size_links: List<Text> = ["-", "–", "/", "to", "or", "(", ")"]
 
+const range_links: List<Text> = ["-", "–", "—", "to", "or"]
+
+// These follow a number that doesn't grow with the servings, as in "one at a time" or "3 x 2 cm".
+const after_other_numbers: List<Text> =
+  range_links + ["each", "per", "at", "by", "after", "x", "×", "in", "\"", "”"]
+
 // These may come between a count and its name, as in "2 x 400 g tins" or "2 of the 6 oz steaks".
 const name_links: List<Text> = ["x", "×", "of", "the", "remaining", "reserved"]
 
@@ -39,7 +45,9 @@ pub fn has_second_amount(unit: Unit, rest: Str) -> Bool {
     is_second = match term {
       :word(_) => false
       :sticks => true
-      :count | :article => is_added
+      :count => is_added
+        or at >= name_start and is_own_count(terms, at) and not counts_containers(unit, rest)
+      :article => is_added
       :share => follows(terms[..at], ["plus", "+"])
       :bulk => not leads_to_each(terms[at + 1..])
         and (is_added or at >= name_start and not counts_containers(unit, rest))
@@ -49,6 +57,21 @@ pub fn has_second_amount(unit: Unit, rest: Str) -> Bool {
   }
 
   false
+}
+
+// Returns true if the count at `at` says how many there are, as in "potatoes (3-4)" or "1 onion or
+// 2 shallots", and not how they're cut or shared out.
+fn is_own_count(terms: [Term], at: Size) -> Bool {
+  if terms.get(at + 1) is some(next) and next.is_one_of(after_other_numbers) { return false }
+
+  // In "half a pint" or "a quarter of a cup", it only begins a volume.
+  if terms[at..].first_where(term => term is not :count | :article | :share | :word("of"))
+      == :bulk {
+    return false
+  }
+
+  is_top_of_range = terms[..at].last_items(2) is [:count, link] and link.is_one_of(range_links)
+  follows(terms[..if is_top_of_range { at - 2 } else { at }], ["(", ",", "or"])
 }
 
 // `rest` is what follows "the" or "the remaining". A number may be part of the name that it refers
@@ -67,6 +90,7 @@ pub fn hides_amount(words: Str) -> Bool {
     or read_terms(name).any(term => term is :count | :bulk | :sticks)
     or reference_hides_amount(words)
     or has_count_as_note(read_terms(words))
+    or read_terms(words) is [:word("up"), :word("to"), :count | :article, ..]
 }
 
 // That's "eggs (2)", "eggs, two large" or "salt, a pinch", but not "eggs, one at a time".
