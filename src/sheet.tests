@@ -904,3 +904,9 @@ test "each fraction that has a character of its own is scaled" {
   whole = each("", "1 ")
   expect doubled("[{whole}{glyph} kg flour]") == doubled("[{whole}{figures} kg flour]")
 }
+
+test "a no-break space from a pasted recipe doesn't hide an amount" {
+  expect doubled("[1 cup flour (120\u{a0}g)]").said().size == 1
+  expect doubled("[200 g sugar] [half\u{a0}the sugar] [an\u{a0}egg]").to_buy()
+    == "400 g sugar; 2 eggs"
+}
