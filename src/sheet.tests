@@ -910,3 +910,15 @@ test "a no-break space from a pasted recipe doesn't hide an amount" {
   expect doubled("[200 g sugar] [half\u{a0}the sugar] [an\u{a0}egg]").to_buy()
     == "400 g sugar; 2 eggs"
 }
+
+test "any kind of space in a mark means what a plain one does" (choices: List<u8>) {
+  words = choices.first_items(8).map(choice => vocabulary[choice % vocabulary.size]).join("")
+  space = each("\u{a0}", "\u{2009}", "\u{202f}", "\u{3000}")
+  for mark in ["half the eggs", "{words.replace("/2 ", "/2 x ").replace("0 ", "0 x ")} eggs"] {
+    expect doubled("[6 eggs] [{mark.replace(" ", space)}]") == doubled("[6 eggs] [{mark}]")
+  }
+}
+
+test "but between two figures it may be part of one number, so the mark is flagged" {
+  expect is_refused("1{each("\u{a0}", "\u{2009}", "\u{202f}")}500 g flour")
+}
