@@ -34,7 +34,7 @@
 - A part of "the reserved butter" or "the melted butter" comes from what was set aside, even if more has been measured since, and a share is a share of that. "The remaining melted butter" does so once some of it has been used. Of several set-aside portions the latest with some left is meant, but a measured part prefers one that has just that much, and then one that has enough.
 - A teaspoon is 5 ml, a tablespoon 15 ml and a cup 240 ml. Weights and volumes are never converted to each other, and nor are grams and ounces, or pints and anything else.
 - A spoon or a cup such as a heaped tablespoon is a measure of its own. It keeps its word and its unit at any servings, and is added up with, or taken from, only the very same measure. So "heaped" isn't "heaping", though "tablespoon" is still "tbsp".
-- A range such as "2-3 eggs" and a number with a comma are flagged, and are neither listed nor scaled. A lone "c" is Celsius, and not a cup.
+- A range such as "2-3 eggs" and a number with a comma are flagged, and are neither listed nor scaled. So is one with a no-break or thin space between its figures, though anywhere else in a mark that's a plain space. A lone "c" is Celsius, and not a cup.
 - In a mark that begins with no amount, a number in the name is flagged, unless it's in words and is joined to the name, as in "three-cheese blend", or is the five of "five spice". "A" counts as one after "of", "from", "plus" or "and".
 - If the words that set something aside name no mark, they mean the marks just before, which count as used when any one of them is. A sentence that begins with "grease" or "line" sets aside only the marks that it names, as in "and set aside [50 g sugar]".
 - Only a mark uses something again. A portion that's set aside needs a mark that says which part is meant, as "the reserved sugar" does. A word such as "melted" does so only if that portion's own words have the verb, as in "melt it and set aside" or "set it aside to melt". "Mixture" does so if it was set aside with another ingredient, or after "mix".

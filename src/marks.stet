@@ -53,10 +53,23 @@ const vague_amounts: List<Text> = [
 ]
 
 pub fn read(bracketed: Str) -> Mark {
-  words = bracketed.words().list().join(" ")
+  words = with_plain_spaces(bracketed).words().list().join(" ")
   var mark = Mark { words, meaning: :unmeasured }
   mark.interpret(words) catch problem { return Mark { words, meaning: :misread(problem) } }
   mark
+}
+
+// Pasted text may have no-break or thin spaces. One between two figures is kept, so that "1 500 g"
+// is flagged, and isn't read as one of something.
+fn with_plain_spaces(text: Str) -> Text {
+  chars = text.char_list()
+  var plain = ""
+  for at, c in chars {
+    is_in_number = chars.get(at - 1) is some('0'..='9') and chars.get(at + 1) is some('0'..='9')
+    plain.push_char(if c.is_space() and not is_in_number { ' ' } else { c })
+  }
+
+  plain
 }
 
 // Returns what follows the phrase, if the text begins with it in any case.
