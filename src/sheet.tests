@@ -922,3 +922,7 @@ test "any kind of space in a mark means what a plain one does" (choices: List<u8
 test "but between two figures it may be part of one number, so the mark is flagged" {
   expect is_refused("1{each("\u{a0}", "\u{2009}", "\u{202f}")}500 g flour")
 }
+
+test "half a ½ lb trout isn't half of 1½ lb" {
+  expect doubled("[half a ½ lb trout]").to_buy() == "1 x ½ lb trout"
+}
