@@ -926,3 +926,9 @@ test "but between two figures it may be part of one number, so the mark is flagg
 test "half a ½ lb trout isn't half of 1½ lb" {
   expect doubled("[half a ½ lb trout]").to_buy() == "1 x ½ lb trout"
 }
+
+test "a share of one thing is that share, whatever its size" {
+  size = each(sizes_in_figures + ["½ lb", "1/2 pint", "3/4 inch", ".5 kg", "1½ lb"])
+  (share, count) = each(("half a", "1"), ("1/2 a", "1"), ("a quarter of a", "½"))
+  expect doubled("[{share} {size} trout]").to_buy() == "{count} x {size} trout"
+}
