@@ -152,7 +152,7 @@ fn Mark.read_after_share(edit self, text: Str, share: Fraction, after_share: Str
 
   // "Half a cup" and "a half cup" are amounts of their own, and not parts of a larger one.
   if after_any(rest, ["a", "an"]) is not none or not has_of and not numbers.starts_number(rest) {
-    counted = "1 {after_any(rest, ["a", "an"]) else rest}"
+    counted = "one {after_any(rest, ["a", "an"]) else rest}"
     (one, after_one) = measure.read(counted) else panic("it begins with a number")
     amount = Measure { ..one, amount: one.amount.times(share) }
     return @read_after_measure(text, amount, text.last_bytes(after_one.size))
