@@ -33,3 +33,9 @@ test "a step's pieces hold all of its line, in order" (choices: List<u8>) {
 
   expect rebuilt.join("") == line
 }
+
+test "the size of a cake isn't its servings" {
+  expect read("Makes 20cm cake\nServes 4").yield == Yield { verb: "Serves", count: 4, rest: "" }
+}
+
+expect read("Makes 1½ litres").yield is none
