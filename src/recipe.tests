@@ -39,3 +39,13 @@ test "the size of a cake isn't its servings" {
 }
 
 expect read("Makes 1½ litres").yield is none
+
+test "a line gives the servings only if its figures are the whole count, and the only one" {
+  start = each("Serves 4", "Makes: 12")
+  more =
+    each("½", " ¾", " and a half", " to six", "-eight", " or twenty", "cm", "-inch", " inch", "\"")
+  rest = each("", " buns", " as a starter", " quarter pounders", " litres", "g", ".")
+  expect read("{start}{rest}").yield?.rest == rest
+  expect read("{start}{more}{each("", " cakes")}").yield is none
+  expect read("{start} pints and a half").yield is none
+}
