@@ -8,7 +8,7 @@ A full-screen recipe editor for the terminal. Write the method in sentences, wit
 Name a new file to start a recipe, or none to use recipe.txt. Saving writes the recipe as you typed it, and beside it the card for the chosen servings, such as plum-crumble.card.txt. Only ".txt" is dropped from the name, so the card of pie.v2 is pie.v2.card.txt.
 
 ## Writing a recipe
-A line that begins with `#` is the title, and `Serves 4` or `Makes 12 buns` gives the servings. Every other line is a step.
+The first line that begins with `#` is the title, and the first like `Serves 4` or `Makes 12 buns` gives the servings. That needs one whole number and no other, so `Serves 4 to 6`, `Makes 1½ litres` and `Makes 20 cm cake` don't count. Every other line is a step.
 
 | Write | To |
 |-|-|

@@ -1,5 +1,10 @@
 // A recipe as it's written: a title, a line that gives the servings, and then a step on each line.
+import unicode
+import ./fraction { Fraction }
 import ./marks { Mark }
+import ./measure
+import ./numbers
+import ./units
 
 pub type Servings = Int where it >= 1
 
@@ -57,8 +62,26 @@ fn read_yield(line: Str) -> Yield? {
   number = after_verb.trim_start()
   end = number.bytes.skip(0, digits)
   rest = number[end..]
-  if rest.find_in(digits) is not none or rest.has('[') { return none }
-  Yield { verb, count: try Servings.of(try number[..end].to_int()), rest }
+  count = try Servings.of(try number[..end].to_int())
+  if has_number(rest) or begins_with_length(rest) or rest.has('[') { return none }
+
+  // The figures are only part of the amount in "1½ litres" or "1 litre and a half".
+  (whole, _) = try measure.read(number)
+  if whole.amount != Fraction.of(u64(count)).times(Fraction.of(whole.unit.size)) { return none }
+  Yield { verb, count, rest }
+}
+
+fn has_number(text: Str) -> Bool {
+  text.find_in(digits) is not none
+    or text.words().any(numbers.starts_number)
+    or unicode
+      .split_where(text.lower_ascii(), c => not unicode.is_letter(c))
+      .any(measure.is_number_word)
+}
+
+// The 20 of "Makes 20 cm cake" is a size, and amounts don't grow in step with it.
+fn begins_with_length(text: Str) -> Bool {
+  text.starts_with("\"") or units.is_length(measure.next_word(text.trim_prefix("-")).0)
 }
 
 // Steps are numbered for the cook, so a "3. " that's typed isn't shown twice.
