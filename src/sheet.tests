@@ -932,3 +932,7 @@ test "a share of one thing is that share, whatever its size" {
   (share, count) = each(("half a", "1"), ("1/2 a", "1"), ("a quarter of a", "½"))
   expect doubled("[{share} {size} trout]").to_buy() == "{count} x {size} trout"
 }
+
+test "months aren't scaled" {
+  expect doubled("Freeze for up to [3 months].").step() == "Freeze for up to 3 months."
+}
