@@ -158,3 +158,9 @@ test "a size may follow a word that describes the thing" {
   expect scaled("1 {word} (6 oz) fillet", 2) == "2 {word} (6 oz) fillets"
   expect scaled("1 dozen (2 oz) rolls", 2) == "2 dozen (2 oz) rolls"
 }
+
+test "no length of time is a quantity" {
+  unit = each("second", "minute", "hour", "day", "night", "week", "fortnight", "month", "year")
+  words = each("a {unit}", "3 {unit}s", "half a {unit}", "another {unit}", "2 more {unit}s")
+  expect read(words).meaning == :misread(:time_or_heat)
+}
