@@ -37,7 +37,8 @@ const other_weights_and_volumes = "mg milligram milligrams gr gm gms gramme gram
 const other_spoons = "spoon spoonful dessertspoon teaspoonful tablespoonful cupful"
 
 const time_and_heat_words = "second seconds sec secs s minute minutes min mins m hour hours hr hrs "
-  + "h day days week weeks night nights degree degrees deg c f celsius centigrade fahrenheit fan oven gas"
+  + "h day days week weeks night nights fortnight fortnights month months year years "
+  + "degree degrees deg c f celsius centigrade fahrenheit fan oven gas"
 
 // Returns the unit that has this name, which is in lower case.
 pub fn named(word: Str) -> Unit? {
