@@ -177,3 +177,8 @@ test "a portion comes from the exact name, or the only one that has its words, o
     }
   }
 }
+
+test "a word that says which kind isn't dropped to find another kind" {
+  expect problems("[100 g salted butter] [all the unsalted butter]") == [:unknown]
+  expect problems("[100 ml olive oil] [all the rapeseed oil]") == [:unknown]
+}
