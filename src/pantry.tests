@@ -182,3 +182,13 @@ test "a word that says which kind isn't dropped to find another kind" {
   expect problems("[100 g salted butter] [all the unsalted butter]") == [:unknown]
   expect problems("[100 ml olive oil] [all the rapeseed oil]") == [:unknown]
 }
+
+test "a later mark may add what was done, but not the opposite of the name, nor a kind of seed" {
+  done = each("salted", "smoked", "cooked", "peeled", "sweetened")
+  before = each("", "chopped ")
+  expect problems("[90 g nuts] [all the {before}{each("", "un")}{done} nuts]").is_empty()
+
+  (earlier, later) =
+    each((done, "un{done}"), ("un{done}", done), (done, "linseed"), (done, "seaweed"))
+  expect problems("[90 g {earlier} nuts] [all the {before}{later} nuts]") == [:unknown]
+}
