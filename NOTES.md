@@ -26,6 +26,7 @@
 - Words of preparation at the end of a name are a note too. Before the name they're part of it, and with no other name, as in `[1 tsp dried]`, they are the name.
 - The thing that's counted comes before any "of", "in", "with" or "without", so `[1 anchovy in oil]` doubles to "2 anchovies in oil". An unknown word such as "blitzed" never gets an ending.
 - A later mark may use any unbroken run of whole words from an earlier name, and a hyphenated word is one word. An ingredient with exactly that name wins. Otherwise, if the words fit two ingredients, the mark is flagged.
+- If a later mark's words fit nothing, a first word such as "melted" is dropped. So "the dried tomatoes" finds "tinned tomatoes", but "the unsalted butter" never finds "salted butter", and nor does "the rapeseed oil" find "olive oil".
 - A part with no name, such as `[the rest]` or `[the other half]`, takes nothing, and I'm told that it needs the ingredient's name. That holds even after "pecan halves", which `[the remaining halves]` does find.
 - A portion has to come after its amount. One that's flagged takes nothing.
 - "Another", "a further" and "an extra" add to the list, and with no number they add one.

@@ -126,10 +126,13 @@ fn is_preposition(previous: Str, word: Str) -> Bool {
   word is "of" | "with" | "without" or word == "in" and previous != "bone"
 }
 
+fn is_participle(word: Str) -> Bool {
+  word.size > 4 and word.ends_with("ed") and not word.ends_with("eed")
+}
+
 // "Blitzed" and the "on" of "skin on" are surely no nouns, though `preparation` doesn't know them.
 fn can_inflect(word: Str) -> Bool {
-  is_participle = word.size > 4 and word.ends_with("ed") and not word.ends_with("eed")
-  is_no_noun = is_participle or preparation.is_known(word) or word is "" | "on" | "in" | "off"
+  is_no_noun = is_participle(word) or preparation.is_known(word) or word is "" | "on" | "in" | "off"
   not is_no_noun and word.chars.all(unicode.is_letter)
 }
 
@@ -274,8 +277,13 @@ pub fn without_treatment(name_key: Str) -> Str? {
 
   (first, rest) = name_key.cut(' ')
   is_treatment =
-    first.size > 4 and first.ends_with("ed") or first is "beaten" | "warm" | "hot" | "cold"
+    is_participle(first) or first is "pureed" | "sauteed" | "beaten" | "warm" | "hot" | "cold"
   if is_treatment { rest } else { none }
+}
+
+// Returns true for keys such as "salted butter" and "unsalted butter".
+pub fn are_opposed(first: Str, second: Str) -> Bool {
+  first.words().any(word => second.words().any(other => word == "un{other}" or other == "un{word}"))
 }
 
 pub fn is_mixture(name_key: Str) -> Bool { name_key.ends_with(" mixture") }

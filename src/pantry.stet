@@ -388,13 +388,22 @@ fn Pantry.find(self, name: Str) -> Size {
 
   if names.is_stand_in(name) { fail Problem.misread(:stand_in) }
 
-  var key = names.key(name)
+  written = names.key(name)
+  var key = copy written
   loop {
     invariant key == names.key(name) or fits_nothing(names.key(name), @by_key)
 
-    if @find_by_key(key) is some(ingredient) { return ingredient }
+    if @find_by_key(key) is some(ingredient) {
+      if key != written and @is_opposite_of(written, ingredient) { fail Problem.unknown }
+      return ingredient
+    }
+
     key = copy names.without_treatment(key) else fail Problem.unknown
   }
+}
+
+fn Pantry.is_opposite_of(self, key: Str, ingredient: Size) -> Bool {
+  @by_key.any((full, known) => known == ingredient and names.are_opposed(key, full))
 }
 
 // Returns none if the key fits no ingredient.
