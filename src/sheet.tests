@@ -936,3 +936,8 @@ test "a share of one thing is that share, whatever its size" {
 test "months aren't scaled" {
   expect doubled("Freeze for up to [3 months].").step() == "Freeze for up to 3 months."
 }
+
+test "a quiche and two quiches are one item" {
+  expect doubled("[1 quiche] [2 quiches]").to_buy() == "6 quiches"
+  expect for_servings("[2 quiches] [2 smoothies]", 2).to_buy() == "1 quiche; 1 smoothie"
+}
