@@ -20,6 +20,11 @@ const irregular: List<(Text, Text)> = [
   ("potato", "potatoes"),
   ("mango", "mangoes"),
   ("brioche", "brioches"),
+  ("quiche", "quiches"),
+  ("ganache", "ganaches"),
+  ("mousse", "mousses"),
+  ("smoothie", "smoothies"),
+  ("veggie", "veggies"),
   ("fish", "fish"),
   ("squid", "squid"),
   ("trout", "trout"),
@@ -233,10 +238,11 @@ fn is_share(words: [Str], at: Size) -> Bool {
   }
 }
 
-// Two names are one ingredient if their keys are equal, as those of "Eggs" and "egg" are.
+// Two names are one ingredient if their keys are equal, as those of "Eggs" and "egg" are. Going by
+// way of the plural makes "hoagie" and "hoagies" equal, though the rules would give "hoagy".
 pub fn key(name: Str) -> Text {
   lower = unicode.name_key(name).replace(",", "")
-  lower.words().map(word => singular(word)).join(" ")
+  lower.words().map(word => singular(plural(word))).join(" ")
 }
 
 // Returns true if `short` is a run of whole words from `full`, as "chicken" is from "boneless
