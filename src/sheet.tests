@@ -941,3 +941,12 @@ test "a quiche and two quiches are one item" {
   expect doubled("[1 quiche] [2 quiches]").to_buy() == "6 quiches"
   expect for_servings("[2 quiches] [2 smoothies]", 2).to_buy() == "1 quiche; 1 smoothie"
 }
+
+test "what was done to the whole amount doesn't point to a portion in the same sentence" {
+  (start, shown) = each(
+    ("Melt [100 g butter], spoon [20 g of the butter] into a cup", "100 g"),
+    ("Weigh [100 g butter], melt [20 g of the butter] in a cup", "20 g"),
+  )
+  sheet = doubled("{start} and set aside. Add [half the melted butter].")
+  expect sheet.step().ends_with("half the melted butter ({shown}).")
+}
