@@ -4,9 +4,15 @@ import ./recipe { Recipe, Step }
 
 type Token = word(Text) | mark(Size)
 
-// One thing that's set aside. `words` say what was done to it, as in "melt [A] and set aside" or
-// "set [A] aside to cool", and are in lower case.
-pub data Group { marks: List<Size> = [], words: List<Text> = [] }
+// One thing that's set aside. `story` says what was done to it, as in "melt [A] and set aside" or
+// "set [A] aside to cool".
+pub type Group { pub readonly marks: List<Size> = [], story: List<Token> = [] }
+
+// Returns the story's words, in lower case. With a mark, it's just those that come after it.
+pub fn Group.words(self, after: Size?) -> List<Text> {
+  start = if after is some(mark) { @story.find(:mark(mark)) else 0 } else { 0 }
+  words_of(@story[start..])
+}
 
 const verbs: List<Text> = [
   "set", "setting", "put", "putting", "keep", "keeping", "leave", "leaving", "save", "saving",
@@ -67,19 +73,19 @@ fn read_sentence(sentence: [Token], edit latest: Group, edit groups: List<Group>
     named = if between.is_empty() { objects_after_cue(rest) } else { between }
     purpose = purpose_after_cue(rest)
     for mark in named {
-      if not done.has(mark) { groups.push(Group { marks: [mark], words: purpose }) }
+      if not done.has(mark) { groups.push(Group { marks: [mark], story: purpose }) }
     }
 
     if named.is_empty() and not latest.marks.is_empty() {
-      words = latest.words + words_of(sentence[after_cue..at]) + purpose
-      groups.push(Group { marks: latest.marks, words })
+      story = latest.story + sentence[after_cue..at] + purpose
+      groups.push(Group { marks: latest.marks, story })
     }
 
     done.extend(if named.is_empty() { latest.marks } else { named })
     (latest, after_cue) = (Group {}, at + 1)
   }
 
-  latest.words.extend(words_of(sentence[after_cue..]))
+  latest.story.extend(sentence[after_cue..])
 }
 
 fn words_of(tokens: [Token]) -> List<Text> {
@@ -87,8 +93,8 @@ fn words_of(tokens: [Token]) -> List<Text> {
 }
 
 // Returns the "cool" of "set aside to cool" or "set aside [A] to cool".
-fn purpose_after_cue(tokens: [Token]) -> List<Text> {
-  if words_of(tokens) is ["to", verb, ..] { [verb] } else { [] }
+fn purpose_after_cue(tokens: [Token]) -> List<Token> {
+  if words_of(tokens) is ["to", verb, ..] { [:word(verb)] } else { [] }
 }
 
 fn sentences(step: Step) -> List<List<Token>> {

@@ -708,7 +708,7 @@ fn Pantry.put_aside(edit self, group: Group) {
   claim @is_between_marks() and @keeps_track_of(group.marks)
   claim (old self).aside_marks().is_prefix_of(@aside_marks())
 
-  var aside = Aside { marks: [], members: [], words: group.words }
+  var aside = Aside { marks: [], members: [], words: group.words(after: @divided_within(group)) }
   for done, at in group.marks {
     invariant aside.marks.is_empty() and aside.members.is_empty() or aside.is_from(@uses, @batches)
     invariant every mark in group.marks[..done] {
@@ -727,6 +727,17 @@ fn Pantry.put_aside(edit self, group: Group) {
   }
 
   if not aside.marks.is_empty() { @set_aside.push(aside) }
+}
+
+// Returns the mark of an amount that a later mark of the group takes a portion of. What was done up
+// to there was done to all of it, and so doesn't tell the portion from the rest.
+fn Pantry.divided_within(self, group: Group) -> Size? {
+  measured_at = group.marks.filter_map(at => {
+    use = try @uses[at]
+    if use.portion is none { none } else { @batches[try use.batch].mark }
+  })
+
+  group.marks.last_where(at => measured_at.has(at) and @uses[at]?.portion is none)
 }
 
 // Returns the amount that "the parsley" stands for, which is the latest, unless that's been
