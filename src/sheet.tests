@@ -869,6 +869,8 @@ test "a range is flagged, however it's joined and spaced" {
   expect is_refused("{low}{link}{high} olives") and is_refused("up to {high} olives")
 }
 
+expect is_refused("¼ to half a lemon")
+
 test "a count that's given as a note or as a choice is flagged" {
   first = each("500 g potatoes", "2 cups potatoes", "2 large potatoes", "half the potatoes")
   count = each("4", "four", "about 4", "3-4", "3 or 4", "1½") + each("", " small", " yams")
@@ -886,6 +888,9 @@ test "a number that doesn't grow with the servings is no second amount" {
     " (2\" wide)",
     " or a similar root",
     ", a large variety",
+    " (two inches wide)",
+    ", one hour in water",
+    ", two thirds sliced",
   )
   sheet = doubled("[500 g potatoes{note}] [1 pack tortillas (8)]")
   expect sheet.step() == "1 kg potatoes{note} 2 packs tortillas (8)" and sheet.said().is_empty()
