@@ -210,7 +210,10 @@ fn continues_range(text: Str) -> Bool {
   (sign, after_sign) =
     unicode.split_prefix_where(text.trim_start(), c => c is '-' | '–' | '—' | '/')
   other = if sign.is_empty() { after_any(text, ["to", "or"]) else return false } else { after_sign }
-  measure.read(other.trim_start()) is not none or measure.is_number_word(next_word(other).0)
+  (word, _) = next_word(other)
+  measure.read(other.trim_start()) is not none
+    or measure.is_number_word(word)
+    or measure.share_size(word) is not none
 }
 
 fn Reference.read(text: Str) -> Reference {

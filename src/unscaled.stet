@@ -62,7 +62,14 @@ pub fn has_second_amount(unit: Unit, rest: Str) -> Bool {
 // Returns true if the count at `at` says how many there are, as in "potatoes (3-4)" or "1 onion or
 // 2 shallots", and not how they're cut or shared out.
 fn is_own_count(terms: [Term], at: Size) -> Bool {
-  if terms.get(at + 1) is some(next) and next.is_one_of(after_other_numbers) { return false }
+  is_other_number = match terms.get(at + 1) {
+    some(:word(next)) =>
+      after_other_numbers.has(next) or units.is_length(next) or units.is_time_or_heat(next)
+    some(:share) => true
+    else => false
+  }
+
+  if is_other_number { return false }
 
   // In "half a pint" or "a quarter of a cup", it only begins a volume.
   if terms[at..].first_where(term => term is not :count | :article | :share | :word("of"))
