@@ -10,7 +10,8 @@ pub type Group { pub readonly marks: List<Size> = [], story: List<Token> = [] }
 
 // Returns the story's words, in lower case. With a mark, it's just those that come after it.
 pub fn Group.words(self, after: Size?) -> List<Text> {
-  start = if after is some(mark) { @story.find(:mark(mark)) else 0 } else { 0 }
+  mark = after else return words_of(@story)
+  start = @story.find(:mark(mark)) else panic("a story of several marks has them all")
   words_of(@story[start..])
 }
 
