@@ -2,6 +2,15 @@
 
 ## Open questions about the spec
 - The spec doesn't say how far a "friendly" fraction may be from the exact amount. Are the sizes that count as small, under "Other rules", the right ones? They let 1⅛ eggs become 1¼, but keep 1⅛ packed cups as it is.
+- Should a sum on the list be rounded once, from the exact total? It adds up the amounts in the steps, so four `[1/2 lemon]` for 4 list as 4 lemons for 7, where 3½ would do. Rounding once would be closer, but the steps wouldn't add up to it.
+- Should a bare `[salt]` after an earlier amount mean some more of it? It's taken as a mention. So "dust with [flour]" adds no "+ extra" to an earlier 100 g, and "season with [salt]" clears the reminder for eggs that were whisked with salt and set aside.
+- Should using a whole amount that was set aside use it up? A mention takes nothing, so after "sift [100 g sugar] and set aside", `[the reserved sugar]` can be written twice with no notice. Only a portion is used up that way.
+- Should something that's first marked with "the" as it's set aside be flagged? It's taken as made along the way, like pasta water. So "chop [the parsley] and set aside", or a misspelled `[50 g of the buter]`, is left off the card's list with no notice.
+- Should "pepper" and "peppers" be two items? They're one name, so `[2 peppers]` and `[1 tsp pepper]` list as "2 + 1 tsp peppers".
+- Should a portion be known without "the"? `[half sugar]` and `[50 g of your sugar]` are new things to buy. Reading "your" as "the" would refuse `[200 g of your favourite pasta]`.
+- Should "Line a tin, then melt [100 g butter] and set aside" give a reminder? It gives none, since it's worded like "Grease a tin, then dust with [flour] and set aside".
+- Should a mixture show a weight? If half the sugar is in it, the card says "the sugar mixture (50 g)", which is the sugar alone.
+- Should a card that was edited by hand be kept? Each save replaces it with no warning, and the recipes `pie` and `pie.txt` share one.
 
 ## Rules that must always hold
 1. The portions of a divided ingredient, with whatever is left, add up exactly to its total. That's true of the rounded amounts that I'm shown, too.

@@ -23,7 +23,8 @@ The first line that begins with `#` is the title, and the first like `Serves 4` 
 | `[half of 200 g sugar]` | give the total and take a portion at once |
 | `[the butter]` | mention it again, and take nothing |
 | `set aside [50 g of the sugar]`, `melt [100 g butter] and set aside` | be reminded until it's used again |
-| `[the reserved sugar]`, `[the melted butter]` | use what you set aside |
+| `[the reserved sugar]`, `[half the reserved sugar]` | use what you set aside |
+| `[the melted butter]`, `[half the melted butter]` | do the same, if you said to melt it as you set it aside |
 
 ## Limits of the wording
 Your words are read by short lists of English words, so unusual wording can be missed.
@@ -87,9 +88,9 @@ The proofs begin once your words have been read into marks, and end before amoun
 
 **Portions and notices**
 - Each mark is either accepted or has a notice of a mistake, and never both. A mark that's found to have an unclear or second amount always has one. Noticing such amounts is only tested.
-- An accepted portion takes just the weight or the share that it asks for, and no more than remains. It's refused as too much only if it's more than remains of the amount that it's taken from. Choosing among several amounts of one ingredient is only tested, and so are what "half the sugar" takes from a reserved part and the refusal of a second `[the reserved sugar]`.
+- An accepted portion takes just the weight or the share that it asks for, and no more than remains. It's refused as too much only if it's more than remains of the amount that it's taken from. Choosing that amount is only tested: among several of one ingredient, between what was set aside and the rest, and once a mixture has been used. So are the size of a share of a reserved part, such as `[half the melted butter]`, and the refusal of a second `[the reserved sugar]`.
 - A later mark is never given one ingredient when its words are also a run of whole words in another earlier name, unless the first has exactly that name. Telling that two spellings are one name, and dropping a word such as "melted" to find a match, are only tested.
-- Whatever is found to be set aside gets a notice, unless a later mark uses it or is itself refused. A new amount doesn't count as using it, and nor does another part of the same ingredient when a portion was set aside. Any part of a divided amount that's left over gets a notice too. Finding the words that set something aside is only tested.
+- Whatever is found to be set aside gets a notice, unless a later mark uses it or is itself refused. A new amount doesn't count as using it, and nor does another part of the same ingredient when a portion was set aside. But a bare `[salt]` counts as using any whole amount of salt that was set aside, and whatever it was mixed with. Any part of a divided amount that's left over gets a notice too. Finding the words that set something aside, and which later words mean it, is only tested.
 
 **The shopping list**
 - It has one item for each name, in the order of first use. Every accepted mark has its item, and a new amount is always accepted unless its name reads like a part of something, as "spoonful of the sugar" does.
@@ -98,6 +99,7 @@ The proofs begin once your words have been read into marks, and end before amoun
 
 **Your text**
 - The editor quits only if nothing has changed, a save has succeeded or you chose to discard. If it's ended in another way, it goes on to rescue your changes. What then reaches the disk is only tested.
+- The card is written only after a check that it isn't the recipe's own file. That each recipe has a card of its own is only tested.
 
 ## What's checked on every call
 - The rounding limits hold because each step is checked against them before it's used. That the search always finds a step is only tested.
