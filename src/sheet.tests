@@ -955,3 +955,52 @@ test "what was done to the whole amount doesn't point to a portion in the same s
   sheet = doubled("{start} and set aside. Add [half the melted butter].")
   expect sheet.step().ends_with("half the melted butter ({shown}).")
 }
+
+const flour_and_cocoa = "Mix [200 g flour] with [100 g cocoa]"
+
+test "half the flour mixture isn't half the flour's weight" {
+  start = flour_and_cocoa + each(" and set aside.", ".")
+  sheet = doubled("{start} Add [half the flour mixture], then [the remaining flour mixture].")
+  expect sheet.step().ends_with("Add half the flour mixture, then the remaining flour mixture.")
+  expect sheet.listed() == ["400 g flour", "200 g cocoa"] and sheet.said().is_empty()
+}
+
+test "a notice gives the share of a mixture that's left over, or is too much" {
+  start = flour_and_cocoa + each(" and set aside.", ".")
+  expect doubled("{start} Add [a third of the flour mixture].").said()
+    == ["two thirds of the flour mixture is left over, and never used."]
+
+  sheet = doubled("{start} Add [half the flour mixture], then [two thirds of the flour mixture].")
+  expect sheet.said() == [
+    "half of the flour mixture is left over, and never used.",
+    "“two thirds of the flour mixture” takes a sixth of the flour mixture more than remains.",
+  ]
+}
+
+test "a measured part of a mixture is scaled, takes nothing and is asked for a share" {
+  start = flour_and_cocoa + each(" and set aside.", ".")
+  (written, shown) = each(("250 g", "500 g"), ("50 g", "100 g"), ("1 cup", "2 cups"))
+  sheet =
+    doubled("{start} Add [{written} of the flour mixture], then [the remaining flour mixture].")
+  expect sheet.step()
+    .ends_with("Add {shown} of the flour mixture, then the remaining flour mixture.")
+  expect sheet.said()
+    == ["“{shown} of the flour mixture” can't be taken from a mixture. Give a share, such as half."]
+}
+
+test "sugar that's divided by name keeps its weights, but its mixture has none" {
+  sheet = doubled(
+    "Weigh [100 g sugar]. Whisk [half the sugar] with [2 eggs] and set aside. Add [the remaining sugar]. Fold in [the sugar mixture]."
+  )
+  expect sheet.listed() == ["200 g sugar, divided", "4 eggs"] and sheet.said().is_empty()
+  expect sheet.step().contains("half the sugar (100 g)")
+  expect sheet.step().ends_with("the remaining sugar (100 g). Fold in the sugar mixture.")
+}
+
+test "something that's bought as a mixture is an ordinary ingredient" {
+  name = each("stuffing mixture", "cooked stuffing mixture", "stuffing", "mixture")
+  sheet = doubled("[200 g sage stuffing mixture] [half the {name}] [50 g of the {name}]")
+  expect sheet.step().contains("half the {name} (200 g)")
+  expect sheet.listed() == ["400 g sage stuffing mixture, divided"]
+  expect sheet.said() == ["100 g of the sage stuffing mixture is left over, and never used."]
+}
