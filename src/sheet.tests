@@ -1004,3 +1004,57 @@ test "something that's bought as a mixture is an ordinary ingredient" {
   expect sheet.listed() == ["400 g sage stuffing mixture, divided"]
   expect sheet.said() == ["100 g of the sage stuffing mixture is left over, and never used."]
 }
+
+// Each makes a flour mixture, of all of the flour or of a part. Any other flour is used by name.
+const mixtures: List<Text> = [
+  "Mix [200 g flour] with [100 g cocoa]._",
+  "Mix [2 cups flour] with [1 egg] and set aside._",
+  "Sift [200 g flour] and set aside. Stir [1 egg] into [the flour]._",
+  "Whisk [half of 200 g flour] with [1 egg]._ Add [the remaining flour].",
+  "Whisk [half of 200 g flour] with [1 egg] and set aside. Add [the remaining flour]._",
+  "Dust with [a fifth of 200 g flour]. Mix [the remaining flour] with [1 egg]._",
+  "Mix [half of 200 g flour] with [1 egg]. Reserve [the remaining flour]._ Add [the reserved flour].",
+]
+
+const twelfths_in_words: List<Text> = [
+  "1/12", "a sixth", "a quarter", "a third", "5/12", "half", "7/12", "two thirds", "three quarters",
+  "five sixths", "11/12",
+]
+
+type Twelfths = u8 where 1 <= it <= 11
+type Shares = List<Twelfths> where 1 <= it.size <= 5
+
+test "a mixture is followed in shares of itself, and changes no amount that's shown" (
+  shares: Shares,
+  takes_rest: Bool,
+) {
+  method = each(mixtures)
+  name = each("flour mixture", "cooled Flour Mixture")
+  var written = List<Text>(), said = List<Text>(), left = 12
+  for twelfths in shares {
+    words = "{twelfths_in_words[twelfths - 1]} of the {name}"
+    written.push(words)
+    if twelfths <= left {
+      left -= twelfths
+    } else if left == 0 {
+      said.push("“{words}” takes more than remains. It's all been used.")
+    } else {
+      excess = twelfths_in_words[twelfths - left - 1]
+      said.push("“{words}” takes {excess} of the {name} more than remains.")
+    }
+  }
+
+  if takes_rest {
+    written.push("the remaining {name}")
+    if left == 0 {
+      said.push("“the remaining {name}” takes more than remains. It's all been used.")
+    }
+  } else if left > 0 {
+    said.push("{twelfths_in_words[left - 1]} of the {name} is left over, and never used.")
+  }
+
+  sheet = doubled(method.replace("_", " Pour [{written.join("] [")}]."))
+  unmarked = doubled(method.replace("_", " Pour {written.join(" ")}."))
+  expect sheet.step() == unmarked.step() and sheet.items == unmarked.items
+  expect sheet.said().sorted() == said.sorted()
+}
