@@ -9,7 +9,6 @@
 - Should "pepper" and "peppers" be two items? They're one name, so `[2 peppers]` and `[1 tsp pepper]` list as "2 + 1 tsp peppers".
 - Should a portion be known without "the"? `[half sugar]` and `[50 g of your sugar]` are new things to buy. Reading "your" as "the" would refuse `[200 g of your favourite pasta]`.
 - Should "Line a tin, then melt [100 g butter] and set aside" give a reminder? It gives none, since it's worded like "Grease a tin, then dust with [flour] and set aside".
-- Should a mixture show a weight? If half the sugar is in it, the card says "the sugar mixture (50 g)", which is the sugar alone.
 - Should a card that was edited by hand be kept? Each save replaces it with no warning, and the recipes `pie` and `pie.txt` share one.
 
 ## Rules that must always hold
@@ -24,6 +23,7 @@
 9. Taking a portion of an earlier amount never adds to what I have to buy.
 10. A portion is never taken from one ingredient when its words fit another just as well.
 11. Scaling a mark changes its amount, its unit and the ending of the thing that's counted, and none of my other words.
+12. I'm never shown one ingredient's amount as the amount of a mixture.
 
 ## Other rules
 - If an ingredient is measured twice, "half the sugar" is half of the latest amount.
@@ -48,6 +48,9 @@
 - In a mark that begins with no amount, a number in the name is flagged, unless it's in words and is joined to the name, as in "three-cheese blend", or is the five of "five spice". "A" counts as one after "of", "from", "plus" or "and".
 - If the words that set something aside name no mark, they mean the marks just before, which count as used when any one of them is. A sentence that begins with "grease" or "line" sets aside only the marks that it names, as in "and set aside [50 g sugar]".
 - Only a mark uses something again. A portion that's set aside needs a mark that says which part is meant, as "the reserved sugar" does. A word such as "melted" does so only if that portion's own words have the verb, as in "melt it and set aside" or "set it aside to melt". "Mixture" does so if it was set aside with another ingredient, or after "mix".
+- A share of "the flour mixture" has no amount in a step, the side panel or a notice, and doesn't make the flour "divided". A notice of too much, or of some left over, gives a share of the mixture. Once a share is taken, the rest has no amount either, even as "the remaining flour".
+- If the flour was divided by name first, its mixture holds the portion that was set aside as a mixture, or else the latest portion that wasn't set aside. With no such portion, or if it's first called "the remaining flour mixture", it holds all that's left, which the side panel gives as "the rest".
+- A measured part of a mixture is scaled, takes nothing and clears no reminder, and I'm asked for a share. With no "the", `[250 g flour mixture]` is something to buy, like "stuffing mixture", and is an ordinary ingredient.
 - Something that's first marked with "the" as it's set aside, such as "the pasta water", is made along the way. The side panel says so, and the card's list leaves it out.
 - At the original servings nothing is rounded, so a third of 100 g is 33⅓ g. At others an amount moves by at most 4%, or by up to a quarter if it's small for its unit, so that 1¾ pinches become 2, and ⅞ of a lemon becomes 1. Nothing is rounded to zero. The parts of a reserved portion are rounded from that portion as it's shown, and a sum on the list adds up the amounts as they're shown.
 - An amount is small for its unit if its exact size is under 3 g, 3 ml, 1½ tsp or 1½ oz; under 12 pinches, dashes, drops, splashes, knobs or handfuls; under ¼ of a fl oz, a pint, a quart, a gallon, a stick, a dozen or a measure such as a packed cup; or under 3 of anything else. A total, each portion and what's left are each judged by their own size, in the unit that the total was measured in.

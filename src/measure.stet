@@ -29,6 +29,21 @@ pub table share_size(word: Str) -> u64? {
   else                  => none
 }
 
+// Writes a share as a cook would say it, such as "two thirds", or else in figures, such as 5/12.
+pub fn write_share(share: Fraction) -> Text {
+  parts = ["half", "third", "quarter", "fifth", "sixth", "eighth", "tenth"]
+  for part in parts {
+    size = share_size(part) else panic("it's a share")
+    for count in 1..size {
+      if share != Fraction.of(count, size) { continue }
+      if count > 1 { return "{number_words[count - 1]} {part}s" }
+      return if size == 2 { part } else { "a {part}" }
+    }
+  }
+
+  if share == Fraction.of(1) { "all" } else { "{share.top.decimal()}/{share.bottom.decimal()}" }
+}
+
 // Returns true for a number in words, even one that's too large for `read_count`.
 pub fn is_number_word(word: Str) -> Bool { number_words.has(word) or large_numbers.has(word) }
 

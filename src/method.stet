@@ -78,7 +78,8 @@ spec fn is_rounded(shown: Measure, found: Use?, is_portion: Bool, amounts: Amoun
   }
 }
 
-// True if the span for the mark at `at` has its quantity scaled, and its share worked out.
+// True if the span for the mark at `at` has its quantity scaled, and its share worked out. A share
+// of a mixture has no amount.
 pub spec fn shows_amounts(span: Span, at: Int, pantry: Pantry, amounts: Amounts) -> Bool {
   opaque
   times = amounts.times()
@@ -97,6 +98,7 @@ pub spec fn shows_amounts(span: Span, at: Int, pantry: Pantry, amounts: Amounts)
     and if mark.meaning is not :portion(:measured(_))
         and use is some(found)
         and batch is some(from)
+        and from.mixture is none
         and from.share_for(at, found) is some(share) {
           any shown: Measure {
             span.worked_out == shown.write()
@@ -150,7 +152,9 @@ pub fn write_mark(at: Size, mark: Mark, pantry: Pantry, amounts: Amounts) -> Spa
   }
 
   is_spelled_out = mark.meaning is :portion(:measured(_))
-  worked_out = if not is_spelled_out and portion_of(use) is some(id) {
+  worked_out = if not is_spelled_out
+      and not pantry.takes_from_mixture(at)
+      and portion_of(use) is some(id) {
     shown = amounts.portion(id)
     proof if amounts.are_right_for(pantry) { scaling.portion_is_scaled(amounts, pantry, id, shown) }
     shown.write()

@@ -64,14 +64,21 @@ fn message(flag: Flag, recipe: Recipe, pantry: Pantry, amounts: Amounts) -> Text
       names = [first, second].map(at => copy recipe.marks[pantry.ingredients[at].mark].mark.name)
       "{quoted} could be the {names.join(" or the ")}."
     }
+    :measured_mixture => "{quoted} can't be taken from a mixture. Give a share, such as half."
     :wrong_unit(batch) =>
       "{quoted} can't be taken from {amounts.total(batch).write()}. Use the same kind of unit."
+    :too_much(batch, wanted, left) if mixture_name(batch, recipe, pantry) is some(name) =>
+      "{quoted} takes {measure.write_share(wanted.distance(left))} of the {name} more than remains."
     :too_much(batch, wanted, left) => {
       total = pantry.batches[batch].total
       excess = amounts.scale(Measure { ..total, amount: total.amount.times(wanted.distance(left)) })
       "{quoted} takes {excess.write()} more than remains."
     }
     :nothing_left => "{quoted} takes more than remains. It's all been used."
+    :left_over(batch) if mixture_name(batch, recipe, pantry) is some(name) => {
+      left = measure.write_share(pantry.batches[batch].division.share_left())
+      "{left} of the {name} is left over, and never used."
+    }
     :left_over(batch) => {
       left = amounts.left(batch).write()
       "{left} of the {recipe.marks[pantry.batches[batch].mark].mark.name} is left over, and never used."
@@ -83,4 +90,12 @@ fn message(flag: Flag, recipe: Recipe, pantry: Pantry, amounts: Amounts) -> Text
       "set aside and never used again: the {name}. Use it as [the reserved {name}]."
     }
   }
+}
+
+// Returns none unless the batch is a mixture.
+fn mixture_name(batch: Size, recipe: Recipe, pantry: Pantry) -> Text? {
+  name = recipe.marks[try pantry.batches[batch].mixture].mark.name
+  is_part = pantry.batches[batch].source is :reserved(parent)
+    and pantry.batches[parent.batch].mixture is not none
+  if is_part { "reserved {name}" } else { name }
 }

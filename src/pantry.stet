@@ -14,7 +14,7 @@ import ./recipe { Placed, Recipe }
 // Marks, ingredients and batches are named by their positions in their lists.
 
 // `mark` is the first that names it. It isn't bought if it's made along the way, as pasta water is.
-// `reserves` has a batch for each of its portions that was set aside.
+// `reserves` has a batch for each of its portions that was set aside, or went into a mixture.
 pub data Ingredient {
   mark: Size,
   is_bought: Bool = true,
@@ -24,11 +24,12 @@ pub data Ingredient {
 
 pub data PortionId { batch: Size, index: Size }
 
-// A portion that's set aside is a batch too, so that it can be divided in its turn.
+// A portion that's set aside or mixed is a batch too, so that it can be divided in its turn.
 pub type Source = bought | made | reserved(PortionId)
 
 // One amount of an ingredient, as `mark` measures it out. `takers` has the mark that took each of
-// the division's portions.
+// the division's portions. `mixture` is the first mark to call it a mixture. The shares are then of
+// that mixture, whose amount isn't known, since `total` is only this ingredient's.
 pub data Batch {
   ingredient: Size,
   mark: Size,
@@ -36,6 +37,7 @@ pub data Batch {
   source: Source,
   division: Division = Division.new(),
   takers: List<Size> = [],
+  mixture: Size? = none,
 }
 
 // What a mark that was understood stands for.
@@ -75,6 +77,7 @@ pub type Problem =
   | unknown
   | ambiguous(first: Size, second: Size)
   | no_amount
+  | measured_mixture
   | wrong_unit(batch: Size)
   | too_much(batch: Size, wanted: Fraction, left: Fraction)
   | nothing_left
@@ -298,14 +301,19 @@ fn Pantry.apply(edit self, at: Size, mark: Mark, is_set_aside: Bool) -> Use {
         return @add_batch(ingredient, at, total, :made)
       }
 
-      kept = @kept_batch_for(ingredient, mark, portion)
-        else return @take_portion(ingredient, @batch_for(ingredient, mark, portion), at, portion)
+      part = if @calls_mixture(ingredient, mark) {
+        if portion is :measured(_) { fail Problem.measured_mixture }
+        @mixture_from(@batch_to_mix(ingredient, mark, portion), at, mark.is_remainder)
+      } else {
+        @kept_batch_for(ingredient, mark, portion)
+          else return @take_portion(ingredient, @batch_for(ingredient, mark, portion), at, portion)
+      }
 
       // "Half the melted butter" is half of what was melted, unlike "the reserved half".
       if portion is :of_total(share) and not mark.is_reserved {
-        @take_portion(ingredient, kept, at, :of_reserved(share))
+        @take_portion(ingredient, part, at, :of_reserved(share))
       } else {
-        @take_portion(ingredient, kept, at, portion)
+        @take_portion(ingredient, part, at, portion)
       }
     }
     :misread(reason) => fail Problem.misread(reason)
@@ -470,7 +478,7 @@ fn Pantry.mention(edit self, ingredient: Size, at: Size, mark: Mark) -> Use {
   proved require @is_next(at, mark)
     and @has_no_new_user()
     and mark.meaning is :mention | :unmeasured
-  claim @ingredients == old @ingredients and identical(@by_key, old @by_key)
+  claim @has_ingredients_of(old self)
   claim if fails problem {
     problem.is_refusal() and is_deserved(problem, mark, @batches)
   }
@@ -484,7 +492,11 @@ fn Pantry.mention(edit self, ingredient: Size, at: Size, mark: Mark) -> Use {
 
   reserves = @kept_as(ingredient, mark).filter(batch => @batches[batch].source is :reserved(_))
   all = Portion.of_rest(Fraction.of(1))
-  if @best_of(reserves, all) is some(reserve) { return @take_portion(ingredient, reserve, at, all) }
+  if @best_of(reserves, all) is some(reserve) {
+    is_mixture = @calls_mixture(ingredient, mark)
+    batch = if is_mixture { @mixture_from(reserve, at, is_of_rest: true) } else { reserve }
+    return @take_portion(ingredient, batch, at, all)
+  }
 
   var was_waiting = false
   for edit aside in @set_aside {
@@ -591,6 +603,97 @@ fn Pantry.batch_for(self, ingredient: Size, mark: Mark, portion: Portion) -> Siz
   }
 }
 
+// Returns true for "the flour mixture", but not for something that's listed as "stuffing mixture".
+fn Pantry.calls_mixture(self, ingredient: Size, mark: Mark) -> Bool {
+  names.is_mixture(names.key(mark.name)) and not @shortened_to("mixture").has(ingredient)
+}
+
+// Returns the batch that the mark's mixture is, or was made from. "The remaining" goes back to an
+// earlier mixture, but not to a plain part that was set aside.
+fn Pantry.batch_to_mix(self, ingredient: Size, mark: Mark, portion: Portion) -> Size {
+  claim if succeeds { @batches.get(result)?.ingredient == ingredient }
+  claim if fails problem { problem is :no_amount }
+
+  if @kept_batch_for(ingredient, mark, portion) is some(kept) { return kept }
+
+  Ingredient { batches, reserves, .. } = @ingredients[ingredient]
+  latest = batches.last() else fail Problem.no_amount
+  if not mark.is_remainder { return latest }
+
+  mixtures = (batches + reserves).filter(batch => @batches[batch].mixture is not none)
+  mixtures.last_where(batch => @batches[batch].is_part_used())
+    else @best_of(mixtures + @kept_as(ingredient, mark), portion)
+    else mixtures.last_where(batch => batch > latest)
+    else latest
+}
+
+// Returns the batch whose shares are those of the mixture that's made from this one.
+fn Pantry.mixture_from(edit self, batch: Size, at: Size, is_of_rest: Bool) -> Size {
+  claim batch < (old @batches).size
+    and @batches.get(result)?.ingredient == (old @batches)[batch].ingredient
+  claim @has_ingredients_of(old self) and @set_aside == old @set_aside
+
+  is_whole = @batches[batch].mixture is not none or @batches[batch].takers.is_empty()
+  mixed = if is_whole { batch } else { @mixed_part(batch, at, is_of_rest) }
+  @batches[mixed].mixture = @batches[mixed].mixture else at
+  mixed
+}
+
+// Once an amount has been divided by name, a mixture holds only a part of it. That's the latest
+// portion that wasn't set aside. With none, or for "the remaining", it's all that's left.
+fn Pantry.mixed_part(edit self, batch: Size, at: Size, is_of_rest: Bool) -> Size {
+  claim batch < (old @batches).size
+    and @batches.get(result)?.ingredient == (old @batches)[batch].ingredient
+  claim @has_ingredients_of(old self) and @set_aside == old @set_aside
+
+  Batch { ingredient, takers, division, .. } = @batches[batch]
+  started = @ingredients[ingredient].reserves.last_where(reserve => {
+    part = @batches[reserve]
+    part.source is :reserved(id)
+      and id.batch == batch
+      and part.mixture is not none
+      and part.is_part_used()
+  })
+
+  if started is some(mixture) { return mixture }
+
+  portions = List.filled_by(takers.size, index => PortionId { batch, index })
+  latest = portions.last_where(id => not @is_set_aside(id))
+  if latest is some(id) and @reserve_of(id) is some(mixture) { return mixture }
+
+  mixed = if (latest is none or is_of_rest) and not division.left.is_zero() {
+    @take_rest(batch, at)
+  } else {
+    latest else portions[portions.size - 1]
+  }
+
+  @reserve_of(mixed) else @add_reserve(ingredient, at, mixed)
+}
+
+fn Pantry.take_rest(edit self, batch: Size, at: Size) -> PortionId {
+  edit taken = @batches[batch]
+  left = taken.division.share_left()
+  if not taken.division.take_share(left) { panic("what's left is never too much") }
+  taken.takers.push(at)
+  PortionId { batch, index: taken.takers.size - 1 }
+}
+
+fn Pantry.reserve_of(self, id: PortionId) -> Size? {
+  reserves = @ingredients[@batches[id.batch].ingredient].reserves
+  reserves.first_where(reserve => @batches[reserve].source == :reserved(id))
+}
+
+// For a portion of a plain amount. One that only got its batch to be a mixture wasn't set aside.
+pub fn Pantry.is_set_aside(self, id: PortionId) -> Bool {
+  @reserve_of(id) is some(reserve) and @batches[reserve].mixture != @batches[reserve].mark
+}
+
+pub fn Pantry.takes_from_mixture(self, at: Size) -> Bool {
+  claim result == (@batch_of(@uses[at]) is some(from) and from.mixture is not none)
+
+  @uses[at]?.batch is some(batch) and @batches[batch].mixture is not none
+}
+
 // Returns the batches in each mixture that's been used by the name of some other ingredient.
 fn Pantry.used_along_with_others(self, ingredient: Size) -> Set<Size> {
   var used = Set<Size>()
@@ -606,14 +709,19 @@ fn Pantry.used_along_with_others(self, ingredient: Size) -> Set<Size> {
 // An amount that's never divided is used whole, where it's measured.
 fn Batch.is_part_used(self) -> Bool { not @takers.is_empty() and not @division.left.is_zero() }
 
-// Returns the amount that was measured out, even if the batch is only a reserved part of it.
+// Returns the amount that was measured out, even if the batch is only a reserved part of it. For a
+// mixture, it's the amount that went in.
 fn first_total(batches: [Batch], batch: Size) -> Fraction {
   claim if batches.get(batch) is some(from) and from.source is not :reserved(_) {
     result == from.total.amount
   }
 
   var at = batch
-  while batches[at].source is :reserved(parent) { at = parent.batch }
+  while batches[at].source is :reserved(parent)
+      and batches[parent.batch].mixture == batches[at].mixture {
+    at = parent.batch
+  }
+
   batches[at].total.amount
 }
 
@@ -719,7 +827,8 @@ fn Pantry.put_aside(edit self, group: Group) {
     aside.marks.push(at)
     aside.members.push(
       if use.batch is some(batch) and use.portion is some(index) {
-        @add_reserve(use.ingredient, at, PortionId { batch, index })
+        reserve = @add_reserve(use.ingredient, at, PortionId { batch, index })
+        Use { ingredient: use.ingredient, batch: reserve }
       } else {
         Use { ..use, batch: use.batch else @undivided_batch(use.ingredient) }
       }
@@ -749,10 +858,10 @@ fn Pantry.undivided_batch(self, ingredient: Size) -> Size? {
   if @batches[latest].takers.is_empty() { latest } else { none }
 }
 
-fn Pantry.add_reserve(edit self, ingredient: Size, at: Size, parent: PortionId) -> Use {
-  proved require @is_between_marks()
-  claim @is_between_marks() and @set_aside == old @set_aside
-  claim result == Use { ingredient, batch: (old @batches).size }
+fn Pantry.add_reserve(edit self, ingredient: Size, at: Size, parent: PortionId) -> Size {
+  claim if (old self).is_between_marks() { @is_between_marks() }
+  claim @set_aside == old @set_aside
+  claim result == (old @batches).size
   claim @batches.last() is some(added)
     and @batches == old @batches + [added]
     and added.ingredient == ingredient
@@ -766,10 +875,11 @@ fn Pantry.add_reserve(edit self, ingredient: Size, at: Size, parent: PortionId) 
     mark: at,
     total: Measure { ..from.total, amount },
     source: :reserved(parent),
+    mixture: from.mixture,
   })
 
   @ingredients[ingredient].reserves.push(batch)
-  Use { ingredient, batch }
+  batch
 }
 
 fn Pantry.flag_unused(edit self) {

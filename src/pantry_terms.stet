@@ -100,6 +100,15 @@ spec fn is_in_stock(use: Use, at: Int, ingredients: [Ingredient], batches: [Batc
     }
 }
 
+// True if no ingredient has been added, and the same ones are bought.
+spec fn Pantry.has_ingredients_of(self, before: Pantry) -> Bool {
+  identical(@by_key, before.by_key)
+    and @ingredients.size == before.ingredients.size
+    and every at, was in before.ingredients {
+      @ingredients[at].mark == was.mark and @ingredients[at].is_bought == was.is_bought
+    }
+}
+
 spec fn is_indexed(key: Text, by_word: Map<Text, List<Text>>) -> Bool {
   every word: Text {
     if key.parts(' ').has(word) { by_word.get(word) is some(keys) and keys.has(key) }

@@ -759,7 +759,8 @@ test "what was done to a part picks up a set-aside portion only if it was done t
   treated = doubled(
     "Weigh [100 g cheese]. {action.replace("_", quarter)} and set aside. Add {rest}, then [the {name}]."
   )
-  expect treated.step().ends_with("the {name} (50 g).") and treated.said().is_empty()
+  amount = if name == "cheese mixture" { "" } else { " (50 g)" }
+  expect treated.step().ends_with("the {name}{amount}.") and treated.said().is_empty()
 
   for put_by in ["Reserve {quarter}.", "Measure out {quarter} and set aside."] {
     plain = doubled("Weigh [100 g cheese]. {put_by} {action.replace("_", rest)}. Add [the {name}].")
@@ -1057,4 +1058,23 @@ test "a mixture is followed in shares of itself, and changes no amount that's sh
   unmarked = doubled(method.replace("_", " Pour {written.join(" ")}."))
   expect sheet.step() == unmarked.step() and sheet.items == unmarked.items
   expect sheet.said().sorted() == said.sorted()
+}
+
+test "a mixture holds the rest of an amount that's only had a part set aside" {
+  start =
+    "Reserve [a fifth of 200 g flour]. Mix the rest with [1 egg]. Add [half the flour mixture]"
+  expect doubled("{start} and [the reserved flour].").said()
+    == ["half of the flour mixture is left over, and never used."]
+
+  sheet = doubled("{start}, [half the flour mixture] and [the reserved flour].")
+  expect sheet.step().ends_with("half the flour mixture and the reserved flour (80 g).")
+  expect sheet.items[0].parts.map(part => "{part.amount} {part.place()}")
+    == ["80 g aside in step 1", "the rest in step 1"]
+  expect sheet.said().is_empty()
+}
+
+test "what's left of a mixture has no amount, even under its ingredient's name" {
+  (first, rest) = each(("Add", "the remaining flour"), ("Reserve", "the reserved flour"))
+  sheet = doubled("{flour_and_cocoa}. {first} [half the flour mixture]. Add [{rest}].")
+  expect sheet.step().ends_with("Add {rest}.") and sheet.listed()[0] == "400 g flour"
 }

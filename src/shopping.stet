@@ -129,7 +129,7 @@ fn item(ingredient: Ingredient, recipe: Recipe, pantry: Pantry, amounts: Amounts
 
   last = totals[totals.size - 1]
   name = mark.name_for(last)
-  parts = batches.flat_map(batch => parts_of(batch, ingredient, recipe, pantry, amounts))
+  parts = batches.flat_map(batch => parts_of(batch, recipe, pantry, amounts))
   Item {
     amount: amount + if first.meaning is :unmeasured { " + extra" } else { last.separator(name) },
     name,
@@ -158,27 +158,24 @@ fn add_up(measures: [Measure]) -> List<Measure> {
   totals
 }
 
-fn parts_of(
-  at: Size,
-  ingredient: Ingredient,
-  recipe: Recipe,
-  pantry: Pantry,
-  amounts: Amounts,
-) -> List<Part> {
+// Sharing out a mixture doesn't divide what went into it.
+fn parts_of(at: Size, recipe: Recipe, pantry: Pantry, amounts: Amounts) -> List<Part> {
   batch = pantry.batches[at]
-  if batch.takers.is_empty() {
+  if batch.takers.is_empty() or batch.mixture is not none {
     return [Part { amount: amounts.total(at).write(), step: recipe.marks[batch.mark].step }]
   }
 
   var parts = List<Part>()
   for index, taker in batch.takers {
     id = PortionId { batch: at, index }
-    is_set_aside =
-      ingredient.reserves.any(reserve => pantry.batches[reserve].source == :reserved(id))
     parts.push(Part {
-      amount: amounts.portion(id).write(),
+      amount: if pantry.takes_from_mixture(taker) {
+        "the rest"
+      } else {
+        amounts.portion(id).write()
+      },
       step: recipe.marks[taker].step,
-      is_set_aside,
+      is_set_aside: pantry.is_set_aside(id),
     })
   }
 
