@@ -1078,3 +1078,12 @@ test "what's left of a mixture has no amount, even under its ingredient's name" 
   sheet = doubled("{flour_and_cocoa}. {first} [half the flour mixture]. Add [{rest}].")
   expect sheet.step().ends_with("Add {rest}.") and sheet.listed()[0] == "400 g flour"
 }
+
+test "seasoning with salt doesn't use the eggs that I whisked with salt" {
+  start = "Whisk [2 eggs] with [1 tsp salt] and set aside. Fry [1 onion] with [salt], and season with [salt]."
+  sheet = doubled(start)
+  expect sheet.said()
+    == ["set aside and never used again: the eggs mixture. Use it as [the reserved eggs mixture]."]
+  expect sheet.listed() == ["4 eggs", "2 tsp + extra salt", "2 onions"]
+  expect doubled("{start} Add [the eggs].").said().is_empty()
+}
