@@ -171,9 +171,9 @@ spec fn Aside.is_from(self, uses: [Use?], batches: [Batch]) -> Bool {
     }
 }
 
-// A new amount of an ingredient doesn't use what was set aside, and nor does some other part of it.
+// Adding more of an ingredient doesn't use what was set aside, and nor does some other part of it.
 spec fn picks_up(use: Use, mark: Mark, aside: Aside, batches: [Batch]) -> Bool {
-  mark.meaning is not :fresh(_) and fits(use, aside, batches)
+  not brings_in(mark) and fits(use, aside, batches)
 }
 
 spec fn fits(use: Use, aside: Aside, batches: [Batch]) -> Bool {

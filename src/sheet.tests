@@ -1087,3 +1087,29 @@ test "seasoning with salt doesn't use the eggs that I whisked with salt" {
   expect sheet.listed() == ["4 eggs", "2 tsp + extra salt", "2 onions"]
   expect doubled("{start} Add [the eggs].").said().is_empty()
 }
+
+test "no way to add more of an ingredient changes a reminder" {
+  start = each(
+    "Sift [100 g sugar] and set aside.",
+    "Toss [2 plums] with [sugar] and set aside.",
+    "Reserve [half of 100 g sugar]. Add [the remaining sugar].",
+    "Whisk [half of 100 g sugar] with [1 egg] and set aside. Add [the remaining sugar].",
+    "Melt [the sugar] and set aside.",
+  )
+  more = each("", "some ", "a little ", "20 g ", "another 20 g ", "all of 20 g ")
+  name = each("sugar", "Sugars, to taste", "melted sugar", "sugar mixture")
+  expect doubled(start).said().size == 1
+  expect doubled("{start} Add [{more}{name}].").said() == doubled(start).said()
+}
+
+test "bare names add one extra to a measured item, wherever they come" {
+  (before, after) = (each(0..3), each(0..3))
+  sheet = doubled("{"[salt] ".repeat(before)}[1 tsp salt]{" [salt]".repeat(after)} [the salt]")
+  expect sheet.listed() == [if before + after == 0 { "2 tsp salt" } else { "2 tsp + extra salt" }]
+}
+
+test "a bare name that's set aside isn't the amount that was measured before" {
+  sheet =
+    doubled("Weigh [100 g sugar]. Toss [2 plums] with [sugar] and set aside. Add [all the sugar].")
+  expect sheet.said() is [message] and message.contains("never used again: the plums mixture")
+}
