@@ -3,7 +3,6 @@
 ## Open questions about the spec
 - The spec doesn't say how far a "friendly" fraction may be from the exact amount. Are the sizes that count as small, under "Other rules", the right ones? They let 1⅛ eggs become 1¼, but keep 1⅛ packed cups as it is.
 - Should a sum on the list be rounded once, from the exact total? It adds up the amounts in the steps, so four `[1/2 lemon]` for 4 list as 4 lemons for 7, where 3½ would do. Rounding once would be closer, but the steps wouldn't add up to it.
-- Should a bare `[salt]` after an earlier amount mean some more of it? It's taken as a mention. So "dust with [flour]" adds no "+ extra" to an earlier 100 g, and "season with [salt]" clears the reminder for eggs that were whisked with salt and set aside.
 - Should using a whole amount that was set aside use it up? A mention takes nothing, so after "sift [100 g sugar] and set aside", `[the reserved sugar]` can be written twice with no notice. Only a portion is used up that way.
 - Should something that's first marked with "the" as it's set aside be flagged? It's taken as made along the way, like pasta water. So "chop [the parsley] and set aside", or a misspelled `[50 g of the buter]`, is left off the card's list with no notice.
 - Should "pepper" and "peppers" be two items? They're one name, so `[2 peppers]` and `[1 tsp pepper]` list as "2 + 1 tsp peppers".
@@ -24,6 +23,7 @@
 10. A portion is never taken from one ingredient when its words fit another just as well.
 11. Scaling a mark changes its amount, its unit and the ending of the thing that's counted, and none of my other words.
 12. I'm never shown one ingredient's amount as the amount of a mixture.
+13. Adding more of an ingredient never clears the reminder for something that I set aside.
 
 ## Other rules
 - If an ingredient is measured twice, "half the sugar" is half of the latest amount.
@@ -47,6 +47,7 @@
 - A range such as "2-3 eggs" and a number with a comma are flagged, and are neither listed nor scaled. So is one with a no-break or thin space between its figures, though anywhere else in a mark that's a plain space. A lone "c" is Celsius, and not a cup.
 - In a mark that begins with no amount, a number in the name is flagged, unless it's in words and is joined to the name, as in "three-cheese blend", or is the five of "five spice". "A" counts as one after "of", "from", "plus" or "and".
 - If the words that set something aside name no mark, they mean the marks just before, which count as used when any one of them is. A sentence that begins with "grease" or "line" sets aside only the marks that it names, as in "and set aside [50 g sugar]".
+- A bare name such as `[salt]` always means some more. It uses nothing that was set aside, and adds "+ extra" once to a measured item. Only the words in the brackets count, so "the [butter]" is bare. More of something that's made along the way is made too.
 - Only a mark uses something again. A portion that's set aside needs a mark that says which part is meant, as "the reserved sugar" does. A word such as "melted" does so only if that portion's own words have the verb, as in "melt it and set aside" or "set it aside to melt". "Mixture" does so if it was set aside with another ingredient, or after "mix".
 - A share of "the flour mixture" has no amount in a step, the side panel or a notice, and doesn't make the flour "divided". A notice of too much, or of some left over, gives a share of the mixture. Once a share is taken, the rest has no amount either, even as "the remaining flour".
 - If the flour was divided by name first, its mixture holds the portion that was set aside as a mixture, or else the latest portion that wasn't set aside. With no such portion, or if it's first called "the remaining flour mixture", it holds all that's left, which the side panel gives as "the rest".

@@ -15,11 +15,13 @@ import ./recipe { Placed, Recipe }
 
 // `mark` is the first that names it. It isn't bought if it's made along the way, as pasta water is.
 // `reserves` has a batch for each of its portions that was set aside, or went into a mixture.
+// `extras` has each mark that's a bare name, and so asks for some more.
 pub data Ingredient {
   mark: Size,
   is_bought: Bool = true,
   batches: List<Size> = [],
   reserves: List<Size> = [],
+  extras: List<Size> = [],
 }
 
 pub data PortionId { batch: Size, index: Size }
@@ -278,6 +280,9 @@ fn Pantry.apply(edit self, at: Size, mark: Mark, is_set_aside: Bool) -> Use {
 
   claim if succeeds and brings_in(mark) { @by_key.get(names.key(mark.name)) == result.ingredient }
 
+  // Adding more never clears a reminder, even if the mark is refused.
+  claim if brings_in(mark) { @set_aside == old @set_aside }
+
   // Only a mark that brings something in changes what's to be bought.
   claim if not brings_in(mark) {
     every number, ingredient in @ingredients {
@@ -293,7 +298,11 @@ fn Pantry.apply(edit self, at: Size, mark: Mark, is_set_aside: Bool) -> Use {
       ingredient = @add_batch(@introduce(at, mark), at, total, :bought).ingredient
       @take_portion(ingredient, @batches.size - 1, at, :of_total(share))
     }
-    :unmeasured => @mention(@introduce(at, mark), at, mark)
+    :unmeasured => {
+      ingredient = @introduce(at, mark)
+      @ingredients[ingredient].extras.push(at)
+      Use { ingredient }
+    }
     :mention => @mention(@find_or_make(at, mark, is_set_aside), at, mark)
     :portion(portion) => {
       ingredient = @find_or_make(at, mark, is_set_aside and portion is :measured(_))
@@ -475,9 +484,7 @@ fn Pantry.add_batch(edit self, ingredient: Size, at: Size, total: Measure, sourc
 // A mention takes nothing, unless it picks up a portion that was set aside. It has to say so, as
 // "the reserved butter" and "the melted butter" do, since "the butter" may mean some other part.
 fn Pantry.mention(edit self, ingredient: Size, at: Size, mark: Mark) -> Use {
-  proved require @is_next(at, mark)
-    and @has_no_new_user()
-    and mark.meaning is :mention | :unmeasured
+  proved require @is_next(at, mark) and @has_no_new_user() and mark.meaning is :mention
   claim @has_ingredients_of(old self)
   claim if fails problem {
     problem.is_refusal() and is_deserved(problem, mark, @batches)
@@ -768,6 +775,10 @@ fn Pantry.take_portion(
     if aside.used_by == at { fits(Use { ingredient, batch }, aside, @batches) }
   }
 
+  claim @set_aside == old @set_aside or any aside in old @set_aside {
+    any member in aside.members { member.batch == batch }
+  }
+
   claim batch < (old @batches).size
   claim if fails { @batches == old @batches }
   claim @ingredients == old @ingredients and identical(@by_key, old @by_key)
@@ -829,6 +840,8 @@ fn Pantry.put_aside(edit self, group: Group) {
       if use.batch is some(batch) and use.portion is some(index) {
         reserve = @add_reserve(use.ingredient, at, PortionId { batch, index })
         Use { ingredient: use.ingredient, batch: reserve }
+      } else if @ingredients[use.ingredient].extras.has(at) {
+        use
       } else {
         Use { ..use, batch: use.batch else @undivided_batch(use.ingredient) }
       }

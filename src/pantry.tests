@@ -12,7 +12,7 @@ test "ingredients are gathered once each, in the order of their first use" {
   pantry = followed("[2 eggs], [salt], [100 g flour], [an Egg] and [salt]")
   expect pantry.ingredients == [
     Ingredient { mark: 0, batches: [0, 2] },
-    Ingredient { mark: 1 },
+    Ingredient { mark: 1, extras: [1, 4] },
     Ingredient { mark: 2, batches: [1] },
   ]
   expect pantry.flags.is_empty()
@@ -88,7 +88,7 @@ test "exactly the portions that overdraw are flagged" (takes: List<Twelfths>) {
 test "what's set aside is flagged until it's used again" {
   (start, later) = each(
     ("Melt [100 g butter] and set aside.", "Add [the melted butter]."),
-    ("Melt [100 g butter] and set aside.", "Add the [butter]."),
+    ("Melt [100 g butter] and set aside.", "Add [the butter]."),
     ("Sift [100 g flour] and set aside.", "Add [half the flour], then [the remaining flour]."),
     ("Mix [2 eggs] and [salt]. Set aside.", "Add [the egg mixture]."),
     ("Set aside [half of 100 g sugar]. Add [the remaining sugar].", "Add [the reserved sugar]."),

@@ -11,8 +11,8 @@ spec fn is_deserved(problem: Problem, mark: Mark, batches: [Batch]) -> Bool {
   from.division.rest().is_below(wanted.value()) and match mark.meaning {
     :portion(portion) => from.is_share_for(wanted.value(), portion)
     :fresh_share(share, _) => wanted.value() == share.value()
-    :mention | :unmeasured => wanted.value() == ratio(1, 1).times(from.division.rest())
-    :fresh(_) | :misread(_) => false
+    :mention => wanted.value() == ratio(1, 1).times(from.division.rest())
+    :fresh(_) | :unmeasured | :misread(_) => false
   }
 }
 
@@ -60,8 +60,8 @@ pub spec fn has_amount(batches: [Batch], at: Int, mark: Mark, use: Use) -> Bool 
       share == part.value()
     }
     :portion(:of_reserved(part)) => share == part.value()
-    :portion(:of_rest(_)) | :mention | :unmeasured => share is not none
-    :misread(_) => false
+    :portion(:of_rest(_)) | :mention => share is not none
+    :unmeasured | :misread(_) => false
   }
 }
 

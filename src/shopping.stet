@@ -131,7 +131,7 @@ fn item(ingredient: Ingredient, recipe: Recipe, pantry: Pantry, amounts: Amounts
   name = mark.name_for(last)
   parts = batches.flat_map(batch => parts_of(batch, recipe, pantry, amounts))
   Item {
-    amount: amount + if first.meaning is :unmeasured { " + extra" } else { last.separator(name) },
+    amount: amount + if ingredient.extras.is_empty() { last.separator(name) } else { " + extra" },
     name,
     is_bought,
     parts: if parts.size > 1 { parts } else { [] },
