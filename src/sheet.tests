@@ -1113,3 +1113,16 @@ test "a bare name that's set aside isn't the amount that was measured before" {
     doubled("Weigh [100 g sugar]. Toss [2 plums] with [sugar] and set aside. Add [all the sugar].")
   expect sheet.said() is [message] and message.contains("never used again: the plums mixture")
 }
+
+test "peppers and pepper are two items" {
+  sheet = doubled(
+    "Slice [2 peppers]. Add [1 tsp pepper]. Fry [half the peppers], then [the remaining peppers]."
+  )
+  expect sheet.listed() == ["4 peppers, divided", "2 tsp pepper"] and sheet.said().is_empty()
+  expect sheet.step().ends_with("Fry half the peppers (2), then the remaining peppers (2).")
+
+  start = "Slice [1 pepper]. Season with [pepper]."
+  expect doubled(start).listed() == ["2 peppers", "pepper"] and doubled(start).said().is_empty()
+  expect doubled("{start} Add [the pepper].").said()
+    == ["“the pepper” could be the peppers or the pepper."]
+}
