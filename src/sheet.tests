@@ -1126,3 +1126,43 @@ test "peppers and pepper are two items" {
   expect doubled("{start} Add [the pepper].").said()
     == ["“the pepper” could be the peppers or the pepper."]
 }
+
+const vegetables: List<Text> = [
+  "2 peppers", "a Pepper, sliced", "half a pepper", "300 g peppers", "1 red pepper",
+  "1 pepper in oil",
+]
+
+const spices: List<Text> = [
+  "1 tsp pepper",
+  "2 pinches of Pepper",
+  "4 g black pepper",
+  "1 tsp red pepper",
+]
+
+test "the spice changes nothing about the vegetable, and the pepper could be either" {
+  (vegetable, spice) = ("[{each(vegetables)}]", "[{each(spices)}]")
+  both = each("{vegetable} {spice}", "{spice} {vegetable}")
+  done = each("", "fried ")
+  sheet = doubled("{both} [half the {done}peppers]")
+  alone = doubled("{vegetable} [half the {done}peppers]")
+  expect sheet.items.size == 2
+    and sheet.items.has(alone.items[0])
+    and sheet.items.has(doubled(spice).items[0])
+  expect sheet.said() == alone.said() and alone.items[0].parts.size == 2
+
+  unclear = doubled("{both} [half the {done}pepper]")
+  expect unclear.items == doubled(both).items
+  expect unclear.said() is [message] and message.contains("could be the")
+}
+
+test "the pepper is whichever there is, but the peppers are never the spice" {
+  only = each(vegetables + spices)
+  expect doubled("[{only}] [half the pepper]").items[0].parts.size == 2
+  expect doubled("[{only}] [the peppers]").said().is_empty() == vegetables.has(only)
+}
+
+test "a pepper's exact name still wins over a longer one, and its amounts are added up" {
+  sheet = doubled("[2 red peppers] [1 red pepper] [1 tsp red pepper flakes] [all the red pepper]")
+  expect sheet.to_buy() == "6 red peppers; 2 tsp red pepper flakes"
+  expect sheet.step().ends_with("all the red pepper (2)") and sheet.said().is_empty()
+}
