@@ -5,7 +5,6 @@
 - Should a sum on the list be rounded once, from the exact total? It adds up the amounts in the steps, so four `[1/2 lemon]` for 4 list as 4 lemons for 7, where 3½ would do. Rounding once would be closer, but the steps wouldn't add up to it.
 - Should using a whole amount that was set aside use it up? A mention takes nothing, so after "sift [100 g sugar] and set aside", `[the reserved sugar]` can be written twice with no notice. Only a portion is used up that way.
 - Should something that's first marked with "the" as it's set aside be flagged? It's taken as made along the way, like pasta water. So "chop [the parsley] and set aside", or a misspelled `[50 g of the buter]`, is left off the card's list with no notice.
-- Should "pepper" and "peppers" be two items? They're one name, so `[2 peppers]` and `[1 tsp pepper]` list as "2 + 1 tsp peppers".
 - Should a portion be known without "the"? `[half sugar]` and `[50 g of your sugar]` are new things to buy. Reading "your" as "the" would refuse `[200 g of your favourite pasta]`.
 - Should "Line a tin, then melt [100 g butter] and set aside" give a reminder? It gives none, since it's worded like "Grease a tin, then dust with [flour] and set aside".
 - Should a card that was edited by hand be kept? Each save replaces it with no warning, and the recipes `pie` and `pie.txt` share one.
@@ -31,6 +30,7 @@
 - After "plus", "and" or "+", only "each" makes a size, even in a mark that counts cans.
 - `[zest of the lemon]` is a portion of an earlier lemon, so it's flagged as needing an amount, and isn't listed. `zest of [the lemon]` gives no notice.
 - An amount that's never divided counts as used whole. Amounts of one name are added up on the list, whatever their case or plural.
+- Pepper and peppers are the exception, even in a longer name such as "red pepper". A new mark is the vegetable if it's plural or has a bare count, and otherwise the spice. "The peppers" is the vegetable. "The pepper" is whichever there is, and is flagged if its words fit both, even if one has exactly that name.
 - A name ends at a comma, a parenthesis, or "at", "for", "to" or "from". What follows is a note, and isn't listed or scaled. A comma or a parenthesis that follows only a size or words such as "large", as in "large (6 oz) steaks" or "boneless, skinless thighs", is part of the name.
 - Words of preparation at the end of a name are a note too. Before the name they're part of it, and with no other name, as in `[1 tsp dried]`, they are the name.
 - The thing that's counted comes before any "of", "in", "with" or "without", so `[1 anchovy in oil]` doubles to "2 anchovies in oil". An unknown word such as "blitzed" never gets an ending.

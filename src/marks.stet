@@ -306,6 +306,15 @@ pub fn Mark.measure(self) -> Measure? {
   }
 }
 
+// Returns the name, but with "peppers" for a pepper that's counted, since that's the vegetable.
+pub fn Mark.distinct_name(self) -> Text {
+  is_counted_pepper = @name.lower_ascii().words().has("pepper") and @measure()?.unit == units.item
+  if is_counted_pepper { names.inflect(@name, is_plural: true) } else { @name }
+}
+
+// Two marks have one name if their keys are equal.
+pub fn Mark.key(self) -> Text { names.key(@distinct_name()) }
+
 pub fn Mark.written_quantity(self) -> Str { @words[@quantity.0..@quantity.1] }
 
 // True if the words are the same, but for one at most if the amount is a bare count.

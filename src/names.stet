@@ -240,10 +240,23 @@ fn is_share(words: [Str], at: Size) -> Bool {
 
 // Two names are one ingredient if their keys are equal, as those of "Eggs" and "egg" are. Going by
 // way of the plural makes "hoagie" and "hoagies" equal, though the rules would give "hoagy".
+// "Peppers" keeps its ending, which tells the vegetable from the spice.
 pub fn key(name: Str) -> Text {
   lower = unicode.name_key(name).replace(",", "")
-  lower.words().map(word => singular(plural(word))).join(" ")
+  lower.words()
+    .map(word => if word == "peppers" { copy word } else { singular(plural(word)) })
+    .join(" ")
 }
+
+// Returns the key of the vegetable that a key such as "red pepper" may also mean.
+pub fn as_vegetable(name_key: Str) -> Text? {
+  claim (result is not none) == is_run_of("pepper", name_key)
+
+  if not is_short_for("pepper", name_key) { return none }
+  " {name_key} ".replace(" pepper ", " peppers ").trim()
+}
+
+pub fn is_spice(name_key: Str) -> Bool { name_key.words().last() == "pepper" }
 
 // Returns true if `short` is a run of whole words from `full`, as "chicken" is from "boneless
 // chicken thigh". Both are keys.

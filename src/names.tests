@@ -25,8 +25,8 @@ expect without_treatment("peanut butter") is none and without_treatment("red oni
 
 type Letters = List<u8> where 1 <= it.size <= 6
 
-test "any noun is the same ingredient as its plural" (letters: Letters) {
+test "any noun but pepper is the same ingredient as its plural" (letters: Letters) {
   start = letters.map(letter => "{Char('a' + letter % 26)}").join("")
   noun = start + each("", "e", "ie", "y", "che", "she", "sse", "xe", "ch", "u", "o")
-  expect key(noun) == key(plural(noun))
+  expect (key(noun) == key(plural(noun))) == (noun != "pepper")
 }

@@ -61,7 +61,8 @@ fn message(flag: Flag, recipe: Recipe, pantry: Pantry, amounts: Amounts) -> Text
     :misread(:stand_in) => "{quoted} needs the ingredient's name."
     :unknown | :no_amount => "{quoted} comes before any amount of {mark.name}."
     :ambiguous(first, second) => {
-      names = [first, second].map(at => copy recipe.marks[pantry.ingredients[at].mark].mark.name)
+      names =
+        [first, second].map(at => recipe.marks[pantry.ingredients[at].mark].mark.distinct_name())
       "{quoted} could be the {names.join(" or the ")}."
     }
     :measured_mixture => "{quoted} can't be taken from a mixture. Give a share, such as half."

@@ -145,10 +145,10 @@ pub type Pantry {
   claim every at, ingredient in @ingredients {
     ingredient.mark <= @uses.size
       and ingredient.mark < @marks.size
-      and @by_key.get(names.key(@marks[ingredient.mark].mark.name)) == at
+      and @by_key.get(@marks[ingredient.mark].mark.key()) == at
   }
   claim every key, at in @by_key {
-    at < @ingredients.size and key == names.key(@marks[@ingredients[at].mark].mark.name)
+    at < @ingredients.size and key == @marks[@ingredients[at].mark].mark.key()
   }
   claim every later, ingredient in @ingredients {
     every at in 0..later { @ingredients[at].mark < ingredient.mark }
@@ -170,9 +170,7 @@ pub type Pantry {
   claim every at, found in @uses {
     if found is some(use) {
       is_in_stock(use, at, @ingredients, @batches)
-        and if brings_in(@marks[at].mark) {
-          @by_key.get(names.key(@marks[at].mark.name)) == use.ingredient
-        }
+        and if brings_in(@marks[at].mark) { @by_key.get(@marks[at].mark.key()) == use.ingredient }
     }
   }
 
@@ -180,7 +178,7 @@ pub type Pantry {
   claim every key, _ in @by_key { is_indexed(key, @by_word) }
   claim every at, found in @uses {
     if found is some(use) {
-      has_no_rival(names.key(@marks[at].mark.name), use.ingredient, at, @by_key, @ingredients)
+      has_no_rival(@marks[at].mark.key(), use.ingredient, at, @by_key, @ingredients)
     }
   }
 
@@ -190,7 +188,7 @@ pub type Pantry {
       batch.mark <= @uses.size
         and @marks.get(batch.mark) is some(placed)
         and buys(placed.mark, batch.total)
-        and @by_key.get(names.key(placed.mark.name)) == batch.ingredient
+        and @by_key.get(placed.mark.key()) == batch.ingredient
         and @ingredients[batch.ingredient].is_bought
     }
   }
@@ -275,10 +273,10 @@ fn Pantry.apply(edit self, at: Size, mark: Mark, is_set_aside: Bool) -> Use {
 
   claim if succeeds { @is_picked_up_by(result, mark) }
   claim if succeeds {
-    has_no_rival(names.key(mark.name), result.ingredient, at, @by_key, @ingredients)
+    has_no_rival(mark.key(), result.ingredient, at, @by_key, @ingredients)
   }
 
-  claim if succeeds and brings_in(mark) { @by_key.get(names.key(mark.name)) == result.ingredient }
+  claim if succeeds and brings_in(mark) { @by_key.get(mark.key()) == result.ingredient }
 
   // Adding more never clears a reminder, even if the mark is refused.
   claim if brings_in(mark) { @set_aside == old @set_aside }
@@ -341,13 +339,13 @@ fn Pantry.is_vague_portion(self, mark: Mark) -> Bool {
 // Returns the ingredient with just this name, which is added if it's new.
 fn Pantry.introduce(edit self, at: Size, mark: Mark, is_bought: Bool = true) -> Size {
   proved require @is_next(at, mark) and @has_no_new_name()
-  claim @by_key.get(names.key(mark.name)) == result
+  claim @by_key.get(mark.key()) == result
     and @batches == old @batches
     and @set_aside == old @set_aside
   claim @ingredients == old @ingredients
     or @ingredients == old @ingredients + [Ingredient { mark: at, is_bought }]
 
-  key = names.key(mark.name)
+  key = mark.key()
   if @by_key.get(key) is some(known) { return known }
 
   add_to_index(edit @by_word, key)
@@ -379,15 +377,14 @@ fn add_to_index(edit by_word: Map<Text, List<Text>>, key: Text) {
 fn Pantry.find_or_make(edit self, at: Size, mark: Mark, may_be_new: Bool) -> Size {
   proved require @is_next(at, mark) and @has_no_new_name()
   claim if succeeds {
-    result < @ingredients.size
-      and has_no_rival(names.key(mark.name), result, at, @by_key, @ingredients)
+    result < @ingredients.size and has_no_rival(mark.key(), result, at, @by_key, @ingredients)
   }
 
   claim @batches == old @batches and @set_aside == old @set_aside
   claim @ingredients == old @ingredients
     or @ingredients == old @ingredients + [Ingredient { mark: at, is_bought: false }]
 
-  @find(mark.name) catch problem {
+  @find(mark.distinct_name()) catch problem {
     if problem is :unknown and may_be_new {
       @introduce(at, mark, is_bought: false)
     } else {
@@ -434,13 +431,39 @@ fn Pantry.find_by_key(self, key: Text) -> Size? {
     }
   }
 
-  if @by_key.get(key) is some(ingredient) { return ingredient }
+  // "The pepper" is never taken for one if there are both.
+  claim if @by_key.has(key) and names.as_vegetable(key) is some(plural) and @by_key.has(plural) {
+    fails
+  }
 
-  match @shortened_to(key) {
+  match @candidates(key) {
     [] => none
     [only] => only
     [first, second, ..] => fail Problem.ambiguous(first, second)
   }
+}
+
+// Returns each ingredient that the key may mean. "Pepper" is the vegetable's exact name too, so
+// only the spice can rival that.
+fn Pantry.candidates(self, key: Text) -> List<Size> {
+  plural = names.as_vegetable(key) else return @fitting(key)
+  if @by_key.get(plural) is some(vegetable)
+      and not @by_key.has(key)
+      and not @is_short_for_spice(key) {
+    return [vegetable]
+  }
+
+  @fitting(plural) + @fitting(key)
+}
+
+fn Pantry.is_short_for_spice(self, key: Text) -> Bool {
+  @by_word.get("pepper") is some(keys)
+    and keys.any(full => names.is_spice(full) and names.is_short_for(key, full))
+}
+
+// An ingredient with just this key wins over those that it's short for.
+fn Pantry.fitting(self, key: Text) -> List<Size> {
+  if @by_key.get(key) is some(ingredient) { [ingredient] } else { @shortened_to(key) }
 }
 
 // Returns the ingredients whose names this key is short for.
@@ -471,7 +494,7 @@ fn Pantry.add_batch(edit self, ingredient: Size, at: Size, total: Measure, sourc
         and @has_no_new_purchase()
         and @marks.get(at) is some(placed)
         and buys(placed.mark, total)
-        and @by_key.get(names.key(placed.mark.name)) == ingredient
+        and @by_key.get(placed.mark.key()) == ingredient
     }
 
   batch = @batches.size
@@ -520,7 +543,7 @@ fn Pantry.mention(edit self, ingredient: Size, at: Size, mark: Mark) -> Use {
 fn Pantry.kept_as(self, ingredient: Size, mark: Mark) -> List<Size> {
   claim every batch in result { @batches.get(batch)?.ingredient == ingredient }
 
-  key = names.key(mark.name)
+  key = mark.key()
   if names.without_treatment(key) is not none and not @by_key.has(key) {
     described = @kept_of(ingredient, aside => aside.is_described_by(key))
     if not described.is_empty() { return described }
@@ -612,7 +635,7 @@ fn Pantry.batch_for(self, ingredient: Size, mark: Mark, portion: Portion) -> Siz
 
 // Returns true for "the flour mixture", but not for something that's listed as "stuffing mixture".
 fn Pantry.calls_mixture(self, ingredient: Size, mark: Mark) -> Bool {
-  names.is_mixture(names.key(mark.name)) and not @shortened_to("mixture").has(ingredient)
+  names.is_mixture(mark.key()) and not @shortened_to("mixture").has(ingredient)
 }
 
 // Returns the batch that the mark's mixture is, or was made from. "The remaining" goes back to an

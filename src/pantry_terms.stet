@@ -119,9 +119,15 @@ spec fn fits_nothing(key: Text, by_key: Map<Text, Size>) -> Bool {
   not by_key.has(key) and every full, _ in by_key { not names.is_run_of(key, full) }
 }
 
-// True if the ingredient has just this key, or else no other has the key or the words of it.
+// True if the ingredient has just this key, or is the vegetable whose singular it is.
+spec fn is_named(key: Text, ingredient: Int, by_key: Map<Text, Size>) -> Bool {
+  by_key.get(key) == ingredient
+    or names.as_vegetable(key) is some(plural) and by_key.get(plural) == ingredient
+}
+
+// True if the ingredient has just this name, or else no other has the key or the words of it.
 spec fn is_only_fit(key: Text, ingredient: Int, by_key: Map<Text, Size>) -> Bool {
-  by_key.get(key) == ingredient or every full, other in by_key {
+  is_named(key, ingredient, by_key) or every full, other in by_key {
     if full == key or names.is_run_of(key, full) { other == ingredient }
   }
 }
@@ -134,7 +140,7 @@ spec fn has_no_rival(
   by_key: Map<Text, Size>,
   ingredients: [Ingredient],
 ) -> Bool {
-  by_key.get(key) == ingredient or every full, other in by_key {
+  is_named(key, ingredient, by_key) or every full, other in by_key {
     if (full == key or names.is_run_of(key, full))
         and ingredients.get(other) is some(rival)
         and rival.mark < at {
