@@ -1166,3 +1166,10 @@ test "a pepper's exact name still wins over a longer one, and its amounts are ad
   expect sheet.to_buy() == "6 red peppers; 2 tsp red pepper flakes"
   expect sheet.step().ends_with("all the red pepper (2)") and sheet.said().is_empty()
 }
+
+test "half sugar is half the sugar, but half lemon is half a lemon" {
+  sheet = doubled("Weigh [100 g sugar]. Add [half sugar], then [the remaining sugar].")
+  expect sheet.listed() == ["200 g sugar, divided"] and sheet.said().is_empty()
+  expect sheet.step().ends_with("Add half sugar (100 g), then the remaining sugar (100 g).")
+  expect doubled("Squeeze [1 lemon]. Slice [half lemon].").to_buy() == "3 lemons"
+}
