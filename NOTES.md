@@ -5,7 +5,6 @@
 - Should a sum on the list be rounded once, from the exact total? It adds up the amounts in the steps, so four `[1/2 lemon]` for 4 list as 4 lemons for 7, where 3½ would do. Rounding once would be closer, but the steps wouldn't add up to it.
 - Should using a whole amount that was set aside use it up? A mention takes nothing, so after "sift [100 g sugar] and set aside", `[the reserved sugar]` can be written twice with no notice. Only a portion is used up that way.
 - Should something that's first marked with "the" as it's set aside be flagged? It's taken as made along the way, like pasta water. So "chop [the parsley] and set aside", or a misspelled `[50 g of the buter]`, is left off the card's list with no notice.
-- Should a portion be known without "the"? `[half sugar]` and `[50 g of your sugar]` are new things to buy. Reading "your" as "the" would refuse `[200 g of your favourite pasta]`.
 - Should "Line a tin, then melt [100 g butter] and set aside" give a reminder? It gives none, since it's worded like "Grease a tin, then dust with [flour] and set aside".
 - Should a card that was edited by hand be kept? Each save replaces it with no warning, and the recipes `pie` and `pie.txt` share one.
 
@@ -37,6 +36,7 @@
 - A later mark may use any unbroken run of whole words from an earlier name, and a hyphenated word is one word. An ingredient with exactly that name wins. Otherwise, if the words fit two ingredients, the mark is flagged.
 - If a later mark's words fit nothing, a first word such as "melted" is dropped. So "the dried tomatoes" finds "tinned tomatoes", but "the unsalted butter" never finds "salted butter", and nor does "the rapeseed oil" find "olive oil".
 - A part with no name, such as `[the rest]` or `[the other half]`, takes nothing, and I'm told that it needs the ingredient's name. That holds even after "pecan halves", which `[the remaining halves]` does find.
+- A share in words straight before a name, as in `[half sugar]`, is a portion if the latest amount with that name is a weight or a volume. Otherwise it adds to the list. The name may be the end of an earlier one, so `[half sugar]` finds "caster sugar", but `[half lemon]` doesn't find "lemon juice".
 - A portion has to come after its amount. One that's flagged takes nothing.
 - "Another", "a further" and "an extra" add to the list, and with no number they add one.
 - "The other" and "the last" mean "the remaining", and "that", "this", "those" and "these" mean "the".

@@ -26,7 +26,8 @@ pub type Misread = time_or_heat | unclear_amount | vague_portion | no_name | sta
 
 // `quantity` is the range of `words` that a change of servings rewrites, and is empty if no
 // amount is written. `is_reserved` says that the mark names what was set aside, and `is_remainder`
-// that it names what's left of an amount.
+// that it names what's left of an amount. `bare_share` is the half of "half lemon", which is read
+// as a count until `bare_shares` settles it.
 pub data Mark {
   words: Text,
   meaning: Meaning,
@@ -34,6 +35,7 @@ pub data Mark {
   quantity: (Size, Size) = (0, 0),
   is_reserved: Bool = false,
   is_remainder: Bool = false,
+  bare_share: Fraction? = none,
 }
 
 // Words such as "the rest of the reserved", and the text that follows them.
@@ -116,7 +118,12 @@ fn Mark.interpret(edit self, words: Str) {
   text = added else after_any(words, fillers) else words
   if is_vague_portion(text) { fail Misread.vague_portion }
   if names.is_stand_in(names.without_note(text)) { fail Misread.stand_in }
-  if read_share(text) is some((share, rest)) { return @read_after_share(text, share, rest) }
+  if read_share(text) is some((share, rest)) {
+    @read_after_share(text, share, rest)
+    if added is not none { @bare_share = none }  // "An extra half onion" is never a portion.
+    return
+  }
+
   if is_reference(text) { return @read_reference(text, none) }
 
   if measure.read(text) is some((amount, rest)) { return @read_after_measure(text, amount, rest) }
@@ -155,6 +162,8 @@ fn Mark.read_after_share(edit self, text: Str, share: Fraction, after_share: Str
     counted = "one {after_any(rest, ["a", "an"]) else rest}"
     (one, after_one) = measure.read(counted) else panic("it begins with a number")
     amount = Measure { ..one, amount: one.amount.times(share) }
+    is_before_name = after_one.trim_start() == rest
+    if is_before_name and share.is_below(Fraction.of(1)) { @bare_share = share }
     return @read_after_measure(text, amount, text.last_bytes(after_one.size))
   }
 

@@ -1,5 +1,6 @@
 // A recipe as it's written: a title, a line that gives the servings, and then a step on each line.
 import unicode
+import ./bare_shares
 import ./fraction { Fraction }
 import ./marks { Mark }
 import ./measure
@@ -37,6 +38,7 @@ pub fn read(text: Str) -> Recipe {
     offset += line.size + 1
   }
 
+  bare_shares.settle(edit recipe.marks)
   recipe
 }
 

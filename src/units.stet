@@ -106,6 +106,11 @@ pub fn is_time_or_heat(text: Str) -> Bool {
       .any(word => time_and_heat_words.words().has(word))
 }
 
+// Returns true for a weight or a volume.
+pub fn Unit.is_bulk(self) -> Bool {
+  @family is not :counted or @singular == "fl oz" or is_weight_or_volume(@singular)
+}
+
 // Returns true for a unit that's sold in a size, as in "1 can tomatoes (400 g)".
 pub fn Unit.is_container(self) -> Bool {
   @singular is "can" | "tin" | "jar" | "bottle" | "bag" | "pack" | "packet" | "sachet" | "block"

@@ -1,0 +1,37 @@
+// Settles marks such as "half sugar" and "half lemon". Only the earlier marks can tell that the
+// first is a portion, and that the second is half of one more.
+import ./names
+import ./recipe { Placed }
+
+// The key of an earlier mark that has an amount, and whether that's a weight or a volume.
+data Measured { key: Text, is_bulk: Bool }
+
+pub fn settle(edit marks: List<Placed>) {
+  if marks.all(placed => placed.mark.bare_share is none) { return }
+
+  var earlier = List<Measured>()
+  for edit placed in marks {
+    edit mark = placed.mark
+    if mark.bare_share is some(share) and is_bulk(names.key(mark.name), earlier) {
+      mark.meaning = :portion(:of_total(share))
+      mark.quantity = (0, 0)
+    } else if mark.measure() is some(amount) {
+      earlier.push(Measured { key: mark.key(), is_bulk: amount.unit.is_bulk() })
+    }
+  }
+}
+
+// Returns true if the latest amount with this name is a weight or a volume. A name may be shortened
+// only to its end, so that half a lemon isn't taken from the lemon juice.
+fn is_bulk(written: Text, earlier: [Measured]) -> Bool {
+  var key = copy written
+  loop {
+    keys: List<Text> = [key, names.as_vegetable(key) else key]
+    endings = keys.map(name => " {name}")
+    found = earlier.last_where(measured => keys.has(measured.key))
+      else earlier.last_where(measured => endings.any(ending => measured.key.ends_with(ending)))
+    if found is some(measured) { return measured.is_bulk }
+
+    key = copy names.without_treatment(key) else return false
+  }
+}
