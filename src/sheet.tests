@@ -1206,3 +1206,13 @@ test "a share of a measure, or an extra one, still adds to what was weighed" {
   expect doubled("[1 cup milk] [half cup milk]").to_buy() == "3 cups milk"
   expect doubled("[90 g onion] [an extra half onion]").to_buy() == "180 g + 1 onion"
 }
+
+test "the card names what it took as made along the way" {
+  sheet = doubled(
+    "Chop [the parsley] and set aside. Boil [200 g pasta]. Reserve [100 ml of the pasta water]. Add [the reserved pasta water] and [the parsley]."
+  )
+  expect card.write(sheet)
+    .contains("- 400 g pasta\n\nMade as you go: parsley, pasta water\n\nMethod\n")
+  expect sheet.listed() == ["400 g pasta"] and sheet.said().is_empty()
+  expect not card.write(doubled("Boil [200 g pasta].")).contains("Made as you go")
+}
