@@ -88,3 +88,31 @@ test "any method makes a card, and is flagged alike at any servings" (
   expect scaled.notices.map(notice => copy notice.marks)
     == Sheet.new(written, none).notices.map(notice => copy notice.marks)
 }
+
+const foods: List<Text> = ["parsley", "stock", "trout"]
+
+const wordings: List<Text> = [
+  "", "9 g ", "the ", "half ", "half the ", "9 g of the ", "the reserved ", "2-3 ",
+]
+
+const sentences: List<Text> = ["Add _.", "Chop _ and set aside.", "Reserve _."]
+
+type Choices = List<(u8, u8, u8)> where it.size <= 8
+
+test "whatever is marked is named above the method, or has a notice of a mistake" (
+  choices: Choices,
+) {
+  lines = choices.map(((food, wording, sentence)) => {
+    mark = "[{wordings[wording % wordings.size]}{foods[food % foods.size]}]"
+    sentences[sentence % sentences.size].replace("_", mark)
+  })
+
+  sheet = Sheet.new(recipe.read("Serves 4\n{lines.join("\n")}"), 8)
+  card = write(sheet)
+  for at, (food, _, _) in choices {
+    is_flagged = sheet.notices.any(notice => notice.is_mistake and notice.step == at)
+    if not is_flagged {
+      expect card.cut_text("Method\n").0.contains(foods[food % foods.size])
+    }
+  }
+}
