@@ -4,7 +4,6 @@
 - The spec doesn't say how far a "friendly" fraction may be from the exact amount. Are the sizes that count as small, under "Other rules", the right ones? They let 1⅛ eggs become 1¼, but keep 1⅛ packed cups as it is.
 - Should a sum on the list be rounded once, from the exact total? It adds up the amounts in the steps, so four `[1/2 lemon]` for 4 list as 4 lemons for 7, where 3½ would do. Rounding once would be closer, but the steps wouldn't add up to it.
 - Should using a whole amount that was set aside use it up? A mention takes nothing, so after "sift [100 g sugar] and set aside", `[the reserved sugar]` can be written twice with no notice. Only a portion is used up that way.
-- Should something that's first marked with "the" as it's set aside be flagged? It's taken as made along the way, like pasta water. So "chop [the parsley] and set aside", or a misspelled `[50 g of the buter]`, is left off the card's list with no notice.
 - Should "Line a tin, then melt [100 g butter] and set aside" give a reminder? It gives none, since it's worded like "Grease a tin, then dust with [flour] and set aside".
 - Should a card that was edited by hand be kept? Each save replaces it with no warning, and the recipes `pie` and `pie.txt` share one.
 
@@ -22,6 +21,7 @@
 11. Scaling a mark changes its amount, its unit and the ending of the thing that's counted, and none of my other words.
 12. I'm never shown one ingredient's amount as the amount of a mixture.
 13. Adding more of an ingredient never clears the reminder for something that I set aside.
+14. Every ingredient that I mark is named on the card above the method, or has a notice.
 
 ## Other rules
 - If an ingredient is measured twice, "half the sugar" is half of the latest amount.
@@ -52,7 +52,7 @@
 - A share of "the flour mixture" has no amount in a step, the side panel or a notice, and doesn't make the flour "divided". A notice of too much, or of some left over, gives a share of the mixture. Once a share is taken, the rest has no amount either, even as "the remaining flour".
 - If the flour was divided by name first, its mixture holds the portion that was set aside as a mixture, or else the latest portion that wasn't set aside. With no such portion, or if it's first called "the remaining flour mixture", it holds all that's left, which the side panel gives as "the rest".
 - A measured part of a mixture is scaled, takes nothing and clears no reminder, and I'm asked for a share. With no "the", `[250 g flour mixture]` is something to buy, like "stuffing mixture", and is an ordinary ingredient.
-- Something that's first marked with "the" as it's set aside, such as "the pasta water", is made along the way. The side panel says so, and the card's list leaves it out.
+- Something that's first marked with "the" as it's set aside, such as "the pasta water", is made along the way. The side panel says so, and the card names it below the ingredients, after "Made as you go", in order of first use. If an amount of it is bought too, it's on the list instead.
 - At the original servings nothing is rounded, so a third of 100 g is 33⅓ g. At others an amount moves by at most 4%, or by up to a quarter if it's small for its unit, so that 1¾ pinches become 2, and ⅞ of a lemon becomes 1. Nothing is rounded to zero. The parts of a reserved portion are rounded from that portion as it's shown, and a sum on the list adds up the amounts as they're shown.
 - An amount is small for its unit if its exact size is under 3 g, 3 ml, 1½ tsp or 1½ oz; under 12 pinches, dashes, drops, splashes, knobs or handfuls; under ¼ of a fl oz, a pint, a quart, a gallon, a stick, a dozen or a measure such as a packed cup; or under 3 of anything else. A total, each portion and what's left are each judged by their own size, in the unit that the total was measured in.
 - Where a count would come straight before another figure, on the list or in a scaled step, an "x" goes between them, as in "2 x 400 g cans". At the original servings a step keeps my words.

@@ -14,6 +14,7 @@ pub fn write(sheet: Sheet) -> Text {
   sections = [
     heading.join("\n"),
     section("Ingredients", ingredients(sheet), "\n"),
+    made_as_you_go(sheet),
     section("Method", steps(sheet), "\n\n"),
     // A card whose amounts don't add up mustn't look as if they did.
     section("To check", sheet.notices.map(notice => hanging("! ", notice.text())), "\n"),
@@ -25,6 +26,11 @@ fn ingredients(sheet: Sheet) -> List<Text> {
   sheet.items.filter(item => item.is_bought).map(item => {
     hanging("- ", if item.parts.is_empty() { item.text() } else { "{item.text()}, divided" })
   })
+}
+
+fn made_as_you_go(sheet: Sheet) -> Text {
+  names = sheet.items.filter(item => not item.is_bought).map(item => copy item.name)
+  if names.is_empty() { "" } else { hanging("Made as you go: ", names.join(", ")) }
 }
 
 fn steps(sheet: Sheet) -> List<Text> {
