@@ -1216,3 +1216,14 @@ test "the card names what it took as made along the way" {
   expect sheet.listed() == ["400 g pasta"] and sheet.said().is_empty()
   expect not card.write(doubled("Boil [200 g pasta].")).contains("Made as you go")
 }
+
+test "oven chips and day-old rolls are food" {
+  sheet = doubled(
+    "Add [4 oven chips], [4 oven-ready lasagne sheets] and [2 day-old rolls]. Chill for [2 days], and bake at [200 fan]."
+  )
+  expect sheet.listed() == ["8 oven chips", "8 oven-ready lasagne sheets", "4 day-old rolls"]
+  expect sheet.step().ends_with("4 day-old rolls. Chill for 2 days, and bake at 200 fan.")
+  expect sheet.said() == ["2 days", "200 fan"].map(
+    words => "“{words}” is a time or a temperature, so it isn't scaled. It needs no brackets."
+  )
+}
