@@ -1227,3 +1227,28 @@ test "oven chips and day-old rolls are food" {
     words => "“{words}” is a time or a temperature, so it isn't scaled. It needs no brackets."
   )
 }
+
+test "a word of time or heat that describes a food is like any other word" {
+  word = each("oven", "Oven-Ready", "oven-baked", "day-old", "week-old", "large day-old")
+  expect_counted("{word} ", "roll", "rolls", note: each("", ", split", " for the oven"))
+  expect doubled("[4 {word} rolls] [1 of the {word} rolls] [the other 3 {word} rolls]")
+    .said()
+    .is_empty()
+  expect is_refused("2 buns plus 4 {word} rolls") and is_refused("200 g bread (4 {word} rolls)")
+}
+
+test "a time or a temperature is left alone, whatever words follow it" {
+  start = each(
+    "200 oven",
+    "90 in the oven",
+    "180 fan oven",
+    "40 C oven",
+    "2 days",
+    "a 10 minute",
+    "5 oven minutes",
+  )
+  words = start + each("", " setting", " ahead", " or so", " until golden", ", covered")
+  sheet = doubled("[{words}]")
+  expect sheet.step() == words and sheet.items.is_empty()
+  expect sheet.said() is [message] and message.contains("is a time or a temperature")
+}
