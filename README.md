@@ -57,6 +57,8 @@ A length between a count and the name is a size too. Write `[2 x 1/2 inch slices
 
 **An amount that doesn't begin its mark** is flagged in the same way, in figures or in words, as in `[juice of half a lemon]`, `[flour (120 g)]` or `[eggs, 2]`. Write `juice of [half a lemon]`. Vague words such as "a few" or "a couple" are no amount, and are never scaled.
 
+**A time or a temperature** is a count with a word such as "minutes", "days", "fan" or "oven" in its name. It's flagged, and is neither listed nor scaled. But with a count under 50, "oven", "oven-…" and "…-old" only describe the word after them, so `[4 oven chips]`, `[4 oven-ready lasagne sheets]` and `[2 day-old rolls]` are food. The limit is that `[50 oven chips]`, `[2 day old rolls]` and `[2 minute steaks]` are still flagged, and that `[12 year-old whisky]` is twelve of something.
+
 **A vague portion** is flagged as needing an amount, and takes nothing. That's `[some of the sugar]`, `[most of the sugar]`, or any other part of an earlier ingredient that has no share, count or known unit, such as `[a spoonful of the sugar]`.
 
 **These words set something aside,** and no others do:

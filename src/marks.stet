@@ -41,6 +41,8 @@ pub data Mark {
 // Words such as "the rest of the reserved", and the text that follows them.
 data Reference { rest: Str, is_remainder: Bool = false, is_reserved: Bool = false }
 
+const coolest_oven = 50  // in °C
+
 const fillers: List<Text> = ["about", "roughly"]
 const additions: List<Text> = ["another", "a further", "an extra"]
 const pointers: List<Text> = ["the", "that", "this", "those", "these"]
@@ -197,7 +199,7 @@ fn Mark.read_after_measure(edit self, text: Str, amount: Measure, rest: Str) {
 
 // Says why a measure mustn't be scaled, given the text that follows it.
 fn measure_problem(amount: Measure, rest: Str) -> Misread? {
-  if amount.unit == units.item and units.is_time_or_heat(names.without_note(rest)) {
+  if amount.unit == units.item and is_time_or_heat(amount.amount, names.without_note(rest)) {
     return :time_or_heat
   }
 
@@ -212,6 +214,12 @@ fn measure_problem(amount: Measure, rest: Str) -> Misread? {
   } else {
     none
   }
+}
+
+// A number that an oven could be set to never counts food, so "200 oven setting" isn't scaled.
+fn is_time_or_heat(count: Fraction, name: Str) -> Bool {
+  if not count.is_below(Fraction.of(coolest_oven)) { return units.is_time_or_heat(name) }
+  units.is_time_or_heat(units.without_food_words(name))
 }
 
 // Returns true for the "to 3" or the "– three" that makes a range of the number before it.

@@ -106,6 +106,24 @@ pub fn is_time_or_heat(text: Str) -> Bool {
       .any(word => time_and_heat_words.words().has(word))
 }
 
+// Drops each word of time or heat that describes the word after it, as in "oven chips", "oven-ready
+// sheets" or "day-old rolls".
+pub fn without_food_words(text: Str) -> Text {
+  words = text.split(' ').list()
+  var kept = List<Str>()
+  for at, word in words {
+    if at == words.size - 1 or not describes_food(word) { kept.push(word) }
+  }
+
+  kept.join(" ")
+}
+
+fn describes_food(word: Str) -> Bool {
+  lower = word.lower_ascii()
+  (lower.cut('-').0 == "oven" or lower.ends_with("-old"))
+    and lower.chars.all(c => unicode.is_letter(c) or c == '-')
+}
+
 // Returns true for a weight or a volume.
 pub fn Unit.is_bulk(self) -> Bool {
   @family is not :counted or @singular == "fl oz" or is_weight_or_volume(@singular)

@@ -149,7 +149,7 @@ fn counts_containers(unit: Unit, rest: Str) -> Bool {
 }
 
 fn read_terms(text: Str) -> List<Term> {
-  lower = unicode.lower(text).replace("half and half", "half-and-half")
+  lower = unicode.lower(units.without_food_words(text)).replace("half and half", "half-and-half")
   var terms = List<Term>(), rest = lower.trim_start()
   while not rest.is_empty() {
     (word, after_word) = read_word(rest)
