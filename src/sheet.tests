@@ -1252,3 +1252,15 @@ test "a time or a temperature is left alone, whatever words follow it" {
   expect sheet.step() == words and sheet.items.is_empty()
   expect sheet.said() is [message] and message.contains("is a time or a temperature")
 }
+
+fn yield_for(line: Str, servings: Servings) -> Text? {
+  Sheet.new(recipe.read(line), servings).yield_line
+}
+
+test "one loaf and one knife have their endings" {
+  expect yield_for("Makes 1 loaf", 2) == "Makes 2 loaves"
+
+  sheet = Sheet.new(recipe.read("Makes 2 loaves\nUse [2 knives]."), 1)
+  expect sheet.yield_line == "Makes 1 loaf"
+  expect sheet.listed() == ["1 knife"] and sheet.step() == "Use 1 knife."
+}
