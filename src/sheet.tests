@@ -1264,3 +1264,36 @@ test "one loaf and one knife have their endings" {
   expect sheet.yield_line == "Makes 1 loaf"
   expect sheet.listed() == ["1 knife"] and sheet.step() == "Use 1 knife."
 }
+
+test "what a recipe makes agrees with its count, and no other word changes" {
+  (one, several) = each(
+    ("large Loaf", "large Loaves"),
+    ("meatloaf", "meatloaves"),
+    ("marzipan knife", "marzipan knives"),
+    ("pasty", "pasties"),
+    ("jar of jam", "jars of jam"),
+    ("litre soup", "litres soup"),
+    ("pound of fudge", "pounds of fudge"),
+    ("kg jam", "kg jam"),
+    ("L", "L"),
+    ("dozen buns", "dozen buns"),
+    ("", ""),
+  )
+  after = each(
+    "",
+    ".",
+    ", sliced",
+    " (small)",
+    " for the table",
+    " as a starter",
+    " per person",
+    " - freezes well",
+  )
+  verb = each("Makes", "makes:")
+  (single, pair) = ("{verb} 1 {one}".trim_end() + after, "{verb} 2 {several}".trim_end() + after)
+  expect yield_for(single, 2) == pair and yield_for(pair, 1) == single
+  expect yield_for(single, 1) == single and yield_for(pair, 3) == pair.replace("2", "3")
+}
+
+expect yield_for("Makes 2 loaf", 3) == "Makes 3 loaf"
+expect yield_for("Serves 1 generously", 2) == "Serves 2 generously"
