@@ -56,6 +56,7 @@
 - At the original servings nothing is rounded, so a third of 100 g is 33⅓ g. At others an amount moves by at most 4%, or by up to a quarter if it's small for its unit, so that 1¾ pinches become 2, and ⅞ of a lemon becomes 1. Nothing is rounded to zero. The parts of a reserved portion are rounded from that portion as it's shown, and a sum on the list adds up the amounts as they're shown.
 - An amount is small for its unit if its exact size is under 3 g, 3 ml, 1½ tsp or 1½ oz; under 12 pinches, dashes, drops, splashes, knobs or handfuls; under ¼ of a fl oz, a pint, a quart, a gallon, a stick, a dozen or a measure such as a packed cup; or under 3 of anything else. A total, each portion and what's left are each judged by their own size, in the unit that the total was measured in.
 - Where a count would come straight before another figure, on the list or in a scaled step, an "x" goes between them, as in "2 x 400 g cans". At the original servings a step keeps my words.
+- When the count on a "Makes" line moves to or from one, the thing that's counted gets its ending, as in a mark. A unit such as "kg" or "dozen" gets none, and a "Serves" line keeps its words.
 - The editor always shows the amounts as written. Editing the "Serves" line says what they're for, and scales nothing.
 - A card is saved even if there are notices, and lists them under "To check". Each save replaces the card, unless a link makes it the recipe's own file.
 - If another program has changed the recipe's file, the first save is refused, and the second replaces it.

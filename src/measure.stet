@@ -109,7 +109,7 @@ pub fn read_filled_unit(text: Str) -> (Unit, Str)? {
   (try units.filled(fill, word), rest.trim_prefix("."))
 }
 
-fn read_unit(text: Str) -> (Unit, Str)? {
+pub fn read_unit(text: Str) -> (Unit, Str)? {
   if read_filled_unit(text) is some(found) { return found }
 
   (word, rest) = next_word(text)

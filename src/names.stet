@@ -10,7 +10,9 @@ import ./units
 const irregular: List<(Text, Text)> = [
   ("leaf", "leaves"),
   ("loaf", "loaves"),
+  ("meatloaf", "meatloaves"),
   ("half", "halves"),
+  ("knife", "knives"),
   ("chilli", "chillies"),
   ("chili", "chilies"),
   ("cookie", "cookies"),

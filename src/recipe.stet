@@ -4,6 +4,7 @@ import ./bare_shares
 import ./fraction { Fraction }
 import ./marks { Mark }
 import ./measure
+import ./names
 import ./numbers
 import ./units
 
@@ -29,6 +30,11 @@ pub data Recipe {
 }
 
 const digits = ascii_set("0123456789")
+
+// These end the thing that a "Makes" line counts, and may come straight after its number.
+const remark_starts: List<Text> = [
+  ".", "!", ";", ":", " (", " - ", " – ", " — ", " as ", " for ", " per ", " each",
+]
 
 // Any text is a recipe, since it's read after every key.
 pub fn read(text: Str) -> Recipe {
@@ -71,6 +77,28 @@ fn read_yield(line: Str) -> Yield? {
   (whole, _) = try measure.read(number)
   if whole.amount != Fraction.of(u64(count)).times(Fraction.of(whole.unit.size)) { return none }
   Yield { verb, count, rest }
+}
+
+// Returns the line for this count. What it makes gets its ending if the count moves to or from one.
+pub fn Yield.line_for(self, count: Servings) -> Text {
+  is_plural = count > 1
+  if is_plural == (@count > 1) or not @verb.lower_ascii().starts_with("makes") {
+    return "{@verb} {count}{@rest}"
+  }
+
+  counted = @counted_words()
+  "{@verb} {count}{names.inflect(counted, is_plural)}{@rest[counted.size..]}"
+}
+
+// Returns the start of `rest` that says what's counted. In "2 litres soup" that's the unit, and
+// it's empty for a unit that takes no ending, such as "kg" or "dozen".
+fn Yield.counted_words(self) -> Str {
+  var words = @rest[..]
+  for start in remark_starts { words = words.cut_text(start).0 }
+
+  (unit, after) = measure.read_unit(words) else return words
+  written = words[..words.size - after.size]
+  if unit.takes_ending(written.trim().lower_ascii()) { written } else { "" }
 }
 
 fn has_number(text: Str) -> Bool {

@@ -68,9 +68,7 @@ pub fn Sheet.new(recipe: Recipe, servings: Servings?) -> Sheet {
   amounts = Amounts.new(recipe, followed, servings)
   Sheet {
     title: recipe.title,
-    yield_line: recipe.yield.map(
-      written => "{written.verb} {servings else written.count}{written.rest}"
-    ),
+    yield_line: recipe.yield.map(written => written.line_for(servings else written.count)),
     items: shopping.list(recipe, followed, amounts),
     steps: method.write(recipe, followed, amounts),
     notices: notices.list(recipe, followed, amounts),

@@ -124,6 +124,11 @@ fn describes_food(word: Str) -> Bool {
     and lower.chars.all(c => unicode.is_letter(c) or c == '-')
 }
 
+// Returns true if this way to spell the unit has a plural, as "gram" has but "g" hasn't.
+pub fn Unit.takes_ending(self, spelling: Str) -> Bool {
+  spelling is not "l" | "tbs" and (spelling != @singular or spelling != @plural)
+}
+
 // Returns true for a weight or a volume.
 pub fn Unit.is_bulk(self) -> Bool {
   @family is not :counted or @singular == "fl oz" or is_weight_or_volume(@singular)
