@@ -1,11 +1,7 @@
 # Notes
 
 ## Open questions about the spec
-- The spec doesn't say how far a "friendly" fraction may be from the exact amount. Are the sizes that count as small, under "Other rules", the right ones? They let 1⅛ eggs become 1¼, but keep 1⅛ packed cups as it is.
-- Should a sum on the list be rounded once, from the exact total? It adds up the amounts in the steps, so four `[1/2 lemon]` for 4 list as 4 lemons for 7, where 3½ would do. Rounding once would be closer, but the steps wouldn't add up to it.
-- Should using a whole amount that was set aside use it up? A mention takes nothing, so after "sift [100 g sugar] and set aside", `[the reserved sugar]` can be written twice with no notice. Only a portion is used up that way.
-- Should "Line a tin, then melt [100 g butter] and set aside" give a reminder? It gives none, since it's worded like "Grease a tin, then dust with [flour] and set aside".
-- Should a card that was edited by hand be kept? Each save replaces it with no warning, and the recipes `pie` and `pie.txt` share one.
+There are none.
 
 ## Rules that must always hold
 1. The portions of a divided ingredient, with whatever is left, add up exactly to its total. That's true of the rounded amounts that I'm shown, too.

@@ -5,7 +5,7 @@ A full-screen recipe editor for the terminal. Write the method in sentences, wit
     stet build
     tmp/main examples/plum-crumble.txt
 
-Name a new file to start a recipe, or none to use recipe.txt. Saving writes the recipe as you typed it, and beside it the card for the chosen servings, such as plum-crumble.card.txt. Only ".txt" is dropped from the name, so the card of pie.v2 is pie.v2.card.txt.
+Name a new file to start a recipe, or none to use recipe.txt. Saving writes the recipe as you typed it, and beside it the card for the chosen servings, such as plum-crumble.card.txt. Only ".txt" is dropped from the name, so the card of pie.v2 is pie.v2.card.txt, but pie and pie.txt share one. Each save replaces the card, with any changes that you made to it by hand. A card has ordinary permissions, even if its recipe is private.
 
 ## Writing a recipe
 The first line that begins with `#` is the title, and the first like `Serves 4` or `Makes 12 buns` gives the servings. That needs one whole number and no other, so `Serves 4 to 6`, `Makes 1½ litres` and `Makes 20 cm cake` don't count. Every other line is a step.
@@ -17,11 +17,13 @@ The first line that begins with `#` is the title, and the first like `Serves 4` 
 | `[1 heaped tbsp flour]`, `[1 packed cup brown sugar]` | use a measure that's never converted |
 | `[1 onion, chopped]`, `[1 onion finely chopped]` | add a note, which isn't listed |
 | `[a 400 g can of tomatoes]`, `[a 3 cm piece of ginger]` | count something of a size, as in "2 x 400 g cans" |
-| `[half the sugar]`, `[two thirds of the milk]`, `[50 g of the sugar]` | take a portion of an amount that you gave earlier |
+| `[half the sugar]`, `[half sugar]`, `[two thirds of the milk]`, `[50 g of the sugar]` | take a portion of an amount that you gave earlier |
 | `[the remaining flour]`, `[half the remaining flour]`, `[the other two eggs]` | take from what's left |
 | `[the remaining two thirds of the sugar]`, `[the last third of the sugar]` | take that share of the total from what's left |
 | `[half of 200 g sugar]` | give the total and take a portion at once |
 | `[the butter]` | mention it again, and take nothing |
+| `[butter]` | add some more, which is listed as "+ extra" |
+| `[half the flour mixture]`, `[the remaining flour mixture]` | take a share of what the flour went into, with no amount shown |
 | `set aside [50 g of the sugar]`, `melt [100 g butter] and set aside` | be reminded until it's used again |
 | `[the reserved sugar]`, `[half the reserved sugar]` | use what you set aside |
 | `[the melted butter]`, `[half the melted butter]` | do the same, if you said to melt it as you set it aside |
@@ -66,6 +68,18 @@ A length between a count and the name is a size too. Write `[2 x 1/2 inch slices
 - "reserve" and "reserving"
 - "keep", "keeping", "hold" or "holding" with "back", as in `keep back [2 eggs]` or `keep [a quarter of the cheese] back`. Only what's kept may come between them, so "keep warm, then pour it back" sets nothing aside
 
+A sentence that begins with "grease" or "line" sets aside only the marks that it names, so `Line a tin, then melt [100 g butter] and set aside` gives no reminder. Mentioning a whole amount that was set aside clears its reminder, but doesn't use it up. So after `sift [100 g sugar] and set aside`, `[the reserved sugar]` can be written twice with no notice.
+
+**Something that's first marked with "the" as it's set aside** is taken as made along the way, even if it's parsley. The card names it below the ingredients, after "Made as you go".
+
+**A mixture** is known only by that word, at the end of the name. Until a share has been taken by that name, `[half the flour]` is half the flour's own weight, whatever it was mixed with.
+
+**These give no notice:**
+- "Your" isn't "the", so `[50 g of your sugar]` is something new to buy
+- `[2 L eggs]` is two litres of eggs
+- `[1 500 g flour]` is one of something that weighs 500 g
+- `[2 eggs with 1 yolk]` has its eggs scaled, but not its yolk
+
 ## Keys
 | Key | What it does |
 |-|-|
@@ -83,6 +97,7 @@ The proofs begin once your words have been read into marks, and end before amoun
 - The portions of a divided amount and what's left add up exactly to its total, both before rounding and after it. The steps and the list's sums use those same rounded amounts.
 - Each amount in a step, whether it's read from a mark or worked out from a share, is the written one times the ratio of the servings. It's within 4% of that, or within a quarter if it's small for its unit as NOTES.md defines, and so is never zero. At the original servings it's exact.
 - The one exception is what's taken from a portion that was set aside. It's held to the same limits, but as a share of the amount that was shown for that portion.
+- No amount is worked out in a step for a share of something that's been found to be a mixture. Finding that, and keeping amounts out of the side panel and the notices, is only tested.
 - Nothing is rounded if one of a unit's friendly steps fits exactly. Otherwise, if some step keeps every part within 4%, no later step is used, unless it's exact. Which steps a unit has is only tested.
 - Scaling changes no word of a step outside its brackets, nor a bracketed time or temperature once it's recognized as one.
 - Inside a mark, scaling replaces the amount, may add an "x", and changes one other word at most, and that only after a bare count. That this word is the noun, and gets the right ending, is only tested.
@@ -90,9 +105,9 @@ The proofs begin once your words have been read into marks, and end before amoun
 
 **Portions and notices**
 - Each mark is either accepted or has a notice of a mistake, and never both. A mark that's found to have an unclear or second amount always has one. Noticing such amounts is only tested.
-- An accepted portion takes just the weight or the share that it asks for, and no more than remains. It's refused as too much only if it's more than remains of the amount that it's taken from. Choosing that amount is only tested: among several of one ingredient, between what was set aside and the rest, and once a mixture has been used. So are the size of a share of a reserved part, such as `[half the melted butter]`, and the refusal of a second `[the reserved sugar]`.
-- A later mark is never given one ingredient when its words are also a run of whole words in another earlier name, unless the first has exactly that name. Telling that two spellings are one name, and dropping a word such as "melted" to find a match, are only tested.
-- Whatever is found to be set aside gets a notice, unless a later mark uses it or is itself refused. A new amount doesn't count as using it, and nor does another part of the same ingredient when a portion was set aside. But a bare `[salt]` counts as using any whole amount of salt that was set aside, and whatever it was mixed with. Any part of a divided amount that's left over gets a notice too. Finding the words that set something aside, and which later words mean it, is only tested.
+- An accepted portion takes just the weight or the share that it asks for, and no more than remains. It's refused as too much only if it's more than remains of the amount that it's taken from. Choosing that amount is only tested: among several of one ingredient, between what was set aside and the rest, for a mixture, and once a mixture has been used. So are the size of a share of a reserved part, such as `[half the melted butter]`, and the refusal of a second `[the reserved sugar]`.
+- A later mark is never given one ingredient when its words are also a run of whole words in another earlier name, unless the first has exactly that name. Telling that two spellings are one name, telling peppers from pepper, and dropping a word such as "melted" to find a match, are only tested.
+- Whatever is found to be set aside gets a notice, unless a later mark uses it or is itself refused. A mark that's read as a new amount or as a bare name never counts as using it, even if it's refused. Nor does another part of the same ingredient when a portion was set aside. Any part of a divided amount that's left over gets a notice too. Finding the words that set something aside, and which later words mean it, is only tested.
 
 **The shopping list**
 - It has one item for each name, in the order of first use. Every accepted mark has its item, and a new amount is always accepted unless its name reads like a part of something, as "spoonful of the sugar" does.
@@ -109,4 +124,4 @@ The proofs begin once your words have been read into marks, and end before amoun
 - A fraction is reduced by a true divisor.
 
 ## What's only tested
-Besides what's named above: finding the brackets and the "Serves" line, reading marks, which units convert to which, writing amounts and notices in words, the card's layout and the screen. src/cook.tests compares generated methods, from their words to their sheet, with a plain model. test/terminal.py checks that the terminal is put back as it was after each way to quit, and after SIGTERM, SIGINT, SIGHUP and SIGQUIT.
+Besides what's named above: finding the brackets and the "Serves" line, reading marks, which units convert to which, writing amounts and notices in words, the ending on a "Makes" line, that the card names every ingredient, the card's layout and the screen. src/cook.tests compares generated methods, from their words to their sheet, with a plain model. test/terminal.py checks that the terminal is put back as it was after each way to quit, and after SIGTERM, SIGINT, SIGHUP and SIGQUIT.
