@@ -46,3 +46,18 @@ test "the advice for something that's set aside clears its notice" {
     == ["Step 1: set aside and never used again: the {name}. Use it as [the reserved {name}]."]
   expect said("{text} Add [the reserved {name}].").is_empty()
 }
+
+test "so does the advice for part of a mixture, whether or not all of it was set aside" {
+  start = "Mix [200 g flour] with [1 egg]{each("", " and set aside")}."
+  text = "{start} Reserve [a third of the flour mixture]. Add [the remaining flour mixture]."
+  expect said(text) is [notice] and notice.ends_with("Use it as [the reserved flour mixture].")
+
+  part = each("", "all ", "the rest of ")
+  expect said("{text} Add [{part}the reserved flour mixture].").is_empty()
+}
+
+test "and the advice for one pepper, though there's the spice too" {
+  text = "Slice [1 pepper] and set aside. Season with [pepper]."
+  expect said(text) is [notice] and notice.ends_with("Use it as [the reserved peppers].")
+  expect said("{text} Add [the reserved peppers].").is_empty()
+}
