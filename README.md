@@ -33,6 +33,8 @@ Your words are read by short lists of English words, so unusual wording can be m
 
 **A shortened name** may be any unbroken run of whole words from an earlier one, as "the chicken" is from "boneless chicken thighs". If it fits two ingredients, and is the exact name of neither, the mark is flagged and takes nothing. So is a mark with no name, such as `[the rest]`. Leave out a size that begins the name, and write `[the ginger]`, since the 3 cm of `[the 3 cm piece of ginger]` is read as an amount.
 
+**With both peppers and pepper,** `[the pepper]` is flagged. Write `[the peppers]` for the vegetable, even if there's one, and give the spice a name of its own, such as "black pepper".
+
 **Words of preparation** at the end of a name are a note. Put a comma before any that aren't here, or they're listed as part of the name, and the wrong word may be made plural, or none. These are known:
 - baked, beaten, blanched, boiled, bruised, chilled, chopped, cleaned, cooked, cooled, cored, cracked, crumbled, crushed, cubed, defrosted, deseeded, deveined, diced, divided, drained, dried, flaked, fried, grated, grilled, ground, halved, hulled, juiced, julienned, mashed, melted, minced, peeled, pitted, poached, pureed, puréed, quartered, rinsed, roasted, scrubbed, seeded, separated, shaved, shelled, shredded, sieved, sifted, skinned, sliced, smashed, snipped, soaked, softened, split, squeezed, steamed, stoned, thawed, toasted, torn, trimmed, warmed, washed, whipped, whisked, zested
 - beside one of those: coarsely, diagonally, evenly, finely, freshly, gently, lightly, loosely, roughly, slightly, thickly, thinly, very, well, fine, thin, hard, soft, up, crosswise, lengthways, lengthwise, "and", "&", "or" and "then"

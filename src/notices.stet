@@ -87,7 +87,7 @@ fn message(flag: Flag, recipe: Recipe, pantry: Pantry, amounts: Amounts) -> Text
     :never_used(marks) => {
       is_mixture =
         marks.any(at => pantry.uses[at]?.ingredient != pantry.uses[flag.mark]?.ingredient)
-      name = if is_mixture { "{mark.name} mixture" } else { copy mark.name }
+      name = mark.distinct_name() + if is_mixture { " mixture" } else { "" }
       "set aside and never used again: the {name}. Use it as [the reserved {name}]."
     }
   }

@@ -545,7 +545,11 @@ fn Pantry.kept_as(self, ingredient: Size, mark: Mark) -> List<Size> {
 
   key = mark.key()
   if names.without_treatment(key) is not none and not @by_key.has(key) {
-    described = @kept_of(ingredient, aside => aside.is_described_by(key))
+    may_mean_part = mark.is_reserved and names.is_mixture(key)
+    described = @kept_of(ingredient, aside => {
+      aside.is_described_by(key) or may_mean_part and aside.marks.any(at => @takes_from_mixture(at))
+    })
+
     if not described.is_empty() { return described }
   }
 
