@@ -47,3 +47,5 @@ test "a fraction of something else isn't added to the unit before it" {
   text = "1 cup{rest}"
   expect read(text) == (Measure { amount: Fraction.of(240), unit: units.cup }, rest)
 }
+
+expect write_share(Fraction.of(1)) == "all" and write_share(Fraction.of(2)) == "2 lots"

@@ -1297,3 +1297,10 @@ test "what a recipe makes agrees with its count, and no other word changes" {
 
 expect yield_for("Makes 2 loaf", 3) == "Makes 3 loaf"
 expect yield_for("Serves 1 generously", 2) == "Serves 2 generously"
+
+test "the other half of a mixture is what's left once half was taken by name" {
+  start = "{flour_and_cocoa}. Add [half the flour]."
+  expect doubled("{start} Add [the other half of the flour mixture].").said().is_empty()
+  expect doubled("{start} Add [the last quarter of the flour mixture].").said()
+    == ["half of the flour mixture is left over, and never used."]
+}
