@@ -41,6 +41,7 @@ pub fn write_share(share: Fraction) -> Text {
     }
   }
 
+  if Fraction.of(1).is_below(share) { return "{numbers.write(share)} lots" }
   if share == Fraction.of(1) { "all" } else { "{share.top.decimal()}/{share.bottom.decimal()}" }
 }
 

@@ -318,7 +318,8 @@ fn Pantry.apply(edit self, at: Size, mark: Mark, is_set_aside: Bool) -> Use {
 
       // "Half the melted butter" is half of what was melted, unlike "the reserved half".
       if portion is :of_total(share) and not mark.is_reserved {
-        @take_portion(ingredient, part, at, :of_reserved(share))
+        of_part = if mark.is_remainder { @share_of_rest(part, at, share) } else { share }
+        @take_portion(ingredient, part, at, :of_reserved(of_part))
       } else {
         @take_portion(ingredient, part, at, portion)
       }
@@ -710,6 +711,14 @@ fn Pantry.take_rest(edit self, batch: Size, at: Size) -> PortionId {
   if not taken.division.take_share(left) { panic("what's left is never too much") }
   taken.takers.push(at)
   PortionId { batch, index: taken.takers.size - 1 }
+}
+
+// If the part is the rest that this very mark took, as "the other half of the flour mixture" may,
+// then its share was of the whole amount.
+fn Pantry.share_of_rest(self, part: Size, at: Size, share: Fraction) -> Fraction {
+  :reserved(id) = @batches[part].source else return share
+  whole = @batches[id.batch]
+  if whole.takers[id.index] == at { share.over(whole.division.share_of(id.index)) } else { share }
 }
 
 fn Pantry.reserve_of(self, id: PortionId) -> Size? {
