@@ -61,6 +61,13 @@ const phrases: List<Text> = [
   "[the reserved sugar]",
   "[half the reserved sugar]",
   "[the melted sugar]",
+  "[half sugar]",
+  "[the sugar mixture]",
+  "[half the sugar mixture]",
+  "[the other half of the sugar mixture]",
+  "[the remaining sugar mixture]",
+  "[the reserved sugar mixture]",
+  "[20 g of the sugar mixture]",
   "[1 of the eggs]",
   "[half of 1/3 oz sugar]",
   "[1 ml of the juice]",

@@ -8,11 +8,16 @@ import subprocess
 import termios
 
 FILLINGS = 300
+BATTERS = 100
 HALVINGS = 100
 HUGE = 10**40
 
 lines = ["# Feast", "Serves 4", f"Weigh [{HUGE} g salt] and [1 cup sugar]."]
 lines += ["Add [half the remaining sugar]."] * HALVINGS + ["Add [the remaining sugar]."]
+for number in range(BATTERS):
+    name = f"batter{number}"
+    lines.append(f"Weigh [100 g {name}]. Whisk [half {name}], and add [half {name} mixture].")
+    lines.append(f"Add [the remaining {name} mixture], [the remaining {name}] and [{name}].")
 for number in range(FILLINGS):
     name = f"filling{number}"
     lines.append(f"Weigh [100 g {name}], and set aside [a third of the {name}].")
@@ -52,4 +57,6 @@ assert (
     "- 2 x 3 cm pieces of fresh ginger root\n- 2 heaped tbsp flour\n- 2 eggs\n"
 ) in card
 assert card.count("for 20 minutes") == FILLINGS
+assert f"- 200 g + extra batter{BATTERS - 1}, divided\n" in card
+assert "mixture (" not in " ".join(card.split())
 assert "To check" not in card
