@@ -74,7 +74,7 @@ A sentence that begins with "grease" or "line" sets aside only the marks that it
 
 **Something that's first marked with "the" as it's set aside** is taken as made along the way, even if it's parsley. The card names it below the ingredients, after "Made as you go".
 
-**A mixture** is known only by that word, at the end of the name. Until a share has been taken by that name, `[half the flour]` is half the flour's own weight, whatever it was mixed with.
+**A mixture** is known only by that word, at the end of the name. Until a share has been taken by that name, `[half the flour]` is half the flour's own weight, whatever it was mixed with. If some of the flour was used first, mark the rest as `[the remaining flour]` when you mix it, or you'll be told that it's left over.
 
 **These give no notice:**
 - "Your" isn't "the", so `[50 g of your sugar]` is something new to buy
@@ -107,7 +107,7 @@ The proofs begin once your words have been read into marks, and end before amoun
 
 **Portions and notices**
 - Each mark is either accepted or has a notice of a mistake, and never both. A mark that's found to have an unclear or second amount always has one. Noticing such amounts is only tested.
-- An accepted portion takes just the weight or the share that it asks for, and no more than remains. It's refused as too much only if it's more than remains of the amount that it's taken from. Choosing that amount is only tested: among several of one ingredient, between what was set aside and the rest, for a mixture, and once a mixture has been used. So are the size of a share of a reserved part, such as `[half the melted butter]`, and the refusal of a second `[the reserved sugar]`.
+- An accepted portion takes just the weight or the share that it asks for, and no more than remains. It's refused as too much only if it's more than remains of the amount that it's taken from. Choosing that amount is only tested: among several of one ingredient, between what was set aside and the rest, for a mixture, and once a mixture has been used. So are the size of a share of a reserved part, such as `[half the melted butter]`, or of a mixture that holds only a part, and the refusal of a second `[the reserved sugar]`.
 - A later mark is never given one ingredient when its words are also a run of whole words in another earlier name, unless the first has exactly that name. Telling that two spellings are one name, telling peppers from pepper, and dropping a word such as "melted" to find a match, are only tested.
 - Whatever is found to be set aside gets a notice, unless a later mark uses it or is itself refused. A mark that's read as a new amount or as a bare name never counts as using it, even if it's refused. Nor does another part of the same ingredient when a portion was set aside. Any part of a divided amount that's left over gets a notice too. Finding the words that set something aside, and which later words mean it, is only tested.
 
