@@ -1,4 +1,5 @@
 // A recipe as it's written: a title, a line that gives the servings, and then a step on each line.
+import big { Nat }
 import unicode
 import ./bare_shares
 import ./fraction { Fraction }
@@ -6,12 +7,16 @@ import ./marks { Mark }
 import ./measure
 import ./names
 import ./numbers
+import ./rounding
 import ./units
 
 pub type Servings = Int where it >= 1
 
-// A line such as "Serves 4" or "Makes 12 muffins".
-pub data Yield { verb: Text, count: Servings, rest: Text }
+// A line such as "Serves 4" or "Makes 12 to 16 muffins".
+pub data Yield { verb: Text, count: Servings, high: HighEnd? = none, rest: Text }
+
+// The second number of a range, and the `link` that comes before it, such as " to ".
+pub data HighEnd { link: Text, count: Servings }
 
 // A mark is named by its position in the recipe's `marks`.
 pub type Piece = prose(Text) | mark(Size)
@@ -62,32 +67,66 @@ fn Recipe.add_line(edit self, line: Str, number: Size, offset: Size) {
   }
 }
 
-// The line can have only one number, or "Serves 4 to 6" would become "Serves 8 to 6".
+// The line can have no other number, or "Serves 4, or 6 as a starter" would be half scaled.
 fn read_yield(line: Str) -> Yield? {
   (verb, some(after_verb)) = line.cut(' ') else return none
   if verb.lower_ascii().trim_suffix(":") is not "serves" | "makes" { return none }
 
-  number = after_verb.trim_start()
-  end = number.bytes.skip(0, digits)
-  rest = number[end..]
-  count = try Servings.of(try number[..end].to_int())
-  if has_number(rest) or begins_with_length(rest) or rest.has('[') { return none }
+  (count, after_count) = try read_servings(after_verb.trim_start())
+  var found = Yield { verb, count, rest: after_count }
+  if measure.after_range_link(after_count) is some(number)
+      and read_servings(number) is some((high, after_high))
+      and count < high {
+    found.high = HighEnd { link: after_count[..after_count.size - number.size], count: high }
+    found.rest = after_high
+  }
 
-  // The figures are only part of the amount in "1½ litres" or "1 litre and a half".
-  (whole, _) = try measure.read(number)
-  if whole.amount != Fraction.of(u64(count)).times(Fraction.of(whole.unit.size)) { return none }
-  Yield { verb, count, rest }
+  rest = found.rest
+  if has_number(rest) or begins_with_length(rest) or rest.has('[') { none } else { found }
 }
 
-// Returns the line for this count. What it makes gets its ending if the count moves to or from one.
+fn read_servings(text: Str) -> (Servings, Str)? {
+  end = text.bytes.skip(0, digits)
+  count = try Servings.of(try text[..end].to_int())
+
+  // The figures are only part of the amount in "1½ litres" or "1 litre and a half".
+  (whole, _) = try measure.read(text)
+  if whole.amount != Fraction.of(u64(count)).times(Fraction.of(whole.unit.size)) { return none }
+  (count, text[end..])
+}
+
+// Returns the line for this count. What it makes gets its ending if the last number moves to or
+// from one.
 pub fn Yield.line_for(self, count: Servings) -> Text {
-  is_plural = count > 1
-  if is_plural == (@count > 1) or not @verb.lower_ascii().starts_with("makes") {
-    return "{@verb} {count}{@rest}"
+  var figures = "{count}", is_plural = count > 1
+  if @high is some(high) {
+    scaled = scale_high_end(high.count, @count, count)
+    if scaled.to_u64() != u64(count) {
+      (figures, is_plural) = ("{count}{high.link}{scaled.decimal()}", true)
+    }
+  }
+
+  was_plural = @count > 1 or @high is not none
+  if is_plural == was_plural or not @verb.lower_ascii().starts_with("makes") {
+    return "{@verb} {figures}{@rest}"
   }
 
   counted = @counted_words()
-  "{@verb} {count}{names.inflect(counted, is_plural)}{@rest[counted.size..]}"
+  "{@verb} {figures}{names.inflect(counted, is_plural)}{@rest[counted.size..]}"
+}
+
+fn scale_high_end(high: Servings, written: Servings, wanted: Servings) -> Nat {
+  // It's the nearest whole number, and a half goes up.
+  claim 2 * high * wanted - written < 2 * result.value() * written <= 2 * high * wanted + written
+
+  // The servings never run backwards, and come back as they were written.
+  claim if written <= high { wanted <= result.value() }
+  claim if wanted == written { result.value() == high }
+
+  rounding.nearest(
+    Nat.from_u64(u64(high)).mul(Nat.from_u64(u64(wanted))),
+    Nat.from_u64(u64(written)),
+  )
 }
 
 // Returns the start of `rest` that says what's counted. In "2 litres soup" that's the unit, and

@@ -11,7 +11,7 @@ test "a recipe has a title, servings and a step on each line" {
 }
 
 test "the servings are one whole number above zero" {
-  line = each("Serves 0", "Serves 4-6", "Serves 1.5", "Serves many", "Serves 99999999999999999999")
+  line = each("Serves 0", "Serves 6-4", "Serves 1.5", "Serves many", "Serves 99999999999999999999")
   expect read(line).yield is none and read(line).steps.size == 1
 }
 
@@ -49,3 +49,25 @@ test "a line gives the servings only if its figures are the whole count, and the
   expect read("{start}{more}{each("", " cakes")}").yield is none
   expect read("{start} pints and a half").yield is none
 }
+
+test "the servings may be a range, whose first number counts" {
+  link = each("-", "–", " - ", " to ", " OR ")
+  found = read("Makes 12{link}16 buns").yield
+  expect found?.count == 12 and found?.line_for(9) == "Makes 9{link}12 buns"
+  expect found?.line_for(12) == "Makes 12{link}16 buns"
+}
+
+test "a range of servings is two rising whole numbers, with no other" {
+  range = each("4-4", "0-4", "4-6-8", "4-6½", "4½-6", "1-3/4", "4—6", "4-6 or 8", "20-23 cm")
+  expect read("Makes {range} cakes").yield is none
+}
+
+fn line_for(line: Str, count: Servings) -> Text? { read(line).yield?.line_for(count) }
+
+test "the ending follows the second number, which is left out if the two meet" {
+  expect line_for("Makes 2-3 loaves", 1) == "Makes 1-2 loaves"
+  expect line_for("Makes 1 or 2 loaves", 2) == "Makes 2 or 4 loaves"
+  expect line_for("Makes 4 to 5 loaves, sliced", 1) == "Makes 1 loaf, sliced"
+}
+
+expect line_for("Serves 1-9000000000000000000", 3) == "Serves 3-27000000000000000000"

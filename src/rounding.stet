@@ -54,7 +54,7 @@ pub spec fn Rounded.is_fair_for(self, division: Division, total: Ratio, unit: Un
 }
 
 // Returns top / bottom to the nearest whole number. A half goes up.
-fn nearest(top: Nat, bottom: Nat) -> Nat {
+pub fn nearest(top: Nat, bottom: Nat) -> Nat {
   require not bottom.is_zero()
   claim 2 * result.value() * bottom.value() <= 2 * top.value() + bottom.value()
   claim 2 * top.value() < 2 * result.value() * bottom.value() + bottom.value()

@@ -1304,3 +1304,13 @@ test "the other half of a mixture is what's left once half was taken by name" {
   expect doubled("{start} Add [the last quarter of the flour mixture].").said()
     == ["half of the flour mixture is left over, and never used."]
 }
+
+test "a range of servings is scaled by its first number" {
+  (line, servings, shown, rice) = each(
+    ("Serves 4-6", 5, "Serves 5-8", "125 g rice"),
+    ("Makes 12 to 16 buns", 9, "Makes 9 to 12 buns", "75 g rice"),
+    ("Serves 4 or 5", 1, "Serves 1", "25 g rice"),
+  )
+  sheet = Sheet.new(recipe.read("{line}\nBoil [100 g rice]."), Servings(servings))
+  expect sheet.yield_line == shown and sheet.listed() == [rice] and sheet.said().is_empty()
+}
