@@ -114,6 +114,25 @@ fn read_share(text: Str) -> (Fraction, Str)? {
   if is_share { (number, after_number) } else { none }
 }
 
+// "Half a cup" and "a half cup" are amounts of their own, and not parts of a larger one.
+fn read_share_of_one(text: Str, share: Fraction, after_share: Str) -> (Measure, Str)? {
+  after_of = after(after_share, "of")
+  rest = after_of else after_share.trim_start()
+  after_article = after_any(rest, ["a", "an"])
+  if after_article is none and (after_of is not none or numbers.starts_number(rest)) { return none }
+
+  counted = "one {after_article else rest}"
+  (one, after_one) = measure.read(counted) else panic("it begins with a number")
+  (Measure { ..one, amount: one.amount.times(share) }, text.last_bytes(after_one.size))
+}
+
+// Reads "half a stick" or "a quarter of a cup".
+pub fn read_share_of_unit(text: Str) -> (Measure, Str)? {
+  (share, after_share) = try read_share(text)
+  (amount, rest) = try read_share_of_one(text, share, after_share)
+  if amount.unit == units.item { none } else { (amount, rest) }
+}
+
 // In these methods, `text` is the end of the mark's words that hasn't been read yet.
 fn Mark.interpret(edit self, words: Str) {
   added = after_any(words, additions)
@@ -156,17 +175,12 @@ fn is_vague_portion(text: Str) -> Bool {
 fn Mark.read_after_share(edit self, text: Str, share: Fraction, after_share: Str) {
   if share.is_zero() { fail Misread.unclear_amount }
   rest = after(after_share, "of") else after_share.trim_start()
-  has_of = after(after_share, "of") is not none
   if is_reference(rest) { return @read_reference(rest, share) }
 
-  // "Half a cup" and "a half cup" are amounts of their own, and not parts of a larger one.
-  if after_any(rest, ["a", "an"]) is not none or not has_of and not numbers.starts_number(rest) {
-    counted = "one {after_any(rest, ["a", "an"]) else rest}"
-    (one, after_one) = measure.read(counted) else panic("it begins with a number")
-    amount = Measure { ..one, amount: one.amount.times(share) }
+  if read_share_of_one(text, share, after_share) is some((amount, after_one)) {
     is_before_name = after_one.trim_start() == rest
     if is_before_name and share.is_below(Fraction.of(1)) { @bare_share = share }
-    return @read_after_measure(text, amount, text.last_bytes(after_one.size))
+    return @read_after_measure(text, amount, after_one)
   }
 
   (amount, after_amount) = measure.read(rest) else return @read_reference(rest, share)

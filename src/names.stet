@@ -117,6 +117,22 @@ pub fn is_only_note(words: Str) -> Bool {
   preparation.strip(without_note(words).words().list()).is_empty()
 }
 
+// Returns true if the words only describe something, as "large" and ", lightly packed" do.
+pub fn only_describes(text: Str) -> Bool {
+  spaced = text.lower_ascii().replace(",", " ")
+  words = spaced.words().list()
+  sizes.other_words(words).all(at => describes(words[at]) or units.is_fill(words[at]))
+}
+
+// Returns true if the text, which follows a name, is surely no more of that name.
+pub fn begins_note(text: Str) -> Bool {
+  word = measure.next_word(text).0
+  word is "" | "with" | "without" | "in" | "or" | "and" | "plus" | "if"
+    or note_starts.has(" {word} ")
+    or is_only_note(text)
+    or only_describes(without_note(text))
+}
+
 // Returns the position of the thing that's counted among the words of a name, in lower case. That's
 // "egg" in "large egg", "clove" in "fat clove garlic" and "anchovy" in "anchovy in oil".
 fn find_noun(words: [Str]) -> Size? {

@@ -129,6 +129,8 @@ pub fn Unit.takes_ending(self, spelling: Str) -> Bool {
   spelling is not "l" | "tbs" and (spelling != @singular or spelling != @plural)
 }
 
+pub fn Unit.is_bare_count(self) -> Bool { self == item or @singular == "dozen" }
+
 // Returns true for a weight or a volume.
 pub fn Unit.is_bulk(self) -> Bool {
   @family is not :counted or @singular == "fl oz" or is_weight_or_volume(@singular)

@@ -38,8 +38,7 @@ const name_links: List<Text> = ["x", "×", "of", "the", "remaining", "reserved"]
 // `rest` is what follows the mark's first amount, which is in `unit`.
 pub fn has_second_amount(unit: Unit, rest: Str) -> Bool {
   terms = read_terms(rest)
-  is_bare_count = unit == units.item or unit.singular == "dozen"
-  name_start = if is_bare_count { find_name(terms) else 0 } else { 0 }
+  name_start = if unit.is_bare_count() { find_name(terms) else 0 } else { 0 }
   for at, term in terms {
     is_added = follows(terms[..at], joiners)
     is_second = match term {
@@ -62,6 +61,17 @@ pub fn has_second_amount(unit: Unit, rest: Str) -> Bool {
 // Returns true if the count at `at` says how many there are, as in "potatoes (3-4)" or "1 onion or
 // 2 shallots", and not how they're cut or shared out.
 fn is_own_count(terms: [Term], at: Size) -> Bool {
+  is_top_of_range = terms[..at].last_items(2) is [:count, link] and link.is_one_of(range_links)
+  counts_things(terms, at)
+    and follows(terms[..if is_top_of_range { at - 2 } else { at }], ["(", ",", "or"])
+}
+
+pub fn begins_with_count(text: Str) -> Bool {
+  terms = read_terms(text)
+  terms.first() == :count and counts_things(terms, 0)
+}
+
+fn counts_things(terms: [Term], at: Size) -> Bool {
   is_other_number = match terms.get(at + 1) {
     some(:word(next)) =>
       after_other_numbers.has(next) or units.is_length(next) or units.is_time_or_heat(next)
@@ -72,13 +82,7 @@ fn is_own_count(terms: [Term], at: Size) -> Bool {
   if is_other_number { return false }
 
   // In "half a pint" or "a quarter of a cup", it only begins a volume.
-  if terms[at..].first_where(term => term is not :count | :article | :share | :word("of"))
-      == :bulk {
-    return false
-  }
-
-  is_top_of_range = terms[..at].last_items(2) is [:count, link] and link.is_one_of(range_links)
-  follows(terms[..if is_top_of_range { at - 2 } else { at }], ["(", ",", "or"])
+  terms[at..].first_where(term => term is not :count | :article | :share | :word("of")) != :bulk
 }
 
 // `rest` is what follows "the" or "the remaining". A number may be part of the name that it refers
@@ -141,7 +145,7 @@ fn find_name(terms: [Term]) -> Size? {
 }
 
 // In "2 large cans of beans", the can is read as part of the name.
-fn counts_containers(unit: Unit, rest: Str) -> Bool {
+pub fn counts_containers(unit: Unit, rest: Str) -> Bool {
   if unit != units.item { return unit.is_container() }
 
   counted = unicode.lower(names.without_note(rest).cut_text(" of ").0.cut_text(" in ").0)
