@@ -1,0 +1,78 @@
+// A quantity's total, its portions and what's left, as a cook is shown them.
+import ./division { Division }
+import ./measure { Measure }
+import ./quantity { Quantity, Side }
+import ./ratio { Ratio }
+import ./rounding { Rounded }
+
+// `total` gives the units. Each side is rounded by itself, and so adds up by itself. A plain amount
+// has no `second`.
+pub type Portions { pub readonly total: Quantity, first: Rounded, second: Rounded? }
+  claim (@second is none) == (@total is :plain(_))
+  claim @total.value(:first) == @first.amount_of(@first.steps)
+  claim if @second is some(second) { @total.value(:second) == second.amount_of(second.steps) }
+
+pub spec fn Portions.at(self, side: Side) -> Rounded {
+  if side is :second and @second is some(second) { second } else { @first }
+}
+
+// True if the quantity is the very part that was rounded together with the others.
+pub spec fn Portions.has_part(self, index: Int, part: Quantity) -> Bool {
+  part.has_form_of(@total) and every side: Side {
+    @at(side).parts.get(index) is some(steps) and part.value(side) == @at(side).amount_of(steps)
+  }
+}
+
+pub spec fn Portions.is_exact_for(self, division: Division, first: Ratio, second: Ratio) -> Bool {
+  @at(:first).is_exact_for(division, first) and @at(:second).is_exact_for(division, second)
+}
+
+pub spec fn Portions.is_fair_for(self, division: Division, first: Ratio, second: Ratio) -> Bool {
+  @at(:first).is_fair_for(division, first, @total.at(:first).unit)
+    and @at(:second).is_fair_for(division, second, @total.at(:second).unit)
+}
+
+fn Portions.new(form: Quantity, take first: Rounded, take second: Rounded?) -> Portions {
+  require (second is none) == (form is :plain(_))
+  claim result.total.has_form_of(form) and result.first == first and result.second == second
+
+  Portions { total: form.with_amounts(first.total(), second?.total()), first, second }
+}
+
+pub fn Portions.part(self, index: Size) -> Quantity {
+  claim @has_part(index, result)
+
+  @total.with_amounts(@first.part(index), @second?.part(index))
+}
+
+pub fn Portions.left(self) -> Quantity { @part(@first.parts.size - 1) }
+
+pub fn exactly(division: Division, total: Quantity) -> Portions {
+  claim result.total.has_form_of(total)
+  claim result.is_exact_for(division, total.value(:first), total.value(:second))
+
+  second: Rounded? = match total {
+    :plain(_) => none
+    :twin(_, other) => rounding.exactly(division, other.amount)
+  }
+
+  Portions.new(total, rounding.exactly(division, total.first().amount), second)
+}
+
+// With `keeps_total`, the total has been shown already, and only its portions are rounded.
+pub fn for_kitchen(division: Division, total: Quantity, keeps_total: Bool = false) -> Portions {
+  claim result.total.has_form_of(total)
+  claim result.is_fair_for(division, total.value(:first), total.value(:second))
+  claim if keeps_total {
+    every side: Side { result.total.value(side) == total.value(side) }
+  }
+
+  Measure { amount, unit } = total.first()
+  first = rounding.for_kitchen(division, amount, unit, keeps_total)
+  second: Rounded? = match total {
+    :plain(_) => none
+    :twin(_, other) => rounding.for_kitchen(division, other.amount, other.unit, keeps_total)
+  }
+
+  Portions.new(total, first, second)
+}

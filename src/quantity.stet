@@ -1,0 +1,56 @@
+// How much there is of something, as a cookbook may give it.
+import ./fraction { Fraction }
+import ./measure { Measure }
+import ./ratio { Ratio }
+
+pub type Quantity =
+  | plain(Measure)          // 100 g
+  | twin(Measure, Measure)  // 1 cup (120 g)
+
+// One of a twin's measures.
+pub type Side = first | second
+
+// A plain amount is the same on both sides.
+pub fn Quantity.at(self, side: Side) -> read Measure {
+  match self {
+    :plain(only) => only
+    :twin(first, second) => if side is :first { first } else { second }
+  }
+}
+
+pub fn Quantity.first(self) -> read Measure { @at(:first) }
+
+pub spec fn Quantity.value(self, side: Side) -> Ratio { @at(side).amount.value() }
+
+// True if the two differ in nothing but their amounts.
+pub spec fn Quantity.has_form_of(self, other: Quantity) -> Bool {
+  (self is :twin(..)) == (other is :twin(..))
+    and @at(:first).unit == other.at(:first).unit
+    and @at(:second).unit == other.at(:second).unit
+}
+
+// Returns a quantity with these amounts, in the same units. A plain amount has no `second`.
+pub fn Quantity.with_amounts(self, take first: Fraction, take second: Fraction?) -> Quantity {
+  require (second is none) == (self is :plain(_))
+  claim result.has_form_of(self) and result.value(:first) == first.value()
+  claim result.value(:second) == (second else first).value()
+
+  start = Measure { amount: first, unit: @first().unit }
+  end = Measure { amount: second else return :plain(start), unit: @at(:second).unit }
+  :twin(start, end)
+}
+
+pub fn Quantity.times(self, factor: Fraction) -> Quantity {
+  claim result.has_form_of(self)
+  claim every side: Side { result.value(side) == @value(side).times(factor.value()) }
+
+  second = if self is :plain(_) { none } else { @at(:second).amount.times(factor) }
+  @with_amounts(@first().amount.times(factor), second)
+}
+
+pub fn Quantity.write(self) -> Text {
+  match self {
+    :plain(only) => only.write()
+    :twin(first, second) => "{first.write()} / {second.write()}"
+  }
+}
