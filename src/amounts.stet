@@ -2,16 +2,15 @@
 // written, and never from amounts that were rounded before.
 import ./division { Division }
 import ./fraction { Fraction }
-import ./measure { Measure }
 import ./pantry { Batch, Pantry, PortionId }
+import ./portions { Portions }
+import ./quantity { Quantity, Side }
 import ./ratio as ratios { Ratio, ratio }
 import ./recipe { Recipe, Servings }
-import ./rounding { Rounded }
 import ./tolerance { is_fair }
-import ./units { Unit }
 
 // `factor` is none if the recipe isn't scaled. `batches` matches the pantry's.
-pub type Amounts { pub readonly factor: Fraction?, batches: List<(Rounded, Unit)> }
+pub type Amounts { pub readonly factor: Fraction?, batches: List<Portions> }
 
 // The servings that are wanted over those that are written, or none if the recipe isn't scaled.
 pub spec fn ratio_of(recipe: Recipe, servings: Servings?) -> Ratio? {
@@ -22,36 +21,27 @@ pub spec fn ratio_of(recipe: Recipe, servings: Servings?) -> Ratio? {
 
 pub spec fn Amounts.times(self) -> Ratio? { (try @factor).value() }
 
-pub spec fn Amounts.shown_total(self, batch: Int) -> Ratio? { shown_total(@batches, batch) }
+pub spec fn Amounts.shown_total(self, batch: Int) -> Quantity? { (try @batches.get(batch)).total }
 
-pub spec fn Amounts.shown_portion(self, id: PortionId) -> Ratio? { shown_portion(@batches, id) }
-
-pub spec fn Amounts.unit_of(self, batch: Int) -> Unit? { (try @batches.get(batch)).1 }
-
-spec fn shown_total(batches: [(Rounded, Unit)], batch: Int) -> Ratio? {
-  rounded = (try batches.get(batch)).0
-  rounded.amount_of(rounded.steps)
-}
-
-spec fn shown_portion(batches: [(Rounded, Unit)], id: PortionId) -> Ratio? {
-  rounded = (try batches.get(id.batch)).0
-  rounded.amount_of(try rounded.parts.get(id.index))
+pub spec fn Amounts.shows_portion(self, id: PortionId, shown: Quantity) -> Bool {
+  @batches.get(id.batch) is some(batch) and batch.has_part(id.index, shown)
 }
 
 // True if `shown[at]` has the right amounts for this batch. They're exact if `times` is none, and
 // otherwise are fair for the written amount times that. A reserved portion is the same as where
 // it was set aside, and its own portions are fair for that.
-spec fn is_right(shown: [(Rounded, Unit)], at: Int, batch: Batch, times: Ratio?) -> Bool {
-  (rounded, unit) = shown.get(at) else return false
-  written = batch.total.amount.value()
-  if unit != batch.total.unit { return false }
+spec fn is_right(shown: [Portions], at: Int, batch: Batch, times: Ratio?) -> Bool {
+  rounded = shown.get(at) else return false
+  (total, written) = (rounded.total, batch.total)
+  (first, second) = (written.value(:first), written.value(:second))
+  if not total.has_form_of(written) { return false }
 
-  scale = times else return rounded.is_exact_for(batch.division, written)
-  :reserved(parent) =
-    batch.source else return rounded.is_fair_for(batch.division, written.times(scale), unit)
-  shown_portion(shown, parent) is some(reserved)
-    and shown_total(shown, at) == reserved
-    and rounded.is_fair_for(batch.division, reserved, unit)
+  scale = times else return rounded.is_exact_for(batch.division, first, second)
+  :reserved(parent) = batch.source
+    else return rounded.is_fair_for(batch.division, first.times(scale), second.times(scale))
+  shown.get(parent.batch) is some(whole)
+    and whole.has_part(parent.index, total)
+    and rounded.is_fair_for(batch.division, total.value(:first), total.value(:second))
 }
 
 pub spec fn Amounts.are_right_for(self, pantry: Pantry) -> Bool {
@@ -59,10 +49,26 @@ pub spec fn Amounts.are_right_for(self, pantry: Pantry) -> Bool {
     and every at, batch in pantry.batches { is_right(@batches, at, batch, @times()) }
 }
 
-// True if a cook may be shown this for the written amount, when the recipe is scaled by `times`.
-pub spec fn stands_for(shown: Measure, written: Ratio, times: Ratio?, unit: Unit) -> Bool {
-  scale = times else return shown.amount.value() == written
-  is_fair(shown.amount.value(), written.times(scale), unit)
+// True if a cook may be shown this side for the written amount, when the recipe is scaled by
+// `times`.
+pub spec fn side_stands_for(shown: Quantity, side: Side, written: Ratio, times: Ratio?) -> Bool {
+  scale = times else return shown.value(side) == written
+  is_fair(shown.value(side), written.times(scale), shown.at(side).unit)
+}
+
+// True if both sides are scaled by that same ratio.
+pub spec fn stands_for(shown: Quantity, written: Quantity, times: Ratio?) -> Bool {
+  shown.has_form_of(written)
+    and every side: Side { side_stands_for(shown, side, written.value(side), times) }
+}
+
+// The same, for one of a batch's portions.
+pub spec fn stands_for_portion(shown: Quantity, batch: Batch, index: Int, times: Ratio?) -> Bool {
+  shown.has_form_of(batch.total)
+    and batch.division.shares().get(index) is some(share)
+    and every side: Side {
+      side_stands_for(shown, side, batch.total.value(side).times(share), times)
+    }
 }
 
 pub fn Amounts.new(recipe: Recipe, pantry: Pantry, servings: Servings?) -> Amounts {
@@ -82,66 +88,60 @@ pub fn Amounts.new(recipe: Recipe, pantry: Pantry, servings: Servings?) -> Amoun
     none
   }
 
-  var batches = List<(Rounded, Unit)>()
+  var batches = List<Portions>()
   for at, batch in pantry.batches {
     invariant batches.size == at
     invariant every i in 0..at {
       is_right(batches, i, pantry.batches[i], ratio_of(recipe, servings))
     }
 
-    Measure { amount, unit } = batch.total
-    rounded = match (factor, batch.source) {
-      (none, _) => rounding.exactly(batch.division, amount)
+    batches.push(match (factor, batch.source) {
+      (none, _) => portions.exactly(batch.division, batch.total)
       (some(_), :reserved(parent)) => {
-        shown = batches[parent.batch].0.part(parent.index)
-        rounding.for_kitchen(batch.division, shown, unit, keeps_total: true)
+        shown = batches[parent.batch].part(parent.index)
+        portions.for_kitchen(batch.division, shown, keeps_total: true)
       }
-      (some(times), _) => rounding.for_kitchen(batch.division, amount.times(times), unit)
-    }
-
-    batches.push((rounded, unit))
+      (some(times), _) => portions.for_kitchen(batch.division, batch.total.times(times))
+    })
   }
 
   Amounts { factor, batches }
 }
 
-pub fn Amounts.total(self, batch: Size) -> Measure {
-  claim result.amount.value() == @shown_total(batch) and result.unit == @unit_of(batch)
+pub fn Amounts.total(self, batch: Size) -> Quantity {
+  claim result == @shown_total(batch)
 
-  Measure { amount: @batches[batch].0.total(), unit: @batches[batch].1 }
+  @batches[batch].total
 }
 
-pub fn Amounts.portion(self, id: PortionId) -> Measure {
-  claim result.amount.value() == @shown_portion(id) and result.unit == @unit_of(id.batch)
+pub fn Amounts.portion(self, id: PortionId) -> Quantity {
+  claim @shows_portion(id, result)
 
-  Measure { amount: @batches[id.batch].0.part(id.index), unit: @batches[id.batch].1 }
+  @batches[id.batch].part(id.index)
 }
 
-pub fn Amounts.left(self, batch: Size) -> Measure {
-  Measure { amount: @batches[batch].0.left(), unit: @batches[batch].1 }
-}
+pub fn Amounts.left(self, batch: Size) -> Quantity { @batches[batch].left() }
 
 // Scales an amount that isn't part of any batch, such as a portion that was refused.
-pub fn Amounts.scale(self, written: Measure) -> Measure {
-  claim result.unit == written.unit
-  claim stands_for(result, written.amount.value(), @times(), written.unit)
+pub fn Amounts.scale(self, written: Quantity) -> Quantity {
+  claim stands_for(result, written, @times())
 
   times = @factor else return written
-  rounded = rounding.for_kitchen(Division.new(), written.amount.times(times), written.unit)
-  Measure { ..written, amount: rounded.total() }
+  portions.for_kitchen(Division.new(), written.times(times)).total
 }
 
-pub proof fn portion_is_scaled(amounts: Amounts, pantry: Pantry, id: PortionId, shown: Measure) {
-  require amounts.are_right_for(pantry), shown.amount.value() == amounts.shown_portion(id)
-  claim if pantry.batches.get(id.batch) is some(batch)
-      and batch.source is not :reserved(_)
-      and batch.division.shares().get(id.index) is some(share) {
-    stands_for(shown, batch.total.amount.value().times(share), amounts.times(), batch.total.unit)
+pub proof fn portion_is_scaled(amounts: Amounts, pantry: Pantry, id: PortionId, shown: Quantity) {
+  require amounts.are_right_for(pantry), amounts.shows_portion(id, shown)
+  claim if pantry.batches.get(id.batch) is some(batch) and id.index < batch.takers.size {
+    shown.has_form_of(batch.total)
+      and (batch.source is :reserved(_)
+        or stands_for_portion(shown, batch, id.index, amounts.times()))
   }
 
   if pantry.batches.get(id.batch) is some(batch)
       and batch.division.shares().get(id.index) is some(share)
       and amounts.times() is some(times) {
-    ratios.times_in_any_order(batch.total.amount.value(), times, share)
+    ratios.times_in_any_order(batch.total.value(:first), times, share)
+    ratios.times_in_any_order(batch.total.value(:second), times, share)
   }
 }

@@ -1,6 +1,7 @@
 // Settles marks such as "half sugar" and "half lemon". Only the earlier marks can tell that the
 // first is a portion, and that the second is half of one more.
 import ./names
+import ./quantity { Quantity }
 import ./recipe { Placed }
 
 // The key of an earlier mark that has an amount, and whether that's a weight or a volume.
@@ -13,12 +14,23 @@ pub fn settle(edit marks: List<Placed>) {
   for edit placed in marks {
     edit mark = placed.mark
     if mark.bare_share is some(share) and is_bulk(names.key(mark.name), earlier) {
-      mark.meaning = :portion(:of_total(share))
-      mark.quantity = (0, 0)
-    } else if mark.measure() is some(amount) {
-      earlier.push(Measured { key: mark.key(), is_bulk: amount.unit.is_bulk() })
+      mark.meaning = if mark.twin is none {
+        :portion(:of_total(share))
+      } else {
+        :misread(:unclear_amount)
+      }
+
+      (mark.quantity, mark.twin) = ((0, 0), none)
+    } else if mark.amount() is some(amount) {
+      earlier.push(Measured { key: mark.key(), is_bulk: is_weighed_or_poured(amount) })
     }
   }
+}
+
+// That holds for "1 stick (113 g) butter", but "1 lemon (100 g)" is still counted.
+fn is_weighed_or_poured(amount: Quantity) -> Bool {
+  first = amount.first().unit
+  first.is_bulk() or not first.is_bare_count() and amount.at(:second).unit.is_bulk()
 }
 
 // Returns true if the latest amount with this name is a weight or a volume. A name may be shortened

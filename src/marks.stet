@@ -4,14 +4,16 @@ import ./fraction { Fraction }
 import ./measure { Measure, next_word }
 import ./names
 import ./numbers
+import ./quantity { Quantity }
+import ./twins { Twin }
 import ./units
 import ./unscaled
 
 pub type Meaning =
-  | fresh(Measure)                  // 200 g of sugar
-  | fresh_share(Fraction, Measure)  // half of 200 g of sugar
-  | unmeasured                      // salt
-  | mention                         // the sugar
+  | fresh(Quantity)                  // 200 g of sugar
+  | fresh_share(Fraction, Quantity)  // half of 200 g of sugar
+  | unmeasured                       // salt
+  | mention                          // the sugar
   | portion(Portion)
   | misread(Misread)
 
@@ -27,12 +29,13 @@ pub type Misread = time_or_heat | unclear_amount | vague_portion | no_name | sta
 // `quantity` is the range of `words` that a change of servings rewrites, and is empty if no
 // amount is written. `is_reserved` says that the mark names what was set aside, and `is_remainder`
 // that it names what's left of an amount. `bare_share` is the half of "half lemon", which is read
-// as a count until `bare_shares` settles it.
+// as a count until `bare_shares` settles it. `twin` says where a second measure is written.
 pub data Mark {
   words: Text,
   meaning: Meaning,
   name: Text = "",
   quantity: (Size, Size) = (0, 0),
+  twin: Twin? = none,
   is_reserved: Bool = false,
   is_remainder: Bool = false,
   bare_share: Fraction? = none,
@@ -185,30 +188,54 @@ fn Mark.read_after_share(edit self, text: Str, share: Fraction, after_share: Str
 
   (amount, after_amount) = measure.read(rest) else return @read_reference(rest, share)
   @read_after_measure(rest, amount, after_amount)
-  if @meaning is not :fresh(_) { fail Misread.unclear_amount }
-  @meaning = :fresh_share(share, amount)
+  :fresh(total) = @meaning else fail Misread.unclear_amount
+  @meaning = :fresh_share(share, total)
 }
 
-fn Mark.read_after_measure(edit self, text: Str, amount: Measure, rest: Str) {
-  if measure_problem(amount, rest) is some(problem) { fail problem }
-  @quantity = (@words.size - text.size, @words.size - rest.size)
+fn Mark.read_after_measure(edit self, text: Str, first: Measure, after_first: Str) {
+  @quantity = (@words.size - text.size, @words.size - after_first.size)
+  (amount, rest) = @read_twin(first) else (Quantity.plain(first), copy after_first)
+  if measure_problem(first, rest) is some(problem) { fail problem }
 
-  named = after(rest, "of") else rest
+  named = after(rest, "of") else rest[..]
   source = after(named, "from") else named
   if is_reference(source) or names.is_stand_in(names.without_note(source)) {
     @set_name(@skip_reference(source).rest)
-    @meaning = :portion(:measured(amount))
-  } else if names.is_only_note(named) and amount.unit.family is :counted {
-    // In "4 cloves", what looked like a unit is the ingredient.
-    (count, noun) = measure.read_count(text) else fail Misread.no_name
-    if count != amount.amount { fail Misread.no_name }
-    @quantity.1 = @words.size - noun.size
-    @set_name(noun)
-    @meaning = :fresh(Measure { ..amount, unit: units.item })
+    @meaning = measured_portion(amount)
+  } else if names.is_only_note(named) and first.unit.family is :counted {
+    @read_unit_as_name(text, first)
   } else {
     @set_name(named)
     @meaning = :fresh(amount)
   }
+}
+
+// If a second measure follows the first, returns both, and the words that have the name.
+fn Mark.read_twin(edit self, first: Measure) -> (Quantity, Text)? {
+  (second, twin) = try twins.find(@words, @quantity.1, first.unit)
+  others = twin.other_words(@words, @quantity.1)
+  if measure_problem(first, others) is some(problem) { fail problem }
+  if twins.find(others, 0, first.unit) is not none { fail Misread.unclear_amount }
+  if twin.place is :before_name and measure_problem(second, others) == :time_or_heat {
+    fail Misread.unclear_amount
+  }
+
+  @twin = twin
+  (:twin(first, second), twin.naming_words(@words, @quantity.1))
+}
+
+// In "4 cloves", what looked like a unit is the ingredient.
+fn Mark.read_unit_as_name(edit self, text: Str, amount: Measure) {
+  (count, noun) = measure.read_count(text) else fail Misread.no_name
+  if count != amount.amount { fail Misread.no_name }
+
+  was_twin = @twin is not none
+  first = Measure { ..amount, unit: units.item }
+  @quantity.1 = @words.size - noun.size
+  (counted, named) = (if was_twin { @read_twin(first) } else { (Quantity.plain(first), copy noun) })
+    else fail Misread.unclear_amount
+  @set_name(named)
+  @meaning = :fresh(counted)
 }
 
 // Says why a measure mustn't be scaled, given the text that follows it.
@@ -217,7 +244,7 @@ fn measure_problem(amount: Measure, rest: Str) -> Misread? {
     return :time_or_heat
   }
 
-  // A range such as "2 to 3 eggs", or a second amount as in "100 g (4 oz)", would be half scaled.
+  // A range such as "2 to 3 eggs", or a second amount as in "1 egg or 50 g", would be half scaled.
   is_joined = not rest.is_empty() and not rest.starts_with(" ") and not rest.starts_with(",")
     or rest.starts_with(",") and numbers.starts_number(rest[1..])
   if amount.amount.is_zero()
@@ -308,7 +335,12 @@ fn Mark.read_reference(edit self, text: Str, share: Fraction?) {
 // An amount that comes after "the" is nothing new to buy.
 fn Mark.take_from_earlier(edit self) {
   if @meaning is :fresh_share(..) { fail Misread.unclear_amount }
-  if @meaning is :fresh(taken) { @meaning = :portion(:measured(copy taken)) }
+  if @meaning is :fresh(taken) { @meaning = measured_portion(taken) }
+}
+
+fn measured_portion(amount: Quantity) -> Meaning {
+  :plain(taken) = amount else fail Misread.unclear_amount
+  :portion(:measured(taken))
 }
 
 fn Mark.set_name(edit self, text: Str) {
@@ -330,16 +362,19 @@ pub fn Mark.name_of_whole(self) -> Str? {
 }
 
 // Returns the amount that the mark spells out, if it has one.
-pub fn Mark.measure(self) -> Measure? {
+pub fn Mark.amount(self) -> Quantity? {
   match @meaning {
-    :fresh(amount) | :fresh_share(_, amount) | :portion(:measured(amount)) => amount
+    :fresh(amount) | :fresh_share(_, amount) => amount
+    :portion(:measured(amount)) => :plain(amount)
     :unmeasured | :mention | :portion(_) | :misread(_) => none
   }
 }
 
 // Returns the name, but with "peppers" for a pepper that's counted, since that's the vegetable.
 pub fn Mark.distinct_name(self) -> Text {
-  is_counted_pepper = @name.lower_ascii().words().has("pepper") and @measure()?.unit == units.item
+  is_counted_pepper = @name.lower_ascii().words().has("pepper")
+    and @amount() is some(amount)
+    and (amount.first().unit == units.item or amount.at(:second).unit == units.item)
   if is_counted_pepper { names.inflect(@name, is_plural: true) } else { @name }
 }
 
@@ -354,10 +389,9 @@ spec fn keeps_words(before: [u8], after: [u8], amount: Measure) -> Bool {
 }
 
 // Makes the thing that's counted in `words` agree with an amount that replaces the written one.
-fn Mark.agree(self, words: Str, amount: Measure) -> Text {
+fn agree(words: Str, written: Measure, amount: Measure) -> Text {
   claim keeps_words(words, result, amount)
 
-  written = @measure() else return words
   is_plural = Fraction.of(1).is_below(amount.amount)
   is_changed = is_plural != Fraction.of(1).is_below(written.amount)
   is_counted = amount.unit == units.item and after(words, "of") is none
@@ -367,7 +401,8 @@ fn Mark.agree(self, words: Str, amount: Measure) -> Text {
 pub fn Mark.name_for(self, amount: Measure) -> Text {
   claim keeps_words(@name, result, amount)
 
-  @agree(@name, amount)
+  written = @amount() else return @name
+  agree(@name, written.first(), amount)
 }
 
 spec fn is_trimmed_from(trimmed: [u8], text: [u8]) -> Bool {
@@ -375,21 +410,68 @@ spec fn is_trimmed_from(trimmed: [u8], text: [u8]) -> Bool {
 }
 
 // Returns the mark's words with another amount in place of the written one.
-pub fn Mark.with_amount(self, amount: Measure) -> Text {
-  require @measure() is not none
+pub fn Mark.with_amount(self, amount: Quantity) -> Text {
+  require @amount() is not none
 
-  // All that's new is the amount, any "x" after it, and the noun's ending.
+  // All that's new is each measure, any "x" after it, and the noun's ending.
   claim @quantity.0 <= @words.size and @quantity.1 <= @words.size
   claim any following: Text {
-    keeps_words(@words[@quantity.1..], following, amount) and any link in ["", " x"] {
+    @keeps_following(following, amount) and any link in ["", " x"] {
       is_trimmed_from(
         result,
-        @words[..@quantity.0].trim_end() + " " + amount.write() + link + following,
+        @words[..@quantity.0].trim_end() + " " + amount.first().write() + link + following,
       )
     }
   }
 
   before = @words[..@quantity.0].trim_end()
-  rest = @agree(@words[@quantity.1..], amount)
-  "{before} {amount.write()}{amount.separator(rest)}{rest}".trim_start()
+  rest = @following_for(amount)
+  "{before} {amount.first().write()}{amount.first().separator(rest)}{rest}".trim_start()
+}
+
+// True if these are the words that follow the first measure, with this amount's second in them.
+spec fn Mark.keeps_following(self, following: [u8], amount: Quantity) -> Bool {
+  opaque
+  words = @words.bytes
+  (first, second) = (amount.first(), amount.at(:second))
+  twin = @twin else return words.slice(@quantity.1, words.size) is some(rest)
+    and keeps_words(rest, following, first)
+  @quantity.1 <= twin.start <= twin.amount.0 <= words.size
+    and twin.amount.1 <= twin.end <= words.size
+    and any head: Text {
+      any tail: Text {
+        (head == words[@quantity.1..twin.start] or tail == words[twin.end..])
+          and keeps_words(words[@quantity.1..twin.start], head, first)
+          and (keeps_words(words[twin.end..], tail, first)
+            or keeps_words(words[twin.end..], tail, second))
+          and any link in ["", " x"] {
+            following
+              == head
+                + words[twin.start..twin.amount.0]
+                + second.write()
+                + link
+                + words[twin.amount.1..twin.end]
+                + tail
+          }
+      }
+    }
+}
+
+fn Mark.following_for(self, amount: Quantity) -> Text {
+  claim @quantity.1 <= @words.size and @keeps_following(result, amount)
+
+  written = @amount() else panic("only an amount is rewritten")
+  twin = @twin else return agree(@words[@quantity.1..], written.first(), amount.first())
+  second = amount.at(:second)
+  var head = copy @words[@quantity.1..twin.start], tail = copy @words[twin.end..]
+  if twin.place is not :before_name {
+    head = agree(head, written.first(), amount.first())
+  } else if second.unit == units.item {
+    tail = agree(tail, written.at(:second), second)
+  } else {
+    tail = agree(tail, written.first(), amount.first())
+  }
+
+  (opening, closing) = (@words[twin.start..twin.amount.0], @words[twin.amount.1..twin.end])
+  "{head}{opening}{second.write()}{second.separator(@words[twin.amount.1..])}{closing}{tail}"
 }

@@ -11,20 +11,20 @@ fn means(words: Str, name: Str, meaning: Meaning) -> Bool {
 
 fn scaled(words: Str, top: u64, bottom: u64 = 1) -> Text {
   mark = read(words)
-  written = mark.measure() else panic("it has no quantity")
-  mark.with_amount(Measure { ..written, amount: written.amount.times(Fraction.of(top, bottom)) })
+  written = mark.amount() else panic("it has no quantity")
+  mark.with_amount(written.times(Fraction.of(top, bottom)))
 }
 
 test "an amount brings in an ingredient" {
-  expect means("100 g of butter", "butter", :fresh(grams(100)))
-  expect means(" about 100g  butter, softened", "butter", :fresh(grams(100)))
-  expect means("100 g 70% chocolate", "70% chocolate", :fresh(grams(100)))
-  expect means("100 g water at 40 °C", "water", :fresh(grams(100)))
-  expect means("Two eggs", "eggs", :fresh(items(2)))
-  expect means("2 hen’s eggs", "hen’s eggs", :fresh(items(2)))
-  expect means("half a lemon", "lemon", :fresh(items(1, 2)))
-  expect means("4 cloves", "cloves", :fresh(items(4)))
-  expect means("half of 200 g sugar", "sugar", :fresh_share(Fraction.of(1, 2), grams(200)))
+  expect means("100 g of butter", "butter", :fresh(:plain(grams(100))))
+  expect means(" about 100g  butter, softened", "butter", :fresh(:plain(grams(100))))
+  expect means("100 g 70% chocolate", "70% chocolate", :fresh(:plain(grams(100))))
+  expect means("100 g water at 40 °C", "water", :fresh(:plain(grams(100))))
+  expect means("Two eggs", "eggs", :fresh(:plain(items(2))))
+  expect means("2 hen’s eggs", "hen’s eggs", :fresh(:plain(items(2))))
+  expect means("half a lemon", "lemon", :fresh(:plain(items(1, 2))))
+  expect means("4 cloves", "cloves", :fresh(:plain(items(4))))
+  expect means("half of 200 g sugar", "sugar", :fresh_share(Fraction.of(1, 2), :plain(grams(200))))
 }
 
 test "a name alone has no amount" {
@@ -74,8 +74,8 @@ test "an amount that could be scaled wrongly is refused" {
     "1/0 cup milk",
     "0 g salt",
     "9-inch tin",
-    "100 g (4 oz) butter",
-    "100g/4oz butter",
+    "100 g (110 g) butter",
+    "100g/4oz/8 tbsp butter",
     "juice of 2 lemons",
     "twenty-four almonds",
     "half the 200 g of sugar",
@@ -106,9 +106,9 @@ const vocabulary: List<Text> = [
 
 test "any mix of a cook's words can be read and rewritten" (choices: List<u8>) {
   mark = read(choices.first_items(8).map(choice => vocabulary[choice % vocabulary.size]).join(""))
-  expect (mark.measure() is none) == mark.written_quantity().is_empty()
+  expect (mark.amount() is none) == mark.written_quantity().is_empty()
   expect mark.meaning is :misread(_) or not mark.name.is_empty()
-  expect mark.measure() is none or mark.with_amount(items(7)).contains("7")
+  expect mark.amount() is none or mark.with_amount(:plain(items(7))).contains("7")
 }
 
 test "other numbers in a note are no second amount" {
@@ -128,7 +128,6 @@ test "other numbers in a note are no second amount" {
 test "a weight that's near a size isn't taken for one" {
   words = each(
     "2 steaks, 300 g (150 g each)",
-    "400 g can tomatoes (14 oz)",
     "2 peaches from a can (400 g)",
     "1 pack butter (4 sticks)",
     "2 (100 g)",
@@ -136,6 +135,7 @@ test "a weight that's near a size isn't taken for one" {
   expect read(words).meaning == :misread(:unclear_amount)
 }
 
+expect scaled("400 g can tomatoes (14 oz)", 2) == "800 g can tomatoes (1¾ lb)"
 expect read("1 leek and 1 fat clove garlic").meaning == :misread(:unclear_amount)
 expect read("1 leek and a spice bag").meaning == :misread(:unclear_amount)
 

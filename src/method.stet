@@ -1,11 +1,11 @@
 // The method as the cook reads it: without brackets, with its quantities scaled, and with the
 // amount of each share worked out.
-import ./amounts as scaling { Amounts, stands_for }
+import ./amounts as scaling { Amounts, stands_for, stands_for_portion }
 import ./marks { Mark }
 import ./measure { Measure }
 import ./numbers
-import ./pantry { Batch, Pantry, PortionId, Use }
-import ./ratio { Ratio }
+import ./pantry { Pantry, PortionId, Use }
+import ./quantity { Quantity }
 import ./recipe { Piece, Placed, Recipe, Step }
 
 // `worked_out` is the amount of a share, such as the 100 g that "half the sugar" comes to.
@@ -17,6 +17,8 @@ pub fn Span.text(self) -> Text {
 
 pub const no_break_space = "\u{a0}"
 
+const before_numbers = ascii_set("(/")
+
 // The same as `text`, but each quantity is held to its unit, so that no line ends between them.
 pub fn Span.text_to_wrap(self) -> Text {
   if @mark is none { return @words }
@@ -25,7 +27,8 @@ pub fn Span.text_to_wrap(self) -> Text {
   text = @text()
   for word in text.split(' ') {
     joined.add("{separator}{word}")
-    separator = if numbers.starts_number(word.trim_prefix("(")) { no_break_space } else { " " }
+    has_number = word.split_in(before_numbers).any(numbers.starts_number)
+    separator = if has_number { no_break_space } else { " " }
   }
 
   joined
@@ -49,65 +52,79 @@ pub spec fn keeps_step(spans: [Span], step: Step, recipe: Recipe, is_original: B
     and every at, piece in step.pieces { keeps_words(spans[at], piece, recipe, is_original) }
 }
 
-// True if `shown` is the written amount times `times`, within the limits for the unit that its
-// batch was measured in. The parts of a reserved portion are left to `Amounts.are_right_for`.
-spec fn is_scaled(shown: Measure, written: Measure, batch: Batch?, times: Ratio?) -> Bool {
-  from = batch else return shown.unit == written.unit
-    and stands_for(shown, written.amount.value(), times, written.unit)
-  (shown.unit == written.unit or shown.unit == from.total.unit)
-    and (from.source is :reserved(_)
-      or stands_for(shown, written.amount.value(), times, from.total.unit))
-}
-
-// True if `shown` is that share of the batch's written amount, times `times`.
-spec fn is_worked_out(shown: Measure, share: Ratio, batch: Batch, times: Ratio?) -> Bool {
-  shown.unit == batch.total.unit
-    and (batch.source is :reserved(_)
-      or stands_for(shown, batch.total.amount.value().times(share), times, batch.total.unit))
-}
-
-// True if `shown` is the very amount that was rounded together with the rest of its batch, so that
-// the steps add up as the list does. A refused mark has no batch.
-spec fn is_rounded(shown: Measure, found: Use?, is_portion: Bool, amounts: Amounts) -> Bool {
-  use = found else return true
+// True if `shown` is the written amount times the ratio of the servings, within the limits for the
+// units that its batch was measured in. It's the very amount that was rounded together with the
+// rest of that batch, so that the steps add up as the list does. A refused mark has no batch.
+spec fn is_scaled(
+  shown: Quantity,
+  mark: Mark,
+  found: Use?,
+  pantry: Pantry,
+  amounts: Amounts,
+) -> Bool {
+  written = mark.amount() else return false
+  use = found else return stands_for(shown, written, amounts.times())
   batch = use.batch else return false
-  if is_portion and use.portion is some(index) {
-    shown.amount.value() == amounts.shown_portion(PortionId { batch, index })
+  if mark.meaning is :portion(:measured(taken)) and use.portion is some(index) {
+    shown is :plain(part)
+      and is_scaled_part(part, taken, PortionId { batch, index }, pantry, amounts)
   } else {
-    shown.amount.value() == amounts.shown_total(batch)
+    shown == amounts.shown_total(batch) and stands_for(shown, written, amounts.times())
   }
+}
+
+// The parts of a reserved portion are left to `Amounts.are_right_for`.
+spec fn is_scaled_part(
+  shown: Measure,
+  written: Measure,
+  id: PortionId,
+  pantry: Pantry,
+  amounts: Amounts,
+) -> Bool {
+  from = pantry.batches.get(id.batch) else return false
+  any part: Quantity {
+    is_worked_out(part, id, pantry, amounts)
+      and shown.amount == part.first().amount
+      and (shown.unit == written.unit or shown.unit == part.first().unit)
+      and (from.source is :reserved(_)
+        or scaling.side_stands_for(part, :first, written.amount.value(), amounts.times()))
+  }
+}
+
+// True if `shown` is that share of the batch's written amount, scaled and rounded with the rest.
+spec fn is_worked_out(shown: Quantity, id: PortionId, pantry: Pantry, amounts: Amounts) -> Bool {
+  batch = pantry.batches.get(id.batch) else return false
+  amounts.shows_portion(id, shown)
+    and shown.has_form_of(batch.total)
+    and (batch.source is :reserved(_)
+      or stands_for_portion(shown, batch, id.index, amounts.times()))
 }
 
 // True if the span for the mark at `at` has its quantity scaled, and its share worked out. A share
 // of a mixture has no amount.
 pub spec fn shows_amounts(span: Span, at: Int, pantry: Pantry, amounts: Amounts) -> Bool {
   opaque
-  times = amounts.times()
   Placed { mark, .. } = pantry.marks.get(at) else return false
   use = pantry.uses.get(at) else return false
-  batch = pantry.batch_of(use)
-  (if times is not none and mark.measure() is some(written) {
-    any shown: Measure {
-      span.words == mark.with_amount(shown)
-        and is_scaled(shown, written, batch, times)
-        and is_rounded(shown, use, mark.meaning is :portion(_), amounts)
+  has_words = if amounts.times() is not none and mark.amount() is not none {
+    any shown: Quantity {
+      span.words == mark.with_amount(shown) and is_scaled(shown, mark, use, pantry, amounts)
     }
   } else {
     span.words == mark.words
-  })
-    and if mark.meaning is not :portion(:measured(_))
-        and use is some(found)
-        and batch is some(from)
-        and from.mixture is none
-        and from.share_for(at, found) is some(share) {
-          any shown: Measure {
-            span.worked_out == shown.write()
-              and is_worked_out(shown, share, from, times)
-              and is_rounded(shown, use, true, amounts)
-          }
-        } else {
-          span.worked_out is none
-        }
+  }
+
+  if mark.meaning is not :portion(:measured(_))
+      and use is some(Use { batch: some(batch), portion: some(index), .. })
+      and pantry.batches.get(batch) is some(from)
+      and from.mixture is none {
+    has_words and any shown: Quantity {
+      span.worked_out == shown.write()
+        and is_worked_out(shown, PortionId { batch, index }, pantry, amounts)
+    }
+  } else {
+    has_words and span.worked_out is none
+  }
 }
 
 pub spec fn scales_step(spans: [Span], step: Step, pantry: Pantry, amounts: Amounts) -> Bool {
@@ -145,7 +162,7 @@ pub fn write_mark(at: Size, mark: Mark, pantry: Pantry, amounts: Amounts) -> Spa
   }
 
   use = pantry.uses[at]
-  words = if amounts.factor is not none and mark.measure() is some(written) {
+  words = if amounts.factor is not none and mark.amount() is some(written) {
     mark.with_amount(scaled_quantity(at, mark, written, pantry, amounts))
   } else {
     copy mark.words
@@ -173,27 +190,31 @@ fn portion_of(use: Use?) -> PortionId? {
 fn scaled_quantity(
   at: Size,
   mark: Mark,
-  written: Measure,
+  written: Quantity,
   pantry: Pantry,
   amounts: Amounts,
-) -> Measure {
+) -> Quantity {
   claim at < pantry.uses.size
   claim if pantry.marks[at].mark == mark
-      and mark.measure() == written
+      and mark.amount() == written
       and amounts.are_right_for(pantry) {
-    is_scaled(result, written, pantry.batch_of(pantry.uses[at]), amounts.times())
+    is_scaled(result, mark, pantry.uses[at], pantry, amounts)
   }
 
-  claim is_rounded(result, pantry.uses[at], mark.meaning is :portion(_), amounts)
+  use = pantry.uses[at] else return amounts.scale(written)
+  batch = use.batch else panic("a quantity has a batch")
+  if mark.meaning is :portion(:measured(taken)) and use.portion is some(index) {
+    id = PortionId { batch, index }
+    shown = amounts.portion(id)
+    proof if amounts.are_right_for(pantry) { scaling.portion_is_scaled(amounts, pantry, id, shown) }
+    :plain(in_written_unit(shown.first(), taken))
+  } else {
+    amounts.total(batch)
+  }
+}
 
-  use = pantry.uses[at]
-  batch = (use else return amounts.scale(written)).batch else panic("a quantity has a batch")
-  if mark.meaning is not :portion(_) { return amounts.total(batch) }
-
-  // Spoons that are taken from millilitres stay as spoons, if they come out evenly.
-  id = portion_of(use) else return amounts.total(batch)
-  shown = amounts.portion(id)
-  proof if amounts.are_right_for(pantry) { scaling.portion_is_scaled(amounts, pantry, id, shown) }
+// Spoons that are taken from millilitres stay as spoons, if they come out evenly.
+fn in_written_unit(shown: Measure, written: Measure) -> Measure {
   as_written = Measure { ..shown, unit: written.unit }
   if written.unit.family == shown.unit.family or as_written.is_friendly() {
     as_written

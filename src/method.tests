@@ -44,3 +44,8 @@ test "a measured portion is scaled, even one that's refused" {
   expect for_servings("[100 g rice], [150 g of the rice]", 2) == "50 g rice, 75 g of the rice"
   expect for_servings("Reserve [1 cup of the pasta water]", 2) == "Reserve ½ cup of the pasta water"
 }
+
+test "no line ends between a second measure and its unit" {
+  span = Span { words: "450 g/1 lb butter", mark: 0 }
+  expect span.text_to_wrap().replace(no_break_space, "_") == "450_g/1_lb butter"
+}

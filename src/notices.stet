@@ -1,6 +1,6 @@
 // Puts each problem in a recipe into words.
 import ./amounts { Amounts }
-import ./measure { Measure }
+import ./measure
 import ./method
 import ./pantry { Flag, Pantry }
 import ./recipe { Recipe }
@@ -71,8 +71,7 @@ fn message(flag: Flag, recipe: Recipe, pantry: Pantry, amounts: Amounts) -> Text
     :too_much(batch, wanted, left) if mixture_name(batch, recipe, pantry) is some(name) =>
       "{quoted} takes {measure.write_share(wanted.distance(left))} of the {name} more than remains."
     :too_much(batch, wanted, left) => {
-      total = pantry.batches[batch].total
-      excess = amounts.scale(Measure { ..total, amount: total.amount.times(wanted.distance(left)) })
+      excess = amounts.scale(pantry.batches[batch].total.times(wanted.distance(left)))
       "{quoted} takes {excess.write()} more than remains."
     }
     :nothing_left => "{quoted} takes more than remains. It's all been used."

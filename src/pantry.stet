@@ -8,6 +8,7 @@ import ./fraction { Fraction }
 import ./marks { Mark, Misread, Portion }
 import ./measure { Measure }
 import ./names
+import ./quantity { Quantity, Side }
 import ./ratio as ratios { Ratio, ratio }
 import ./recipe { Placed, Recipe }
 
@@ -35,7 +36,7 @@ pub type Source = bought | made | reserved(PortionId)
 pub data Batch {
   ingredient: Size,
   mark: Size,
-  total: Measure,
+  total: Quantity,
   source: Source,
   division: Division = Division.new(),
   takers: List<Size> = [],
@@ -305,7 +306,7 @@ fn Pantry.apply(edit self, at: Size, mark: Mark, is_set_aside: Bool) -> Use {
     :portion(portion) => {
       ingredient = @find_or_make(at, mark, is_set_aside and portion is :measured(_))
       if @ingredients[ingredient].mark == at and portion is :measured(total) {
-        return @add_batch(ingredient, at, total, :made)
+        return @add_batch(ingredient, at, :plain(total), :made)
       }
 
       part = if @calls_mixture(ingredient, mark) {
@@ -488,7 +489,7 @@ fn Pantry.shortened_to(self, key: Text) -> List<Size> {
   keys.filter_map(full => if names.is_short_for(key, full) { @by_key.get(full) } else { none })
 }
 
-fn Pantry.add_batch(edit self, ingredient: Size, at: Size, total: Measure, source: Source) -> Use {
+fn Pantry.add_batch(edit self, ingredient: Size, at: Size, total: Quantity, source: Source) -> Use {
   proved require source is not :reserved(_)
     and if source is :bought {
       at == @uses.size
@@ -587,7 +588,7 @@ fn Pantry.best_of(self, batches: [Size], portion: Portion) -> Size? {
   open = batches.filter(batch => not @batches[batch].division.left.is_zero())
   :measured(wanted) = portion else return open.last()
   enough = open.filter(batch => {
-    @batches[batch].total.unit.converts_to(wanted.unit)
+    @batches[batch].total.first().unit.converts_to(wanted.unit)
       and not @batches[batch].amount_left().is_below(wanted.amount)
   })
 
@@ -596,7 +597,7 @@ fn Pantry.best_of(self, batches: [Size], portion: Portion) -> Size? {
     else open.last()
 }
 
-fn Batch.amount_left(self) -> Fraction { @total.amount.times(@division.share_left()) }
+fn Batch.amount_left(self) -> Fraction { @total.first().amount.times(@division.share_left()) }
 
 // Returns none unless the mark's words say that its portion is of something that was set aside.
 fn Pantry.kept_batch_for(self, ingredient: Size, mark: Mark, portion: Portion) -> Size? {
@@ -756,7 +757,7 @@ fn Batch.is_part_used(self) -> Bool { not @takers.is_empty() and not @division.l
 // mixture, it's the amount that went in.
 fn first_total(batches: [Batch], batch: Size) -> Fraction {
   claim if batches.get(batch) is some(from) and from.source is not :reserved(_) {
-    result == from.total.amount
+    result == from.total.first().amount
   }
 
   var at = batch
@@ -765,18 +766,19 @@ fn first_total(batches: [Batch], batch: Size) -> Fraction {
     at = parent.batch
   }
 
-  batches[at].total.amount
+  batches[at].total.first().amount
 }
 
 // Returns the share of the batch that a portion asks for.
 fn share_wanted(batches: [Batch], batch: Size, portion: Portion) -> Fraction {
   spec from = batches[batch]
   claim batch < batches.size
-  claim fails == (portion is :measured(amount) and not amount.unit.converts_to(from.total.unit))
+  claim fails
+    == (portion is :measured(amount) and not amount.unit.converts_to(from.total.first().unit))
   claim if fails problem { problem is :wrong_unit(_) }
   claim if succeeds { from.is_share_for(result.value(), portion) }
 
-  Batch { total, division, .. } = batches[batch]
+  (total, division) = (batches[batch].total.first(), batches[batch].division)
   match portion {
     :of_total(share) => {
       wanted = share.times(first_total(batches, batch)).over(total.amount)
@@ -828,7 +830,7 @@ fn Pantry.take_portion(
         and from.division.rest().is_below(wanted.value())
       :nothing_left => from.division.left.value() == 0
       :wrong_unit(_) =>
-        portion is :measured(amount) and not amount.unit.converts_to(from.total.unit)
+        portion is :measured(amount) and not amount.unit.converts_to(from.total.first().unit)
       else => false
     }
   }
@@ -917,12 +919,11 @@ fn Pantry.add_reserve(edit self, ingredient: Size, at: Size, parent: PortionId) 
     and added.source == :reserved(parent)
 
   from = @batches[parent.batch]
-  amount = from.total.amount.times(from.division.share_of(parent.index))
   batch = @batches.size
   @batches.push(Batch {
     ingredient,
     mark: at,
-    total: Measure { ..from.total, amount },
+    total: from.total.times(from.division.share_of(parent.index)),
     source: :reserved(parent),
     mixture: from.mixture,
   })

@@ -5,7 +5,10 @@ fn problems(method: Str) -> List<Problem> { followed(method).flags.map(flag => f
 // Returns the exact size of each portion of a batch, in its base unit.
 fn portions(method: Str, batch: Size = 0) -> List<Fraction> {
   found = followed(method).batches[batch]
-  List.filled_by(found.takers.size, at => found.division.share_of(at).times(found.total.amount))
+  List.filled_by(
+    found.takers.size,
+    at => found.division.share_of(at).times(found.total.first().amount),
+  )
 }
 
 test "ingredients are gathered once each, in the order of their first use" {

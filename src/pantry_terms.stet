@@ -23,8 +23,8 @@ spec fn Batch.is_share_for(self, share: Ratio, portion: Portion) -> Bool {
     :of_total(part) => @source is :reserved(_) or share == part.value()
     :of_reserved(part) => share == part.value()
     :of_rest(part) => share == part.value().times(@division.rest())
-    :measured(amount) => @total.amount.value().times(share) == amount.amount.value()
-      and amount.unit.converts_to(@total.unit)
+    :measured(amount) => @total.value(:first).times(share) == amount.amount.value()
+      and amount.unit.converts_to(@total.first().unit)
   }
 }
 
@@ -49,10 +49,10 @@ pub spec fn has_amount(batches: [Batch], at: Int, mark: Mark, use: Use) -> Bool 
       and batch.total == total
       and share == part.value()
     :portion(:measured(amount)) => if share is some(taken) {
-      batch.total.amount.value().times(taken) == amount.amount.value()
-        and amount.unit.converts_to(batch.total.unit)
+      batch.total.value(:first).times(taken) == amount.amount.value()
+        and amount.unit.converts_to(batch.total.first().unit)
     } else {
-      batch.source is :made and batch.total == amount
+      batch.source is :made and batch.total == :plain(amount)
     }
     :portion(:of_total(part)) => if batch.source is :reserved(_) {
       share is not none
@@ -65,16 +65,16 @@ pub spec fn has_amount(batches: [Batch], at: Int, mark: Mark, use: Use) -> Bool 
   }
 }
 
-spec fn is_portion(amount: Measure, id: PortionId, batches: [Batch]) -> Bool {
+spec fn is_portion(amount: Quantity, id: PortionId, batches: [Batch]) -> Bool {
   batches.get(id.batch) is some(batch)
     and batch.division.shares().get(id.index) is some(share)
-    and amount.amount.value() == batch.total.amount.value().times(share)
-    and amount.unit == batch.total.unit
+    and amount.has_form_of(batch.total)
+    and every side: Side { amount.value(side) == batch.total.value(side).times(share) }
 }
 
 spec fn brings_in(mark: Mark) -> Bool { mark.meaning is :fresh(_) | :fresh_share(..) | :unmeasured }
 
-spec fn buys(mark: Mark, total: Measure) -> Bool {
+spec fn buys(mark: Mark, total: Quantity) -> Bool {
   mark.meaning is :fresh(written) | :fresh_share(_, written) and written == total
 }
 

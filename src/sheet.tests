@@ -50,12 +50,21 @@ fn is_refused(words: Str) -> Bool {
     and sheet.said() == ["“{words}” isn't listed or scaled. Begin it with one plain amount."]
 }
 
-test "a mark with a second amount is flagged" {
+test "a mark with a second amount is flagged, unless it's a twin" {
   sheet = doubled("Add [1 cup flour (120 g)], [1 cup (2 sticks) butter] and [2 eggs plus 1 yolk].")
-  expect sheet.items.is_empty()
-  expect sheet.step() == "Add 1 cup flour (120 g), 1 cup (2 sticks) butter and 2 eggs plus 1 yolk."
-  expect sheet.said().size == 3
-  expect is_refused("1 stick (113 g) butter") and is_refused("100 g (about 4 oz) butter")
+  expect sheet.to_buy() == "2 cups flour (240 g); 2 cups butter (4 sticks)"
+  expect sheet.step()
+    == "Add 2 cups flour (240 g), 2 cups (4 sticks) butter and 2 eggs plus 1 yolk."
+  expect sheet.said().size == 1 and is_refused("2 eggs plus 1 yolk")
+}
+
+// True if both measures are scaled as plain ones are. The second goes in place of the "_".
+fn is_twin(words: Str, second: Str) -> Bool {
+  sheet = doubled("[{words.replace("_", second)}]")
+  scaled = doubled("[{second} fish]").step()
+  sheet.step() == doubled("[{words}]").step().replace("_", scaled.trim_suffix(" fish"))
+    and sheet.items.size == 1
+    and sheet.said().is_empty()
 }
 
 test "a size is no second amount" {
@@ -82,7 +91,6 @@ test "a weight, a volume or sticks are never left behind when an amount is scale
   second = each(weights_and_volumes + ["2 sticks", "a stick", "half a stick"])
   first = each("100 g", "1 cup", "1 stick", "2 slices", "half a pint of", "2", "half the", "the")
   for words in [
-    "{first} butter ({second})",
     "{first} butter, about {second} in all",
     "{first} butter or {second} lard",
     "{first} butter for the top ({second}), each cubed",
@@ -90,7 +98,18 @@ test "a weight, a volume or sticks are never left behind when an amount is scale
     expect is_refused(words)
   }
 
-  expect first is "2" | "half the" | "the" or is_refused("{first} (about {second}) butter")
+  has_one_unit = first == "100 g" and second is "120 g" | "120g"
+    or first == "1 cup" and second.contains("cup")
+    or first == "1 stick" and second.contains("stick")
+    or first == "half a pint of" and second == "half a pint"
+  is_unread =
+    second is "6-oz" | "8 fl. oz." | "two hundred grams" | "twenty ml" | "150-200 g" | "150 g/5 oz"
+  is_flagged = has_one_unit or is_unread or first is "half the" | "the"
+  var places: List<Text> = ["{first} butter (_)"]
+  if first is not "2" | "half the" | "the" { places.push("{first} (about _) butter") }
+  for words in places {
+    expect if is_flagged { is_refused(words.replace("_", second)) } else { is_twin(words, second) }
+  }
 }
 
 test "nor is anything that's added to an amount" {
@@ -562,7 +581,8 @@ test "a filled measure is added to, and taken from, only the very same one" {
 test "a filled measure is no ingredient, and is noticed as a second amount" {
   fill = each(fills)
   expect doubled("[1 {fill} cup]").said() == ["“1 {fill} cup” doesn't name an ingredient."]
-  expect is_refused("100 g sugar (1 {fill} cup)") and is_refused("1 {fill} cup sugar (100 g)")
+  expect is_refused("100 g sugar, 1 {fill} cup") and is_refused("1 {fill} cup sugar, 100 g")
+  expect is_twin("100 g sugar (_)", "1 {fill} cup") and is_twin("1 {fill} cup sugar (_)", "100 g")
   expect doubled("[1 {fill} lettuce]").to_buy() == "2 {fill} lettuces"
 }
 
@@ -858,7 +878,7 @@ test "once a mixture is used, however it's named, none of its portions remains" 
 }
 
 test "a count that scaling would leave behind is flagged" {
-  expect is_refused("500 g potatoes (about 4)") and is_refused("1 large onion or 2 small")
+  expect is_refused("500 g potatoes, about 4") and is_refused("1 large onion or 2 small")
   expect is_refused("2 —3 eggs") and is_refused("10 to fifteen olives")
   expect is_refused("up to 2 eggs")
   expect doubled("[⅕ cup oil]").step() != "⅕ cup oil"
@@ -875,7 +895,13 @@ expect is_refused("¼ to half a lemon")
 test "a count that's given as a note or as a choice is flagged" {
   first = each("500 g potatoes", "2 cups potatoes", "2 large potatoes", "half the potatoes")
   count = each("4", "four", "about 4", "3-4", "3 or 4", "1½") + each("", " small", " yams")
-  expect is_refused(first + each(" ({count})", ", {count}", " or {count}", " (or {count})"))
+  words = first + each(" (_)", ", _", " or _", " (or _)")
+  if words is "500 g potatoes (_)" | "2 cups potatoes (_)"
+      and count is "4" | "four" | "about 4" | "1½" {
+    expect is_twin(words, count)
+  } else {
+    expect is_refused(words.replace("_", count))
+  }
 }
 
 test "a number that doesn't grow with the servings is no second amount" {
@@ -912,7 +938,7 @@ test "each fraction that has a character of its own is scaled" {
 }
 
 test "a no-break space from a pasted recipe doesn't hide an amount" {
-  expect doubled("[1 cup flour (120\u{a0}g)]").said().size == 1
+  expect doubled("[1 cup flour (120\u{a0}g)]").to_buy() == "2 cups flour (240 g)"
   expect doubled("[200 g sugar] [half\u{a0}the sugar] [an\u{a0}egg]").to_buy()
     == "400 g sugar; 2 eggs"
 }
@@ -1313,4 +1339,101 @@ test "a range of servings is scaled by its first number" {
   )
   sheet = Sheet.new(recipe.read("{line}\nBoil [100 g rice]."), Servings(servings))
   expect sheet.yield_line == shown and sheet.listed() == [rice] and sheet.said().is_empty()
+}
+
+const twin_step =
+  "Sift [1 cup (120 g) flour]. Beat [225g/8oz butter]. Add [1/2 cup milk (120 ml), warmed]. "
+    + "Brown [8 chicken thighs (about 1 kg)] and [500 g potatoes (about 4)]."
+
+fn without_brackets(step: Str) -> Text { step.replace("[", "").replace("]", "") }
+
+test "both measures of a twin are scaled and listed" {
+  sheet = doubled(twin_step)
+  expect sheet.listed() == [
+    "2 cups flour (240 g)",
+    "450 g butter (1 lb)",
+    "1 cup milk (240 ml)",
+    "16 chicken thighs (about 2 kg)",
+    "1 kg potatoes (about 8)",
+  ]
+  expect sheet.step()
+    == "Sift 2 cups (240 g) flour. Beat 450 g/1 lb butter. Add 1 cup milk (240 ml), warmed. Brown 16 chicken thighs (about 2 kg) and 1 kg potatoes (about 8)."
+  expect sheet.said().is_empty()
+  expect for_servings(twin_step, 3).listed()[0] == "¾ cup flour (90 g)"
+  expect for_servings(twin_step, 4).step() == without_brackets(twin_step)
+  expect for_servings(twin_step, 4).listed()[1] == "225g butter (8oz)"
+}
+
+fn Sheet.parts(self) -> List<Text> { @items[0].parts.map(part => copy part.amount) }
+
+test "a share of a twin shows both measures" {
+  sheet = doubled(
+    "Sift [1 cup (120 g) flour]. Set aside [a quarter of the flour]. Add [the remaining flour], then [the reserved flour]."
+  )
+  expect sheet.listed() == ["2 cups flour (240 g), divided"] and sheet.said().is_empty()
+  expect sheet.step().ends_with(
+    "the flour (½ cup / 60 g). Add the remaining flour (1½ cups / 180 g), then the reserved flour (½ cup / 60 g)."
+  )
+  expect sheet.parts() == ["½ cup / 60 g", "1½ cups / 180 g"]
+  expect doubled("[half of 1 cup (120 g) flour] [three quarters of the flour]").said() == [
+    "1 cup / 120 g of the flour is left over, and never used.",
+    "“three quarters of the flour” takes ½ cup / 60 g more than remains.",
+  ]
+}
+
+test "a share of its mixture shows neither" {
+  sheet = doubled(
+    "Mix [1 cup (120 g) flour] with [1 tsp salt] and set aside. Add [half the flour mixture], then [the remaining flour mixture]."
+  )
+  expect sheet.listed() == ["2 cups flour (240 g)", "2 tsp salt"] and sheet.said().is_empty()
+  expect sheet.step().ends_with("Add half the flour mixture, then the remaining flour mixture.")
+}
+
+test "second measures are summed only if each amount has one, and they can be added" {
+  sheet = doubled(
+    "Beat [100g/4oz sugar]. Add [50g/2oz sugar]. Sift [1 cup (120 g) flour]. Dust with [1 tbsp flour]."
+  )
+  expect sheet.listed() == ["300 g sugar (12 oz), divided", "2 cups + 2 tbsp flour, divided"]
+  expect sheet.step().contains("Sift 2 cups (240 g) flour.") and sheet.said().is_empty()
+  expect doubled("[1 cup (120 g) oats] [1 cup (4 oz) oats]").to_buy() == "4 cups oats"
+  expect doubled("[1 yam (about 1 kg)] [1 yam (600 g)] [yams]").to_buy()
+    == "4 + extra yams (about 3.2 kg)"
+}
+
+test "a twin's count gives its noun an ending, if it comes before the noun" {
+  (one, two) = each(
+    ("1 large onion (150 g), sliced", "2 large onions (300 g), sliced"),
+    ("1 onion, sliced(150 g)", "2 onions, sliced(300 g)"),
+    ("150 g (1) large, ripe pear", "300 g (2) large, ripe pears"),
+    ("150 g/1 pear", "300 g/2 pears"),
+    ("150 g pear (1)", "300 g pear (2)"),
+    ("1 small bunch (30 g) parsley", "2 small bunches (60 g) parsley"),
+    ("1 clove (2 g), crushed", "2 cloves (4 g), crushed"),
+    ("1 clove (5 g) of garlic", "2 cloves (10 g) of garlic"),
+  )
+  expect doubled("[{one}]").step() == two and for_servings("[{two}]", 2).step() == one
+}
+
+test "a third measure is flagged, and so is a twin as a portion" {
+  words = each(
+    "225g/8oz/1 cup butter",
+    "225g/8oz butter (1 cup)",
+    "1 cup (225 g/8 oz) butter",
+    "15 g (1 tbsp) butter (a knob)",
+    "1 cup butter (225 g) plus 1 tbsp",
+    "1 cup butter (or 200 ml oil)",
+    "1 tbsp (15 g) of the butter",
+    "the remaining 15 g butter (a knob)",
+    "the other half cup (100 g) butter",
+    "half butter (100 g)",
+  )
+  sheet = doubled("[200 g butter] [{words}]")
+  expect sheet.listed() == ["400 g butter"] and sheet.step() == "400 g butter {words}"
+  expect sheet.said() == ["“{words}” isn't listed or scaled. Begin it with one plain amount."]
+}
+
+test "a twin's second measure can show that half butter is a portion, or that a pepper is counted" {
+  expect doubled("[1 stick (113 g) butter] [half butter]").step().ends_with("(1 stick / 113 g)")
+  expect doubled("[1 lemon (100 g)] [half lemon]").to_buy() == "3 lemons"
+  expect doubled("[150 g pepper (1)] [2 g pepper]").items.size == 2
 }

@@ -3,6 +3,7 @@ import ./amounts { Amounts }
 import ./measure { Measure }
 import ./numbers
 import ./pantry { Ingredient, Pantry, PortionId }
+import ./quantity { Quantity, Side }
 import ./ratio { Ratio }
 import ./recipe { Recipe }
 import ./units { Family, Unit }
@@ -11,10 +12,14 @@ import ./units { Family, Unit }
 pub data Part { amount: Text, step: Size?, is_set_aside: Bool = false }
 
 // `amount` is empty for an ingredient that's never measured. `parts` is empty if it's all used in
-// one place.
-pub data Item { amount: Text, name: Text, is_bought: Bool, parts: List<Part> }
+// one place. `second` is the sum of its twins' second measures, such as "about 2 kg".
+pub data Item { amount: Text, name: Text, second: Text? = none, is_bought: Bool, parts: List<Part> }
 
-pub fn Item.text(self) -> Text { "{@amount} {@name}".trim_start() }
+pub fn Item.text(self) -> Text { "{@amount} {@after_amount()}".trim_start() }
+
+pub fn Item.after_amount(self) -> Text {
+  if @second is some(second) { "{@name} ({second})" } else { @name }
+}
 
 pub fn Part.place(self) -> Text {
   step = @step else return "left over"
@@ -67,7 +72,7 @@ pub spec fn lists(
       pantry.batches.get(batches[0]) is some(first)
         and recipe.marks.get(first.mark) is some(placed)
         and any totals: List<Measure> {
-          are_sums(totals, shown_totals(batches, amounts))
+          are_sums(totals, shown_totals(batches, amounts, :first))
             and totals.last() is some(last)
             and item.name == placed.mark.name_for(last)
             and (item.amount.starts_with(write_all(totals))
@@ -99,14 +104,13 @@ fn listed_batches(ingredient: Ingredient, pantry: Pantry) -> List<Size> {
   )
 }
 
-fn shown_totals(batches: [Size], amounts: Amounts) -> List<Measure> {
+fn shown_totals(batches: [Size], amounts: Amounts, side: Side) -> List<Measure> {
   claim result.size == batches.size
   claim every at, batch in batches {
-    result[at].amount.value() == amounts.shown_total(batch)
-      and result[at].unit == amounts.unit_of(batch)
+    amounts.shown_total(batch) is some(total) and result[at] == total.at(side)
   }
 
-  batches.map(batch => amounts.total(batch))
+  batches.map(batch => copy amounts.total(batch).at(side))
 }
 
 fn write_all(totals: [Measure]) -> Text { totals.map(total => total.write()).join(" + ") }
@@ -121,11 +125,10 @@ fn item(ingredient: Ingredient, recipe: Recipe, pantry: Pantry, amounts: Amounts
     return Item { amount: "", name: first.name, is_bought, parts: [] }
   }
 
-  totals = add_up(shown_totals(batches, amounts))
+  totals = add_up(shown_totals(batches, amounts, :first))
   mark = recipe.marks[pantry.batches[batches[0]].mark].mark
-  is_as_written =
-    amounts.factor is none and batches.size == 1 and numbers.starts_number(mark.written_quantity())
-  amount = if is_as_written { copy mark.written_quantity() } else { write_all(totals) }
+  typed = mark.written_quantity()
+  amount = if is_as_typed(typed, batches, amounts) { copy typed } else { write_all(totals) }
 
   last = totals[totals.size - 1]
   name = mark.name_for(last)
@@ -133,9 +136,28 @@ fn item(ingredient: Ingredient, recipe: Recipe, pantry: Pantry, amounts: Amounts
   Item {
     amount: amount + if ingredient.extras.is_empty() { last.separator(name) } else { " + extra" },
     name,
+    second: second_measure(batches, recipe, pantry, amounts),
     is_bought,
     parts: if parts.size > 1 { parts } else { [] },
   }
+}
+
+// Returns none unless each of the batches is a twin, and their second measures can be added.
+fn second_measure(batches: [Size], recipe: Recipe, pantry: Pantry, amounts: Amounts) -> Text? {
+  var hedge = "", typed = ""
+  for batch in batches {
+    mark = recipe.marks[pantry.batches[batch].mark].mark
+    twin = try mark.twin
+    if twin.is_about { hedge = "about " }
+    typed = mark.words[twin.amount.0..twin.amount.1]
+  }
+
+  [sum] = add_up(shown_totals(batches, amounts, :second)) else return none
+  hedge + if is_as_typed(typed, batches, amounts) { typed } else { sum.write() }
+}
+
+fn is_as_typed(typed: Str, batches: [Size], amounts: Amounts) -> Bool {
+  amounts.factor is none and batches.size == 1 and numbers.starts_number(typed)
 }
 
 // Grams and spoons of one ingredient can't be added, so there may be several totals.

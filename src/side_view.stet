@@ -53,7 +53,10 @@ fn show_item(item: Item) {
   }
 
   amount = if item.amount.is_empty() { "" } else { "{item.amount} " }
-  ui.styled_text([Run { text: amount, style: styles.ingredient }, Run { text: item.name }])
+  ui.styled_text([
+    Run { text: amount, style: styles.ingredient },
+    Run { text: item.after_amount() },
+  ])
   for part in item.parts {
     style = if part.step is none { tui.Style { color: :yellow } } else { styles.muted }
     ui.row(() => {

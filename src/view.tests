@@ -190,3 +190,9 @@ test "a card that's a link to the recipe doesn't replace it" {
   expect saved("dish.txt") == "{toffee}!"
   expect screen.contains("Saved dish.txt, but not its card") and not kitchen.session.has_quit()
 }
+
+test "the side panel has both measures of a twin" {
+  var kitchen = Kitchen.new()
+  screen = kitchen.press("Sift [1 cup (120 g) flour].\rAdd [half the flour]\t++++")
+  expect screen.contains("│ 2 cups flour (240 g)") and screen.contains("1 cup / 120 g in step 2")
+}
