@@ -9,8 +9,11 @@ import ./ratio as ratios { Ratio, ratio }
 import ./recipe { Recipe, Servings }
 import ./tolerance { is_fair }
 
+// A twin's `total` has both measures, even if its portions are settled on one.
+data Shown { total: Quantity, portions: Portions }
+
 // `factor` is none if the recipe isn't scaled. `batches` matches the pantry's.
-pub type Amounts { pub readonly factor: Fraction?, batches: List<Portions> }
+pub type Amounts { pub readonly factor: Fraction?, batches: List<Shown> }
 
 // The servings that are wanted over those that are written, or none if the recipe isn't scaled.
 pub spec fn ratio_of(recipe: Recipe, servings: Servings?) -> Ratio? {
@@ -24,24 +27,35 @@ pub spec fn Amounts.times(self) -> Ratio? { (try @factor).value() }
 pub spec fn Amounts.shown_total(self, batch: Int) -> Quantity? { (try @batches.get(batch)).total }
 
 pub spec fn Amounts.shows_portion(self, id: PortionId, shown: Quantity) -> Bool {
-  @batches.get(id.batch) is some(batch) and batch.has_part(id.index, shown)
+  @batches.get(id.batch) is some(batch) and batch.portions.has_part(id.index, shown)
 }
 
 // True if `shown[at]` has the right amounts for this batch. They're exact if `times` is none, and
 // otherwise are fair for the written amount times that. A reserved portion is the same as where
 // it was set aside, and its own portions are fair for that.
-spec fn is_right(shown: [Portions], at: Int, batch: Batch, times: Ratio?) -> Bool {
-  rounded = shown.get(at) else return false
-  (total, written) = (rounded.total, batch.total)
+spec fn is_right(shown: [Shown], at: Int, batch: Batch, times: Ratio?) -> Bool {
+  found = shown.get(at) else return false
+  rounded = found.portions
+  (total, written) = (rounded.total, batch.divided())
   (first, second) = (written.value(:first), written.value(:second))
-  if not total.has_form_of(written) { return false }
+  if not total.has_form_of(written) or not found.has_total_for(batch, times) { return false }
 
   scale = times else return rounded.is_exact_for(batch.division, first, second)
   :reserved(parent) = batch.source
     else return rounded.is_fair_for(batch.division, first.times(scale), second.times(scale))
   shown.get(parent.batch) is some(whole)
-    and whole.has_part(parent.index, total)
+    and whole.portions.has_part(parent.index, total)
     and rounded.is_fair_for(batch.division, total.value(:first), total.value(:second))
+}
+
+// True if the total is scaled in each measure, and is the one that the portions add up to.
+spec fn Shown.has_total_for(self, batch: Batch, times: Ratio?) -> Bool {
+  (batch.source is :reserved(_) or stands_for(@total, batch.total, times))
+    and if batch.settled is some(side) {
+      @portions.total is :plain(sum) and sum == @total.at(side)
+    } else {
+      @portions.total == @total
+    }
 }
 
 pub spec fn Amounts.are_right_for(self, pantry: Pantry) -> Bool {
@@ -64,10 +78,10 @@ pub spec fn stands_for(shown: Quantity, written: Quantity, times: Ratio?) -> Boo
 
 // The same, for one of a batch's portions.
 pub spec fn stands_for_portion(shown: Quantity, batch: Batch, index: Int, times: Ratio?) -> Bool {
-  shown.has_form_of(batch.total)
+  shown.has_form_of(batch.divided())
     and batch.division.shares().get(index) is some(share)
     and every side: Side {
-      side_stands_for(shown, side, batch.total.value(side).times(share), times)
+      side_stands_for(shown, side, batch.divided().value(side).times(share), times)
     }
 }
 
@@ -88,24 +102,39 @@ pub fn Amounts.new(recipe: Recipe, pantry: Pantry, servings: Servings?) -> Amoun
     none
   }
 
-  var batches = List<Portions>()
+  var batches = List<Shown>()
   for at, batch in pantry.batches {
     invariant batches.size == at
     invariant every i in 0..at {
       is_right(batches, i, pantry.batches[i], ratio_of(recipe, servings))
     }
 
-    batches.push(match (factor, batch.source) {
-      (none, _) => portions.exactly(batch.division, batch.total)
+    rounded = match (factor, batch.source) {
+      (none, _) => portions.exactly(batch.division, batch.divided())
       (some(_), :reserved(parent)) => {
-        shown = batches[parent.batch].part(parent.index)
+        shown = batches[parent.batch].portions.part(parent.index)
         portions.for_kitchen(batch.division, shown, keeps_total: true)
       }
-      (some(times), _) => portions.for_kitchen(batch.division, batch.total.times(times))
+      (some(times), _) => portions.for_kitchen(batch.division, batch.divided().times(times))
+    }
+
+    batches.push(Shown {
+      total: with_other_measure(rounded.total, batch, factor),
+      portions: rounded,
     })
   }
 
   Amounts { factor, batches }
+}
+
+// The measure that a twin isn't settled on is never divided, so it's rounded as a whole.
+fn with_other_measure(shown: Quantity, batch: Batch, factor: Fraction?) -> Quantity {
+  side = batch.settled else return shown
+  both = scale_by(batch.total, factor)
+  match side {
+    :first => :twin(shown.first(), both.at(:second))
+    :second => :twin(both.first(), shown.first())
+  }
 }
 
 pub fn Amounts.total(self, batch: Size) -> Quantity {
@@ -114,26 +143,35 @@ pub fn Amounts.total(self, batch: Size) -> Quantity {
   @batches[batch].total
 }
 
+// Returns the total in just the measures that its portions are shown in.
+pub fn Amounts.divided(self, batch: Size) -> Quantity { @batches[batch].portions.total }
+
 pub fn Amounts.portion(self, id: PortionId) -> Quantity {
   claim @shows_portion(id, result)
 
-  @batches[id.batch].part(id.index)
+  @batches[id.batch].portions.part(id.index)
 }
 
-pub fn Amounts.left(self, batch: Size) -> Quantity { @batches[batch].left() }
+pub fn Amounts.left(self, batch: Size) -> Quantity { @batches[batch].portions.left() }
 
 // Scales an amount that isn't part of any batch, such as a portion that was refused.
 pub fn Amounts.scale(self, written: Quantity) -> Quantity {
   claim stands_for(result, written, @times())
 
-  times = @factor else return written
+  scale_by(written, @factor)
+}
+
+fn scale_by(written: Quantity, factor: Fraction?) -> Quantity {
+  claim stands_for(result, written, factor?.value())
+
+  times = factor else return written
   portions.for_kitchen(Division.new(), written.times(times)).total
 }
 
 pub proof fn portion_is_scaled(amounts: Amounts, pantry: Pantry, id: PortionId, shown: Quantity) {
   require amounts.are_right_for(pantry), amounts.shows_portion(id, shown)
   claim if pantry.batches.get(id.batch) is some(batch) and id.index < batch.takers.size {
-    shown.has_form_of(batch.total)
+    shown.has_form_of(batch.divided())
       and (batch.source is :reserved(_)
         or stands_for_portion(shown, batch, id.index, amounts.times()))
   }

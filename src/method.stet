@@ -95,7 +95,7 @@ spec fn is_scaled_part(
 spec fn is_worked_out(shown: Quantity, id: PortionId, pantry: Pantry, amounts: Amounts) -> Bool {
   batch = pantry.batches.get(id.batch) else return false
   amounts.shows_portion(id, shown)
-    and shown.has_form_of(batch.total)
+    and shown.has_form_of(batch.divided())
     and (batch.source is :reserved(_)
       or stands_for_portion(shown, batch, id.index, amounts.times()))
 }

@@ -67,7 +67,7 @@ fn message(flag: Flag, recipe: Recipe, pantry: Pantry, amounts: Amounts) -> Text
     }
     :measured_mixture => "{quoted} can't be taken from a mixture. Give a share, such as half."
     :wrong_unit(batch) =>
-      "{quoted} can't be taken from {amounts.total(batch).write()}. Use the same kind of unit."
+      "{quoted} can't be taken from {amounts.divided(batch).write()}. Use the same kind of unit."
     :too_much(batch, wanted, left) if mixture_name(batch, recipe, pantry) is some(name) =>
       "{quoted} takes {measure.write_share(wanted.distance(left))} of the {name} more than remains."
     :too_much(batch, wanted, left) => {

@@ -11,6 +11,7 @@ import ./names
 import ./quantity { Quantity, Side }
 import ./ratio as ratios { Ratio, ratio }
 import ./recipe { Placed, Recipe }
+import ./units { Unit }
 
 // Marks, ingredients and batches are named by their positions in their lists.
 
@@ -33,14 +34,30 @@ pub type Source = bought | made | reserved(PortionId)
 // One amount of an ingredient, as `mark` measures it out. `takers` has the mark that took each of
 // the division's portions. `mixture` is the first mark to call it a mixture. The shares are then of
 // that mixture, whose amount isn't known, since `total` is only this ingredient's.
+//
+// `origin` is the batch that was first measured out, which is this one unless it's a reserve. The
+// first measured portion of a twin leaves all the batches of its origin `settled` on one measure.
 pub data Batch {
   ingredient: Size,
   mark: Size,
   total: Quantity,
   source: Source,
+  origin: Size,
+  settled: Side? = none,
   division: Division = Division.new(),
   takers: List<Size> = [],
   mixture: Size? = none,
+}
+
+// Returns the total in just the measures that its portions are shown in.
+pub fn Batch.divided(self) -> Quantity {
+  if @settled is some(side) { :plain(@total.at(side)) } else { @total }
+}
+
+// Returns the measure that a portion in this unit is taken from.
+fn Batch.measure_for(self, unit: Unit) -> read Measure? {
+  found = @total.at(try (@settled else @total.side_for(unit)))
+  if unit.converts_to(found.unit) { found } else { none }
 }
 
 // What a mark that was understood stands for.
@@ -139,8 +156,10 @@ pub type Pantry {
 
   // A reserve is exactly the portion that was set aside.
   claim every batch in @batches {
-    if batch.source is :reserved(parent) { is_portion(batch.total, parent, @batches) }
+    if batch.source is :reserved(parent) { is_portion(batch, parent, @batches) }
   }
+
+  claim every batch in @batches { batch.settled is none or batch.total is :twin(..) }
 
   // There's one ingredient for each name, and they're in the order of their first marks.
   claim every at, ingredient in @ingredients {
@@ -502,7 +521,7 @@ fn Pantry.add_batch(edit self, ingredient: Size, at: Size, total: Quantity, sour
   batch = @batches.size
   if source is :bought { @ingredients[ingredient].is_bought = true }
   @ingredients[ingredient].batches.push(batch)
-  @batches.push(Batch { ingredient, mark: at, total, source })
+  @batches.push(Batch { ingredient, mark: at, total, source, origin: batch })
   Use { ingredient, batch }
 }
 
@@ -588,16 +607,17 @@ fn Pantry.best_of(self, batches: [Size], portion: Portion) -> Size? {
   open = batches.filter(batch => not @batches[batch].division.left.is_zero())
   :measured(wanted) = portion else return open.last()
   enough = open.filter(batch => {
-    @batches[batch].total.first().unit.converts_to(wanted.unit)
-      and not @batches[batch].amount_left().is_below(wanted.amount)
+    @batches[batch].amount_left(wanted.unit) is some(left) and not left.is_below(wanted.amount)
   })
 
-  enough.last_where(batch => @batches[batch].amount_left() == wanted.amount)
+  enough.last_where(batch => @batches[batch].amount_left(wanted.unit) == wanted.amount)
     else enough.last()
     else open.last()
 }
 
-fn Batch.amount_left(self) -> Fraction { @total.first().amount.times(@division.share_left()) }
+fn Batch.amount_left(self, unit: Unit) -> Fraction? {
+  (try @measure_for(unit)).amount.times(@division.share_left())
+}
 
 // Returns none unless the mark's words say that its portion is of something that was set aside.
 fn Pantry.kept_batch_for(self, ingredient: Size, mark: Mark, portion: Portion) -> Size? {
@@ -773,8 +793,7 @@ fn first_total(batches: [Batch], batch: Size) -> Fraction {
 fn share_wanted(batches: [Batch], batch: Size, portion: Portion) -> Fraction {
   spec from = batches[batch]
   claim batch < batches.size
-  claim fails
-    == (portion is :measured(amount) and not amount.unit.converts_to(from.total.first().unit))
+  claim fails == (portion is :measured(amount) and not from.converts_to(amount.unit))
   claim if fails problem { problem is :wrong_unit(_) }
   claim if succeeds { from.is_share_for(result.value(), portion) }
 
@@ -793,8 +812,8 @@ fn share_wanted(batches: [Batch], batch: Size, portion: Portion) -> Fraction {
     :of_reserved(share) => share
     :of_rest(share) => share.times(division.share_left())
     :measured(amount) => {
-      if not amount.unit.converts_to(total.unit) { fail Problem.wrong_unit(batch) }
-      amount.amount.over(total.amount)
+      whole = batches[batch].measure_for(amount.unit) else fail Problem.wrong_unit(batch)
+      amount.amount.over(whole.amount)
     }
   }
 }
@@ -829,8 +848,7 @@ fn Pantry.take_portion(
         and from.is_share_for(wanted.value(), portion)
         and from.division.rest().is_below(wanted.value())
       :nothing_left => from.division.left.value() == 0
-      :wrong_unit(_) =>
-        portion is :measured(amount) and not amount.unit.converts_to(from.total.first().unit)
+      :wrong_unit(_) => portion is :measured(amount) and not from.converts_to(amount.unit)
       else => false
     }
   }
@@ -838,8 +856,13 @@ fn Pantry.take_portion(
   claim if succeeds {
     result == Use { ingredient, batch, portion: from.takers.size }
       and @batches.size == (old @batches).size
-      and @batches[batch]
-        == Batch { ..from, division: @batches[batch].division, takers: @batches[batch].takers }
+      and @batches[batch] == Batch {
+        ..from,
+        division: @batches[batch].division,
+        takers: @batches[batch].takers,
+        settled: @batches[batch].settled,
+      }
+      and @batches[batch].settled == from.settled_after(portion)
       and @batches[batch].share_for(at, result) is some(share)
       and from.is_share_for(share, portion)
       and not from.division.rest().is_below(share)
@@ -857,7 +880,19 @@ fn Pantry.take_portion(
   if left.is_zero() { fail Problem.nothing_left }
   if not taken.division.take_share(wanted) { fail Problem.too_much(batch, wanted, left) }
   taken.takers.push(at)
-  Use { ingredient, batch, portion: taken.takers.size - 1 }
+  if portion is :measured(amount) and taken.total is :twin(..) and taken.settled is none {
+    @settle(taken.origin, taken.total.side_for(amount.unit) else panic("it was accepted"))
+  }
+
+  Use { ingredient, batch, portion: @batches[batch].takers.size - 1 }
+}
+
+fn Pantry.settle(edit self, origin: Size, side: Side) {
+  for edit batch in @batches {
+    if batch.origin == origin and batch.total is :twin(..) and batch.settled is none {
+      batch.settled = side
+    }
+  }
 }
 
 fn Pantry.put_aside(edit self, group: Group) {
@@ -925,6 +960,8 @@ fn Pantry.add_reserve(edit self, ingredient: Size, at: Size, parent: PortionId) 
     mark: at,
     total: from.total.times(from.division.share_of(parent.index)),
     source: :reserved(parent),
+    origin: from.origin,
+    settled: from.settled,
     mixture: from.mixture,
   })
 

@@ -23,8 +23,34 @@ spec fn Batch.is_share_for(self, share: Ratio, portion: Portion) -> Bool {
     :of_total(part) => @source is :reserved(_) or share == part.value()
     :of_reserved(part) => share == part.value()
     :of_rest(part) => share == part.value().times(@division.rest())
-    :measured(amount) => @total.value(:first).times(share) == amount.amount.value()
-      and amount.unit.converts_to(@total.first().unit)
+    :measured(amount) => @is_share_for_measure(share, amount, @side_used_by(amount.unit))
+  }
+}
+
+spec fn Batch.is_share_for_measure(self, share: Ratio, amount: Measure, side: Side) -> Bool {
+  @total.value(side).times(share) == amount.amount.value()
+    and amount.unit.converts_to(@total.at(side).unit)
+}
+
+// A measured portion uses the measure that's been settled on, or else the one in its own unit, or
+// else the first that it converts to.
+spec fn Batch.side_used_by(self, unit: Unit) -> Side {
+  if @settled is some(side) { return side }
+  if @total.at(:first).unit == unit { return :first }
+  if @total.at(:second).unit == unit { return :second }
+  if unit.converts_to(@total.at(:first).unit) { :first } else { :second }
+}
+
+spec fn Batch.converts_to(self, unit: Unit) -> Bool {
+  unit.converts_to(@total.at(@settled else :first).unit)
+    or unit.converts_to(@total.at(@settled else :second).unit)
+}
+
+spec fn Batch.settled_after(self, portion: Portion) -> Side? {
+  if portion is :measured(amount) and @total is :twin(..) {
+    @side_used_by(amount.unit)
+  } else {
+    @settled
   }
 }
 
@@ -49,8 +75,8 @@ pub spec fn has_amount(batches: [Batch], at: Int, mark: Mark, use: Use) -> Bool 
       and batch.total == total
       and share == part.value()
     :portion(:measured(amount)) => if share is some(taken) {
-      batch.total.value(:first).times(taken) == amount.amount.value()
-        and amount.unit.converts_to(batch.total.first().unit)
+      batch.is_share_for_measure(taken, amount, batch.settled else :first)
+        and (batch.total is not :twin(..) or batch.settled is not none)
     } else {
       batch.source is :made and batch.total == :plain(amount)
     }
@@ -65,11 +91,15 @@ pub spec fn has_amount(batches: [Batch], at: Int, mark: Mark, use: Use) -> Bool 
   }
 }
 
-spec fn is_portion(amount: Quantity, id: PortionId, batches: [Batch]) -> Bool {
+spec fn is_portion(reserve: Batch, id: PortionId, batches: [Batch]) -> Bool {
   batches.get(id.batch) is some(batch)
     and batch.division.shares().get(id.index) is some(share)
-    and amount.has_form_of(batch.total)
-    and every side: Side { amount.value(side) == batch.total.value(side).times(share) }
+    and reserve.origin == batch.origin
+    and reserve.settled == batch.settled
+    and reserve.total.has_form_of(batch.total)
+    and every side: Side {
+      reserve.total.value(side) == batch.total.value(side).times(share)
+    }
 }
 
 spec fn brings_in(mark: Mark) -> Bool { mark.meaning is :fresh(_) | :fresh_share(..) | :unmeasured }

@@ -2,6 +2,7 @@
 import ./fraction { Fraction }
 import ./measure { Measure }
 import ./ratio { Ratio }
+import ./units { Unit }
 
 pub type Quantity =
   | plain(Measure)          // 100 g
@@ -19,6 +20,14 @@ pub fn Quantity.at(self, side: Side) -> read Measure {
 }
 
 pub fn Quantity.first(self) -> read Measure { @at(:first) }
+
+// Returns the measure that's in this unit, or else the first that converts to it.
+pub fn Quantity.side_for(self, unit: Unit) -> Side? {
+  (first, second) = (@at(:first).unit, @at(:second).unit)
+  if unit == second and unit != first { return :second }
+  if unit.converts_to(first) { return :first }
+  if unit.converts_to(second) { :second } else { none }
+}
 
 pub spec fn Quantity.value(self, side: Side) -> Ratio { @at(side).amount.value() }
 

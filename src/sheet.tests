@@ -1437,3 +1437,54 @@ test "a twin's second measure can show that half butter is a portion, or that a 
   expect doubled("[1 lemon (100 g)] [half lemon]").to_buy() == "3 lemons"
   expect doubled("[150 g pepper (1)] [2 g pepper]").items.size == 2
 }
+
+test "a measured portion of a twin may use either measure" {
+  sheet = doubled(
+    "Melt [1 stick (8 tbsp) butter]. Add [2 tbsp of the butter], then [the remaining butter]."
+  )
+  expect sheet.listed() == ["2 sticks butter (1 cup), divided"] and sheet.said().is_empty()
+  expect sheet.step().ends_with("Add 4 tbsp of the butter, then the remaining butter (12 tbsp).")
+}
+
+test "it uses the one in its own unit, or else the first that it converts to" {
+  (total, portion, rest) = each(
+    ("1 cup (250 ml)", "50 ml", "400 ml"),
+    ("1 cup (250 ml)", "2 tbsp", "1¾ cups"),
+    ("250 ml (1 cup)", "2 tbsp", "440 ml"),
+    ("250 ml (1 cup)", "½ cup", "1 cup"),
+    ("500 g (about 4)", "1", "6"),
+  )
+  sheet = doubled("[{total} plums] [{portion} of the plums] [the remaining plums]")
+  expect sheet.step().ends_with("({rest})") and sheet.said().is_empty()
+}
+
+test "the first measured portion settles the measure" {
+  sheet = doubled(
+    "Sift [2 cups (250 g) flour]. Dust with [30 g of the flour]. Add [1 tbsp of the flour], then [the remaining flour]."
+  )
+  expect sheet.listed() == ["4 cups flour (500 g), divided"] and sheet.step().ends_with("(440 g).")
+  expect sheet.said()
+    == ["“2 tbsp of the flour” can't be taken from 500 g. Use the same kind of unit."]
+}
+
+test "one that's refused settles nothing, and nor does a portion of another amount" {
+  start = each(
+    "[1 cup (120 g) oats] [200 g of the oats]",
+    "[1 cup (90 g) oats] [90 g of the oats] [1 cup (120 g) oats]",
+  )
+  expect doubled("{start} [all the oats]").step().ends_with("(2 cups / 240 g)")
+}
+
+test "it settles earlier portions too, and all that's set aside" {
+  sheet = doubled(
+    "Reserve [half of 1 cup (120 g) oats]. Reserve [the remaining oats]. Add [the reserved oats], [20 g of the reserved oats] and [the reserved oats]."
+  )
+  expect sheet.steps[0].filter_map(span => copy span.worked_out)
+    == ["120 g", "120 g", "120 g", "80 g"]
+  expect sheet.parts() == ["120 g", "120 g"] and sheet.said().is_empty()
+}
+
+test "portions in one measure don't change how the other is rounded" (servings: Few) {
+  divided = for_servings("[2 cups (250 g) flour] [1 g of the flour]", servings)
+  expect divided.items[0].amount == for_servings("[2 cups flour]", servings).items[0].amount
+}
