@@ -65,6 +65,13 @@ pub fn Fraction.plus(self, other: Fraction) -> Fraction {
 
 // Returns the difference, whichever of the two is larger.
 pub fn Fraction.distance(self, other: Fraction) -> Fraction {
+  claim if not @value().is_below(other.value()) {
+    result.value() == @value().minus(other.value())
+  } by {
+    ratios.order_of(@top.value(), @bottom.value(), other.top.value(), other.bottom.value())
+    ratios.difference_of(@top.value(), @bottom.value(), other.top.value(), other.bottom.value())
+  }
+
   (mine, theirs) = (@top.mul(other.bottom), other.top.mul(@bottom))
   gap = mine.checked_sub(theirs) else theirs.checked_sub(mine) else panic("one is the larger")
   Fraction.new(gap, @bottom.mul(other.bottom))

@@ -165,19 +165,26 @@ pub fn read(text: Str) -> (Measure, Str)? {
 }
 
 // Returns how many of this unit the measure is.
-fn Measure.count_in(self, unit: Unit) -> Fraction { @amount.over(Fraction.of(unit.size)) }
+pub fn Measure.count_in(self, unit: Unit) -> Fraction { @amount.over(Fraction.of(unit.size)) }
 
 // Returns true if it's a whole number of its own unit, or ends in halves, thirds or quarters.
 pub fn Measure.is_friendly(self) -> Bool { numbers.is_friendly(@count_in(@unit)) }
 
 // Writes the measure exactly, in the units that a cook would reach for.
 pub fn Measure.write(self) -> Text {
+  @terms()
+    .map(term => term.write_in_own_unit())
+    .join(if @unit.family is :ounces { " " } else { " + " })
+}
+
+// Returns the measures that this one is written as, such as 1 lb and 2 oz.
+pub fn Measure.terms(self) -> List<Measure> {
   match @unit.family {
-    :grams => @write_metric(units.gram, units.kilogram)
-    :millilitres => @write_metric(units.millilitre, units.litre)
-    :spoons => @write_cups()
-    :ounces => @write_pounds()
-    :counted | :filled => @write_in(@unit)
+    :grams => @in_metric(units.gram, units.kilogram)
+    :millilitres => @in_metric(units.millilitre, units.litre)
+    :spoons => @in_cups()
+    :ounces => @in_pounds()
+    :counted | :filled => @in_unit(@unit)
   }
 }
 
@@ -187,59 +194,65 @@ pub fn Measure.separator(self, next: Str) -> Str {
   if @unit == units.item and numbers.starts_number(next.trim_start()) { " x" } else { "" }
 }
 
-fn Measure.write_in(self, unit: Unit) -> Text {
-  count = @count_in(unit)
-  name = if Fraction.of(1).is_below(count) { unit.plural } else { unit.singular }
+pub fn Measure.write_in_own_unit(self) -> Text {
+  count = @count_in(@unit)
+  name = if Fraction.of(1).is_below(count) { @unit.plural } else { @unit.singular }
   "{numbers.write(count)} {name}".trim_end()
 }
+
+fn Measure.in_unit(self, unit: Unit) -> List<Measure> { [Measure { amount: @amount, unit }] }
 
 fn Measure.is_at_least(self, amount: u64) -> Bool { not @amount.is_below(Fraction.of(amount)) }
 
 fn Measure.is_multiple_of(self, step: Fraction) -> Bool { @amount.over(step).is_whole() }
 
-// Writes as many `step`s as fit in the `large` unit, and then the remainder, if there is one.
-fn Measure.write_split(
+// Puts as many `step`s as fit in the `large` unit, and then the remainder, if there is one.
+fn Measure.split(
   self,
   step: u64,
   large: Unit,
-  joiner: Str,
-  write_rest: fn(Measure) -> Text,
-) -> Text {
+  terms_of_rest: fn(Measure) -> List<Measure>,
+) -> List<Measure> {
   (steps, part) = @amount.over(Fraction.of(step)).split()
-  most = Measure { ..self, amount: Fraction.whole(steps).times(Fraction.of(step)) }.write_in(large)
-  if part.is_zero() { return most }
-  most + joiner + write_rest(Measure { ..self, amount: part.times(Fraction.of(step)) })
+  var terms: List<Measure> = [
+    Measure { amount: Fraction.whole(steps).times(Fraction.of(step)), unit: large },
+  ]
+  if not part.is_zero() {
+    terms.append(terms_of_rest(Measure { ..self, amount: part.times(Fraction.of(step)) }))
+  }
+
+  terms
 }
 
-fn Measure.write_metric(self, small: Unit, large: Unit) -> Text {
+fn Measure.in_metric(self, small: Unit, large: Unit) -> List<Measure> {
   if @is_at_least(large.size) {
-    @write_in(if @is_multiple_of(Fraction.of(50)) { large } else { small })
+    @in_unit(if @is_multiple_of(Fraction.of(50)) { large } else { small })
   } else {
-    @write_in(if @is_at_least(@unit.size) and @is_friendly() { @unit } else { small })
+    @in_unit(if @is_at_least(@unit.size) and @is_friendly() { @unit } else { small })
   }
 }
 
-fn Measure.write_pounds(self) -> Text {
-  if not @is_at_least(units.pound.size) { return @write_in(units.ounce) }
-  if @is_multiple_of(Fraction.of(4)) { return @write_in(units.pound) }
-  @write_split(units.pound.size, units.pound, " ", rest => rest.write_in(units.ounce))
+fn Measure.in_pounds(self) -> List<Measure> {
+  if not @is_at_least(units.pound.size) { return @in_unit(units.ounce) }
+  if @is_multiple_of(Fraction.of(4)) { return @in_unit(units.pound) }
+  @split(units.pound.size, units.pound, rest => rest.in_unit(units.ounce))
 }
 
 // A cook who wrote in spoons keeps them until they fill a cup.
-fn Measure.write_cups(self) -> Text {
+fn Measure.in_cups(self) -> List<Measure> {
   cup = units.cup
-  if @unit != cup and not @is_at_least(cup.size) { return @write_spoons() }
-  if numbers.is_friendly(@count_in(cup)) { return @write_in(cup) }
-  if not @is_at_least(cup.size / 2) { return @write_spoons() }
-  @write_split(cup.size / 4, cup, " + ", rest => rest.write_spoons())
+  if @unit != cup and not @is_at_least(cup.size) { return @in_spoons() }
+  if numbers.is_friendly(@count_in(cup)) { return @in_unit(cup) }
+  if not @is_at_least(cup.size / 2) { return @in_spoons() }
+  @split(cup.size / 4, cup, rest => rest.in_spoons())
 }
 
-fn Measure.write_spoons(self) -> Text {
+fn Measure.in_spoons(self) -> List<Measure> {
   spoon = units.tablespoon
   if @is_at_least(spoon.size) and @is_multiple_of(Fraction.of(spoon.size, 2)) {
-    return @write_in(spoon)
+    return @in_unit(spoon)
   }
 
-  if not @is_at_least(2 * spoon.size) { return @write_in(units.teaspoon) }
-  @write_split(spoon.size, spoon, " + ", rest => rest.write_in(units.teaspoon))
+  if not @is_at_least(2 * spoon.size) { return @in_unit(units.teaspoon) }
+  @split(spoon.size, spoon, rest => rest.in_unit(units.teaspoon))
 }

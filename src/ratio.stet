@@ -24,6 +24,12 @@ pub spec fn Ratio.plus(self, other: Ratio) -> Ratio {
   ratio(@top * other.bottom + other.top * @bottom, @bottom * other.bottom)
 }
 
+// This is 0 if the other is larger.
+pub spec fn Ratio.minus(self, other: Ratio) -> Ratio {
+  opaque
+  ratio(@top * other.bottom - other.top * @bottom, @bottom * other.bottom)
+}
+
 pub spec fn Ratio.times(self, other: Ratio) -> Ratio {
   opaque
 
@@ -67,6 +73,15 @@ pub proof fn sum_of(a: Int, b: Int, c: Int, d: Int) {
 
   (x, y) = (ratio(a, b), ratio(c, d))
   same_ratio(x.top * y.bottom + y.top * x.bottom, x.bottom * y.bottom, a * d + c * b, b * d)
+}
+
+pub proof fn difference_of(a: Int, b: Int, c: Int, d: Int) {
+  require a >= 0, b > 0, c >= 0, d > 0, c * b <= a * d
+  claim ratio(a, b).minus(ratio(c, d)) == ratio(a * d - c * b, b * d)
+
+  (x, y) = (ratio(a, b), ratio(c, d))
+  order_of(a, b, c, d)
+  same_ratio(x.top * y.bottom - y.top * x.bottom, x.bottom * y.bottom, a * d - c * b, b * d)
 }
 
 pub proof fn product_of(a: Int, b: Int, c: Int, d: Int) {
