@@ -22,6 +22,9 @@ pub spec fn Division.shares(self) -> [Ratio] {
 
 pub spec fn Division.rest(self) -> Ratio { ratio(@left.value(), @whole.value()) }
 
+// What's left comes after the last portion.
+pub spec fn Division.share_at(self, at: Int) -> Ratio { @shares().get(at) else @rest() }
+
 pub fn Division.new() -> Division {
   claim result.portions.is_empty()
 
@@ -99,6 +102,53 @@ pub fn Division.take_share(edit self, share: Fraction) -> Bool {
   }
 
   true
+}
+
+// Returns how the sum of two amounts is divided, if each portion has its share of both.
+pub fn Division.combined(
+  self,
+  amount: Fraction,
+  other: Division,
+  other_amount: Fraction,
+) -> Division {
+  require @portions.size == other.portions.size
+  spec mine = amount.value()
+  spec theirs = other_amount.value()
+  claim result.portions.size == @portions.size
+  claim every at in 0..=@portions.size {
+    mine.plus(theirs).times(result.share_at(at))
+      == mine.times(@share_at(at)).plus(theirs.times(other.share_at(at)))
+  }
+
+  if amount.is_zero() and other_amount.is_zero() { return self }
+
+  // These are in the same proportion as one part of each.
+  weight = amount.top.mul(other_amount.bottom).mul(other.whole)
+  other_weight = other_amount.top.mul(amount.bottom).mul(@whole)
+  Division {
+    whole: @whole.mul(weight).add(other.whole.mul(other_weight)),
+    portions: each_plus(each_times(@portions, weight), each_times(other.portions, other_weight)),
+    left: @left.mul(weight).add(other.left.mul(other_weight)),
+  }
+}
+
+pub fn each_plus(numbers: [Nat], others: [Nat]) -> List<Nat> {
+  require numbers.size == others.size
+  claim result.size == numbers.size
+  claim every at, sum in result { sum.value() == numbers[at].value() + others[at].value() }
+  claim result.sum(n => n.value()) == numbers.sum(n => n.value()) + others.sum(n => n.value())
+
+  var sums = List<Nat>()
+  for at, number in numbers {
+    invariant sums.size == at
+    invariant every i, sum in sums { sum.value() == numbers[i].value() + others[i].value() }
+    invariant sums.sum(n => n.value())
+      == numbers[..at].sum(n => n.value()) + others[..at].sum(n => n.value())
+
+    sums.push(number.add(others[at]))
+  }
+
+  sums
 }
 
 fn each_times(numbers: [Nat], factor: Nat) -> List<Nat> {

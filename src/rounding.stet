@@ -1,8 +1,11 @@
 // Rounds a divided amount to what can be measured in a kitchen. The portions are rounded together,
 // so that 100 g in thirds is 33, 34 and 33 g, and not three times 33.
+part range_rounding
+
 import big { Nat }
 import ./division { Division }
 import ./fraction { Fraction }
+import ./ranges { Range }
 import ./ratio as ratios { Ratio, ratio }
 import ./tolerance { Quotient, Tolerance, is_fair }
 import ./units { Family, Unit }
@@ -180,7 +183,6 @@ pub fn for_kitchen(
   unit: Unit,
   keeps_total: Bool = false,
 ) -> Rounded {
-  require not total.is_zero()
   claim result.is_fair_for(division, total.value(), unit)
   claim if keeps_total { result.amount_of(result.steps) == total.value() }
 
@@ -284,8 +286,8 @@ spec fn Rounded.part_meets(
   division: Division,
   total: Ratio,
 ) -> Bool {
-  share = division.shares().get(at) else division.rest()
-  @parts.get(at) is some(part) and limit.covers(@amount_of(part), total.times(share))
+  @parts.get(at) is some(part)
+    and limit.covers(@amount_of(part), total.times(division.share_at(at)))
 }
 
 fn Rounded.is_close(self, limit: Tolerance, division: Division, total: Fraction) -> Bool {

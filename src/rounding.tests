@@ -151,3 +151,65 @@ test "an amount that isn't divided and isn't small keeps to a cook's fractions" 
     amount: for_kitchen(Division.new(), total, least.unit).total(),
   }.is_friendly()
 }
+
+// Returns the total, and then each part. The portion is measured, in the range's base unit.
+fn shown_ends(written: Str, portion: Fraction? = none) -> Text {
+  (total, _) = ranges.read(written) else panic("it's a range")
+  var division = Division.new(), spread = Division.new()
+  if portion is some(amount) {
+    expect division.take_share(amount.over(total.low.amount)) and spread.take_share(Fraction.of(0))
+  }
+
+  (low, high) = ends_for_kitchen(division, spread, total, false)
+  ends = [(low.total(), high.total())]
+    + List.filled_by(low.parts.size, at => (low.part(at), high.part(at)))
+  ends
+    .map(
+      ((least, most)) => Range {
+        low: Measure { ..total.low, amount: least },
+        high: Measure { ..total.low, amount: most },
+      }.write()
+    )
+    .join(", ")
+}
+
+test "each end of a range has its own step" { expect shown_ends("2.28-10.3") == "2⅓-10, 2⅓-10" }
+
+test "but not if the range would run backwards" {
+  expect shown("10.25", 1, 1) == "10¼" and shown("10.3", 1, 1) == "10"
+  expect shown_ends("10.25-10.3") == "10, 10"
+}
+
+test "nor if a measured portion would have two sizes" {
+  // By themselves, the ends would give this portion 10¼ and 10.
+  expect shown_ends("20.25-30.2", Fraction.of(41, 4)) == "20-30, 10, 10-20"
+}
+
+test "a step is found for any divided range" (
+  low: u8,
+  gap: u8,
+  bottom: Small,
+  bottoms: List<(Small, Bool)>,
+  keeps_total: Bool,
+) {
+  var division = Division.new(), spread = Division.new()
+  for (size, is_measured) in bottoms.first_items(5) {
+    if division.take_share(Fraction.of(1, size)) {
+      expect spread.take_share(Fraction.of(if is_measured { 0 } else { 1 }, size))
+    }
+  }
+
+  unit = units.named(each("g", "cup", "oz", "clove", "pinch")) else panic("it's a unit")
+  total = Range {
+    low: Measure { amount: Fraction.of(low, bottom), unit },
+    high: Measure { amount: Fraction.of(u64(low) + gap, bottom), unit },
+  }
+
+  (least, most) = ends_for_kitchen(division, spread, total, keeps_total)
+  for at, size in sizes(division) {
+    exact = total.low.amount.times(Fraction.new(size, division.whole))
+      .plus(total.spread().times(Fraction.new(sizes(spread)[at], spread.whole)))
+    expect not exact.is_below(most.part(at).distance(exact).times(Fraction.of(4)))
+    expect not most.part(at).is_below(least.part(at))
+  }
+}
