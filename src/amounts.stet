@@ -40,12 +40,16 @@ spec fn is_right(shown: [Shown], at: Int, batch: Batch, times: Ratio?) -> Bool {
   (first, second) = (written.value(:first), written.value(:second))
   if not total.has_form_of(written) or not found.has_total_for(batch, times) { return false }
 
-  scale = times else return rounded.is_exact_for(batch.division, first, second)
-  :reserved(parent) = batch.source
-    else return rounded.is_fair_for(batch.division, first.times(scale), second.times(scale))
+  scale = times else return rounded.is_exact_for(batch.division, batch.spread, first, second)
+  :reserved(parent) = batch.source else return rounded.is_fair_for(
+    batch.division,
+    batch.spread,
+    first.times(scale),
+    second.times(scale),
+  )
   shown.get(parent.batch) is some(whole)
     and whole.portions.has_part(parent.index, total)
-    and rounded.is_fair_for(batch.division, total.value(:first), total.value(:second))
+    and rounded.is_fair_for(batch.division, batch.spread, total.value(:first), total.value(:second))
 }
 
 // True if the total is scaled in each measure, and is the one that the portions add up to.
@@ -78,11 +82,9 @@ pub spec fn stands_for(shown: Quantity, written: Quantity, times: Ratio?) -> Boo
 
 // The same, for one of a batch's portions.
 pub spec fn stands_for_portion(shown: Quantity, batch: Batch, index: Int, times: Ratio?) -> Bool {
-  shown.has_form_of(batch.divided())
-    and batch.division.shares().get(index) is some(share)
-    and every side: Side {
-      side_stands_for(shown, side, batch.divided().value(side).times(share), times)
-    }
+  shown.has_form_of(batch.divided()) and every side: Side {
+    side_stands_for(shown, side, batch.part_of(batch.divided(), side, index), times)
+  }
 }
 
 pub fn Amounts.new(recipe: Recipe, pantry: Pantry, servings: Servings?) -> Amounts {
@@ -110,12 +112,13 @@ pub fn Amounts.new(recipe: Recipe, pantry: Pantry, servings: Servings?) -> Amoun
     }
 
     rounded = match (factor, batch.source) {
-      (none, _) => portions.exactly(batch.division, batch.divided())
+      (none, _) => portions.exactly(batch.division, batch.spread, batch.divided())
       (some(_), :reserved(parent)) => {
         shown = batches[parent.batch].portions.part(parent.index)
-        portions.for_kitchen(batch.division, shown, keeps_total: true)
+        portions.for_kitchen(batch.division, batch.spread, shown, keeps_total: true)
       }
-      (some(times), _) => portions.for_kitchen(batch.division, batch.divided().times(times))
+      (some(times), _) =>
+        portions.for_kitchen(batch.division, batch.spread, batch.divided().times(times))
     }
 
     batches.push(Shown {
@@ -165,7 +168,7 @@ fn scale_by(written: Quantity, factor: Fraction?) -> Quantity {
   claim stands_for(result, written, factor?.value())
 
   times = factor else return written
-  portions.for_kitchen(Division.new(), written.times(times)).total
+  portions.for_kitchen(Division.new(), Division.new(), written.times(times)).total
 }
 
 pub proof fn portion_is_scaled(amounts: Amounts, pantry: Pantry, id: PortionId, shown: Quantity) {

@@ -99,7 +99,8 @@ test "any method makes a card, and is flagged alike at any servings" (
 const foods: List<Text> = ["parsley", "stock", "trout"]
 
 const wordings: List<Text> = [
-  "", "9 g ", "the ", "half ", "half the ", "9 g of the ", "the reserved ", "2-3 ",
+  "", "9 g ", "the ", "half ", "half the ", "9 g of the ", "the reserved ", "2-3 ", "3-2 ",
+  "9 g/1 oz ",
 ]
 
 const sentences: List<Text> = ["Add _.", "Chop _ and set aside.", "Reserve _."]

@@ -5,6 +5,7 @@ import ./measure { Measure, next_word }
 import ./names
 import ./numbers
 import ./quantity { Quantity }
+import ./ranges { Range }
 import ./twins { Twin }
 import ./units
 import ./unscaled
@@ -150,6 +151,7 @@ fn Mark.interpret(edit self, words: Str) {
 
   if is_reference(text) { return @read_reference(text, none) }
 
+  if ranges.read(text) is some((range, rest)) { return @read_after_range(text, range, rest) }
   if measure.read(text) is some((amount, rest)) { return @read_after_measure(text, amount, rest) }
 
   // "Another egg" is one more, though no word says one.
@@ -196,14 +198,31 @@ fn Mark.read_after_measure(edit self, text: Str, first: Measure, after_first: St
   @quantity = (@words.size - text.size, @words.size - after_first.size)
   (amount, rest) = @read_twin(first) else (Quantity.plain(first), copy after_first)
   if measure_problem(first, rest) is some(problem) { fail problem }
+  @read_name(text, amount, rest)
+}
 
-  named = after(rest, "of") else rest[..]
+fn Mark.read_after_range(edit self, text: Str, range: Range, rest: Str) {
+  @quantity = (@words.size - text.size, @words.size - rest.size)
+  if measure_problem(range.high, rest) is some(problem) { fail problem }
+
+  // "2-400 g cans" and "14-16 oz can" give a container's size.
+  unit = range.high.unit
+  is_size = unit.is_bulk() and measure.read_unit(rest) is some((next, _)) and next.is_container()
+  if is_size or range.low.amount.is_zero() or twins.find(rest, 0, unit) is not none {
+    fail Misread.unclear_amount
+  }
+
+  @read_name(text, :range(range), rest)
+}
+
+fn Mark.read_name(edit self, text: Str, amount: Quantity, rest: Str) {
+  named = after(rest, "of") else rest
   source = after(named, "from") else named
   if is_reference(source) or names.is_stand_in(names.without_note(source)) {
     @set_name(@skip_reference(source).rest)
     @meaning = measured_portion(amount)
-  } else if names.is_only_note(named) and first.unit.family is :counted {
-    @read_unit_as_name(text, first)
+  } else if names.is_only_note(named) and amount.first().unit.family is :counted {
+    @read_unit_as_name(text, amount)
   } else {
     @set_name(named)
     @meaning = :fresh(amount)
@@ -225,15 +244,25 @@ fn Mark.read_twin(edit self, first: Measure) -> (Quantity, Text)? {
 }
 
 // In "4 cloves", what looked like a unit is the ingredient.
-fn Mark.read_unit_as_name(edit self, text: Str, amount: Measure) {
-  (count, noun) = measure.read_count(text) else fail Misread.no_name
-  if count != amount.amount { fail Misread.no_name }
+fn Mark.read_unit_as_name(edit self, text: Str, amount: Quantity) {
+  last_number = if amount is :range(_) {
+    ranges.after_low_end(text) else panic("it's a range")
+  } else {
+    text
+  }
 
-  was_twin = @twin is not none
-  first = Measure { ..amount, unit: units.item }
+  (count, noun) = measure.read_count(last_number) else fail Misread.no_name
+  if count != amount.most().amount { fail Misread.no_name }
+
   @quantity.1 = @words.size - noun.size
-  (counted, named) = (if was_twin { @read_twin(first) } else { (Quantity.plain(first), copy noun) })
-    else fail Misread.unclear_amount
+  first = Measure { ..amount.first(), unit: units.item }
+  (counted, named) = match amount {
+    :plain(_) => (Quantity.plain(first), copy noun)
+    :twin(..) => @read_twin(first) else fail Misread.unclear_amount
+    :range(_) =>
+      (Quantity.range(Range { low: first, high: Measure { ..first, amount: count } }), copy noun)
+  }
+
   @set_name(named)
   @meaning = :fresh(counted)
 }
@@ -244,7 +273,7 @@ fn measure_problem(amount: Measure, rest: Str) -> Misread? {
     return :time_or_heat
   }
 
-  // A range such as "2 to 3 eggs", or a second amount as in "1 egg or 50 g", would be half scaled.
+  // A range such as "2 g to 3 g", or a second amount as in "1 egg or 50 g", would be half scaled.
   is_joined = not rest.is_empty() and not rest.starts_with(" ") and not rest.starts_with(",")
     or rest.starts_with(",") and numbers.starts_number(rest[1..])
   if amount.amount.is_zero()
@@ -402,7 +431,7 @@ pub fn Mark.name_for(self, amount: Measure) -> Text {
   claim keeps_words(@name, result, amount)
 
   written = @amount() else return @name
-  agree(@name, written.first(), amount)
+  agree(@name, written.most(), amount)
 }
 
 spec fn is_trimmed_from(trimmed: [u8], text: [u8]) -> Bool {
@@ -419,21 +448,21 @@ pub fn Mark.with_amount(self, amount: Quantity) -> Text {
     @keeps_following(following, amount) and any link in ["", " x"] {
       is_trimmed_from(
         result,
-        @words[..@quantity.0].trim_end() + " " + amount.first().write() + link + following,
+        @words[..@quantity.0].trim_end() + " " + amount.write_start() + link + following,
       )
     }
   }
 
   before = @words[..@quantity.0].trim_end()
   rest = @following_for(amount)
-  "{before} {amount.first().write()}{amount.first().separator(rest)}{rest}".trim_start()
+  "{before} {amount.write_start()}{amount.first().separator(rest)}{rest}".trim_start()
 }
 
 // True if these are the words that follow the first measure, with this amount's second in them.
 spec fn Mark.keeps_following(self, following: [u8], amount: Quantity) -> Bool {
   opaque
   words = @words.bytes
-  (first, second) = (amount.first(), amount.at(:second))
+  (first, second) = (amount.most(), amount.at(:second))
   twin = @twin else return words.slice(@quantity.1, words.size) is some(rest)
     and keeps_words(rest, following, first)
   @quantity.1 <= twin.start <= twin.amount.0 <= words.size
@@ -461,7 +490,7 @@ fn Mark.following_for(self, amount: Quantity) -> Text {
   claim @quantity.1 <= @words.size and @keeps_following(result, amount)
 
   written = @amount() else panic("only an amount is rewritten")
-  twin = @twin else return agree(@words[@quantity.1..], written.first(), amount.first())
+  twin = @twin else return agree(@words[@quantity.1..], written.most(), amount.most())
   second = amount.at(:second)
   var head = copy @words[@quantity.1..twin.start], tail = copy @words[twin.end..]
   if twin.place is not :before_name {

@@ -68,8 +68,8 @@ test "a time or a temperature is never a quantity, even in brackets" {
 
 test "an amount that could be scaled wrongly is refused" {
   words = each(
-    "2-3 eggs",
-    "2 to 3 eggs",
+    "3-2 eggs",
+    "2 g to 3 g salt",
     "1,5 kg flour",
     "1/0 cup milk",
     "0 g salt",

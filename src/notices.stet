@@ -1,8 +1,9 @@
 // Puts each problem in a recipe into words.
 import ./amounts { Amounts }
-import ./measure
+import ./measure { Measure }
 import ./method
 import ./pantry { Flag, Pantry }
+import ./quantity { Quantity }
 import ./recipe { Recipe }
 
 // `step` counts from 0. A mistake makes an amount wrong or unknown. Any other notice is about
@@ -71,12 +72,20 @@ fn message(flag: Flag, recipe: Recipe, pantry: Pantry, amounts: Amounts) -> Text
     :too_much(batch, wanted, left) if mixture_name(batch, recipe, pantry) is some(name) =>
       "{quoted} takes {measure.write_share(wanted.distance(left))} of the {name} more than remains."
     :too_much(batch, wanted, left) => {
-      excess = amounts.scale(pantry.batches[batch].total.times(wanted.distance(left)))
-      "{quoted} takes {excess.write()} more than remains."
+      excess = at_low_end(pantry.batches[batch].divided()).times(wanted.distance(left))
+      "{quoted} takes {amounts.scale(excess).write()} more than remains."
     }
+    :none_at_low_end(batch, _) if pantry.batches[batch].mixture is not none =>
+      "{quoted} takes more than remains."
+    :none_at_low_end(batch, wanted) => {
+      excess = Measure { amount: wanted, unit: pantry.batches[batch].total.first().unit }
+      "{quoted} takes {amounts.scale(:plain(excess)).write()} more than remains."
+    }
+    :too_wide =>
+      "{quoted} is a wider range than remains. Give a measure, or a share of what's left."
     :nothing_left => "{quoted} takes more than remains. It's all been used."
     :left_over(batch) if mixture_name(batch, recipe, pantry) is some(name) => {
-      left = measure.write_share(pantry.batches[batch].division.share_left())
+      left = measure.write_share(pantry.batches[batch].share_left())
       "{left} of the {name} is left over, and never used."
     }
     :left_over(batch) => {
@@ -90,6 +99,11 @@ fn message(flag: Flag, recipe: Recipe, pantry: Pantry, amounts: Amounts) -> Text
       "set aside and never used again: the {name}. Use it as [the reserved {name}]."
     }
   }
+}
+
+// A range is overdrawn at its low end, unless that's nothing.
+fn at_low_end(total: Quantity) -> Quantity {
+  if total is :range(range) and not range.low.amount.is_zero() { :plain(range.low) } else { total }
 }
 
 // Returns none unless the batch is a mixture.

@@ -21,7 +21,7 @@ test "each other problem has its words" {
     ("[salt", "a square bracket has no partner."),
     ("[]", "“” doesn't name an ingredient."),
     ("[180 °C]", "“180 °C” is a time or a temperature, so it isn't scaled. It needs no brackets."),
-    ("[2-3 eggs]", "“2-3 eggs” isn't listed or scaled. Begin it with one plain amount."),
+    ("[3-2 eggs]", "“3-2 eggs” isn't listed or scaled. Begin it with one plain amount."),
     ("[half the milk]", "“half the milk” comes before any amount of milk."),
     ("[red wine] [white wine] [the wine]", "“the wine” could be the red wine or the white wine."),
     (

@@ -1,6 +1,6 @@
 // Follows each ingredient through the method: what's brought in, how it's divided and what goes
 // wrong. All of it is exact, and none of it depends on the servings.
-part pantry_terms
+part pantry_shares, pantry_terms
 
 import ./asides { Group }
 import ./division { Division }
@@ -9,8 +9,10 @@ import ./marks { Mark, Misread, Portion }
 import ./measure { Measure }
 import ./names
 import ./quantity { Quantity, Side }
+import ./ranges { Range }
 import ./ratio as ratios { Ratio, ratio }
 import ./recipe { Placed, Recipe }
+import ./rounding
 import ./units { Unit }
 
 // Marks, ingredients and batches are named by their positions in their lists.
@@ -37,6 +39,7 @@ pub type Source = bought | made | reserved(PortionId)
 //
 // `origin` is the batch that was first measured out, which is this one unless it's a reserve. The
 // first measured portion of a twin leaves all the batches of its origin `settled` on one measure.
+// For a range, `division` shares out the low end, and `spread` what the high end has beyond that.
 pub data Batch {
   ingredient: Size,
   mark: Size,
@@ -45,19 +48,9 @@ pub data Batch {
   origin: Size,
   settled: Side? = none,
   division: Division = Division.new(),
+  spread: Division = Division.new(),
   takers: List<Size> = [],
   mixture: Size? = none,
-}
-
-// Returns the total in just the measures that its portions are shown in.
-pub fn Batch.divided(self) -> Quantity {
-  if @settled is some(side) { :plain(@total.at(side)) } else { @total }
-}
-
-// Returns the measure that a portion in this unit is taken from.
-fn Batch.measure_for(self, unit: Unit) -> read Measure? {
-  found = @total.at(try (@settled else @total.side_for(unit)))
-  if unit.converts_to(found.unit) { found } else { none }
 }
 
 // What a mark that was understood stands for.
@@ -91,7 +84,9 @@ fn Use.is_of_reserve(self, batches: [Batch]) -> Bool {
   @batch is some(batch) and batches[batch].source is :reserved(_)
 }
 
-// The shares are of the batch's total.
+// The shares are of the batch's total, or of its low end. A low end of nothing has no shares, so
+// `none_at_low_end` has the amount that's wanted. `too_wide` would leave a range that runs
+// backwards.
 pub type Problem =
   | misread(Misread)
   | unknown
@@ -100,6 +95,8 @@ pub type Problem =
   | measured_mixture
   | wrong_unit(batch: Size)
   | too_much(batch: Size, wanted: Fraction, left: Fraction)
+  | none_at_low_end(batch: Size, wanted: Fraction)
+  | too_wide
   | nothing_left
   | left_over(batch: Size)
   | never_used(marks: List<Size>)
@@ -150,6 +147,9 @@ pub type Pantry {
   // Each mark that's accepted has just the amount that it asks for, and no two have the same
   // portion. A Division's portions can't come to more than its total, so none is overdrawn.
   claim every batch in @batches { batch.takers.size == batch.division.portions.size }
+  claim every batch in @batches {
+    if batch.total is :range(_) { batch.takers.size == batch.spread.portions.size }
+  }
   claim every at, found in @uses {
     if found is some(use) { has_amount(@batches, at, @marks[at].mark, use) }
   }
@@ -604,13 +604,16 @@ fn Pantry.kept_of(self, ingredient: Size, is_wanted: fn(Aside) -> Bool) -> List<
 fn Pantry.best_of(self, batches: [Size], portion: Portion) -> Size? {
   claim if result is some(batch) { batches.has(batch) }
 
-  open = batches.filter(batch => not @batches[batch].division.left.is_zero())
+  open = batches.filter(batch => not @batches[batch].is_used_up())
   :measured(wanted) = portion else return open.last()
   enough = open.filter(batch => {
     @batches[batch].amount_left(wanted.unit) is some(left) and not left.is_below(wanted.amount)
   })
 
-  enough.last_where(batch => @batches[batch].amount_left(wanted.unit) == wanted.amount)
+  enough.last_where(
+    batch => @batches[batch].amount_left(wanted.unit) == wanted.amount
+      and not @batches[batch].has_spread_left()
+  )
     else enough.last()
     else open.last()
 }
@@ -650,8 +653,7 @@ fn Pantry.batch_for(self, ingredient: Size, mark: Mark, portion: Portion) -> Siz
   }
 
   latest = batches.last() else fail Problem.no_amount
-  is_used_up = @batches[latest].division.left.is_zero()
-  if is_used_up and (mark.is_remainder or portion is :measured(_)) {
+  if @batches[latest].is_used_up() and (mark.is_remainder or portion is :measured(_)) {
     mixed_in = @used_along_with_others(ingredient)
     @best_of(reserves.filter(reserve => not mixed_in.has(reserve)), portion) else latest
   } else {
@@ -702,7 +704,7 @@ fn Pantry.mixed_part(edit self, batch: Size, at: Size, is_of_rest: Bool) -> Size
     and @batches.get(result)?.ingredient == (old @batches)[batch].ingredient
   claim @has_ingredients_of(old self) and @set_aside == old @set_aside
 
-  Batch { ingredient, takers, division, .. } = @batches[batch]
+  Batch { ingredient, takers, .. } = @batches[batch]
   started = @ingredients[ingredient].reserves.last_where(reserve => {
     part = @batches[reserve]
     part.source is :reserved(id)
@@ -717,7 +719,7 @@ fn Pantry.mixed_part(edit self, batch: Size, at: Size, is_of_rest: Bool) -> Size
   latest = portions.last_where(id => not @is_set_aside(id))
   if latest is some(id) and @reserve_of(id) is some(mixture) { return mixture }
 
-  mixed = if (latest is none or is_of_rest) and not division.left.is_zero() {
+  mixed = if (latest is none or is_of_rest) and not @batches[batch].is_used_up() {
     @take_rest(batch, at)
   } else {
     latest else portions[portions.size - 1]
@@ -728,18 +730,20 @@ fn Pantry.mixed_part(edit self, batch: Size, at: Size, is_of_rest: Bool) -> Size
 
 fn Pantry.take_rest(edit self, batch: Size, at: Size) -> PortionId {
   edit taken = @batches[batch]
-  left = taken.division.share_left()
-  if not taken.division.take_share(left) { panic("what's left is never too much") }
-  taken.takers.push(at)
+  if not taken.take_shares(at, taken.division.share_left(), taken.spread.share_left()) {
+    panic("what's left is never too much")
+  }
+
   PortionId { batch, index: taken.takers.size - 1 }
 }
 
 // If the part is the rest that this very mark took, as "the other half of the flour mixture" may,
-// then its share was of the whole amount.
+// then its share was of the whole amount, unless that has nothing left at its low end.
 fn Pantry.share_of_rest(self, part: Size, at: Size, share: Fraction) -> Fraction {
   :reserved(id) = @batches[part].source else return share
   whole = @batches[id.batch]
-  if whole.takers[id.index] == at { share.over(whole.division.share_of(id.index)) } else { share }
+  rest = whole.division.share_of(id.index)
+  if whole.takers[id.index] == at and not rest.is_zero() { share.over(rest) } else { share }
 }
 
 fn Pantry.reserve_of(self, id: PortionId) -> Size? {
@@ -771,52 +775,7 @@ fn Pantry.used_along_with_others(self, ingredient: Size) -> Set<Size> {
 }
 
 // An amount that's never divided is used whole, where it's measured.
-fn Batch.is_part_used(self) -> Bool { not @takers.is_empty() and not @division.left.is_zero() }
-
-// Returns the amount that was measured out, even if the batch is only a reserved part of it. For a
-// mixture, it's the amount that went in.
-fn first_total(batches: [Batch], batch: Size) -> Fraction {
-  claim if batches.get(batch) is some(from) and from.source is not :reserved(_) {
-    result == from.total.first().amount
-  }
-
-  var at = batch
-  while batches[at].source is :reserved(parent)
-      and batches[parent.batch].mixture == batches[at].mixture {
-    at = parent.batch
-  }
-
-  batches[at].total.first().amount
-}
-
-// Returns the share of the batch that a portion asks for.
-fn share_wanted(batches: [Batch], batch: Size, portion: Portion) -> Fraction {
-  spec from = batches[batch]
-  claim batch < batches.size
-  claim fails == (portion is :measured(amount) and not from.converts_to(amount.unit))
-  claim if fails problem { problem is :wrong_unit(_) }
-  claim if succeeds { from.is_share_for(result.value(), portion) }
-
-  (total, division) = (batches[batch].total.first(), batches[batch].division)
-  match portion {
-    :of_total(share) => {
-      wanted = share.times(first_total(batches, batch)).over(total.amount)
-      proof ratios.over_undoes_times(
-        share.top.value(),
-        share.bottom.value(),
-        total.amount.top.value(),
-        total.amount.bottom.value(),
-      )
-      wanted
-    }
-    :of_reserved(share) => share
-    :of_rest(share) => share.times(division.share_left())
-    :measured(amount) => {
-      whole = batches[batch].measure_for(amount.unit) else fail Problem.wrong_unit(batch)
-      amount.amount.over(whole.amount)
-    }
-  }
-}
+fn Batch.is_part_used(self) -> Bool { not @takers.is_empty() and not @is_used_up() }
 
 // A portion that's refused takes nothing, so one mistake doesn't flag every portion after it.
 fn Pantry.take_portion(
@@ -841,13 +800,16 @@ fn Pantry.take_portion(
   claim @ingredients == old @ingredients and identical(@by_key, old @by_key)
 
   // It's refused if it's more than remains, if nothing remains or if its unit is of another kind,
-  // and only then.
+  // and only then. But a share of a range may also be wider than what remains.
   claim if fails problem {
     match problem {
       :too_much(number, wanted, _) => number == batch
         and from.is_share_for(wanted.value(), portion)
         and from.division.rest().is_below(wanted.value())
-      :nothing_left => from.division.left.value() == 0
+      :none_at_low_end(..) =>
+        from.total.value(:first).top == 0 and portion is :measured(_) | :of_total(_)
+      :too_wide => from.total is :range(_) and portion is not :measured(_)
+      :nothing_left => not from.has_some_left()
       :wrong_unit(_) => portion is :measured(amount) and not from.converts_to(amount.unit)
       else => false
     }
@@ -859,6 +821,7 @@ fn Pantry.take_portion(
       and @batches[batch] == Batch {
         ..from,
         division: @batches[batch].division,
+        spread: @batches[batch].spread,
         takers: @batches[batch].takers,
         settled: @batches[batch].settled,
       }
@@ -866,6 +829,7 @@ fn Pantry.take_portion(
       and @batches[batch].share_for(at, result) is some(share)
       and from.is_share_for(share, portion)
       and not from.division.rest().is_below(share)
+      and from.is_spread_for(@batches[batch].spread.share_at(from.takers.size), portion)
   }
 
   for edit aside in @set_aside {
@@ -875,11 +839,15 @@ fn Pantry.take_portion(
   }
 
   wanted = share_wanted(@batches, batch, portion)
+  of_spread = spread_wanted(@batches, batch, portion)
   edit taken = @batches[batch]
   left = taken.division.share_left()
-  if left.is_zero() { fail Problem.nothing_left }
-  if not taken.division.take_share(wanted) { fail Problem.too_much(batch, wanted, left) }
-  taken.takers.push(at)
+  if taken.is_used_up() { fail Problem.nothing_left }
+  if left.is_below(wanted) { fail Problem.too_much(batch, wanted, left) }
+  if not taken.take_shares(at, wanted, of_spread else fail Problem.too_wide) {
+    fail Problem.too_wide
+  }
+
   if portion is :measured(amount) and taken.total is :twin(..) and taken.settled is none {
     @settle(taken.origin, taken.total.side_for(amount.unit) else panic("it was accepted"))
   }
@@ -958,7 +926,7 @@ fn Pantry.add_reserve(edit self, ingredient: Size, at: Size, parent: PortionId) 
   @batches.push(Batch {
     ingredient,
     mark: at,
-    total: from.total.times(from.division.share_of(parent.index)),
+    total: from.portion(parent.index),
     source: :reserved(parent),
     origin: from.origin,
     settled: from.settled,

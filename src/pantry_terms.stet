@@ -27,6 +27,26 @@ spec fn Batch.is_share_for(self, share: Ratio, portion: Portion) -> Bool {
   }
 }
 
+// The same, for a range's spread. So a share is taken of each end, and a measure comes off both.
+spec fn Batch.is_spread_for(self, share: Ratio, portion: Portion) -> Bool {
+  @total is not :range(_) or match portion {
+    :of_total(part) => @source is :reserved(_) or share == part.value()
+    :of_reserved(part) => share == part.value()
+    :of_rest(part) => share == part.value().times(@spread.rest())
+    :measured(_) => share.top == 0
+  }
+}
+
+// The exact size of a portion of this total, which is the batch's own or one of its measures.
+pub spec fn Batch.part_of(self, total: Quantity, side: Side, index: Int) -> Ratio {
+  share = @division.share_at(index)
+  if total is :range(_) and side is :second {
+    rounding.high_end(total.value(:first), total.value(:second), share, @spread.share_at(index))
+  } else {
+    total.value(side).times(share)
+  }
+}
+
 spec fn Batch.is_share_for_measure(self, share: Ratio, amount: Measure, side: Side) -> Bool {
   @total.value(side).times(share) == amount.amount.value()
     and amount.unit.converts_to(@total.at(side).unit)
@@ -67,7 +87,11 @@ pub spec fn has_amount(batches: [Batch], at: Int, mark: Mark, use: Use) -> Bool 
   number = use.batch else return use.portion is none and mark.meaning is :mention | :unmeasured
   batch = batches.get(number) else return false
   share = batch.share_for(at, use)
-  (use.portion is none or share is not none) and match mark.meaning {
+  if use.portion is some(index) and (share is none or not batch.has_spread_for(index, mark)) {
+    return false
+  }
+
+  match mark.meaning {
     :fresh(total) =>
       batch.source is :bought and batch.mark == at and batch.total == total and use.portion is none
     :fresh_share(part, total) => batch.source is :bought
@@ -91,14 +115,22 @@ pub spec fn has_amount(batches: [Batch], at: Int, mark: Mark, use: Use) -> Bool 
   }
 }
 
+spec fn Batch.has_spread_for(self, index: Int, mark: Mark) -> Bool {
+  match mark.meaning {
+    :fresh_share(part, _) => @is_spread_for(@spread.share_at(index), :of_total(part))
+    :portion(portion) => portion is :of_rest(_) or @is_spread_for(@spread.share_at(index), portion)
+    else => true
+  }
+}
+
 spec fn is_portion(reserve: Batch, id: PortionId, batches: [Batch]) -> Bool {
   batches.get(id.batch) is some(batch)
-    and batch.division.shares().get(id.index) is some(share)
+    and id.index < batch.takers.size
     and reserve.origin == batch.origin
     and reserve.settled == batch.settled
     and reserve.total.has_form_of(batch.total)
     and every side: Side {
-      reserve.total.value(side) == batch.total.value(side).times(share)
+      reserve.total.value(side) == batch.part_of(batch.total, side, id.index)
     }
 }
 
@@ -249,7 +281,14 @@ spec fn Pantry.flags_leftovers(self, count: Int) -> Bool {
   }
 }
 
-spec fn Batch.has_leftover(self) -> Bool { @takers.size > 0 and @division.left.value() > 0 }
+spec fn Batch.has_leftover(self) -> Bool { @takers.size > 0 and @has_some_left() }
+
+pub spec fn Batch.has_some_left(self) -> Bool {
+  @division.left.value() > 0
+    or @total is :range(_)
+      and @total.value(:first).is_below(@total.value(:second))
+      and @spread.left.value() > 0
+}
 
 spec fn is_true_of_end(problem: Problem, set_aside: [Aside], batches: [Batch]) -> Bool {
   match problem {

@@ -23,13 +23,36 @@ pub spec fn Portions.has_part(self, index: Int, part: Quantity) -> Bool {
   }
 }
 
-pub spec fn Portions.is_exact_for(self, division: Division, first: Ratio, second: Ratio) -> Bool {
-  @at(:first).is_exact_for(division, first) and @at(:second).is_exact_for(division, second)
+pub spec fn Portions.is_exact_for(
+  self,
+  division: Division,
+  spread: Division,
+  first: Ratio,
+  second: Ratio,
+) -> Bool {
+  @at(:first).is_exact_for(division, first)
+    and if @total is :range(_) {
+      @at(:second).is_exact_high_end(division, spread, first, second)
+    } else {
+      @at(:second).is_exact_for(division, second)
+    }
 }
 
-pub spec fn Portions.is_fair_for(self, division: Division, first: Ratio, second: Ratio) -> Bool {
+pub spec fn Portions.is_fair_for(
+  self,
+  division: Division,
+  spread: Division,
+  first: Ratio,
+  second: Ratio,
+) -> Bool {
+  unit = @total.at(:second).unit
   @at(:first).is_fair_for(division, first, @total.at(:first).unit)
-    and @at(:second).is_fair_for(division, second, @total.at(:second).unit)
+    and if @total is :range(_) {
+      @at(:second).is_fair_high_end(division, spread, first, second, unit)
+        and rounding.are_in_order(@at(:first), @at(:second), spread)
+    } else {
+      @at(:second).is_fair_for(division, second, unit)
+    }
 }
 
 fn Portions.new(form: Quantity, take first: Rounded, take second: Rounded?) -> Portions {
@@ -47,32 +70,44 @@ pub fn Portions.part(self, index: Size) -> Quantity {
 
 pub fn Portions.left(self) -> Quantity { @part(@first.parts.size - 1) }
 
-pub fn exactly(division: Division, total: Quantity) -> Portions {
+// Only a range has a `spread` to share out.
+pub fn exactly(division: Division, spread: Division, total: Quantity) -> Portions {
   claim result.total.has_form_of(total)
-  claim result.is_exact_for(division, total.value(:first), total.value(:second))
+  claim result.is_exact_for(division, spread, total.value(:first), total.value(:second))
 
   second: Rounded? = match total {
     :plain(_) => none
     :twin(_, other) => rounding.exactly(division, other.amount)
+    :range(range) => rounding.high_end_exactly(division, spread, range)
   }
 
   Portions.new(total, rounding.exactly(division, total.first().amount), second)
 }
 
 // With `keeps_total`, the total has been shown already, and only its portions are rounded.
-pub fn for_kitchen(division: Division, total: Quantity, keeps_total: Bool = false) -> Portions {
+pub fn for_kitchen(
+  division: Division,
+  spread: Division,
+  total: Quantity,
+  keeps_total: Bool = false,
+) -> Portions {
   claim result.total.has_form_of(total)
-  claim result.is_fair_for(division, total.value(:first), total.value(:second))
+  claim result.is_fair_for(division, spread, total.value(:first), total.value(:second))
   claim if keeps_total {
     every side: Side { result.total.value(side) == total.value(side) }
   }
 
-  Measure { amount, unit } = total.first()
-  first = rounding.for_kitchen(division, amount, unit, keeps_total)
-  second: Rounded? = match total {
-    :plain(_) => none
-    :twin(_, other) => rounding.for_kitchen(division, other.amount, other.unit, keeps_total)
+  match total {
+    :plain(only) => Portions.new(total, round(division, only, keeps_total), none)
+    :twin(first, second) =>
+      Portions.new(total, round(division, first, keeps_total), round(division, second, keeps_total))
+    :range(range) => {
+      (low, high) = rounding.ends_for_kitchen(division, spread, range, keeps_total)
+      Portions.new(total, low, high)
+    }
   }
+}
 
-  Portions.new(total, first, second)
+fn round(division: Division, total: Measure, keeps_total: Bool) -> Rounded {
+  rounding.for_kitchen(division, total.amount, total.unit, keeps_total)
 }

@@ -1,14 +1,16 @@
 // How much there is of something, as a cookbook may give it.
 import ./fraction { Fraction }
 import ./measure { Measure }
+import ./ranges { Range }
 import ./ratio { Ratio }
 import ./units { Unit }
 
 pub type Quantity =
   | plain(Measure)          // 100 g
   | twin(Measure, Measure)  // 1 cup (120 g)
+  | range(Range)            // 2-3 cloves
 
-// One of a twin's measures.
+// One of a twin's measures, or one end of a range, whose low end is first.
 pub type Side = first | second
 
 // A plain amount is the same on both sides.
@@ -16,10 +18,16 @@ pub fn Quantity.at(self, side: Side) -> read Measure {
   match self {
     :plain(only) => only
     :twin(first, second) => if side is :first { first } else { second }
+    :range(range) => if side is :first { range.low } else { range.high }
   }
 }
 
 pub fn Quantity.first(self) -> read Measure { @at(:first) }
+
+// Returns the high end of a range, or else the first measure.
+pub fn Quantity.most(self) -> read Measure {
+  @at(if self is :range(_) { :second } else { :first })
+}
 
 // Returns the measure that's in this unit, or else the first that converts to it.
 pub fn Quantity.side_for(self, unit: Unit) -> Side? {
@@ -34,6 +42,7 @@ pub spec fn Quantity.value(self, side: Side) -> Ratio { @at(side).amount.value()
 // True if the two differ in nothing but their amounts.
 pub spec fn Quantity.has_form_of(self, other: Quantity) -> Bool {
   (self is :twin(..)) == (other is :twin(..))
+    and (self is :range(_)) == (other is :range(_))
     and @at(:first).unit == other.at(:first).unit
     and @at(:second).unit == other.at(:second).unit
 }
@@ -46,7 +55,7 @@ pub fn Quantity.with_amounts(self, take first: Fraction, take second: Fraction?)
 
   start = Measure { amount: first, unit: @first().unit }
   end = Measure { amount: second else return :plain(start), unit: @at(:second).unit }
-  :twin(start, end)
+  if self is :range(_) { :range(Range { low: start, high: end }) } else { :twin(start, end) }
 }
 
 pub fn Quantity.times(self, factor: Fraction) -> Quantity {
@@ -61,5 +70,11 @@ pub fn Quantity.write(self) -> Text {
   match self {
     :plain(only) => only.write()
     :twin(first, second) => "{first.write()} / {second.write()}"
+    :range(range) => range.write()
   }
+}
+
+// Writes all but a twin's second measure.
+pub fn Quantity.write_start(self) -> Text {
+  if self is :twin(first, _) { first.write() } else { @write() }
 }

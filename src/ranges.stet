@@ -30,6 +30,9 @@ pub fn read(text: Str) -> (Range, Str)? {
   (range, rest)
 }
 
+// Returns the text from a range's second number on.
+pub fn after_low_end(text: Str) -> Str? { measure.after_range_link((try read_low_end(text)).1) }
+
 // A number in words needs a space after it, which "two-three" hasn't.
 fn read_low_end(text: Str) -> (Fraction, Str)? {
   if measure.read_count(text) is some(found) { return found }

@@ -884,10 +884,17 @@ test "a count that scaling would leave behind is flagged" {
   expect doubled("[⅕ cup oil]").step() != "⅕ cup oil"
 }
 
-test "a range is flagged, however it's joined and spaced" {
+test "a range is scaled whole or flagged, however it's joined and spaced" {
   (low, high) = (each("2", "ten", "1½"), each("12", "twelve", "fifteen", "twenty-four"))
   link = each(" to ", " or ", each("", " ") + each("-", "–", "—") + each("", " "))
-  expect is_refused("{low}{link}{high} olives") and is_refused("up to {high} olives")
+  expect is_refused("{high}{link}{low} olives") and is_refused("up to {high} olives")
+  if link.contains("—") or high is "fifteen" | "twenty-four" {
+    expect is_refused("{low}{link}{high} olives")
+  } else {
+    sheet = doubled("[{low}{link}{high} olives]")
+    expect sheet.step() == doubled("[{low} olives]").step().replace(" ", "-24 ")
+    expect sheet.to_buy() == sheet.step() and sheet.said().is_empty()
+  }
 }
 
 expect is_refused("¼ to half a lemon")
@@ -1482,9 +1489,152 @@ test "it settles earlier portions too, and all that's set aside" {
   expect sheet.steps[0].filter_map(span => copy span.worked_out)
     == ["120 g", "120 g", "120 g", "80 g"]
   expect sheet.parts() == ["120 g", "120 g"] and sheet.said().is_empty()
+  expect doubled("[1 cup (120 g) oats] [30 g of the oats] [all the oats]").said() == [
+    "180 g of the oats is left over, and never used.",
+    "“all the oats” takes 60 g more than remains.",
+  ]
 }
 
 test "portions in one measure don't change how the other is rounded" (servings: Few) {
   divided = for_servings("[2 cups (250 g) flour] [1 g of the flour]", servings)
   expect divided.items[0].amount == for_servings("[2 cups flour]", servings).items[0].amount
+}
+
+test "both ends of a range are scaled, and the list adds end to end" {
+  step = "Fry [2-3 cloves garlic], [1 or 2 chillies] and [400 to 600 g beef]. Add [1 clove garlic]."
+  sheet = doubled(step)
+  expect sheet.listed() == ["6-8 cloves garlic, divided", "2-4 chillies", "800 g to 1.2 kg beef"]
+  expect sheet.step()
+    == "Fry 4-6 cloves garlic, 2-4 chillies and 800 g to 1.2 kg beef. Add 2 cloves garlic."
+  expect sheet.said().is_empty()
+  expect for_servings(step, 4).step() == without_brackets(step)
+  expect for_servings(step, 4).to_buy() == "3-4 cloves garlic; 1-2 chillies; 400-600 g beef"
+  expect for_servings("[2-3 tsp salt]", 4).to_buy() == "2-3 tsp salt"
+  expect doubled("[1-2 tbsp oil] [50 g (2 oz) oil] [2-4 tbsp oil]").to_buy()
+    == "6-12 tbsp + 100 g oil"
+}
+
+test "the ending follows a range's high end" {
+  (few, more) = each(
+    ("½-1 large lemon", "1-2 large lemons"),
+    ("½-1 clove", "1-2 cloves"),
+    ("½-1 x 400 g can", "1-2 x 400 g cans"),
+  )
+  for (sheet, shown) in [(doubled("[{few}]"), more), (for_servings("[{more}]", 2), few)] {
+    expect sheet.step() == shown and sheet.to_buy() == shown
+  }
+
+  expect for_servings("[4-5 pinches salt]", 1).step() == "1 pinch salt"
+}
+
+fn oil_after(portion: Str) -> Sheet {
+  doubled("Take [2-3 tbsp oil]. Heat [{portion}]. Add [the remaining oil].")
+}
+
+test "a share is taken of each end, and a measured portion comes off both" {
+  (portion, shown, rest) = each(
+    ("1 tbsp of the oil", "2 tbsp of the oil", "2-4 tbsp"),
+    ("half the oil", "half the oil (2-3 tbsp)", "2-3 tbsp"),
+    ("2 tbsp of the oil", "4 tbsp of the oil", "up to 2 tbsp"),
+  )
+  sheet = oil_after(portion)
+  expect sheet.listed() == ["4-6 tbsp oil, divided"] and sheet.said().is_empty()
+  expect sheet.step().ends_with("Heat {shown}. Add the remaining oil ({rest}).")
+}
+
+test "a portion is too much if it's more than remains at the low end" {
+  sheet = oil_after("3 tbsp of the oil")
+  expect sheet.said() == ["“6 tbsp of the oil” takes 2 tbsp more than remains."]
+  expect sheet.step().ends_with("the remaining oil (4-6 tbsp).")
+}
+
+test "a rest whose low end is nothing can be left over, set aside or mixed" {
+  start = "Take [2-3 tbsp oil]. Heat [2 tbsp of the oil]."
+  expect doubled(start).said() == ["up to 2 tbsp of the oil is left over, and never used."]
+  expect doubled(start).parts() == ["4 tbsp", "up to 2 tbsp"]
+
+  kept = "{start} Reserve [the remaining oil]."
+  sheet = doubled("{kept} Add [half the reserved oil], then [the reserved oil].")
+  expect sheet.step().ends_with("(up to 1 tbsp), then the reserved oil (up to 1 tbsp).")
+  expect sheet.said().is_empty()
+  for portion in ["1 tbsp of the reserved oil", "the reserved half of the oil"] {
+    expect doubled("{kept} Add [{portion}].").said() is [message]
+      and message.ends_with("takes 2 tbsp more than remains.")
+  }
+
+  expect doubled("{kept} Add [half the reserved oil] and [all the reserved oil].")
+    .said()
+    .has("“all the reserved oil” takes up to 1 tbsp more than remains.")
+  expect doubled("{start} Add [the other half of the oil mixture].").said()
+    == ["half of the oil mixture is left over, and never used."]
+}
+
+test "a share of a whole range can come from a share that was set aside, but not from a measure" {
+  method = "Take [2-3 tbsp oil]. Reserve [_ of the oil]. Add [the remaining oil] and [the reserved half of the oil]."
+  sheet = doubled(method.replace("_", "half"))
+  expect sheet.step().ends_with("half of the oil (2-3 tbsp).") and sheet.said().is_empty()
+  expect doubled(method.replace("_", "1½ tbsp")).said() == [
+    "“the reserved half of the oil” is a wider range than remains. Give a measure, or a share of what's left.",
+  ]
+}
+
+test "a measured part is taken from the reserve that has just that much at both ends" {
+  sheet = doubled(
+    "Take [2-3 tbsp oil]. Reserve [1 tbsp of the oil] and [the remaining oil]. Add [the reserved 1 tbsp oil], then [the reserved oil]."
+  )
+  expect sheet.step().ends_with("(2-4 tbsp).") and sheet.said().is_empty()
+}
+
+test "sizes and mixed numbers are neither twins nor ranges" {
+  sheet = doubled(
+    "Add [1-1/2 cups flour], [a 2-3 cm piece of ginger], [2 x 400g/14oz cans tomatoes], [1 can beans (400 g)], [2 fillets (150 g each)] and [4 (6 oz) steaks]."
+  )
+  expect sheet.said().is_empty()
+    and sheet.listed() == [
+      "3 cups flour",
+      "2 x 2-3 cm pieces of ginger",
+      "4 x 400g/14oz cans tomatoes",
+      "2 cans beans",
+      "4 fillets",
+      "8 (6 oz) steaks",
+    ]
+}
+
+test "a time or a temperature isn't scaled as a twin or a range" {
+  words = each(
+    "10-12 minutes",
+    "180C/350F",
+    "200 C (180 fan)",
+    "200 C (400)",
+    "1 to 2 hours",
+    "180-200°C",
+    "40-60 oven setting",
+  )
+  sheet = doubled("[{words}]")
+  expect sheet.step() == words and sheet.items.is_empty()
+  expect sheet.said() is [message] and message.contains("is a time or a temperature")
+}
+
+test "a range that can't be scaled whole is flagged" {
+  expect is_refused(
+    each(
+      "3-2 eggs",
+      "0-2 eggs",
+      "2-3-4 eggs",
+      "2-400 g cans",
+      "1-2 lb 4 oz beef",
+      "2-3 tbsp (30-45 ml) oil",
+      "2-3 onions (about 400 g)",
+      "1-2 g salt (a pinch)",
+      "1 cup milk (or 200 ml cream)",
+      "1 onion or 2 shallots",
+    )
+  )
+}
+
+test "so is a range as a portion, which takes nothing" {
+  words = each("2-3 tbsp of the oil", "the remaining 2-3 tbsp oil", "¼ to ½ of the oil")
+  sheet = doubled("[100 ml oil] [{words}] [the remaining oil]")
+  expect sheet.step() == "200 ml oil {words} the remaining oil (200 ml)"
+  expect sheet.said() == ["“{words}” isn't listed or scaled. Begin it with one plain amount."]
 }

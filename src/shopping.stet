@@ -1,9 +1,11 @@
 // The list of ingredients, with how each one is shared among the steps.
 import ./amounts { Amounts }
+import ./marks { Mark }
 import ./measure { Measure }
 import ./numbers
 import ./pantry { Ingredient, Pantry, PortionId }
-import ./quantity { Quantity, Side }
+import ./quantity { Side }
+import ./ranges { Range }
 import ./ratio { Ratio }
 import ./recipe { Recipe }
 import ./units { Family, Unit }
@@ -72,13 +74,17 @@ pub spec fn lists(
       pantry.batches.get(batches[0]) is some(first)
         and recipe.marks.get(first.mark) is some(placed)
         and any totals: List<Measure> {
-          are_sums(totals, shown_totals(batches, amounts, :first))
-            and totals.last() is some(last)
-            and item.name == placed.mark.name_for(last)
-            and (item.amount.starts_with(write_all(totals))
-              or amounts.factor is none
-                and batches.size == 1
-                and item.amount.starts_with(placed.mark.written_quantity()))
+          any highs: List<Measure> {
+            are_sums(totals, shown_totals(batches, amounts, :first))
+              and are_sums(highs, shown_high_ends(batches, amounts))
+              and highs.last() is some(last)
+              and item.name == placed.mark.name_for(last)
+              and (item.amount.starts_with(write_all(totals, highs))
+                or amounts.factor is none
+                  and batches.size == 1
+                  and as_typed(placed.mark) is some(typed)
+                  and item.amount.starts_with(typed))
+          }
         }
     }
 }
@@ -113,7 +119,32 @@ fn shown_totals(batches: [Size], amounts: Amounts, side: Side) -> List<Measure> 
   batches.map(batch => copy amounts.total(batch).at(side))
 }
 
-fn write_all(totals: [Measure]) -> Text { totals.map(total => total.write()).join(" + ") }
+fn shown_high_ends(batches: [Size], amounts: Amounts) -> List<Measure> {
+  claim result.size == batches.size
+  claim every at, batch in batches {
+    amounts.shown_total(batch) is some(total) and result[at] == total.most()
+  }
+
+  batches.map(batch => copy amounts.total(batch).most())
+}
+
+// With no ranges among the amounts, the ends of each sum meet.
+fn write_all(lows: [Measure], highs: [Measure]) -> Text {
+  List.filled_by(lows.size, at => Range { low: lows[at], high: highs[at] }.write()).join(" + ")
+}
+
+// Returns none for a plain amount in words, which is listed in figures.
+fn as_typed(mark: Mark) -> Text? {
+  if mark.amount() is some(:range(range)) {
+    range.write_in_own_unit()
+  } else {
+    in_figures(mark.written_quantity())
+  }
+}
+
+fn in_figures(typed: Str) -> Text? {
+  if numbers.starts_number(typed) { typed } else { none }
+}
 
 fn item(ingredient: Ingredient, recipe: Recipe, pantry: Pantry, amounts: Amounts) -> Item {
   claim lists(result, ingredient, recipe, pantry, amounts)
@@ -126,11 +157,12 @@ fn item(ingredient: Ingredient, recipe: Recipe, pantry: Pantry, amounts: Amounts
   }
 
   totals = add_up(shown_totals(batches, amounts, :first))
+  highs = add_up(shown_high_ends(batches, amounts))
   mark = recipe.marks[pantry.batches[batches[0]].mark].mark
-  typed = mark.written_quantity()
-  amount = if is_as_typed(typed, batches, amounts) { copy typed } else { write_all(totals) }
+  typed = if is_as_typed(batches, amounts) { as_typed(mark) } else { none }
+  amount = typed else write_all(totals, highs)
 
-  last = totals[totals.size - 1]
+  last = highs[highs.size - 1]
   name = mark.name_for(last)
   parts = batches.flat_map(batch => parts_of(batch, recipe, pantry, amounts))
   Item {
@@ -144,20 +176,22 @@ fn item(ingredient: Ingredient, recipe: Recipe, pantry: Pantry, amounts: Amounts
 
 // Returns none unless each of the batches is a twin, and their second measures can be added.
 fn second_measure(batches: [Size], recipe: Recipe, pantry: Pantry, amounts: Amounts) -> Text? {
-  var hedge = "", typed = ""
+  var hedge = "", typed: Text? = none
   for batch in batches {
     mark = recipe.marks[pantry.batches[batch].mark].mark
     twin = try mark.twin
     if twin.is_about { hedge = "about " }
-    typed = mark.words[twin.amount.0..twin.amount.1]
+    if is_as_typed(batches, amounts) {
+      typed = in_figures(mark.words[twin.amount.0..twin.amount.1])
+    }
   }
 
   [sum] = add_up(shown_totals(batches, amounts, :second)) else return none
-  hedge + if is_as_typed(typed, batches, amounts) { typed } else { sum.write() }
+  hedge + (typed else sum.write())
 }
 
-fn is_as_typed(typed: Str, batches: [Size], amounts: Amounts) -> Bool {
-  amounts.factor is none and batches.size == 1 and numbers.starts_number(typed)
+fn is_as_typed(batches: [Size], amounts: Amounts) -> Bool {
+  amounts.factor is none and batches.size == 1
 }
 
 // Grams and spoons of one ingredient can't be added, so there may be several totals.
@@ -201,7 +235,7 @@ fn parts_of(at: Size, recipe: Recipe, pantry: Pantry, amounts: Amounts) -> List<
     })
   }
 
-  if not batch.division.left.is_zero() {
+  if not batch.is_used_up() {
     parts.push(Part { amount: amounts.left(at).write(), step: none })
   }
 
