@@ -82,14 +82,27 @@ const phrases: List<Text> = [
   "]",
 ]
 
+const printed_amounts: List<Text> = [
+  "20-30 g", "100 to 101 g", "1-2 tsp", "1 cup (200 g)", "40 g/2 tsp",
+]
+
 type Few = u8 where it > 0
 
 test "any method makes a card, and is flagged alike at any servings" (
   choices: List<u8>,
   servings: Few,
 ) {
+  expect_card("", choices, servings)
+}
+
+test "so does any that begins with a twin or a range" (choices: List<u8>, servings: Few) {
+  start = "[{each(printed_amounts)} sugar]" + each("", "[20 g of the sugar]")
+  expect_card(start, choices.first_items(12), servings)
+}
+
+fn expect_card(start: Str, choices: [u8], servings: Few) {
   written =
-    recipe.read("Serves 4\n{choices.map(choice => phrases[choice % phrases.size]).join("")}")
+    recipe.read("Serves 4\n{start}{choices.map(choice => phrases[choice % phrases.size]).join("")}")
   scaled = Sheet.new(written, servings)
   expect write(scaled).starts_with("Serves {servings}\n")
   expect scaled.notices.map(notice => copy notice.marks)

@@ -1638,3 +1638,35 @@ test "so is a range as a portion, which takes nothing" {
   expect sheet.step() == "200 ml oil {words} the remaining oil (200 ml)"
   expect sheet.said() == ["“{words}” isn't listed or scaled. Begin it with one plain amount."]
 }
+
+const printed_vocabulary: List<Text> = [
+  " g", " cups", " cloves", " large", " of", " the", " plums", " chopped", " é", ",", " (", ")",
+  "/", "-", "–", " or ", "about ", " minutes",
+]
+
+test "whatever is around the numbers of a twin or a range, both are scaled or I'm told" (
+  before: List<u8>,
+  after: List<u8>,
+) {
+  around = [before, after].map(
+    choices => choices.first_items(2)
+      .map(choice => printed_vocabulary[choice % printed_vocabulary.size])
+      .join("")
+  )
+  (head, tail) = (around[0], around[1])
+  words = each(
+    "3-7{head} plums{tail}",
+    "3 ml/7{head} plums{tail}",
+    "3{head} plums (7 oz){tail}",
+    "3 ml{head} (7){tail} plums",
+  )
+  sheet = doubled("[{words}]")
+  if sheet.step().starts_with("6") and sheet.step().contains("(7 oz)") {
+    // A parenthesis that's left open puts the weight before the name, where it's a size.
+    expect head.contains("(")
+  } else if sheet.said().is_empty() {
+    expect sheet.step().starts_with("6") and sheet.step().contains("14")
+  } else {
+    expect sheet.step().starts_with("3") == sheet.step().contains("7")
+  }
+}

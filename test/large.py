@@ -10,10 +10,18 @@ import termios
 FILLINGS = 300
 BATTERS = 100
 HALVINGS = 100
+SAUCES = 100
 HUGE = 10**40
 
 lines = ["# Feast", "Serves 4", f"Weigh [{HUGE} g salt] and [1 cup sugar]."]
 lines += ["Add [half the remaining sugar]."] * HALVINGS + ["Add [the remaining sugar]."]
+lines += [f"Take [{HUGE}-{3 * HUGE} g rice]. Add [1 g of the rice]."]
+lines += ["Add [half the remaining rice]."] * HALVINGS + ["Add [the remaining rice]."]
+for number in range(SAUCES):
+    oil, milk = f"oil{number}", f"milk{number}"
+    lines.append(f"Take [2-3 tbsp {oil}]. Heat [2 tbsp of the {oil}] and [the remaining {oil}].")
+    lines.append(f"Reserve [half of 1 cup (250 g) {milk}]. Add [the remaining {milk}].")
+    lines.append(f"Add [25 g of the reserved {milk}], then [the reserved {milk}].")
 for number in range(BATTERS):
     name = f"batter{number}"
     lines.append(f"Weigh [100 g {name}]. Whisk [half {name}], and add [half {name} mixture].")
@@ -58,5 +66,8 @@ assert (
 ) in card
 assert card.count("for 20 minutes") == FILLINGS
 assert f"- 200 g + extra batter{BATTERS - 1}, divided\n" in card
+assert f"- {2 * HUGE // 1000}-{6 * HUGE // 1000} kg rice".replace(" ", "") in "".join(card.split())
+assert f"- 4-6 tbsp oil{SAUCES - 1}, divided\n- 2 cups milk{SAUCES - 1} (500 g), divided\n" in card
+assert " ".join(card.split()).count("(up to 2 tbsp)") == SAUCES
 assert "mixture (" not in " ".join(card.split())
 assert "To check" not in card
