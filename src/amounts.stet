@@ -7,6 +7,7 @@ import ./portions { Portions }
 import ./quantity { Quantity, Side }
 import ./ratio as ratios { Ratio, ratio }
 import ./recipe { Recipe, Servings }
+import ./rounding
 import ./tolerance { is_fair }
 
 // A twin's `total` has both measures, even if its portions are settled on one.
@@ -121,6 +122,8 @@ pub fn Amounts.new(recipe: Recipe, pantry: Pantry, servings: Servings?) -> Amoun
         portions.for_kitchen(batch.division, batch.spread, batch.divided().times(times))
     }
 
+    prove batch.source is :reserved(_)
+      or stands_for(rounded.total, batch.divided(), factor?.value())
     batches.push(Shown {
       total: with_other_measure(rounded.total, batch, factor),
       portions: rounded,
@@ -132,6 +135,12 @@ pub fn Amounts.new(recipe: Recipe, pantry: Pantry, servings: Servings?) -> Amoun
 
 // The measure that a twin isn't settled on is never divided, so it's rounded as a whole.
 fn with_other_measure(shown: Quantity, batch: Batch, factor: Fraction?) -> Quantity {
+  claim if batch.settled is some(side) { result.at(side) == shown.first() } else { result == shown }
+  claim if stands_for(shown, batch.divided(), factor?.value())
+      and (batch.settled is none or batch.total is :twin(..)) {
+    stands_for(result, batch.total, factor?.value())
+  }
+
   side = batch.settled else return shown
   both = scale_by(batch.total, factor)
   match side {
@@ -179,10 +188,22 @@ pub proof fn portion_is_scaled(amounts: Amounts, pantry: Pantry, id: PortionId, 
         or stands_for_portion(shown, batch, id.index, amounts.times()))
   }
 
-  if pantry.batches.get(id.batch) is some(batch)
-      and batch.division.shares().get(id.index) is some(share)
-      and amounts.times() is some(times) {
-    ratios.times_in_any_order(batch.total.value(:first), times, share)
-    ratios.times_in_any_order(batch.total.value(:second), times, share)
+  batch = pantry.batches.get(id.batch) else return
+  if id.index >= batch.takers.size { return }
+  prove is_right(amounts.batches, id.batch, batch, amounts.times())
+  if batch.source is :reserved(_) { return }
+
+  total = batch.divided()
+  (first, second) = (total.value(:first), total.value(:second))
+  (share, of_spread) = (batch.division.shares()[id.index], batch.spread.share_at(id.index))
+  if amounts.times() is some(times) {
+    ratios.times_in_any_order(first, times, share)
+    ratios.times_in_any_order(second, times, share)
+    if total is :range(_) {
+      rounding.high_end_is_scaled(first, second, share, of_spread, times)
+    }
   }
+
+  prove side_stands_for(shown, :first, batch.part_of(total, :first, id.index), amounts.times())
+  prove side_stands_for(shown, :second, batch.part_of(total, :second, id.index), amounts.times())
 }

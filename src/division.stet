@@ -25,6 +25,8 @@ pub spec fn Division.rest(self) -> Ratio { ratio(@left.value(), @whole.value()) 
 // What's left comes after the last portion.
 pub spec fn Division.share_at(self, at: Int) -> Ratio { @shares().get(at) else @rest() }
 
+spec fn Division.size_at(self, at: Int) -> Int { (@portions.get(at) else @left).value() }
+
 pub fn Division.new() -> Division {
   claim result.portions.is_empty()
 
@@ -118,6 +120,20 @@ pub fn Division.combined(
   claim every at in 0..=@portions.size {
     mine.plus(theirs).times(result.share_at(at))
       == mine.times(@share_at(at)).plus(theirs.times(other.share_at(at)))
+  } by {
+    prove @share_at(at) == ratio(@size_at(at), @whole.value())
+    prove other.share_at(at) == ratio(other.size_at(at), other.whole.value())
+    prove result.share_at(at) == ratio(result.size_at(at), result.whole.value())
+    (a, b, p, w) = (amount.top.value(), amount.bottom.value(), @size_at(at), @whole.value())
+    (c, d, q, v) = (
+      other_amount.top.value(),
+      other_amount.bottom.value(),
+      other.size_at(at),
+      other.whole.value(),
+    )
+    prove a == 0 and c == 0 or result.size_at(at) == p * (a * d * v) + q * (c * b * w)
+    prove a == 0 and c == 0 or result.whole.value() == w * (a * d * v) + v * (c * b * w)
+    ratios.share_of_sum(a, b, p, w, c, d, q, v)
   }
 
   if amount.is_zero() and other_amount.is_zero() { return self }

@@ -4,7 +4,7 @@ import ./fraction { Fraction }
 import ./measure { Measure, next_word }
 import ./names
 import ./numbers
-import ./quantity { Quantity }
+import ./quantity { Quantity, Side }
 import ./ranges { Range }
 import ./twins { Twin }
 import ./units
@@ -462,26 +462,19 @@ pub fn Mark.with_amount(self, amount: Quantity) -> Text {
 spec fn Mark.keeps_following(self, following: [u8], amount: Quantity) -> Bool {
   opaque
   words = @words.bytes
-  (first, second) = (amount.most(), amount.at(:second))
-  twin = @twin else return words.slice(@quantity.1, words.size) is some(rest)
-    and keeps_words(rest, following, first)
-  @quantity.1 <= twin.start <= twin.amount.0 <= words.size
+  twin = @twin else return @quantity.1 <= words.size
+    and keeps_words(words[@quantity.1..], following, amount.most())
+  twin.start <= twin.amount.0 <= words.size
     and twin.amount.1 <= twin.end <= words.size
-    and any head: Text {
-      any tail: Text {
-        (head == words[@quantity.1..twin.start] or tail == words[twin.end..])
-          and keeps_words(words[@quantity.1..twin.start], head, first)
-          and (keeps_words(words[twin.end..], tail, first)
-            or keeps_words(words[twin.end..], tail, second))
-          and any link in ["", " x"] {
-            following
-              == head
-                + words[twin.start..twin.amount.0]
-                + second.write()
-                + link
-                + words[twin.amount.1..twin.end]
-                + tail
-          }
+    and any around: (Text, Text) {
+      @keeps_around(twin, around, amount) and any link in ["", " x"] {
+        following
+          == around.0
+            + words[twin.start..twin.amount.0]
+            + amount.at(:second).write()
+            + link
+            + words[twin.amount.1..twin.end]
+            + around.1
       }
     }
 }
@@ -492,15 +485,29 @@ fn Mark.following_for(self, amount: Quantity) -> Text {
   written = @amount() else panic("only an amount is rewritten")
   twin = @twin else return agree(@words[@quantity.1..], written.most(), amount.most())
   second = amount.at(:second)
-  var head = copy @words[@quantity.1..twin.start], tail = copy @words[twin.end..]
-  if twin.place is not :before_name {
-    head = agree(head, written.first(), amount.first())
-  } else if second.unit == units.item {
-    tail = agree(tail, written.at(:second), second)
-  } else {
-    tail = agree(tail, written.first(), amount.first())
-  }
-
+  (head, tail) = @words_around(twin, written, amount)
   (opening, closing) = (@words[twin.start..twin.amount.0], @words[twin.amount.1..twin.end])
   "{head}{opening}{second.write()}{second.separator(@words[twin.amount.1..])}{closing}{tail}"
+}
+
+// True if these are the words before and after a second measure, but for one at most.
+spec fn Mark.keeps_around(self, twin: Twin, around: (Text, Text), amount: Quantity) -> Bool {
+  opaque
+  head = @words.bytes.slice(@quantity.1, twin.start) else return false
+  tail = @words.bytes.slice(twin.end, @words.size) else return false
+  if around.1 == tail { return keeps_words(head, around.0, amount.first()) }
+  around.0 == head
+    and (keeps_words(tail, around.1, amount.first())
+      or keeps_words(tail, around.1, amount.at(:second)))
+}
+
+// Returns the words before and after a second measure. A count only agrees with a later noun.
+fn Mark.words_around(self, twin: Twin, written: Quantity, amount: Quantity) -> (Text, Text) {
+  claim @quantity.1 <= @words.size and @keeps_around(twin, result, amount)
+
+  (head, tail) = (@words[@quantity.1..twin.start], @words[twin.end..])
+  if twin.place is not :before_name { return (agree(head, written.first(), amount.first()), tail) }
+
+  side = if amount.at(:second).unit == units.item { Side.second } else { Side.first }
+  (head, agree(tail, written.at(side), amount.at(side)))
 }

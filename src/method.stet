@@ -172,14 +172,21 @@ pub fn write_mark(at: Size, mark: Mark, pantry: Pantry, amounts: Amounts) -> Spa
   worked_out = if not is_spelled_out
       and not pantry.takes_from_mixture(at)
       and portion_of(use) is some(id) {
-    shown = amounts.portion(id)
-    proof if amounts.are_right_for(pantry) { scaling.portion_is_scaled(amounts, pantry, id, shown) }
-    shown.write()
+    shown_portion(id, pantry, amounts).write()
   } else {
     none
   }
 
   Span { words, mark: at, worked_out }
+}
+
+fn shown_portion(id: PortionId, pantry: Pantry, amounts: Amounts) -> Quantity {
+  require id.index < pantry.batches[id.batch].takers.size
+  claim if amounts.are_right_for(pantry) { is_worked_out(result, id, pantry, amounts) }
+
+  shown = amounts.portion(id)
+  proof if amounts.are_right_for(pantry) { scaling.portion_is_scaled(amounts, pantry, id, shown) }
+  shown
 }
 
 fn portion_of(use: Use?) -> PortionId? {
@@ -204,9 +211,7 @@ fn scaled_quantity(
   use = pantry.uses[at] else return amounts.scale(written)
   batch = use.batch else panic("a quantity has a batch")
   if mark.meaning is :portion(:measured(taken)) and use.portion is some(index) {
-    id = PortionId { batch, index }
-    shown = amounts.portion(id)
-    proof if amounts.are_right_for(pantry) { scaling.portion_is_scaled(amounts, pantry, id, shown) }
+    shown = shown_portion(PortionId { batch, index }, pantry, amounts)
     :plain(in_written_unit(shown.first(), taken))
   } else {
     amounts.total(batch)

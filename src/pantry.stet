@@ -806,8 +806,7 @@ fn Pantry.take_portion(
       :too_much(number, wanted, _) => number == batch
         and from.is_share_for(wanted.value(), portion)
         and from.division.rest().is_below(wanted.value())
-      :none_at_low_end(..) =>
-        from.total.value(:first).top == 0 and portion is :measured(_) | :of_total(_)
+      :none_at_low_end(..) => from.has_empty_side() and portion is :measured(_) | :of_total(_)
       :too_wide => from.total is :range(_) and portion is not :measured(_)
       :nothing_left => not from.has_some_left()
       :wrong_unit(_) => portion is :measured(amount) and not from.converts_to(amount.unit)
@@ -856,11 +855,19 @@ fn Pantry.take_portion(
 }
 
 fn Pantry.settle(edit self, origin: Size, side: Side) {
-  for edit batch in @batches {
-    if batch.origin == origin and batch.total is :twin(..) and batch.settled is none {
-      batch.settled = side
-    }
+  claim @batches.size == (old @batches).size
+  claim every at, was in old @batches {
+    @batches[at]
+      == Batch { ..was, settled: if was.is_open_twin_of(origin) { side } else { was.settled } }
   }
+
+  for edit batch in @batches {
+    if batch.is_open_twin_of(origin) { batch.settled = side }
+  }
+}
+
+fn Batch.is_open_twin_of(self, origin: Size) -> Bool {
+  @origin == origin and @total is :twin(..) and @settled is none
 }
 
 fn Pantry.put_aside(edit self, group: Group) {

@@ -45,6 +45,19 @@ fn Batch.portion(self, index: Size) -> Quantity {
 
 // Returns false, and takes nothing, if that's more of a range's spread than remains.
 fn Batch.take_shares(edit self, at: Size, share: Fraction, of_spread: Fraction) -> Bool {
+  spec before = old self
+  claim result == not (@total is :range(_) and before.spread.rest().is_below(of_spread.value()))
+  claim if result {
+    self == Batch { ..before, division: @division, spread: @spread, takers: @takers }
+      and @takers == before.takers + [at]
+      and @division.shares() == before.division.shares() + [share.value()]
+      and if @total is :range(_) {
+        @spread.shares() == before.spread.shares() + [of_spread.value()]
+      }
+  } else {
+    self == before
+  }
+
   if @total is :range(_) and not @spread.take_share(of_spread) { return false }
   if not @division.take_share(share) { panic("the share is no more than remains") }
   @takers.push(at)
@@ -74,39 +87,35 @@ fn share_wanted(batches: [Batch], batch: Size, portion: Portion) -> Fraction {
   claim if fails problem {
     match problem {
       :wrong_unit(_) => portion is :measured(amount) and not from.converts_to(amount.unit)
-      :none_at_low_end(..) =>
-        from.total.value(:first).top == 0 and portion is :measured(_) | :of_total(_)
+      :none_at_low_end(..) => from.has_empty_side() and portion is :measured(_) | :of_total(_)
       else => false
     }
   }
 
   claim if succeeds { from.is_share_for(result.value(), portion) }
 
+  Batch { total, division, .. } = batches[batch]
   match portion {
     :of_total(share) => {
       // If even the whole has nothing at its low end, only the high ends can give the share.
       whole = first_total(batches, batch)
-      side = if whole.first().amount.is_zero() and batches[batch].total.first().amount.is_zero() {
-        Side.second
-      } else {
-        Side.first
-      }
-
-      total = batches[batch].total.at(side).amount
-      wanted = share_of(share.times(whole.at(side).amount), total, batch)
+      has_low_end = not whole.first().amount.is_zero() or not total.first().amount.is_zero()
+      side = if has_low_end { Side.first } else { Side.second }
+      amount = total.at(side).amount
+      wanted = share_of(share.times(whole.at(side).amount), amount, batch)
       proof ratios.over_undoes_times(
         share.top.value(),
         share.bottom.value(),
-        total.top.value(),
-        total.bottom.value(),
+        amount.top.value(),
+        amount.bottom.value(),
       )
       wanted
     }
     :of_reserved(share) => share
-    :of_rest(share) => share.times(batches[batch].division.share_left())
-    :measured(amount) => {
-      total = batches[batch].measure_for(amount.unit) else fail Problem.wrong_unit(batch)
-      share_of(amount.amount, total.amount, batch)
+    :of_rest(share) => share.times(division.share_left())
+    :measured(wanted) => {
+      whole = batches[batch].measure_for(wanted.unit) else fail Problem.wrong_unit(batch)
+      share_of(wanted.amount, whole.amount, batch)
     }
   }
 }

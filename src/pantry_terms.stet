@@ -66,6 +66,10 @@ spec fn Batch.converts_to(self, unit: Unit) -> Bool {
     or unit.converts_to(@total.at(@settled else :second).unit)
 }
 
+spec fn Batch.has_empty_side(self) -> Bool {
+  @total.value(:first).top == 0 or @total.value(:second).top == 0
+}
+
 spec fn Batch.settled_after(self, portion: Portion) -> Side? {
   if portion is :measured(amount) and @total is :twin(..) {
     @side_used_by(amount.unit)

@@ -7,7 +7,24 @@ pub spec fn high_end(low: Ratio, high: Ratio, of_low: Ratio, of_spread: Ratio) -
   low.times(of_low).plus(high.minus(low).times(of_spread))
 }
 
-// The same, for the portion at `at`, or for what's left if that's past the last portion.
+pub proof fn high_end_is_scaled(
+  low: Ratio,
+  high: Ratio,
+  of_low: Ratio,
+  of_spread: Ratio,
+  scale: Ratio,
+) {
+  require not high.is_below(low)
+  claim high_end(low.times(scale), high.times(scale), of_low, of_spread)
+    == high_end(low, high, of_low, of_spread).times(scale)
+
+  ratios.difference_is_scaled(high, low, scale)
+  ratios.times_in_any_order(low, scale, of_low)
+  ratios.times_in_any_order(high.minus(low), scale, of_spread)
+  ratios.sum_is_scaled(low.times(of_low), high.minus(low).times(of_spread), scale)
+}
+
+// The high end of the portion at `at`, or of what's left if that's past the last portion.
 pub spec fn high_end_at(
   at: Int,
   division: Division,
@@ -76,6 +93,7 @@ fn check_order(low: Rounded, high: Rounded, spread: Division) -> Bool {
 
   for at, size in sizes(spread) {
     (least, most) = (low.part(at), high.part(at))
+    prove (spread.share_at(at).top == 0) == (size.value() == 0)
     if most.is_below(least) or size.is_zero() and least != most { return false }
   }
 
@@ -91,7 +109,14 @@ fn divide_high_end(division: Division, spread: Division, total: Range) -> Divisi
     total.high.amount.value(),
   )
 
-  division.combined(total.low.amount, spread, total.spread())
+  (low, high) = (total.low.amount, total.high.amount)
+  proof ratios.plus_undoes_minus(
+    high.top.value(),
+    high.bottom.value(),
+    low.top.value(),
+    low.bottom.value(),
+  )
+  division.combined(low, spread, high.distance(low))
 }
 
 pub fn high_end_exactly(division: Division, spread: Division, total: Range) -> Rounded {

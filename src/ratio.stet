@@ -144,6 +144,73 @@ pub proof fn over_undoes_times(a: Int, b: Int, c: Int, d: Int) {
   quotient_of(a * c, b * d, c, d)
 }
 
+pub proof fn plus_undoes_minus(a: Int, b: Int, c: Int, d: Int) {
+  require a >= 0, b > 0, c >= 0, d > 0, not ratio(a, b).is_below(ratio(c, d))
+  claim ratio(c, d).plus(ratio(a, b).minus(ratio(c, d))) == ratio(a, b)
+
+  order_of(a, b, c, d)
+  difference_of(a, b, c, d)
+  sum_of(c, d, a * d - c * b, b * d)
+  same_ratio(c * (b * d) + (a * d - c * b) * d, d * (b * d), a, b)
+}
+
+pub proof fn sum_is_scaled(x: Ratio, y: Ratio, scale: Ratio) {
+  claim x.times(scale).plus(y.times(scale)) == x.plus(y).times(scale)
+
+  (a, b, c, d) =
+    (x.top * scale.top, x.bottom * scale.bottom, y.top * scale.top, y.bottom * scale.bottom)
+  (top, bottom) = (x.top * y.bottom + y.top * x.bottom, x.bottom * y.bottom)
+  sum_of(a, b, c, d)
+  scaled_by(top, bottom, scale)
+  same_ratio(a * d + c * b, b * d, top * scale.top, bottom * scale.bottom)
+}
+
+pub proof fn difference_is_scaled(x: Ratio, y: Ratio, scale: Ratio) {
+  require not x.is_below(y)
+  claim x.times(scale).minus(y.times(scale)) == x.minus(y).times(scale)
+
+  (a, b, c, d) =
+    (x.top * scale.top, x.bottom * scale.bottom, y.top * scale.top, y.bottom * scale.bottom)
+  (top, bottom) = (x.top * y.bottom - y.top * x.bottom, x.bottom * y.bottom)
+  prove top >= 0 and a * d - c * b == top * (scale.top * scale.bottom)
+  difference_of(a, b, c, d)
+  scaled_by(top, bottom, scale)
+  same_ratio(a * d - c * b, b * d, top * scale.top, bottom * scale.bottom)
+}
+
+proof fn scaled_by(top: Int, bottom: Int, scale: Ratio) {
+  require top >= 0, bottom > 0
+  claim ratio(top, bottom).times(scale) == ratio(top * scale.top, bottom * scale.bottom)
+
+  x = ratio(top, bottom)
+  same_ratio(x.top * scale.top, x.bottom * scale.bottom, top * scale.top, bottom * scale.bottom)
+}
+
+// Having p / w of a / b, and q / v of c / d, is having this share of their sum.
+pub proof fn share_of_sum(a: Int, b: Int, p: Int, w: Int, c: Int, d: Int, q: Int, v: Int) {
+  require a >= 0, b > 0, p >= 0, w > 0, c >= 0, d > 0, q >= 0, v > 0
+
+  spec top = p * (a * d * v) + q * (c * b * w)
+  spec bottom = w * (a * d * v) + v * (c * b * w)
+  spec share = if a == 0 and c == 0 { ratio(p, w) } else { ratio(top, bottom) }
+  claim ratio(a, b).plus(ratio(c, d)).times(share)
+    == ratio(a, b).times(ratio(p, w)).plus(ratio(c, d).times(ratio(q, v)))
+
+  sum_of(a, b, c, d)
+  product_of(a, b, p, w)
+  product_of(c, d, q, v)
+  sum_of(a * p, b * w, c * q, d * v)
+  if a == 0 and c == 0 { return }
+  prove bottom > 0 and top >= 0
+  product_of(a * d + c * b, b * d, top, bottom)
+  same_ratio(
+    (a * d + c * b) * top,
+    b * d * bottom,
+    a * p * (d * v) + c * q * (b * w),
+    b * w * (d * v),
+  )
+}
+
 // Some of an amount's equal parts come to that share of it.
 pub proof fn parts_of(top: Int, bottom: Int, whole: Int, count: Int) {
   require top >= 0, bottom > 0, whole > 0, count >= 0

@@ -73,6 +73,7 @@ pub spec fn lists(
     } else {
       pantry.batches.get(batches[0]) is some(first)
         and recipe.marks.get(first.mark) is some(placed)
+        and is_second_sum(item.second, batches, amounts)
         and any totals: List<Measure> {
           any highs: List<Measure> {
             are_sums(totals, shown_totals(batches, amounts, :first))
@@ -87,6 +88,17 @@ pub spec fn lists(
           }
         }
     }
+}
+
+// True unless there's a second measure that isn't the sum of all that the steps show.
+spec fn is_second_sum(second: Text?, batches: [Size], amounts: Amounts) -> Bool {
+  opaque
+  text = second else return true
+  amounts.factor is none and batches.size == 1 or any sums: List<Measure> {
+    are_sums(sums, shown_totals(batches, amounts, :second))
+      and sums is [sum]
+      and (text == sum.write() or text == "about " + sum.write())
+  }
 }
 
 // Returns an item for each ingredient, in the order of their first use.
@@ -176,18 +188,19 @@ fn item(ingredient: Ingredient, recipe: Recipe, pantry: Pantry, amounts: Amounts
 
 // Returns none unless each of the batches is a twin, and their second measures can be added.
 fn second_measure(batches: [Size], recipe: Recipe, pantry: Pantry, amounts: Amounts) -> Text? {
-  var hedge = "", typed: Text? = none
+  claim is_second_sum(result, batches, amounts)
+
+  var is_about = false, typed: Text? = none
   for batch in batches {
     mark = recipe.marks[pantry.batches[batch].mark].mark
     twin = try mark.twin
-    if twin.is_about { hedge = "about " }
-    if is_as_typed(batches, amounts) {
-      typed = in_figures(mark.words[twin.amount.0..twin.amount.1])
-    }
+    is_about = is_about or twin.is_about
+    typed = in_figures(mark.words[twin.amount.0..twin.amount.1])
   }
 
   [sum] = add_up(shown_totals(batches, amounts, :second)) else return none
-  hedge + (typed else sum.write())
+  amount = if is_as_typed(batches, amounts) { typed else sum.write() } else { sum.write() }
+  if is_about { "about {amount}" } else { amount }
 }
 
 fn is_as_typed(batches: [Size], amounts: Amounts) -> Bool {
