@@ -151,8 +151,7 @@ fn Mark.interpret(edit self, words: Str) {
 
   if is_reference(text) { return @read_reference(text, none) }
 
-  if ranges.read(text) is some((range, rest)) { return @read_after_range(text, range, rest) }
-  if measure.read(text) is some((amount, rest)) { return @read_after_measure(text, amount, rest) }
+  if @read_amount(text) { return }
 
   // "Another egg" is one more, though no word says one.
   if added is not none and measure.read("a {text}") is some((one, rest)) {
@@ -188,10 +187,21 @@ fn Mark.read_after_share(edit self, text: Str, share: Fraction, after_share: Str
     return @read_after_measure(text, amount, after_one)
   }
 
-  (amount, after_amount) = measure.read(rest) else return @read_reference(rest, share)
-  @read_after_measure(rest, amount, after_amount)
+  if not @read_amount(rest) { return @read_reference(rest, share) }
   :fresh(total) = @meaning else fail Misread.unclear_amount
   @meaning = :fresh_share(share, total)
+}
+
+// Returns false if the text doesn't begin with an amount.
+fn Mark.read_amount(edit self, text: Str) -> Bool {
+  if ranges.read(text) is some((range, rest)) {
+    @read_after_range(text, range, rest)
+  } else {
+    (first, rest) = measure.read(text) else return false
+    @read_after_measure(text, first, rest)
+  }
+
+  true
 }
 
 fn Mark.read_after_measure(edit self, text: Str, first: Measure, after_first: Str) {

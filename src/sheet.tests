@@ -1670,3 +1670,11 @@ test "whatever is around the numbers of a twin or a range, both are scaled or I'
     expect sheet.step().starts_with("3") == sheet.step().contains("7")
   }
 }
+
+test "a mark can give a range and take a share of it" {
+  sheet = doubled("Heat [half of 2-3 tbsp oil], then [the remaining oil].")
+  expect sheet.step() == "Heat half of 4-6 tbsp oil (2-3 tbsp), then the remaining oil (2-3 tbsp)."
+  expect sheet.listed() == ["4-6 tbsp oil, divided"] and sheet.said().is_empty()
+  expect doubled("[half of 2-4 cloves]").step() == "half of 4-8 cloves (2-4)"
+  expect is_refused("the other half of 2-3 tbsp oil")
+}
