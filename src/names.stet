@@ -82,6 +82,8 @@ fn plural(word: Str) -> Text {
   if word.ends_with("s") { word } else { "{word}s" }
 }
 
+pub fn looks_plural(word: Str) -> Bool { singular(word) != word }
+
 fn describes(word: Str) -> Bool { is_adjective(word) or preparation.is_known(word) }
 
 // Returns the size of the words at the start of the text that only describe what follows. In "large
@@ -126,6 +128,8 @@ pub fn only_describes(text: Str) -> Bool {
 
 // Returns true if the text, which follows a name, is surely no more of that name.
 pub fn begins_note(text: Str) -> Bool {
+  if numbers.starts_number(text.trim_start()) { return false }
+
   word = measure.next_word(text).0
   word is "" | "with" | "without" | "in" | "or" | "and" | "plus" | "if"
     or note_starts.has(" {word} ")

@@ -92,7 +92,8 @@ fn place_between(before: Str, after: Str, first: Unit) -> Place? {
   last = (try before.words().last()).lower_ascii()
   if first == units.item {
     is_measure = units.named(last) is not none or next_word(after).0 == "of"
-    if is_measure { :within_name } else { none }
+    if is_measure { return :within_name }
+    if names.looks_plural(last) { :after_name } else { none }
   } else {
     if last is "or" | "and" | "&" { none } else { :after_name }
   }

@@ -24,7 +24,15 @@ test "a second measure follows a slash, or stands alone in parentheses" {
 }
 
 test "a weight after a count and its noun is for all of them" {
-  note = each("", ", skinned", " skinned and diced", " with skin", " for the stock", "; cold")
+  note = each(
+    "",
+    ", skinned",
+    " skinned and diced",
+    " with skin",
+    " skin on",
+    " for the stock",
+    "; cold",
+  )
   expect found("8 thighs (1 kg){note}") == ("1 kg", "thighs")
   expect found("4 (6 oz) steaks (680 g)") == ("680 g", "(6 oz) steaks")
 }
@@ -63,6 +71,8 @@ test "nor is a number that may be of something else" {
     "2 tbsp oil for the beef (500 g)",
     "1 kg beef, cut into steaks (8 oz)",
     "2 salmon (150 g) fillets",
+    "2 sea bass (150 g) fillets",
+    "2 of the (6 oz) 2 cm steaks",
     "250 ml/8 fl. oz milk",
     "250 ml/40 °C water",
     "5 cm/2 in ginger",
