@@ -27,6 +27,7 @@ pub fn Fraction.new(top: Nat, bottom: Nat) -> Fraction {
   }
 
   common = top.gcd(bottom)
+  if common.to_u64() == 1 { return Fraction { top, bottom } }
   Fraction { top: divide_evenly(top, common), bottom: divide_evenly(bottom, common) }
 }
 
@@ -34,6 +35,7 @@ pub fn Fraction.of(top: u64, bottom: u64 = 1) -> Fraction {
   require bottom > 0
   claim result.value() == ratio(top, bottom)
 
+  if bottom == 1 { return Fraction.whole(Nat.from_u64(top)) }
   Fraction.new(Nat.from_u64(top), Nat.from_u64(bottom))
 }
 
