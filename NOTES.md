@@ -1,7 +1,8 @@
 # Notes
 
 ## Open questions about the spec
-There are none.
+- Is `[1 cup butter, at room temperature (225 g)]` a twin? For now it's flagged, as is any second measure that follows a note other than words such as "sifted", since in "oil for the beef (500 g)" it's of something else.
+- Is `[0-2 tsp chilli]` a range? For now it's flagged, as `[0 g salt]` is.
 
 ## Rules that must always hold
 1. The portions of a divided ingredient, with whatever is left, add up exactly to its total. That's true of the rounded amounts that I'm shown, too, in each measure that they show and at each end of a range.
@@ -51,16 +52,17 @@ There are none.
 - If the flour was divided by name first, its mixture holds the portion that was set aside as a mixture, or else the latest portion that wasn't set aside. With no such portion, or if it's first called "the remaining flour mixture", it holds all that's left, which the side panel gives as "the rest".
 - A measured part of a mixture is scaled, takes nothing and clears no reminder, and I'm asked for a share. With no "the", `[250 g flour mixture]` is something to buy, like "stuffing mixture", and is an ordinary ingredient.
 - Something that's first marked with "the" as it's set aside, such as "the pasta water", is made along the way. The side panel says so, and the card names it below the ingredients, after "Made as you go", in order of first use. If an amount of it is bought too, it's on the list instead.
-- At the original servings nothing is rounded, so a third of 100 g is 33⅓ g. At others an amount moves by at most 4%, or by up to a quarter if it's small for its unit, so that 1¾ pinches become 2, and ⅞ of a lemon becomes 1. Nothing is rounded to zero. The parts of a reserved portion are rounded from that portion as it's shown, and a sum on the list adds up the amounts as they're shown.
+- At the original servings nothing is rounded, so a third of 100 g is 33⅓ g. At others an amount moves by at most 4%, or by up to a quarter if it's small for its unit, so that 1¾ pinches become 2, and ⅞ of a lemon becomes 1. Nothing is rounded to zero, but for one case: if the ends of a reserved range meet as it's shown, and measured portions take all of its low end, the rest is shown as 0, so that they still add up. The parts of a reserved portion are rounded from that portion as it's shown, and a sum on the list adds up the amounts as they're shown.
 - An amount is small for its unit if its exact size is under 3 g, 3 ml, 1½ tsp or 1½ oz; under 12 pinches, dashes, drops, splashes, knobs or handfuls; under ¼ of a fl oz, a pint, a quart, a gallon, a stick, a dozen or a measure such as a packed cup; or under 3 of anything else. A total, each portion and what's left are each judged by their own size, in the unit that the total was measured in.
 - Each measure of a twin is scaled from what I wrote, and rounded by itself. A bare count that's its second measure gives the name its ending only if it comes before the name.
 - The list sums a twin's first measures. The sum of the second follows the name, if every amount of that item has one and the list would add them up, which it doesn't for spoons and millilitres. It says "about" if any of them does. A bare name's "+ extra" is no amount.
 - A worked-out portion of a twin shows both measures, as in "1 cup / 120 g", with no "about". So does a notice.
-- A measured portion of a twin uses the measure in its own unit, or else the first that it converts to. The first that's accepted settles it for the whole amount, with all that's set aside from it. Every portion, earlier or later, is then shown in that measure alone, and one that doesn't convert to it is flagged.
+- A measured portion of a twin uses the measure in its own unit, or else the first that it converts to. The first that's accepted settles it for the whole amount, with all that's set aside from it. Every portion, earlier or later, is then shown in that measure alone, and one that doesn't convert to it is flagged. The other measure is rounded as if it weren't divided.
 - A range is written "4-6 cloves" if its ends come out in the same single unit, and otherwise "800 g to 1.2 kg". The ending follows the high end, and ends that meet are one amount. At the original servings a step keeps my words, and the list gives a lone range with a hyphen, in the unit that I used.
 - The list adds ranges end to end, and a plain amount adds to both ends.
-- A share of a range is taken of each end, and a measured portion comes off both. A notice of too much gives the excess at the low end. A rest whose low end is nothing reads "up to 2 tbsp", and can still be used, set aside or left over.
+- A share of a range is taken of each end, and a measured portion comes off both. A notice of too much gives the excess at the low end. For a share of a reserve that has no low end, it says "up to". A rest whose low end is nothing reads "up to 2 tbsp", and can still be used, set aside or left over.
 - A share of a whole range can't come out of a measured part that was set aside, since what's left would run backwards. It's flagged, and takes nothing.
+- A notice about a mixture gives a share of a range's low end, or of its high end if nothing is left at the low one.
 - Each end of a range is rounded as a plain amount is. If that would make a range run backwards, or give a measured portion two sizes, the ends are rounded together, within the same limits.
 - If the servings are a range, the first number is the servings. The second is scaled with it to the nearest whole number, halves up, and is left out if the two meet.
 - Where a count would come straight before another figure, on the list or in a scaled step, an "x" goes between them, as in "2 x 400 g cans". At the original servings a step keeps my words.

@@ -8,12 +8,14 @@ A full-screen recipe editor for the terminal. Write the method in sentences, wit
 Name a new file to start a recipe, or none to use recipe.txt. Saving writes the recipe as you typed it, and beside it the card for the chosen servings, such as plum-crumble.card.txt. Only ".txt" is dropped from the name, so the card of pie.v2 is pie.v2.card.txt, but pie and pie.txt share one. Each save replaces the card, with any changes that you made to it by hand. A card has ordinary permissions, even if its recipe is private.
 
 ## Writing a recipe
-The first line that begins with `#` is the title, and the first like `Serves 4` or `Makes 12 buns` gives the servings. That needs one whole number and no other, so `Serves 4 to 6`, `Makes 1½ litres` and `Makes 20 cm cake` don't count. Every other line is a step.
+The first line that begins with `#` is the title, and the first like `Serves 4` or `Makes 12 buns` gives the servings. It may be a range, as in `Serves 4-6` or `Makes 12 to 16 buns`, whose first number is the servings. The numbers have to be whole, and the line can have no other, so `Serves 6-4`, `Makes 1½ litres` and `Makes 20 cm cake` don't count. Every other line is a step.
 
 | Write | To |
 |-|-|
 | `[100 g of butter]`, `[1½ cups flour]`, `[an egg]`, `[salt]` | put it on the list |
 | `[1 lb 2 oz beef]`, `[1 cup plus 2 tbsp milk]`, `[1 and 1/2 cups milk]`, `[a cup and a half of milk]` | give one amount in two parts |
+| `[225g/8oz butter]`, `[1 cup (120 g) flour]`, `[8 thighs (about 1 kg)]` | give a twin, which is one amount in two measures |
+| `[2-3 cloves garlic]`, `[1 or 2 chillies]`, `[400 to 600 g beef]` | give a range |
 | `[1 heaped tbsp flour]`, `[1 packed cup brown sugar]` | use a measure that's never converted |
 | `[1 onion, chopped]`, `[1 onion finely chopped]` | add a note, which isn't listed |
 | `[a 400 g can of tomatoes]`, `[a 3 cm piece of ginger]` | count something of a size, as in "2 x 400 g cans" |
@@ -47,17 +49,30 @@ Your words are read by short lists of English words, so unusual wording can be m
 
 Any other measure needs "of", as in `[1 tub of cream]`. Without it, the last word is taken for the thing that's counted, and you get "2 tub creams".
 
-**A second amount** can't be scaled along with the first, so its mark is flagged, and is neither listed nor scaled. A second amount is:
-- a weight, a volume or a number of sticks anywhere after the first amount, even in a note, as in `[1 cup flour (120 g)]` or `[half the butter (1 stick)]`
+**A twin** has two different units, one of which may be a bare count. The second measure follows the first's unit after a slash, or stands alone in parentheses before or after the name, perhaps with "about". A weight after a count is for all of them, as in `[8 thighs (1 kg)]`, unless it's a size, as given below. A measured portion may use either measure, and the first that's accepted settles which one all the portions of that amount use. These are flagged, and are neither listed nor scaled:
+- three measures, as in `[225g/8oz butter (1 cup)]`, or the same unit twice
+- other words in the parentheses, as in `[1 cup milk (or 200 ml cream)]` or `[500 g potatoes (4 large)]`
+- a note between the name and the parentheses, as in `[2 tbsp oil for the beef (30 ml)]`, since the measure may be of something else. Words such as "sifted", "finely chopped" or "packed" may come there, but put any others after it
+- a weight in the middle of a counted name, as in `[2 salmon (150 g) fillets]`
+
+**A range** is two rising numbers before one unit or name, joined by a hyphen, an en dash, "to" or "or". `[1-1/2 cups flour]` is still one and a half. A share is taken of each end, and a measured portion comes off both, so it's too much if it's more than remains at the low end. These are flagged, and are neither listed nor scaled:
+- a falling range, as in `[3-2 eggs]`, or one that begins at 0
+- one with two units, as in `[800 g to 1.2 kg beef]`, or with a number in words that's above twelve
+- a container's size with no count, as in `[14-16 oz can tomatoes]`
+- a mark that's both a twin and a range, as in `[2-3 tbsp (30-45 ml) oil]`
+- a twin or a range as a measured portion, as in `[2-3 tbsp of the oil]` or `[1 tbsp (15 g) of the butter]`. It takes nothing
+
+**Any other second amount** can't be scaled along with the first, so its mark is flagged in the same way. That's:
+- a weight, a volume or a number of sticks anywhere after the first amount, even in a note, as in `[1 cup flour, about 120 g]` or `[half the butter (1 stick)]`
 - an amount after "plus", "and", "+" or "&", as in `[2 eggs plus 1 yolk]` or `[1 can tomatoes plus 100 ml water]`
-- a count straight after a parenthesis, a comma or "or", as in `[500 g potatoes (about 4)]` or `[1 onion or 2 shallots]`. That leaves out "one at a time", "2 each", "2 per person" and what a container holds, as in `[1 pack tortillas (8)]`
+- a count straight after a parenthesis, a comma or "or", as in `[500 g potatoes, about 4]` or `[1 onion or 2 shallots]`. That leaves out "one at a time", "2 each", "2 per person" and what a container holds, as in `[1 pack tortillas (8)]`
 
 Any other number stays as you wrote it, with no notice, as in `[1 lemon, cut into 8 wedges]`. So does **a size**. A weight or a volume is a size if:
 - "each" follows it, as in `[2 salmon fillets (150 g each)]`
 - it stands between a bare count and the name, as in `[4 (6 oz) steaks]`. Only a common word such as "large" or "boneless" may come before it
 - the mark counts cans, tins, jars, bottles, bags, packs, packets, sachets or blocks, as in `[1 can tomatoes (400 g)]`
 
-A length between a count and the name is a size too. Write `[2 x 1/2 inch slices]` with its "x", since "2 1/2" is one number.
+A length between a count and the name, or in parentheses, is a size too. Write `[2 x 1/2 inch slices]` with its "x", since "2 1/2" is one number.
 
 **An amount that doesn't begin its mark** is flagged in the same way, in figures or in words, as in `[juice of half a lemon]`, `[flour (120 g)]` or `[eggs, 2]`. Write `juice of [half a lemon]`. Vague words such as "a few" or "a couple" are no amount, and are never scaled.
 
@@ -96,24 +111,26 @@ A sentence that begins with "grease" or "line" sets aside only the marks that it
 The proofs begin once your words have been read into marks, and end before amounts are written out as text. They cover the calls that return, so they don't rule out a crash.
 
 **Amounts**
-- The portions of a divided amount and what's left add up exactly to its total, both before rounding and after it. The steps and the list's sums use those same rounded amounts.
-- Each amount in a step, whether it's read from a mark or worked out from a share, is the written one times the ratio of the servings. It's within 4% of that, or within a quarter if it's small for its unit as NOTES.md defines, and so is never zero. At the original servings it's exact.
-- The one exception is what's taken from a portion that was set aside. It's held to the same limits, but as a share of the amount that was shown for that portion.
+- The portions of a divided amount and what's left add up exactly to its total, both before rounding and after it, in each measure that they show and at each end of a range. The steps and the list's sums use those same rounded amounts.
+- Each amount in a step, whether it's read from a mark or worked out from a share, is the written one times the ratio of the servings. It's within 4% of that, or within a quarter if it's small for its unit as NOTES.md defines, and so is never zero. At the original servings it's exact. That holds for both measures of a twin and both ends of a range, with the same ratio.
+- The one exception is what's taken from a portion that was set aside. It's held to the same limits, but as a share of the amount that was shown for that portion. For a range, that's a share of the low end that was shown, and of the gap between the ends.
+- Once a range is rounded, neither its total, nor a portion, nor what's left runs backwards, and a measured portion is the same at both ends. That rests on a check that's made on every call. Otherwise each end is rounded as a plain amount is, which is only tested.
 - No amount is worked out in a step for a share of something that's been found to be a mixture. Finding that, and keeping amounts out of the side panel and the notices, is only tested.
-- Nothing is rounded if one of a unit's friendly steps fits exactly. Otherwise, if some step keeps every part within 4%, no later step is used, unless it's exact. Which steps a unit has is only tested.
+- Nothing is rounded if one of a unit's friendly steps fits exactly. Otherwise, if some step keeps every part within 4%, no later step is used, unless it's exact. Which steps a unit has is only tested, and so is the step that's chosen when a range's ends have to be rounded together.
+- The second number of a range of servings is the nearest whole number, halves up, and is never below the first.
 - Scaling changes no word of a step outside its brackets, nor a bracketed time or temperature once it's recognized as one.
-- Inside a mark, scaling replaces the amount, may add an "x", and changes one other word at most, and that only after a bare count. That this word is the noun, and gets the right ending, is only tested.
+- Inside a mark, scaling replaces the amount and any second measure, may add an "x" after each, and changes one other word at most, and that only after a bare count. That this word is the noun, and gets the right ending, is only tested.
 - Changing the servings never changes your text. Back at the original servings, the list, the steps and the notices are the same as if you'd never left, and each mark has the words that were read from it.
 
 **Portions and notices**
 - Each mark is either accepted or has a notice of a mistake, and never both. A mark that's found to have an unclear or second amount always has one. Noticing such amounts is only tested.
-- An accepted portion takes just the weight or the share that it asks for, and no more than remains. It's refused as too much only if it's more than remains of the amount that it's taken from. Choosing that amount is only tested: among several of one ingredient, between what was set aside and the rest, for a mixture, and once a mixture has been used. So are the size of a share of a reserved part, such as `[half the melted butter]`, or of a mixture that holds only a part, and the refusal of a second `[the reserved sugar]`.
+- An accepted portion takes just the weight or the share that it asks for, and no more than remains. A measured portion of a twin is taken from the measure that it's settled on. A portion is refused as too much only if it's more than remains of the amount that it's taken from, or of its low end. Choosing that amount is only tested: among several of one ingredient, between what was set aside and the rest, for a mixture, and once a mixture has been used. So are the size of a share of a reserved part, such as `[half the melted butter]`, or of a mixture that holds only a part, the refusal of a second `[the reserved sugar]`, and the refusals of a portion that's a wider range than remains or that comes from a reserve whose low end is nothing.
 - A later mark is never given one ingredient when its words are also a run of whole words in another earlier name, unless the first has exactly that name. Telling that two spellings are one name, telling peppers from pepper, and dropping a word such as "melted" to find a match, are only tested.
 - Whatever is found to be set aside gets a notice, unless a later mark uses it or is itself refused. A mark that's read as a new amount or as a bare name never counts as using it, even if it's refused. Nor does another part of the same ingredient when a portion was set aside. Any part of a divided amount that's left over gets a notice too. Finding the words that set something aside, and which later words mean it, is only tested.
 
 **The shopping list**
 - It has one item for each name, in the order of first use. Every accepted mark has its item, and a new amount is always accepted unless its name reads like a part of something, as "spoonful of the sugar" does.
-- An item's amount begins with the exact sum, for each kind of unit, of the amounts that are shown for it. A lone amount at the original servings may be given as you typed it. The "+ extra" and the parts below an item are only tested.
+- An item's amount begins with the exact sum, for each kind of unit, of the amounts that are shown for it, at each end of a range. Any second measure is the exact sum of theirs. A lone amount at the original servings may be given as you typed it. When a second measure is given, its "about", the "+ extra" and the parts below an item are only tested.
 - Only a mark that's read as a new amount adds to what you buy, and it adds once. One that's read as a portion never does. Telling the two apart is only tested.
 
 **Your text**
@@ -123,7 +140,8 @@ The proofs begin once your words have been read into marks, and end before amoun
 ## What's checked on every call
 - The rounding limits hold because each step is checked against them before it's used. That the search always finds a step is only tested.
 - Dividing a reserved portion doesn't change the total that was shown for it.
+- No range is made whose high end is below its low end, whether for a step, the list or a notice.
 - A fraction is reduced by a true divisor.
 
 ## What's only tested
-Besides what's named above: finding the brackets and the "Serves" line, reading marks, which units convert to which, writing amounts and notices in words, the ending on a "Makes" line, that the card names every ingredient, the card's layout and the screen. src/cook.tests compares generated methods, from their words to their sheet, with a plain model. test/terminal.py checks that the terminal is put back as it was after each way to quit, and after SIGTERM, SIGINT, SIGHUP and SIGQUIT.
+Besides what's named above: finding the brackets and the "Serves" line, reading marks, which units convert to which, writing amounts and notices in words, the ending on a "Makes" line, that the card names every ingredient, the card's layout and the screen. src/cook.tests compares generated methods, from their words to their sheet, with a plain model, and src/cookbook.tests does so for twins and ranges. test/terminal.py checks that the terminal is put back as it was after each way to quit, and after SIGTERM, SIGINT, SIGHUP and SIGQUIT.
