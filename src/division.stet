@@ -122,8 +122,6 @@ pub fn Division.combined(
       == mine.times(@share_at(at)).plus(theirs.times(other.share_at(at)))
   } by {
     prove @share_at(at) == ratio(@size_at(at), @whole.value())
-    prove other.share_at(at) == ratio(other.size_at(at), other.whole.value())
-    prove result.share_at(at) == ratio(result.size_at(at), result.whole.value())
     (a, b, p, w) = (amount.top.value(), amount.bottom.value(), @size_at(at), @whole.value())
     (c, d, q, v) = (
       other_amount.top.value(),
@@ -132,7 +130,6 @@ pub fn Division.combined(
       other.whole.value(),
     )
     prove a == 0 and c == 0 or result.size_at(at) == p * (a * d * v) + q * (c * b * w)
-    prove a == 0 and c == 0 or result.whole.value() == w * (a * d * v) + v * (c * b * w)
     ratios.share_of_sum(a, b, p, w, c, d, q, v)
   }
 
@@ -155,14 +152,7 @@ pub fn each_plus(numbers: [Nat], others: [Nat]) -> List<Nat> {
   claim result.sum(n => n.value()) == numbers.sum(n => n.value()) + others.sum(n => n.value())
 
   var sums = List<Nat>()
-  for at, number in numbers {
-    invariant sums.size == at
-    invariant every i, sum in sums { sum.value() == numbers[i].value() + others[i].value() }
-    invariant sums.sum(n => n.value())
-      == numbers[..at].sum(n => n.value()) + others[..at].sum(n => n.value())
-
-    sums.push(number.add(others[at]))
-  }
+  for at, number in numbers { sums.push(number.add(others[at])) }
 
   sums
 }

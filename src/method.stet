@@ -81,6 +81,7 @@ spec fn is_scaled_part(
   pantry: Pantry,
   amounts: Amounts,
 ) -> Bool {
+  opaque
   from = pantry.batches.get(id.batch) else return false
   any part: Quantity {
     is_worked_out(part, id, pantry, amounts)
@@ -211,15 +212,23 @@ fn scaled_quantity(
   use = pantry.uses[at] else return amounts.scale(written)
   batch = use.batch else panic("a quantity has a batch")
   if mark.meaning is :portion(:measured(taken)) and use.portion is some(index) {
-    shown = shown_portion(PortionId { batch, index }, pantry, amounts)
-    :plain(in_written_unit(shown.first(), taken))
+    :plain(scaled_part(taken, PortionId { batch, index }, pantry, amounts))
   } else {
     amounts.total(batch)
   }
 }
 
 // Spoons that are taken from millilitres stay as spoons, if they come out evenly.
-fn in_written_unit(shown: Measure, written: Measure) -> Measure {
+fn scaled_part(written: Measure, id: PortionId, pantry: Pantry, amounts: Amounts) -> Measure {
+  claim if amounts.are_right_for(pantry)
+      and pantry.batches.get(id.batch) is some(from)
+      and from.division.shares().get(id.index) is some(share)
+      and from.total.value(from.settled else :first).times(share) == written.amount.value() {
+    is_scaled_part(result, written, id, pantry, amounts)
+  }
+
+  part = shown_portion(id, pantry, amounts)
+  shown = part.first()
   as_written = Measure { ..shown, unit: written.unit }
   if written.unit.family == shown.unit.family or as_written.is_friendly() {
     as_written

@@ -18,6 +18,7 @@ pub proof fn high_end_is_scaled(
   claim high_end(low.times(scale), high.times(scale), of_low, of_spread)
     == high_end(low, high, of_low, of_spread).times(scale)
 
+  // The scale comes out of the spread, then out of each share, and then out of their sum.
   ratios.difference_is_scaled(high, low, scale)
   ratios.times_in_any_order(low, scale, of_low)
   ratios.times_in_any_order(high.minus(low), scale, of_spread)
@@ -180,6 +181,7 @@ fn choose_together(
     low = round(division, least, step)
     high = low.raised_to(most, spread)
     if low.is_close(limit, division, least) and high.is_close(limit, of_high, most) {
+      // Both ends meet the same tolerance, and so both are fair.
       proof {
         met_is_fair(low, limit, division, least.value(), unit)
         met_is_fair(high, limit, of_high, most.value(), unit)

@@ -80,7 +80,6 @@ pub proof fn difference_of(a: Int, b: Int, c: Int, d: Int) {
   claim ratio(a, b).minus(ratio(c, d)) == ratio(a * d - c * b, b * d)
 
   (x, y) = (ratio(a, b), ratio(c, d))
-  order_of(a, b, c, d)
   same_ratio(x.top * y.bottom - y.top * x.bottom, x.bottom * y.bottom, a * d - c * b, b * d)
 }
 
@@ -148,7 +147,6 @@ pub proof fn plus_undoes_minus(a: Int, b: Int, c: Int, d: Int) {
   require a >= 0, b > 0, c >= 0, d > 0, not ratio(a, b).is_below(ratio(c, d))
   claim ratio(c, d).plus(ratio(a, b).minus(ratio(c, d))) == ratio(a, b)
 
-  order_of(a, b, c, d)
   difference_of(a, b, c, d)
   sum_of(c, d, a * d - c * b, b * d)
   same_ratio(c * (b * d) + (a * d - c * b) * d, d * (b * d), a, b)
@@ -172,7 +170,6 @@ pub proof fn difference_is_scaled(x: Ratio, y: Ratio, scale: Ratio) {
   (a, b, c, d) =
     (x.top * scale.top, x.bottom * scale.bottom, y.top * scale.top, y.bottom * scale.bottom)
   (top, bottom) = (x.top * y.bottom - y.top * x.bottom, x.bottom * y.bottom)
-  prove top >= 0 and a * d - c * b == top * (scale.top * scale.bottom)
   difference_of(a, b, c, d)
   scaled_by(top, bottom, scale)
   same_ratio(a * d - c * b, b * d, top * scale.top, bottom * scale.bottom)
@@ -201,7 +198,6 @@ pub proof fn share_of_sum(a: Int, b: Int, p: Int, w: Int, c: Int, d: Int, q: Int
   product_of(c, d, q, v)
   sum_of(a * p, b * w, c * q, d * v)
   if a == 0 and c == 0 { return }
-  prove bottom > 0 and top >= 0
   product_of(a * d + c * b, b * d, top, bottom)
   same_ratio(
     (a * d + c * b) * top,
