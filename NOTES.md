@@ -1,8 +1,8 @@
 # Notes
 
 ## Open questions about the spec
-- Is `[1 cup butter, at room temperature (225 g)]` a twin? For now it's flagged, as is any second measure that follows a note other than words such as "sifted", since in "oil for the beef (500 g)" it's of something else.
-- Is `[0-2 tsp chilli]` a range? For now it's flagged, as `[0 g salt]` is.
+- What should the list say for separate amounts of "2 eggs" and "¾ egg"? It can't both add them as they're shown and be a whole number. For now it adds them, and says "2¾ eggs".
+- Which count should give way if portions of eggs, each rounded by itself, don't add up? For now the total stays the nearest whole number and the portions move, so 3 eggs in halves are 2 and 1. That can make a whole egg of a portion that's less than one: ¾ and 2¼ become 1 and 2.
 
 ## Rules that must always hold
 1. The portions of a divided ingredient, with whatever is left, add up exactly to its total. That's true of the rounded amounts that I'm shown, too, in each measure that they show and at each end of a range.
@@ -21,6 +21,8 @@
 14. Every ingredient that I mark is named on the card above the method, or has a notice.
 15. Both measures of a twin, and both ends of a range, are scaled by the same ratio, or neither is and I'm told.
 16. No range that's worked out for me runs backwards.
+17. In a scaled recipe, any count of one egg or more that's worked out for me is a whole number. Rule 1 comes first in two places: a sum on the list that takes in less than one egg, and the parts of a reserved range whose low end hasn't an egg for each of them.
+18. Nothing is rounded to zero, and no amount is ever shown as 0. If rounding leaves the rest of a range with nothing, it's given no amount.
 
 ## Other rules
 - If an ingredient is measured twice, "half the sugar" is half of the latest amount.
@@ -52,8 +54,9 @@
 - If the flour was divided by name first, its mixture holds the portion that was set aside as a mixture, or else the latest portion that wasn't set aside. With no such portion, or if it's first called "the remaining flour mixture", it holds all that's left, which the side panel gives as "the rest".
 - A measured part of a mixture is scaled, takes nothing and clears no reminder, and I'm asked for a share. With no "the", `[250 g flour mixture]` is something to buy, like "stuffing mixture", and is an ordinary ingredient.
 - Something that's first marked with "the" as it's set aside, such as "the pasta water", is made along the way. The side panel says so, and the card names it below the ingredients, after "Made as you go", in order of first use. If an amount of it is bought too, it's on the list instead.
-- At the original servings nothing is rounded, so a third of 100 g is 33⅓ g. At others an amount moves by at most 4%, or by up to a quarter if it's small for its unit, so that 1¾ pinches become 2, and ⅞ of a lemon becomes 1. Nothing is rounded to zero, but for one case: if the ends of a reserved range meet as it's shown, and measured portions take all of its low end, the rest is shown as 0, so that they still add up. The parts of a reserved portion are rounded from that portion as it's shown, and a sum on the list adds up the amounts as they're shown.
+- At the original servings nothing is rounded, so a third of 100 g is 33⅓ g. At others any amount but a count of eggs moves by at most 4%, or by up to a quarter if it's small for its unit, so that 1¾ pinches become 2, and ⅞ of a lemon becomes 1. The parts of a reserved portion are rounded from that portion as it's shown, and a sum on the list adds up the amounts as they're shown.
 - An amount is small for its unit if its exact size is under 3 g, 3 ml, 1½ tsp or 1½ oz; under 12 pinches, dashes, drops, splashes, knobs or handfuls; under ¼ of a fl oz, a pint, a quart, a gallon, a stick, a dozen or a measure such as a packed cup; or under 3 of anything else. A total, each portion and what's left are each judged by their own size, in the unit that the total was measured in.
+- If portions of eggs don't add up once each is rounded, those that were moved furthest give or take an egg, and in a tie the earlier one has more. None is left with less than one. Portions of less than one egg stay as they'd be for anything else if they come to whole eggs that the total can spare. Otherwise they share the nearest number of whole eggs, and at least one. If there's none to spare, the smallest of the other portions shares its egg with them.
 - Each measure of a twin is scaled from what I wrote, and rounded by itself. A bare count that's its second measure gives the name its ending only if it comes before the name.
 - The list sums a twin's first measures. The sum of the second follows the name, if every amount of that item has one and the list would add them up, which it doesn't for spoons and millilitres. It says "about" if any of them does. A bare name's "+ extra" is no amount.
 - A worked-out portion of a twin shows both measures, as in "1 cup / 120 g", with no "about". So does a notice.
@@ -64,6 +67,8 @@
 - A share of a whole range can't come out of a measured part that was set aside, since what's left would run backwards. It's flagged, and takes nothing.
 - A notice about a mixture gives a share of a range's low end, or of its high end if nothing is left at the low one.
 - Each end of a range is rounded as a plain amount is. If that would make a range run backwards, or give a measured portion two sizes, the ends are rounded together, within the same limits.
+- If a range of eggs has to have its ends rounded together, each part of the low end gets whole eggs, and the high end adds to them. If the low end hasn't an egg for each part, the parts are rounded as for anything else, from the ends as they're shown. If that gives a count such as 1½, the low end is raised instead, unless it's that of a reserve. So 1-2 eggs, less a measured half, is shown as 2, in parts of 1 and 1.
+- A rest that has no amount is "the rest" in the side panel and in a notice. It still has to be used.
 - If the servings are a range, the first number is the servings. The second is scaled with it to the nearest whole number, halves up, and is left out if the two meet.
 - Where a count would come straight before another figure, on the list or in a scaled step, an "x" goes between them, as in "2 x 400 g cans". At the original servings a step keeps my words.
 - When the count on a "Makes" line moves to or from one, the thing that's counted gets its ending, as in a mark. For a range, that's the second number. A unit such as "kg" or "dozen" gets none, and a "Serves" line keeps its words.
