@@ -102,7 +102,7 @@ spec fn is_worked_out(shown: Quantity, id: PortionId, pantry: Pantry, amounts: A
 }
 
 // True if the span for the mark at `at` has its quantity scaled, and its share worked out. A share
-// of a mixture has no amount.
+// of a mixture has no amount, and nor has one that comes to nothing.
 pub spec fn shows_amounts(span: Span, at: Int, pantry: Pantry, amounts: Amounts) -> Bool {
   opaque
   Placed { mark, .. } = pantry.marks.get(at) else return false
@@ -120,7 +120,7 @@ pub spec fn shows_amounts(span: Span, at: Int, pantry: Pantry, amounts: Amounts)
       and pantry.batches.get(batch) is some(from)
       and from.mixture is none {
     has_words and any shown: Quantity {
-      span.worked_out == shown.write()
+      span.worked_out == shown.write_if_any()
         and is_worked_out(shown, PortionId { batch, index }, pantry, amounts)
     }
   } else {
@@ -173,7 +173,7 @@ pub fn write_mark(at: Size, mark: Mark, pantry: Pantry, amounts: Amounts) -> Spa
   worked_out = if not is_spelled_out
       and not pantry.takes_from_mixture(at)
       and portion_of(use) is some(id) {
-    shown_portion(id, pantry, amounts).write()
+    shown_portion(id, pantry, amounts).write_if_any()
   } else {
     none
   }

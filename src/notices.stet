@@ -67,8 +67,10 @@ fn message(flag: Flag, recipe: Recipe, pantry: Pantry, amounts: Amounts) -> Text
       "{quoted} could be the {names.join(" or the ")}."
     }
     :measured_mixture => "{quoted} can't be taken from a mixture. Give a share, such as half."
-    :wrong_unit(batch) =>
-      "{quoted} can't be taken from {amounts.divided(batch).write()}. Use the same kind of unit."
+    :wrong_unit(batch) => {
+      whole = amounts.divided(batch).write_if_any() else "the rest"
+      "{quoted} can't be taken from {whole}. Use the same kind of unit."
+    }
     :too_much(batch, wanted, left) if mixture_name(batch, recipe, pantry) is some(name) =>
       "{quoted} takes {measure.write_share(wanted.distance(left))} of the {name} more than remains."
     :too_much(batch, wanted, left) => {
@@ -89,7 +91,7 @@ fn message(flag: Flag, recipe: Recipe, pantry: Pantry, amounts: Amounts) -> Text
       "{left} of the {name} is left over, and never used."
     }
     :left_over(batch) => {
-      left = amounts.left(batch).write()
+      left = amounts.left(batch).write_if_any() else "the rest"
       "{left} of the {recipe.marks[pantry.batches[batch].mark].mark.name} is left over, and never used."
     }
     :never_used(marks) => {

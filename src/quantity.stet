@@ -74,6 +74,13 @@ pub fn Quantity.write(self) -> Text {
   }
 }
 
+// Returns none for the rest of a range that rounding has left with nothing.
+pub fn Quantity.write_if_any(self) -> Text? {
+  claim result == if @most().amount.value().top == 0 { none } else { @write() }
+
+  if @most().amount.is_zero() { none } else { @write() }
+}
+
 // Writes all but a twin's second measure.
 pub fn Quantity.write_start(self) -> Text {
   if self is :twin(first, _) { first.write() } else { @write() }

@@ -1678,3 +1678,24 @@ test "a mark can give a range and take a share of it" {
   expect doubled("[half of 2-4 cloves]").step() == "half of 4-8 cloves (2-4)"
   expect is_refused("the other half of 2-3 tbsp oil")
 }
+
+// At 1, the ends of the reserve meet, and the measured portion takes all of it.
+const garlic_start = "Take [8-9 cloves garlic]. Reserve [a quarter of the garlic]. "
+  + "Add [the remaining garlic]. Add [2 cloves of the reserved garlic]"
+
+test "a rest that rounding leaves with nothing has no amount in its step" {
+  step = "{garlic_start}, then [the reserved garlic]."
+  sheet = for_servings(step, 1)
+  expect sheet.listed() == ["2-2¼ cloves garlic, divided"] and sheet.said().is_empty()
+  expect sheet.step().ends_with("Add ½ clove of the reserved garlic, then the reserved garlic.")
+  expect for_servings(step, 2).step().ends_with("then the reserved garlic (up to ¼ clove).")
+  expect for_servings(step, 2).said().is_empty()
+}
+
+test "nor has it in a notice" {
+  expect for_servings("{garlic_start}.", 1).said()
+    == ["the rest of the garlic is left over, and never used."]
+  again = "{garlic_start}. Reserve [the reserved garlic]. Add [4 g of the reserved garlic]."
+  expect for_servings(again, 1).said()
+    == ["“1 g of the reserved garlic” can't be taken from the rest. Use the same kind of unit."]
+}

@@ -241,7 +241,7 @@ fn parts_of(at: Size, recipe: Recipe, pantry: Pantry, amounts: Amounts) -> List<
       amount: if pantry.takes_from_mixture(taker) {
         "the rest"
       } else {
-        amounts.portion(id).write()
+        amounts.portion(id).write_if_any() else "the rest"
       },
       step: recipe.marks[taker].step,
       is_set_aside: pantry.is_set_aside(id),
@@ -249,7 +249,7 @@ fn parts_of(at: Size, recipe: Recipe, pantry: Pantry, amounts: Amounts) -> List<
   }
 
   if not batch.is_used_up() {
-    parts.push(Part { amount: amounts.left(at).write(), step: none })
+    parts.push(Part { amount: amounts.left(at).write_if_any() else "the rest", step: none })
   }
 
   parts
