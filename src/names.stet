@@ -153,6 +153,39 @@ fn is_preposition(previous: Str, word: Str) -> Bool {
   word is "of" | "with" | "without" or word == "in" and previous != "bone"
 }
 
+// Returns true if the thing that's counted is an egg, a yolk or an egg white.
+pub fn counts_eggs(name: Str) -> Bool {
+  lower = name.lower_ascii()
+  if not lower.contains("egg") and not lower.contains("yolk") { return false }
+
+  words = lower.split(' ').list()
+  noun = find_noun(words) else return false
+  for at in 0..=noun {
+    // What follows the eggs may have been taken for the noun, as in "eggs room temperature".
+    is_counted = words[at + 1..=noun].all(word => is_adjective(word) or is_participle(word))
+      or looks_plural(words[at]) and not looks_plural(words[noun])
+    if is_counted and is_egg(words, at) { return true }
+  }
+
+  false
+}
+
+// A white may be a leek's, so it needs its "egg", as in "egg white" or "white of egg".
+fn is_egg(words: [Str], at: Size) -> Bool {
+  match last_parts(words[..=at]) {
+    [.., "egg" | "yolk" | "eggwhite" | "eggyolk"] | [.., "egg", "white"] => true
+    [.., "white"] => words.get(at + 1) == "of" and is_of_eggs(words[at + 2..])
+    else => false
+  }
+}
+
+fn is_of_eggs(words: [Str]) -> Bool {
+  find_noun(words) is some(at) and singular(words[at]) == "egg"
+}
+
+// Returns the singulars of the last two words, which are split at any hyphen.
+fn last_parts(words: [Str]) -> List<Text> { words.last_items(2).join("-").split('-').map(singular) }
+
 fn is_participle(word: Str) -> Bool {
   word.size > 4 and word.ends_with("ed") and not word.ends_with("eed")
 }

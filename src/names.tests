@@ -30,3 +30,51 @@ test "any noun but pepper is the same ingredient as its plural" (letters: Letter
   noun = start + each("", "e", "ie", "y", "che", "she", "sse", "xe", "ch", "u", "o")
   expect (key(noun) == key(plural(noun))) == (noun != "pepper")
 }
+
+test "an egg, a yolk or an egg white is counted, whatever words describe it" {
+  expect counts_eggs(
+    each(
+      "egg",
+      "Large Eggs",
+      "hard-boiled eggs",
+      "large, free-range hen’s eggs",
+      "(60 g) eggs",
+      "quail eggs in their shells",
+      "eggs room temperature",
+      "egg large",
+      "egg blitzed",
+      "yolks",
+      "large egg yolk",
+      "yolks of egg",
+      "egg whites",
+      "duck egg white",
+      "egg-whites",
+      "whites of large eggs",
+    )
+  )
+}
+
+test "nothing else is" {
+  expect not counts_eggs(
+    each(
+      "eggplant",
+      "egg plants",
+      "egg noodle nests",
+      "egg noodles",
+      "egg white omelette",
+      "eggs benedict muffins",
+      "nutmeggs",
+      "boxes of eggs",
+      "400 g cans quail eggs",
+      "large dozen eggs",
+      "rolls with egg",
+      "whites",
+      "leek whites",
+      "whites of leeks with egg",
+    )
+  )
+}
+
+test "no words after a preposition change what's counted" (words: Text) {
+  expect counts_eggs("eggs in {words}") and not counts_eggs("box of {words} eggs")
+}
