@@ -2,6 +2,8 @@
 // written, and never from amounts that were rounded before.
 import ./division { Division }
 import ./fraction { Fraction }
+import ./marks { Mark }
+import ./names
 import ./pantry { Batch, Pantry, PortionId }
 import ./portions { Portions }
 import ./quantity { Quantity, Side }
@@ -9,12 +11,26 @@ import ./ratio as ratios { Ratio, ratio }
 import ./recipe { Recipe, Servings }
 import ./rounding
 import ./tolerance { is_fair }
+import ./units
 
 // A twin's `total` has both measures, even if its portions are settled on one.
 data Shown { total: Quantity, portions: Portions }
 
-// `factor` is none if the recipe isn't scaled. `batches` matches the pantry's.
-pub type Amounts { pub readonly factor: Fraction?, batches: List<Shown> }
+// `factor` is none if the recipe isn't scaled. `batches` matches the pantry's, and `eggs` says
+// which of its ingredients are eggs.
+pub type Amounts { pub readonly factor: Fraction?, batches: List<Shown>, eggs: List<Bool> }
+
+// Returns true if a bare count of this ingredient is one of eggs.
+pub fn Amounts.is_egg(self, ingredient: Size) -> Bool { @eggs.get(ingredient) == true }
+
+// The same, for a mark that was refused. "The whites" may be short for the egg whites.
+pub fn Amounts.names_egg(self, mark: Mark, pantry: Pantry) -> Bool {
+  if pantry.ingredient_named(mark.name) is some(found) {
+    @is_egg(found)
+  } else {
+    names.counts_eggs(mark.name)
+  }
+}
 
 // The servings that are wanted over those that are written, or none if the recipe isn't scaled.
 pub spec fn ratio_of(recipe: Recipe, servings: Servings?) -> Ratio? {
@@ -34,12 +50,15 @@ pub spec fn Amounts.shows_portion(self, id: PortionId, shown: Quantity) -> Bool 
 // True if `shown[at]` has the right amounts for this batch. They're exact if `times` is none, and
 // otherwise are fair for the written amount times that. A reserved portion is the same as where
 // it was set aside, and its own portions are fair for that.
-spec fn is_right(shown: [Shown], at: Int, batch: Batch, times: Ratio?) -> Bool {
+spec fn is_right(shown: [Shown], at: Int, batch: Batch, times: Ratio?, eggs: [Bool]) -> Bool {
   found = shown.get(at) else return false
   rounded = found.portions
+  is_egg = eggs.get(batch.ingredient) == true
   (total, written) = (rounded.total, batch.divided())
   (first, second) = (written.value(:first), written.value(:second))
-  if not total.has_form_of(written) or not found.has_total_for(batch, times) { return false }
+  if not total.has_form_of(written) or not found.has_total_for(batch, times, is_egg) {
+    return false
+  }
 
   scale = times else return rounded.is_exact_for(batch.division, batch.spread, first, second)
   :reserved(parent) = batch.source else return rounded.is_fair_for(
@@ -47,15 +66,22 @@ spec fn is_right(shown: [Shown], at: Int, batch: Batch, times: Ratio?) -> Bool {
     batch.spread,
     first.times(scale),
     second.times(scale),
+    is_egg,
   )
   shown.get(parent.batch) is some(whole)
     and whole.portions.has_part(parent.index, total)
-    and rounded.is_fair_for(batch.division, batch.spread, total.value(:first), total.value(:second))
+    and rounded.is_fair_for(
+      batch.division,
+      batch.spread,
+      total.value(:first),
+      total.value(:second),
+      is_egg,
+    )
 }
 
 // True if the total is scaled in each measure, and is the one that the portions add up to.
-spec fn Shown.has_total_for(self, batch: Batch, times: Ratio?) -> Bool {
-  (batch.source is :reserved(_) or stands_for(@total, batch.total, times))
+spec fn Shown.has_total_for(self, batch: Batch, times: Ratio?, is_egg: Bool) -> Bool {
+  (batch.source is :reserved(_) or stands_for(@total, batch.total, times, is_egg))
     and if batch.settled is some(side) {
       @portions.total is :plain(sum) and sum == @total.at(side)
     } else {
@@ -65,26 +91,63 @@ spec fn Shown.has_total_for(self, batch: Batch, times: Ratio?) -> Bool {
 
 pub spec fn Amounts.are_right_for(self, pantry: Pantry) -> Bool {
   @batches.size == pantry.batches.size
-    and every at, batch in pantry.batches { is_right(@batches, at, batch, @times()) }
+    and every at, batch in pantry.batches { is_right(@batches, at, batch, @times(), @eggs) }
 }
 
 // True if a cook may be shown this side for the written amount, when the recipe is scaled by
 // `times`.
-pub spec fn side_stands_for(shown: Quantity, side: Side, written: Ratio, times: Ratio?) -> Bool {
+spec fn side_stands_for(
+  shown: Quantity,
+  side: Side,
+  written: Ratio,
+  times: Ratio?,
+  is_egg: Bool,
+) -> Bool {
   scale = times else return shown.value(side) == written
-  is_fair(shown.value(side), written.times(scale), shown.at(side).unit)
+  if is_egg and shown.at(side).unit == units.item and shown is not :range(_) {
+    tolerance.is_fair_for_eggs(shown.value(side), written.times(scale))
+  } else {
+    is_fair(shown.value(side), written.times(scale), shown.at(side).unit)
+  }
+}
+
+// The same, for a portion.
+pub spec fn side_stands_for_part(
+  shown: Quantity,
+  side: Side,
+  written: Ratio,
+  times: Ratio?,
+  is_egg: Bool,
+) -> Bool {
+  if is_egg and shown.at(side).unit == units.item and times is some(scale) {
+    tolerance.is_fair_part_of_eggs(shown.value(side), written.times(scale))
+  } else {
+    side_stands_for(shown, side, written, times, false)
+  }
 }
 
 // True if both sides are scaled by that same ratio.
-pub spec fn stands_for(shown: Quantity, written: Quantity, times: Ratio?) -> Bool {
-  shown.has_form_of(written)
-    and every side: Side { side_stands_for(shown, side, written.value(side), times) }
+pub spec fn stands_for(shown: Quantity, written: Quantity, times: Ratio?, is_egg: Bool) -> Bool {
+  shown.has_form_of(written) and every side: Side {
+    side_stands_for(shown, side, written.value(side), times, is_egg)
+  }
 }
 
 // The same, for one of a batch's portions.
-pub spec fn stands_for_portion(shown: Quantity, batch: Batch, index: Int, times: Ratio?) -> Bool {
+pub spec fn stands_for_portion(
+  shown: Quantity,
+  batch: Batch,
+  index: Int,
+  amounts: Amounts,
+) -> Bool {
   shown.has_form_of(batch.divided()) and every side: Side {
-    side_stands_for(shown, side, batch.part_of(batch.divided(), side, index), times)
+    side_stands_for_part(
+      shown,
+      side,
+      batch.part_of(batch.divided(), side, index),
+      amounts.times(),
+      amounts.is_egg(batch.ingredient),
+    )
   }
 }
 
@@ -97,6 +160,12 @@ pub fn Amounts.new(recipe: Recipe, pantry: Pantry, servings: Servings?) -> Amoun
   claim result.times() == ratio_of(recipe, servings)
   claim result.are_right_for(pantry)
 
+  // Only an ingredient that's named as eggs is rounded as eggs are.
+  claim every at, ingredient in pantry.ingredients {
+    recipe.marks.get(ingredient.mark) is some(placed)
+      and result.is_egg(at) == names.counts_eggs(placed.mark.name)
+  }
+
   factor: Fraction? = if recipe.yield is some(written)
       and servings is some(wanted)
       and wanted != written.count {
@@ -105,44 +174,47 @@ pub fn Amounts.new(recipe: Recipe, pantry: Pantry, servings: Servings?) -> Amoun
     none
   }
 
+  eggs =
+    pantry.ingredients.map(ingredient => names.counts_eggs(recipe.marks[ingredient.mark].mark.name))
   var batches = List<Shown>()
   for at, batch in pantry.batches {
     invariant batches.size == at
     invariant every i in 0..at {
-      is_right(batches, i, pantry.batches[i], ratio_of(recipe, servings))
+      is_right(batches, i, pantry.batches[i], ratio_of(recipe, servings), eggs)
     }
 
+    is_egg = eggs[batch.ingredient]
     rounded = match (factor, batch.source) {
       (none, _) => portions.exactly(batch.division, batch.spread, batch.divided())
       (some(_), :reserved(parent)) => {
         shown = batches[parent.batch].portions.part(parent.index)
-        portions.for_kitchen(batch.division, batch.spread, shown, keeps_total: true)
+        portions.for_kitchen(batch.division, batch.spread, shown, is_egg, keeps_total: true)
       }
       (some(times), _) =>
-        portions.for_kitchen(batch.division, batch.spread, batch.divided().times(times))
+        portions.for_kitchen(batch.division, batch.spread, batch.divided().times(times), is_egg)
     }
 
     prove batch.source is :reserved(_)
-      or stands_for(rounded.total, batch.divided(), factor?.value())
+      or stands_for(rounded.total, batch.divided(), factor?.value(), is_egg)
     batches.push(Shown {
-      total: with_other_measure(rounded.total, batch, factor),
+      total: with_other_measure(rounded.total, batch, factor, is_egg),
       portions: rounded,
     })
   }
 
-  Amounts { factor, batches }
+  Amounts { factor, batches, eggs }
 }
 
 // The measure that a twin isn't settled on is never divided, so it's rounded as a whole.
-fn with_other_measure(shown: Quantity, batch: Batch, factor: Fraction?) -> Quantity {
+fn with_other_measure(shown: Quantity, batch: Batch, factor: Fraction?, is_egg: Bool) -> Quantity {
   claim if batch.settled is some(side) { result.at(side) == shown.first() } else { result == shown }
-  claim if stands_for(shown, batch.divided(), factor?.value())
+  claim if stands_for(shown, batch.divided(), factor?.value(), is_egg)
       and (batch.settled is none or batch.total is :twin(..)) {
-    stands_for(result, batch.total, factor?.value())
+    stands_for(result, batch.total, factor?.value(), is_egg)
   }
 
   side = batch.settled else return shown
-  both = scale_by(batch.total, factor)
+  both = scale_by(batch.total, factor, is_egg)
   match side {
     :first => :twin(shown.first(), both.at(:second))
     :second => :twin(both.first(), shown.first())
@@ -167,30 +239,29 @@ pub fn Amounts.portion(self, id: PortionId) -> Quantity {
 pub fn Amounts.left(self, batch: Size) -> Quantity { @batches[batch].portions.left() }
 
 // Scales an amount that isn't part of any batch, such as a portion that was refused.
-pub fn Amounts.scale(self, written: Quantity) -> Quantity {
-  claim stands_for(result, written, @times())
+pub fn Amounts.scale(self, written: Quantity, is_egg: Bool) -> Quantity {
+  claim stands_for(result, written, @times(), is_egg)
 
-  scale_by(written, @factor)
+  scale_by(written, @factor, is_egg)
 }
 
-fn scale_by(written: Quantity, factor: Fraction?) -> Quantity {
-  claim stands_for(result, written, factor?.value())
+fn scale_by(written: Quantity, factor: Fraction?, is_egg: Bool) -> Quantity {
+  claim stands_for(result, written, factor?.value(), is_egg)
 
   times = factor else return written
-  portions.for_kitchen(Division.new(), Division.new(), written.times(times)).total
+  portions.for_kitchen(Division.new(), Division.new(), written.times(times), is_egg).total
 }
 
 pub proof fn portion_is_scaled(amounts: Amounts, pantry: Pantry, id: PortionId, shown: Quantity) {
   require amounts.are_right_for(pantry), amounts.shows_portion(id, shown)
   claim if pantry.batches.get(id.batch) is some(batch) and id.index < batch.takers.size {
     shown.has_form_of(batch.divided())
-      and (batch.source is :reserved(_)
-        or stands_for_portion(shown, batch, id.index, amounts.times()))
+      and (batch.source is :reserved(_) or stands_for_portion(shown, batch, id.index, amounts))
   }
 
   batch = pantry.batches.get(id.batch) else return
   if id.index >= batch.takers.size { return }
-  prove is_right(amounts.batches, id.batch, batch, amounts.times())
+  prove is_right(amounts.batches, id.batch, batch, amounts.times(), amounts.eggs)
   if batch.source is :reserved(_) { return }
 
   total = batch.divided()
@@ -204,6 +275,19 @@ pub proof fn portion_is_scaled(amounts: Amounts, pantry: Pantry, id: PortionId, 
     }
   }
 
-  prove side_stands_for(shown, :first, batch.part_of(total, :first, id.index), amounts.times())
-  prove side_stands_for(shown, :second, batch.part_of(total, :second, id.index), amounts.times())
+  is_egg = amounts.is_egg(batch.ingredient)
+  prove side_stands_for_part(
+    shown,
+    :first,
+    batch.part_of(total, :first, id.index),
+    amounts.times(),
+    is_egg,
+  )
+  prove side_stands_for_part(
+    shown,
+    :second,
+    batch.part_of(total, :second, id.index),
+    amounts.times(),
+    is_egg,
+  )
 }

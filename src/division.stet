@@ -33,6 +33,15 @@ pub fn Division.new() -> Division {
   Division { whole: Nat.from_u64(1), portions: [], left: Nat.from_u64(1) }
 }
 
+// Returns a division into portions of these sizes, with nothing left.
+pub fn Division.in_proportion(sizes: [Nat]) -> Division {
+  var whole = Nat.zero()
+  for size in sizes { whole = whole.add(size) }
+  if whole.is_zero() { panic("there's something to divide") }
+
+  Division { whole, portions: sizes, left: Nat.zero() }
+}
+
 pub fn Division.share_left(self) -> Fraction {
   claim result.top.value() * @whole.value() == @left.value() * result.bottom.value()
   claim result.value() == @rest()

@@ -63,13 +63,15 @@ spec fn is_scaled(
   amounts: Amounts,
 ) -> Bool {
   written = mark.amount() else return false
-  use = found else return stands_for(shown, written, amounts.times())
+  use = found
+    else return stands_for(shown, written, amounts.times(), amounts.names_egg(mark, pantry))
   batch = use.batch else return false
   if mark.meaning is :portion(:measured(taken)) and use.portion is some(index) {
     shown is :plain(part)
       and is_scaled_part(part, taken, PortionId { batch, index }, pantry, amounts)
   } else {
-    shown == amounts.shown_total(batch) and stands_for(shown, written, amounts.times())
+    shown == amounts.shown_total(batch)
+      and stands_for(shown, written, amounts.times(), amounts.is_egg(use.ingredient))
   }
 }
 
@@ -88,7 +90,13 @@ spec fn is_scaled_part(
       and shown.amount == part.first().amount
       and (shown.unit == written.unit or shown.unit == part.first().unit)
       and (from.source is :reserved(_)
-        or scaling.side_stands_for(part, :first, written.amount.value(), amounts.times()))
+        or scaling.side_stands_for_part(
+          part,
+          :first,
+          written.amount.value(),
+          amounts.times(),
+          amounts.is_egg(from.ingredient),
+        ))
   }
 }
 
@@ -97,8 +105,7 @@ spec fn is_worked_out(shown: Quantity, id: PortionId, pantry: Pantry, amounts: A
   batch = pantry.batches.get(id.batch) else return false
   amounts.shows_portion(id, shown)
     and shown.has_form_of(batch.divided())
-    and (batch.source is :reserved(_)
-      or stands_for_portion(shown, batch, id.index, amounts.times()))
+    and (batch.source is :reserved(_) or stands_for_portion(shown, batch, id.index, amounts))
 }
 
 // True if the span for the mark at `at` has its quantity scaled, and its share worked out. A share
@@ -209,7 +216,7 @@ fn scaled_quantity(
     is_scaled(result, mark, pantry.uses[at], pantry, amounts)
   }
 
-  use = pantry.uses[at] else return amounts.scale(written)
+  use = pantry.uses[at] else return amounts.scale(written, amounts.names_egg(mark, pantry))
   batch = use.batch else panic("a quantity has a batch")
   if mark.meaning is :portion(:measured(taken)) and use.portion is some(index) {
     :plain(scaled_part(taken, PortionId { batch, index }, pantry, amounts))

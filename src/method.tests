@@ -11,7 +11,7 @@ fn for_servings(text: Str, servings: Servings) -> Text {
 test "only marked quantities are scaled" {
   text = "Heat to 180 °C. Melt [100 g of butter] in 2 pans for 5 minutes, and add [an egg]."
   expect for_servings(text, 6)
-    == "Heat to 180 °C. Melt 150 g of butter in 2 pans for 5 minutes, and add 1½ eggs."
+    == "Heat to 180 °C. Melt 150 g of butter in 2 pans for 5 minutes, and add 2 eggs."
 }
 
 test "a time or a temperature is left alone even in brackets" {

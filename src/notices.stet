@@ -75,13 +75,13 @@ fn message(flag: Flag, recipe: Recipe, pantry: Pantry, amounts: Amounts) -> Text
       "{quoted} takes {measure.write_share(wanted.distance(left))} of the {name} more than remains."
     :too_much(batch, wanted, left) => {
       excess = at_low_end(pantry.batches[batch].divided()).times(wanted.distance(left))
-      "{quoted} takes {amounts.scale(excess).write()} more than remains."
+      "{quoted} takes {write_scaled(excess, batch, pantry, amounts)} more than remains."
     }
     :none_at_low_end(batch, _) if pantry.batches[batch].mixture is not none =>
       "{quoted} takes more than remains."
     :none_at_low_end(batch, wanted) => {
       excess = Measure { amount: wanted, unit: pantry.batches[batch].total.first().unit }
-      "{quoted} takes {amounts.scale(:plain(excess)).write()} more than remains."
+      "{quoted} takes {write_scaled(:plain(excess), batch, pantry, amounts)} more than remains."
     }
     :too_wide =>
       "{quoted} is a wider range than remains. Give a measure, or a share of what's left."
@@ -101,6 +101,10 @@ fn message(flag: Flag, recipe: Recipe, pantry: Pantry, amounts: Amounts) -> Text
       "set aside and never used again: the {name}. Use it as [the reserved {name}]."
     }
   }
+}
+
+fn write_scaled(excess: Quantity, batch: Size, pantry: Pantry, amounts: Amounts) -> Text {
+  amounts.scale(excess, amounts.is_egg(pantry.batches[batch].ingredient)).write()
 }
 
 // A range is overdrawn at its low end, unless that's nothing.

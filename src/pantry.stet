@@ -437,6 +437,11 @@ fn Pantry.find(self, name: Str) -> Size {
   }
 }
 
+// Returns none unless the name fits just one ingredient.
+pub fn Pantry.ingredient_named(self, name: Str) -> Size? {
+  @find(name) catch _ { none }
+}
+
 fn Pantry.is_opposite_of(self, key: Str, ingredient: Size) -> Bool {
   @by_key.any((full, known) => known == ingredient and names.are_opposed(key, full))
 }

@@ -4,6 +4,7 @@ import ./measure { Measure }
 import ./quantity { Quantity, Side }
 import ./ratio { Ratio }
 import ./rounding { Rounded }
+import ./units
 
 // `total` gives the units. Each side is rounded by itself, and so adds up by itself. A plain amount
 // has no `second`.
@@ -44,15 +45,30 @@ pub spec fn Portions.is_fair_for(
   spread: Division,
   first: Ratio,
   second: Ratio,
+  is_egg: Bool,
 ) -> Bool {
   unit = @total.at(:second).unit
-  @at(:first).is_fair_for(division, first, @total.at(:first).unit)
+  @is_fair_at(:first, division, first, is_egg)
     and if @total is :range(_) {
       @at(:second).is_fair_high_end(division, spread, first, second, unit)
         and rounding.are_in_order(@at(:first), @at(:second), spread)
     } else {
-      @at(:second).is_fair_for(division, second, unit)
+      @is_fair_at(:second, division, second, is_egg)
     }
+}
+
+spec fn Portions.is_fair_at(
+  self,
+  side: Side,
+  division: Division,
+  total: Ratio,
+  is_egg: Bool,
+) -> Bool {
+  if is_egg and @total.at(side).unit == units.item and @total is not :range(_) {
+    @at(side).is_fair_for_eggs(division, total)
+  } else {
+    @at(side).is_fair_for(division, total, @total.at(side).unit)
+  }
 }
 
 fn Portions.new(form: Quantity, take first: Rounded, take second: Rounded?) -> Portions {
@@ -84,23 +100,28 @@ pub fn exactly(division: Division, spread: Division, total: Quantity) -> Portion
   Portions.new(total, rounding.exactly(division, total.first().amount), second)
 }
 
-// With `keeps_total`, the total has been shown already, and only its portions are rounded.
+// With `is_egg`, a bare count is one of eggs. With `keeps_total`, the total has been shown already,
+// and only its portions are rounded.
 pub fn for_kitchen(
   division: Division,
   spread: Division,
   total: Quantity,
+  is_egg: Bool = false,
   keeps_total: Bool = false,
 ) -> Portions {
   claim result.total.has_form_of(total)
-  claim result.is_fair_for(division, spread, total.value(:first), total.value(:second))
+  claim result.is_fair_for(division, spread, total.value(:first), total.value(:second), is_egg)
   claim if keeps_total {
     every side: Side { result.total.value(side) == total.value(side) }
   }
 
   match total {
-    :plain(only) => Portions.new(total, round(division, only, keeps_total), none)
-    :twin(first, second) =>
-      Portions.new(total, round(division, first, keeps_total), round(division, second, keeps_total))
+    :plain(only) => Portions.new(total, round(division, only, is_egg, keeps_total), none)
+    :twin(first, second) => Portions.new(
+      total,
+      round(division, first, is_egg, keeps_total),
+      round(division, second, is_egg, keeps_total),
+    )
     :range(range) => {
       (low, high) = rounding.ends_for_kitchen(division, spread, range, keeps_total)
       Portions.new(total, low, high)
@@ -108,6 +129,11 @@ pub fn for_kitchen(
   }
 }
 
-fn round(division: Division, total: Measure, keeps_total: Bool) -> Rounded {
-  rounding.for_kitchen(division, total.amount, total.unit, keeps_total)
+fn round(division: Division, total: Measure, is_egg: Bool, keeps_total: Bool) -> Rounded {
+  usual = rounding.for_kitchen(division, total.amount, total.unit, keeps_total)
+  if not is_egg or total.unit != units.item { return usual }
+
+  rounded = rounding.for_eggs(usual, division, total.amount)
+  if keeps_total and rounded.total() != total.amount { panic("it was shown as a count of eggs") }
+  rounded
 }

@@ -26,6 +26,30 @@ pub spec fn is_fair(shown: Ratio, exact: Ratio, unit: Unit) -> Bool {
   shown.is_within(if exact.is_below(small_below(unit)) { 25 } else { 4 }, exact)
 }
 
+// True if `shown` is the whole number that's nearest to `exact`. A half goes up.
+pub spec fn is_nearest_whole(shown: Ratio, exact: Ratio) -> Bool {
+  shown.bottom == 1
+    and 2 * exact.top - exact.bottom < 2 * shown.top * exact.bottom <= 2 * exact.top + exact.bottom
+}
+
+// True if a cook may be shown this count of eggs in place of the exact one.
+pub spec fn is_fair_for_eggs(shown: Ratio, exact: Ratio) -> Bool {
+  if exact.top < exact.bottom {
+    is_fair(shown, exact, units.item)
+  } else {
+    is_nearest_whole(shown, exact)
+  }
+}
+
+pub spec fn is_whole_or_under_one(count: Ratio) -> Bool {
+  count.bottom == 1 or count.top < count.bottom
+}
+
+// A part may have to move further, so that the parts add up.
+pub spec fn is_fair_part_of_eggs(shown: Ratio, exact: Ratio) -> Bool {
+  is_whole_or_under_one(shown) and (shown.top > 0) == (exact.top > 0)
+}
+
 pub type Tolerance =
   | exact
   | usual             // 4%
