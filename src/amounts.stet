@@ -67,6 +67,7 @@ spec fn is_right(shown: [Shown], at: Int, batch: Batch, times: Ratio?, eggs: [Bo
     first.times(scale),
     second.times(scale),
     is_egg,
+    is_reserve: false,
   )
   shown.get(parent.batch) is some(whole)
     and whole.portions.has_part(parent.index, total)
@@ -76,6 +77,7 @@ spec fn is_right(shown: [Shown], at: Int, batch: Batch, times: Ratio?, eggs: [Bo
       total.value(:first),
       total.value(:second),
       is_egg,
+      is_reserve: true,
     )
 }
 
@@ -104,14 +106,17 @@ spec fn side_stands_for(
   is_egg: Bool,
 ) -> Bool {
   scale = times else return shown.value(side) == written
-  if is_egg and shown.at(side).unit == units.item and shown is not :range(_) {
+  if is_egg and shown.at(side).unit == units.item {
     tolerance.is_fair_for_eggs(shown.value(side), written.times(scale))
+      or shown is :range(_)
+        and side is :first
+        and tolerance.is_raised(shown.value(side), written.times(scale))
   } else {
     is_fair(shown.value(side), written.times(scale), shown.at(side).unit)
   }
 }
 
-// The same, for a portion.
+// The same, for a portion. One of a range of eggs may be left with nothing at its high end.
 pub spec fn side_stands_for_part(
   shown: Quantity,
   side: Side,
@@ -120,7 +125,11 @@ pub spec fn side_stands_for_part(
   is_egg: Bool,
 ) -> Bool {
   if is_egg and shown.at(side).unit == units.item and times is some(scale) {
-    tolerance.is_fair_part_of_eggs(shown.value(side), written.times(scale))
+    if shown is :range(_) and side is :second {
+      tolerance.is_egg_count(shown.value(side))
+    } else {
+      tolerance.is_fair_part_of_eggs(shown.value(side), written.times(scale))
+    }
   } else {
     side_stands_for(shown, side, written, times, false)
   }

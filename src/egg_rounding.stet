@@ -2,40 +2,85 @@
 // each smaller one is rounded as usual. If those don't add up, the parts give way to the total.
 part of rounding
 
-// True if the parts are whole or less than one, and none is lost or comes from nothing.
-spec fn Rounded.has_egg_parts(self, division: Division, total: Ratio) -> Bool {
+// True if the total and each part are whole, or less than one.
+spec fn Rounded.has_egg_counts(self) -> Bool {
+  tolerance.is_egg_count(@amount_of(@steps))
+    and every part in @parts { tolerance.is_egg_count(@amount_of(part)) }
+}
+
+// True if no part is lost, or comes from nothing.
+spec fn Rounded.keeps_parts_of(self, division: Division) -> Bool {
   @parts.size == division.portions.size + 1 and every at, part in @parts {
-    tolerance.is_fair_part_of_eggs(@amount_of(part), total.times(division.share_at(at)))
+    (@amount_of(part).top > 0) == (@amount_of(@steps).top > 0 and division.share_at(at).top > 0)
   }
 }
 
 // True if a cook may be shown these counts for that many eggs, their portions and what's left.
 pub spec fn Rounded.is_fair_for_eggs(self, division: Division, total: Ratio) -> Bool {
-  if total.top < total.bottom { return @is_fair_for(division, total, units.item) }
-  tolerance.is_nearest_whole(@amount_of(@steps), total) and @has_egg_parts(division, total)
+  tolerance.is_fair_for_eggs(@amount_of(@steps), total)
+    and @has_egg_counts()
+    and @keeps_parts_of(division)
 }
 
 // `usual` is how a count of anything else would be rounded.
 pub fn for_eggs(usual: Rounded, division: Division, total: Fraction) -> Rounded {
+  claim if total.value().is_below(ratio(1, 1)) { result == usual }
   claim if usual.is_fair_for(division, total.value(), units.item) {
     result.is_fair_for_eggs(division, total.value())
   }
 
-  if is_under_one(total) { return usual }
+  eggs = egg_total(usual.total(), total)
+  rounded = if is_under_one(total) {
+    copy usual
+  } else {
+    Rounded.of(share_out(eggs.top, exact_parts(division, total), usual))
+  }
 
-  eggs = nearest_whole(total)
-  exact = exact_parts(division, total)
-  rounded = Rounded.of(share_out(eggs, exact, usual))
-  if rounded.total() != Fraction.whole(eggs) or not rounded.check_egg_parts(exact) {
+  if rounded.total() != eggs
+      or not rounded.check_egg_counts()
+      or not rounded.check_parts(division) {
     panic("whole eggs can always be shared out")
   }
 
   rounded
 }
 
-fn is_under_one(count: Fraction) -> Bool { count.is_below(Fraction.of(1)) }
+fn egg_total(usual: Fraction, exact: Fraction) -> Fraction {
+  claim if is_fair(usual.value(), exact.value(), units.item) {
+    tolerance.is_fair_for_eggs(result.value(), exact.value())
+  }
 
-fn nearest_whole(count: Fraction) -> Nat { nearest(count.top, count.bottom) }
+  if is_under_one(exact) { usual } else { Fraction.whole(nearest(exact.top, exact.bottom)) }
+}
+
+fn is_egg_count(count: Fraction) -> Bool {
+  claim if result { tolerance.is_egg_count(count.value()) }
+
+  count.is_whole() or is_under_one(count)
+}
+
+fn Rounded.check_egg_counts(self) -> Bool {
+  claim if result { @has_egg_counts() }
+
+  for at in 0..@parts.size {
+    if not is_egg_count(@part(at)) { return false }
+  }
+
+  is_egg_count(@total())
+}
+
+fn Rounded.check_parts(self, division: Division) -> Bool {
+  require @parts.size == division.portions.size + 1
+  claim if result { @keeps_parts_of(division) }
+
+  for at, size in sizes(division) {
+    if @parts[at].is_zero() != (@steps.is_zero() or size.is_zero()) { return false }
+  }
+
+  true
+}
+
+fn is_under_one(count: Fraction) -> Bool { count.is_below(Fraction.of(1)) }
 
 fn sum_of(counts: [Fraction]) -> Fraction {
   var sum = Fraction.of(0)
@@ -62,13 +107,6 @@ fn Rounded.of(counts: [Fraction]) -> Rounded {
   Rounded { step, steps, parts }
 }
 
-fn Rounded.check_egg_parts(self, exact: [Fraction]) -> Bool {
-  @parts.size == exact.size and every at, wanted in exact {
-    count = @part(at)
-    (count.is_whole() or is_under_one(count)) and count.is_zero() == wanted.is_zero()
-  }
-}
-
 // Returns a count for each of the exact parts, so that they add up to `eggs`.
 fn share_out(eggs: Nat, exact: [Fraction], usual: Rounded) -> List<Fraction> {
   var small = List<Size>(), large = List<Size>()
@@ -86,14 +124,13 @@ fn share_out(eggs: Nat, exact: [Fraction], usual: Rounded) -> List<Fraction> {
     small.push(large.pop() else panic("there's an egg, and so a large part"))
   }
 
-  one = Nat.from_u64(1)
   sharing = small.map(at => copy exact[at])
-  var wanted = large.map(at => Wanted { exact: exact[at], least: one, most: eggs })
+  var wanted = large.map(at => Wanted.part_of(eggs, exact[at]))
   wanted.push(
     if is_kept {
       Wanted.just(kept.top)
     } else {
-      Wanted { exact: sum_of(sharing), least: one, most: Nat.from_u64(u64(small.size)) }
+      Wanted.part_of(Nat.from_u64(u64(small.size)), sum_of(sharing))
     }
   )
 
@@ -130,8 +167,14 @@ fn Wanted.just(count: Nat) -> Wanted {
   Wanted { exact: Fraction.whole(count), least: count, most: count }
 }
 
+// A part that isn't nothing has an egg at least.
+fn Wanted.part_of(eggs: Nat, exact: Fraction) -> Wanted {
+  if exact.is_zero() { return Wanted.just(Nat.zero()) }
+  Wanted { exact, least: Nat.from_u64(1), most: eggs }
+}
+
 fn Wanted.best(self) -> Nat {
-  count = nearest_whole(@exact)
+  count = nearest(@exact.top, @exact.bottom)
   if count.compare(@least) < 0 { @least } else if count.compare(@most) > 0 { @most } else { count }
 }
 

@@ -46,15 +46,21 @@ pub spec fn Portions.is_fair_for(
   first: Ratio,
   second: Ratio,
   is_egg: Bool,
+  is_reserve: Bool,
 ) -> Bool {
-  unit = @total.at(:second).unit
-  @is_fair_at(:first, division, first, is_egg)
-    and if @total is :range(_) {
-      @at(:second).is_fair_high_end(division, spread, first, second, unit)
-        and rounding.are_in_order(@at(:first), @at(:second), spread)
-    } else {
-      @is_fair_at(:second, division, second, is_egg)
-    }
+  if @total is not :range(_) {
+    return @is_fair_at(:first, division, first, is_egg)
+      and @is_fair_at(:second, division, second, is_egg)
+  }
+
+  (low, high, unit) = (@at(:first), @at(:second), @total.first().unit)
+  if is_egg and unit == units.item {
+    rounding.are_fair_egg_ends(low, high, division, spread, first, second, is_reserve)
+  } else {
+    low.is_fair_for(division, first, unit)
+      and high.is_fair_high_end(division, spread, first, second, unit)
+      and rounding.are_in_order(low, high, spread)
+  }
 }
 
 spec fn Portions.is_fair_at(
@@ -64,7 +70,7 @@ spec fn Portions.is_fair_at(
   total: Ratio,
   is_egg: Bool,
 ) -> Bool {
-  if is_egg and @total.at(side).unit == units.item and @total is not :range(_) {
+  if is_egg and @total.at(side).unit == units.item {
     @at(side).is_fair_for_eggs(division, total)
   } else {
     @at(side).is_fair_for(division, total, @total.at(side).unit)
@@ -110,7 +116,14 @@ pub fn for_kitchen(
   keeps_total: Bool = false,
 ) -> Portions {
   claim result.total.has_form_of(total)
-  claim result.is_fair_for(division, spread, total.value(:first), total.value(:second), is_egg)
+  claim result.is_fair_for(
+    division,
+    spread,
+    total.value(:first),
+    total.value(:second),
+    is_egg,
+    keeps_total,
+  )
   claim if keeps_total {
     every side: Side { result.total.value(side) == total.value(side) }
   }
@@ -123,7 +136,12 @@ pub fn for_kitchen(
       round(division, second, is_egg, keeps_total),
     )
     :range(range) => {
-      (low, high) = rounding.ends_for_kitchen(division, spread, range, keeps_total)
+      (low, high) = if is_egg and range.low.unit == units.item {
+        rounding.ends_for_eggs(division, spread, range, keeps_total)
+      } else {
+        rounding.ends_for_kitchen(division, spread, range, keeps_total)
+      }
+
       Portions.new(total, low, high)
     }
   }

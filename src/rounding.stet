@@ -1,10 +1,11 @@
 // Rounds a divided amount to what can be measured in a kitchen. The portions are rounded together,
 // so that 100 g in thirds is 33, 34 and 33 g, and not three times 33.
-part egg_rounding, range_rounding
+part egg_ranges, egg_rounding, range_rounding
 
 import big { Nat }
 import ./division { Division }
 import ./fraction { Fraction }
+import ./measure { Measure }
 import ./ranges { Range }
 import ./ratio as ratios { Ratio, ratio }
 import ./tolerance { Quotient, Tolerance, is_fair }

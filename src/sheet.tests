@@ -1796,3 +1796,41 @@ test "nothing but a scaled count of eggs is made whole" {
   expect shown_for("Add [1 1/2 eggs].", 4).0 == "1 1/2 eggs"
   expect egg_parts("3", ["half"], 4) == "3: 1½, 1½"
 }
+
+test "each end of a range of eggs is whole, unless it's less than one" {
+  (servings, eggs) = each((5, "3-4 eggs"), (3, "2 eggs"), (2, "1-2 eggs"), (1, "½-¾ egg"))
+  expect shown_for("Add [2-3 eggs].", servings) == (eggs, "Add {eggs}.")
+  expect shown_for("[3-5 eggs]", 1).0 == "¾-1 egg" and shown_for("[4-5 eggs]", 1).0 == "1 egg"
+  expect egg_parts("2-4", ["half"], 2) == "1-2: ½-1, ½-1"
+}
+
+test "a measured portion of a range of eggs has one size" {
+  expect egg_parts("5-6", ["2"], 5) == "6-8: 2, 4-6"
+  expect egg_parts("4-6", ["2", "2"], 3) == "3-5: 2, 1, up to 2"
+  expect egg_parts("3-5", ["3"], 1) == "¾-1: ¾, up to ¼"
+}
+
+test "the low end is raised only if the parts can't be whole otherwise" {
+  expect egg_parts("2-4", ["1"], 2) == "2: 1, 1"
+  expect egg_parts("2-12", ["1"], 2) == "2-6: 1, 1-5"
+  expect egg_parts("3-8", ["3"], 1) == "1-2: 1, up to 1"
+  expect egg_parts("4-8", ["1", "1"], 1) == "2: ½, ½, 1"
+}
+
+test "the parts of a reserved range add up to it, even if they can't be whole" {
+  step = "Reserve [half of 4-8 eggs]. Add [the remaining eggs], [1 of the reserved eggs] and [the reserved eggs]."
+  expect shown_for(step, 2).1
+    .ends_with("(1-2), ½ of the reserved eggs and the reserved eggs (½-1½).")
+  expect shown_for(step, 5).1
+    .ends_with("(2-5), 2 of the reserved eggs and the reserved eggs (1-3).")
+}
+
+test "a rest of eggs that comes to nothing has no amount" {
+  start = "Take [2-3 eggs]. Beat [2 of the eggs]."
+  step = "{start} Add [the remaining eggs]."
+  expect shown_for(step, 3)
+    == ("2 eggs, divided", "Take 2 eggs. Beat 2 of the eggs. Add the remaining eggs.")
+  expect for_servings(step, 3).parts() == ["2", "the rest"]
+  expect for_servings(start, 3).parts() == ["2", "the rest"]
+  expect for_servings(start, 3).said() == ["the rest of the eggs is left over, and never used."]
+}

@@ -34,20 +34,24 @@ pub spec fn is_nearest_whole(shown: Ratio, exact: Ratio) -> Bool {
 
 // True if a cook may be shown this count of eggs in place of the exact one.
 pub spec fn is_fair_for_eggs(shown: Ratio, exact: Ratio) -> Bool {
-  if exact.top < exact.bottom {
+  if exact.is_below(ratio(1, 1)) {
     is_fair(shown, exact, units.item)
   } else {
     is_nearest_whole(shown, exact)
   }
 }
 
-pub spec fn is_whole_or_under_one(count: Ratio) -> Bool {
-  count.bottom == 1 or count.top < count.bottom
+pub spec fn is_egg_count(count: Ratio) -> Bool { count.bottom == 1 or count.is_below(ratio(1, 1)) }
+
+// The low end of a divided range may have to go up to a whole number, so that its parts can be
+// whole.
+pub spec fn is_raised(shown: Ratio, exact: Ratio) -> Bool {
+  shown.bottom == 1 and exact.is_below(shown)
 }
 
 // A part may have to move further, so that the parts add up.
 pub spec fn is_fair_part_of_eggs(shown: Ratio, exact: Ratio) -> Bool {
-  is_whole_or_under_one(shown) and (shown.top > 0) == (exact.top > 0)
+  is_egg_count(shown) and (shown.top > 0) == (exact.top > 0)
 }
 
 pub type Tolerance =
