@@ -17,12 +17,14 @@ type Part = share(Few) | measured(Few, Bool) | rest
 // It's taken from the reserve if there is one, and is set aside if there isn't.
 data Action { part: Part, is_about_reserve: Bool }
 
-// The units are their families' base units, or spoons.
+// The units are their families' base units, or spoons. eggs.tests says what each count of eggs is.
 table Food | is_range: Bool | first: Str | second: Str {
   butter   | false          | "oz"       | "g"
   sugar    | true           | "g"        | "g"
   oil      | true           | "tsp"      | "tsp"
   trout    | true           | ""         | ""
+  eggs     | true           | ""         | ""
+  yolks    | false          | "oz"       | ""
 }
 
 fn amount_in(text: Str) -> Fraction { (measure.read(text) else panic("it's a measure")).0.amount }
@@ -31,6 +33,7 @@ fn amount_in(text: Str) -> Fraction { (measure.read(text) else panic("it's a mea
 // that came from the reserve. It's none if the portion was refused.
 type Cook {
   food: Food,
+  is_scaled: Bool,
   bowls: List<(Pair, Pair)>,  // the total and what's left, of the whole and then of the reserve
   reserved_in: Size? = none,
   settled: Bool? = none,
@@ -88,6 +91,13 @@ fn Cook.follow(edit self, action: Action) -> Text {
 
 // Reads what's shown. One amount is both ends of a range, or the measure that a twin is settled on.
 fn Cook.read(self, text: Str) -> Pair {
+  // A rest that's rounded to nothing has no amount.
+  if text.starts_with("the rest") {
+    expect @food.is_range
+    return (Fraction.of(0), Fraction.of(0))
+  }
+
+  expect not text.starts_with("0 ") and text != "0"
   expect text.contains(" / ") == (not @food.is_range and @settled is none)
   if text.strip_prefix("up to ") is some(high) { return (Fraction.of(0), amount_in(high)) }
   for link in [" / ", " to "] {
@@ -102,6 +112,11 @@ fn Cook.expect_close(self, shown: Pair, exact: Pair) {
   if @food.is_range { expect not shown.1.is_below(shown.0) }
   for (given, wanted, is_second) in [(shown.0, exact.0, false), (shown.1, exact.1, true)] {
     if (@settled else is_second) != is_second { continue }
+    if @is_scaled and (@food is :eggs or @food is :yolks and is_second) {
+      expect given.is_whole() or given.is_below(Fraction.of(1))
+      continue
+    }
+
     parts = Fraction.of(if wanted.is_below(Fraction.of(15, 2)) { 4 } else { 25 })
     expect not wanted.is_below(given.distance(wanted).times(parts))
   }
@@ -110,11 +125,13 @@ fn Cook.expect_close(self, shown: Pair, exact: Pair) {
 fn expect_agrees(food: Food, low: Few, more: Few, actions: [Action], written: Few, servings: Few) {
   (first, second) = ("{low} {food.first}", "{low + more} {food.second}")
   total = (amount_in(first), amount_in(second))
-  var cook = Cook { food, bowls: [(total, total)] }, text = "Serves {written}\n"
+  var cook = Cook { food, is_scaled: written != servings, bowls: [(total, total)] }
+  var text = "Serves {written}\n"
   text.add("Take [{if food.is_range { "{low}-" } else { "{first}/" }}{second} {food.name}].")
   for action in actions { text.add("\n{cook.follow(action)}") }
 
-  sheet = Sheet.new(recipe.read(text), servings)
+  written_recipe = recipe.read(text)
+  sheet = Sheet.new(written_recipe, servings)
   factor = Fraction.of(servings, written)
   var parts = List.filled(cook.bowls.size, List<Pair>()), last_steps = [0, 0], totals = List<Pair>()
   item = sheet.items[0]
@@ -130,7 +147,8 @@ fn expect_agrees(food: Food, low: Few, more: Few, actions: [Action], written: Fe
       == sheet.notices.any(notice => notice.is_mistake and notice.step == at + 1)
     (exact, from) = taken else continue
     span = sheet.steps[at + 1][1]
-    shown = cook.read(span.worked_out else span.words)
+    is_measured = written_recipe.marks[at + 1].mark.amount() is not none
+    shown = cook.read(if is_measured { span.words } else { span.worked_out else "the rest" })
     if from == 0 or written == servings { cook.expect_close(shown, times(exact, factor)) }
     if cook.reserved_in == at { totals.push(shown) }
     parts[from].push(shown)

@@ -13,7 +13,10 @@ pub spec fn are_fair_egg_ends(
   is_reserve: Bool,
 ) -> Bool {
   (start, end) = (low.amount_of(low.steps), high.amount_of(high.steps))
-  if not are_in_order(low, high, spread) or not low.keeps_parts_of(division) { return false }
+  if not are_in_order(low, high, spread) or not low.keeps_parts_of(division, spread) {
+    return false
+  }
+
   if is_reserve { return start == least and end == most }
 
   may_rise = low.parts.size > 1 and start.top <= low.parts.size and least.top > 0
@@ -53,7 +56,7 @@ pub fn ends_for_eggs(
       and (start == egg_total(usual.0.total(), least) or low.check_raised(least))
   }
 
-  if not are_right or not check_order(low, high, spread) or not low.check_parts(division) {
+  if not are_right or not check_order(low, high, spread) or not low.check_parts(division, spread) {
     panic("a range of eggs can always be shared out")
   }
 
@@ -104,7 +107,7 @@ fn choose_egg_ends(
 
     ends = ends_for_kitchen(division, spread, shown, keeps_total: true)
     if keeps_total or ends.0.check_egg_counts() and ends.1.check_egg_counts() { return ends }
-    if high.total().is_below(needed) { return (high, high) }
+    if not needed.is_below(high.total()) { return (high, high) }
     start = needed
   }
 

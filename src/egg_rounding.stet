@@ -8,10 +8,14 @@ spec fn Rounded.has_egg_counts(self) -> Bool {
     and every part in @parts { tolerance.is_egg_count(@amount_of(part)) }
 }
 
-// True if no part is lost, or comes from nothing.
-spec fn Rounded.keeps_parts_of(self, division: Division) -> Bool {
+// True if no part is lost, and one that has no share of this total or of a range's spread is empty.
+spec fn Rounded.keeps_parts_of(self, division: Division, spread: Division) -> Bool {
   @parts.size == division.portions.size + 1 and every at, part in @parts {
-    (@amount_of(part).top > 0) == (@amount_of(@steps).top > 0 and division.share_at(at).top > 0)
+    if division.share_at(at).top > 0 {
+      @amount_of(part).top > 0 or @amount_of(@steps).top == 0
+    } else {
+      @amount_of(part).top == 0 or spread.share_at(at).top > 0
+    }
   }
 }
 
@@ -19,7 +23,7 @@ spec fn Rounded.keeps_parts_of(self, division: Division) -> Bool {
 pub spec fn Rounded.is_fair_for_eggs(self, division: Division, total: Ratio) -> Bool {
   tolerance.is_fair_for_eggs(@amount_of(@steps), total)
     and @has_egg_counts()
-    and @keeps_parts_of(division)
+    and @keeps_parts_of(division, division)
 }
 
 // `usual` is how a count of anything else would be rounded.
@@ -38,7 +42,7 @@ pub fn for_eggs(usual: Rounded, division: Division, total: Fraction) -> Rounded 
 
   if rounded.total() != eggs
       or not rounded.check_egg_counts()
-      or not rounded.check_parts(division) {
+      or not rounded.check_parts(division, division) {
     panic("whole eggs can always be shared out")
   }
 
@@ -69,12 +73,19 @@ fn Rounded.check_egg_counts(self) -> Bool {
   is_egg_count(@total())
 }
 
-fn Rounded.check_parts(self, division: Division) -> Bool {
-  require @parts.size == division.portions.size + 1
-  claim if result { @keeps_parts_of(division) }
+fn Rounded.check_parts(self, division: Division, spread: Division) -> Bool {
+  require @parts.size == division.portions.size + 1, spread.portions.size == division.portions.size
+  claim if result { @keeps_parts_of(division, spread) }
 
+  of_spread = sizes(spread)
   for at, size in sizes(division) {
-    if @parts[at].is_zero() != (@steps.is_zero() or size.is_zero()) { return false }
+    is_right = if size.is_zero() {
+      @parts[at].is_zero() or not of_spread[at].is_zero()
+    } else {
+      not @parts[at].is_zero() or @steps.is_zero()
+    }
+
+    if not is_right { return false }
   }
 
   true
@@ -116,8 +127,10 @@ fn share_out(eggs: Nat, exact: [Fraction], usual: Rounded) -> List<Fraction> {
 
   // Each large part needs an egg, and the small parts have to come to whole eggs between them.
   spare = eggs.checked_sub(Nat.from_u64(u64(large.size))) else panic("each is one or more")
-  kept = sum_of(small.map(at => usual.part(at)))
+  as_usual = small.map(at => usual.part(at))
+  kept = sum_of(as_usual)
   is_kept = kept.is_whole()
+    and as_usual.all(is_egg_count)
     and if large.is_empty() { kept.top == spare } else { kept.top.compare(spare) <= 0 }
   if not is_kept and spare.is_zero() {
     large.sort_with((a, b) => exact[b].is_below(exact[a]))
@@ -135,7 +148,7 @@ fn share_out(eggs: Nat, exact: [Fraction], usual: Rounded) -> List<Fraction> {
   )
 
   whole = fit(wanted, eggs)
-  shared = if is_kept { small.map(at => usual.part(at)) } else { split(whole[large.size], sharing) }
+  shared = if is_kept { as_usual } else { split(whole[large.size], sharing) }
   var counts = List.filled(exact.size, Fraction.of(0))
   for index, at in large { counts[at] = Fraction.whole(whole[index]) }
   for index, at in small { counts[at] = shared[index] }

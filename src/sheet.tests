@@ -1815,6 +1815,7 @@ test "the low end is raised only if the parts can't be whole otherwise" {
   expect egg_parts("2-12", ["1"], 2) == "2-6: 1, 1-5"
   expect egg_parts("3-8", ["3"], 1) == "1-2: 1, up to 1"
   expect egg_parts("4-8", ["1", "1"], 1) == "2: ½, ½, 1"
+  expect egg_parts("3-7", ["1", "1", "1"], 1) == "2: ⅓, ⅓, ⅓, 1"
 }
 
 test "the parts of a reserved range add up to it, even if they can't be whole" {

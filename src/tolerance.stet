@@ -51,7 +51,7 @@ pub spec fn is_raised(shown: Ratio, exact: Ratio) -> Bool {
 
 // A part may have to move further, so that the parts add up.
 pub spec fn is_fair_part_of_eggs(shown: Ratio, exact: Ratio) -> Bool {
-  is_egg_count(shown) and (shown.top > 0) == (exact.top > 0)
+  is_egg_count(shown) and if exact.top > 0 { shown.top > 0 }
 }
 
 pub type Tolerance =

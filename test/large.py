@@ -11,12 +11,15 @@ FILLINGS = 300
 BATTERS = 100
 HALVINGS = 100
 SAUCES = 100
+YOLKS = 100
 HUGE = 10**40
 
 lines = ["# Feast", "Serves 4", f"Weigh [{HUGE} g salt] and [1 cup sugar]."]
 lines += ["Add [half the remaining sugar]."] * HALVINGS + ["Add [the remaining sugar]."]
 lines += [f"Take [{HUGE}-{3 * HUGE} g rice]. Add [1 g of the rice]."]
 lines += ["Add [half the remaining rice]."] * HALVINGS + ["Add [the remaining rice]."]
+lines += [f"Take [{HUGE}-{3 * HUGE} yolks]."] + ["Add [the remaining 3/4 yolk]."] * YOLKS
+lines += ["Add [half the remaining yolks]."] * (2 * HALVINGS) + ["Add [the remaining yolks]."]
 for number in range(SAUCES):
     oil, milk = f"oil{number}", f"milk{number}"
     lines.append(f"Take [2-3 tbsp {oil}]. Heat [2 tbsp of the {oil}] and [the remaining {oil}].")
@@ -69,5 +72,7 @@ assert f"- 200 g + extra batter{BATTERS - 1}, divided\n" in card
 assert f"- {2 * HUGE // 1000}-{6 * HUGE // 1000} kg rice".replace(" ", "") in "".join(card.split())
 assert f"- 4-6 tbsp oil{SAUCES - 1}, divided\n- 2 cups milk{SAUCES - 1} (500 g), divided\n" in card
 assert " ".join(card.split()).count("(up to 2 tbsp)") == SAUCES
+assert f"- {2 * HUGE}-{6 * HUGE} yolks".replace(" ", "") in "".join(card.split())
+assert "1½ yolks" not in " ".join(card.split()) and "(0" not in card
 assert "mixture (" not in " ".join(card.split())
 assert "To check" not in card
