@@ -1,5 +1,6 @@
 // Generated methods that divide some eggs, against the plain rule: each count is the nearest whole
 // number, or is what a count of trout would be if it's less than one.
+import ./card
 import ./fraction { Fraction }
 import ./numbers
 import ./recipe
@@ -146,4 +147,31 @@ test "they do so for each short method" {
 test "and where the usual rounding of a range takes a part from under one to over it" {
   parts: List<Part> = [:measured(3), :share(1), :measured(5), :share(9), :measured(3), :share(6)]
   expect_agrees(36, 11, parts, 3, 2)
+}
+
+const starts: List<Text> = [
+  "3 eggs", "2-3 eggs", "4-9 eggs", "8-9 eggs", "5 eggs (250 g)", "8-9 cloves egg",
+]
+
+const amounts: List<Text> = [
+  "1 of the", "2 of the", "half the", "a quarter of the", "the remaining",
+]
+
+// The Bools say whether a portion is set aside, and whether it's taken from one that was.
+type Uses = List<(u8, Bool, Bool)> where it.size <= 8
+
+test "no amount is shown as 0, however reserves are divided" (
+  uses: Uses,
+  written: Few,
+  servings: Few,
+) {
+  var method = "Serves {written}\nTake [{each(starts)}]."
+  for (choice, is_set_aside, is_reserved) in uses {
+    words = "{amounts[choice % amounts.size]}{if is_reserved { " reserved" } else { "" }} eggs"
+    method.add("\n{if is_set_aside { "Reserve" } else { "Add" }} [{words}].")
+  }
+
+  sheet = Sheet.new(recipe.read(method), servings)
+  text = card.write(sheet) + sheet.items[0].parts.map(part => " {part.amount} ").join("")
+  expect not text.replace("“", " ").split_in(ascii_set(" \n()-")).has("0")
 }
