@@ -106,14 +106,7 @@ spec fn side_stands_for(
   is_egg: Bool,
 ) -> Bool {
   scale = times else return shown.value(side) == written
-  if is_egg and shown.at(side).unit == units.item {
-    tolerance.is_fair_for_eggs(shown.value(side), written.times(scale))
-      or shown is :range(_)
-        and side is :first
-        and tolerance.is_raised(shown.value(side), written.times(scale))
-  } else {
-    is_fair(shown.value(side), written.times(scale), shown.at(side).unit)
-  }
+  portions.is_fair_total(shown, side, written.times(scale), is_egg)
 }
 
 // The same, for a portion. One of a range of eggs may be left with nothing at its high end.
@@ -124,15 +117,11 @@ pub spec fn side_stands_for_part(
   times: Ratio?,
   is_egg: Bool,
 ) -> Bool {
-  if is_egg and shown.at(side).unit == units.item and times is some(scale) {
-    if shown is :range(_) and side is :second {
-      tolerance.is_egg_count(shown.value(side))
-    } else {
-      tolerance.is_fair_part_of_eggs(shown.value(side), written.times(scale))
-    }
-  } else {
-    side_stands_for(shown, side, written, times, false)
-  }
+  (amount, unit) = (shown.value(side), shown.at(side).unit)
+  scale = times else return amount == written
+  if not is_egg or unit != units.item { return is_fair(amount, written.times(scale), unit) }
+  if shown is :range(_) and side is :second { return tolerance.is_egg_count(amount) }
+  tolerance.is_fair_part_of_eggs(amount, written.times(scale))
 }
 
 // True if both sides are scaled by that same ratio.
@@ -209,6 +198,10 @@ pub fn Amounts.new(recipe: Recipe, pantry: Pantry, servings: Servings?) -> Amoun
       total: with_other_measure(rounded.total, batch, factor, is_egg),
       portions: rounded,
     })
+
+    prove batches[at].portions.total.has_form_of(batch.divided())
+    prove batches[at].has_total_for(batch, factor?.value(), is_egg)
+    prove is_right(batches, at, batch, factor?.value(), eggs) by { cases batch.source }
   }
 
   Amounts { factor, batches, eggs }
@@ -285,6 +278,12 @@ pub proof fn portion_is_scaled(amounts: Amounts, pantry: Pantry, id: PortionId, 
   }
 
   is_egg = amounts.is_egg(batch.ingredient)
+  if amounts.times() is some(times) {
+    sum = amounts.batches[id.batch].portions.total
+    tolerance.fair_eggs_are_harmless(sum.value(:first), first.times(times))
+    tolerance.fair_eggs_are_harmless(sum.value(:second), second.times(times))
+  }
+
   prove side_stands_for_part(
     shown,
     :first,

@@ -54,7 +54,11 @@ fn egg_total(usual: Fraction, exact: Fraction) -> Fraction {
     tolerance.is_fair_for_eggs(result.value(), exact.value())
   }
 
-  if is_under_one(exact) { usual } else { Fraction.whole(nearest(exact.top, exact.bottom)) }
+  if is_under_one(exact) { return usual }
+
+  eggs = nearest(exact.top, exact.bottom)
+  proof ratios.nearest_of(eggs.value(), exact.top.value(), exact.bottom.value())
+  Fraction.whole(eggs)
 }
 
 fn is_egg_count(count: Fraction) -> Bool {

@@ -4,6 +4,7 @@ import ./measure { Measure }
 import ./quantity { Quantity, Side }
 import ./ratio { Ratio }
 import ./rounding { Rounded }
+import ./tolerance
 import ./units
 
 // `total` gives the units. Each side is rounded by itself, and so adds up by itself. A plain amount
@@ -77,6 +78,15 @@ spec fn Portions.is_fair_at(
   }
 }
 
+// True if a cook may be shown this side of a total in place of the exact one.
+pub spec fn is_fair_total(shown: Quantity, side: Side, exact: Ratio, is_egg: Bool) -> Bool {
+  opaque
+  (amount, unit) = (shown.value(side), shown.at(side).unit)
+  if not is_egg or unit != units.item { return tolerance.is_fair(amount, exact, unit) }
+  tolerance.is_fair_for_eggs(amount, exact)
+    or shown is :range(_) and side is :first and tolerance.is_raised(amount, exact)
+}
+
 fn Portions.new(form: Quantity, take first: Rounded, take second: Rounded?) -> Portions {
   require (second is none) == (form is :plain(_))
   claim result.total.has_form_of(form) and result.first == first and result.second == second
@@ -126,6 +136,8 @@ pub fn for_kitchen(
   )
   claim if keeps_total {
     every side: Side { result.total.value(side) == total.value(side) }
+  } else {
+    every side: Side { is_fair_total(result.total, side, total.value(side), is_egg) }
   }
 
   match total {

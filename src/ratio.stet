@@ -55,6 +55,13 @@ pub spec fn Ratio.is_within(self, percent: Int, exact: Ratio) -> Bool {
   (100 - percent) * wanted <= 100 * given <= (100 + percent) * wanted
 }
 
+// True if this is the whole number that's nearest to `exact`. A half goes up.
+pub spec fn Ratio.is_nearest_whole(self, exact: Ratio) -> Bool {
+  opaque
+  @bottom == 1
+    and 2 * exact.top - exact.bottom < 2 * @top * exact.bottom <= 2 * exact.top + exact.bottom
+}
+
 pub proof fn same_ratio(a: Int, b: Int, c: Int, d: Int) {
   require a >= 0, b > 0, c >= 0, d > 0, a * d == c * b
   decreases b
@@ -116,6 +123,27 @@ pub proof fn closeness_of(a: Int, b: Int, percent: Int, c: Int, d: Int) {
   (low, high) = (100 - percent, 100 + percent)
   same_sign(100 * given - low * wanted, b * d, 100 * (a * d) - low * (c * b), scale)
   same_sign(100 * given - high * wanted, b * d, 100 * (a * d) - high * (c * b), scale)
+}
+
+pub proof fn nearest_of(whole: Int, top: Int, bottom: Int) {
+  require whole >= 0, top >= 0, bottom > 0
+  require 2 * top - bottom < 2 * whole * bottom <= 2 * top + bottom
+  claim ratio(whole, 1).is_nearest_whole(ratio(top, bottom))
+
+  x = ratio(top, bottom)
+  prove ratio(whole, 1) == Ratio { top: whole, bottom: 1 }
+  same_sign(
+    (2 * whole + 1) * x.bottom - 2 * x.top,
+    bottom,
+    (2 * whole + 1) * bottom - 2 * top,
+    x.bottom,
+  )
+  same_sign(
+    (2 * whole - 1) * x.bottom - 2 * x.top,
+    bottom,
+    (2 * whole - 1) * bottom - 2 * top,
+    x.bottom,
+  )
 }
 
 pub proof fn times_in_any_order(x: Ratio, y: Ratio, z: Ratio) {

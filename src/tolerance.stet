@@ -26,18 +26,12 @@ pub spec fn is_fair(shown: Ratio, exact: Ratio, unit: Unit) -> Bool {
   shown.is_within(if exact.is_below(small_below(unit)) { 25 } else { 4 }, exact)
 }
 
-// True if `shown` is the whole number that's nearest to `exact`. A half goes up.
-pub spec fn is_nearest_whole(shown: Ratio, exact: Ratio) -> Bool {
-  shown.bottom == 1
-    and 2 * exact.top - exact.bottom < 2 * shown.top * exact.bottom <= 2 * exact.top + exact.bottom
-}
-
 // True if a cook may be shown this count of eggs in place of the exact one.
 pub spec fn is_fair_for_eggs(shown: Ratio, exact: Ratio) -> Bool {
   if exact.is_below(ratio(1, 1)) {
     is_fair(shown, exact, units.item)
   } else {
-    is_nearest_whole(shown, exact)
+    shown.is_nearest_whole(exact)
   }
 }
 
@@ -133,4 +127,12 @@ pub proof fn fair_is_harmless(shown: Ratio, exact: Ratio, unit: Unit) {
   require is_fair(shown, exact, unit)
   claim (shown.top > 0) == (exact.top > 0)
   claim shown.is_within(25, exact)
+}
+
+// Nor is a count of eggs ever rounded to zero.
+pub proof fn fair_eggs_are_harmless(shown: Ratio, exact: Ratio) {
+  claim if is_fair_for_eggs(shown, exact) { (shown.top > 0) == (exact.top > 0) }
+  claim if is_raised(shown, exact) { shown.top > 0 }
+
+  if is_fair(shown, exact, units.item) { fair_is_harmless(shown, exact, units.item) }
 }
