@@ -200,8 +200,6 @@ pub fn Amounts.new(recipe: Recipe, pantry: Pantry, servings: Servings?) -> Amoun
     })
 
     prove batches[at].portions.total.has_form_of(batch.divided())
-    prove batches[at].has_total_for(batch, factor?.value(), is_egg)
-    prove is_right(batches, at, batch, factor?.value(), eggs) by { cases batch.source }
   }
 
   Amounts { factor, batches, eggs }

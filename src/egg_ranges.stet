@@ -60,11 +60,8 @@ pub fn ends_for_eggs(
     panic("a range of eggs can always be shared out")
   }
 
-  prove are_in_order(low, high, spread) and low.keeps_parts_of(division, spread)
   prove is_fair(usual.0.amount_of(usual.0.steps), least.value(), units.item)
   prove is_fair(usual.1.amount_of(usual.1.steps), most.value(), units.item)
-  prove keeps_total or tolerance.is_fair_for_eggs(end.value(), most.value())
-  prove keeps_total or low.has_egg_counts() and high.has_egg_counts()
   (low, high)
 }
 

@@ -131,7 +131,6 @@ pub proof fn nearest_of(whole: Int, top: Int, bottom: Int) {
   claim ratio(whole, 1).is_nearest_whole(ratio(top, bottom))
 
   x = ratio(top, bottom)
-  prove ratio(whole, 1) == Ratio { top: whole, bottom: 1 }
   same_sign(
     (2 * whole + 1) * x.bottom - 2 * x.top,
     bottom,

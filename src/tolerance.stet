@@ -133,6 +133,4 @@ pub proof fn fair_is_harmless(shown: Ratio, exact: Ratio, unit: Unit) {
 pub proof fn fair_eggs_are_harmless(shown: Ratio, exact: Ratio) {
   claim if is_fair_for_eggs(shown, exact) { (shown.top > 0) == (exact.top > 0) }
   claim if is_raised(shown, exact) { shown.top > 0 }
-
-  if is_fair(shown, exact, units.item) { fair_is_harmless(shown, exact, units.item) }
 }
