@@ -67,7 +67,7 @@
 - A share of a whole range can't come out of a measured part that was set aside, since what's left would run backwards. It's flagged, and takes nothing.
 - A notice about a mixture gives a share of a range's low end, or of its high end if nothing is left at the low one.
 - Each end of a range is rounded as a plain amount is. If that would make a range run backwards, or give a measured portion two sizes, the ends are rounded together, within the same limits.
-- If a range of eggs has to have its ends rounded together, each part of the low end gets whole eggs, and the high end adds to them. If the low end hasn't an egg for each part, the parts are rounded as for anything else, from the ends as they're shown. If that gives a count such as 1½, the low end is raised instead, unless it's that of a reserve. So 1-2 eggs, less a measured half, is shown as 2, in parts of 1 and 1.
+- If a range of eggs has to have its ends rounded together, each part of the low end gets whole eggs, and the high end adds to them. If the low end hasn't an egg for each part, the parts are rounded as for anything else, from the ends as they're shown. If that gives a count such as 1½, the low end is raised to an egg for each part, or to the high end if that's fewer, unless it's that of a reserve. So 1-2 eggs, less a measured half, is shown as 2, in parts of 1 and 1.
 - A rest that has no amount is "the rest" in the side panel and in a notice. It still has to be used.
 - If the servings are a range, the first number is the servings. The second is scaled with it to the nearest whole number, halves up, and is left out if the two meet.
 - Where a count would come straight before another figure, on the list or in a scaled step, an "x" goes between them, as in "2 x 400 g cans". At the original servings a step keeps my words.

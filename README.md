@@ -30,6 +30,14 @@ The first line that begins with `#` is the title, and the first like `Serves 4` 
 | `[the reserved sugar]`, `[half the reserved sugar]` | use what you set aside |
 | `[the melted butter]`, `[half the melted butter]` | do the same, if you said to melt it as you set it aside |
 
+## How eggs are rounded
+In a scaled recipe, a count of eggs, yolks or egg whites is rounded to the nearest whole number, halves up, however far that moves it. So 3 eggs for 4 are 2 eggs for 3, and 5 eggs for 6. That goes for a portion, for each end of a range and for a twin's count, but not for the twin's other measure. At the original servings nothing is rounded.
+- A count that scales to less than one is rounded as anything else is, as in "¾ egg". So are eggs by weight, by volume or by the dozen, and eggplants and egg noodles.
+- The list adds up separate amounts as they're shown, so "2 eggs" and "¾ egg" are listed as "2¾ eggs".
+- Portions still add up to their total, so one may have to give way. 3 eggs in halves are 2 and 1, and ¾ and 2¼ become 1 and 2.
+- The low end of a divided range goes up if its parts can't be whole otherwise. That of a reserved range can't, so a part of it may be "½-1½".
+- If rounding leaves the rest of a range with nothing, whether of eggs or of anything else, it's given no amount.
+
 ## Limits of the wording
 Your words are read by short lists of English words, so unusual wording can be missed.
 
@@ -41,6 +49,8 @@ Your words are read by short lists of English words, so unusual wording can be m
 - baked, beaten, blanched, boiled, bruised, chilled, chopped, cleaned, cooked, cooled, cored, cracked, crumbled, crushed, cubed, defrosted, deseeded, deveined, diced, divided, drained, dried, flaked, fried, grated, grilled, ground, halved, hulled, juiced, julienned, mashed, melted, minced, peeled, pitted, poached, pureed, puréed, quartered, rinsed, roasted, scrubbed, seeded, separated, shaved, shelled, shredded, sieved, sifted, skinned, sliced, smashed, snipped, soaked, softened, split, squeezed, steamed, stoned, thawed, toasted, torn, trimmed, warmed, washed, whipped, whisked, zested
 - beside one of those: coarsely, diagonally, evenly, finely, freshly, gently, lightly, loosely, roughly, slightly, thickly, thinly, very, well, fine, thin, hard, soft, up, crosswise, lengthways, lengthwise, "and", "&", "or" and "then"
 - everything from "cut into" or "cut in" on, or from a word of the first list and "into", as in "sliced into rings"
+
+**A white** is an egg white only if its name says so, as `[3 egg whites]` and `[3 whites of egg]` do, since `[3 whites]` may be a leek's. A later `[1 of the whites]` is of whichever you marked.
 
 **These measures are known:**
 - g, kg, mg, oz, lb, ml, cl, dl, litre, fl oz, pint, quart, gallon, tsp, tbsp, cup, cm and dozen
@@ -112,11 +122,13 @@ The proofs begin once your words have been read into marks, and end before amoun
 
 **Amounts**
 - The portions of a divided amount and what's left add up exactly to its total, both before rounding and after it, in each measure that they show and at each end of a range. The steps and the list's sums use those same rounded amounts.
-- Each amount in a step, whether it's read from a mark or worked out from a share, is the written one times the ratio of the servings. It's within 4% of that, or within a quarter if it's small for its unit as NOTES.md defines, and so is never zero. At the original servings it's exact. That holds for both measures of a twin and both ends of a range, with the same ratio.
-- The one exception is what's taken from a portion that was set aside. It's held to the same limits, but as a share of the amount that was shown for that portion. For a range, that's a share of the low end that was shown, and of the gap between the ends.
+- Each amount in a step, whether it's read from a mark or worked out from a share, is the written one times the ratio of the servings. Unless it's a count of eggs, it's within 4% of that, or within a quarter if it's small for its unit as NOTES.md defines, and so is never zero. At the original servings it's exact. That holds for both measures of a twin and both ends of a range, with the same ratio.
+- The other exception is what's taken from a portion that was set aside. It's held to the same limits, but as a share of the amount that was shown for that portion. For a range, that's a share of the low end that was shown, and of the gap between the ends.
+- A scaled total of one egg or more is the nearest whole number, halves up, and a smaller one is within a quarter. The low end of a divided range may be higher, up to an egg for each portion and one for what's left. Each portion of eggs is a whole number or less than one, except in a reserved range, and none is rounded to zero unless its low end is nothing. All that rests on a check that's made on every call. Which count a portion gets, and telling eggs by their name, are only tested.
+- A share that comes to nothing has no amount in its step. Keeping a 0 out of the side panel and the notices is only tested.
 - Once a range is rounded, neither its total, nor a portion, nor what's left runs backwards, and a measured portion is the same at both ends. That rests on a check that's made on every call. Otherwise each end is rounded as a plain amount is, which is only tested.
 - No amount is worked out in a step for a share of something that's been found to be a mixture. Finding that, and keeping amounts out of the side panel and the notices, is only tested.
-- Nothing is rounded if one of a unit's friendly steps fits exactly. Otherwise, if some step keeps every part within 4%, no later step is used, unless it's exact. Which steps a unit has is only tested, and so is the step that's chosen when a range's ends have to be rounded together.
+- Eggs aside, nothing is rounded if one of a unit's friendly steps fits exactly. Otherwise, if some step keeps every part within 4%, no later step is used, unless it's exact. Which steps a unit has is only tested, and so is the step that's chosen when a range's ends have to be rounded together.
 - The second number of a range of servings is the nearest whole number, halves up, and is never below the first.
 - Scaling changes no word of a step outside its brackets, nor a bracketed time or temperature once it's recognized as one.
 - Inside a mark, scaling replaces the amount and any second measure, may add an "x" after each, and changes one other word at most, and that only after a bare count. That this word is the noun, and gets the right ending, is only tested.
@@ -139,9 +151,10 @@ The proofs begin once your words have been read into marks, and end before amoun
 
 ## What's checked on every call
 - The rounding limits hold because each step is checked against them before it's used. That the search always finds a step is only tested.
+- Counts of eggs are checked against the rules above once they're shared out. That they always pass is only tested.
 - Dividing a reserved portion doesn't change the total that was shown for it.
 - No range is made whose high end is below its low end, whether for a step, the list or a notice.
 - A fraction is reduced by a true divisor.
 
 ## What's only tested
-Besides what's named above: finding the brackets and the "Serves" line, reading marks, which units convert to which, writing amounts and notices in words, the ending on a "Makes" line, that the card names every ingredient, the card's layout and the screen. src/cook.tests compares generated methods, from their words to their sheet, with a plain model, and src/cookbook.tests does so for twins and ranges. test/terminal.py checks that the terminal is put back as it was after each way to quit, and after SIGTERM, SIGINT, SIGHUP and SIGQUIT.
+Besides what's named above: finding the brackets and the "Serves" line, reading marks, which units convert to which, writing amounts and notices in words, the ending on a "Makes" line, that the card names every ingredient, the card's layout and the screen. src/cook.tests compares generated methods, from their words to their sheet, with a plain model, src/cookbook.tests does so for twins and ranges, and src/eggs.tests for eggs. test/terminal.py checks that the terminal is put back as it was after each way to quit, and after SIGTERM, SIGINT, SIGHUP and SIGQUIT.
