@@ -120,37 +120,48 @@ A sentence that begins with "grease" or "line" sets aside only the marks that it
 ## What's proved
 The proofs begin once your words have been read into marks, and end before amounts are written out as text. They cover the calls that return, so they don't rule out a crash.
 
+**Reading your words is only tested, and every rule below depends on it.** That includes which numbers are amounts, where a name ends, when two spellings are one name, whether a mark is a new amount or a portion, and what's an egg, a mixture, a time or a temperature. A mark that's misread can be scaled or listed wrongly with no notice. REVIEWS.md has examples.
+
 **Amounts**
 - The portions of a divided amount and what's left add up exactly to its total, both before rounding and after it, in each measure that they show and at each end of a range. The steps and the list's sums use those same rounded amounts.
-- Each amount in a step, whether it's read from a mark or worked out from a share, is the written one times the ratio of the servings. Unless it's a count of eggs, it's within 4% of that, or within a quarter if it's small for its unit as NOTES.md defines, and so is never zero. At the original servings it's exact. That holds for both measures of a twin and both ends of a range, with the same ratio.
-- The other exception is what's taken from a portion that was set aside. It's held to the same limits, but as a share of the amount that was shown for that portion. For a range, that's a share of the low end that was shown, and of the gap between the ends.
-- A scaled total of one egg or more is the nearest whole number, halves up, and a smaller one is within a quarter. The low end of a divided range may be higher, up to an egg for each portion and one for what's left. Each portion of eggs is a whole number or less than one, except in a reserved range, and none is rounded to zero unless its low end is nothing. All that rests on a check that's made on every call. Which count a portion gets, and telling eggs by their name, are only tested.
-- A share that comes to nothing has no amount in its step. Keeping a 0 out of the side panel and the notices is only tested.
-- Once a range is rounded, neither its total, nor a portion, nor what's left runs backwards, and a measured portion is the same at both ends. That rests on a check that's made on every call. Otherwise each end is rounded as a plain amount is, which is only tested.
-- No amount is worked out in a step for a share of something that's been found to be a mixture. Finding that, and keeping amounts out of the side panel and the notices, is only tested.
-- Eggs aside, nothing is rounded if one of a unit's friendly steps fits exactly. Otherwise, if some step keeps every part within 4%, no later step is used, unless it's exact. Which steps a unit has is only tested, and so is the step that's chosen when a range's ends have to be rounded together.
+- Eggs aside, each amount in a step is within 4% of the written one times the ratio of the servings, or within a quarter if it's small for its unit, as NOTES.md defines. So it's never rounded to zero. That holds for a share that's worked out, for both measures of a twin and for both ends of a range. At the original servings every amount is exact.
+- What's taken from a portion that was set aside has the same limits, but as a share of the amount that was shown for that portion. For a range, that's a share of the low end that was shown, and of the gap between the ends.
+- A share that comes to nothing has no amount in its step, and nor has a share of a mixture. Keeping those amounts out of the side panel and the notices is only tested.
+- Once a range is rounded, neither its total, nor a portion, nor what's left runs backwards, and a measured portion is the same at both ends. That rests on a check that's made on every call.
+- Eggs aside, an amount isn't rounded if it and all its portions already fit one of its unit's friendly fractions. Otherwise the friendliest fraction that keeps them all within 4% is used, if there is one. Which fractions a unit has is only tested, and so is the choice for a range.
 - The second number of a range of servings is the nearest whole number, halves up, and is never below the first.
-- Scaling changes no word of a step outside its brackets, nor a bracketed time or temperature once it's recognized as one.
-- Inside a mark, scaling replaces the amount and any second measure, may add an "x" after each, and changes one other word at most, and that only after a bare count. That this word is the noun, and gets the right ending, is only tested.
+- Scaling changes no word of a step outside its brackets, nor a mark that's read as a time or a temperature.
+- Inside a mark, scaling replaces what was read as the amount and as any second measure, and may add an "x" after each. It changes one other word at most, and that only after a bare count. That this word is the noun, and gets the right ending, is only tested.
 - Changing the servings never changes your text. Back at the original servings, the list, the steps and the notices are the same as if you'd never left, and each mark has the words that were read from it.
 
+**Eggs in a scaled recipe.** These rules rest on a check that's made on every call.
+- Each new count of eggs is rounded to the nearest whole number, halves up. If it comes to less than one egg, it moves by a quarter at most. The list adds those counts, so its sum may be further off, and may not be whole.
+- The low end of a divided range may be raised instead, but to no more eggs than it has portions, plus one.
+- Each portion is a whole number or less than one, except in a reserved range. None is rounded to zero unless its low end is nothing.
+- Nothing is proved about how near a portion is to its exact size. Which count it gets is only tested, and a quarter of an egg can become a whole one.
+
 **Portions and notices**
-- Each mark is either accepted or has a notice of a mistake, and never both. A mark that's found to have an unclear or second amount always has one. Noticing such amounts is only tested.
-- An accepted portion takes just the weight or the share that it asks for, and no more than remains. A measured portion of a twin is taken from the measure that it's settled on. A portion is refused as too much only if it's more than remains of the amount that it's taken from, or of its low end. Choosing that amount is only tested: among several of one ingredient, between what was set aside and the rest, for a mixture, and once a mixture has been used. So are the size of a share of a reserved part, such as `[half the melted butter]`, or of a mixture that holds only a part, the refusal of a second `[the reserved sugar]`, and the refusals of a portion that's a wider range than remains or that comes from a reserve whose low end is nothing.
-- A later mark is never given one ingredient when its words are also a run of whole words in another earlier name, unless the first has exactly that name. Telling that two spellings are one name, telling peppers from pepper, and dropping a word such as "melted" to find a match, are only tested.
-- Whatever is found to be set aside gets a notice, unless a later mark uses it or is itself refused. A mark that's read as a new amount or as a bare name never counts as using it, even if it's refused. Nor does another part of the same ingredient when a portion was set aside. Any part of a divided amount that's left over gets a notice too. Finding the words that set something aside, and which later words mean it, is only tested.
+- Each mark is either accepted or has a notice of a mistake, and never both. A mark that's found to have an unclear or second amount always has one.
+- An accepted portion takes just the weight or the share that it asks for, and no more than remains. A portion is refused as too much only if it's more than remains, or for a range, more than remains at the low end. Both go by the amounts as you wrote them, and not as they're rounded. These parts are only tested:
+  - which amount a portion comes from, when there are several of one ingredient, a part that was set aside, or a mixture
+  - the size of a share of a reserved part, such as `[half the melted butter]`, or of a mixture that holds only a part
+  - refusing a second `[the reserved sugar]`, a portion that's a wider range than remains, or one from a reserve whose low end is nothing
+- A measured portion of a twin is taken from the measure that the twin is settled on.
+- A later mark is never given one ingredient when its words are also a run of whole words in another earlier name, unless the first has exactly that name. Telling peppers from pepper, and dropping a word such as "melted" to find a match, are only tested.
+- Whatever is found to be set aside gets a reminder, unless a later mark uses it. A refused mark may clear the reminder too, but then has a notice of its own. A new amount or a bare name never clears it, and if a portion was set aside, nor does using another part of that ingredient. Finding the words that set something aside, and which later words mean it, is only tested.
+- Any part of a divided amount that's left over gets a notice.
 
 **The shopping list**
-- It has one item for each name, in the order of first use. Every accepted mark has its item, and a new amount is always accepted unless its name reads like a part of something, as "spoonful of the sugar" does.
-- An item's amount begins with the exact sum, for each kind of unit, of the amounts that are shown for it, at each end of a range. Any second measure is the exact sum of theirs. A lone amount at the original servings may be given as you typed it. When a second measure is given, its "about", the "+ extra" and the parts below an item are only tested.
-- Only a mark that's read as a new amount adds to what you buy, and it adds once. One that's read as a portion never does. Telling the two apart is only tested.
+- It has one item for each name as it was read, in the order of first use. Every accepted mark has its item, and a new amount is always accepted unless its name reads like a part of something, as "spoonful of the sugar" does.
+- An item's amount begins with the exact sum, for each kind of unit, of the amounts that are shown for it, at each end of a range. Any second measure is the exact sum of theirs. A lone amount at the original servings may be given as you typed it. Whether a second measure is given, its "about", the "+ extra" and the parts below an item are only tested.
+- Only a mark that's read as a new amount adds to what you buy, and it adds once. One that's read as a portion never does.
 
 **Your text**
-- The editor quits only if nothing has changed, a save has succeeded or you chose to discard. If it's ended in another way, it goes on to rescue your changes. What then reaches the disk is only tested.
-- The card is written only after a check that it isn't the recipe's own file. That each recipe has a card of its own is only tested.
+- The editor quits only if nothing has changed, a save has succeeded or you chose to discard. If it's told to stop, or loses its terminal, it tries to rescue your changes. What then reaches the disk is only tested. Nothing is rescued after `kill -9` or a power cut.
+- The card is written only after a check that it isn't the recipe's own file. It replaces any other file that has its name.
 
 ## What's checked on every call
-- The rounding limits hold because each step is checked against them before it's used. That the search always finds a step is only tested.
+- The rounding limits hold because each rounding is checked against them before it's used. That one is always found is only tested.
 - Counts of eggs are checked against the rules above once they're shared out. That they always pass is only tested.
 - Dividing a reserved portion doesn't change the total that was shown for it.
 - No range is made whose high end is below its low end, whether for a step, the list or a notice.
