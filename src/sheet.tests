@@ -1835,3 +1835,20 @@ test "a rest of eggs that comes to nothing has no amount" {
   expect for_servings(start, 3).parts() == ["2", "the rest"]
   expect for_servings(start, 3).said() == ["the rest of the eggs is left over, and never used."]
 }
+
+fn Sheet.step_at(self, at: Size) -> Text { @steps[at].map(span => span.text()).join("") }
+
+test "the rest that I set aside is the cheese that I didn't stir in" {
+  name = each("the reserved cheese", "the remaining cheese")
+  sheet = doubled(
+    "Grate [200 g cheese].\nStir in [150 g of the cheese] and set the rest aside.\nTop with [{name}]."
+  )
+  expect sheet.step_at(1) == "Stir in 300 g of the cheese and set the rest aside."
+  expect sheet.step_at(2) == "Top with {name} (100 g)." and sheet.said().is_empty()
+}
+
+test "a rest that I reserve has a reminder, and isn't left over" {
+  sheet =
+    doubled("Grate [200 g cheese].\nStir in [150 g of the cheese], reserving the rest.\nServe.")
+  expect sheet.notices.map(notice => notice.text()) == ["Step 2: {forgotten_cheese}"]
+}
