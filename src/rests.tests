@@ -1,0 +1,108 @@
+// An unmarked rest that's set aside, against the same method with the rest marked.
+import ./recipe { Servings }
+import ./sheet { Sheet }
+
+fn Sheet.step_at(self, at: Size) -> Text { @steps[at].map(span => span.text()).join("") }
+
+// Expects the two methods to differ in nothing but the words of the steps that have the "_".
+fn expect_same(method: Str, unmarked: Str, marked: Str, servings: Servings) {
+  sheets = [unmarked, marked].map(
+    words => Sheet.new(recipe.read("Serves 4\n{method.replace("_", words)}"), servings)
+  )
+  expect sheets[0].items == sheets[1].items
+  expect sheets[0].notices.map(notice => notice.text())
+    == sheets[1].notices.map(notice => notice.text())
+
+  for at, line in method.lines() {
+    (shown, other) = (sheets[0].step_at(at), sheets[1].step_at(at))
+    if line.cut('_') is (before, some(after)) {
+      lead = before.cut_last(']').1 else before
+      expect shown.contains("{lead}{unmarked.replace("[", "").replace("]", "")}{after.cut('[').0}")
+    } else {
+      expect shown == other
+    }
+  }
+}
+
+const totals: List<Text> = ["200 g", "200-300 g", "2 cups (200 g)"]
+
+// Each leaves some cheese, and has the name that its rest would be marked with.
+const portions: List<(Text, Text)> = [
+  ("Stir in [150 g of the cheese]", "cheese"),
+  ("Stir in [a third of the cheese]", "cheese"),
+  ("Stir in [half cheese]", "cheese"),
+  ("Stir in [10 g of the cheese] and [half the remaining cheese]", "cheese"),
+  ("Stir in [all of 1 cup milk] and [half the cheese]", "cheese"),
+  ("Stir [half the cheese] into [1 cup milk] for 1.5 minutes", "cheese"),
+  ("Stir in [half of 80 g cheese]", "cheese"),
+  ("Stir in [a quarter of the cheese mixture]", "cheese mixture"),
+  ("Reserve [half the cheese]. Stir in [20 g of the reserved cheese]", "reserved cheese"),
+]
+
+const links: List<Text> = [", then ", "; ", ". ", ".\n", "!\n"]
+
+const ways_to_keep: List<Text> = [
+  "set _ aside",
+  "Set aside _",
+  "reserve _",
+  "Stir, reserving _ for the top",
+  "keep _ for later",
+  "keep _ back",
+  "hold back _",
+  "put _ to one side",
+  "save all _ for later",
+  "put _ in a bowl and set aside",
+  "wrap _ and set it aside",
+  "set _ aside, and add [all of 2 eggs]",
+]
+
+const unmarked_rests: List<Text> = [
+  "the rest",
+  "the remainder",
+  "The Rest",
+  "the rest of it",
+  "the rest of the cheese",
+  "the remainder of the grated cheese",
+  "the rest of [the cheese]",
+]
+
+const later_steps: List<Text> = [
+  "Serve.",
+  "Add [the reserved cheese].",
+  "Add [the remaining cheese].",
+  "Add [half the reserved cheese].",
+  "Add [10 g of the cheese].",
+  "Add [half the cheese].",
+]
+
+type Choices = List<u8> where it.size <= 3
+
+test "a rest that's set aside works as if it were marked, however it's worded" (
+  total: u8,
+  link: u8,
+  way: u8,
+  rest: u8,
+  later: Choices,
+  servings: u8,
+) {
+  (portion, name) = each(portions)
+  keeping = ways_to_keep[way % ways_to_keep.size]
+  steps = later.map(choice => "\n{later_steps[choice % later_steps.size]}").join("")
+  start = "Grate [{totals[total % totals.size]} cheese].\n{portion}{links[link % links.size]}"
+  expect_same(
+    "{start}{keeping}.{steps}",
+    unmarked_rests[rest % unmarked_rests.size],
+    "[the remaining {name}]",
+    servings % 12 + 1,
+  )
+}
+
+test "each way to say it reserves what's left, and not what was used" {
+  keeping = each(ways_to_keep).replace("_", each(unmarked_rests))
+  for link in links {
+    method = "Stir in [a quarter of 200 g cheese]{link}{keeping}.\nAdd [the reserved cheese]."
+    sheet = Sheet.new(recipe.read(method), none)
+    expect sheet.step_at(sheet.steps.size - 1) == "Add the reserved cheese (150 g)."
+    expect sheet.notices.is_empty()
+  }
+}
