@@ -27,6 +27,7 @@ The first line that begins with `#` is the title, and the first like `Serves 4` 
 | `[butter]` | add some more, which is listed as "+ extra" |
 | `[half the flour mixture]`, `[the remaining flour mixture]` | take a share of what the flour went into, with no amount shown |
 | `set aside [50 g of the sugar]`, `melt [100 g butter] and set aside` | be reminded until it's used again |
+| `add [150 g of the cheese] and set the rest aside` | set aside what's left, as if you'd marked `[the remaining cheese]` |
 | `[the reserved sugar]`, `[half the reserved sugar]` | use what you set aside |
 | `[the melted butter]`, `[half the melted butter]` | do the same, if you said to melt it as you set it aside |
 
@@ -96,6 +97,11 @@ A length between a count and the name, or in parentheses, is a size too. Write `
 - "keep", "keeping", "hold" or "holding" with "back", as in `keep back [2 eggs]` or `keep [a quarter of the cheese] back`. Only what's kept may come between them, so "keep warm, then pour it back" sets nothing aside
 
 A sentence that begins with "grease" or "line" sets aside only the marks that it names, so `Line a tin, then melt [100 g butter] and set aside` gives no reminder. Mentioning a whole amount that was set aside clears its reminder, but doesn't use it up. So after `sift [100 g sugar] and set aside`, `[the reserved sugar]` can be written twice with no notice.
+
+**An unmarked "the rest" or "the remainder"** that's set aside is what's left after the last portion before it, in its own sentence or else in the one before, which may end the step before. Here a sentence ends at ".", "!" or "?". If nothing is left, or that portion is flagged, nothing is set aside.
+- It has to come straight after the words that set it aside, or after set, put, keep, leave, save or hold, or after chill, chop, cover, grate, place, refrigerate, slice, store, tip, transfer or wrap. It may also follow "and" or a comma in a list of things that are set aside, and "all" may come before it. So `wrap the rest and set aside` counts, but `add the rest and set aside` doesn't.
+- "The rest of the cheese" and `the rest of [the cheese]` look only for a portion whose own mark has that name.
+- Otherwise, or with no such portion, the words are plain prose. What's set aside is then the marks just before, which may be the part that you used, so mark the rest yourself.
 
 **Something that's first marked with "the" as it's set aside** is taken as made along the way, even if it's parsley. The card names it below the ingredients, after "Made as you go".
 

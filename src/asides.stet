@@ -2,7 +2,7 @@
 import unicode
 import ./recipe { Recipe, Step }
 
-type Token = word(Text) | mark(Size)
+pub type Token = word(Text) | mark(Size)
 
 // One thing that's set aside. `story` says what was done to it, as in "melt [A] and set aside" or
 // "set [A] aside to cool".
@@ -45,7 +45,7 @@ pub fn find(recipe: Recipe) -> List<Group> {
   // `latest` has the marks of the last sentence that had any, unless they've been set aside.
   var groups = List<Group>(), latest = Group {}
   for step in recipe.steps {
-    for number, sentence in sentences(step) {
+    for number, sentence in sentences(step, sentence_ends) {
       // A new step is about something new, unless it opens with words such as "Set it aside".
       if number == 0 and not begins_with(sentence, verbs) { latest = Group {} }
       read_sentence(sentence, edit latest, edit groups)
@@ -89,7 +89,7 @@ fn read_sentence(sentence: [Token], edit latest: Group, edit groups: List<Group>
   latest.story.extend(sentence[after_cue..])
 }
 
-fn words_of(tokens: [Token]) -> List<Text> {
+pub fn words_of(tokens: [Token]) -> List<Text> {
   tokens.filter_map(token => if token is :word(word) { copy word } else { none })
 }
 
@@ -98,16 +98,23 @@ fn purpose_after_cue(tokens: [Token]) -> List<Token> {
   if words_of(tokens) is ["to", verb, ..] { [:word(verb)] } else { [] }
 }
 
-fn sentences(step: Step) -> List<List<Token>> {
+// Splits the step at each of `ends`, but not at the point of "1.5".
+pub fn sentences(step: Step, ends: AsciiSet) -> List<List<Token>> {
   var all = List<List<Token>>(), tokens = List<Token>()
   for piece in step.pieces {
     match piece {
       :mark(mark) => tokens.push(:mark(mark))
-      :prose(text) => for at, clause in text.split_in(sentence_ends) {
-        if at > 0 { all.push(replace(edit tokens, [])) }
-        spaced = unicode.lower(clause).replace(",", " , ")
-        for word in unicode.split_where(spaced, c => not unicode.is_letter(c) and c != ',') {
-          if not word.is_empty() { tokens.push(:word(word)) }
+      :prose(text) => {
+        var follows_figure = false
+        for at, clause in text.split_in(ends) {
+          is_in_number = follows_figure and clause.get(0) is some('0'..='9')
+          follows_figure = clause.bytes.last() is some('0'..='9')
+          if at > 0 and not is_in_number { all.push(replace(edit tokens, [])) }
+
+          spaced = unicode.lower(clause).replace(",", " , ")
+          for word in unicode.split_where(spaced, c => not unicode.is_letter(c) and c != ',') {
+            if not word.is_empty() { tokens.push(:word(word)) }
+          }
         }
       }
     }

@@ -29,6 +29,8 @@ test "what was mixed is remembered to the end of its step" {
   expect set_aside("Melt [butter].\nWipe the pan and set aside.") == ""
 }
 
+expect set_aside("Fry [ham] for 1.5 min in [oil] and set aside.") == "ham+oil"
+
 test "a greased tin isn't an ingredient" {
   expect set_aside("Chop [ham]. Grease a tin with [butter]. Set aside.") == ""
 }

@@ -75,6 +75,8 @@ const phrases: List<Text> = [
   "[9 minutes]",
   " set aside ",
   " reserve ",
+  "the rest",
+  " of ",
   " and ",
   ". ",
   "\n",

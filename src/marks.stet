@@ -16,6 +16,7 @@ pub type Meaning =
   | unmeasured                       // salt
   | mention                          // the sugar
   | portion(Portion)
+  | rest_after(Size)  // the rest, with no brackets, after the portion at that mark
   | misread(Misread)
 
 // A part of an amount that the method has already given.
@@ -405,7 +406,7 @@ pub fn Mark.amount(self) -> Quantity? {
   match @meaning {
     :fresh(amount) | :fresh_share(_, amount) => amount
     :portion(:measured(amount)) => :plain(amount)
-    :unmeasured | :mention | :portion(_) | :misread(_) => none
+    :unmeasured | :mention | :portion(_) | :rest_after(_) | :misread(_) => none
   }
 }
 

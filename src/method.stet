@@ -34,13 +34,14 @@ pub fn Span.text_to_wrap(self) -> Text {
   joined
 }
 
-// True if the span has all that scaling has to leave as the cook wrote it. That's the prose, a
-// time or temperature that was put in brackets, and at the original servings, everything.
+// True if the span has all that scaling has to leave as the cook wrote it. That's the prose, an
+// unmarked rest, a time or temperature that was put in brackets, and at the original servings,
+// everything.
 pub spec fn keeps_words(span: Span, piece: Piece, recipe: Recipe, is_original: Bool) -> Bool {
   match piece {
     :prose(words) => span.words == words and span.worked_out is none
     :mark(at) => if recipe.marks.get(at) is some(placed) {
-      if is_original or placed.mark.meaning is :misread(:time_or_heat) {
+      if is_original or placed.mark.meaning is :rest_after(_) | :misread(:time_or_heat) {
         span.words == placed.mark.words
       }
     }
@@ -109,7 +110,7 @@ spec fn is_worked_out(shown: Quantity, id: PortionId, pantry: Pantry, amounts: A
 }
 
 // True if the span for the mark at `at` has its quantity scaled, and its share worked out. A share
-// of a mixture has no amount, and nor has one that comes to nothing.
+// of a mixture has no amount, and nor has an unmarked rest or a share that comes to nothing.
 pub spec fn shows_amounts(span: Span, at: Int, pantry: Pantry, amounts: Amounts) -> Bool {
   opaque
   Placed { mark, .. } = pantry.marks.get(at) else return false
@@ -122,7 +123,7 @@ pub spec fn shows_amounts(span: Span, at: Int, pantry: Pantry, amounts: Amounts)
     span.words == mark.words
   }
 
-  if mark.meaning is not :portion(:measured(_))
+  if mark.meaning is not :portion(:measured(_)) | :rest_after(_)
       and use is some(Use { batch: some(batch), portion: some(index), .. })
       and pantry.batches.get(batch) is some(from)
       and from.mixture is none {
@@ -164,7 +165,10 @@ fn write_step(step: Step, recipe: Recipe, pantry: Pantry, amounts: Amounts) -> L
 }
 
 pub fn write_mark(at: Size, mark: Mark, pantry: Pantry, amounts: Amounts) -> Span {
-  claim if amounts.factor is none or mark.meaning is :misread(_) { result.words == mark.words }
+  claim if amounts.factor is none or mark.meaning is :rest_after(_) | :misread(_) {
+    result.words == mark.words
+  }
+
   claim if pantry.marks.get(at)?.mark == mark and amounts.are_right_for(pantry) {
     shows_amounts(result, at, pantry, amounts)
   }
@@ -176,8 +180,7 @@ pub fn write_mark(at: Size, mark: Mark, pantry: Pantry, amounts: Amounts) -> Spa
     copy mark.words
   }
 
-  is_spelled_out = mark.meaning is :portion(:measured(_))
-  worked_out = if not is_spelled_out
+  worked_out = if mark.meaning is not :portion(:measured(_)) | :rest_after(_)
       and not pantry.takes_from_mixture(at)
       and portion_of(use) is some(id) {
     shown_portion(id, pantry, amounts).write_if_any()

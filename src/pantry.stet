@@ -104,8 +104,9 @@ pub type Problem =
 pub data Flag { mark: Size, problem: Problem }
 
 // Ingredients are in the order of their first use, and flags in the order of their marks. `uses`
-// has an entry for each mark, which is none if the mark was refused. `by_word` has the keys
-// that each word is in, so that a shortened name isn't tried against them all.
+// has an entry for each mark, which is none if the mark was refused, or is an unmarked rest with
+// nothing to take. `by_word` has the keys that each word is in, so that a shortened name isn't
+// tried against them all.
 pub type Pantry {
   pub readonly ingredients: List<Ingredient> = [],
   pub readonly batches: List<Batch> = [],
@@ -122,14 +123,16 @@ pub type Pantry {
   claim every method except [read_mark, flag_unused] { @flags == old @flags }
   claim @uses.size <= @marks.size
 
-  // A mark is flagged as refused if it was refused, and only then.
+  // A mark is flagged as refused if it was refused, and only then. An unmarked rest never is.
   claim every at, use in @uses {
-    if use is none {
+    if use is none and not is_rest(@marks[at].mark) {
       any flag in @flags { flag.mark == at and flag.problem.is_refusal() }
     }
   }
   claim every flag in @flags {
-    if flag.problem.is_refusal() { flag.mark < @uses.size and @uses[flag.mark] is none }
+    if flag.problem.is_refusal() {
+      flag.mark < @uses.size and @uses[flag.mark] is none and not is_rest(@marks[flag.mark].mark)
+    }
   }
 
   // A mark whose amount couldn't be read is always refused.
@@ -194,10 +197,17 @@ pub type Pantry {
     }
   }
 
-  // A later mark has an ingredient of just its name, or else its words fit no other earlier one.
+  // An unmarked rest comes from the very amount that its portion did.
+  claim every at, found in @uses {
+    if found is some(use) and @marks[at].mark.meaning is :rest_after(portion) {
+      portion < at and @uses[portion]?.batch == use.batch
+    }
+  }
+
+  // Any other mark has an ingredient of just its name, or else its words fit no other earlier one.
   claim every key, _ in @by_key { is_indexed(key, @by_word) }
   claim every at, found in @uses {
-    if found is some(use) {
+    if found is some(use) and not is_rest(@marks[at].mark) {
       has_no_rival(@marks[at].mark.key(), use.ingredient, at, @by_key, @ingredients)
     }
   }
@@ -272,7 +282,7 @@ fn Pantry.read_mark(edit self, mark: Mark, is_set_aside: Bool) {
 
   at = @uses.size
   use = @apply(at, mark, is_set_aside) catch problem {
-    @flags.push(Flag { mark: at, problem })
+    if mark.meaning is not :rest_after(_) { @flags.push(Flag { mark: at, problem }) }
     return @uses.push(none)
   }
 
@@ -293,7 +303,11 @@ fn Pantry.apply(edit self, at: Size, mark: Mark, is_set_aside: Bool) -> Use {
 
   claim if succeeds { @is_picked_up_by(result, mark) }
   claim if succeeds {
-    has_no_rival(mark.key(), result.ingredient, at, @by_key, @ingredients)
+    if mark.meaning is :rest_after(portion) {
+      portion < at and @uses[portion]?.batch == result.batch
+    } else {
+      has_no_rival(mark.key(), result.ingredient, at, @by_key, @ingredients)
+    }
   }
 
   claim if succeeds and brings_in(mark) { @by_key.get(mark.key()) == result.ingredient }
@@ -343,6 +357,11 @@ fn Pantry.apply(edit self, at: Size, mark: Mark, is_set_aside: Bool) -> Use {
       } else {
         @take_portion(ingredient, part, at, portion)
       }
+    }
+    :rest_after(portion) => {
+      some(Use { ingredient, batch: some(batch), portion: some(_) }) =
+        @uses[portion] else fail Problem.no_amount
+      @take_portion(ingredient, batch, at, :of_rest(Fraction.of(1)))
     }
     :misread(reason) => fail Problem.misread(reason)
   }

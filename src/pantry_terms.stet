@@ -4,6 +4,8 @@ part of pantry
 // True if the problem is why a mark was refused. The others are found once the method has ended.
 pub spec fn Problem.is_refusal(self) -> Bool { self is not :left_over(_) | :never_used(_) }
 
+pub spec fn is_rest(mark: Mark) -> Bool { mark.meaning is :rest_after(_) }
+
 // True unless the problem says that the mark takes more than remains, and it doesn't.
 spec fn is_deserved(problem: Problem, mark: Mark, batches: [Batch]) -> Bool {
   :too_much(batch, wanted, _) = problem else return true
@@ -12,7 +14,7 @@ spec fn is_deserved(problem: Problem, mark: Mark, batches: [Batch]) -> Bool {
     :portion(portion) => from.is_share_for(wanted.value(), portion)
     :fresh_share(share, _) => wanted.value() == share.value()
     :mention => wanted.value() == ratio(1, 1).times(from.division.rest())
-    :fresh(_) | :unmeasured | :misread(_) => false
+    :fresh(_) | :unmeasured | :rest_after(_) | :misread(_) => false
   }
 }
 
@@ -114,7 +116,7 @@ pub spec fn has_amount(batches: [Batch], at: Int, mark: Mark, use: Use) -> Bool 
       share == part.value()
     }
     :portion(:of_reserved(part)) => share == part.value()
-    :portion(:of_rest(_)) | :mention => share is not none
+    :portion(:of_rest(_)) | :rest_after(_) | :mention => share is not none
     :unmeasured | :misread(_) => false
   }
 }

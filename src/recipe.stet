@@ -7,6 +7,7 @@ import ./marks { Mark }
 import ./measure
 import ./names
 import ./numbers
+import ./rests
 import ./rounding
 import ./units
 
@@ -24,8 +25,9 @@ pub type Piece = prose(Text) | mark(Size)
 // `line` counts all of the text's lines, from 0.
 pub data Step { line: Size, pieces: List<Piece>, has_stray_bracket: Bool }
 
-// `step` counts from 0. `start` and `end` are offsets in the text, and take in the brackets.
-pub data Placed { mark: Mark, step: Size, start: Size, end: Size }
+// `step` counts from 0. `start` and `end` are offsets in the text, and take in the brackets. Only
+// "the rest" can be a mark without them.
+pub data Placed { mark: Mark, step: Size, start: Size, end: Size, has_brackets: Bool = true }
 
 pub data Recipe {
   title: Text? = none,
@@ -50,6 +52,7 @@ pub fn read(text: Str) -> Recipe {
   }
 
   bare_shares.settle(edit recipe.marks)
+  rests.settle(edit recipe)
   recipe
 }
 
@@ -171,7 +174,7 @@ fn Recipe.add_step(edit self, line: Str, number: Size, offset: Size) {
         continue
       }
 
-      pieces.push(:prose(line[done..start]))
+      @add_prose(edit pieces, line[done..start], offset + done)
       pieces.push(:mark(@marks.size))
       done = at + 1
       mark = marks.read(line[start + 1..at])
@@ -179,10 +182,29 @@ fn Recipe.add_step(edit self, line: Str, number: Size, offset: Size) {
     }
   }
 
-  pieces.push(:prose(line[done..]))
+  @add_prose(edit pieces, line[done..], offset + done)
   @steps.push(Step {
     line: number,
     pieces,
     has_stray_bracket: has_stray_bracket or opening is not none,
   })
+}
+
+fn Recipe.add_prose(edit self, edit pieces: List<Piece>, prose: Str, offset: Size) {
+  var done: Size = 0
+  for (start, end) in rests.find(prose) {
+    pieces.push(:prose(prose[done..start]))
+    pieces.push(:mark(@marks.size))
+    done = end
+    mark = Mark { words: prose[start..end], meaning: :misread(:stand_in) }
+    @marks.push(Placed {
+      mark,
+      step: @steps.size,
+      start: offset + start,
+      end: offset + end,
+      has_brackets: false,
+    })
+  }
+
+  pieces.push(:prose(prose[done..]))
 }

@@ -106,3 +106,54 @@ test "each way to say it reserves what's left, and not what was used" {
     expect sheet.notices.is_empty()
   }
 }
+
+// Returns the notices of a method that has 200 g of cheese and a cup of milk, and then its last
+// step.
+fn outcome(method: Str) -> List<Text> {
+  sheet = Sheet.new(recipe.read("Take [200 g cheese] and [1 cup milk].\n{method}"), none)
+  sheet.notices.map(notice => notice.text()) + [sheet.step_at(sheet.steps.size - 1)]
+}
+
+test "if nothing is left, nothing is set aside" {
+  used = each(
+    "Add [all the cheese]",
+    "Add [half the cheese] and [100 g of the cheese]",
+    "Reserve [half the cheese]. Add [the remaining cheese]",
+    "Reserve [half the cheese]. Add [half the cheese]. Add [the reserved cheese]",
+    "Add [300 g of the cheese]",
+    "Add [half the milk] and [some of the cheese]",
+  )
+  expect outcome("{used} and set the rest aside.\nServe.") == outcome("{used}.\nServe.")
+}
+
+test "the rest is of the last portion before it, or of the last that it names" {
+  (words, name, amount) = each(
+    ("set the rest aside", "milk", "¾ cup"),
+    ("set the rest of the cheese aside", "cheese", "150 g"),
+    ("set aside the rest of [the cheese]", "cheese", "150 g"),
+  )
+  start = each("Add _ and", "Add _; season. Then", "Grease a tin with _ and")
+    .replace("_", "[a quarter of the cheese], [a quarter of the milk]")
+  expect outcome("{start} {words}.\nAdd [the reserved {name}].").last()
+    == "Add the reserved {name} ({amount})."
+}
+
+test "any other rest is prose" {
+  method = each(
+    "Add [half the cheese]. Stir. Set the rest aside.",
+    "Add [100 g cheese] and set the rest aside.",
+    "Add [half the cheese] and set the rest of the milk aside.",
+    "Add [half the cheese] and set aside for the rest of the day.",
+    "Mix [half the cheese] with the rest and set aside.",
+    "Melt [half the cheese], add the remainder and set aside.",
+    "Melt [half the cheese] and set aside. Put the rest in the sauce.",
+    "Melt [half the cheese] and set the restaurant's pan aside.",
+  )
+  other = method.replace("the re", "the ore")
+  expect outcome("{method}\nAdd [the reserved cheese].")
+    == outcome("{other}\nAdd [the reserved cheese].")
+  expect outcome(method).last() == method
+    .replace("[", "")
+    .replace("]", "")
+    .replace("half the cheese", "half the cheese (100 g)")
+}

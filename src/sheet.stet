@@ -51,8 +51,11 @@ pub fn Sheet.new(recipe: Recipe, servings: Servings?) -> Sheet {
   }
 
   // A mark has a notice of a mistake if it's refused, and only then. So one whose amount couldn't
-  // be read has one.
-  claim every at, use in stock.uses { (use is none) == result.has_mistake_at(at) }
+  // be read has one, and an unmarked rest never has.
+  claim every at, use in stock.uses {
+    (use is none and not pantry.is_rest(recipe.marks[at].mark)) == result.has_mistake_at(at)
+  }
+
   claim every at, placed in recipe.marks {
     if placed.mark.meaning is :misread(_) { result.has_mistake_at(at) }
   }

@@ -53,6 +53,12 @@ test "a mark that's flagged is underlined" {
   expect runs.filter(run => run.style.underline).map(run => copy run.text) == ["[2 of the eggs]"]
 }
 
+test "so is an unmarked rest that's set aside and forgotten" {
+  var kitchen = Kitchen.new("Eat the rest. Râpé [half of 2 eggs]\n2. Brûlée, keep the rest back")
+  runs = kitchen.frame_after("").runs().flat_map(row => copy row)
+  expect runs.filter(run => run.style.underline).map(run => copy run.text) == ["the rest"]
+}
+
 test "undo and redo change the list too" {
   var kitchen = Kitchen.new("Add [2 eggs]")
   expect not kitchen.press("\x15").contains("2 eggs")

@@ -1,0 +1,132 @@
+// Makes a mark of "the rest" or "the remainder" where the method sets it aside, so that it's
+// followed as if it had brackets. Each one is read as a mark first, and most turn back into prose.
+import ./asides { Token }
+import ./marks { Mark }
+import ./measure { next_word, word_set }
+import ./names
+import ./recipe { Placed, Recipe }
+
+// One of these comes just before a rest that's set aside. After any other word, as in "mix with
+// the rest and set aside", the rest may only be going into something.
+const leads = word_set(
+  "aside back side later reserve reserving and , set setting put putting keep keeping leave "
+    + "leaving save saving hold holding chill chop cover grate place refrigerate slice store tip "
+    + "transfer wrap"
+)
+
+// These end the name in "the rest of the cheese".
+const name_ends = word_set("aside back and , for to in into on with")
+
+const full_stops = ascii_set(".!?")
+
+// Returns the start and the end of each "the rest" or "the remainder".
+pub fn find(prose: Str) -> List<(Size, Size)> {
+  lower = prose.lower_ascii()
+  var found = List<(Size, Size)>(), at: Size = 0
+  while lower[at..].find_bytes("the ") is some(offset) {
+    start = at + offset
+    at = start + "the ".size
+    (word, after) = next_word(lower[at..])
+    if word is "rest" | "remainder" and lower.get(start - 1) is not some('a'..='z') {
+      found.push((start, lower.size - after.size))
+    }
+  }
+
+  found
+}
+
+// Gives its meaning to each rest that's set aside after a portion, and drops the others.
+pub fn settle(edit recipe: Recipe) {
+  if recipe.marks.all(placed => placed.has_brackets) { return }
+
+  portions = find_portions(recipe)
+  var kept = List<Placed>(), positions = Map<Size, Size>()
+  for edit step in recipe.steps {
+    for edit piece in step.pieces {
+      :mark(at) = piece else continue
+      Placed { mark, has_brackets, .. } = recipe.marks[at]
+      if not has_brackets and not portions.has(at) {
+        piece = :prose(mark.words)
+        continue
+      }
+
+      positions[at] = kept.size
+      piece = :mark(kept.size)
+      kept.push(recipe.marks[at])
+      if portions.get(at) is some(portion) {
+        position = positions.get(portion) else panic("a portion comes before its rest")
+        name = kept[position].mark.distinct_name()
+        kept[kept.size - 1].mark = Mark { words: mark.words, meaning: :rest_after(position), name }
+      }
+    }
+  }
+
+  recipe.marks = kept
+}
+
+// Returns the portion that each rest is left from, for the rests that are set aside.
+fn find_portions(recipe: Recipe) -> Map<Size, Size> {
+  set_aside = Set.of(asides.find(recipe).filter_map(group => group.marks.last()))
+
+  // `portions` has those of the sentence before, and then this one's so far.
+  var found = Map<Size, Size>(), portions = List<Size>()
+  for sentence in recipe.steps.flat_map(step => asides.sentences(step, full_stops)) {
+    if sentence.is_empty() { continue }
+
+    earlier = portions.size
+    for at, token in sentence {
+      :mark(mark) = token else continue
+      if is_portion(recipe.marks[mark].mark) { portions.push(mark) }
+      if recipe.marks[mark].has_brackets or not ends_with_lead(sentence[..at]) { continue }
+
+      (rest, name) = read_rest(mark, sentence[at + 1..], recipe) else continue
+      portion = portions.last_where(
+        taken => name is not some(key) or fits(key, recipe.marks[taken].mark.key())
+      ) else continue
+      if set_aside.has(rest) { found[rest] = portion }
+    }
+
+    portions.remove_range(0, earlier)
+  }
+
+  found
+}
+
+// A vague portion counts, so that its rest isn't taken for that of an earlier one.
+fn is_portion(mark: Mark) -> Bool {
+  mark.meaning is :portion(_) | :fresh_share(..) | :misread(:vague_portion) or mark.is_reserved
+}
+
+fn ends_with_lead(tokens: [Token]) -> Bool {
+  tokens.last_where(token => token is not :word("all" | "of")) is some(:word(word))
+    and leads.has(word)
+}
+
+// Returns the mark that stands for a rest, and the key of the name that follows it, if any. In
+// "the rest of [the cheese]" that's the cheese's mark, which mustn't be set aside a second time.
+fn read_rest(mark: Size, after: [Token], recipe: Recipe) -> (Size, Text?)? {
+  match after {
+    [:word("of"), :word("it" | "them"), ..] => (mark, none)
+    [:word("of"), :mark(named), ..] => {
+      written = recipe.marks[named].mark
+      if written.meaning is :mention and not written.is_reserved {
+        (named, written.key())
+      } else {
+        none
+      }
+    }
+    [:word("of"), ..] => {
+      end = after.find_where(token => token is not :word(word) or name_ends.has(word))
+        else after.size
+      (mark, names.key(asides.words_of(after[1..end]).join(" ").trim_prefix("the ")))
+    }
+    else => (mark, none)
+  }
+}
+
+// "The rest of the milk" is never what's left of the cheese.
+fn fits(name_key: Str, portion_key: Str) -> Bool {
+  names.is_short_for(name_key, portion_key)
+    or names.is_short_for(portion_key, name_key)
+    or names.without_treatment(name_key) is some(plain) and fits(plain, portion_key)
+}
