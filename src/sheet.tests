@@ -1850,5 +1850,46 @@ test "the rest that I set aside is the cheese that I didn't stir in" {
 test "a rest that I reserve has a reminder, and isn't left over" {
   sheet =
     doubled("Grate [200 g cheese].\nStir in [150 g of the cheese], reserving the rest.\nServe.")
-  expect sheet.notices.map(notice => notice.text()) == ["Step 2: {forgotten_cheese}"]
+  expect sheet.told() == ["Step 2: {forgotten_cheese}"]
+}
+
+fn Sheet.told(self) -> List<Text> { @notices.map(notice => notice.text()) }
+
+const all_used = "takes more than remains. It's all been used."
+
+test "oil that's on the beef can't be taken again" {
+  more = each("2 tbsp of the oil", "the remaining oil")
+  sheet = for_servings(
+    "Measure [3 tbsp oil].\nBrown [500 g beef] in [2 tbsp of the oil] and set aside.\n"
+      + "Fry [1 onion] in [the remaining oil].\nFry [2 carrots] in [{more}].\n"
+      + "Return [the beef] to the pan.",
+    4,
+  )
+  expect sheet.step_at(2) == "Fry 1 onion in the remaining oil (1 tbsp)."
+  expect sheet.step_at(3) == "Fry 2 carrots in {more}."
+  expect sheet.told() == ["Step 4: “{more}” {all_used}"]
+}
+
+test "the reserved sugar is what I kept, and not what went in with the eggs" {
+  (fold, sprinkle) = ("Fold in [the egg mixture].", "Sprinkle with [the reserved sugar].")
+  (ending, at) = each(("{fold}\n{sprinkle}", 3), ("{sprinkle}\n{fold}", 2))
+  sheet = for_servings(
+    "Weigh [200 g sugar] and set aside [50 g of the sugar].\n"
+      + "Whisk [2 eggs] with [the remaining sugar] and set aside.\n{ending}",
+    4,
+  )
+  expect sheet.step_at(Size(at)) == "Sprinkle with the reserved sugar (50 g)."
+  expect sheet.said().is_empty()
+}
+
+test "it's the sugar in a mixture only until that's used" {
+  method = "Weigh [200 g sugar].\nWhisk [2 eggs] with [half the sugar] and set aside.\n"
+    + "_Add [the remaining sugar].\nSprinkle with [the reserved sugar]."
+  used = for_servings(method.replace("_", "Fold in [the egg mixture].\n"), 4)
+  expect used.step_at(4) == "Sprinkle with the reserved sugar."
+  expect used.told() == ["Step 5: “the reserved sugar” {all_used}"]
+
+  waiting = for_servings(method.replace("_", ""), 4)
+  expect waiting.step_at(3) == "Sprinkle with the reserved sugar (100 g)."
+  expect waiting.said().is_empty()
 }
