@@ -1,6 +1,7 @@
 # Notes
 
 ## Open questions about the spec
+- Should `[the melted butter]` show its amount after the mixture that it's in has been used under another name? Such marks were to stay as they were, but rule 19 says that the portion is never handed out again. For now rule 19 wins, so it has no amount, and `[half the melted butter]` is flagged.
 - What should the list say for separate amounts of "2 eggs" and "¾ egg"? It can't both add them as they're shown and be a whole number. For now it adds them, and says "2¾ eggs".
 - Which count should give way if portions of eggs, each rounded by itself, don't add up? For now the total stays the nearest whole number and the portions move, so 3 eggs in halves are 2 and 1. That can make a whole egg of a portion that's less than one: ¾ and 2¼ become 1 and 2.
 
@@ -23,6 +24,7 @@
 16. No range that's worked out for me runs backwards.
 17. In a scaled recipe, any count of one egg or more that's worked out for me is a whole number. Rule 1 comes first in two places: a sum on the list that takes in less than one egg, and the parts of a reserved range whose low end hasn't an egg for each of them.
 18. Nothing is rounded to zero, and no amount is ever shown as 0. If rounding leaves the rest of a range with nothing, it's given no amount.
+19. A portion that's in a mixture I've used is never handed out again.
 
 ## Other rules
 - If an ingredient is measured twice, "half the sugar" is half of the latest amount.
@@ -41,8 +43,9 @@
 - A portion has to come after its amount. One that's flagged takes nothing.
 - "Another", "a further" and "an extra" add to the list, and with no number they add one.
 - "The other" and "the last" mean "the remaining", and "that", "this", "those" and "these" mean "the".
-- "The remaining" goes back to the latest amount that's part used, with or without a number. Once an amount is used up, "the remaining" or a measured portion draws on what was set aside from it, unless that was in a mixture that's been used.
+- "The remaining" goes back to the latest amount that's part used, with or without a number. Once an amount is used up, "the remaining" or a measured portion draws on what was set aside from it, unless that's mixed in.
 - A part of "the reserved butter" or "the melted butter" comes from what was set aside, even if more has been measured since, and a share is a share of that. "The remaining melted butter" does so once some of it has been used. Of several set-aside portions the latest with some left is meant, but a measured part prefers one that has just that much, and then one that has enough.
+- What's set aside again from a mixed-in portion is mixed in too. A mixture that's first used by a part of a portion, as in "half the reserved sugar", leaves the rest of that portion to be taken, but no other portion in it. A mark that's flagged doesn't use a mixture up.
 - A teaspoon is 5 ml, a tablespoon 15 ml and a cup 240 ml. Weights and volumes are never converted to each other, and nor are grams and ounces, or pints and anything else.
 - A spoon or a cup such as a heaped tablespoon is a measure of its own. It keeps its word and its unit at any servings, and is added up with, or taken from, only the very same measure. So "heaped" isn't "heaping", though "tablespoon" is still "tbsp".
 - A number with a comma is flagged, and is neither listed nor scaled. So is one with a no-break or thin space between its figures, though anywhere else in a mark that's a plain space. A lone "c" is Celsius, and not a cup.

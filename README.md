@@ -103,6 +103,11 @@ A sentence that begins with "grease" or "line" sets aside only the marks that it
 - "The rest of the cheese" and `the rest of [the cheese]` look only for a portion whose own mark has that name.
 - Otherwise, or with no such portion, the words are plain prose. What's set aside is then the marks just before, which may be the part that you used, so mark the rest yourself.
 
+**A portion is mixed in** if it's set aside with another ingredient, by words that name no mark, as in `brown [500 g beef] in [2 tbsp of the oil] and set aside`. To keep two things apart, write `set aside [A] and [B]`.
+- `[the remaining oil]` and `[2 tbsp of the oil]` never draw on it. With nothing else left, they're flagged as too much.
+- `[the reserved oil]` means oil that was set aside unmixed, while there's any. Otherwise it may mean the mixed-in portion, until the mixture is used under any of its ingredients' names, by a mark that would clear its reminder. After that it's flagged, and `[the melted butter]` has no amount. Shares of the mixture can still be taken.
+- The limit is that only a portion is followed like this. A whole amount, as in `brown [500 g beef] in [2 tbsp oil] and set aside`, can still have a portion taken from it.
+
 **Something that's first marked with "the" as it's set aside** is taken as made along the way, even if it's parsley. The card names it below the ingredients, after "Made as you go".
 
 **A mixture** is known only by that word, at the end of the name. Until a share has been taken by that name, `[half the flour]` is half the flour's own weight, whatever it was mixed with. If some of the flour was used first, mark the rest as `[the remaining flour]` when you mix it, or you'll be told that it's left over.

@@ -128,8 +128,10 @@ test "no words give an amount for a portion whose mixture has been used" {
     "Chill [the butter mixture] and set aside.",
     "Strain [the reserved butter] and set aside.",
   )
-  used =
-    each("the chocolate", "half the chocolate mixture", "the reserved cream", "the salt mixture")
+
+  // Once the butter has been used, the cream in the same mixture is itself too much.
+  cream = if between.is_empty() { "the reserved cream" } else { "the cream mixture" }
+  used = each("the chocolate", "half the chocolate mixture", cream, "the salt mixture")
   start = "Weigh [100 g butter] and [100 g cream]. "
     + "Melt [40 g of the butter] with [90 g chocolate], [half the cream] and [salt], and set aside. "
     + "Add [the remaining butter] and [the remaining cream]. {between} Fold in [{used}]."

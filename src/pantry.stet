@@ -40,6 +40,10 @@ pub type Source = bought | made | reserved(PortionId)
 // `origin` is the batch that was first measured out, which is this one unless it's a reserve. The
 // first measured portion of a twin leaves all the batches of its origin `settled` on one measure.
 // For a range, `division` shares out the low end, and `spread` what the high end has beyond that.
+//
+// A reserve `is_mixed_in` if it, or one that it came from, was set aside with another ingredient.
+// `spent_by` is the mark that used that mixture by way of something else in it. Only its shares as
+// a mixture can be taken after that.
 pub data Batch {
   ingredient: Size,
   mark: Size,
@@ -51,6 +55,8 @@ pub data Batch {
   spread: Division = Division.new(),
   takers: List<Size> = [],
   mixture: Size? = none,
+  is_mixed_in: Bool = false,
+  spent_by: Size? = none,
 }
 
 // What a mark that was understood stands for.
@@ -61,10 +67,13 @@ pub data Use { ingredient: Size, batch: Size? = none, portion: Size? = none }
 // say what was done to it.
 pub data Aside { marks: List<Size>, members: List<Use>, words: List<Text>, used_by: Size? = none }
 
+fn Aside.is_mixture(self) -> Bool {
+  @members.any(member => member.ingredient != @members[0].ingredient)
+}
+
 // Returns true if the name, such as "melted butter", says what was done to this.
 fn Aside.is_described_by(self, name_key: Str) -> Bool {
-  is_mixture = @members.any(member => member.ingredient != @members[0].ingredient)
-  is_mixture and names.is_mixture(name_key) or names.is_result_of(name_key, @words)
+  @is_mixture() and names.is_mixture(name_key) or names.is_result_of(name_key, @words)
 }
 
 // Returns true if using this batch of the ingredient, or with none just mentioning it, uses what
@@ -286,7 +295,39 @@ fn Pantry.read_mark(edit self, mark: Mark, is_set_aside: Bool) {
     return @uses.push(none)
   }
 
+  if mark.meaning is :mention | :portion(_) { @spend_mixtures(at, use) }
   @uses.push(use)
+}
+
+// Using a mixture uses all the portions in it, and not just the one that it was called by.
+fn Pantry.spend_mixtures(edit self, at: Size, use: Use) {
+  var others = List<Size>()
+  for aside in @set_aside {
+    if aside.is_mixture() and aside.used_by is not none and aside.is_used_with(use, @batches) {
+      others.extend(
+        aside.members.filter_map(member => member.batch).filter(batch => batch != use.batch)
+      )
+    }
+  }
+
+  for batch in others {
+    if @batches[batch].is_mixed_in and @batches[batch].spent_by is none { @spend(batch, at) }
+  }
+}
+
+// Whatever was set aside again from the batch is spent with it.
+fn Pantry.spend(edit self, batch: Size, at: Size) {
+  @batches[batch].spent_by = at
+  for reserve in @ingredients[@batches[batch].ingredient].reserves {
+    if @batches[reserve].source is :reserved(parent) and @batches[reserve].spent_by is none {
+      @batches[reserve].spent_by = @batches[parent.batch].spent_by
+    }
+  }
+}
+
+// Returns true if the batch has gone in with its mixture, and the mark doesn't speak of that.
+fn Pantry.is_spent_for(self, batch: Size, mark: Mark) -> Bool {
+  @batches[batch].spent_by is not none and not @calls_mixture(@batches[batch].ingredient, mark)
 }
 
 fn Pantry.apply(edit self, at: Size, mark: Mark, is_set_aside: Bool) -> Use {
@@ -350,6 +391,8 @@ fn Pantry.apply(edit self, at: Size, mark: Mark, is_set_aside: Bool) -> Use {
           else return @take_portion(ingredient, @batch_for(ingredient, mark, portion), at, portion)
       }
 
+      if @is_spent_for(part, mark) { fail Problem.nothing_left }
+
       // "Half the melted butter" is half of what was melted, unlike "the reserved half".
       if portion is :of_total(share) and not mark.is_reserved {
         of_part = if mark.is_remainder { @share_of_rest(part, at, share) } else { share }
@@ -361,6 +404,7 @@ fn Pantry.apply(edit self, at: Size, mark: Mark, is_set_aside: Bool) -> Use {
     :rest_after(portion) => {
       some(Use { ingredient, batch: some(batch), portion: some(_) }) =
         @uses[portion] else fail Problem.no_amount
+      if @is_spent_for(batch, mark) { fail Problem.nothing_left }
       @take_portion(ingredient, batch, at, :of_rest(Fraction.of(1)))
     }
     :misread(reason) => fail Problem.misread(reason)
@@ -567,14 +611,18 @@ fn Pantry.mention(edit self, ingredient: Size, at: Size, mark: Mark) -> Use {
 
   reserves = @kept_as(ingredient, mark).filter(batch => @batches[batch].source is :reserved(_))
   all = Portion.of_rest(Fraction.of(1))
-  if @best_of(reserves, all) is some(reserve) {
+  if @best_of(reserves, mark, all) is some(reserve) {
     is_mixture = @calls_mixture(ingredient, mark)
     batch = if is_mixture { @mixture_from(reserve, at, is_of_rest: true) } else { reserve }
     return @take_portion(ingredient, batch, at, all)
   }
 
+  means_unmixed = mark.is_reserved
+    and names.without_treatment(mark.key()) is none
+    and @kept_unmixed(ingredient) is not none
   var was_waiting = false
   for edit aside in @set_aside {
+    if means_unmixed and aside.is_mixture() { continue }
     if aside.used_by is none and aside.is_used_with(Use { ingredient }, @batches) {
       (aside.used_by, was_waiting) = (at, true)
     }
@@ -598,7 +646,22 @@ fn Pantry.kept_as(self, ingredient: Size, mark: Mark) -> List<Size> {
     if not described.is_empty() { return described }
   }
 
-  if mark.is_reserved { @kept_of(ingredient, _ => true) } else { [] }
+  if not mark.is_reserved { return [] }
+  @kept_unmixed(ingredient) else @kept_of(ingredient, _ => true)
+}
+
+// Returns the batches that were set aside with no other ingredient, or none if all that was set
+// aside like that has been used. What was set aside with no amount has no batch.
+fn Pantry.kept_unmixed(self, ingredient: Size) -> List<Size>? {
+  claim if result is some(kept) {
+    every batch in kept { @batches.get(batch)?.ingredient == ingredient }
+  }
+
+  kept = @kept_of(ingredient, aside => not aside.is_mixture())
+    .filter(batch => not @batches[batch].is_mixed_in)
+  has_some = kept.any(batch => not @batches[batch].is_used_up())
+    or @set_aside.any(aside => aside.used_by is none and aside.members == [Use { ingredient }])
+  if has_some { kept } else { none }
 }
 
 // Returns the whole amounts, and then the portions, in the things set aside that are wanted. A
@@ -623,12 +686,13 @@ fn Pantry.kept_of(self, ingredient: Size, is_wanted: fn(Aside) -> Bool) -> List<
   wholes + portions
 }
 
-// Returns the last batch that has some left. For a measured portion, one that has just that much is
-// better, and so is one that has enough.
-fn Pantry.best_of(self, batches: [Size], portion: Portion) -> Size? {
-  claim if result is some(batch) { batches.has(batch) }
+// Returns the last batch that has some left for the mark. For a measured portion, one that has just
+// that much is better, and so is one that has enough.
+fn Pantry.best_of(self, batches: [Size], mark: Mark, portion: Portion) -> Size? {
+  claim if result is some(batch) { batches.has(batch) and not @is_spent_for(batch, mark) }
 
-  open = batches.filter(batch => not @batches[batch].is_used_up())
+  open =
+    batches.filter(batch => not @batches[batch].is_used_up() and not @is_spent_for(batch, mark))
   :measured(wanted) = portion else return open.last()
   enough = open.filter(batch => {
     @batches[batch].amount_left(wanted.unit) is some(left) and not left.is_below(wanted.amount)
@@ -651,21 +715,23 @@ fn Pantry.kept_batch_for(self, ingredient: Size, mark: Mark, portion: Portion) -
   claim if result is some(batch) { @batches.get(batch)?.ingredient == ingredient }
 
   kept = @kept_as(ingredient, mark)
-  if mark.is_reserved { return @best_of(kept, portion) else kept.last() }
+  if mark.is_reserved { return @best_of(kept, mark, portion) else kept.last() }
   if mark.is_remainder {
-    return @best_of(kept.filter(batch => @batches[batch].is_part_used()), portion)
+    return @best_of(kept.filter(batch => @batches[batch].is_part_used()), mark, portion)
   }
 
-  if @best_of(kept, portion) is some(batch) { return batch }
+  if @best_of(kept, mark, portion) is some(batch) { return batch }
 
   // Once it's used up, "the melted butter" may be some that's been measured since.
   used_up = try kept.last()
   latest = try @ingredients[ingredient].batches.last()
-  if @batches[used_up].takers.any(taker => taker > @batches[latest].mark) { used_up } else { none }
+  last_user = try (@batches[used_up].spent_by else @batches[used_up].takers.last())
+  if last_user > @batches[latest].mark { used_up } else { none }
 }
 
 // A portion comes from the latest amount, but "the remaining" goes back to one that's part used.
-// Once an amount is used up, all that can remain of it is what was set aside.
+// Once an amount is used up, all that can remain of it is what was set aside. That leaves out what
+// was mixed in, unless a word such as "melted" points to it.
 fn Pantry.batch_for(self, ingredient: Size, mark: Mark, portion: Portion) -> Size {
   claim if succeeds { @batches.get(result)?.ingredient == ingredient }
   claim if fails problem { problem is :no_amount }
@@ -678,8 +744,9 @@ fn Pantry.batch_for(self, ingredient: Size, mark: Mark, portion: Portion) -> Siz
 
   latest = batches.last() else fail Problem.no_amount
   if @batches[latest].is_used_up() and (mark.is_remainder or portion is :measured(_)) {
-    mixed_in = @used_along_with_others(ingredient)
-    @best_of(reserves.filter(reserve => not mixed_in.has(reserve)), portion) else latest
+    named = @kept_as(ingredient, mark)
+    spare = reserves.filter(reserve => not @batches[reserve].is_mixed_in or named.has(reserve))
+    @best_of(spare, mark, portion) else latest
   } else {
     latest
   }
@@ -704,7 +771,7 @@ fn Pantry.batch_to_mix(self, ingredient: Size, mark: Mark, portion: Portion) -> 
 
   mixtures = (batches + reserves).filter(batch => @batches[batch].mixture is not none)
   mixtures.last_where(batch => @batches[batch].is_part_used())
-    else @best_of(mixtures + @kept_as(ingredient, mark), portion)
+    else @best_of(mixtures + @kept_as(ingredient, mark), mark, portion)
     else mixtures.last_where(batch => batch > latest)
     else latest
 }
@@ -784,18 +851,6 @@ pub fn Pantry.takes_from_mixture(self, at: Size) -> Bool {
   claim result == (@batch_of(@uses[at]) is some(from) and from.mixture is not none)
 
   @uses[at]?.batch is some(batch) and @batches[batch].mixture is not none
-}
-
-// Returns the batches in each mixture that's been used by the name of some other ingredient.
-fn Pantry.used_along_with_others(self, ingredient: Size) -> Set<Size> {
-  var used = Set<Size>()
-  for aside in @set_aside {
-    if aside.used_by is some(user) and @uses[user] is some(use) and use.ingredient != ingredient {
-      used.extend(aside.members.filter_map(member => member.batch))
-    }
-  }
-
-  used
 }
 
 // An amount that's never divided is used whole, where it's measured.
@@ -899,6 +954,8 @@ fn Pantry.put_aside(edit self, group: Group) {
   claim @is_between_marks() and @keeps_track_of(group.marks)
   claim (old self).aside_marks().is_prefix_of(@aside_marks())
 
+  ingredients = group.marks.filter_map(at => @uses[at]?.ingredient)
+  is_mixed = ingredients.any(ingredient => ingredient != ingredients[0])
   var aside = Aside { marks: [], members: [], words: group.words(after: @divided_within(group)) }
   for done, at in group.marks {
     invariant aside.marks.is_empty() and aside.members.is_empty() or aside.is_from(@uses, @batches)
@@ -910,7 +967,7 @@ fn Pantry.put_aside(edit self, group: Group) {
     aside.marks.push(at)
     aside.members.push(
       if use.batch is some(batch) and use.portion is some(index) {
-        reserve = @add_reserve(use.ingredient, at, PortionId { batch, index })
+        reserve = @add_reserve(use.ingredient, at, PortionId { batch, index }, is_mixed)
         Use { ingredient: use.ingredient, batch: reserve }
       } else if @ingredients[use.ingredient].extras.has(at) {
         use
@@ -943,7 +1000,13 @@ fn Pantry.undivided_batch(self, ingredient: Size) -> Size? {
   if @batches[latest].takers.is_empty() { latest } else { none }
 }
 
-fn Pantry.add_reserve(edit self, ingredient: Size, at: Size, parent: PortionId) -> Size {
+fn Pantry.add_reserve(
+  edit self,
+  ingredient: Size,
+  at: Size,
+  parent: PortionId,
+  is_mixed: Bool = false,
+) -> Size {
   claim if (old self).is_between_marks() { @is_between_marks() }
   claim @set_aside == old @set_aside
   claim result == (old @batches).size
@@ -962,6 +1025,8 @@ fn Pantry.add_reserve(edit self, ingredient: Size, at: Size, parent: PortionId) 
     origin: from.origin,
     settled: from.settled,
     mixture: from.mixture,
+    is_mixed_in: is_mixed or from.is_mixed_in,
+    spent_by: from.spent_by,
   })
 
   @ingredients[ingredient].reserves.push(batch)

@@ -1893,3 +1893,46 @@ test "it's the sugar in a mixture only until that's used" {
   expect waiting.step_at(3) == "Sprinkle with the reserved sugar (100 g)."
   expect waiting.said().is_empty()
 }
+
+test "a whole amount that's set aside unmixed is the reserved one too" {
+  kept = each("Sift [50 g sugar] and set aside.", "Reserve [some sugar].")
+  mixed = each("[100 g sugar]", "[all of 100 g sugar]")
+  whisk = "Whisk [2 eggs] with {mixed} and set aside."
+  sheet = doubled(each("{kept} {whisk}", "{whisk} {kept}") + " Add [the reserved sugar].")
+  expect sheet.step().ends_with("Add the reserved sugar.")
+  expect sheet.said() is [message] and message.contains("never used again: the eggs mixture")
+}
+
+const melted_with_chocolate = "Weigh [100 g butter]. "
+  + "Melt [40 g of the butter] with [90 g chocolate] and set aside. Add [the remaining butter]."
+
+test "what's mixed in can still be called by what was done to it, or be used in parts" {
+  (words, shown) = each(
+    ("[the melted butter]", "the melted butter (80 g)"),
+    ("[the remaining melted butter]", "the remaining melted butter (80 g)"),
+    ("[half the melted butter], [the melted butter]", "(40 g), the melted butter (40 g)"),
+    ("[10 g of the reserved butter], [the reserved butter]", "the reserved butter (60 g)"),
+  )
+  sheet = doubled("{melted_with_chocolate} Add {words}.")
+  expect sheet.step().ends_with("{shown}.") and sheet.said().is_empty()
+}
+
+test "a mixture that's been used can still be shared out under another of its names" {
+  sheet = doubled(
+    "{melted_with_chocolate} Stir [the chocolate]. Add [half the butter mixture], then [the remaining butter mixture]."
+  )
+  expect sheet.said().is_empty()
+}
+
+test "the melted butter that's gone isn't taken from the butter that wasn't melted" {
+  start = melted_with_chocolate.replace("the remaining butter", "the chocolate")
+  expect doubled("{start} Add [half the melted butter] and [the remaining butter].").said()
+    == ["“half the melted butter” {all_used}"]
+}
+
+test "portions that are named as they're set aside aren't mixed" {
+  sheet = doubled(
+    "Reserve [all of 20 g nuts] and [all of 50 g sugar]. Add [the reserved nuts] and [the remaining sugar]."
+  )
+  expect sheet.step().ends_with("the remaining sugar (100 g).") and sheet.said().is_empty()
+}
