@@ -1936,3 +1936,18 @@ test "portions that are named as they're set aside aren't mixed" {
   )
   expect sheet.step().ends_with("the remaining sugar (100 g).") and sheet.said().is_empty()
 }
+
+test "the list names the food that comes after a comma or a to" {
+  sheet = for_servings(
+    "Add [100 g cold, unsalted butter], [3 medium to large eggs], [1 medium to large onion], [200 g ready to roll icing] and [100 ml milk, warm].",
+    6,
+  )
+  expect sheet.listed() == [
+    "150 g cold, unsalted butter",
+    "5 medium to large eggs",
+    "1½ medium to large onions",
+    "300 g ready to roll icing",
+    "150 ml milk",
+  ]
+  expect sheet.said().is_empty()
+}
