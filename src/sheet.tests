@@ -1951,3 +1951,38 @@ test "the list names the food that comes after a comma or a to" {
   ]
   expect sheet.said().is_empty()
 }
+
+const describing_words: List<Text> = [
+  "cold", "cool", "warm", "Hot", "lukewarm", "plain", "good", "organic", "free-range", "ready",
+  "small", "medium", "extra large", "boneless", "finely chopped", "ready to eat",
+]
+
+const description_links: List<Text> = [" ", ", ", " to ", " or "]
+
+type Description = List<(u8, u8)> where it.size <= 3
+
+test "however a food is described, it's listed by its name, and only its note is left off" (
+  first: u8,
+  more: Description,
+) {
+  later_words = describing_words + ["3 cm"]
+  var words = copy describing_words[first % describing_words.size]
+  for (link, word) in more {
+    words.add(description_links[link % description_links.size])
+    words.add(later_words[word % later_words.size])
+  }
+
+  before = words + each(" ", ", ", ", red ")
+  note = each("", ", warm", " to serve", ", cold to the touch")
+  sheet = for_servings(
+    "[2 {before}plums{note}] [3 {before}eggs{note}] [1 cup {before}oats (90 g){note}] [all the plums]",
+    6,
+  )
+  expect sheet.to_buy() == "3 {before}plums; 5 {before}eggs; 1½ cups {before}oats (135 g)"
+  expect sheet.step().ends_with("all the plums (3)") and sheet.said().is_empty()
+}
+
+test "nor does a second measure part the food from the word that describes it" {
+  word = each(describing_words + ["medium to large"])
+  expect doubled("[1 cup {word} (90 g) oats]").to_buy() == "2 cups {word} oats (180 g)"
+}
