@@ -33,7 +33,7 @@
 - `[zest of the lemon]` is a portion of an earlier lemon, so it's flagged as needing an amount, and isn't listed. `zest of [the lemon]` gives no notice.
 - An amount that's never divided counts as used whole. Amounts of one name are added up on the list, whatever their case or plural.
 - Pepper and peppers are the exception, even in a longer name such as "red pepper". A new mark is the vegetable if it's plural or has a bare count, and otherwise the spice. "The peppers" is the vegetable. "The pepper" is whichever there is, and is flagged if its words fit both, even if one has exactly that name.
-- A name ends at a comma, a parenthesis, or "at", "for", "to" or "from". What follows is a note, and isn't listed or scaled, unless it's a twin's second measure. A comma or a parenthesis that follows only a size or words such as "large", as in "large (6 oz) steaks" or "boneless, skinless thighs", is part of the name.
+- A name ends at a comma, a parenthesis, or "at", "for", "to" or "from". What follows is a note, and isn't listed or scaled, unless it's a twin's second measure. A comma, a parenthesis or a "to" that follows only sizes and describing words, as in "large (6 oz) steaks", is part of the name, unless no food comes after it, as in "dried to taste".
 - Words of preparation at the end of a name are a note too. Before the name they're part of it, and with no other name, as in `[1 tsp dried]`, they are the name.
 - The thing that's counted comes before any "of", "in", "with" or "without", so `[1 anchovy in oil]` doubles to "2 anchovies in oil". An unknown word such as "blitzed" never gets an ending.
 - A later mark may use any unbroken run of whole words from an earlier name, and a hyphenated word is one word. An ingredient with exactly that name wins. Otherwise, if the words fit two ingredients, the mark is flagged.

@@ -46,6 +46,11 @@ Your words are read by short lists of English words, so unusual wording can be m
 
 **With both peppers and pepper,** `[the pepper]` is flagged. Write `[the peppers]` for the vegetable, even if there's one, and give the spice a name of its own, such as "black pepper".
 
+**A comma or "to"** begins a note, as in `[100 ml milk, warm]`, unless only describing words come before it, as in `[100 g cold, unsalted butter]`, `[2 medium to large eggs]` or `[200 g ready to roll icing]`. After any other word it ends the name with no notice, so `[100 g dark, bitter chocolate]` is listed as "100 g dark". Leave that comma out. The describing words are:
+- large, extra-large, small, medium, big, extra, mini, jumbo, thick, thin, whole, fresh, frozen, ripe, lean, boneless, skinless, bone-in, skin-on and free-range
+- cold, ice-cold, cool, warm, hot, lukewarm, plain, good, good-quality, organic, ready, firm, raw, salted and unsalted
+- a size such as "3 cm", a word such as "heaped" or "packed", the word after such a "to", and the words of preparation below
+
 **Words of preparation** at the end of a name are a note. Put a comma before any that aren't here, or they're listed as part of the name, and the wrong word may be made plural, or none. These are known:
 - baked, beaten, blanched, boiled, bruised, chilled, chopped, cleaned, cooked, cooled, cored, cracked, crumbled, crushed, cubed, defrosted, deseeded, deveined, diced, divided, drained, dried, flaked, fried, grated, grilled, ground, halved, hulled, juiced, julienned, mashed, melted, minced, peeled, pitted, poached, pureed, puréed, quartered, rinsed, roasted, scrubbed, seeded, separated, shaved, shelled, shredded, sieved, sifted, skinned, sliced, smashed, snipped, soaked, softened, split, squeezed, steamed, stoned, thawed, toasted, torn, trimmed, warmed, washed, whipped, whisked, zested
 - beside one of those: coarsely, diagonally, evenly, finely, freshly, gently, lightly, loosely, roughly, slightly, thickly, thinly, very, well, fine, thin, hard, soft, up, crosswise, lengthways, lengthwise, "and", "&", "or" and "then"

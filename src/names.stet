@@ -42,6 +42,13 @@ const adjectives = measure.word_set(
     + "boneless skinless bone-in skin-on free-range"
 )
 
+// These describe a food too, if they come before it. After it they may be any note, as in "milk,
+// warm" or "cheddar, a good one".
+const qualities = measure.word_set(
+  "cold cool warm hot lukewarm ice-cold plain good good-quality organic ready extra-large "
+    + "firm raw salted unsalted"
+)
+
 // These speak of some part of an ingredient, and don't say of which.
 const stand_ins: List<Text> = [
   "that", "this", "those", "these", "all", "it", "them", "rest", "remainder", "remaining", "other",
@@ -86,12 +93,34 @@ pub fn looks_plural(word: Str) -> Bool { singular(word) != word }
 
 fn describes(word: Str) -> Bool { is_adjective(word) or preparation.is_known(word) }
 
+// Returns the position of the first word that doesn't just describe what follows. A description
+// takes in a "to" and the word after it, as in "medium to large" or "ready to roll".
+fn description_end(words: [Str]) -> Size? {
+  var after_link: Size? = none
+  for at in sizes.other_words(words) {
+    word = words[at].trim_suffix(",").lower_ascii()
+    if word == "to" and at > 0 and not words[at - 1].ends_with(",") {
+      after_link = at + 1
+    } else if at != after_link
+        and not (describes(word) or qualities.has(word) or units.is_fill(word)) {
+      return at
+    }
+  }
+
+  none
+}
+
+// Returns true if the food is still to come after these words.
+pub fn is_before_name(text: Str) -> Bool {
+  spaced = text.replace(",", " ")
+  description_end(spaced.words().list()) is none
+}
+
 // Returns the size of the words at the start of the text that only describe what follows. In "large
 // (6 oz) steaks" or "2 to 3 cm piece" the noun is still to come, so no note begins among them.
 fn description_size(text: Str) -> Size {
   words = text.split(' ').list()
-  end = sizes.other_words(words).first_where(at => not describes(words[at].trim_suffix(",")))
-    else return 0
+  end = description_end(words) else return 0
   if end == 0 or note_starts.has(" {words[end]} ") { return 0 }
 
   // No noun is to come in "dried (optional)".
@@ -114,9 +143,10 @@ pub fn without_note(words: Str) -> Str {
   if unprepared == 0 { name } else { name[..unprepared] }
 }
 
-// Returns true if the words have no noun, like those that follow "4 cloves" in "4 cloves crushed".
+// Returns true if the words have no noun, like those that follow "4 cloves" in "4 cloves crushed"
+// or "4 cloves crushed to a paste".
 pub fn is_only_note(words: Str) -> Bool {
-  preparation.strip(without_note(words).words().list()).is_empty()
+  preparation.strip(without_note(words.cut_text(" to ").0).words().list()).is_empty()
 }
 
 // Returns true if the words only describe something, as "large" and ", lightly packed" do.

@@ -1986,3 +1986,8 @@ test "nor does a second measure part the food from the word that describes it" {
   word = each(describing_words + ["medium to large"])
   expect doubled("[1 cup {word} (90 g) oats]").to_buy() == "2 cups {word} oats (180 g)"
 }
+
+test "a to still begins a note if no food comes after it" {
+  expect_counted("", "clove", "cloves", note: " crushed to a paste")
+  expect doubled("[1 tsp dried{each(" to taste", ", to your taste")}]").to_buy() == "2 tsp dried"
+}

@@ -77,7 +77,7 @@ fn read_measure(text: Str) -> (Measure, Size)? {
 // Returns none if a measure between these words may be of something else, as it is in "milk, or
 // cream (200 ml)" and "flour plus extra (30 g)".
 fn place_between(before: Str, after: Str, first: Unit) -> Place? {
-  if names.only_describes(before.trim_prefix(" of")) { return :before_name }
+  if names.is_before_name(before.trim_prefix(" of")) { return :before_name }
 
   name = names.without_note(before)
   lower = name.lower_ascii()
