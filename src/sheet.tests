@@ -1991,3 +1991,14 @@ test "a to still begins a note if no food comes after it" {
   expect_counted("", "clove", "cloves", note: " crushed to a paste")
   expect doubled("[1 tsp dried{each(" to taste", ", to your taste")}]").to_buy() == "2 tsp dried"
 }
+
+test "a choice of two counts is flagged, but a range or a choice of sizes isn't" {
+  sheet = doubled(
+    "Add [1 large or 2 small onions], [1 large (or two small) leek], [1 or 2 small chillies] and [2 large or medium eggs]."
+  )
+  expect sheet.step().starts_with("Add 1 large or 2 small onions, 1 large (or two small) leek, 2-4")
+  expect sheet.listed() == ["2-4 small chillies", "4 large or medium eggs"]
+  expect sheet.said() == ["1 large or 2 small onions", "1 large (or two small) leek"].map(
+    words => "“{words}” isn't listed or scaled. Begin it with one plain amount."
+  )
+}
