@@ -2002,3 +2002,47 @@ test "a choice of two counts is flagged, but a range or a choice of sizes isn't"
     words => "“{words}” isn't listed or scaled. Begin it with one plain amount."
   )
 }
+
+test "a choice of two amounts is flagged, wherever the name stands" {
+  first = each("1 large", "two fresh", "1-2 big", "half a large", "1 x 800 g", "one 28-oz")
+  name = each("onions", "cans tomatoes")
+  for second in [
+    "2 small", "two", "about 3 medium", "2-3 small", "3 or 4 dried", "half a jumbo", "a whole",
+    "200 g small", "200-300 g frozen", "2 x 400 g", "two 14-oz", "2 (14 oz)",
+  ] {
+    // One weight straight after another may be the same size in other units.
+    if second.starts_with("200") and first is "1 x 800 g" | "one 28-oz" { continue }
+
+    for words in [
+      "_ or {second} {name}",
+      "_ (or {second}) {name}",
+      "_, OR {second}, {name}",
+      "_ {name} or {second}",
+    ] {
+      expect is_refused(words.replace("_", first))
+    }
+  }
+}
+
+test "so is one that has some other link than or" {
+  words = each("1 large (_) leek", "1 large, _ leeks", "1 large/_ leeks", "1 large to _ leeks")
+  expect is_refused(words.replace("_", each("2 small", "two small", "2-3 small")))
+}
+
+test "a choice of sizes or of kinds is no second amount" {
+  rest = each(
+    "large or medium leeks",
+    "(1 or 2 lb) trout",
+    "x 6 or 8 inch tortillas",
+    "large (size 1 or 2) eggs",
+    "(400 g or 14 oz) cans beans",
+    "cans beans (400 g, or 14 oz)",
+    "packs tortillas (8 or 10)",
+    "(6 rib) racks of lamb",
+    "leeks or a similar vegetable",
+    "steaks, thick or 200 g each",
+    "leeks, whole or 2 cm thick",
+  )
+  sheet = doubled("[3 {rest}]")
+  expect sheet.step() == "6 {rest}" and sheet.said().is_empty()
+}
