@@ -82,8 +82,9 @@ Any other measure needs "of", as in `[1 tub of cream]`. Without it, the last wor
 - a weight, a volume or a number of sticks anywhere after the first amount, even in a note, as in `[1 cup flour, about 120 g]` or `[half the butter (1 stick)]`
 - an amount after "plus", "and", "+" or "&", as in `[2 eggs plus 1 yolk]` or `[1 can tomatoes plus 100 ml water]`
 - a count straight after a parenthesis, a comma or "or", as in `[500 g potatoes, about 4]` or `[1 onion or 2 shallots]`. That leaves out "one at a time", "2 each", "2 per person" and what a container holds, as in `[1 pack tortillas (8)]`
+- the other half of a choice, even before the name or in a mark that counts cans, as in `[1 large or 2 small onions]`, `[2 small or a large leek]` or `[1 can tomatoes or 400 g fresh]`. After the name, "or a" counts only before a word such as "large", so `[2 leeks or a big onion]` is flagged, but `[2 leeks or an onion]` isn't. `[2 (400 g or 14 oz) cans]` has one size, and any other count before the name is flagged only if a word such as "small" follows it, as in `[1 large (2 small) leek]`
 
-Any other number stays as you wrote it, with no notice, as in `[1 lemon, cut into 8 wedges]`. So does **a size**. A weight or a volume is a size if:
+Any other number stays as you wrote it, with no notice, as in `[1 lemon, cut into 8 wedges]`. So does **a size**. Unless it's half of a choice, a weight or a volume is a size if:
 - "each" follows it, as in `[2 salmon fillets (150 g each)]`
 - it stands between a bare count and the name, as in `[4 (6 oz) steaks]`. Only a common word such as "large" or "boneless" may come before it
 - the mark counts cans, tins, jars, bottles, bags, packs, packets, sachets or blocks, as in `[1 can tomatoes (400 g)]`

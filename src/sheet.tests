@@ -2046,3 +2046,5 @@ test "a choice of sizes or of kinds is no second amount" {
   sheet = doubled("[3 {rest}]")
   expect sheet.step() == "6 {rest}" and sheet.said().is_empty()
 }
+
+expect doubled("[parsley or a fresh herb] [90 g cod or a thick white fish]").said().is_empty()

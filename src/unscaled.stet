@@ -35,8 +35,11 @@ const after_other_numbers: List<Text> =
 // These may come between a count and its name, as in "2 x 400 g tins" or "2 of the 6 oz steaks".
 const name_links: List<Text> = ["x", "×", "of", "the", "remaining", "reserved"]
 
-// `rest` is what follows the mark's first amount, which is in `unit`.
-pub fn has_second_amount(unit: Unit, rest: Str) -> Bool {
+// `rest` is what follows the mark's first amount, which is in the unit `first`. If the mark has no
+// amount of its own, `rest` is read as if it followed a bare count.
+pub fn has_second_amount(first: Unit?, rest: Str) -> Bool {
+  unit = first else units.item
+  is_counted = first is not none and not unit.is_bulk()
   terms = read_terms(rest)
   name_start = if unit.is_bare_count() { find_name(terms) else 0 } else { 0 }
   for at, term in terms {
@@ -52,7 +55,7 @@ pub fn has_second_amount(unit: Unit, rest: Str) -> Bool {
         and (is_added or at >= name_start and not counts_containers(unit, rest))
     }
 
-    if is_second { return true }
+    if is_second or is_choice(terms, at, at < name_start, is_counted) { return true }
   }
 
   false
@@ -61,9 +64,42 @@ pub fn has_second_amount(unit: Unit, rest: Str) -> Bool {
 // Returns true if the count at `at` says how many there are, as in "potatoes (3-4)" or "1 onion or
 // 2 shallots", and not how they're cut or shared out.
 fn is_own_count(terms: [Term], at: Size) -> Bool {
+  counts_things(terms, at) and follows(before_amount(terms, at), ["(", ",", "or"])
+}
+
+// Returns the terms that come before the one at `at`, or before the range that it ends.
+fn before_amount(terms: [Term], at: Size) -> [Term] {
   is_top_of_range = terms[..at].last_items(2) is [:count, link] and link.is_one_of(range_links)
-  counts_things(terms, at)
-    and follows(terms[..if is_top_of_range { at - 2 } else { at }], ["(", ",", "or"])
+  terms[..if is_top_of_range { at - 2 } else { at }]
+}
+
+// Returns true if the term at `at` is the other half of a choice, even where a size may stand, as
+// in "1 large or 2 small onions" or "1 can tomatoes or 400 g fresh".
+fn is_choice(terms: [Term], at: Size, is_before_name: Bool, is_counted: Bool) -> Bool {
+  if terms[at] is :word(_) { return false }
+
+  (before, after) = (before_amount(terms, at), terms[at + 1..])
+  is_described = after.first() is some(:word(next)) and names.is_adjective(next)
+  if not follows(before, ["or"]) {
+    return terms[at] is :count
+      and is_before_name
+      and is_described
+      and follows(before, ["(", ",", "/", "to"])
+  }
+
+  is_amount = match (terms[at], after) {
+    (:count, [:bulk, ..] | [:word("x" | "×"), :bulk, ..]) => true
+    (:count, [:word("x" | "×"), ..]) => is_before_name
+    (:count, _) => counts_things(terms, at)
+    (:article, _) => is_counted and (is_before_name or is_described)
+    (:share, _) => is_counted and is_described
+    // "400 g or 14 oz" is one size.
+    else => before.last_where(
+      term => term is not :word("or" | "," | "(") and not term.is_one_of(hedges)
+    ) != :bulk
+  }
+
+  is_amount and not leads_to_each(after)
 }
 
 pub fn begins_with_count(text: Str) -> Bool {
@@ -89,7 +125,7 @@ fn counts_things(terms: [Term], at: Size) -> Bool {
 // to, as in "the type 1 flour", but not in "the juice of 1 lemon".
 pub fn reference_hides_amount(rest: Str) -> Bool {
   terms = read_terms(rest)
-  has_second_amount(units.item, rest) or any at in 0..terms.size {
+  has_second_amount(none, rest) or any at in 0..terms.size {
     terms[at] is not :word(_) and follows(terms[..at], ["of", "from"])
   }
 }
