@@ -2048,3 +2048,10 @@ test "a choice of sizes or of kinds is no second amount" {
 }
 
 expect doubled("[parsley or a fresh herb] [90 g cod or a thick white fish]").said().is_empty()
+
+test "half a potato isn't half of the potatoes" {
+  step = "Peel [8 potatoes]. Grate [1 of the potatoes]. Mash [3 of the potatoes]. Boil [the remaining potatoes]."
+  expect shown_for(step, 2).1
+    == "Peel 4 potatoes. Grate ½ of one of the potatoes. Mash 1½ of the potatoes. Boil the remaining potatoes (2)."
+  expect shown_for(step, 4).1.contains("Grate 1 of the potatoes.")
+}
