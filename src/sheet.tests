@@ -1,5 +1,8 @@
 // Everyday wording, from what the cook types to what the card says.
 import ./card
+import ./fraction { Fraction }
+import ./marks
+import ./measure
 
 // Returns the sheet of a step that's written for 4.
 fn for_servings(step: Str, servings: Servings) -> Sheet {
@@ -2054,4 +2057,40 @@ test "half a potato isn't half of the potatoes" {
   expect shown_for(step, 2).1
     == "Peel 4 potatoes. Grate ½ of one of the potatoes. Mash 1½ of the potatoes. Boil the remaining potatoes (2)."
   expect shown_for(step, 4).1.contains("Grate 1 of the potatoes.")
+}
+
+// "½ of the potatoes" is a share, to a cook and to the editor alike.
+fn reads_as_share(words: Str) -> Bool { marks.read(words).meaning is :portion(:of_total(_)) }
+
+test "a scaled count never reads as a share, in a step or in a notice" (
+  total: Few,
+  taken: Few,
+  servings: Few,
+) {
+  name = each("plums", "eggs")
+  whole = each("of the", "Of The", "of those", "of the remaining") + " {name}"
+  sheet = for_servings("[{total + 1} {name}] [{taken} {whole}]", servings)
+  shown = sheet.steps[0][3].words
+  count = (measure.read(shown) else panic("it begins with a count")).0.amount
+  expect not reads_as_share(shown)
+  expect shown.ends_with(" of one {whole}") == count.is_below(Fraction.of(1))
+
+  for message in sheet.said() {
+    if message.cut_text(" is left over") is (left, some(_)) {
+      expect not reads_as_share(left)
+    } else {
+      expect message.starts_with("“{shown}”")
+    }
+  }
+}
+
+test "a share that I wrote, or an amount that has its unit, gets no more words" {
+  (total, words, shown) = each(
+    ("8", "1/4 of the plums", "1/4 of the plums (1)"),
+    ("2", "half of the plums", "half of the plums (½)"),
+    ("2 cups", "1 cup of the plums", "½ cup of the plums"),
+    ("2 dozen", "1 dozen of the plums", "½ dozen of the plums"),
+    ("2", "the other 1 plum", "the other ½ plum"),
+  )
+  expect for_servings("[{total} plums] [{words}]", 2).steps[0][3].text() == shown
 }
