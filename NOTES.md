@@ -16,7 +16,7 @@
 8. An amount that I marked is scaled whole, or I'm told that it isn't.
 9. Taking a portion of an earlier amount never adds to what I have to buy.
 10. A portion is never taken from one ingredient when its words fit another just as well.
-11. Scaling a mark changes its amounts, their units and the ending of the thing that's counted, and none of my other words.
+11. Scaling a mark changes its amounts, their units and the ending of the thing that's counted, and none of my other words. The "of one" of "½ of one of the potatoes" is part of the amount.
 12. I'm never shown one ingredient's amount as the amount of a mixture.
 13. Adding more of an ingredient never clears the reminder for something that I set aside.
 14. Every ingredient that I mark is named on the card above the method, or has a notice.
@@ -75,6 +75,7 @@
 - A rest that has no amount is "the rest" in the side panel and in a notice. It still has to be used.
 - If the servings are a range, the first number is the servings. The second is scaled with it to the nearest whole number, halves up, and is left out if the two meet.
 - Where a count would come straight before another figure, on the list or in a scaled step, an "x" goes between them, as in "2 x 400 g cans". At the original servings a step keeps my words.
+- A bare count under one gets "of one" before "of the", "of those" and the like, in a scaled step and in a notice of what's left over. That notice still says "½ of the lemon" if there's just the one.
 - When the count on a "Makes" line moves to or from one, the thing that's counted gets its ending, as in a mark. For a range, that's the second number. A unit such as "kg" or "dozen" gets none, and a "Serves" line keeps its words.
 - The editor always shows the amounts as written. Editing the "Serves" line says what they're for, and scales nothing.
 - A card is saved even if there are notices, and lists them under "To check". Each save replaces the card, unless a link makes it the recipe's own file.

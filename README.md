@@ -20,6 +20,7 @@ The first line that begins with `#` is the title, and the first like `Serves 4` 
 | `[1 onion, chopped]`, `[1 onion finely chopped]` | add a note, which isn't listed |
 | `[a 400 g can of tomatoes]`, `[a 3 cm piece of ginger]` | count something of a size, as in "2 x 400 g cans" |
 | `[half the sugar]`, `[half sugar]`, `[two thirds of the milk]`, `[50 g of the sugar]` | take a portion of an amount that you gave earlier |
+| `[1 of the potatoes]` | take that many, which may scale to "½ of one of the potatoes" |
 | `[the remaining flour]`, `[half the remaining flour]`, `[the other two eggs]` | take from what's left |
 | `[the remaining two thirds of the sugar]`, `[the last third of the sugar]` | take that share of the total from what's left |
 | `[half of 200 g sugar]` | give the total and take a portion at once |
@@ -148,7 +149,7 @@ The proofs begin once your words have been read into marks, and end before amoun
 - Eggs aside, an amount isn't rounded if it and all its portions already fit one of its unit's friendly fractions. Otherwise the friendliest fraction that keeps them all within 4% is used, if there is one. Which fractions a unit has is only tested, and so is the choice for a range.
 - The second number of a range of servings is the nearest whole number, halves up, and is never below the first.
 - Scaling changes no word of a step outside its brackets, nor a mark that's read as a time or a temperature.
-- Inside a mark, scaling replaces what was read as the amount and as any second measure, and may add an "x" after each. It changes one other word at most, and that only after a bare count. That this word is the noun, and gets the right ending, is only tested.
+- Inside a mark, scaling replaces what was read as the amount and as any second measure, and may add an "x" after each, or "of one" after a bare count that's under one. It changes one other word at most, and that only after a bare count. That this word is the noun, that it gets the right ending, and that "of one" is added where it's needed, are only tested.
 - Changing the servings never changes your text. Back at the original servings, the list, the steps and the notices are the same as if you'd never left, and each mark has the words that were read from it.
 
 **Eggs in a scaled recipe.** These rules rest on a check that's made on every call.

@@ -159,7 +159,8 @@ fn Cook.tidy_up(edit self) {
       @expect_close(left, bowl.left.times(bowl.scale), bowl.food)
       unit = (measure.read("1 {bowl.food.unit}") else panic("it's a measure")).0.unit
       amount = measure.Measure { amount: left, unit }.write()
-      @notices.push((step, "{amount} of the {bowl.food.name} is left over"))
+      link = if bowl.food is :trout and left.is_below(Fraction.of(1)) { " of one" } else { "" }
+      @notices.push((step, "{amount}{link} of the {bowl.food.name} is left over"))
     }
   }
 

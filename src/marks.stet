@@ -453,20 +453,24 @@ spec fn is_trimmed_from(trimmed: [u8], text: [u8]) -> Bool {
 pub fn Mark.with_amount(self, amount: Quantity) -> Text {
   require @amount() is not none
 
-  // All that's new is each measure, any "x" after it, and the noun's ending.
+  // All that's new is each measure, any "x" or "of one" after it, and the noun's ending.
   claim @quantity.0 <= @words.size and @quantity.1 <= @words.size
   claim any following: Text {
-    @keeps_following(following, amount) and any link in ["", " x"] {
-      is_trimmed_from(
-        result,
-        @words[..@quantity.0].trim_end() + " " + amount.write_start() + link + following,
-      )
+    @keeps_following(following, amount) and any link in ["", " x", " of one"] {
+      (link != " of one" or amount.most().is_part_of_one())
+        and is_trimmed_from(
+          result,
+          @words[..@quantity.0].trim_end() + " " + amount.write_start() + link + following,
+        )
     }
   }
 
   before = @words[..@quantity.0].trim_end()
   rest = @following_for(amount)
-  "{before} {amount.write_start()}{amount.first().separator(rest)}{rest}".trim_start()
+  is_of_one =
+    amount.most().is_part_of_one() and after(rest, "of") is some(whole) and is_reference(whole)
+  link = if is_of_one { " of one" } else { amount.first().separator(rest) }
+  "{before} {amount.write_start()}{link}{rest}".trim_start()
 }
 
 // True if these are the words that follow the first measure, with this amount's second in them.

@@ -194,6 +194,11 @@ pub fn Measure.separator(self, next: Str) -> Str {
   if @unit == units.item and numbers.starts_number(next.trim_start()) { " x" } else { "" }
 }
 
+// Such a count needs "of one" before "of the", since "½ of the potatoes" would be read as a share.
+pub fn Measure.is_part_of_one(self) -> Bool {
+  @unit == units.item and not @amount.is_zero() and @amount.is_below(Fraction.of(1))
+}
+
 pub fn Measure.write_in_own_unit(self) -> Text {
   count = @count_in(@unit)
   name = if Fraction.of(1).is_below(count) { @unit.plural } else { @unit.singular }

@@ -1,5 +1,6 @@
 // Puts each problem in a recipe into words.
 import ./amounts { Amounts }
+import ./fraction { Fraction }
 import ./measure { Measure }
 import ./method
 import ./pantry { Flag, Pantry }
@@ -90,10 +91,8 @@ fn message(flag: Flag, recipe: Recipe, pantry: Pantry, amounts: Amounts) -> Text
       left = measure.write_share(pantry.batches[batch].share_left())
       "{left} of the {name} is left over, and never used."
     }
-    :left_over(batch) => {
-      left = amounts.left(batch).write_if_any() else "the rest"
-      "{left} of the {recipe.marks[pantry.batches[batch].mark].mark.name} is left over, and never used."
-    }
+    :left_over(batch) =>
+      "{write_left(batch, recipe, pantry, amounts)} is left over, and never used."
     :never_used(marks) => {
       is_mixture =
         marks.any(at => pantry.uses[at]?.ingredient != pantry.uses[flag.mark]?.ingredient)
@@ -101,6 +100,19 @@ fn message(flag: Flag, recipe: Recipe, pantry: Pantry, amounts: Amounts) -> Text
       "set aside and never used again: the {name}. Use it as [the reserved {name}]."
     }
   }
+}
+
+fn write_left(batch: Size, recipe: Recipe, pantry: Pantry, amounts: Amounts) -> Text {
+  mark = recipe.marks[pantry.batches[batch].mark].mark
+  left = amounts.left(batch)
+  amount = left.write_if_any() else "the rest"
+  count = left.at(:second)
+  if not count.is_part_of_one() { return "{amount} of the {mark.name}" }
+
+  // "½ of the lemon" can't be misread if there's just the one.
+  plural = mark.name_for(Measure { ..count, amount: Fraction.of(2) })
+  is_only_one = plural != mark.name and amounts.divided(batch).at(:second).amount == Fraction.of(1)
+  if is_only_one { "{amount} of the {mark.name}" } else { "{amount} of one of the {plural}" }
 }
 
 fn write_scaled(excess: Quantity, batch: Size, pantry: Pantry, amounts: Amounts) -> Text {

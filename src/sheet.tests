@@ -1824,7 +1824,7 @@ test "the low end is raised only if the parts can't be whole otherwise" {
 test "the parts of a reserved range add up to it, even if they can't be whole" {
   step = "Reserve [half of 4-8 eggs]. Add [the remaining eggs], [1 of the reserved eggs] and [the reserved eggs]."
   expect shown_for(step, 2).1
-    .ends_with("(1-2), ½ of the reserved eggs and the reserved eggs (½-1½).")
+    .ends_with("(1-2), ½ of one of the reserved eggs and the reserved eggs (½-1½).")
   expect shown_for(step, 5).1
     .ends_with("(2-5), 2 of the reserved eggs and the reserved eggs (1-3).")
 }
@@ -2093,4 +2093,15 @@ test "a share that I wrote, or an amount that has its unit, gets no more words" 
     ("2", "the other 1 plum", "the other ½ plum"),
   )
   expect for_servings("[{total} plums] [{words}]", 2).steps[0][3].text() == shown
+}
+
+test "a notice gives part of one as a share only if there's just the one" {
+  (servings, left) = each(
+    (4, "¼ of the lemon"),
+    (8, "½ of one of the lemons"),
+    (2, "⅛ of one of the lemons"),
+    (16, "1 of the lemon"),
+  )
+  expect for_servings("[1 lemon] [three quarters of the lemon]", Servings(servings)).said()
+    == ["{left} is left over, and never used."]
 }
