@@ -30,7 +30,9 @@ const clause_words: List<Text> = [
 ]
 
 // These may come before a later thing in that list.
-const list_words: List<Text> = ["the", "about", "roughly", "a", "little", "some", "all", "of"]
+const list_words: List<Text> = [
+  "the", "about", "roughly", "a", "little", "some", "all", "rest", "remainder", "of",
+]
 
 pub spec fn last_of(group: Group) -> Int { group.marks.last() else 0 }
 

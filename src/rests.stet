@@ -6,16 +6,19 @@ import ./measure { next_word, word_set }
 import ./names
 import ./recipe { Placed, Recipe }
 
-// One of these comes just before a rest that's set aside. After any other word, as in "mix with
-// the rest and set aside", the rest may only be going into something.
+// `name` is the key of the name in "the rest of the cheese", and `after` is what follows that. If
+// the name is in brackets then `mark` is its mark, so that the cheese isn't set aside twice.
+data Rest { mark: Size, name: Text? = none, after: [Token] }
+
+// These may come just before a rest that's kept.
 const leads = word_set(
-  "aside back side later reserve reserving and , set setting put putting keep keeping leave "
+  "aside back side later reserve reserving set setting put putting keep keeping leave "
     + "leaving save saving hold holding chill chop cover grate place refrigerate slice store tip "
     + "transfer wrap"
 )
 
 // These end the name in "the rest of the cheese".
-const name_ends = word_set("aside back and , for to in into on with")
+const name_ends = word_set("aside back and , for to in into on with is can may should will")
 
 const full_stops = ascii_set(".!?")
 
@@ -77,13 +80,13 @@ fn find_portions(recipe: Recipe) -> Map<Size, Size> {
     for at, token in sentence {
       :mark(mark) = token else continue
       if is_portion(recipe.marks[mark].mark) { portions.push(mark) }
-      if recipe.marks[mark].has_brackets or not ends_with_lead(sentence[..at]) { continue }
+      if recipe.marks[mark].has_brackets { continue }
 
-      (rest, name) = read_rest(mark, sentence[at + 1..], recipe) else continue
-      portion = portions.last_where(
-        taken => name is not some(key) or fits(key, recipe.marks[taken].mark.key())
+      rest = Rest.read(mark, sentence[at + 1..], recipe) else continue
+      if not set_aside.has(rest.mark) or not rest.is_kept(sentence[..at]) { continue }
+      found[rest.mark] = portions.last_where(
+        taken => rest.name is not some(key) or fits(key, recipe.marks[taken].mark.key())
       ) else continue
-      if set_aside.has(rest) { found[rest] = portion }
     }
 
     portions.remove_range(0, earlier)
@@ -97,30 +100,33 @@ fn is_portion(mark: Mark) -> Bool {
   mark.meaning is :portion(_) | :fresh_share(..) | :misread(:vague_portion) or mark.is_reserved
 }
 
-fn ends_with_lead(tokens: [Token]) -> Bool {
-  tokens.last_where(token => token is not :word("all" | "of")) is some(:word(word))
-    and leads.has(word)
-}
-
-// Returns the mark that stands for a rest, and the key of the name that follows it, if any. In
-// "the rest of [the cheese]" that's the cheese's mark, which mustn't be set aside a second time.
-fn read_rest(mark: Size, after: [Token], recipe: Recipe) -> (Size, Text?)? {
+fn Rest.read(mark: Size, after: [Token], recipe: Recipe) -> Rest? {
   match after {
-    [:word("of"), :word("it" | "them"), ..] => (mark, none)
+    [:word("of"), :word("it" | "them"), ..] => Rest { mark, after: after[2..] }
     [:word("of"), :mark(named), ..] => {
       written = recipe.marks[named].mark
-      if written.meaning is :mention and not written.is_reserved {
-        (named, written.key())
-      } else {
-        none
-      }
+      if written.meaning is not :mention or written.is_reserved { return none }
+      Rest { mark: named, name: written.key(), after: after[2..] }
     }
     [:word("of"), ..] => {
       end = after.find_where(token => token is not :word(word) or name_ends.has(word))
         else after.size
-      (mark, names.key(asides.words_of(after[1..end]).join(" ").trim_prefix("the ")))
+      name = asides.words_of(after[1..end]).join(" ")
+      Rest { mark, name: names.key(name.trim_prefix("the ")), after: after[end..] }
     }
-    else => (mark, none)
+    else => Rest { mark, after }
+  }
+}
+
+// Returns true if the words on either side say that the rest is being kept. In "mix with the rest
+// and set aside", it's only going into something that is.
+fn Rest.is_kept(self, before: [Token]) -> Bool {
+  lead = before.last_where(token => token is not :word("all" | "of"))
+  lead is some(:word(word)) and leads.has(word) or match @after {
+    [:word("aside" | "is"), ..] | [_, :word("be"), ..] => true
+    [:word("for"), :word("later"), ..] | [:word("to"), :word("one"), ..] => true
+    [] | [:word("for"), ..] => lead is some(:word("and" | ","))
+    else => false
   }
 }
 

@@ -138,6 +138,20 @@ test "the rest is of the last portion before it, or of the last that it names" {
     == "Add the reserved {name} ({amount})."
 }
 
+test "any word may come before it if the words that follow keep it" {
+  words = each(
+    " and lay _ aside",
+    " and push _ to one side",
+    ", and freeze _ for later",
+    "; _ can be set aside",
+    ". _ is for later",
+    ", and reserve [1 egg] and _",
+  )
+  method = "Add [150 g of the cheese]{words}.\nAdd [the reserved cheese]."
+  rest = each("the rest", "the rest of it", "the rest of the cheese", "the rest of [the cheese]")
+  expect outcome(method.replace("_", rest)).last() == "Add the reserved cheese (50 g)."
+}
+
 test "any other rest is prose" {
   method = each(
     "Add [half the cheese]. Stir. Set the rest aside.",
@@ -147,6 +161,7 @@ test "any other rest is prose" {
     "Mix [half the cheese] with the rest and set aside.",
     "Melt [half the cheese], add the remainder and set aside.",
     "Melt [half the cheese] and set aside. Put the rest in the sauce.",
+    "Reserve [half the cheese], and the rest goes in the sauce.",
     "Melt [half the cheese] and set the restaurant's pan aside.",
   )
   other = method.replace("the re", "the ore")
