@@ -1897,6 +1897,14 @@ test "it's the sugar in a mixture only until that's used" {
   expect waiting.said().is_empty()
 }
 
+test "a share of the mixture uses it, under either name" {
+  name = each("egg", "sugar")
+  sheet = doubled(
+    "Whisk [2 eggs] with [all of 100 g sugar] and set aside. Add [half the {name} mixture], [the reserved sugar] and [the remaining {name} mixture]."
+  )
+  expect sheet.said() == ["“the reserved sugar” {all_used}"]
+}
+
 test "a whole amount that's set aside unmixed is the reserved one too" {
   kept = each("Sift [50 g sugar] and set aside.", "Reserve [some sugar].")
   mixed = each("[100 g sugar]", "[all of 100 g sugar]")
