@@ -328,9 +328,10 @@ fn Pantry.spend(edit self, batch: Size, at: Size) {
 // Returns true if the batch has gone in with its mixture, and the mark doesn't speak of that. For
 // "the reserved sugar", it's enough that some has been used as "the sugar mixture".
 fn Pantry.is_spent_for(self, batch: Size, mark: Mark) -> Bool {
-  Batch { ingredient, mixture, is_mixed_in, spent_by, .. } = @batches[batch]
-  is_used = spent_by is not none or mark.is_reserved and is_mixed_in and mixture is not none
-  is_used and not @calls_mixture(ingredient, mark)
+  kept = @batches[batch]
+  is_shared_out = kept.is_mixed_in and kept.mixture is some(named) and named > kept.mark
+  is_used = kept.spent_by is not none or mark.is_reserved and is_shared_out
+  is_used and not @calls_mixture(kept.ingredient, mark)
 }
 
 fn Pantry.apply(edit self, at: Size, mark: Mark, is_set_aside: Bool) -> Use {

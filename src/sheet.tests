@@ -1905,6 +1905,13 @@ test "a share of the mixture uses it, under either name" {
   expect sheet.said() == ["“the reserved sugar” {all_used}"]
 }
 
+test "but not the new mixture that it goes into" {
+  sheet = doubled(
+    "Sift [100 g sugar]. Whisk [2 eggs] with [all the sugar mixture] and set aside. Add [the reserved sugar]."
+  )
+  expect sheet.said().is_empty()
+}
+
 test "a whole amount that's set aside unmixed is the reserved one too" {
   kept = each("Sift [50 g sugar] and set aside.", "Reserve [some sugar].")
   mixed = each("[100 g sugar]", "[all of 100 g sugar]")
