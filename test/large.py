@@ -12,6 +12,7 @@ BATTERS = 100
 HALVINGS = 100
 SAUCES = 100
 YOLKS = 100
+STEWS = 100
 HUGE = 10**40
 
 lines = ["# Feast", "Serves 4", f"Weigh [{HUGE} g salt] and [1 cup sugar]."]
@@ -29,6 +30,11 @@ for number in range(BATTERS):
     name = f"batter{number}"
     lines.append(f"Weigh [100 g {name}]. Whisk [half {name}], and add [half {name} mixture].")
     lines.append(f"Add [the remaining {name} mixture], [the remaining {name}] and [{name}].")
+for number in range(STEWS):
+    fat, meat = f"fat{number}", f"meat{number}"
+    lines.append(f"Take [100 g cold, plain {fat}]. Rub in [20 g of the {fat}].")
+    lines.append(f"Brown [500 g {meat}] in [half the {fat}] and set aside, reserving the rest.")
+    lines.append(f"Add [the reserved {fat}], then [the {meat} mixture].")
 for number in range(FILLINGS):
     name = f"filling{number}"
     lines.append(f"Weigh [100 g {name}], and set aside [a third of the {name}].")
@@ -73,6 +79,8 @@ assert f"- {2 * HUGE // 1000}-{6 * HUGE // 1000} kg rice".replace(" ", "") in ""
 assert f"- 4-6 tbsp oil{SAUCES - 1}, divided\n- 2 cups milk{SAUCES - 1} (500 g), divided\n" in card
 assert " ".join(card.split()).count("(up to 2 tbsp)") == SAUCES
 assert f"- {2 * HUGE}-{6 * HUGE} yolks".replace(" ", "") in "".join(card.split())
+assert f"- 200 g cold, plain fat{STEWS - 1}, divided\n" in card
+assert " ".join(card.split()).count("(60 g), then the meat") == STEWS
 assert "1½ yolks" not in " ".join(card.split()) and "(0" not in card
 assert "mixture (" not in " ".join(card.split())
 assert "To check" not in card
