@@ -172,6 +172,9 @@ pub type Pantry {
   }
 
   claim every batch in @batches { batch.settled is none or batch.total is :twin(..) }
+  claim every batch in @batches {
+    batch.source is :reserved(_) or not batch.is_mixed_in and batch.spent_by is none
+  }
 
   // There's one ingredient for each name, and they're in the order of their first marks.
   claim every at, ingredient in @ingredients {
@@ -317,6 +320,8 @@ fn Pantry.spend_mixtures(edit self, at: Size, use: Use) {
 
 // Whatever was set aside again from the batch is spent with it.
 fn Pantry.spend(edit self, batch: Size, at: Size) {
+  proved require @batches.get(batch)?.is_mixed_in == true
+
   @batches[batch].spent_by = at
   for reserve in @ingredients[@batches[batch].ingredient].reserves {
     if @batches[reserve].source is :reserved(parent) and @batches[reserve].spent_by is none {
@@ -405,14 +410,38 @@ fn Pantry.apply(edit self, at: Size, mark: Mark, is_set_aside: Bool) -> Use {
         @take_portion(ingredient, part, at, portion)
       }
     }
-    :rest_after(portion) => {
-      some(Use { ingredient, batch: some(batch), portion: some(_) }) =
-        @uses[portion] else fail Problem.no_amount
-      if @is_spent_for(batch, mark) { fail Problem.nothing_left }
-      @take_portion(ingredient, batch, at, :of_rest(Fraction.of(1)))
-    }
+    :rest_after(portion) => @take_rest_after(portion, at, mark)
     :misread(reason) => fail Problem.misread(reason)
   }
+}
+
+// Takes what's left of the batch that the mark at `portion` took from.
+fn Pantry.take_rest_after(edit self, portion: Size, at: Size, mark: Mark) -> Use {
+  proved require @is_next(at, mark) and @has_no_new_user() and mark.meaning is :rest_after(_)
+  claim @has_ingredients_of(old self)
+  claim if fails problem { problem.is_refusal() and problem is not :too_much(..) }
+  claim if succeeds {
+    portion < at
+      and @uses[portion]?.batch == result.batch
+      and has_amount(@batches, at, mark, result)
+      and is_in_stock(result, at, @ingredients, @batches)
+      and @is_picked_up_by(result, mark)
+  }
+
+  // It takes all that's left.
+  claim if succeeds {
+    result.batch is some(number)
+      and @batches[number].share_for(at, result)
+        == ratio(1, 1).times((old @batches)[number].division.rest())
+  }
+
+  some(Use { ingredient, batch: some(batch), portion: some(_) }) =
+    @uses[portion] else fail Problem.no_amount
+  if @batches[batch].spent_by is not none and @batches[batch].mixture is none {
+    fail Problem.nothing_left
+  }
+
+  @take_portion(ingredient, batch, at, :of_rest(Fraction.of(1)))
 }
 
 // Returns true if what reads as a new ingredient is a part of an earlier one.
@@ -639,6 +668,9 @@ fn Pantry.mention(edit self, ingredient: Size, at: Size, mark: Mark) -> Use {
 // Returns the set-aside batches that the mark's words point to, as "reserved" or "melted" may.
 fn Pantry.kept_as(self, ingredient: Size, mark: Mark) -> List<Size> {
   claim every batch in result { @batches.get(batch)?.ingredient == ingredient }
+  claim if not mark.is_reserved and names.without_treatment(mark.key()) is none {
+    result.is_empty()
+  }
 
   key = mark.key()
   if names.without_treatment(key) is not none and not @by_key.has(key) {
@@ -739,6 +771,8 @@ fn Pantry.kept_batch_for(self, ingredient: Size, mark: Mark, portion: Portion) -
 fn Pantry.batch_for(self, ingredient: Size, mark: Mark, portion: Portion) -> Size {
   claim if succeeds { @batches.get(result)?.ingredient == ingredient }
   claim if fails problem { problem is :no_amount }
+  claim if succeeds { not @is_spent_for(result, mark) }
+  claim if succeeds and @batches[result].is_mixed_in { @kept_as(ingredient, mark).has(result) }
 
   Ingredient { batches, reserves, .. } = @ingredients[ingredient]
   if mark.is_remainder
@@ -784,6 +818,7 @@ fn Pantry.batch_to_mix(self, ingredient: Size, mark: Mark, portion: Portion) -> 
 fn Pantry.mixture_from(edit self, batch: Size, at: Size, is_of_rest: Bool) -> Size {
   claim batch < (old @batches).size
     and @batches.get(result)?.ingredient == (old @batches)[batch].ingredient
+  claim @batches.get(result)?.mixture is not none
   claim @has_ingredients_of(old self) and @set_aside == old @set_aside
 
   is_whole = @batches[batch].mixture is not none or @batches[batch].takers.is_empty()
@@ -869,6 +904,12 @@ fn Pantry.take_portion(
   portion: Portion,
 ) -> Use {
   proved require at == @uses.size and @has_no_new_user()
+
+  // Once a mixture has been used, a portion in it gives only shares of that, which have no amount.
+  proved require if @batches.get(batch) is some(kept) {
+    kept.spent_by is none or kept.mixture is not none
+  }
+
   spec from = (old @batches)[batch]
   claim every aside in @set_aside {
     if aside.used_by == at { fits(Use { ingredient, batch }, aside, @batches) }
