@@ -51,7 +51,7 @@
 - A number with a comma is flagged, and is neither listed nor scaled. So is one with a no-break or thin space between its figures, though anywhere else in a mark that's a plain space. A lone "c" is Celsius, and not a cup.
 - In a mark that begins with no amount, a number in the name is flagged, unless it's in words and is joined to the name, as in "three-cheese blend", or is the five of "five spice". "A" counts as one after "of", "from", "plus" or "and".
 - If the words that set something aside name no mark and no rest, they mean the marks just before, which count as used when any one of them is. A sentence that begins with "grease" or "line" sets aside only the marks that it names, as in "and set aside [50 g sugar]".
-- An unmarked rest that's set aside is coloured as a mark is, and has no amount in its step. It's what's left of the very amount that its portion came from, even if that's a reserve or a mixture.
+- An unmarked rest that's set aside is coloured as a mark is, and has no amount in its step. It's what's left of the very amount that its portion came from, even if that's a reserve or a mixture. It's set aside by itself, and never with the marks before it.
 - A bare name such as `[salt]` always means some more. It uses nothing that was set aside, and adds "+ extra" once to a measured item. Only the words in the brackets count, so "the [butter]" is bare. More of something that's made along the way is made too.
 - Only a mark uses something again. A portion that's set aside needs a mark that says which part is meant, as "the reserved sugar" does. A word such as "melted" does so only if that portion's own words have the verb, as in "melt it and set aside" or "set it aside to melt". "Mixture" does so if it was set aside with another ingredient, or after "mix".
 - A share of "the flour mixture" has no amount in a step, the side panel or a notice, and doesn't make the flour "divided". A notice of too much, or of some left over, gives a share of the mixture. Once a share is taken, the rest has no amount either, even as "the remaining flour".

@@ -106,7 +106,7 @@ A length between a count and the name, or in parentheses, is a size too. Write `
 A sentence that begins with "grease" or "line" sets aside only the marks that it names, so `Line a tin, then melt [100 g butter] and set aside` gives no reminder. Mentioning a whole amount that was set aside clears its reminder, but doesn't use it up. So after `sift [100 g sugar] and set aside`, `[the reserved sugar]` can be written twice with no notice.
 
 **An unmarked "the rest" or "the remainder"** that's set aside is what's left after the last portion before it, in its own sentence or else in the one before, which may end the step before. Here a sentence ends at ".", "!" or "?". If nothing is left, or that portion is flagged, nothing is set aside.
-- It has to come straight after the words that set it aside, or after set, put, keep, leave, save or hold, or after chill, chop, cover, grate, place, refrigerate, slice, store, tip, transfer or wrap. Or it may come straight before "aside", "to one side", "for later", "is" or "can be", or end a list of things that are set aside. So `wrap the rest and set aside` counts, but `add the rest and set aside` doesn't.
+- It has to come straight after the words that set it aside, or after set, put, keep, leave, save or hold, or after chill, chop, cover, grate, place, refrigerate, slice, store, tip, transfer or wrap. Or it may come straight before "aside", "to one side", "for later", "is" or "can be", or end a list of things that are set aside. So `wrap the rest and set aside` counts, but `add the rest and set aside` doesn't, and nor does `brown [A] in [B], saving the rest, and set aside`.
 - "The rest of the cheese" and `the rest of [the cheese]` look only for a portion whose own mark has that name.
 - Otherwise, or with no such portion, the words are plain prose. What's set aside is then the marks just before, which may be the part that you used, so mark the rest yourself.
 

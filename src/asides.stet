@@ -1,6 +1,6 @@
 // Finds what the method's own words set aside.
 import unicode
-import ./recipe { Recipe, Step }
+import ./recipe { Placed, Recipe, Step }
 
 pub type Token = word(Text) | mark(Size)
 
@@ -50,14 +50,14 @@ pub fn find(recipe: Recipe) -> List<Group> {
     for number, sentence in sentences(step, sentence_ends) {
       // A new step is about something new, unless it opens with words such as "Set it aside".
       if number == 0 and not begins_with(sentence, verbs) { latest = Group {} }
-      read_sentence(sentence, edit latest, edit groups)
+      read_sentence(sentence, recipe.marks, edit latest, edit groups)
     }
   }
 
   groups.sorted_by(group => group.marks[group.marks.size - 1])
 }
 
-fn read_sentence(sentence: [Token], edit latest: Group, edit groups: List<Group>) {
+fn read_sentence(sentence: [Token], marks: [Placed], edit latest: Group, edit groups: List<Group>) {
   // Unless a mark is named, what's set aside after "grease a tin with [butter]" is the tin.
   is_about_tin = begins_with(sentence, tin_words)
   if is_about_tin { latest = Group {} }
@@ -67,6 +67,13 @@ fn read_sentence(sentence: [Token], edit latest: Group, edit groups: List<Group>
   for at, token in sentence {
     if token is :mark(mark) and not done.has(mark) and not is_about_tin {
       if not has_marks { latest = Group {} }
+
+      // In "melt [A], then wrap the rest and set aside", neither A nor its melting is meant.
+      if marks[mark].mark.meaning is :rest_after(_)
+          and sentence[..at].find_last_where(other => other is :mark(_)) is some(earlier) {
+        (latest, after_cue) = (Group {}, max(after_cue, earlier + 1))
+      }
+
       has_marks = true
       latest.marks.push(mark)
     }

@@ -10,11 +10,14 @@ import ./recipe { Placed, Recipe }
 // the name is in brackets then `mark` is its mark, so that the cheese isn't set aside twice.
 data Rest { mark: Size, name: Text? = none, after: [Token] }
 
-// These may come just before a rest that's kept.
-const leads = word_set(
-  "aside back side later reserve reserving set setting put putting keep keeping leave "
-    + "leaving save saving hold holding chill chop cover grate place refrigerate slice store tip "
-    + "transfer wrap"
+// After one of these, a later "set aside" is about the rest.
+const handling_verbs =
+  word_set("put chill chop cover grate place refrigerate slice store tip transfer wrap")
+
+// After one of these it may not be, as in "brown [A] in [B], saving the rest, and set aside".
+const keeping_words = word_set(
+  "aside back side later reserve reserving set setting putting keep keeping leave leaving "
+    + "save saving hold holding"
 )
 
 // These end the name in "the rest of the cheese".
@@ -69,7 +72,9 @@ pub fn settle(edit recipe: Recipe) {
 
 // Returns the portion that each rest is left from, for the rests that are set aside.
 fn find_portions(recipe: Recipe) -> Map<Size, Size> {
-  set_aside = Set.of(asides.find(recipe).filter_map(group => group.marks.last()))
+  // For the last mark of each thing that's set aside, this says whether it's the only one.
+  set_aside =
+    Map.of(asides.find(recipe), group => (group.marks[group.marks.size - 1], group.marks.size == 1))
 
   // `portions` has those of the sentence before, and then this one's so far.
   var found = Map<Size, Size>(), portions = List<Size>()
@@ -83,7 +88,8 @@ fn find_portions(recipe: Recipe) -> Map<Size, Size> {
       if recipe.marks[mark].has_brackets { continue }
 
       rest = Rest.read(mark, sentence[at + 1..], recipe) else continue
-      if not set_aside.has(rest.mark) or not rest.is_kept(sentence[..at]) { continue }
+      is_alone = set_aside.get(rest.mark) else continue
+      if not rest.is_kept(sentence[..at], is_alone) { continue }
       found[rest.mark] = portions.last_where(
         taken => rest.name is not some(key) or fits(key, recipe.marks[taken].mark.key())
       ) else continue
@@ -120,9 +126,14 @@ fn Rest.read(mark: Size, after: [Token], recipe: Recipe) -> Rest? {
 
 // Returns true if the words on either side say that the rest is being kept. In "mix with the rest
 // and set aside", it's only going into something that is.
-fn Rest.is_kept(self, before: [Token]) -> Bool {
+fn Rest.is_kept(self, before: [Token], is_alone: Bool) -> Bool {
   lead = before.last_where(token => token is not :word("all" | "of"))
-  lead is some(:word(word)) and leads.has(word) or match @after {
+  if lead is some(:word(word))
+      and (handling_verbs.has(word) or is_alone and keeping_words.has(word)) {
+    return true
+  }
+
+  match @after {
     [:word("aside" | "is"), ..] | [_, :word("be"), ..] => true
     [:word("for"), :word("later"), ..] | [:word("to"), :word("one"), ..] => true
     [] | [:word("for"), ..] => lead is some(:word("and" | ","))

@@ -4,10 +4,11 @@ import ./sheet { Sheet }
 
 fn Sheet.step_at(self, at: Size) -> Text { @steps[at].map(span => span.text()).join("") }
 
-// Expects the two methods to differ in nothing but the words of the steps that have the "_".
-fn expect_same(method: Str, unmarked: Str, marked: Str, servings: Servings) {
-  sheets = [unmarked, marked].map(
-    words => Sheet.new(recipe.read("Serves 4\n{method.replace("_", words)}"), servings)
+// Expects the two methods to differ in nothing but the words of the step that has the "_", which
+// is where the unmarked rest goes.
+fn expect_same(method: Str, unmarked: Str, marked_method: Text, servings: Servings) {
+  sheets = [method.replace("_", unmarked), marked_method].map(
+    text => Sheet.new(recipe.read("Serves 4\n{text}"), servings)
   )
   expect sheets[0].items == sheets[1].items
   expect sheets[0].notices.map(notice => notice.text())
@@ -89,10 +90,13 @@ test "a rest that's set aside works as if it were marked, however it's worded" (
   keeping = ways_to_keep[way % ways_to_keep.size]
   steps = later.map(choice => "\n{later_steps[choice % later_steps.size]}").join("")
   start = "Grate [{totals[total % totals.size]} cheese].\n{portion}{links[link % links.size]}"
+
+  // Only a new sentence keeps a marked rest apart from the marks before it.
+  apart = if keeping.contains("and set") { start.replace(", then ", ". ") } else { copy start }
   expect_same(
     "{start}{keeping}.{steps}",
     unmarked_rests[rest % unmarked_rests.size],
-    "[the remaining {name}]",
+    "{apart}{keeping.replace("_", "[the remaining {name}]")}.{steps}",
     servings % 12 + 1,
   )
 }
@@ -152,6 +156,12 @@ test "any word may come before it if the words that follow keep it" {
   expect outcome(method.replace("_", rest)).last() == "Add the reserved cheese (50 g)."
 }
 
+test "what was done before the rest was taken doesn't describe it" {
+  start = "Melt [150 g of the cheese], then chop the rest and set aside."
+  expect outcome("{start}\nAdd [the chopped cheese].") == ["Add the chopped cheese (50 g)."]
+  expect outcome("{start}\nAdd [the melted cheese].").last() == "Add the melted cheese."
+}
+
 test "any other rest is prose" {
   method = each(
     "Add [half the cheese]. Stir. Set the rest aside.",
@@ -161,6 +171,7 @@ test "any other rest is prose" {
     "Mix [half the cheese] with the rest and set aside.",
     "Melt [half the cheese], add the remainder and set aside.",
     "Melt [half the cheese] and set aside. Put the rest in the sauce.",
+    "Fry [1 egg] in [half the cheese], saving the rest for the top, and set aside.",
     "Reserve [half the cheese], and the rest goes in the sauce.",
     "Melt [half the cheese] and set the restaurant's pan aside.",
   )
