@@ -2,8 +2,6 @@
 
 ## Open questions about the spec
 - Should `[the melted butter]` show its amount after the mixture that it's in has been used under another name? Such marks were to stay as they were, but rule 19 says that the portion is never handed out again. For now rule 19 wins, so it has no amount, and `[half the melted butter]` is flagged.
-- What should the list say for separate amounts of "2 eggs" and "¾ egg"? It can't both add them as they're shown and be a whole number. For now it adds them, and says "2¾ eggs".
-- Which count should give way if portions of eggs, each rounded by itself, don't add up? For now the total stays the nearest whole number and the portions move, so 3 eggs in halves are 2 and 1. That can make a whole egg of a portion that's less than one: ¾ and 2¼ become 1 and 2.
 
 ## Rules that must always hold
 1. The portions of a divided ingredient, with whatever is left, add up exactly to its total. That's true of the rounded amounts that I'm shown, too, in each measure that they show and at each end of a range.

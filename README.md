@@ -148,7 +148,7 @@ The proofs begin once your words have been read into marks, and end before amoun
 - Once a range is rounded, neither its total, nor a portion, nor what's left runs backwards, and a measured portion is the same at both ends. That rests on a check that's made on every call.
 - Eggs aside, an amount isn't rounded if it and all its portions already fit one of its unit's friendly fractions. Otherwise the friendliest fraction that keeps them all within 4% is used, if there is one. Which fractions a unit has is only tested, and so is the choice for a range.
 - The second number of a range of servings is the nearest whole number, halves up, and is never below the first.
-- Scaling changes no word of a step outside its brackets, nor a mark that's read as a time or a temperature.
+- Scaling changes no word of a step outside its brackets, even in an unmarked rest, nor a mark that's read as a time or a temperature.
 - Inside a mark, scaling replaces what was read as the amount and as any second measure, and may add an "x" after each, or "of one" after a bare count that's under one. It changes one other word at most, and that only after a bare count. That this word is the noun, that it gets the right ending, and that "of one" is added where it's needed, are only tested.
 - Changing the servings never changes your text. Back at the original servings, the list, the steps and the notices are the same as if you'd never left, and each mark has the words that were read from it.
 
@@ -159,13 +159,15 @@ The proofs begin once your words have been read into marks, and end before amoun
 - Nothing is proved about how near a portion is to its exact size. Which count it gets is only tested, and a quarter of an egg can become a whole one.
 
 **Portions and notices**
-- Each mark is either accepted or has a notice of a mistake, and never both. A mark that's found to have an unclear or second amount always has one.
+- Each mark in brackets is either accepted or has a notice of a mistake, and never both. A mark that's found to have an unclear or second amount always has one.
 - An accepted portion takes just the weight or the share that it asks for, and no more than remains. A portion is refused as too much only if it's more than remains, or for a range, more than remains at the low end. Both go by the amounts as you wrote them, and not as they're rounded. These parts are only tested:
   - which amount a portion comes from, when there are several of one ingredient, a part that was set aside, or a mixture
   - the size of a share of a reserved part, such as `[half the melted butter]`, or of a mixture that holds only a part
   - refusing a second `[the reserved sugar]`, a portion that's a wider range than remains, or one from a reserve whose low end is nothing
 - A measured portion of a twin is taken from the measure that the twin is settled on.
-- A later mark is never given one ingredient when its words are also a run of whole words in another earlier name, unless the first has exactly that name. Telling peppers from pepper, and dropping a word such as "melted" to find a match, are only tested.
+- An unmarked rest is never flagged as a mistake. If it takes anything, that's all that's left of the amount that its portion came from. Finding the rest and its portion, and that it does take what's there, are only tested.
+- Once a portion is known to have gone in with a used mixture, nothing is taken from it but shares of that mixture, which have no amount. When "the remaining" or a measured portion falls back on what was set aside, it leaves out what's known to be mixed in, unless a word such as "reserved" or "melted" points to it. Knowing what's mixed in and when its mixture is used, and preferring an unmixed reserve, are only tested.
+- A later mark in brackets is never given one ingredient when its words are also a run of whole words in another earlier name, unless the first has exactly that name. Telling peppers from pepper, and dropping a word such as "melted" to find a match, are only tested.
 - Whatever is found to be set aside gets a reminder, unless a later mark uses it. A refused mark may clear the reminder too, but then has a notice of its own. A new amount or a bare name never clears it, and if a portion was set aside, nor does using another part of that ingredient. Finding the words that set something aside, and which later words mean it, is only tested.
 - Any part of a divided amount that's left over gets a notice.
 
@@ -186,4 +188,4 @@ The proofs begin once your words have been read into marks, and end before amoun
 - A fraction is reduced by a true divisor.
 
 ## What's only tested
-Besides what's named above: finding the brackets and the "Serves" line, reading marks, which units convert to which, writing amounts and notices in words, the ending on a "Makes" line, that the card names every ingredient, the card's layout and the screen. src/cook.tests compares generated methods, from their words to their sheet, with a plain model, src/cookbook.tests does so for twins and ranges, and src/eggs.tests for eggs. test/terminal.py checks that the terminal is put back as it was after each way to quit, and after SIGTERM, SIGINT, SIGHUP and SIGQUIT.
+Besides what's named above: finding the brackets and the "Serves" line, reading marks, which units convert to which, writing amounts and notices in words, the ending on a "Makes" line, that the card names every ingredient, the card's layout and the screen. src/cook.tests compares generated methods, from their words to their sheet, with a plain model, src/cookbook.tests does so for twins and ranges, src/eggs.tests for eggs and src/mixtures.tests for what's mixed in. src/rests.tests compares an unmarked rest with a marked one. test/terminal.py checks that the terminal is put back as it was after each way to quit, and after SIGTERM, SIGINT, SIGHUP and SIGQUIT.
