@@ -1,8 +1,5 @@
 # Notes
 
-## Open questions about the spec
-- Should `[the melted butter]` show its amount after the mixture that it's in has been used under another name? Such marks were to stay as they were, but rule 19 says that the portion is never handed out again. For now rule 19 wins, so it has no amount, and `[half the melted butter]` is flagged.
-
 ## Rules that must always hold
 1. The portions of a divided ingredient, with whatever is left, add up exactly to its total. That's true of the rounded amounts that I'm shown, too, in each measure that they show and at each end of a range.
 2. If I take more than remains, I'm told, and if I don't, I'm not. For a range, that's what remains at its low end.
@@ -22,7 +19,7 @@
 16. No range that's worked out for me runs backwards.
 17. In a scaled recipe, any count of one egg or more that's worked out for me is a whole number. Rule 1 comes first in two places: a sum on the list that takes in less than one egg, and the parts of a reserved range whose low end hasn't an egg for each of them.
 18. Nothing is rounded to zero, and no amount is ever shown as 0. If rounding leaves the rest of a range with nothing, it's given no amount.
-19. A portion that's in a mixture I've used is never handed out again.
+19. A portion that's in a mixture I've used is never handed out again. That holds for `[the melted butter]` too, which then has no amount, and `[half the melted butter]` is flagged.
 
 ## Other rules
 - If an ingredient is measured twice, "half the sugar" is half of the latest amount.
