@@ -1,3 +1,4 @@
+import ./helpers { UpTo255 }
 import ./recipe
 
 const crumble = """
@@ -88,21 +89,19 @@ const printed_amounts: List<Text> = [
   "20-30 g", "100 to 101 g", "1-2 tsp", "1 cup (200 g)", "40 g/2 tsp",
 ]
 
-type Few = u8 where it > 0
-
 test "any method makes a card, and is flagged alike at any servings" (
   choices: List<u8>,
-  servings: Few,
+  servings: UpTo255,
 ) {
   expect_card("", choices, servings)
 }
 
-test "so does any that begins with a twin or a range" (choices: List<u8>, servings: Few) {
+test "so does any that begins with a twin or a range" (choices: List<u8>, servings: UpTo255) {
   start = "[{each(printed_amounts)} sugar]" + each("", "[20 g of the sugar]")
   expect_card(start, choices.first_items(12), servings)
 }
 
-fn expect_card(start: Str, choices: [u8], servings: Few) {
+fn expect_card(start: Str, choices: [u8], servings: UpTo255) {
   written =
     recipe.read("Serves 4\n{start}{choices.map(choice => phrases[choice % phrases.size]).join("")}")
   scaled = Sheet.new(written, servings)

@@ -2,6 +2,7 @@
 // This covers what the proofs leave out at each end: reading marks, choosing the amount that a
 // portion comes from, and writing amounts and notices out.
 import ./fraction { Fraction }
+import ./helpers { UpToEleven, amount_in, measure_in }
 import ./measure
 import ./recipe
 import ./sheet { Sheet }
@@ -14,15 +15,13 @@ table Food | unit: Str     | size: u64 | small: u64 {
   trout    | ""            | 1         | 12
 }
 
-type Few = u8 where 1 <= it <= 11
-
 // Amounts are in quarters of the food's unit, and shares in twelfths.
 type Action =
-  | weigh(Few)
-  | take_share(Few)
-  | take_amount(Few)
+  | weigh(UpToEleven)
+  | take_share(UpToEleven)
+  | take_amount(UpToEleven)
   | take_remaining
-  | reserve(Few)
+  | reserve(UpToEleven)
   | take_reserved
 
 fn Action.words(self, food: Food) -> Text {
@@ -86,8 +85,6 @@ fn Cook.reserve_with(self, food: Food, wanted: Fraction) -> Size? {
       bowl => bowl.food == food and bowl.is_reserve and wanted.is_below(bowl.left)
     )
 }
-
-fn amount_in(text: Str) -> Fraction { (measure.read(text) else panic("it's a measure")).0.amount }
 
 fn Cook.expect_close(self, shown: Fraction, exact: Fraction, food: Food) {
   parts = Fraction.of(if exact.is_below(Fraction.of(food.small, 4)) { 4 } else { 25 })
@@ -157,7 +154,7 @@ fn Cook.tidy_up(edit self) {
     if bowl.is_part_used() and bowl.last_taken_in is some(step) {
       left = bowl.shown.distance(bowl.shown_taken)
       @expect_close(left, bowl.left.times(bowl.scale), bowl.food)
-      unit = (measure.read("1 {bowl.food.unit}") else panic("it's a measure")).0.unit
+      unit = measure_in("1 {bowl.food.unit}").unit
       amount = measure.Measure { amount: left, unit }.write()
       link = if bowl.food is :trout and left.is_below(Fraction.of(1)) { " of one" } else { "" }
       @notices.push((step, "{amount}{link} of the {bowl.food.name} is left over"))
@@ -167,7 +164,7 @@ fn Cook.tidy_up(edit self) {
   @notices.sort_by(notice => notice.0)
 }
 
-fn expect_agrees(steps: [(Food, Action)], written: Few, servings: Few) {
+fn expect_agrees(steps: [(Food, Action)], written: UpToEleven, servings: UpToEleven) {
   text = steps.map(((food, action)) => action.words(food)).join("\n")
   sheet = Sheet.new(recipe.read("Serves {written}\n{text}"), servings)
   var cook = Cook { times: Fraction.of(servings, written) }
@@ -197,7 +194,11 @@ fn expect_agrees(steps: [(Food, Action)], written: Few, servings: Few) {
 
 type Steps = List<(Food, Action)> where it.size <= 16
 
-test "the sheet agrees with a plain cook" (steps: Steps, written: Few, servings: Few) {
+test "the sheet agrees with a plain cook" (
+  steps: Steps,
+  written: UpToEleven,
+  servings: UpToEleven,
+) {
   expect_agrees(steps, written, servings)
 }
 
@@ -213,7 +214,7 @@ test "it does so for each short method of one food" {
     :take_reserved,
   ]
   food = each(Food.all)
-  servings: Few = each(4, 7)
+  servings: UpToEleven = each(4, 7)
   for first in actions {
     for second in actions {
       for third in actions {

@@ -1,18 +1,16 @@
 // Generated methods that divide one twin or one range, against a plain cook who follows NOTES.md.
 // This cook keeps both ends as amounts, where the program keeps shares of a low end and a spread.
 import ./fraction { Fraction }
-import ./measure
+import ./helpers { UpToEleven, amount_in }
 import ./numbers
 import ./recipe
 import ./sheet { Sheet }
-
-type Few = u8 where 1 <= it <= 11
 
 // A twin's two measures, or a range's two ends.
 type Pair = (Fraction, Fraction)
 
 // Shares are in twelfths. A measured portion is in a twin's second unit if the Bool is true.
-type Part = share(Few) | measured(Few, Bool) | rest
+type Part = share(UpToEleven) | measured(UpToEleven, Bool) | rest
 
 // It's taken from the reserve if there is one, and is set aside if there isn't.
 data Action { part: Part, is_about_reserve: Bool }
@@ -26,8 +24,6 @@ table Food | is_range: Bool | first: Str | second: Str {
   eggs     | true           | ""         | ""
   yolks    | false          | "oz"       | ""
 }
-
-fn amount_in(text: Str) -> Fraction { (measure.read(text) else panic("it's a measure")).0.amount }
 
 // `settled` is true for a twin's second measure. `taken` has each step's exact portion, and whether
 // that came from the reserve. It's none if the portion was refused.
@@ -122,7 +118,14 @@ fn Cook.expect_close(self, shown: Pair, exact: Pair) {
   }
 }
 
-fn expect_agrees(food: Food, low: Few, more: Few, actions: [Action], written: Few, servings: Few) {
+fn expect_agrees(
+  food: Food,
+  low: UpToEleven,
+  more: UpToEleven,
+  actions: [Action],
+  written: UpToEleven,
+  servings: UpToEleven,
+) {
   (first, second) = ("{low} {food.first}", "{low + more} {food.second}")
   total = (amount_in(first), amount_in(second))
   var cook = Cook { food, is_scaled: written != servings, bowls: [(total, total)] }
@@ -172,11 +175,11 @@ fn expect_agrees(food: Food, low: Few, more: Few, actions: [Action], written: Fe
 type Actions = List<Action> where it.size <= 8
 
 test "what's shown of a twin or a range is scaled alike, and adds up" (
-  low: Few,
-  more: Few,
+  low: UpToEleven,
+  more: UpToEleven,
   actions: Actions,
-  written: Few,
-  servings: Few,
+  written: UpToEleven,
+  servings: UpToEleven,
 ) {
   expect_agrees(each(Food.all), low, more, actions, written, servings)
 }
@@ -187,7 +190,7 @@ test "it does so for each short method" {
   actions = parts.map(part => Action { part, is_about_reserve: false })
     + parts.map(part => Action { part, is_about_reserve: true })
   food = each(Food.all)
-  servings: Few = each(3, 4, 7)
+  servings: UpToEleven = each(3, 4, 7)
   for first in actions {
     for second in actions {
       for third in actions {

@@ -1,10 +1,9 @@
 import ./card
-
-type Few = u8 where it > 0
+import ./helpers { UpTo255 }
 
 const awkward = "Serves 7\nMix [0.33 cups milk], [1/8 tsp salt], [an egg], [2 to 3 figs], [225g/8oz butter] and [a third of 100 g flour]."
 
-test "any trip through other servings comes back to the original card" (trip: List<Few>) {
+test "any trip through other servings comes back to the original card" (trip: List<UpTo255>) {
   var draft = Draft.new(awkward)
   original = card.write(draft.sheet.value)
   for servings in trip.first_items(10) {

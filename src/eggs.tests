@@ -2,14 +2,13 @@
 // number, or is what a count of trout would be if it's less than one.
 import ./card
 import ./fraction { Fraction }
+import ./helpers { UpToEleven }
 import ./numbers
 import ./recipe
 import ./sheet { Sheet }
 
-type Few = u8 where 1 <= it <= 11
-
 // A share is in twelfths of what's left, and a count is in halves.
-type Part = share(Few) | measured(Few)
+type Part = share(UpToEleven) | measured(UpToEleven)
 
 // The low end of the total and of each part, and then the high ends.
 type Ends = (List<Fraction>, List<Fraction>)
@@ -25,7 +24,7 @@ fn ends_in(text: Str) -> (Fraction, Fraction) {
   (if text.starts_with("up to ") { Fraction.of(0) } else { number_in(low) }, most)
 }
 
-fn shown(method: Str, food: Str, written: Few, servings: Few) -> Ends {
+fn shown(method: Str, food: Str, written: UpToEleven, servings: UpToEleven) -> Ends {
   sheet = Sheet.new(recipe.read("Serves {written}\n{method.replace("_", food)}"), servings)
   item = sheet.items[0]
   parts = if item.parts.is_empty() {
@@ -94,7 +93,7 @@ fn keeps_rules(ends: Ends, exact: Ends) -> Bool {
   }
 }
 
-fn expect_agrees(halves: u64, more: u64, parts: [Part], written: Few, servings: Few) {
+fn expect_agrees(halves: u64, more: u64, parts: [Part], written: UpToEleven, servings: UpToEleven) {
   (method, exact) = divide(Fraction.of(halves, 2), Fraction.of(halves + more, 2), parts)
   (eggs, trout) =
     (shown(method, "eggs", written, servings), shown(method, "trout", written, servings))
@@ -123,11 +122,11 @@ fn expect_agrees(halves: u64, more: u64, parts: [Part], written: Few, servings: 
 type Parts = List<Part> where it.size <= 6
 
 test "eggs follow the plain rule wherever it adds up" (
-  halves: Few,
-  more: Few,
+  halves: UpToEleven,
+  more: UpToEleven,
   parts: Parts,
-  written: Few,
-  servings: Few,
+  written: UpToEleven,
+  servings: UpToEleven,
 ) {
   expect_agrees(u64(halves) * each(1, 4), each(0, u64(more)), parts, written, servings)
 }
@@ -135,7 +134,7 @@ test "eggs follow the plain rule wherever it adds up" (
 test "they do so for each short method" {
   parts: List<Part> = [:share(1), :share(6), :measured(2), :measured(4)]
   (halves, more) = (each(4, 6, 8, 14), each(0, 2, 8))
-  servings: Few = each(1, 2, 3, 5, 7)
+  servings: UpToEleven = each(1, 2, 3, 5, 7)
   for first in parts {
     expect_agrees(u64(halves), u64(more), [first], 4, servings)
     for second in parts {
@@ -162,8 +161,8 @@ type Uses = List<(u8, Bool, Bool)> where it.size <= 8
 
 test "no amount is shown as 0, however reserves are divided" (
   uses: Uses,
-  written: Few,
-  servings: Few,
+  written: UpToEleven,
+  servings: UpToEleven,
 ) {
   var method = "Serves {written}\nTake [{each(starts)}]."
   for (choice, is_set_aside, is_reserved) in uses {

@@ -1,5 +1,6 @@
 // Generated methods that mix sugar with other things, against a plain cook who has a bowl for each
 // part of it.
+import ./helpers { step_text }
 import ./recipe
 import ./sheet { Sheet }
 
@@ -88,7 +89,7 @@ fn expect_agrees(actions: [Action]) {
   sheet = Sheet.new(recipe.read("Weigh [60 g sugar].\n{method}"), none)
   for at, (_, taken) in steps {
     mistakes = sheet.notices.filter(notice => notice.is_mistake and notice.step == at + 1)
-    shown = sheet.steps[at + 1].map(span => span.text()).join("")
+    shown = step_text(sheet, at + 1)
     if taken is some(tens) {
       expect mistakes.is_empty() and (tens == 0 or shown.contains("{tens}0 g"))
     } else {

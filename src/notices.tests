@@ -1,19 +1,17 @@
+import ./helpers { for_servings, said }
 import ./recipe { Servings }
 
-// Returns the notices for a method that's written for 4.
-fn said(text: Str, servings: Servings = 4) -> List<Text> {
-  written = recipe.read("Serves 4\n{text}")
-  followed = pantry.follow(written)
-  list(written, followed, Amounts.new(written, followed, servings)).map(notice => notice.text())
+fn notices_for(text: Str, servings: Servings = 4) -> List<Text> {
+  said(for_servings(text, servings), with_steps: true)
 }
 
 test "an overdrawn portion says by how much, for the servings that are shown" {
   text = "[100 g sugar]\n[half the sugar]\n[80 g of the sugar]"
-  expect said(text) == [
+  expect notices_for(text) == [
     "Step 2: 50 g of the sugar is left over, and never used.",
     "Step 3: “80 g of the sugar” takes 30 g more than remains.",
   ]
-  expect said(text, 8)[1] == "Step 3: “160 g of the sugar” takes 60 g more than remains."
+  expect notices_for(text, 8)[1] == "Step 3: “160 g of the sugar” takes 60 g more than remains."
 }
 
 test "each other problem has its words" {
@@ -33,7 +31,7 @@ test "each other problem has its words" {
       "“1 of the eggs” takes more than remains. It's all been used.",
     ),
   )
-  expect said(text) == ["Step 1: {expected}"]
+  expect notices_for(text) == ["Step 1: {expected}"]
 }
 
 test "the advice for something that's set aside clears its notice" {
@@ -42,22 +40,23 @@ test "the advice for something that's set aside clears its notice" {
     ("Mix [2 eggs] and [salt], and set aside.", "eggs mixture"),
     ("Reserve [half of 1 cup cream], and whip [the remaining cream].", "cream"),
   )
-  expect said(text)
+  expect notices_for(text)
     == ["Step 1: set aside and never used again: the {name}. Use it as [the reserved {name}]."]
-  expect said("{text} Add [the reserved {name}].").is_empty()
+  expect notices_for("{text} Add [the reserved {name}].").is_empty()
 }
 
 test "so does the advice for part of a mixture, whether or not all of it was set aside" {
   start = "Mix [200 g flour] with [1 egg]{each("", " and set aside")}."
   text = "{start} Reserve [a third of the flour mixture]. Add [the remaining flour mixture]."
-  expect said(text) is [notice] and notice.ends_with("Use it as [the reserved flour mixture].")
+  expect notices_for(text) is [notice]
+    and notice.ends_with("Use it as [the reserved flour mixture].")
 
   part = each("", "all ", "the rest of ")
-  expect said("{text} Add [{part}the reserved flour mixture].").is_empty()
+  expect notices_for("{text} Add [{part}the reserved flour mixture].").is_empty()
 }
 
 test "and the advice for one pepper, though there's the spice too" {
   text = "Slice [1 pepper] and set aside. Season with [pepper]."
-  expect said(text) is [notice] and notice.ends_with("Use it as [the reserved peppers].")
-  expect said("{text} Add [the reserved peppers].").is_empty()
+  expect notices_for(text) is [notice] and notice.ends_with("Use it as [the reserved peppers].")
+  expect notices_for("{text} Add [the reserved peppers].").is_empty()
 }

@@ -1,11 +1,10 @@
 import ./fraction { Fraction }
-
-fn measure_of(text: Str) -> Measure { (measure.read(text) else panic("it's a measure")).0 }
+import ./helpers { measure_in }
 
 test "each measure of a twin is rounded by itself" {
   var division = Division.new()
   _ = division.take_share(Fraction.of(1, 3))
-  total = Quantity.twin(measure_of("1 cup"), measure_of("125 g"))
+  total = Quantity.twin(measure_in("1 cup"), measure_in("125 g"))
 
   shown = for_kitchen(division, Division.new(), total.times(Fraction.of(2)))
   expect shown.total.write() == "2 cups / 250 g"

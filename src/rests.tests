@@ -1,21 +1,17 @@
 // An unmarked rest that's set aside, against the same method with the rest marked.
+import ./helpers { for_servings, said, step_text }
 import ./recipe { Servings }
 import ./sheet { Sheet }
-
-fn Sheet.step_at(self, at: Size) -> Text { @steps[at].map(span => span.text()).join("") }
 
 // Expects the two methods to differ in nothing but the words of the step that has the "_", which
 // is where the unmarked rest goes.
 fn expect_same(method: Str, unmarked: Str, marked_method: Text, servings: Servings) {
-  sheets = [method.replace("_", unmarked), marked_method].map(
-    text => Sheet.new(recipe.read("Serves 4\n{text}"), servings)
-  )
+  sheets = [method.replace("_", unmarked), marked_method].map(text => for_servings(text, servings))
   expect sheets[0].items == sheets[1].items
-  expect sheets[0].notices.map(notice => notice.text())
-    == sheets[1].notices.map(notice => notice.text())
+  expect said(sheets[0], with_steps: true) == said(sheets[1], with_steps: true)
 
   for at, line in method.lines() {
-    (shown, other) = (sheets[0].step_at(at), sheets[1].step_at(at))
+    (shown, other) = (step_text(sheets[0], at), step_text(sheets[1], at))
     if line.cut('_') is (before, some(after)) {
       lead = before.cut_last(']').1 else before
       expect shown.contains("{lead}{unmarked.replace("[", "").replace("]", "")}{after.cut('[').0}")
@@ -106,7 +102,7 @@ test "each way to say it reserves what's left, and not what was used" {
   for link in links {
     method = "Stir in [a quarter of 200 g cheese]{link}{keeping}.\nAdd [the reserved cheese]."
     sheet = Sheet.new(recipe.read(method), none)
-    expect sheet.step_at(sheet.steps.size - 1) == "Add the reserved cheese (150 g)."
+    expect step_text(sheet, sheet.steps.size - 1) == "Add the reserved cheese (150 g)."
     expect sheet.notices.is_empty()
   }
 }
@@ -115,7 +111,7 @@ test "each way to say it reserves what's left, and not what was used" {
 // step.
 fn outcome(method: Str) -> List<Text> {
   sheet = Sheet.new(recipe.read("Take [200 g cheese] and [1 cup milk].\n{method}"), none)
-  sheet.notices.map(notice => notice.text()) + [sheet.step_at(sheet.steps.size - 1)]
+  said(sheet, with_steps: true) + [step_text(sheet, sheet.steps.size - 1)]
 }
 
 test "if nothing is left, nothing is set aside" {

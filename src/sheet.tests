@@ -1,34 +1,20 @@
 // Everyday wording, from what the cook types to what the card says.
 import ./card
 import ./fraction { Fraction }
+import ./helpers {
+  UpToEleven, UpToTwelve, doubled, for_servings, listed, parts_shown, said, step_text, to_buy,
+}
 import ./marks
 import ./measure
 
-// Returns the sheet of a step that's written for 4.
-fn for_servings(step: Str, servings: Servings) -> Sheet {
-  Sheet.new(recipe.read("Serves 4\n{step}"), servings)
-}
-
-fn doubled(step: Str) -> Sheet { for_servings(step, 8) }
-
-fn Sheet.to_buy(self) -> Text {
-  @items.filter(item => item.is_bought).map(item => item.text()).join("; ")
-}
-
-fn Sheet.step(self) -> Text { @steps[0].map(span => span.text()).join("") }
-
-fn Sheet.said(self) -> List<Text> { @notices.map(notice => copy notice.message) }
-
 test "a number and a half is one amount" {
   sheet = doubled("Add [1 and 1/2 cups milk] and [a cup and a half of cream].")
-  expect sheet.to_buy() == "3 cups milk; 3 cups cream"
-  expect sheet.step() == "Add 3 cups milk and 3 cups of cream."
-  expect sheet.said().is_empty()
+  expect to_buy(sheet) == "3 cups milk; 3 cups cream"
+  expect step_text(sheet) == "Add 3 cups milk and 3 cups of cream."
+  expect said(sheet).is_empty()
 }
 
-type Few = u8 where 1 <= it <= 12
-
-test "a whole number and a fraction come to their sum, however they're worded" (whole: Few) {
+test "a whole number and a fraction come to their sum, however they're worded" (whole: UpToTwelve) {
   (part, figures) = each(
     ("1/2", "1/2"),
     ("¾", "3/4"),
@@ -41,47 +27,47 @@ test "a whole number and a fraction come to their sum, however they're worded" (
   words = each("{whole} and {part} {unit}", "{whole} {unit} and {part}")
   sheet = doubled("[{words} of milk]")
   plain = doubled("[{whole} {figures} {unit} of milk]")
-  expect (sheet.to_buy(), sheet.step()) == (plain.to_buy(), plain.step())
-  expect sheet.said().is_empty()
+  expect (to_buy(sheet), step_text(sheet)) == (to_buy(plain), step_text(plain))
+  expect said(sheet).is_empty()
 }
 
 // True if the mark is neither listed nor scaled, and the cook is told so.
 fn is_refused(words: Str) -> Bool {
   sheet = doubled("[{words}]")
   sheet.items.is_empty()
-    and sheet.step() == words
-    and sheet.said() == ["“{words}” isn't listed or scaled. Begin it with one plain amount."]
+    and step_text(sheet) == words
+    and said(sheet) == ["“{words}” isn't listed or scaled. Begin it with one plain amount."]
 }
 
 test "a mark with a second amount is flagged, unless it's a twin" {
   sheet = doubled("Add [1 cup flour (120 g)], [1 cup (2 sticks) butter] and [2 eggs plus 1 yolk].")
-  expect sheet.to_buy() == "2 cups flour (240 g); 2 cups butter (4 sticks)"
-  expect sheet.step()
+  expect to_buy(sheet) == "2 cups flour (240 g); 2 cups butter (4 sticks)"
+  expect step_text(sheet)
     == "Add 2 cups flour (240 g), 2 cups (4 sticks) butter and 2 eggs plus 1 yolk."
-  expect sheet.said().size == 1 and is_refused("2 eggs plus 1 yolk")
+  expect said(sheet).size == 1 and is_refused("2 eggs plus 1 yolk")
 }
 
 // True if both measures are scaled as plain ones are. The second goes in place of the "_".
 fn is_twin(words: Str, second: Str) -> Bool {
   sheet = doubled("[{words.replace("_", second)}]")
-  scaled = doubled("[{second} fish]").step()
-  sheet.step() == doubled("[{words}]").step().replace("_", scaled.trim_suffix(" fish"))
+  scaled = step_text(doubled("[{second} fish]"))
+  step_text(sheet) == step_text(doubled("[{words}]")).replace("_", scaled.trim_suffix(" fish"))
     and sheet.items.size == 1
-    and sheet.said().is_empty()
+    and said(sheet).is_empty()
 }
 
 test "a size is no second amount" {
   sheet = doubled(
     "Add [1 can tomatoes (400 g)], [2 salmon fillets (150 g each)], [4 (6 oz) steaks] and [1 lemon, cut into 8 wedges]."
   )
-  expect sheet.step()
+  expect step_text(sheet)
     == "Add 2 cans tomatoes (400 g), 4 salmon fillets (150 g each), 8 (6 oz) steaks and 2 lemons, cut into 8 wedges."
-  expect sheet.said().is_empty()
+  expect said(sheet).is_empty()
 }
 
 test "an amount in two units is still one amount" {
   sheet = doubled("[1 lb 2 oz beef] [1 cup plus 2 tbsp milk]")
-  expect sheet.to_buy() == "2¼ lb beef; 2¼ cups milk" and sheet.said().is_empty()
+  expect to_buy(sheet) == "2¼ lb beef; 2¼ cups milk" and said(sheet).is_empty()
 }
 
 const weights_and_volumes: List<Text> = [
@@ -136,34 +122,34 @@ test "a size stays as it's written, wherever it may stand" {
     "large tins of steak ({size})",
   ] {
     sheet = doubled("[3 {rest}]")
-    expect sheet.step() == "6 {rest}" and sheet.said().is_empty()
-    expect sheet.to_buy().starts_with("6 ") and sheet.to_buy().contains("steak")
+    expect step_text(sheet) == "6 {rest}" and said(sheet).is_empty()
+    expect to_buy(sheet).starts_with("6 ") and to_buy(sheet).contains("steak")
   }
 }
 
 test "the other eggs come from the eggs that I have" {
   sheet = doubled("Take [3 eggs]. Beat [1 of the eggs]. Boil [the other two eggs].")
-  expect sheet.to_buy() == "6 eggs"
-  expect sheet.step().ends_with("Boil the other 4 eggs.") and sheet.said().is_empty()
+  expect to_buy(sheet) == "6 eggs"
+  expect step_text(sheet).ends_with("Boil the other 4 eggs.") and said(sheet).is_empty()
 
   overdrawn = doubled("Take [3 eggs]. Beat [1 of the eggs]. Boil [the other three eggs].")
-  expect overdrawn.to_buy() == "6 eggs"
-  expect overdrawn.said().has("“the other 6 eggs” takes 2 more than remains.")
+  expect to_buy(overdrawn) == "6 eggs"
+  expect said(overdrawn).has("“the other 6 eggs” takes 2 more than remains.")
 }
 
 test "the remaining two thirds are two thirds of the total" {
   sheet = doubled(
     "Weigh [300 g sugar]. Add [a third of the sugar], then [the remaining two thirds of the sugar]."
   )
-  expect sheet.to_buy() == "600 g sugar"
-  expect sheet.step()
+  expect to_buy(sheet) == "600 g sugar"
+  expect step_text(sheet)
     .ends_with("a third of the sugar (200 g), then the remaining two thirds of the sugar (400 g).")
-  expect sheet.said().is_empty()
+  expect said(sheet).is_empty()
 }
 
 test "half the remaining sugar is half of what's left" {
   sheet = doubled("[300 g sugar] [a third of the sugar] [half the remaining sugar]")
-  expect sheet.step().ends_with("half the remaining sugar (200 g)")
+  expect step_text(sheet).ends_with("half the remaining sugar (200 g)")
 }
 
 // Each method buys 12 eggs and leaves 3 of them, which are a quarter.
@@ -185,8 +171,8 @@ test "what remains is taken exactly, and nothing more is bought, however it's wo
     ("two eighths of the eggs", "two eighths of the eggs (6)"),
   )
   sheet = doubled("{start} Boil [{which} {written}]")
-  expect sheet.to_buy() == doubled(start).to_buy()
-  expect sheet.step().ends_with("Boil {which} {shown}") and sheet.said().is_empty()
+  expect to_buy(sheet) == to_buy(doubled(start))
+  expect step_text(sheet).ends_with("Boil {which} {shown}") and said(sheet).is_empty()
 }
 
 test "no way to speak of an earlier amount adds to the list" {
@@ -197,16 +183,16 @@ test "no way to speak of an earlier amount adds to the list" {
     for part in [
       "", "100 g ", "half of the ", "two thirds of the ", "half of 200 g ", "half cup of ",
     ] {
-      expect doubled("{start} Add [{amount}{which} {part}sugar]").to_buy() == "800 g sugar"
+      expect to_buy(doubled("{start} Add [{amount}{which} {part}sugar]")) == "800 g sugar"
     }
   }
 }
 
 test "another adds to the list" {
-  expect doubled("Take [3 eggs]. Add [another 2 eggs].").to_buy() == "10 eggs"
+  expect to_buy(doubled("Take [3 eggs]. Add [another 2 eggs].")) == "10 eggs"
 
   sheet = doubled("Take [3 eggs]. Add [another egg].")
-  expect sheet.to_buy() == "8 eggs" and sheet.step().ends_with("Add another 2 eggs.")
+  expect to_buy(sheet) == "8 eggs" and step_text(sheet).ends_with("Add another 2 eggs.")
 }
 
 test "one more of anything is the same with or without its number" {
@@ -214,13 +200,13 @@ test "one more of anything is the same with or without its number" {
   what = each("egg", "large egg, beaten", "cup of milk", "pinch of salt", "of the eggs")
   sheet = doubled("[3 eggs] [{more} {what}]")
   plain = doubled("[3 eggs] [{more} 1 {what}]")
-  expect (sheet.to_buy(), sheet.step(), sheet.said())
-    == (plain.to_buy(), plain.step(), plain.said())
+  expect (to_buy(sheet), step_text(sheet), said(sheet))
+    == (to_buy(plain), step_text(plain), said(plain))
 }
 
 test "an amount in words that can't be scaled is flagged" {
   sheet = doubled("Add [juice of half a lemon], [zest of one orange] and [cream of tartar].")
-  expect sheet.to_buy() == "cream of tartar"
+  expect to_buy(sheet) == "cream of tartar"
   expect sheet.notices.map(notice => copy notice.marks) == [[0], [1]]
   expect is_refused("juice of a lemon")
 }
@@ -273,22 +259,22 @@ test "a name that only sounds like an amount is listed" {
   )
   note = each("", ", one at a time", " for a 20 cm tin", " (00)", " (70% or more)", ", a good one")
   sheet = doubled("[{name}{note}]")
-  expect sheet.to_buy() == name and sheet.said().is_empty()
+  expect to_buy(sheet) == name and said(sheet).is_empty()
 }
 
 test "a vague portion is flagged, and takes nothing" {
   vague = each("some of the sugar", "a little of the sugar", "most of the sugar")
   sheet = doubled("Weigh [200 g sugar]. Add [{vague}], then [the remaining sugar].")
-  expect sheet.to_buy() == "400 g sugar"
-  expect sheet.said() == ["“{vague}” needs an amount. Give a share, a weight or a measure."]
-  expect sheet.step().ends_with("Add {vague}, then the remaining sugar (400 g).")
+  expect to_buy(sheet) == "400 g sugar"
+  expect said(sheet) == ["“{vague}” needs an amount. Give a share, a weight or a measure."]
+  expect step_text(sheet).ends_with("Add {vague}, then the remaining sugar (400 g).")
 }
 
 fn takes_nothing_and_says_so(portion: Str) -> Bool {
   sheet = doubled("Weigh [200 g caster sugar]. Add [{portion}], then [the remaining sugar].")
-  sheet.to_buy() == "400 g caster sugar"
-    and sheet.step().ends_with("the remaining sugar (400 g).")
-    and sheet.said() is [message]
+  to_buy(sheet) == "400 g caster sugar"
+    and step_text(sheet).ends_with("the remaining sugar (400 g).")
+    and said(sheet) is [message]
     and message.contains("needs an amount")
 }
 
@@ -313,13 +299,13 @@ type Letters = List<u8> where 1 <= it.size <= 8
 test "no word for a part of an earlier amount puts it on the list" (letters: Letters) {
   word = letters.map(letter => "{Char('a' + letter % 26)}").join("")
   count = each("", "a ", "2 ", "1 cup ", "some ")
-  expect doubled("[200 g sugar] [{count}{word} of the sugar]").to_buy() == "400 g sugar"
+  expect to_buy(doubled("[200 g sugar] [{count}{word} of the sugar]")) == "400 g sugar"
 }
 
 test "a name with of in it is still listed" {
   sheet = doubled("[100 g hen of the woods] [fruits of the forest] [a bit of butter] [some salt]")
-  expect sheet.to_buy() == "200 g hen of the woods; fruits of the forest; butter; salt"
-  expect sheet.said().is_empty()
+  expect to_buy(sheet) == "200 g hen of the woods; fruits of the forest; butter; salt"
+  expect said(sheet).is_empty()
 }
 
 const forgotten_cheese =
@@ -328,10 +314,10 @@ const forgotten_cheese =
 test "what I keep back is flagged until I use it" {
   start =
     "Grate [100 g cheese]. Keep [a quarter of the cheese] back. Stir in [the remaining cheese]."
-  expect doubled(start).said() == [forgotten_cheese]
+  expect said(doubled(start)) == [forgotten_cheese]
 
   sheet = doubled("{start} Top with [the reserved cheese].")
-  expect sheet.said().is_empty() and sheet.step().ends_with("the reserved cheese (50 g).")
+  expect said(sheet).is_empty() and step_text(sheet).ends_with("the reserved cheese (50 g).")
 }
 
 test "each way to set something aside gives one notice, which using it clears" {
@@ -345,8 +331,8 @@ test "each way to set something aside gives one notice, which using it clears" {
     "{cue} {mark} for later",
   ] {
     start = "Grate [100 g cheese]. {verb} {words}, and stir in [the remaining cheese]."
-    expect doubled(start).said() == [forgotten_cheese]
-    expect doubled("{start} Top with [the reserved cheese].").said().is_empty()
+    expect said(doubled(start)) == [forgotten_cheese]
+    expect said(doubled("{start} Top with [the reserved cheese].")).is_empty()
   }
 }
 
@@ -361,74 +347,69 @@ test "any mix of these words gives a sheet, and the other ones are never bought"
 ) {
   words = choices.first_items(8).map(choice => vocabulary[choice % vocabulary.size]).join("")
   start = "Take [6 eggs]. Keep [half the eggs] back."
-  expect doubled("{start} Add [{words}].").to_buy().contains("eggs")
-  expect doubled("{start} Add [the other {words}].").to_buy() == "12 eggs"
-}
-
-// Returns the lines of the card's list, which say what's divided.
-fn Sheet.listed(self) -> List<Text> {
-  card.write(self).lines().filter_map(line => line.strip_prefix("- ").map(entry => copy entry))
+  expect to_buy(doubled("{start} Add [{words}].")).contains("eggs")
+  expect to_buy(doubled("{start} Add [the other {words}].")) == "12 eggs"
 }
 
 test "the chicken is the boneless chicken thighs" {
   sheet = doubled(
     "Cube [600 g boneless chicken thighs]. Fry [half the chicken], then [the remaining chicken]."
   )
-  expect sheet.step().ends_with("Fry half the chicken (600 g), then the remaining chicken (600 g).")
-  expect sheet.said().is_empty()
+  expect step_text(sheet)
+    .ends_with("Fry half the chicken (600 g), then the remaining chicken (600 g).")
+  expect said(sheet).is_empty()
 }
 
 test "the chicken could be the thighs or the stock, and takes from neither" {
   sheet = doubled(
     "Brown [600 g boneless chicken thighs]. Add [500 ml chicken stock]. Add [half the chicken]."
   )
-  expect sheet.step().ends_with("Add half the chicken.")
-  expect sheet.listed() == ["1.2 kg boneless chicken thighs", "1 litre chicken stock"]
-  expect sheet.said()
+  expect step_text(sheet).ends_with("Add half the chicken.")
+  expect listed(sheet) == ["1.2 kg boneless chicken thighs", "1 litre chicken stock"]
+  expect said(sheet)
     == ["“half the chicken” could be the boneless chicken thighs or the chicken stock."]
 }
 
 test "the chocolate is the dark chocolate chips that I set aside" {
   sheet = doubled("Melt [200 g dark chocolate chips] and set aside. Pour in [the chocolate].")
-  expect sheet.listed() == ["400 g dark chocolate chips"] and sheet.said().is_empty()
+  expect listed(sheet) == ["400 g dark chocolate chips"] and said(sheet).is_empty()
 }
 
 test "an x keeps a count apart from the size that follows it" {
   step = "Add [a 400 g can of tomatoes]."
-  expect doubled(step).step() == "Add 2 x 400 g cans of tomatoes."
-  expect doubled(step).listed() == ["2 x 400 g cans of tomatoes"]
-  expect for_servings(step, 4).step() == "Add a 400 g can of tomatoes."
-  expect for_servings(step, 4).listed() == ["1 x 400 g can of tomatoes"]
+  expect step_text(doubled(step)) == "Add 2 x 400 g cans of tomatoes."
+  expect listed(doubled(step)) == ["2 x 400 g cans of tomatoes"]
+  expect step_text(for_servings(step, 4)) == "Add a 400 g can of tomatoes."
+  expect listed(for_servings(step, 4)) == ["1 x 400 g can of tomatoes"]
 }
 
-test "a count never runs into a figure, on the list or in a scaled step" (servings: Few) {
+test "a count never runs into a figure, on the list or in a scaled step" (servings: UpToTwelve) {
   count = each("4", "four")
   size = each("400 g", "400g", "1.5 kg", "6-oz", "9 inch", ".5 lb", "70%")
   sheet = for_servings("[{count} {size} trout]", servings)
-  expect sheet.to_buy() == "{servings} x {size} trout"
-  expect sheet.step() == if servings == 4 { "{count} {size} trout" } else { sheet.to_buy() }
+  expect to_buy(sheet) == "{servings} x {size} trout"
+  expect step_text(sheet) == if servings == 4 { "{count} {size} trout" } else { to_buy(sheet) }
 }
 
 test "nor does a count that's a sum, a share or a portion" {
-  expect doubled("[a 1/2 lb trout] [a 1/2 lb trout]").listed()[0] == "4 x 1/2 lb trout, divided"
-  expect doubled("[half a 400 g can]").step() == "1 x 400 g can"
-  expect doubled("[half of two 400 g cans]").step() == "half of 4 x 400 g cans (2)"
-  expect doubled("[two 400 g cans] [the other two 400 g cans]")
-    .step()
+  expect listed(doubled("[a 1/2 lb trout] [a 1/2 lb trout]"))[0] == "4 x 1/2 lb trout, divided"
+  expect step_text(doubled("[half a 400 g can]")) == "1 x 400 g can"
+  expect step_text(doubled("[half of two 400 g cans]")) == "half of 4 x 400 g cans (2)"
+  expect step_text(doubled("[two 400 g cans] [the other two 400 g cans]"))
     .ends_with("the other 4 x 400 g cans")
 }
 
 test "no x is added where something already parts the two figures" {
   rest = each("g 70% chocolate", "g 00 flour", "x 400 g cans", "(6 oz) steaks", "large 6 oz steaks")
   sheet = doubled("[2 {rest}]")
-  expect sheet.to_buy() == "4 {rest}" and sheet.step() == "4 {rest}"
+  expect to_buy(sheet) == "4 {rest}" and step_text(sheet) == "4 {rest}"
 }
 
 test "a comma before the noun doesn't hide the name" {
   sheet = doubled("[1 boneless, skinless chicken breast] [500 ml chicken stock] [half the chicken]")
-  expect sheet.step()
+  expect step_text(sheet)
     == "2 boneless, skinless chicken breasts 1 litre chicken stock half the chicken"
-  expect sheet.said()
+  expect said(sheet)
     == ["“half the chicken” could be the boneless, skinless chicken breast or the chicken stock."]
 }
 
@@ -440,8 +421,8 @@ fn expect_counted(before: Str, one: Str, several: Str, after: Str = "", note: St
     ("2 {before}{several}{after}", 2, "1 {before}{one}{after}"),
   ] {
     sheet = for_servings("[{written}{note}]", Servings(servings))
-    expect sheet.step() == "{shown}{note}"
-    expect sheet.to_buy() == shown and sheet.said().is_empty()
+    expect step_text(sheet) == "{shown}{note}"
+    expect to_buy(sheet) == shown and said(sheet).is_empty()
   }
 }
 
@@ -450,24 +431,24 @@ test "words that describe a thing are part of its name, with or without commas" 
   expect_counted(before, "plum", "plums", note: each("", ", stoned", " (red)", " for the top"))
 
   name = "{before}plums"
-  expect doubled("[4 {name}] [all the {name.replace(",", "")}]").step().ends_with("plums (8)")
+  expect step_text(doubled("[4 {name}] [all the {name.replace(",", "")}]")).ends_with("plums (8)")
 }
 
 test "words of preparation after a name are a note" {
   sheet = doubled(
     "Add [1 onion finely chopped], [1 egg lightly beaten], [1 apple peeled and cored] and [1 onion cut into wedges]."
   )
-  expect sheet.listed() == ["4 onions, divided", "2 eggs", "2 apples"]
-  expect sheet.step()
+  expect listed(sheet) == ["4 onions, divided", "2 eggs", "2 apples"]
+  expect step_text(sheet)
     == "Add 2 onions finely chopped, 2 eggs lightly beaten, 2 apples peeled and cored and 2 onions cut into wedges."
-  expect for_servings("[2 eggs beaten]", 2).step() == "1 egg beaten"
+  expect step_text(for_servings("[2 eggs beaten]", 2)) == "1 egg beaten"
 }
 
 test "words of preparation before a name are part of it" {
   sheet = doubled(
     "Add [1 can chopped tomatoes], [50 g finely chopped parsley], [1 cardamom seed] and [1 hard-boiled egg]."
   )
-  expect sheet.listed() == [
+  expect listed(sheet) == [
     "2 cans chopped tomatoes",
     "100 g finely chopped parsley",
     "2 cardamom seeds",
@@ -514,32 +495,32 @@ test "preparation means the same with or without a comma, in any kind of mark" {
   thing = each("pears", "100 g pears", "half the pears", "2 of the pears", "the remaining pears")
   sheet = doubled("[4 pears] [{thing} {note}]")
   plain = doubled("[4 pears] [{thing}, {note}]")
-  expect sheet.items == plain.items and sheet.said() == plain.said()
-  expect sheet.step().replace(",", "") == plain.step().replace(",", "")
+  expect sheet.items == plain.items and said(sheet) == said(plain)
+  expect step_text(sheet).replace(",", "") == step_text(plain).replace(",", "")
 }
 
 test "preparation that no name comes before is part of the name" {
   name = each("dried", "peeled and chopped plums", "cooked, peeled prawns", "steel cut oats")
-  expect doubled("[50 g {name}]").to_buy() == "100 g {name}"
+  expect to_buy(doubled("[50 g {name}]")) == "100 g {name}"
 }
 
 test "a heaped spoon or a packed cup is a measure" {
   sheet = doubled(
     "Add [1 heaped tbsp flour], [1 packed cup brown sugar] and [100 g flour]. Measure [3 heaped tbsp cocoa]. Add [a third of the cocoa], then [the remaining cocoa]."
   )
-  expect sheet.listed() == [
+  expect listed(sheet) == [
     "2 heaped tbsp + 200 g flour, divided",
     "2 packed cups brown sugar",
     "6 heaped tbsp cocoa, divided",
   ]
-  expect sheet.step()
+  expect step_text(sheet)
     .ends_with("a third of the cocoa (2 heaped tbsp), then the remaining cocoa (4 heaped tbsp).")
-  expect sheet.said().is_empty()
+  expect said(sheet).is_empty()
 }
 
 test "a packed cup is scaled as closely as a plain one" {
   sheet = for_servings("[3/4 packed cup brown sugar]", 6)
-  expect sheet.to_buy() == "1⅛ packed cups brown sugar" and sheet.step() == sheet.to_buy()
+  expect to_buy(sheet) == "1⅛ packed cups brown sugar" and step_text(sheet) == to_buy(sheet)
 }
 
 const fills: List<Text> = [
@@ -558,11 +539,11 @@ test "a filled measure keeps its word and its unit at any servings" {
   for servings in [1, 2, 3, 12, 16, 48] {
     amount = "{servings} {fill} {if servings == 1 { one } else { several }}"
     sheet = for_servings("[4 {fill} {written} oats] [all the oats]", Servings(servings))
-    expect sheet.to_buy() == "{amount} oats" and sheet.said().is_empty()
-    expect sheet.step().replace(" of ", " ") == "{amount} oats all the oats ({amount})"
+    expect to_buy(sheet) == "{amount} oats" and said(sheet).is_empty()
+    expect step_text(sheet).replace(" of ", " ") == "{amount} oats all the oats ({amount})"
   }
 
-  expect for_servings("[1 {fill} {written} oats]", 1).to_buy() == "¼ {fill} {one} oats"
+  expect to_buy(for_servings("[1 {fill} {written} oats]", 1)) == "¼ {fill} {one} oats"
 }
 
 test "a filled measure is added to, and taken from, only the very same one" {
@@ -571,32 +552,32 @@ test "a filled measure is added to, and taken from, only the very same one" {
   sum = doubled("[3 {first} oil] [1 {second} oil]")
   portion = doubled("[3 {first} oil] [1 {second} of the oil] [the remaining oil]")
   if first == second {
-    expect sum.to_buy() == "8 {first} oil"
-    expect portion.step().ends_with("(4 {first})") and portion.said().is_empty()
+    expect to_buy(sum) == "8 {first} oil"
+    expect step_text(portion).ends_with("(4 {first})") and said(portion).is_empty()
   } else {
-    expect sum.to_buy() == "6 {first} + 2 {second} oil"
-    expect portion.step().ends_with("(6 {first})")
-    expect portion.said() is [message] and message.contains("can't be taken from 6 {first}.")
-    expect doubled("[90 {second} oil] [1 {first} of the oil]").said()[0].contains("can't be taken")
+    expect to_buy(sum) == "6 {first} + 2 {second} oil"
+    expect step_text(portion).ends_with("(6 {first})")
+    expect said(portion) is [message] and message.contains("can't be taken from 6 {first}.")
+    expect said(doubled("[90 {second} oil] [1 {first} of the oil]"))[0].contains("can't be taken")
   }
 }
 
 test "a filled measure is no ingredient, and is noticed as a second amount" {
   fill = each(fills)
-  expect doubled("[1 {fill} cup]").said() == ["“1 {fill} cup” doesn't name an ingredient."]
+  expect said(doubled("[1 {fill} cup]")) == ["“1 {fill} cup” doesn't name an ingredient."]
   expect is_refused("100 g sugar, 1 {fill} cup") and is_refused("1 {fill} cup sugar, 100 g")
   expect is_twin("100 g sugar (_)", "1 {fill} cup") and is_twin("1 {fill} cup sugar (_)", "100 g")
-  expect doubled("[1 {fill} lettuce]").to_buy() == "2 {fill} lettuces"
+  expect to_buy(doubled("[1 {fill} lettuce]")) == "2 {fill} lettuces"
 }
 
 test "a length after a count is a size" {
   step = "Add [a 3 cm piece of ginger] and [a 400 g can of tomatoes]."
-  expect doubled(step).step() == "Add 2 x 3 cm pieces of ginger and 2 x 400 g cans of tomatoes."
-  expect doubled(step).listed() == ["2 x 3 cm pieces of ginger", "2 x 400 g cans of tomatoes"]
+  expect step_text(doubled(step)) == "Add 2 x 3 cm pieces of ginger and 2 x 400 g cans of tomatoes."
+  expect listed(doubled(step)) == ["2 x 3 cm pieces of ginger", "2 x 400 g cans of tomatoes"]
 
   original = for_servings(step, 4)
-  expect original.step() == "Add a 3 cm piece of ginger and a 400 g can of tomatoes."
-  expect original.listed() == ["1 x 3 cm piece of ginger", "1 x 400 g can of tomatoes"]
+  expect step_text(original) == "Add a 3 cm piece of ginger and a 400 g can of tomatoes."
+  expect listed(original) == ["1 x 3 cm piece of ginger", "1 x 400 g can of tomatoes"]
 }
 
 const sizes_in_figures: List<Text> = [
@@ -608,8 +589,8 @@ test "a size between a count and its name stays as it's written" {
   size = each(sizes_in_figures)
   for (one, several, after) in [("piece", "pieces", " of ginger"), ("leek", "leeks", "")] {
     sheet = doubled("[a {size} {one}{after}, peeled]")
-    expect sheet.step() == "2 x {size} {several}{after}, peeled" and sheet.said().is_empty()
-    expect sheet.to_buy() == "2 x {size} {several}{after}"
+    expect step_text(sheet) == "2 x {size} {several}{after}, peeled" and said(sheet).is_empty()
+    expect to_buy(sheet) == "2 x {size} {several}{after}"
     expect_counted("x {size} ", one, several, after)
     expect_counted("large {size} ", one, several, after)
   }
@@ -622,13 +603,13 @@ test "so does one in words or in parentheses, or a length after the name" {
 }
 
 test "a length with no count before it is an amount, and a half may be a noun" {
-  expect doubled("[3 cm of ginger] [an inch of leek] [a half inch of mooli]").step()
+  expect step_text(doubled("[3 cm of ginger] [an inch of leek] [a half inch of mooli]"))
     == "6 cm of ginger 2 inches of leek 1 inch of mooli"
   expect_counted("peach ", "half", "halves")
 }
 
 test "an anchovy in oil counts anchovies" {
-  expect doubled("[1 anchovy in oil] [1 onion blitzed]").step()
+  expect step_text(doubled("[1 anchovy in oil] [1 onion blitzed]"))
     == "2 anchovies in oil 2 onion blitzed"
 }
 
@@ -639,15 +620,15 @@ test "words that say what a thing comes in or with are left alone" {
 
 test "no ending is put on a word of preparation that isn't known" (letters: Letters) {
   word = letters.map(letter => "{Char('a' + letter % 26)}").join("") + "zzed"
-  expect doubled("[1 onion {word}]").step() == "2 onion {word}"
-  expect doubled("[1 onion {word} finely]").step() == "2 onion {word} finely"
-  expect doubled("[1 fillet skin on]").step() == "2 fillet skin on"
+  expect step_text(doubled("[1 onion {word}]")) == "2 onion {word}"
+  expect step_text(doubled("[1 onion {word} finely]")) == "2 onion {word} finely"
+  expect step_text(doubled("[1 fillet skin on]")) == "2 fillet skin on"
   expect_counted("cardamom ", "seed", "seeds")
 }
 
 test "the rest needs the ingredient's name" {
   words = each("the rest", "the other half")
-  expect doubled("Weigh [200 g sugar]. Add [half the sugar], then [{words}].").said() == [
+  expect said(doubled("Weigh [200 g sugar]. Add [half the sugar], then [{words}].")) == [
     "200 g of the sugar is left over, and never used.",
     "“{words}” needs the ingredient's name.",
   ]
@@ -660,8 +641,8 @@ const half_used = "[200 g sugar] [100 g pecan halves] [1 cup half fat milk] [hal
 fn needs_name(step: Str, shown: Str) -> Bool {
   (sheet, plain) = (doubled("{half_used} {step}"), doubled(half_used))
   sheet.items == plain.items
-    and sheet.step().contains(" {shown}")
-    and sheet.said() == plain.said() + ["“{shown}” needs the ingredient's name."]
+    and step_text(sheet).contains(" {shown}")
+    and said(sheet) == said(plain) + ["“{shown}” needs the ingredient's name."]
 }
 
 test "a part with no name takes nothing, buys nothing and is told why" {
@@ -702,12 +683,12 @@ test "halves and quarters may be what an earlier name is shortened to" {
   pieces = each("halves", "quarters")
   which = each("the remaining", "the other 2", "half the", "two of the")
   sheet = doubled("[4 peach {pieces}] [2 of the {pieces}] [{which} {pieces}]")
-  expect sheet.listed() == ["8 peach {pieces}, divided"] and sheet.said().is_empty()
+  expect listed(sheet) == ["8 peach {pieces}, divided"] and said(sheet).is_empty()
 }
 
 test "a name that's only preparation, or a time, is no stand-in" {
-  expect doubled("[1 tsp dried] [all the dried]").step() == "2 tsp dried all the dried (2 tsp)"
-  expect doubled("[a second]").said()[0].contains("is a time")
+  expect step_text(doubled("[1 tsp dried] [all the dried]")) == "2 tsp dried all the dried (2 tsp)"
+  expect said(doubled("[a second]"))[0].contains("is a time")
 }
 
 test "a noun with a capital gets the same ending as one without" {
@@ -732,8 +713,7 @@ test "whatever follows a count, scaling changes the end of one word at most" (ch
     choices.first_items(8).map(choice => name_vocabulary[choice % name_vocabulary.size]).join("")
   for (count, servings) in [(1, 8), (2, 2)] {
     written = "fat {rest} egg".words().map(word => copy word)
-    shown = for_servings("[{count} fat {rest} egg]", Servings(servings))
-      .step()
+    shown = step_text(for_servings("[{count} fat {rest} egg]", Servings(servings)))
       .words()
       .map(word => copy word)
     expect shown.size == written.size + 1
@@ -750,17 +730,16 @@ test "whatever follows a count, scaling changes the end of one word at most" (ch
 test "a portion that's set aside as its amount is weighed isn't used along with the rest" {
   start = "Grate [100 g cheese], take out [a quarter of the cheese] and set aside."
   rest = "Stir in [the remaining cheese] until [the cheese] melts."
-  expect doubled("{start} {rest}").said() == [forgotten_cheese]
-  expect doubled("{start} {rest} Top with [the reserved cheese].").said().is_empty()
+  expect said(doubled("{start} {rest}")) == [forgotten_cheese]
+  expect said(doubled("{start} {rest} Top with [the reserved cheese].")).is_empty()
 }
 
 test "the nuts that I chopped aren't the ones that I reserved" {
   sheet = doubled(
     "Weigh [100 g nuts]. Reserve [a fifth of the nuts]. Chop [the remaining nuts]. Stir in [the chopped nuts]."
   )
-  expect sheet.step().ends_with("Stir in the chopped nuts.")
-  expect sheet.said()
-    == ["set aside and never used again: the nuts. Use it as [the reserved nuts]."]
+  expect step_text(sheet).ends_with("Stir in the chopped nuts.")
+  expect said(sheet) == ["set aside and never used again: the nuts. Use it as [the reserved nuts]."]
 }
 
 // Each is something that's done to some cheese, and what that cheese is then called.
@@ -783,11 +762,11 @@ test "what was done to a part picks up a set-aside portion only if it was done t
     "Weigh [100 g cheese]. {action.replace("_", quarter)} and set aside. Add {rest}, then [the {name}]."
   )
   amount = if name == "cheese mixture" { "" } else { " (50 g)" }
-  expect treated.step().ends_with("the {name}{amount}.") and treated.said().is_empty()
+  expect step_text(treated).ends_with("the {name}{amount}.") and said(treated).is_empty()
 
   for put_by in ["Reserve {quarter}.", "Measure out {quarter} and set aside."] {
     plain = doubled("Weigh [100 g cheese]. {put_by} {action.replace("_", rest)}. Add [the {name}].")
-    expect plain.step().ends_with("the {name}.") and plain.said() == [forgotten_cheese]
+    expect step_text(plain).ends_with("the {name}.") and said(plain) == [forgotten_cheese]
   }
 }
 
@@ -795,27 +774,27 @@ test "half the melted butter is half of what I melted" {
   sheet = doubled(
     "Weigh [100 g butter]. Melt [40 g of the butter] and set aside. Add [half the melted butter]."
   )
-  expect sheet.step().ends_with("half the melted butter (40 g).")
+  expect step_text(sheet).ends_with("half the melted butter (40 g).")
 }
 
 test "half the reserved sugar is half of what I set aside, though more was weighed since" {
   sheet =
     doubled("Sift [100 g sugar] and set aside. Add [40 g sugar] and [half the reserved sugar].")
-  expect sheet.step().ends_with("half the reserved sugar (100 g).")
+  expect step_text(sheet).ends_with("half the reserved sugar (100 g).")
 }
 
 test "two reserved weights can be used in the order that they were set aside" {
   sheet = doubled(
     "Weigh [50 g sugar]. Reserve [30 g of the sugar]. Reserve [20 g of the sugar]. Add [the reserved 30 g sugar], then [the reserved 20 g sugar]."
   )
-  expect sheet.said().is_empty()
+  expect said(sheet).is_empty()
 }
 
 test "using all of the parsley in parts uses the parsley that I set aside" {
   sheet = doubled(
     "Chop [20 g parsley]. Set [the parsley] aside. Add [half the parsley], then [the remaining parsley]."
   )
-  expect sheet.said().is_empty()
+  expect said(sheet).is_empty()
 }
 
 // Each melts 40 g of butter and sets it aside, and then uses any other butter.
@@ -837,13 +816,17 @@ test "what was set aside is divided by itself, whatever other amounts there are"
   rest = each("the remaining {name}", "three quarters of the {name}")
   uses = "{between}Add [{part}], then [{rest}]."
   sheet = doubled(before + method.replace("_", uses))
-  expect sheet.step().contains("Add {shown}, then {rest} (60 g).") and sheet.said().is_empty()
+  expect step_text(sheet).contains("Add {shown}, then {rest} (60 g).") and said(sheet).is_empty()
 
   overdrawn = doubled(before + method.replace("_", "{uses} Add [1 g of the {name}]."))
-  expect overdrawn.said() == ["“2 g of the {name}” takes more than remains. It's all been used."]
+  expect said(overdrawn) == ["“2 g of the {name}” takes more than remains. It's all been used."]
 }
 
-test "reserved weights can be used in any order" (first: Few, second: Few, third: Few) {
+test "reserved weights can be used in any order" (
+  first: UpToTwelve,
+  second: UpToTwelve,
+  third: UpToTwelve,
+) {
   weights = [Int(first), Int(second), Int(third)]
   var method = "Weigh [{weights.sum()} g sugar]."
   for grams in weights { method.add(" Reserve [{grams} g of the sugar].") }
@@ -853,14 +836,14 @@ test "reserved weights can be used in any order" (first: Few, second: Few, third
     method.add(" Add [{weights[at]} g of {which} sugar].")
   }
 
-  expect doubled(method).said().is_empty()
+  expect said(doubled(method)).is_empty()
 }
 
 test "sugar that went into a mixture can't be taken again" {
   sheet = doubled(
     "Weigh [100 g sugar]. Whisk [half the sugar] with [2 eggs] and set aside. Add [the remaining sugar]. Fold in [the egg mixture]. Top with [the remaining sugar]."
   )
-  expect sheet.said() == ["“the remaining sugar” takes more than remains. It's all been used."]
+  expect said(sheet) == ["“the remaining sugar” takes more than remains. It's all been used."]
 }
 
 test "once a mixture is used, however it's named, none of its portions remains" {
@@ -874,17 +857,17 @@ test "once a mixture is used, however it's named, none of its portions remains" 
   )
   start = "Weigh [100 g sugar] and [100 g flour]. Whisk {mixed} and [2 eggs], and set aside. "
     + "Add [the remaining sugar] and [the remaining flour]. Fold in {used}."
-  expect doubled(start).said().is_empty()
+  expect said(doubled(start)).is_empty()
 
   more = each("the remaining", "10 g of the", "the last tenth of the") + each(" sugar", " flour")
-  expect doubled("{start} Add [{more}].").said() is [message] and message.contains("than remains")
+  expect said(doubled("{start} Add [{more}].")) is [message] and message.contains("than remains")
 }
 
 test "a count that scaling would leave behind is flagged" {
   expect is_refused("500 g potatoes, about 4") and is_refused("1 large onion or 2 small")
   expect is_refused("2 —3 eggs") and is_refused("10 to fifteen olives")
   expect is_refused("up to 2 eggs")
-  expect doubled("[⅕ cup oil]").step() != "⅕ cup oil"
+  expect step_text(doubled("[⅕ cup oil]")) != "⅕ cup oil"
 }
 
 test "a range is scaled whole or flagged, however it's joined and spaced" {
@@ -895,8 +878,8 @@ test "a range is scaled whole or flagged, however it's joined and spaced" {
     expect is_refused("{low}{link}{high} olives")
   } else {
     sheet = doubled("[{low}{link}{high} olives]")
-    expect sheet.step() == doubled("[{low} olives]").step().replace(" ", "-24 ")
-    expect sheet.to_buy() == sheet.step() and sheet.said().is_empty()
+    expect step_text(sheet) == step_text(doubled("[{low} olives]")).replace(" ", "-24 ")
+    expect to_buy(sheet) == step_text(sheet) and said(sheet).is_empty()
   }
 }
 
@@ -930,7 +913,7 @@ test "a number that doesn't grow with the servings is no second amount" {
     ", two thirds sliced",
   )
   sheet = doubled("[500 g potatoes{note}] [1 pack tortillas (8)]")
-  expect sheet.step() == "1 kg potatoes{note} 2 packs tortillas (8)" and sheet.said().is_empty()
+  expect step_text(sheet) == "1 kg potatoes{note} 2 packs tortillas (8)" and said(sheet).is_empty()
 }
 
 test "each fraction that has a character of its own is scaled" {
@@ -948,8 +931,8 @@ test "each fraction that has a character of its own is scaled" {
 }
 
 test "a no-break space from a pasted recipe doesn't hide an amount" {
-  expect doubled("[1 cup flour (120\u{a0}g)]").to_buy() == "2 cups flour (240 g)"
-  expect doubled("[200 g sugar] [half\u{a0}the sugar] [an\u{a0}egg]").to_buy()
+  expect to_buy(doubled("[1 cup flour (120\u{a0}g)]")) == "2 cups flour (240 g)"
+  expect to_buy(doubled("[200 g sugar] [half\u{a0}the sugar] [an\u{a0}egg]"))
     == "400 g sugar; 2 eggs"
 }
 
@@ -966,22 +949,22 @@ test "but between two figures it may be part of one number, so the mark is flagg
 }
 
 test "half a ½ lb trout isn't half of 1½ lb" {
-  expect doubled("[half a ½ lb trout]").to_buy() == "1 x ½ lb trout"
+  expect to_buy(doubled("[half a ½ lb trout]")) == "1 x ½ lb trout"
 }
 
 test "a share of one thing is that share, whatever its size" {
   size = each(sizes_in_figures + ["½ lb", "1/2 pint", "3/4 inch", ".5 kg", "1½ lb"])
   (share, count) = each(("half a", "1"), ("1/2 a", "1"), ("a quarter of a", "½"))
-  expect doubled("[{share} {size} trout]").to_buy() == "{count} x {size} trout"
+  expect to_buy(doubled("[{share} {size} trout]")) == "{count} x {size} trout"
 }
 
 test "months aren't scaled" {
-  expect doubled("Freeze for up to [3 months].").step() == "Freeze for up to 3 months."
+  expect step_text(doubled("Freeze for up to [3 months].")) == "Freeze for up to 3 months."
 }
 
 test "a quiche and two quiches are one item" {
-  expect doubled("[1 quiche] [2 quiches]").to_buy() == "6 quiches"
-  expect for_servings("[2 quiches] [2 smoothies]", 2).to_buy() == "1 quiche; 1 smoothie"
+  expect to_buy(doubled("[1 quiche] [2 quiches]")) == "6 quiches"
+  expect to_buy(for_servings("[2 quiches] [2 smoothies]", 2)) == "1 quiche; 1 smoothie"
 }
 
 test "what was done to the whole amount doesn't point to a portion in the same sentence" {
@@ -990,7 +973,7 @@ test "what was done to the whole amount doesn't point to a portion in the same s
     ("Weigh [100 g butter], melt [20 g of the butter] in a cup", "20 g"),
   )
   sheet = doubled("{start} and set aside. Add [half the melted butter].")
-  expect sheet.step().ends_with("half the melted butter ({shown}).")
+  expect step_text(sheet).ends_with("half the melted butter ({shown}).")
 }
 
 const flour_and_cocoa = "Mix [200 g flour] with [100 g cocoa]"
@@ -998,17 +981,17 @@ const flour_and_cocoa = "Mix [200 g flour] with [100 g cocoa]"
 test "half the flour mixture isn't half the flour's weight" {
   start = flour_and_cocoa + each(" and set aside.", ".")
   sheet = doubled("{start} Add [half the flour mixture], then [the remaining flour mixture].")
-  expect sheet.step().ends_with("Add half the flour mixture, then the remaining flour mixture.")
-  expect sheet.listed() == ["400 g flour", "200 g cocoa"] and sheet.said().is_empty()
+  expect step_text(sheet).ends_with("Add half the flour mixture, then the remaining flour mixture.")
+  expect listed(sheet) == ["400 g flour", "200 g cocoa"] and said(sheet).is_empty()
 }
 
 test "a notice gives the share of a mixture that's left over, or is too much" {
   start = flour_and_cocoa + each(" and set aside.", ".")
-  expect doubled("{start} Add [a third of the flour mixture].").said()
+  expect said(doubled("{start} Add [a third of the flour mixture]."))
     == ["two thirds of the flour mixture is left over, and never used."]
 
   sheet = doubled("{start} Add [half the flour mixture], then [two thirds of the flour mixture].")
-  expect sheet.said() == [
+  expect said(sheet) == [
     "half of the flour mixture is left over, and never used.",
     "“two thirds of the flour mixture” takes a sixth of the flour mixture more than remains.",
   ]
@@ -1019,9 +1002,9 @@ test "a measured part of a mixture is scaled, takes nothing and is asked for a s
   (written, shown) = each(("250 g", "500 g"), ("50 g", "100 g"), ("1 cup", "2 cups"))
   sheet =
     doubled("{start} Add [{written} of the flour mixture], then [the remaining flour mixture].")
-  expect sheet.step()
+  expect step_text(sheet)
     .ends_with("Add {shown} of the flour mixture, then the remaining flour mixture.")
-  expect sheet.said()
+  expect said(sheet)
     == ["“{shown} of the flour mixture” can't be taken from a mixture. Give a share, such as half."]
 }
 
@@ -1029,17 +1012,17 @@ test "sugar that's divided by name keeps its weights, but its mixture has none" 
   sheet = doubled(
     "Weigh [100 g sugar]. Whisk [half the sugar] with [2 eggs] and set aside. Add [the remaining sugar]. Fold in [the sugar mixture]."
   )
-  expect sheet.listed() == ["200 g sugar, divided", "4 eggs"] and sheet.said().is_empty()
-  expect sheet.step().contains("half the sugar (100 g)")
-  expect sheet.step().ends_with("the remaining sugar (100 g). Fold in the sugar mixture.")
+  expect listed(sheet) == ["200 g sugar, divided", "4 eggs"] and said(sheet).is_empty()
+  expect step_text(sheet).contains("half the sugar (100 g)")
+  expect step_text(sheet).ends_with("the remaining sugar (100 g). Fold in the sugar mixture.")
 }
 
 test "something that's bought as a mixture is an ordinary ingredient" {
   name = each("stuffing mixture", "cooked stuffing mixture", "stuffing", "mixture")
   sheet = doubled("[200 g sage stuffing mixture] [half the {name}] [50 g of the {name}]")
-  expect sheet.step().contains("half the {name} (200 g)")
-  expect sheet.listed() == ["400 g sage stuffing mixture, divided"]
-  expect sheet.said() == ["100 g of the sage stuffing mixture is left over, and never used."]
+  expect step_text(sheet).contains("half the {name} (200 g)")
+  expect listed(sheet) == ["400 g sage stuffing mixture, divided"]
+  expect said(sheet) == ["100 g of the sage stuffing mixture is left over, and never used."]
 }
 
 // Each makes a flour mixture, of all of the flour or of a part. Any other flour is used by name.
@@ -1058,8 +1041,8 @@ const twelfths_in_words: List<Text> = [
   "five sixths", "11/12",
 ]
 
-type Twelfths = u8 where 1 <= it <= 11
-type Shares = List<Twelfths> where 1 <= it.size <= 5
+// Each is in twelfths.
+type Shares = List<UpToEleven> where 1 <= it.size <= 5
 
 test "a mixture is followed in shares of itself, and changes no amount that's shown" (
   shares: Shares,
@@ -1067,61 +1050,61 @@ test "a mixture is followed in shares of itself, and changes no amount that's sh
 ) {
   method = each(mixtures)
   name = each("flour mixture", "cooled Flour Mixture")
-  var written = List<Text>(), said = List<Text>(), left = 12
+  var written = List<Text>(), expected = List<Text>(), left = 12
   for twelfths in shares {
     words = "{twelfths_in_words[twelfths - 1]} of the {name}"
     written.push(words)
     if twelfths <= left {
       left -= twelfths
     } else if left == 0 {
-      said.push("“{words}” takes more than remains. It's all been used.")
+      expected.push("“{words}” takes more than remains. It's all been used.")
     } else {
       excess = twelfths_in_words[twelfths - left - 1]
-      said.push("“{words}” takes {excess} of the {name} more than remains.")
+      expected.push("“{words}” takes {excess} of the {name} more than remains.")
     }
   }
 
   if takes_rest {
     written.push("the remaining {name}")
     if left == 0 {
-      said.push("“the remaining {name}” takes more than remains. It's all been used.")
+      expected.push("“the remaining {name}” takes more than remains. It's all been used.")
     }
   } else if left > 0 {
-    said.push("{twelfths_in_words[left - 1]} of the {name} is left over, and never used.")
+    expected.push("{twelfths_in_words[left - 1]} of the {name} is left over, and never used.")
   }
 
   sheet = doubled(method.replace("_", " Pour [{written.join("] [")}]."))
   unmarked = doubled(method.replace("_", " Pour {written.join(" ")}."))
-  expect sheet.step() == unmarked.step() and sheet.items == unmarked.items
-  expect sheet.said().sorted() == said.sorted()
+  expect step_text(sheet) == step_text(unmarked) and sheet.items == unmarked.items
+  expect said(sheet).sorted() == expected.sorted()
 }
 
 test "a mixture holds the rest of an amount that's only had a part set aside" {
   start =
     "Reserve [a fifth of 200 g flour]. Mix the rest with [1 egg]. Add [half the flour mixture]"
-  expect doubled("{start} and [the reserved flour].").said()
+  expect said(doubled("{start} and [the reserved flour]."))
     == ["half of the flour mixture is left over, and never used."]
 
   sheet = doubled("{start}, [half the flour mixture] and [the reserved flour].")
-  expect sheet.step().ends_with("half the flour mixture and the reserved flour (80 g).")
+  expect step_text(sheet).ends_with("half the flour mixture and the reserved flour (80 g).")
   expect sheet.items[0].parts.map(part => "{part.amount} {part.place()}")
     == ["80 g aside in step 1", "the rest in step 1"]
-  expect sheet.said().is_empty()
+  expect said(sheet).is_empty()
 }
 
 test "what's left of a mixture has no amount, even under its ingredient's name" {
   (first, rest) = each(("Add", "the remaining flour"), ("Reserve", "the reserved flour"))
   sheet = doubled("{flour_and_cocoa}. {first} [half the flour mixture]. Add [{rest}].")
-  expect sheet.step().ends_with("Add {rest}.") and sheet.listed()[0] == "400 g flour"
+  expect step_text(sheet).ends_with("Add {rest}.") and listed(sheet)[0] == "400 g flour"
 }
 
 test "seasoning with salt doesn't use the eggs that I whisked with salt" {
   start = "Whisk [2 eggs] with [1 tsp salt] and set aside. Fry [1 onion] with [salt], and season with [salt]."
   sheet = doubled(start)
-  expect sheet.said()
+  expect said(sheet)
     == ["set aside and never used again: the eggs mixture. Use it as [the reserved eggs mixture]."]
-  expect sheet.listed() == ["4 eggs", "2 tsp + extra salt", "2 onions"]
-  expect doubled("{start} Add [the eggs].").said().is_empty()
+  expect listed(sheet) == ["4 eggs", "2 tsp + extra salt", "2 onions"]
+  expect said(doubled("{start} Add [the eggs].")).is_empty()
 }
 
 test "no way to add more of an ingredient changes a reminder" {
@@ -1134,32 +1117,32 @@ test "no way to add more of an ingredient changes a reminder" {
   )
   more = each("", "some ", "a little ", "20 g ", "another 20 g ", "all of 20 g ")
   name = each("sugar", "Sugars, to taste", "melted sugar", "sugar mixture")
-  expect doubled(start).said().size == 1
-  expect doubled("{start} Add [{more}{name}].").said() == doubled(start).said()
+  expect said(doubled(start)).size == 1
+  expect said(doubled("{start} Add [{more}{name}].")) == said(doubled(start))
 }
 
 test "bare names add one extra to a measured item, wherever they come" {
   (before, after) = (each(0..3), each(0..3))
   sheet = doubled("{"[salt] ".repeat(before)}[1 tsp salt]{" [salt]".repeat(after)} [the salt]")
-  expect sheet.listed() == [if before + after == 0 { "2 tsp salt" } else { "2 tsp + extra salt" }]
+  expect listed(sheet) == [if before + after == 0 { "2 tsp salt" } else { "2 tsp + extra salt" }]
 }
 
 test "a bare name that's set aside isn't the amount that was measured before" {
   sheet =
     doubled("Weigh [100 g sugar]. Toss [2 plums] with [sugar] and set aside. Add [all the sugar].")
-  expect sheet.said() is [message] and message.contains("never used again: the plums mixture")
+  expect said(sheet) is [message] and message.contains("never used again: the plums mixture")
 }
 
 test "peppers and pepper are two items" {
   sheet = doubled(
     "Slice [2 peppers]. Add [1 tsp pepper]. Fry [half the peppers], then [the remaining peppers]."
   )
-  expect sheet.listed() == ["4 peppers, divided", "2 tsp pepper"] and sheet.said().is_empty()
-  expect sheet.step().ends_with("Fry half the peppers (2), then the remaining peppers (2).")
+  expect listed(sheet) == ["4 peppers, divided", "2 tsp pepper"] and said(sheet).is_empty()
+  expect step_text(sheet).ends_with("Fry half the peppers (2), then the remaining peppers (2).")
 
   start = "Slice [1 pepper]. Season with [pepper]."
-  expect doubled(start).listed() == ["2 peppers", "pepper"] and doubled(start).said().is_empty()
-  expect doubled("{start} Add [the pepper].").said()
+  expect listed(doubled(start)) == ["2 peppers", "pepper"] and said(doubled(start)).is_empty()
+  expect said(doubled("{start} Add [the pepper]."))
     == ["“the pepper” could be the peppers or the pepper."]
 }
 
@@ -1184,30 +1167,30 @@ test "the spice changes nothing about the vegetable, and the pepper could be eit
   expect sheet.items.size == 2
     and sheet.items.has(alone.items[0])
     and sheet.items.has(doubled(spice).items[0])
-  expect sheet.said() == alone.said() and alone.items[0].parts.size == 2
+  expect said(sheet) == said(alone) and alone.items[0].parts.size == 2
 
   unclear = doubled("{both} [half the {done}pepper]")
   expect unclear.items == doubled(both).items
-  expect unclear.said() is [message] and message.contains("could be the")
+  expect said(unclear) is [message] and message.contains("could be the")
 }
 
 test "the pepper is whichever there is, but the peppers are never the spice" {
   only = each(vegetables + spices)
   expect doubled("[{only}] [half the pepper]").items[0].parts.size == 2
-  expect doubled("[{only}] [the peppers]").said().is_empty() == vegetables.has(only)
+  expect said(doubled("[{only}] [the peppers]")).is_empty() == vegetables.has(only)
 }
 
 test "a pepper's exact name still wins over a longer one, and its amounts are added up" {
   sheet = doubled("[2 red peppers] [1 red pepper] [1 tsp red pepper flakes] [all the red pepper]")
-  expect sheet.to_buy() == "6 red peppers; 2 tsp red pepper flakes"
-  expect sheet.step().ends_with("all the red pepper (2)") and sheet.said().is_empty()
+  expect to_buy(sheet) == "6 red peppers; 2 tsp red pepper flakes"
+  expect step_text(sheet).ends_with("all the red pepper (2)") and said(sheet).is_empty()
 }
 
 test "half sugar is half the sugar, but half lemon is half a lemon" {
   sheet = doubled("Weigh [100 g sugar]. Add [half sugar], then [the remaining sugar].")
-  expect sheet.listed() == ["200 g sugar, divided"] and sheet.said().is_empty()
-  expect sheet.step().ends_with("Add half sugar (100 g), then the remaining sugar (100 g).")
-  expect doubled("Squeeze [1 lemon]. Slice [half lemon].").to_buy() == "3 lemons"
+  expect listed(sheet) == ["200 g sugar, divided"] and said(sheet).is_empty()
+  expect step_text(sheet).ends_with("Add half sugar (100 g), then the remaining sugar (100 g).")
+  expect to_buy(doubled("Squeeze [1 lemon]. Slice [half lemon].")) == "3 lemons"
 }
 
 const shares_in_words: List<Text> = ["half", "a third", "Two-thirds", "about three quarters"]
@@ -1218,9 +1201,9 @@ test "a share of what was weighed or poured is the same with or without the" {
   for name in ["golden syrup", "Syrup, warmed", "melted syrup", "syrup mixture"] {
     sheet = doubled("[{amount} golden syrup] [{share} {name}]")
     plain = doubled("[{amount} golden syrup] [{share} of the {name}]")
-    expect sheet.to_buy() == plain.to_buy()
-    expect sheet.items == plain.items and sheet.said() == plain.said()
-    expect sheet.step() == plain.step().replace(" of the", "")
+    expect to_buy(sheet) == to_buy(plain)
+    expect sheet.items == plain.items and said(sheet) == said(plain)
+    expect step_text(sheet) == step_text(plain).replace(" of the", "")
   }
 }
 
@@ -1235,12 +1218,12 @@ test "a share of anything else is that much of one more" {
   )
   share = each(shares_in_words)
   sheet = doubled("{before} [{share} lemon] [9 g lemon]")
-  expect sheet == doubled("{before} [{share} of a lemon] [9 g lemon]") and sheet.said().is_empty()
+  expect sheet == doubled("{before} [{share} of a lemon] [9 g lemon]") and said(sheet).is_empty()
 }
 
 test "a share of a measure, or an extra one, still adds to what was weighed" {
-  expect doubled("[1 cup milk] [half cup milk]").to_buy() == "3 cups milk"
-  expect doubled("[90 g onion] [an extra half onion]").to_buy() == "180 g + 1 onion"
+  expect to_buy(doubled("[1 cup milk] [half cup milk]")) == "3 cups milk"
+  expect to_buy(doubled("[90 g onion] [an extra half onion]")) == "180 g + 1 onion"
 }
 
 test "the card names what it took as made along the way" {
@@ -1249,7 +1232,7 @@ test "the card names what it took as made along the way" {
   )
   expect card.write(sheet)
     .contains("- 400 g pasta\n\nMade as you go: parsley, pasta water\n\nMethod\n")
-  expect sheet.listed() == ["400 g pasta"] and sheet.said().is_empty()
+  expect listed(sheet) == ["400 g pasta"] and said(sheet).is_empty()
   expect not card.write(doubled("Boil [200 g pasta].")).contains("Made as you go")
 }
 
@@ -1257,9 +1240,9 @@ test "oven chips and day-old rolls are food" {
   sheet = doubled(
     "Add [4 oven chips], [4 oven-ready lasagne sheets] and [2 day-old rolls]. Chill for [2 days], and bake at [200 fan]."
   )
-  expect sheet.listed() == ["8 oven chips", "8 oven-ready lasagne sheets", "4 day-old rolls"]
-  expect sheet.step().ends_with("4 day-old rolls. Chill for 2 days, and bake at 200 fan.")
-  expect sheet.said() == ["2 days", "200 fan"].map(
+  expect listed(sheet) == ["8 oven chips", "8 oven-ready lasagne sheets", "4 day-old rolls"]
+  expect step_text(sheet).ends_with("4 day-old rolls. Chill for 2 days, and bake at 200 fan.")
+  expect said(sheet) == ["2 days", "200 fan"].map(
     words => "“{words}” is a time or a temperature, so it isn't scaled. It needs no brackets."
   )
 }
@@ -1267,8 +1250,7 @@ test "oven chips and day-old rolls are food" {
 test "a word of time or heat that describes a food is like any other word" {
   word = each("oven", "Oven-Ready", "oven-baked", "day-old", "week-old", "large day-old")
   expect_counted("{word} ", "roll", "rolls", note: each("", ", split", " for the oven"))
-  expect doubled("[4 {word} rolls] [1 of the {word} rolls] [the other 3 {word} rolls]")
-    .said()
+  expect said(doubled("[4 {word} rolls] [1 of the {word} rolls] [the other 3 {word} rolls]"))
     .is_empty()
   expect is_refused("2 buns plus 4 {word} rolls") and is_refused("200 g bread (4 {word} rolls)")
 }
@@ -1285,8 +1267,8 @@ test "a time or a temperature is left alone, whatever words follow it" {
   )
   words = start + each("", " setting", " ahead", " or so", " until golden", ", covered")
   sheet = doubled("[{words}]")
-  expect sheet.step() == words and sheet.items.is_empty()
-  expect sheet.said() is [message] and message.contains("is a time or a temperature")
+  expect step_text(sheet) == words and sheet.items.is_empty()
+  expect said(sheet) is [message] and message.contains("is a time or a temperature")
 }
 
 fn yield_for(line: Str, servings: Servings) -> Text? {
@@ -1298,7 +1280,7 @@ test "one loaf and one knife have their endings" {
 
   sheet = Sheet.new(recipe.read("Makes 2 loaves\nUse [2 knives]."), 1)
   expect sheet.yield_line == "Makes 1 loaf"
-  expect sheet.listed() == ["1 knife"] and sheet.step() == "Use 1 knife."
+  expect listed(sheet) == ["1 knife"] and step_text(sheet) == "Use 1 knife."
 }
 
 test "what a recipe makes agrees with its count, and no other word changes" {
@@ -1336,8 +1318,8 @@ expect yield_for("Serves 1 generously", 2) == "Serves 2 generously"
 
 test "the other half of a mixture is what's left once half was taken by name" {
   start = "{flour_and_cocoa}. Add [half the flour]."
-  expect doubled("{start} Add [the other half of the flour mixture].").said().is_empty()
-  expect doubled("{start} Add [the last quarter of the flour mixture].").said()
+  expect said(doubled("{start} Add [the other half of the flour mixture].")).is_empty()
+  expect said(doubled("{start} Add [the last quarter of the flour mixture]."))
     == ["half of the flour mixture is left over, and never used."]
 }
 
@@ -1348,7 +1330,7 @@ test "a range of servings is scaled by its first number" {
     ("Serves 4 or 5", 1, "Serves 1", "25 g rice"),
   )
   sheet = Sheet.new(recipe.read("{line}\nBoil [100 g rice]."), Servings(servings))
-  expect sheet.yield_line == shown and sheet.listed() == [rice] and sheet.said().is_empty()
+  expect sheet.yield_line == shown and listed(sheet) == [rice] and said(sheet).is_empty()
 }
 
 const twin_step =
@@ -1359,33 +1341,31 @@ fn without_brackets(step: Str) -> Text { step.replace("[", "").replace("]", "") 
 
 test "both measures of a twin are scaled and listed" {
   sheet = doubled(twin_step)
-  expect sheet.listed() == [
+  expect listed(sheet) == [
     "2 cups flour (240 g)",
     "450 g butter (1 lb)",
     "1 cup milk (240 ml)",
     "16 chicken thighs (about 2 kg)",
     "1 kg potatoes (about 8)",
   ]
-  expect sheet.step()
+  expect step_text(sheet)
     == "Sift 2 cups (240 g) flour. Beat 450 g/1 lb butter. Add 1 cup milk (240 ml), warmed. Brown 16 chicken thighs (about 2 kg) and 1 kg potatoes (about 8)."
-  expect sheet.said().is_empty()
-  expect for_servings(twin_step, 3).listed()[0] == "¾ cup flour (90 g)"
-  expect for_servings(twin_step, 4).step() == without_brackets(twin_step)
-  expect for_servings(twin_step, 4).listed()[1] == "225g butter (8oz)"
+  expect said(sheet).is_empty()
+  expect listed(for_servings(twin_step, 3))[0] == "¾ cup flour (90 g)"
+  expect step_text(for_servings(twin_step, 4)) == without_brackets(twin_step)
+  expect listed(for_servings(twin_step, 4))[1] == "225g butter (8oz)"
 }
-
-fn Sheet.parts(self) -> List<Text> { @items[0].parts.map(part => copy part.amount) }
 
 test "a share of a twin shows both measures" {
   sheet = doubled(
     "Sift [1 cup (120 g) flour]. Set aside [a quarter of the flour]. Add [the remaining flour], then [the reserved flour]."
   )
-  expect sheet.listed() == ["2 cups flour (240 g), divided"] and sheet.said().is_empty()
-  expect sheet.step().ends_with(
+  expect listed(sheet) == ["2 cups flour (240 g), divided"] and said(sheet).is_empty()
+  expect step_text(sheet).ends_with(
     "the flour (½ cup / 60 g). Add the remaining flour (1½ cups / 180 g), then the reserved flour (½ cup / 60 g)."
   )
-  expect sheet.parts() == ["½ cup / 60 g", "1½ cups / 180 g"]
-  expect doubled("[half of 1 cup (120 g) flour] [three quarters of the flour]").said() == [
+  expect parts_shown(sheet) == ["½ cup / 60 g", "1½ cups / 180 g"]
+  expect said(doubled("[half of 1 cup (120 g) flour] [three quarters of the flour]")) == [
     "1 cup / 120 g of the flour is left over, and never used.",
     "“three quarters of the flour” takes ½ cup / 60 g more than remains.",
   ]
@@ -1395,18 +1375,18 @@ test "a share of its mixture shows neither" {
   sheet = doubled(
     "Mix [1 cup (120 g) flour] with [1 tsp salt] and set aside. Add [half the flour mixture], then [the remaining flour mixture]."
   )
-  expect sheet.listed() == ["2 cups flour (240 g)", "2 tsp salt"] and sheet.said().is_empty()
-  expect sheet.step().ends_with("Add half the flour mixture, then the remaining flour mixture.")
+  expect listed(sheet) == ["2 cups flour (240 g)", "2 tsp salt"] and said(sheet).is_empty()
+  expect step_text(sheet).ends_with("Add half the flour mixture, then the remaining flour mixture.")
 }
 
 test "second measures are summed only if each amount has one, and they can be added" {
   sheet = doubled(
     "Beat [100g/4oz sugar]. Add [50g/2oz sugar]. Sift [1 cup (120 g) flour]. Dust with [1 tbsp flour]."
   )
-  expect sheet.listed() == ["300 g sugar (12 oz), divided", "2 cups + 2 tbsp flour, divided"]
-  expect sheet.step().contains("Sift 2 cups (240 g) flour.") and sheet.said().is_empty()
-  expect doubled("[1 cup (120 g) oats] [1 cup (4 oz) oats]").to_buy() == "4 cups oats"
-  expect doubled("[1 yam (about 1 kg)] [1 yam (600 g)] [yams]").to_buy()
+  expect listed(sheet) == ["300 g sugar (12 oz), divided", "2 cups + 2 tbsp flour, divided"]
+  expect step_text(sheet).contains("Sift 2 cups (240 g) flour.") and said(sheet).is_empty()
+  expect to_buy(doubled("[1 cup (120 g) oats] [1 cup (4 oz) oats]")) == "4 cups oats"
+  expect to_buy(doubled("[1 yam (about 1 kg)] [1 yam (600 g)] [yams]"))
     == "4 + extra yams (about 3.2 kg)"
 }
 
@@ -1421,7 +1401,7 @@ test "a twin's count gives its noun an ending, if it comes before the noun" {
     ("1 clove (2 g), crushed", "2 cloves (4 g), crushed"),
     ("1 clove (5 g) of garlic", "2 cloves (10 g) of garlic"),
   )
-  expect doubled("[{one}]").step() == two and for_servings("[{two}]", 2).step() == one
+  expect step_text(doubled("[{one}]")) == two and step_text(for_servings("[{two}]", 2)) == one
 }
 
 test "a third measure is flagged, and so is a twin as a portion" {
@@ -1438,13 +1418,13 @@ test "a third measure is flagged, and so is a twin as a portion" {
     "half butter (100 g)",
   )
   sheet = doubled("[200 g butter] [{words}]")
-  expect sheet.listed() == ["400 g butter"] and sheet.step() == "400 g butter {words}"
-  expect sheet.said() == ["“{words}” isn't listed or scaled. Begin it with one plain amount."]
+  expect listed(sheet) == ["400 g butter"] and step_text(sheet) == "400 g butter {words}"
+  expect said(sheet) == ["“{words}” isn't listed or scaled. Begin it with one plain amount."]
 }
 
 test "a twin's second measure can show that half butter is a portion, or that a pepper is counted" {
-  expect doubled("[1 stick (113 g) butter] [half butter]").step().ends_with("(1 stick / 113 g)")
-  expect doubled("[1 lemon (100 g)] [half lemon]").to_buy() == "3 lemons"
+  expect step_text(doubled("[1 stick (113 g) butter] [half butter]")).ends_with("(1 stick / 113 g)")
+  expect to_buy(doubled("[1 lemon (100 g)] [half lemon]")) == "3 lemons"
   expect doubled("[150 g pepper (1)] [2 g pepper]").items.size == 2
 }
 
@@ -1452,8 +1432,9 @@ test "a measured portion of a twin may use either measure" {
   sheet = doubled(
     "Melt [1 stick (8 tbsp) butter]. Add [2 tbsp of the butter], then [the remaining butter]."
   )
-  expect sheet.listed() == ["2 sticks butter (1 cup), divided"] and sheet.said().is_empty()
-  expect sheet.step().ends_with("Add 4 tbsp of the butter, then the remaining butter (12 tbsp).")
+  expect listed(sheet) == ["2 sticks butter (1 cup), divided"] and said(sheet).is_empty()
+  expect step_text(sheet)
+    .ends_with("Add 4 tbsp of the butter, then the remaining butter (12 tbsp).")
 }
 
 test "it uses the one in its own unit, or else the first that it converts to" {
@@ -1465,15 +1446,16 @@ test "it uses the one in its own unit, or else the first that it converts to" {
     ("500 g (about 4)", "1", "6"),
   )
   sheet = doubled("[{total} plums] [{portion} of the plums] [the remaining plums]")
-  expect sheet.step().ends_with("({rest})") and sheet.said().is_empty()
+  expect step_text(sheet).ends_with("({rest})") and said(sheet).is_empty()
 }
 
 test "the first measured portion settles the measure" {
   sheet = doubled(
     "Sift [2 cups (250 g) flour]. Dust with [30 g of the flour]. Add [1 tbsp of the flour], then [the remaining flour]."
   )
-  expect sheet.listed() == ["4 cups flour (500 g), divided"] and sheet.step().ends_with("(440 g).")
-  expect sheet.said()
+  expect listed(sheet) == ["4 cups flour (500 g), divided"]
+    and step_text(sheet).ends_with("(440 g).")
+  expect said(sheet)
     == ["“2 tbsp of the flour” can't be taken from 500 g. Use the same kind of unit."]
 }
 
@@ -1482,7 +1464,7 @@ test "one that's refused settles nothing, and nor does a portion of another amou
     "[1 cup (120 g) oats] [200 g of the oats]",
     "[1 cup (90 g) oats] [90 g of the oats] [1 cup (120 g) oats]",
   )
-  expect doubled("{start} [all the oats]").step().ends_with("(2 cups / 240 g)")
+  expect step_text(doubled("{start} [all the oats]")).ends_with("(2 cups / 240 g)")
 }
 
 test "it settles earlier portions too, and all that's set aside" {
@@ -1491,14 +1473,14 @@ test "it settles earlier portions too, and all that's set aside" {
   )
   expect sheet.steps[0].filter_map(span => copy span.worked_out)
     == ["120 g", "120 g", "120 g", "80 g"]
-  expect sheet.parts() == ["120 g", "120 g"] and sheet.said().is_empty()
-  expect doubled("[1 cup (120 g) oats] [30 g of the oats] [all the oats]").said() == [
+  expect parts_shown(sheet) == ["120 g", "120 g"] and said(sheet).is_empty()
+  expect said(doubled("[1 cup (120 g) oats] [30 g of the oats] [all the oats]")) == [
     "180 g of the oats is left over, and never used.",
     "“all the oats” takes 60 g more than remains.",
   ]
 }
 
-test "portions in one measure don't change how the other is rounded" (servings: Few) {
+test "portions in one measure don't change how the other is rounded" (servings: UpToTwelve) {
   divided = for_servings("[2 cups (250 g) flour] [1 g of the flour]", servings)
   expect divided.items[0].amount == for_servings("[2 cups flour]", servings).items[0].amount
 }
@@ -1506,14 +1488,14 @@ test "portions in one measure don't change how the other is rounded" (servings: 
 test "both ends of a range are scaled, and the list adds end to end" {
   step = "Fry [2-3 cloves garlic], [1 or 2 chillies] and [400 to 600 g beef]. Add [1 clove garlic]."
   sheet = doubled(step)
-  expect sheet.listed() == ["6-8 cloves garlic, divided", "2-4 chillies", "800 g to 1.2 kg beef"]
-  expect sheet.step()
+  expect listed(sheet) == ["6-8 cloves garlic, divided", "2-4 chillies", "800 g to 1.2 kg beef"]
+  expect step_text(sheet)
     == "Fry 4-6 cloves garlic, 2-4 chillies and 800 g to 1.2 kg beef. Add 2 cloves garlic."
-  expect sheet.said().is_empty()
-  expect for_servings(step, 4).step() == without_brackets(step)
-  expect for_servings(step, 4).to_buy() == "3-4 cloves garlic; 1-2 chillies; 400-600 g beef"
-  expect for_servings("[2-3 tsp salt]", 4).to_buy() == "2-3 tsp salt"
-  expect doubled("[1-2 tbsp oil] [50 g (2 oz) oil] [2-4 tbsp oil]").to_buy()
+  expect said(sheet).is_empty()
+  expect step_text(for_servings(step, 4)) == without_brackets(step)
+  expect to_buy(for_servings(step, 4)) == "3-4 cloves garlic; 1-2 chillies; 400-600 g beef"
+  expect to_buy(for_servings("[2-3 tsp salt]", 4)) == "2-3 tsp salt"
+  expect to_buy(doubled("[1-2 tbsp oil] [50 g (2 oz) oil] [2-4 tbsp oil]"))
     == "6-12 tbsp + 100 g oil"
 }
 
@@ -1524,10 +1506,10 @@ test "the ending follows a range's high end" {
     ("½-1 x 400 g can", "1-2 x 400 g cans"),
   )
   for (sheet, shown) in [(doubled("[{few}]"), more), (for_servings("[{more}]", 2), few)] {
-    expect sheet.step() == shown and sheet.to_buy() == shown
+    expect step_text(sheet) == shown and to_buy(sheet) == shown
   }
 
-  expect for_servings("[4-5 pinches salt]", 1).step() == "1 pinch salt"
+  expect step_text(for_servings("[4-5 pinches salt]", 1)) == "1 pinch salt"
 }
 
 fn oil_after(portion: Str) -> Sheet {
@@ -1541,42 +1523,41 @@ test "a share is taken of each end, and a measured portion comes off both" {
     ("2 tbsp of the oil", "4 tbsp of the oil", "up to 2 tbsp"),
   )
   sheet = oil_after(portion)
-  expect sheet.listed() == ["4-6 tbsp oil, divided"] and sheet.said().is_empty()
-  expect sheet.step().ends_with("Heat {shown}. Add the remaining oil ({rest}).")
+  expect listed(sheet) == ["4-6 tbsp oil, divided"] and said(sheet).is_empty()
+  expect step_text(sheet).ends_with("Heat {shown}. Add the remaining oil ({rest}).")
 }
 
 test "a portion is too much if it's more than remains at the low end" {
   sheet = oil_after("3 tbsp of the oil")
-  expect sheet.said() == ["“6 tbsp of the oil” takes 2 tbsp more than remains."]
-  expect sheet.step().ends_with("the remaining oil (4-6 tbsp).")
+  expect said(sheet) == ["“6 tbsp of the oil” takes 2 tbsp more than remains."]
+  expect step_text(sheet).ends_with("the remaining oil (4-6 tbsp).")
 }
 
 test "a rest whose low end is nothing can be left over, set aside or mixed" {
   start = "Take [2-3 tbsp oil]. Heat [2 tbsp of the oil]."
-  expect doubled(start).said() == ["up to 2 tbsp of the oil is left over, and never used."]
-  expect doubled(start).parts() == ["4 tbsp", "up to 2 tbsp"]
+  expect said(doubled(start)) == ["up to 2 tbsp of the oil is left over, and never used."]
+  expect parts_shown(doubled(start)) == ["4 tbsp", "up to 2 tbsp"]
 
   kept = "{start} Reserve [the remaining oil]."
   sheet = doubled("{kept} Add [half the reserved oil], then [the reserved oil].")
-  expect sheet.step().ends_with("(up to 1 tbsp), then the reserved oil (up to 1 tbsp).")
-  expect sheet.said().is_empty()
+  expect step_text(sheet).ends_with("(up to 1 tbsp), then the reserved oil (up to 1 tbsp).")
+  expect said(sheet).is_empty()
   for portion in ["1 tbsp of the reserved oil", "the reserved half of the oil"] {
-    expect doubled("{kept} Add [{portion}].").said() is [message]
+    expect said(doubled("{kept} Add [{portion}].")) is [message]
       and message.ends_with("takes 2 tbsp more than remains.")
   }
 
-  expect doubled("{kept} Add [half the reserved oil] and [all the reserved oil].")
-    .said()
+  expect said(doubled("{kept} Add [half the reserved oil] and [all the reserved oil]."))
     .has("“all the reserved oil” takes up to 1 tbsp more than remains.")
-  expect doubled("{start} Add [the other half of the oil mixture].").said()
+  expect said(doubled("{start} Add [the other half of the oil mixture]."))
     == ["half of the oil mixture is left over, and never used."]
 }
 
 test "a share of a whole range can come from a share that was set aside, but not from a measure" {
   method = "Take [2-3 tbsp oil]. Reserve [_ of the oil]. Add [the remaining oil] and [the reserved half of the oil]."
   sheet = doubled(method.replace("_", "half"))
-  expect sheet.step().ends_with("half of the oil (2-3 tbsp).") and sheet.said().is_empty()
-  expect doubled(method.replace("_", "1½ tbsp")).said() == [
+  expect step_text(sheet).ends_with("half of the oil (2-3 tbsp).") and said(sheet).is_empty()
+  expect said(doubled(method.replace("_", "1½ tbsp"))) == [
     "“the reserved half of the oil” is a wider range than remains. Give a measure, or a share of what's left.",
   ]
 }
@@ -1585,15 +1566,15 @@ test "a measured part is taken from the reserve that has just that much at both 
   sheet = doubled(
     "Take [2-3 tbsp oil]. Reserve [1 tbsp of the oil] and [the remaining oil]. Add [the reserved 1 tbsp oil], then [the reserved oil]."
   )
-  expect sheet.step().ends_with("(2-4 tbsp).") and sheet.said().is_empty()
+  expect step_text(sheet).ends_with("(2-4 tbsp).") and said(sheet).is_empty()
 }
 
 test "sizes and mixed numbers are neither twins nor ranges" {
   sheet = doubled(
     "Add [1-1/2 cups flour], [a 2-3 cm piece of ginger], [2 x 400g/14oz cans tomatoes], [1 can beans (400 g)], [2 fillets (150 g each)] and [4 (6 oz) steaks]."
   )
-  expect sheet.said().is_empty()
-    and sheet.listed() == [
+  expect said(sheet).is_empty()
+    and listed(sheet) == [
       "3 cups flour",
       "2 x 2-3 cm pieces of ginger",
       "4 x 400g/14oz cans tomatoes",
@@ -1614,8 +1595,8 @@ test "a time or a temperature isn't scaled as a twin or a range" {
     "40-60 oven setting",
   )
   sheet = doubled("[{words}]")
-  expect sheet.step() == words and sheet.items.is_empty()
-  expect sheet.said() is [message] and message.contains("is a time or a temperature")
+  expect step_text(sheet) == words and sheet.items.is_empty()
+  expect said(sheet) is [message] and message.contains("is a time or a temperature")
 }
 
 test "a range that can't be scaled whole is flagged" {
@@ -1638,8 +1619,8 @@ test "a range that can't be scaled whole is flagged" {
 test "so is a range as a portion, which takes nothing" {
   words = each("2-3 tbsp of the oil", "the remaining 2-3 tbsp oil", "¼ to ½ of the oil")
   sheet = doubled("[100 ml oil] [{words}] [the remaining oil]")
-  expect sheet.step() == "200 ml oil {words} the remaining oil (200 ml)"
-  expect sheet.said() == ["“{words}” isn't listed or scaled. Begin it with one plain amount."]
+  expect step_text(sheet) == "200 ml oil {words} the remaining oil (200 ml)"
+  expect said(sheet) == ["“{words}” isn't listed or scaled. Begin it with one plain amount."]
 }
 
 const printed_vocabulary: List<Text> = [
@@ -1664,21 +1645,22 @@ test "whatever is around the numbers of a twin or a range, both are scaled or I'
     "3 ml{head} (7){tail} plums",
   )
   sheet = doubled("[{words}]")
-  if sheet.step().starts_with("6") and sheet.step().contains("(7 oz)") {
+  if step_text(sheet).starts_with("6") and step_text(sheet).contains("(7 oz)") {
     // A parenthesis that's left open puts the weight before the name, where it's a size.
     expect head.contains("(")
-  } else if sheet.said().is_empty() {
-    expect sheet.step().starts_with("6") and sheet.step().contains("14")
+  } else if said(sheet).is_empty() {
+    expect step_text(sheet).starts_with("6") and step_text(sheet).contains("14")
   } else {
-    expect sheet.step().starts_with("3") == sheet.step().contains("7")
+    expect step_text(sheet).starts_with("3") == step_text(sheet).contains("7")
   }
 }
 
 test "a mark can give a range and take a share of it" {
   sheet = doubled("Heat [half of 2-3 tbsp oil], then [the remaining oil].")
-  expect sheet.step() == "Heat half of 4-6 tbsp oil (2-3 tbsp), then the remaining oil (2-3 tbsp)."
-  expect sheet.listed() == ["4-6 tbsp oil, divided"] and sheet.said().is_empty()
-  expect doubled("[half of 2-4 cloves]").step() == "half of 4-8 cloves (2-4)"
+  expect step_text(sheet)
+    == "Heat half of 4-6 tbsp oil (2-3 tbsp), then the remaining oil (2-3 tbsp)."
+  expect listed(sheet) == ["4-6 tbsp oil, divided"] and said(sheet).is_empty()
+  expect step_text(doubled("[half of 2-4 cloves]")) == "half of 4-8 cloves (2-4)"
   expect is_refused("the other half of 2-3 tbsp oil")
 }
 
@@ -1689,25 +1671,25 @@ const garlic_start = "Take [8-9 cloves garlic]. Reserve [a quarter of the garlic
 test "a rest that rounding leaves with nothing has no amount in its step" {
   step = "{garlic_start}, then [the reserved garlic]."
   sheet = for_servings(step, 1)
-  expect sheet.listed() == ["2-2¼ cloves garlic, divided"] and sheet.said().is_empty()
-  expect sheet.step().ends_with("Add ½ clove of the reserved garlic, then the reserved garlic.")
-  expect for_servings(step, 2).step().ends_with("then the reserved garlic (up to ¼ clove).")
-  expect for_servings(step, 2).said().is_empty()
+  expect listed(sheet) == ["2-2¼ cloves garlic, divided"] and said(sheet).is_empty()
+  expect step_text(sheet).ends_with("Add ½ clove of the reserved garlic, then the reserved garlic.")
+  expect step_text(for_servings(step, 2)).ends_with("then the reserved garlic (up to ¼ clove).")
+  expect said(for_servings(step, 2)).is_empty()
 }
 
 test "nor has it in a notice" {
-  expect for_servings("{garlic_start}.", 1).said()
+  expect said(for_servings("{garlic_start}.", 1))
     == ["the rest of the garlic is left over, and never used."]
   again = "{garlic_start}. Reserve [the reserved garlic]. Add [4 g of the reserved garlic]."
-  expect for_servings(again, 1).said()
+  expect said(for_servings(again, 1))
     == ["“1 g of the reserved garlic” can't be taken from the rest. Use the same kind of unit."]
 }
 
 // Returns the list and the step of a method that has no notice.
 fn shown_for(step: Str, servings: Servings) -> (Text, Text) {
   sheet = for_servings(step, servings)
-  expect sheet.said().is_empty()
-  (sheet.listed().join("; "), sheet.step())
+  expect said(sheet).is_empty()
+  (listed(sheet).join("; "), step_text(sheet))
 }
 
 test "a count of eggs is the nearest whole number, and a half goes up" {
@@ -1751,15 +1733,15 @@ test "portions of eggs are whole" {
   expect shown_for("Take [4 eggs]. Beat [1 of the eggs]. Add [the remaining eggs].", 7)
     == ("7 eggs, divided", "Take 7 eggs. Beat 2 of the eggs. Add the remaining eggs (5).")
   sheet = for_servings("[4 egg whites] [1 of the whites]", 7)
-  expect sheet.parts() == ["2", "5"]
-  expect sheet.said() == ["5 of the egg whites is left over, and never used."]
+  expect parts_shown(sheet) == ["2", "5"]
+  expect said(sheet) == ["5 of the egg whites is left over, and never used."]
 }
 
 // Returns the total of so many eggs, and then its parts.
 fn egg_parts(written: Str, portions: [Str], servings: Servings) -> Text {
   marks = portions.map(portion => "[{portion} of the eggs]").join(" ")
   sheet = for_servings("[{written} eggs] {marks}", servings)
-  "{sheet.items[0].amount}: {sheet.parts().join(", ")}"
+  "{sheet.items[0].amount}: {parts_shown(sheet).join(", ")}"
 }
 
 test "portions of eggs give way if they wouldn't add up" {
@@ -1785,9 +1767,9 @@ test "reserved eggs are divided as they're shown" {
 }
 
 test "a notice counts whole eggs" {
-  expect for_servings("[2 egg whites] [5 of the whites]", 3).said()
+  expect said(for_servings("[2 egg whites] [5 of the whites]", 3))
     == ["“4 of the whites” takes 2 more than remains."]
-  expect for_servings("[3 of the yolks]", 3).said()
+  expect said(for_servings("[3 of the yolks]", 3))
     == ["“2 of the yolks” comes before any amount of yolks."]
 }
 
@@ -1834,29 +1816,25 @@ test "a rest of eggs that comes to nothing has no amount" {
   step = "{start} Add [the remaining eggs]."
   expect shown_for(step, 3)
     == ("2 eggs, divided", "Take 2 eggs. Beat 2 of the eggs. Add the remaining eggs.")
-  expect for_servings(step, 3).parts() == ["2", "the rest"]
-  expect for_servings(start, 3).parts() == ["2", "the rest"]
-  expect for_servings(start, 3).said() == ["the rest of the eggs is left over, and never used."]
+  expect parts_shown(for_servings(step, 3)) == ["2", "the rest"]
+  expect parts_shown(for_servings(start, 3)) == ["2", "the rest"]
+  expect said(for_servings(start, 3)) == ["the rest of the eggs is left over, and never used."]
 }
-
-fn Sheet.step_at(self, at: Size) -> Text { @steps[at].map(span => span.text()).join("") }
 
 test "the rest that I set aside is the cheese that I didn't stir in" {
   name = each("the reserved cheese", "the remaining cheese")
   sheet = doubled(
     "Grate [200 g cheese].\nStir in [150 g of the cheese] and set the rest aside.\nTop with [{name}]."
   )
-  expect sheet.step_at(1) == "Stir in 300 g of the cheese and set the rest aside."
-  expect sheet.step_at(2) == "Top with {name} (100 g)." and sheet.said().is_empty()
+  expect step_text(sheet, 1) == "Stir in 300 g of the cheese and set the rest aside."
+  expect step_text(sheet, 2) == "Top with {name} (100 g)." and said(sheet).is_empty()
 }
 
 test "a rest that I reserve has a reminder, and isn't left over" {
   sheet =
     doubled("Grate [200 g cheese].\nStir in [150 g of the cheese], reserving the rest.\nServe.")
-  expect sheet.told() == ["Step 2: {forgotten_cheese}"]
+  expect said(sheet, with_steps: true) == ["Step 2: {forgotten_cheese}"]
 }
-
-fn Sheet.told(self) -> List<Text> { @notices.map(notice => notice.text()) }
 
 const all_used = "takes more than remains. It's all been used."
 
@@ -1868,9 +1846,9 @@ test "oil that's on the beef can't be taken again" {
       + "Return [the beef] to the pan.",
     4,
   )
-  expect sheet.step_at(2) == "Fry 1 onion in the remaining oil (1 tbsp)."
-  expect sheet.step_at(3) == "Fry 2 carrots in {more}."
-  expect sheet.told() == ["Step 4: “{more}” {all_used}"]
+  expect step_text(sheet, 2) == "Fry 1 onion in the remaining oil (1 tbsp)."
+  expect step_text(sheet, 3) == "Fry 2 carrots in {more}."
+  expect said(sheet, with_steps: true) == ["Step 4: “{more}” {all_used}"]
 }
 
 test "the reserved sugar is what I kept, and not what went in with the eggs" {
@@ -1881,20 +1859,20 @@ test "the reserved sugar is what I kept, and not what went in with the eggs" {
       + "Whisk [2 eggs] with [the remaining sugar] and set aside.\n{ending}",
     4,
   )
-  expect sheet.step_at(Size(at)) == "Sprinkle with the reserved sugar (50 g)."
-  expect sheet.said().is_empty()
+  expect step_text(sheet, Size(at)) == "Sprinkle with the reserved sugar (50 g)."
+  expect said(sheet).is_empty()
 }
 
 test "it's the sugar in a mixture only until that's used" {
   method = "Weigh [200 g sugar].\nWhisk [2 eggs] with [half the sugar] and set aside.\n"
     + "_Add [the remaining sugar].\nSprinkle with [the reserved sugar]."
   used = for_servings(method.replace("_", "Fold in [the egg mixture].\n"), 4)
-  expect used.step_at(4) == "Sprinkle with the reserved sugar."
-  expect used.told() == ["Step 5: “the reserved sugar” {all_used}"]
+  expect step_text(used, 4) == "Sprinkle with the reserved sugar."
+  expect said(used, with_steps: true) == ["Step 5: “the reserved sugar” {all_used}"]
 
   waiting = for_servings(method.replace("_", ""), 4)
-  expect waiting.step_at(3) == "Sprinkle with the reserved sugar (100 g)."
-  expect waiting.said().is_empty()
+  expect step_text(waiting, 3) == "Sprinkle with the reserved sugar (100 g)."
+  expect said(waiting).is_empty()
 }
 
 test "a share of the mixture uses it, under either name" {
@@ -1902,14 +1880,14 @@ test "a share of the mixture uses it, under either name" {
   sheet = doubled(
     "Whisk [2 eggs] with [all of 100 g sugar] and set aside. Add [half the {name} mixture], [the reserved sugar] and [the remaining {name} mixture]."
   )
-  expect sheet.said() == ["“the reserved sugar” {all_used}"]
+  expect said(sheet) == ["“the reserved sugar” {all_used}"]
 }
 
 test "but not the new mixture that it goes into" {
   sheet = doubled(
     "Sift [100 g sugar]. Whisk [2 eggs] with [all the sugar mixture] and set aside. Add [the reserved sugar]."
   )
-  expect sheet.said().is_empty()
+  expect said(sheet).is_empty()
 }
 
 test "a whole amount that's set aside unmixed is the reserved one too" {
@@ -1917,8 +1895,8 @@ test "a whole amount that's set aside unmixed is the reserved one too" {
   mixed = each("[100 g sugar]", "[all of 100 g sugar]")
   whisk = "Whisk [2 eggs] with {mixed} and set aside."
   sheet = doubled(each("{kept} {whisk}", "{whisk} {kept}") + " Add [the reserved sugar].")
-  expect sheet.step().ends_with("Add the reserved sugar.")
-  expect sheet.said() is [message] and message.contains("never used again: the eggs mixture")
+  expect step_text(sheet).ends_with("Add the reserved sugar.")
+  expect said(sheet) is [message] and message.contains("never used again: the eggs mixture")
 }
 
 const melted_with_chocolate = "Weigh [100 g butter]. "
@@ -1932,19 +1910,19 @@ test "what's mixed in can still be called by what was done to it, or be used in 
     ("[10 g of the reserved butter], [the reserved butter]", "the reserved butter (60 g)"),
   )
   sheet = doubled("{melted_with_chocolate} Add {words}.")
-  expect sheet.step().ends_with("{shown}.") and sheet.said().is_empty()
+  expect step_text(sheet).ends_with("{shown}.") and said(sheet).is_empty()
 }
 
 test "a mixture that's been used can still be shared out under another of its names" {
   sheet = doubled(
     "{melted_with_chocolate} Stir [the chocolate]. Add [half the butter mixture], then [the remaining butter mixture]."
   )
-  expect sheet.said().is_empty()
+  expect said(sheet).is_empty()
 }
 
 test "the melted butter that's gone isn't taken from the butter that wasn't melted" {
   start = melted_with_chocolate.replace("the remaining butter", "the chocolate")
-  expect doubled("{start} Add [half the melted butter] and [the remaining butter].").said()
+  expect said(doubled("{start} Add [half the melted butter] and [the remaining butter]."))
     == ["“half the melted butter” {all_used}"]
 }
 
@@ -1952,7 +1930,7 @@ test "portions that are named as they're set aside aren't mixed" {
   sheet = doubled(
     "Reserve [all of 20 g nuts] and [all of 50 g sugar]. Add [the reserved nuts] and [the remaining sugar]."
   )
-  expect sheet.step().ends_with("the remaining sugar (100 g).") and sheet.said().is_empty()
+  expect step_text(sheet).ends_with("the remaining sugar (100 g).") and said(sheet).is_empty()
 }
 
 test "the list names the food that comes after a comma or a to" {
@@ -1960,14 +1938,14 @@ test "the list names the food that comes after a comma or a to" {
     "Add [100 g cold, unsalted butter], [3 medium to large eggs], [1 medium to large onion], [200 g ready to roll icing] and [100 ml milk, warm].",
     6,
   )
-  expect sheet.listed() == [
+  expect listed(sheet) == [
     "150 g cold, unsalted butter",
     "5 medium to large eggs",
     "1½ medium to large onions",
     "300 g ready to roll icing",
     "150 ml milk",
   ]
-  expect sheet.said().is_empty()
+  expect said(sheet).is_empty()
 }
 
 const describing_words: List<Text> = [
@@ -1996,27 +1974,28 @@ test "however a food is described, it's listed by its name, and only its note is
     "[2 {before}plums{note}] [3 {before}eggs{note}] [1 cup {before}oats (90 g){note}] [all the plums]",
     6,
   )
-  expect sheet.to_buy() == "3 {before}plums; 5 {before}eggs; 1½ cups {before}oats (135 g)"
-  expect sheet.step().ends_with("all the plums (3)") and sheet.said().is_empty()
+  expect to_buy(sheet) == "3 {before}plums; 5 {before}eggs; 1½ cups {before}oats (135 g)"
+  expect step_text(sheet).ends_with("all the plums (3)") and said(sheet).is_empty()
 }
 
 test "nor does a second measure part the food from the word that describes it" {
   word = each(describing_words + ["medium to large"])
-  expect doubled("[1 cup {word} (90 g) oats]").to_buy() == "2 cups {word} oats (180 g)"
+  expect to_buy(doubled("[1 cup {word} (90 g) oats]")) == "2 cups {word} oats (180 g)"
 }
 
 test "a to still begins a note if no food comes after it" {
   expect_counted("", "clove", "cloves", note: " crushed to a paste")
-  expect doubled("[1 tsp dried{each(" to taste", ", to your taste")}]").to_buy() == "2 tsp dried"
+  expect to_buy(doubled("[1 tsp dried{each(" to taste", ", to your taste")}]")) == "2 tsp dried"
 }
 
 test "a choice of two counts is flagged, but a range or a choice of sizes isn't" {
   sheet = doubled(
     "Add [1 large or 2 small onions], [1 large (or two small) leek], [1 or 2 small chillies] and [2 large or medium eggs]."
   )
-  expect sheet.step().starts_with("Add 1 large or 2 small onions, 1 large (or two small) leek, 2-4")
-  expect sheet.listed() == ["2-4 small chillies", "4 large or medium eggs"]
-  expect sheet.said() == ["1 large or 2 small onions", "1 large (or two small) leek"].map(
+  expect step_text(sheet)
+    .starts_with("Add 1 large or 2 small onions, 1 large (or two small) leek, 2-4")
+  expect listed(sheet) == ["2-4 small chillies", "4 large or medium eggs"]
+  expect said(sheet) == ["1 large or 2 small onions", "1 large (or two small) leek"].map(
     words => "“{words}” isn't listed or scaled. Begin it with one plain amount."
   )
 }
@@ -2062,10 +2041,10 @@ test "a choice of sizes or of kinds is no second amount" {
     "leeks, whole or 2 cm thick",
   )
   sheet = doubled("[3 {rest}]")
-  expect sheet.step() == "6 {rest}" and sheet.said().is_empty()
+  expect step_text(sheet) == "6 {rest}" and said(sheet).is_empty()
 }
 
-expect doubled("[parsley or a fresh herb] [90 g cod or a thick white fish]").said().is_empty()
+expect said(doubled("[parsley or a fresh herb] [90 g cod or a thick white fish]")).is_empty()
 
 test "half a potato isn't half of the potatoes" {
   step = "Peel [8 potatoes]. Grate [1 of the potatoes]. Mash [3 of the potatoes]. Boil [the remaining potatoes]."
@@ -2078,9 +2057,9 @@ test "half a potato isn't half of the potatoes" {
 fn reads_as_share(words: Str) -> Bool { marks.read(words).meaning is :portion(:of_total(_)) }
 
 test "a scaled count never reads as a share, in a step or in a notice" (
-  total: Few,
-  taken: Few,
-  servings: Few,
+  total: UpToTwelve,
+  taken: UpToTwelve,
+  servings: UpToTwelve,
 ) {
   name = each("plums", "eggs")
   whole = each("of the", "Of The", "of those", "of the remaining") + " {name}"
@@ -2090,7 +2069,7 @@ test "a scaled count never reads as a share, in a step or in a notice" (
   expect not reads_as_share(shown)
   expect shown.ends_with(" of one {whole}") == count.is_below(Fraction.of(1))
 
-  for message in sheet.said() {
+  for message in said(sheet) {
     if message.cut_text(" is left over") is (left, some(_)) {
       expect not reads_as_share(left)
     } else {
@@ -2117,6 +2096,6 @@ test "a notice gives part of one as a share only if there's just the one" {
     (2, "⅛ of one of the lemons"),
     (16, "1 of the lemon"),
   )
-  expect for_servings("[1 lemon] [three quarters of the lemon]", Servings(servings)).said()
+  expect said(for_servings("[1 lemon] [three quarters of the lemon]", Servings(servings)))
     == ["{left} is left over, and never used."]
 }

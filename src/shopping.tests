@@ -1,12 +1,8 @@
 import ./fraction { Fraction }
+import ./helpers { UpToTwelve, amount_in, for_servings }
 import ./recipe { Servings }
 
-// Returns the list for a method that's written for 4.
-fn items(text: Str, servings: Servings = 4) -> List<Item> {
-  written = recipe.read("Serves 4\n{text}")
-  followed = pantry.follow(written)
-  list(written, followed, Amounts.new(written, followed, servings))
-}
+fn items(text: Str, servings: Servings = 4) -> List<Item> { for_servings(text, servings).items }
 
 fn lines(text: Str, servings: Servings = 4) -> Text {
   items(text, servings).map(found => found.text()).join("; ")
@@ -37,15 +33,12 @@ test "a divided ingredient shows where each part goes" {
     == ["50 g aside in step 2", "100 g in step 3", "50 g left over", "10 g in step 4"]
 }
 
-type Few = u8 where 1 <= it <= 12
 type Written = u16 where it > 0
-
-fn amount_of(text: Str) -> Fraction { (measure.read(text) else panic("it's a measure")).0.amount }
 
 test "the parts on the list add up to its total, as a cook would read them" (
   amount: Written,
-  shares: List<Few>,
-  servings: Few,
+  shares: List<UpToTwelve>,
+  servings: UpToTwelve,
 ) {
   unit = each("g", "cups", "tsp", "lb", "")
   var text = "[{amount}/8 {unit} plums] [a third of the plums]"
@@ -55,6 +48,6 @@ test "the parts on the list add up to its total, as a cook would read them" (
 
   [plums] = items(text, servings) else panic("one item")
   var sum = Fraction.of(0)
-  for part in plums.parts { sum = sum.plus(amount_of(part.amount)) }
-  expect sum == amount_of(plums.amount)
+  for part in plums.parts { sum = sum.plus(amount_in(part.amount)) }
+  expect sum == amount_in(plums.amount)
 }
