@@ -60,3 +60,12 @@ test "and the advice for one pepper, though there's the spice too" {
   expect notices_for(text) is [notice] and notice.ends_with("Use it as [the reserved peppers].")
   expect notices_for("{text} Add [the reserved peppers].").is_empty()
 }
+
+test "a reminder speaks of a mixture only if different ingredients were set aside together" {
+  text = "Toast [50 g nuts] and [30 g nuts], and set aside.\n"
+    + "Toast [20 g oats] and [10 g seeds], and set aside."
+  expect notices_for(text) == [
+    "Step 1: set aside and never used again: the nuts. Use it as [the reserved nuts].",
+    "Step 2: set aside and never used again: the oats mixture. Use it as [the reserved oats mixture].",
+  ]
+}

@@ -1,3 +1,5 @@
+import ./helpers { doubled, said, step_text }
+
 fn followed(method: Str) -> Pantry { follow(recipe.read(method)) }
 
 fn problems(method: Str) -> List<Problem> { followed(method).flags.map(flag => flag.problem) }
@@ -194,4 +196,16 @@ test "a later mark may add what was done, but not the opposite of the name, nor 
   (earlier, later) =
     each((done, "un{done}"), ("un{done}", done), (done, "linseed"), (done, "seaweed"))
   expect problems("[90 g {earlier} nuts] [all the {before}{later} nuts]") == [:unknown]
+}
+
+test "the warm milk is the milk, but the cool milk isn't" {
+  sheet = doubled(
+    "Heat [200 ml milk].\nAdd [half the warm milk].\nAdd [half the cool milk].\n"
+      + "Add [the remaining milk]."
+  )
+  expect step_text(sheet, 1) == "Add half the warm milk (200 ml)."
+  expect step_text(sheet, 2) == "Add half the cool milk."
+  expect step_text(sheet, 3) == "Add the remaining milk (200 ml)."
+  expect said(sheet, with_steps: true)
+    == ["Step 3: “half the cool milk” comes before any amount of cool milk."]
 }

@@ -1,5 +1,5 @@
 // An unmarked rest that's set aside, against the same method with the rest marked.
-import ./helpers { for_servings, said, step_text }
+import ./helpers { for_servings, listed, said, step_text }
 import ./recipe { Servings }
 import ./sheet { Sheet }
 
@@ -178,4 +178,40 @@ test "any other rest is prose" {
     .replace("[", "")
     .replace("]", "")
     .replace("half the cheese", "half the cheese (100 g)")
+}
+
+test "the rest of some eggs is whole, and adds up with the eggs that were used" {
+  sheet = for_servings(
+    "Take [3 eggs].\nBeat [2 of the eggs] and set the rest aside.\nGlaze with [the reserved eggs].",
+    6,
+  )
+  expect step_text(sheet, 0) == "Take 5 eggs."
+  expect step_text(sheet, 1) == "Beat 3 of the eggs and set the rest aside."
+  expect step_text(sheet, 2) == "Glaze with the reserved eggs (2)." and said(sheet).is_empty()
+}
+
+test "the rest of a twin is in the measure that its portion used" {
+  sheet = for_servings(
+    "Sift [1 cup (120 g) flour].\nStir in [30 g of the flour] and keep the rest back.\n"
+      + "Dust with [the reserved flour].",
+    6,
+  )
+  expect listed(sheet) == ["1½ cups flour (180 g), divided"]
+  expect step_text(sheet, 1) == "Stir in 45 g of the flour and keep the rest back."
+  expect step_text(sheet, 2) == "Dust with the reserved flour (135 g)." and said(sheet).is_empty()
+}
+
+test "of several rests in a method, only the one that's set aside is followed" {
+  sheet = for_servings(
+    "Take [200 g cheese].\nAdd [50 g of the cheese], and let the rest warm up.\n"
+      + "Add [50 g of the cheese] and put the remainder to one side.\n"
+      + "Serve with the rest of the wine and [a third of the reserved cheese].",
+    6,
+  )
+  expect step_text(sheet, 1) == "Add 75 g of the cheese, and let the rest warm up."
+  expect step_text(sheet, 2) == "Add 75 g of the cheese and put the remainder to one side."
+  expect step_text(sheet, 3)
+    == "Serve with the rest of the wine and a third of the reserved cheese (50 g)."
+  expect said(sheet, with_steps: true)
+    == ["Step 4: 100 g of the cheese is left over, and never used."]
 }

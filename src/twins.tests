@@ -1,3 +1,5 @@
+import ./helpers { doubled, listed, said, step_text }
+
 // Returns the second measure's words and the name, if the mark is a twin.
 fn found(words: Str) -> (Text, Text)? {
   (first, rest) = measure.read(words) else panic("it begins with a measure")
@@ -78,4 +80,12 @@ test "nor is a number that may be of something else" {
     "5 cm/2 in ginger",
   )
   expect found(words) is none
+}
+
+test "a weight after large is a size, but one after cold is flagged" {
+  sheet = doubled("Fry [2 large (6 oz) steaks] and [2 cold (6 oz) chops].")
+  expect listed(sheet) == ["4 large (6 oz) steaks"]
+  expect step_text(sheet) == "Fry 4 large (6 oz) steaks and 2 cold (6 oz) chops."
+  expect said(sheet)
+    == ["“2 cold (6 oz) chops” isn't listed or scaled. Begin it with one plain amount."]
 }

@@ -25,6 +25,9 @@ fn Kitchen.press(edit self, keys: Str) -> Text {
 }
 
 const up = "\x1b[A"
+const right = "\x1b[C"
+const left = "\x1b[D"
+const escape = "\x1b"
 const page_down = "\x1b[6~"
 
 test "a new recipe shows how to mark ingredients" {
@@ -97,6 +100,15 @@ test "the editor keeps the written amounts while the list is scaled" {
   expect screen.contains("The list and the card are for 8.")
 }
 
+test "= and the arrows change the servings too, and Esc goes back to the editor" {
+  var kitchen = Kitchen.new("Serves 4\nAdd [100 g rice].")
+  card = kitchen.press("\t={right}{right}{left}")
+  expect card.contains("Serves 6") and card.contains("Add 150 g rice.")
+
+  editor = kitchen.press(escape)
+  expect editor.contains("Add [100 g rice].") and editor.contains("│ 150 g rice")
+}
+
 test "a recipe with no servings says how to give it some" {
   var kitchen = Kitchen.new("Add [1 egg].")
   expect kitchen.press("\t+").contains("give it a line such as “Serves 4”")
@@ -127,7 +139,7 @@ test "the list and the card always follow the text, on a screen of any size" (
     "-",
     "0",
     up,
-    "\x1b[D",
+    left,
     "\x1a",
     "\x12",
     page_down,
