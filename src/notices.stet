@@ -3,7 +3,8 @@ import ./amounts { Amounts }
 import ./fraction { Fraction }
 import ./measure { Measure }
 import ./method
-import ./pantry { Flag, Pantry }
+import ./pantry { Pantry }
+import ./problems { Flag }
 import ./quantity { Quantity }
 import ./recipe { Recipe }
 

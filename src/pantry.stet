@@ -5,9 +5,11 @@ part pantry_shares, pantry_terms
 import ./asides { Group }
 import ./division { Division }
 import ./fraction { Fraction }
-import ./marks { Mark, Misread, Portion }
+import ./marks { Mark, Portion }
 import ./measure { Measure }
+import ./name_index { NameIndex }
 import ./names
+import ./problems { Flag, Problem }
 import ./quantity { Quantity, Side }
 import ./ranges { Range }
 import ./ratio as ratios { Ratio, ratio }
@@ -93,36 +95,15 @@ fn Use.is_of_reserve(self, batches: [Batch]) -> Bool {
   @batch is some(batch) and batches[batch].source is :reserved(_)
 }
 
-// The shares are of the batch's total, or of its low end. A low end of nothing has no shares, so
-// `none_at_low_end` has the amount that's wanted. `too_wide` would leave a range that runs
-// backwards.
-pub type Problem =
-  | misread(Misread)
-  | unknown
-  | ambiguous(first: Size, second: Size)
-  | no_amount
-  | measured_mixture
-  | wrong_unit(batch: Size)
-  | too_much(batch: Size, wanted: Fraction, left: Fraction)
-  | none_at_low_end(batch: Size, wanted: Fraction)
-  | too_wide
-  | nothing_left
-  | left_over(batch: Size)
-  | never_used(marks: List<Size>)
-
-pub data Flag { mark: Size, problem: Problem }
-
 // Ingredients are in the order of their first use, and flags in the order of their marks. `uses`
 // has an entry for each mark, which is none if the mark was refused, or is an unmarked rest with
-// nothing to take. `by_word` has the keys that each word is in, so that a shortened name isn't
-// tried against them all.
+// nothing to take.
 pub type Pantry {
   pub readonly ingredients: List<Ingredient> = [],
   pub readonly batches: List<Batch> = [],
   pub readonly flags: List<Flag> = [],
   pub readonly uses: List<Use?> = [],
-  by_key: Map<Text, Size> = Map(),
-  by_word: Map<Text, List<Text>> = Map(),
+  index: NameIndex = NameIndex.new(),
   pub readonly set_aside: List<Aside> = [],
   pub readonly marks: ProofOnly<List<Placed>>,
 }
@@ -177,12 +158,13 @@ pub type Pantry {
   }
 
   // There's one ingredient for each name, and they're in the order of their first marks.
+  claim @index.by_key.size == @ingredients.size
   claim every at, ingredient in @ingredients {
     ingredient.mark <= @uses.size
       and ingredient.mark < @marks.size
-      and @by_key.get(@marks[ingredient.mark].mark.key()) == at
+      and @index.by_key.get(@marks[ingredient.mark].mark.key()) == at
   }
-  claim every key, at in @by_key {
+  claim every key, at in @index.by_key {
     at < @ingredients.size and key == @marks[@ingredients[at].mark].mark.key()
   }
   claim every later, ingredient in @ingredients {
@@ -205,7 +187,9 @@ pub type Pantry {
   claim every at, found in @uses {
     if found is some(use) {
       is_in_stock(use, at, @ingredients, @batches)
-        and if brings_in(@marks[at].mark) { @by_key.get(@marks[at].mark.key()) == use.ingredient }
+        and if brings_in(@marks[at].mark) {
+          @index.by_key.get(@marks[at].mark.key()) == use.ingredient
+        }
     }
   }
 
@@ -217,10 +201,9 @@ pub type Pantry {
   }
 
   // Any other mark has an ingredient of just its name, or else its words fit no other earlier one.
-  claim every key, _ in @by_key { is_indexed(key, @by_word) }
   claim every at, found in @uses {
     if found is some(use) and not is_rest(@marks[at].mark) {
-      has_no_rival(@marks[at].mark.key(), use.ingredient, at, @by_key, @ingredients)
+      has_no_rival(@marks[at].mark.key(), use.ingredient, at, @index.by_key, @ingredients)
     }
   }
 
@@ -230,7 +213,7 @@ pub type Pantry {
       batch.mark <= @uses.size
         and @marks.get(batch.mark) is some(placed)
         and buys(placed.mark, batch.total)
-        and @by_key.get(placed.mark.key()) == batch.ingredient
+        and @index.by_key.get(placed.mark.key()) == batch.ingredient
         and @ingredients[batch.ingredient].is_bought
     }
   }
@@ -356,11 +339,11 @@ fn Pantry.apply(edit self, at: Size, mark: Mark, is_set_aside: Bool) -> Use {
     if mark.meaning is :rest_after(portion) {
       portion < at and @uses[portion]?.batch == result.batch
     } else {
-      has_no_rival(mark.key(), result.ingredient, at, @by_key, @ingredients)
+      has_no_rival(mark.key(), result.ingredient, at, @index.by_key, @ingredients)
     }
   }
 
-  claim if succeeds and brings_in(mark) { @by_key.get(mark.key()) == result.ingredient }
+  claim if succeeds and brings_in(mark) { @index.by_key.get(mark.key()) == result.ingredient }
 
   // Adding more never clears a reminder, even if the mark is refused.
   claim if brings_in(mark) { @set_aside == old @set_aside }
@@ -449,59 +432,39 @@ fn Pantry.is_vague_portion(self, mark: Mark) -> Bool {
   if mark.meaning is not :fresh(_) | :fresh_share(..) | :unmeasured { return false }
 
   whole = mark.name_of_whole() else return false
-  _ = @find(whole) catch problem { return problem is not :unknown }
+  _ = @index.find(whole) catch problem { return problem is not :unknown }
   true
 }
 
 // Returns the ingredient with just this name, which is added if it's new.
 fn Pantry.introduce(edit self, at: Size, mark: Mark, is_bought: Bool = true) -> Size {
   proved require @is_next(at, mark) and @has_no_new_name()
-  claim @by_key.get(mark.key()) == result
+  claim @index.by_key.get(mark.key()) == result
     and @batches == old @batches
     and @set_aside == old @set_aside
   claim @ingredients == old @ingredients
     or @ingredients == old @ingredients + [Ingredient { mark: at, is_bought }]
 
   key = mark.key()
-  if @by_key.get(key) is some(known) { return known }
+  if @index.by_key.get(key) is some(known) { return known }
 
-  add_to_index(edit @by_word, key)
-  @by_key[key] = @ingredients.size
+  @index.add(key)
   @ingredients.push(Ingredient { mark: at, is_bought })
   @ingredients.size - 1
-}
-
-fn add_to_index(edit by_word: Map<Text, List<Text>>, key: Text) {
-  claim is_indexed(key, by_word)
-  claim every other: Text {
-    if is_indexed(other, old by_word) { is_indexed(other, by_word) }
-  }
-
-  words = key.split(' ').list()
-  for at, word in words {
-    invariant every i in 0..at { by_word.get(words[i]) is some(keys) and keys.has(key) }
-    invariant every earlier, keys in old by_word {
-      by_word.get(earlier) is some(now) and keys.is_prefix_of(now)
-    }
-
-    // A word that's in the key twice mustn't make it fit twice.
-    edit keys = by_word.get_or_insert(word, [])
-    if keys.last() != key { keys.push(key) }
-  }
 }
 
 // Something that first appears as it's set aside, such as "the custard", was made along the way.
 fn Pantry.find_or_make(edit self, at: Size, mark: Mark, may_be_new: Bool) -> Size {
   proved require @is_next(at, mark) and @has_no_new_name()
   claim if succeeds {
-    result < @ingredients.size and has_no_rival(mark.key(), result, at, @by_key, @ingredients)
+    result < @ingredients.size and has_no_rival(mark.key(), result, at, @index.by_key, @ingredients)
   }
 
   claim @batches == old @batches and @set_aside == old @set_aside
   claim @ingredients == old @ingredients
     or @ingredients == old @ingredients + [Ingredient { mark: at, is_bought: false }]
 
-  @find(mark.distinct_name()) catch problem {
+  @index.find(mark.distinct_name()) catch problem {
     if problem is :unknown and may_be_new {
       @introduce(at, mark, is_bought: false)
     } else {
@@ -510,103 +473,9 @@ fn Pantry.find_or_make(edit self, at: Size, mark: Mark, may_be_new: Bool) -> Siz
   }
 }
 
-// Finds the ingredient that a later mark means, though its name may have been shortened, or may
-// say what's been done to it.
-fn Pantry.find(self, name: Str) -> Size {
-  claim if succeeds { result < @ingredients.size }
-  claim if fails problem { problem is :misread(_) | :unknown | :ambiguous(..) }
-  claim if succeeds { is_only_fit(names.key(name), result, @by_key) }
-
-  if names.is_stand_in(name) { fail Problem.misread(:stand_in) }
-
-  written = names.key(name)
-  var key = copy written
-  loop {
-    invariant key == names.key(name) or fits_nothing(names.key(name), @by_key)
-
-    if @find_by_key(key) is some(ingredient) {
-      if key != written and @is_opposite_of(written, ingredient) { fail Problem.unknown }
-      return ingredient
-    }
-
-    key = copy names.without_treatment(key) else fail Problem.unknown
-  }
-}
-
 // Returns none unless the name fits just one ingredient.
 pub fn Pantry.ingredient_named(self, name: Str) -> Size? {
-  @find(name) catch _ { none }
-}
-
-fn Pantry.is_opposite_of(self, key: Str, ingredient: Size) -> Bool {
-  @by_key.any((full, known) => known == ingredient and names.are_opposed(key, full))
-}
-
-// Returns none if the key fits no ingredient.
-fn Pantry.find_by_key(self, key: Text) -> Size? {
-  claim if fails problem { problem is :ambiguous(..) }
-  claim if succeeds {
-    if result is some(found) {
-      found < @ingredients.size and is_only_fit(key, found, @by_key)
-    } else {
-      fits_nothing(key, @by_key)
-    }
-  }
-
-  // "The pepper" is never taken for one if there are both.
-  claim if @by_key.has(key) and names.as_vegetable(key) is some(plural) and @by_key.has(plural) {
-    fails
-  }
-
-  match @candidates(key) {
-    [] => none
-    [only] => only
-    [first, second, ..] => fail Problem.ambiguous(first, second)
-  }
-}
-
-// Returns each ingredient that the key may mean. "Pepper" is the vegetable's exact name too, so
-// only the spice can rival that.
-fn Pantry.candidates(self, key: Text) -> List<Size> {
-  plural = names.as_vegetable(key) else return @fitting(key)
-  if @by_key.get(plural) is some(vegetable)
-      and not @by_key.has(key)
-      and not @is_short_for_spice(key) {
-    return [vegetable]
-  }
-
-  @fitting(plural) + @fitting(key)
-}
-
-fn Pantry.is_short_for_spice(self, key: Text) -> Bool {
-  @by_word.get("pepper") is some(keys)
-    and keys.any(full => names.is_spice(full) and names.is_short_for(key, full))
-}
-
-// An ingredient with just this key wins over those that it's short for.
-fn Pantry.fitting(self, key: Text) -> List<Size> {
-  if @by_key.get(key) is some(ingredient) { [ingredient] } else { @shortened_to(key) }
-}
-
-// Returns the ingredients whose names this key is short for.
-fn Pantry.shortened_to(self, key: Text) -> List<Size> {
-  claim every found in result { found < @ingredients.size }
-  claim every full, ingredient in @by_key {
-    if names.is_run_of(key, full) { result.has(ingredient) }
-  }
-
-  proof {
-    prove every full, _ in @by_key {
-      if names.is_run_of(key, full) {
-        @by_word.get(key.cut(' ').0) is some(keys) and keys.has(full)
-      }
-    } by {
-      names.run_has_first_word(key, full)
-    }
-  }
-
-  keys = @by_word.get(key.cut(' ').0) else return []
-  keys.filter_map(full => if names.is_short_for(key, full) { @by_key.get(full) } else { none })
+  @index.find(name) catch _ { none }
 }
 
 fn Pantry.add_batch(edit self, ingredient: Size, at: Size, total: Quantity, source: Source) -> Use {
@@ -616,7 +485,7 @@ fn Pantry.add_batch(edit self, ingredient: Size, at: Size, total: Quantity, sour
         and @has_no_new_purchase()
         and @marks.get(at) is some(placed)
         and buys(placed.mark, total)
-        and @by_key.get(placed.mark.key()) == ingredient
+        and @index.by_key.get(placed.mark.key()) == ingredient
     }
 
   batch = @batches.size
@@ -673,7 +542,7 @@ fn Pantry.kept_as(self, ingredient: Size, mark: Mark) -> List<Size> {
   }
 
   key = mark.key()
-  if names.without_treatment(key) is not none and not @by_key.has(key) {
+  if names.without_treatment(key) is not none and not @index.by_key.has(key) {
     may_mean_part = mark.is_reserved and names.is_mixture(key)
     described = @kept_of(ingredient, aside => {
       aside.is_described_by(key) or may_mean_part and aside.marks.any(at => @takes_from_mixture(at))
@@ -792,7 +661,7 @@ fn Pantry.batch_for(self, ingredient: Size, mark: Mark, portion: Portion) -> Siz
 
 // Returns true for "the flour mixture", but not for something that's listed as "stuffing mixture".
 fn Pantry.calls_mixture(self, ingredient: Size, mark: Mark) -> Bool {
-  names.is_mixture(mark.key()) and not @shortened_to("mixture").has(ingredient)
+  names.is_mixture(mark.key()) and not @index.shortened_to("mixture").has(ingredient)
 }
 
 // Returns the batch that the mark's mixture is, or was made from. "The remaining" goes back to an
@@ -921,7 +790,7 @@ fn Pantry.take_portion(
 
   claim batch < (old @batches).size
   claim if fails { @batches == old @batches }
-  claim @ingredients == old @ingredients and identical(@by_key, old @by_key)
+  claim @ingredients == old @ingredients and identical(@index.by_key, old @index.by_key)
 
   // It's refused if it's more than remains, if nothing remains or if its unit is of another kind,
   // and only then. But a share of a range may also be wider than what remains.

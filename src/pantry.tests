@@ -2,7 +2,7 @@ import ./helpers { doubled, said, step_text }
 
 fn followed(method: Str) -> Pantry { follow(recipe.read(method)) }
 
-fn problems(method: Str) -> List<Problem> { followed(method).flags.map(flag => flag.problem) }
+fn problems_in(method: Str) -> List<Problem> { followed(method).flags.map(flag => flag.problem) }
 
 // Returns the exact size of each portion of a batch, in its base unit.
 fn portions(method: Str, batch: Size = 0) -> List<Fraction> {
@@ -26,7 +26,7 @@ test "ingredients are gathered once each, in the order of their first use" {
 test "shares, weights and what remains use up the total" {
   method = "[200 g caster sugar] [half the sugar] [40 g of the sugar] [a third of the remaining sugar] [the rest of the sugar]"
   expect portions(method) == [Fraction.of(100), Fraction.of(40), Fraction.of(20), Fraction.of(40)]
-  expect problems(method).is_empty()
+  expect problems_in(method).is_empty()
 }
 
 test "a mark can give the total and take the first portion" {
@@ -45,7 +45,7 @@ test "what remains is of the amount that was divided, even if another came since
 
 test "spoons can be taken from millilitres, but not from grams" {
   expect portions("[300 ml milk] [2 tbsp of the milk]") == [Fraction.of(30)]
-  expect problems("[300 g flour] [2 tbsp of the flour]") == [:wrong_unit(0)]
+  expect problems_in("[300 g flour] [2 tbsp of the flour]") == [:wrong_unit(0)]
 }
 
 test "taking more than remains is flagged, and takes nothing" {
@@ -53,20 +53,21 @@ test "taking more than remains is flagged, and takes nothing" {
   problem = Problem.too_much(0, Fraction.of(5001, 10000), Fraction.of(1, 2))
   expect followed(method).flags == [Flag { mark: 2, problem }]
   expect portions(method) == [Fraction.of(50), Fraction.of(50)]
-  expect problems("[1 cup milk] [all the milk] [the remaining milk]") == [:nothing_left]
+  expect problems_in("[1 cup milk] [all the milk] [the remaining milk]") == [:nothing_left]
 }
 
 test "what's left of a divided amount is flagged" {
-  expect problems("[100 g sugar] [half the sugar] until [the sugar] dissolves") == [:left_over(0)]
+  expect problems_in("[100 g sugar] [half the sugar] until [the sugar] dissolves")
+    == [:left_over(0)]
 }
 
 test "a later mark has to mean one ingredient that has an amount" {
-  expect problems("[100 g butter] [the melted butter]").is_empty()
-  expect problems("[2 garlic cloves] [the garlic]").is_empty()
-  expect problems("[100 g butter] [the peanut butter]") == [:unknown]
-  expect problems("[half the sugar] [200 g sugar]") == [:unknown]
-  expect problems("[salt] [half the salt]") == [:no_amount]
-  expect problems("[1 cup brown sugar] [1 cup icing sugar] [the sugar]") == [:ambiguous(0, 1)]
+  expect problems_in("[100 g butter] [the melted butter]").is_empty()
+  expect problems_in("[2 garlic cloves] [the garlic]").is_empty()
+  expect problems_in("[100 g butter] [the peanut butter]") == [:unknown]
+  expect problems_in("[half the sugar] [200 g sugar]") == [:unknown]
+  expect problems_in("[salt] [half the salt]") == [:no_amount]
+  expect problems_in("[1 cup brown sugar] [1 cup icing sugar] [the sugar]") == [:ambiguous(0, 1)]
 }
 
 type Twelfths = u8 where 1 <= it <= 13
@@ -102,28 +103,28 @@ test "what's set aside is flagged until it's used again" {
     ("Whisk well, and set [the custard] aside.", "Pour on [the custard]."),
     ("Drain, reserving [a cup of the pasta water].", "Add [the reserved water]."),
   )
-  expect problems(start) is [:never_used(_)]
-  expect problems("{start}\n{later}").is_empty()
+  expect problems_in(start) is [:never_used(_)]
+  expect problems_in("{start}\n{later}").is_empty()
 }
 
 test "using another part of an ingredient doesn't use what was set aside" {
   start = "Weigh [100 g sugar], and set aside [20 g of the sugar]. Beat in [the remaining sugar]"
   later = each("until [the sugar] dissolves.", "and [10 g sugar].")
-  expect problems("{start} {later}") == [:never_used([1])]
-  expect problems("Melt [50 g butter] and set aside. Add [50 g butter].") == [:never_used([0])]
+  expect problems_in("{start} {later}") == [:never_used([1])]
+  expect problems_in("Melt [50 g butter] and set aside. Add [50 g butter].") == [:never_used([0])]
 }
 
 test "what's set aside a second time has to be used a second time" {
-  expect problems("Melt [50 g butter] and set aside. Strain [the butter] and set aside.")
+  expect problems_in("Melt [50 g butter] and set aside. Strain [the butter] and set aside.")
     == [:never_used([1])]
 }
 
 test "a reserved portion can be divided, and overdrawn" {
   method = "Weigh [100 g sugar]. Reserve [40 g of the sugar]. Add [the remaining sugar], and [a quarter of the reserved sugar]"
   expect portions(method, batch: 1) == [Fraction.of(10)]
-  expect problems(method) == [:left_over(1)]
+  expect problems_in(method) == [:left_over(1)]
   expect portions("{method} [the reserved sugar]", batch: 1) == [Fraction.of(10), Fraction.of(30)]
-  expect problems("{method} [31 g of the reserved sugar]")
+  expect problems_in("{method} [31 g of the reserved sugar]")
     .any(problem => problem is :too_much(1, _, _))
 }
 
@@ -134,7 +135,7 @@ test "what's made along the way isn't bought" {
 
 test "a reserved portion can't be used twice" {
   start = "Reserve [half of 2 cups milk]. Add [the remaining milk] and [the reserved milk]."
-  expect problems("{start} Add [the reserved milk].") == [:nothing_left]
+  expect problems_in("{start} Add [the reserved milk].") == [:nothing_left]
 }
 
 test "the reserved half is half of the total, and half the reserved sugar is half of that" {
@@ -147,7 +148,7 @@ test "the reserved half is half of the total, and half the reserved sugar is hal
 }
 
 test "the remaining half is flagged if less than half remains" {
-  expect problems("[90 g sugar] [two thirds of the sugar] [the remaining half of the sugar]")
+  expect problems_in("[90 g sugar] [two thirds of the sugar] [the remaining half of the sugar]")
     == [:left_over(0), :too_much(0, Fraction.of(1, 2), Fraction.of(1, 3))]
 }
 
@@ -184,18 +185,18 @@ test "a portion comes from the exact name, or the only one that has its words, o
 }
 
 test "a word that says which kind isn't dropped to find another kind" {
-  expect problems("[100 g salted butter] [all the unsalted butter]") == [:unknown]
-  expect problems("[100 ml olive oil] [all the rapeseed oil]") == [:unknown]
+  expect problems_in("[100 g salted butter] [all the unsalted butter]") == [:unknown]
+  expect problems_in("[100 ml olive oil] [all the rapeseed oil]") == [:unknown]
 }
 
 test "a later mark may add what was done, but not the opposite of the name, nor a kind of seed" {
   done = each("salted", "smoked", "cooked", "peeled", "sweetened")
   before = each("", "chopped ")
-  expect problems("[90 g nuts] [all the {before}{each("", "un")}{done} nuts]").is_empty()
+  expect problems_in("[90 g nuts] [all the {before}{each("", "un")}{done} nuts]").is_empty()
 
   (earlier, later) =
     each((done, "un{done}"), ("un{done}", done), (done, "linseed"), (done, "seaweed"))
-  expect problems("[90 g {earlier} nuts] [all the {before}{later} nuts]") == [:unknown]
+  expect problems_in("[90 g {earlier} nuts] [all the {before}{later} nuts]") == [:unknown]
 }
 
 test "the warm milk is the milk, but the cool milk isn't" {

@@ -1,9 +1,6 @@
 // The terms that the pantry's claims use. None of this is built into the program.
 part of pantry
 
-// True if the problem is why a mark was refused. The others are found once the method has ended.
-pub spec fn Problem.is_refusal(self) -> Bool { self is not :left_over(_) | :never_used(_) }
-
 pub spec fn is_rest(mark: Mark) -> Bool { mark.meaning is :rest_after(_) }
 
 // True unless the problem says that the mark takes more than remains, and it doesn't.
@@ -170,34 +167,11 @@ spec fn is_in_stock(use: Use, at: Int, ingredients: [Ingredient], batches: [Batc
 
 // True if no ingredient has been added, and the same ones are bought.
 spec fn Pantry.has_ingredients_of(self, before: Pantry) -> Bool {
-  identical(@by_key, before.by_key)
+  identical(@index.by_key, before.index.by_key)
     and @ingredients.size == before.ingredients.size
     and every at, was in before.ingredients {
       @ingredients[at].mark == was.mark and @ingredients[at].is_bought == was.is_bought
     }
-}
-
-spec fn is_indexed(key: Text, by_word: Map<Text, List<Text>>) -> Bool {
-  every word: Text {
-    if key.parts(' ').has(word) { by_word.get(word) is some(keys) and keys.has(key) }
-  }
-}
-
-spec fn fits_nothing(key: Text, by_key: Map<Text, Size>) -> Bool {
-  not by_key.has(key) and every full, _ in by_key { not names.is_run_of(key, full) }
-}
-
-// True if the ingredient has just this key, or is the vegetable whose singular it is.
-spec fn is_named(key: Text, ingredient: Int, by_key: Map<Text, Size>) -> Bool {
-  by_key.get(key) == ingredient
-    or names.as_vegetable(key) is some(plural) and by_key.get(plural) == ingredient
-}
-
-// True if the ingredient has just this name, or else no other has the key or the words of it.
-spec fn is_only_fit(key: Text, ingredient: Int, by_key: Map<Text, Size>) -> Bool {
-  is_named(key, ingredient, by_key) or every full, other in by_key {
-    if full == key or names.is_run_of(key, full) { other == ingredient }
-  }
 }
 
 // The same, of the ingredients that come before the mark at `at`.
@@ -208,7 +182,7 @@ spec fn has_no_rival(
   by_key: Map<Text, Size>,
   ingredients: [Ingredient],
 ) -> Bool {
-  is_named(key, ingredient, by_key) or every full, other in by_key {
+  name_index.is_named(key, ingredient, by_key) or every full, other in by_key {
     if (full == key or names.is_run_of(key, full))
         and ingredients.get(other) is some(rival)
         and rival.mark < at {
