@@ -1,6 +1,6 @@
 // Follows each ingredient through the method: what's brought in, how it's divided and what goes
 // wrong. All of it is exact, and none of it depends on the servings.
-part pantry_shares, pantry_terms
+part pantry_choices, pantry_shares, pantry_terms
 
 import ./asides { Group }
 import ./division { Division }
@@ -377,10 +377,14 @@ fn Pantry.apply(edit self, at: Size, mark: Mark, is_set_aside: Bool) -> Use {
 
       part = if @calls_mixture(ingredient, mark) {
         if portion is :measured(_) { fail Problem.measured_mixture }
-        @mixture_from(@batch_to_mix(ingredient, mark, portion), at, mark.is_remainder)
+        @mixture_from(@choose_for_mixture(ingredient, mark, portion), at, mark.is_remainder)
       } else {
-        @kept_batch_for(ingredient, mark, portion)
-          else return @take_portion(ingredient, @batch_for(ingredient, mark, portion), at, portion)
+        @choose_described(ingredient, mark, portion) else return @take_portion(
+          ingredient,
+          @choose_latest(ingredient, mark, portion),
+          at,
+          portion,
+        )
       }
 
       if @is_spent_for(part, mark) { fail Problem.nothing_left }
@@ -511,9 +515,10 @@ fn Pantry.mention(edit self, ingredient: Size, at: Size, mark: Mark) -> Use {
       and if result.batch is some(number) { @batches.get(number)?.ingredient == ingredient }
   }
 
-  reserves = @kept_as(ingredient, mark).filter(batch => @batches[batch].source is :reserved(_))
+  reserves =
+    @described_batches(ingredient, mark).filter(batch => @batches[batch].source is :reserved(_))
   all = Portion.of_rest(Fraction.of(1))
-  if @best_of(reserves, mark, all) is some(reserve) {
+  if @choose_among(reserves, mark, all) is some(reserve) {
     is_mixture = @calls_mixture(ingredient, mark)
     batch = if is_mixture { @mixture_from(reserve, at, is_of_rest: true) } else { reserve }
     return @take_portion(ingredient, batch, at, all)
@@ -521,7 +526,7 @@ fn Pantry.mention(edit self, ingredient: Size, at: Size, mark: Mark) -> Use {
 
   means_unmixed = mark.is_reserved
     and names.without_treatment(mark.key()) is none
-    and @kept_unmixed(ingredient) is not none
+    and @unmixed_batches(ingredient) is not none
   var was_waiting = false
   for edit aside in @set_aside {
     if means_unmixed and aside.is_mixture() { continue }
@@ -534,153 +539,9 @@ fn Pantry.mention(edit self, ingredient: Size, at: Size, mark: Mark) -> Use {
   Use { ingredient }
 }
 
-// Returns the set-aside batches that the mark's words point to, as "reserved" or "melted" may.
-fn Pantry.kept_as(self, ingredient: Size, mark: Mark) -> List<Size> {
-  claim every batch in result { @batches.get(batch)?.ingredient == ingredient }
-  claim if not mark.is_reserved and names.without_treatment(mark.key()) is none {
-    result.is_empty()
-  }
-
-  key = mark.key()
-  if names.without_treatment(key) is not none and not @index.by_key.has(key) {
-    may_mean_part = mark.is_reserved and names.is_mixture(key)
-    described = @kept_of(ingredient, aside => {
-      aside.is_described_by(key) or may_mean_part and aside.marks.any(at => @takes_from_mixture(at))
-    })
-
-    if not described.is_empty() { return described }
-  }
-
-  if not mark.is_reserved { return [] }
-  @kept_unmixed(ingredient) else @kept_of(ingredient, _ => true)
-}
-
-// Returns the batches that were set aside with no other ingredient, or none if all that was set
-// aside like that has been used. What was set aside with no amount has no batch.
-fn Pantry.kept_unmixed(self, ingredient: Size) -> List<Size>? {
-  claim if result is some(kept) {
-    every batch in kept { @batches.get(batch)?.ingredient == ingredient }
-  }
-
-  kept = @kept_of(ingredient, aside => not aside.is_mixture())
-    .filter(batch => not @batches[batch].is_mixed_in)
-  has_some = kept.any(batch => not @batches[batch].is_used_up())
-    or @set_aside.any(aside => aside.used_by is none and aside.members == [Use { ingredient }])
-  if has_some { kept } else { none }
-}
-
-// Returns the whole amounts, and then the portions, in the things set aside that are wanted. A
-// whole amount is left out once a mention has used it, or a portion of it has been set aside.
-fn Pantry.kept_of(self, ingredient: Size, is_wanted: fn(Aside) -> Bool) -> List<Size> {
-  claim every batch in result { @batches.get(batch)?.ingredient == ingredient }
-
-  var wholes = List<Size>(), portions = List<Size>()
-  for aside in @set_aside {
-    for member in aside.members {
-      batch = member.batch else continue
-      if member.ingredient != ingredient or not is_wanted(aside) { continue }
-      if @batches[batch].source is :reserved(parent) {
-        wholes.retain(whole => whole != parent.batch)
-        portions.push(batch)
-      } else if aside.used_by is none or not @batches[batch].takers.is_empty() {
-        wholes.push(batch)
-      }
-    }
-  }
-
-  wholes + portions
-}
-
-// Returns the last batch that has some left for the mark. For a measured portion, one that has just
-// that much is better, and so is one that has enough.
-fn Pantry.best_of(self, batches: [Size], mark: Mark, portion: Portion) -> Size? {
-  claim if result is some(batch) { batches.has(batch) and not @is_spent_for(batch, mark) }
-
-  open =
-    batches.filter(batch => not @batches[batch].is_used_up() and not @is_spent_for(batch, mark))
-  :measured(wanted) = portion else return open.last()
-  enough = open.filter(batch => {
-    @batches[batch].amount_left(wanted.unit) is some(left) and not left.is_below(wanted.amount)
-  })
-
-  enough.last_where(
-    batch => @batches[batch].amount_left(wanted.unit) == wanted.amount
-      and not @batches[batch].has_spread_left()
-  )
-    else enough.last()
-    else open.last()
-}
-
-fn Batch.amount_left(self, unit: Unit) -> Fraction? {
-  (try @measure_for(unit)).amount.times(@division.share_left())
-}
-
-// Returns none unless the mark's words say that its portion is of something that was set aside.
-fn Pantry.kept_batch_for(self, ingredient: Size, mark: Mark, portion: Portion) -> Size? {
-  claim if result is some(batch) { @batches.get(batch)?.ingredient == ingredient }
-
-  kept = @kept_as(ingredient, mark)
-  if mark.is_reserved { return @best_of(kept, mark, portion) else kept.last() }
-  if mark.is_remainder {
-    return @best_of(kept.filter(batch => @batches[batch].is_part_used()), mark, portion)
-  }
-
-  if @best_of(kept, mark, portion) is some(batch) { return batch }
-
-  // Once it's used up, "the melted butter" may be some that's been measured since.
-  used_up = try kept.last()
-  latest = try @ingredients[ingredient].batches.last()
-  last_user = try (@batches[used_up].spent_by else @batches[used_up].takers.last())
-  if last_user > @batches[latest].mark { used_up } else { none }
-}
-
-// A portion comes from the latest amount, but "the remaining" goes back to one that's part used.
-// Once an amount is used up, all that can remain of it is what was set aside. That leaves out what
-// was mixed in, unless a word such as "melted" points to it.
-fn Pantry.batch_for(self, ingredient: Size, mark: Mark, portion: Portion) -> Size {
-  claim if succeeds { @batches.get(result)?.ingredient == ingredient }
-  claim if fails problem { problem is :no_amount }
-  claim if succeeds { not @is_spent_for(result, mark) }
-  claim if succeeds and @batches[result].is_mixed_in { @kept_as(ingredient, mark).has(result) }
-
-  Ingredient { batches, reserves, .. } = @ingredients[ingredient]
-  if mark.is_remainder
-      and batches.last_where(batch => @batches[batch].is_part_used()) is some(batch) {
-    return batch
-  }
-
-  latest = batches.last() else fail Problem.no_amount
-  if @batches[latest].is_used_up() and (mark.is_remainder or portion is :measured(_)) {
-    named = @kept_as(ingredient, mark)
-    spare = reserves.filter(reserve => not @batches[reserve].is_mixed_in or named.has(reserve))
-    @best_of(spare, mark, portion) else latest
-  } else {
-    latest
-  }
-}
-
 // Returns true for "the flour mixture", but not for something that's listed as "stuffing mixture".
 fn Pantry.calls_mixture(self, ingredient: Size, mark: Mark) -> Bool {
   names.is_mixture(mark.key()) and not @index.shortened_to("mixture").has(ingredient)
-}
-
-// Returns the batch that the mark's mixture is, or was made from. "The remaining" goes back to an
-// earlier mixture, but not to a plain part that was set aside.
-fn Pantry.batch_to_mix(self, ingredient: Size, mark: Mark, portion: Portion) -> Size {
-  claim if succeeds { @batches.get(result)?.ingredient == ingredient }
-  claim if fails problem { problem is :no_amount }
-
-  if @kept_batch_for(ingredient, mark, portion) is some(kept) { return kept }
-
-  Ingredient { batches, reserves, .. } = @ingredients[ingredient]
-  latest = batches.last() else fail Problem.no_amount
-  if not mark.is_remainder { return latest }
-
-  mixtures = (batches + reserves).filter(batch => @batches[batch].mixture is not none)
-  mixtures.last_where(batch => @batches[batch].is_part_used())
-    else @best_of(mixtures + @kept_as(ingredient, mark), mark, portion)
-    else mixtures.last_where(batch => batch > latest)
-    else latest
 }
 
 // Returns the batch whose shares are those of the mixture that's made from this one.
@@ -760,9 +621,6 @@ pub fn Pantry.takes_from_mixture(self, at: Size) -> Bool {
 
   @uses[at]?.batch is some(batch) and @batches[batch].mixture is not none
 }
-
-// An amount that's never divided is used whole, where it's measured.
-fn Batch.is_part_used(self) -> Bool { not @takers.is_empty() and not @is_used_up() }
 
 // A portion that's refused takes nothing, so one mistake doesn't flag every portion after it.
 fn Pantry.take_portion(

@@ -147,3 +147,10 @@ fn spread_wanted(batches: [Batch], batch: Size, portion: Portion) -> Fraction? {
     :measured(_) => Fraction.of(0)
   }
 }
+
+fn Batch.amount_left(self, unit: Unit) -> Fraction? {
+  (try @measure_for(unit)).amount.times(@division.share_left())
+}
+
+// An amount that's never divided is used whole, where it's measured.
+fn Batch.is_part_used(self) -> Bool { not @takers.is_empty() and not @is_used_up() }
