@@ -17,7 +17,7 @@ pub fn Notice.text(self) -> Text { "Step {@step + 1}: {@message}" }
 // True if the notice is about this flag, and points to its marks.
 pub spec fn Notice.is_for(self, flag: Flag) -> Bool {
   @is_mistake == flag.problem.is_refusal()
-    and if flag.problem is :never_used(marks) { @marks == marks } else { @marks == [flag.mark] }
+    and if flag.problem is :never_used(marks, _) { @marks == marks } else { @marks == [flag.mark] }
 }
 
 // Returns the notices in the order of their steps.
@@ -34,8 +34,8 @@ pub fn list(recipe: Recipe, pantry: Pantry, amounts: Amounts) -> List<Notice> {
   var notices = pantry.flags.map(flag => Notice {
     step: recipe.marks[flag.mark].step,
     message: message(flag, recipe, pantry, amounts),
-    marks: if flag.problem is :never_used(marks) { marks } else { [flag.mark] },
-    is_mistake: flag.problem is not :never_used(_) | :left_over(_),
+    marks: if flag.problem is :never_used(marks, _) { marks } else { [flag.mark] },
+    is_mistake: flag.problem is not :never_used(..) | :left_over(_),
   })
 
   for step, written in recipe.steps {
@@ -94,10 +94,8 @@ fn message(flag: Flag, recipe: Recipe, pantry: Pantry, amounts: Amounts) -> Text
     }
     :left_over(batch) =>
       "{write_left(batch, recipe, pantry, amounts)} is left over, and never used."
-    :never_used(marks) => {
-      is_mixture =
-        marks.any(at => pantry.uses[at]?.ingredient != pantry.uses[flag.mark]?.ingredient)
-      name = mark.distinct_name() + if is_mixture { " mixture" } else { "" }
+    :never_used(_, is_blend) => {
+      name = mark.distinct_name() + if is_blend { " mixture" } else { "" }
       "set aside and never used again: the {name}. Use it as [the reserved {name}]."
     }
   }

@@ -18,6 +18,10 @@ import ./rounding
 import ./units { Unit }
 
 // Marks, ingredients and batches are named by their positions in their lists.
+//
+// A "mixture" is what a mark calls by that word, as in "half the flour mixture". A "blend" is
+// several ingredients that were set aside together, as in "brown [beef] in [oil] and set aside",
+// whatever they're called later. A batch can be either, both or neither.
 
 // `mark` is the first that names it. It isn't bought if it's made along the way, as pasta water is.
 // `reserves` has a batch for each of its portions that was set aside, or went into a mixture.
@@ -43,8 +47,8 @@ pub type Source = bought | made | reserved(PortionId)
 // first measured portion of a twin leaves all the batches of its origin `settled` on one measure.
 // For a range, `division` shares out the low end, and `spread` what the high end has beyond that.
 //
-// A reserve `is_mixed_in` if it, or one that it came from, was set aside with another ingredient.
-// `spent_by` is the mark that used that mixture by way of something else in it. Only its shares as
+// A reserve `is_in_blend` if it, or one that it came from, was set aside with another ingredient.
+// `spent_by` is the mark that used that blend by way of something else in it. Only its shares as
 // a mixture can be taken after that.
 pub data Batch {
   ingredient: Size,
@@ -57,7 +61,7 @@ pub data Batch {
   spread: Division = Division.new(),
   takers: List<Size> = [],
   mixture: Size? = none,
-  is_mixed_in: Bool = false,
+  is_in_blend: Bool = false,
   spent_by: Size? = none,
 }
 
@@ -66,16 +70,18 @@ pub data Use { ingredient: Size, batch: Size? = none, portion: Size? = none }
 
 // One thing that was set aside. It's used again when any of its members is, and `used_by` is the
 // first mark that does so. A member with no batch stands for the ingredient in general. `words`
-// say what was done to it.
-pub data Aside { marks: List<Size>, members: List<Use>, words: List<Text>, used_by: Size? = none }
-
-fn Aside.is_mixture(self) -> Bool {
-  @members.any(member => member.ingredient != @members[0].ingredient)
+// say what was done to it. It's a blend if it has more than one ingredient.
+pub data Aside {
+  marks: List<Size>,
+  members: List<Use>,
+  words: List<Text>,
+  is_blend: Bool,
+  used_by: Size? = none,
 }
 
 // Returns true if the name, such as "melted butter", says what was done to this.
 fn Aside.is_described_by(self, name_key: Str) -> Bool {
-  @is_mixture() and names.is_mixture(name_key) or names.is_result_of(name_key, @words)
+  @is_blend and names.is_mixture(name_key) or names.is_result_of(name_key, @words)
 }
 
 // Returns true if using this batch of the ingredient, or with none just mentioning it, uses what
@@ -154,7 +160,7 @@ pub type Pantry {
 
   claim every batch in @batches { batch.settled is none or batch.total is :twin(..) }
   claim every batch in @batches {
-    batch.source is :reserved(_) or not batch.is_mixed_in and batch.spent_by is none
+    batch.source is :reserved(_) or not batch.is_in_blend and batch.spent_by is none
   }
 
   // There's one ingredient for each name, and they're in the order of their first marks.
@@ -281,15 +287,15 @@ fn Pantry.read_mark(edit self, mark: Mark, is_set_aside: Bool) {
     return @uses.push(none)
   }
 
-  if mark.meaning is :mention | :portion(_) { @spend_mixtures(at, use) }
+  if mark.meaning is :mention | :portion(_) { @spend_blends(at, use) }
   @uses.push(use)
 }
 
-// Using a mixture uses all the portions in it, and not just the one that it was called by.
-fn Pantry.spend_mixtures(edit self, at: Size, use: Use) {
+// Using a blend uses all the portions in it, and not just the one that it was called by.
+fn Pantry.spend_blends(edit self, at: Size, use: Use) {
   var others = List<Size>()
   for aside in @set_aside {
-    if aside.is_mixture() and aside.used_by is not none and aside.is_used_with(use, @batches) {
+    if aside.is_blend and aside.used_by is not none and aside.is_used_with(use, @batches) {
       others.extend(
         aside.members.filter_map(member => member.batch).filter(batch => batch != use.batch)
       )
@@ -297,13 +303,13 @@ fn Pantry.spend_mixtures(edit self, at: Size, use: Use) {
   }
 
   for batch in others {
-    if @batches[batch].is_mixed_in and @batches[batch].spent_by is none { @spend(batch, at) }
+    if @batches[batch].is_in_blend and @batches[batch].spent_by is none { @spend(batch, at) }
   }
 }
 
 // Whatever was set aside again from the batch is spent with it.
 fn Pantry.spend(edit self, batch: Size, at: Size) {
-  proved require @batches.get(batch)?.is_mixed_in == true
+  proved require @batches.get(batch)?.is_in_blend == true
 
   @batches[batch].spent_by = at
   for reserve in @ingredients[@batches[batch].ingredient].reserves {
@@ -313,11 +319,11 @@ fn Pantry.spend(edit self, batch: Size, at: Size) {
   }
 }
 
-// Returns true if the batch has gone in with its mixture, and the mark doesn't speak of that. For
+// Returns true if the batch has gone in with its blend, and the mark doesn't say "mixture". For
 // "the reserved sugar", it's enough that some has been used as "the sugar mixture".
 fn Pantry.is_spent_for(self, batch: Size, mark: Mark) -> Bool {
   kept = @batches[batch]
-  is_shared_out = kept.is_mixed_in and kept.mixture is some(named) and named > kept.mark
+  is_shared_out = kept.is_in_blend and kept.mixture is some(named) and named > kept.mark
   is_used = kept.spent_by is not none or mark.is_reserved and is_shared_out
   is_used and not @calls_mixture(kept.ingredient, mark)
 }
@@ -539,8 +545,9 @@ fn Pantry.put_aside(edit self, group: Group) {
   claim (old self).aside_marks().is_prefix_of(@aside_marks())
 
   ingredients = group.marks.filter_map(at => @uses[at]?.ingredient)
-  is_mixed = ingredients.any(ingredient => ingredient != ingredients[0])
-  var aside = Aside { marks: [], members: [], words: group.words(after: @divided_within(group)) }
+  is_blend = ingredients.any(ingredient => ingredient != ingredients[0])
+  words = group.words(after: @divided_within(group))
+  var aside = Aside { marks: [], members: [], words, is_blend }
   for done, at in group.marks {
     invariant aside.marks.is_empty() and aside.members.is_empty() or aside.is_from(@uses, @batches)
     invariant every mark in group.marks[..done] {
@@ -551,7 +558,7 @@ fn Pantry.put_aside(edit self, group: Group) {
     aside.marks.push(at)
     aside.members.push(
       if use.batch is some(batch) and use.portion is some(index) {
-        reserve = @add_reserve(use.ingredient, at, PortionId { batch, index }, is_mixed)
+        reserve = @add_reserve(use.ingredient, at, PortionId { batch, index }, is_blend)
         Use { ingredient: use.ingredient, batch: reserve }
       } else if @ingredients[use.ingredient].extras.has(at) {
         use
@@ -589,7 +596,7 @@ fn Pantry.add_reserve(
   ingredient: Size,
   at: Size,
   parent: PortionId,
-  is_mixed: Bool = false,
+  is_blend: Bool = false,
 ) -> Size {
   claim if (old self).is_between_marks() { @is_between_marks() }
   claim @set_aside == old @set_aside
@@ -609,7 +616,7 @@ fn Pantry.add_reserve(
     origin: from.origin,
     settled: from.settled,
     mixture: from.mixture,
-    is_mixed_in: is_mixed or from.is_mixed_in,
+    is_in_blend: is_blend or from.is_in_blend,
     spent_by: from.spent_by,
   })
 
@@ -626,7 +633,7 @@ fn Pantry.flag_unused(edit self) {
     invariant every flag in @flags { is_true_of_end(flag.problem, @set_aside, @batches) }
 
     if aside.used_by is none {
-      @flags.push(Flag { mark: aside.marks[0], problem: :never_used(aside.marks) })
+      @flags.push(Flag { mark: aside.marks[0], problem: :never_used(aside.marks, aside.is_blend) })
     }
   }
 

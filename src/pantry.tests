@@ -103,20 +103,21 @@ test "what's set aside is flagged until it's used again" {
     ("Whisk well, and set [the custard] aside.", "Pour on [the custard]."),
     ("Drain, reserving [a cup of the pasta water].", "Add [the reserved water]."),
   )
-  expect problems_in(start) is [:never_used(_)]
+  expect problems_in(start) is [:never_used(..)]
   expect problems_in("{start}\n{later}").is_empty()
 }
 
 test "using another part of an ingredient doesn't use what was set aside" {
   start = "Weigh [100 g sugar], and set aside [20 g of the sugar]. Beat in [the remaining sugar]"
   later = each("until [the sugar] dissolves.", "and [10 g sugar].")
-  expect problems_in("{start} {later}") == [:never_used([1])]
-  expect problems_in("Melt [50 g butter] and set aside. Add [50 g butter].") == [:never_used([0])]
+  expect problems_in("{start} {later}") == [:never_used([1], false)]
+  expect problems_in("Melt [50 g butter] and set aside. Add [50 g butter].")
+    == [:never_used([0], false)]
 }
 
 test "what's set aside a second time has to be used a second time" {
   expect problems_in("Melt [50 g butter] and set aside. Strain [the butter] and set aside.")
-    == [:never_used([1])]
+    == [:never_used([1], false)]
 }
 
 test "a reserved portion can be divided, and overdrawn" {

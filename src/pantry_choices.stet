@@ -27,12 +27,12 @@ fn Pantry.choose_described(self, ingredient: Size, mark: Mark, portion: Portion)
 
 // A portion comes from the latest amount, but "the remaining" goes back to one that's part used.
 // Once an amount is used up, all that can remain of it is what was set aside. That leaves out what
-// was mixed in, unless a word such as "melted" points to it.
+// is in a blend, unless a word such as "melted" points to it.
 fn Pantry.choose_latest(self, ingredient: Size, mark: Mark, portion: Portion) -> Size {
   claim if succeeds { @batches.get(result)?.ingredient == ingredient }
   claim if fails problem { problem is :no_amount }
   claim if succeeds { not @is_spent_for(result, mark) }
-  claim if succeeds and @batches[result].is_mixed_in {
+  claim if succeeds and @batches[result].is_in_blend {
     @described_batches(ingredient, mark).has(result)
   }
 
@@ -45,7 +45,7 @@ fn Pantry.choose_latest(self, ingredient: Size, mark: Mark, portion: Portion) ->
   latest = batches.last() else fail Problem.no_amount
   if @batches[latest].is_used_up() and (mark.is_remainder or portion is :measured(_)) {
     named = @described_batches(ingredient, mark)
-    spare = reserves.filter(reserve => not @batches[reserve].is_mixed_in or named.has(reserve))
+    spare = reserves.filter(reserve => not @batches[reserve].is_in_blend or named.has(reserve))
     @choose_among(spare, mark, portion) else latest
   } else {
     latest
@@ -109,18 +109,18 @@ fn Pantry.described_batches(self, ingredient: Size, mark: Mark) -> List<Size> {
   }
 
   if not mark.is_reserved { return [] }
-  @unmixed_batches(ingredient) else @set_aside_batches(ingredient, _ => true)
+  @unblended_batches(ingredient) else @set_aside_batches(ingredient, _ => true)
 }
 
 // Returns the batches that were set aside with no other ingredient, or none if all that was set
 // aside like that has been used. What was set aside with no amount has no batch.
-fn Pantry.unmixed_batches(self, ingredient: Size) -> List<Size>? {
+fn Pantry.unblended_batches(self, ingredient: Size) -> List<Size>? {
   claim if result is some(kept) {
     every batch in kept { @batches.get(batch)?.ingredient == ingredient }
   }
 
-  kept = @set_aside_batches(ingredient, aside => not aside.is_mixture())
-    .filter(batch => not @batches[batch].is_mixed_in)
+  kept = @set_aside_batches(ingredient, aside => not aside.is_blend)
+    .filter(batch => not @batches[batch].is_in_blend)
   has_some = kept.any(batch => not @batches[batch].is_used_up())
     or @set_aside.any(aside => aside.used_by is none and aside.members == [Use { ingredient }])
   if has_some { kept } else { none }

@@ -66,12 +66,12 @@ fn Pantry.mention(edit self, ingredient: Size, at: Size, mark: Mark) -> Use {
     return @take_portion(ingredient, batch, at, all)
   }
 
-  means_unmixed = mark.is_reserved
+  means_unblended = mark.is_reserved
     and names.without_treatment(mark.key()) is none
-    and @unmixed_batches(ingredient) is not none
+    and @unblended_batches(ingredient) is not none
   var was_waiting = false
   for edit aside in @set_aside {
-    if means_unmixed and aside.is_mixture() { continue }
+    if means_unblended and aside.is_blend { continue }
     if aside.used_by is none and aside.is_used_with(Use { ingredient }, @batches) {
       (aside.used_by, was_waiting) = (at, true)
     }
@@ -120,7 +120,7 @@ fn Pantry.take_portion(
 ) -> Use {
   proved require at == @uses.size and @has_no_new_user()
 
-  // Once a mixture has been used, a portion in it gives only shares of that, which have no amount.
+  // Once a blend has been used, a portion in it gives only shares of a mixture, with no amount.
   proved require if @batches.get(batch) is some(kept) {
     kept.spent_by is none or kept.mixture is not none
   }

@@ -248,7 +248,7 @@ spec fn Pantry.flags_what_is_unused(self) -> Bool {
 spec fn Pantry.flags_asides(self, count: Int) -> Bool {
   every at, aside in @set_aside {
     if at < count and aside.used_by is none {
-      any flag in @flags { flag.problem == :never_used(aside.marks) }
+      any flag in @flags { flag.problem == :never_used(aside.marks, aside.is_blend) }
     }
   }
 }
@@ -272,7 +272,9 @@ pub spec fn Batch.has_some_left(self) -> Bool {
 
 spec fn is_true_of_end(problem: Problem, set_aside: [Aside], batches: [Batch]) -> Bool {
   match problem {
-    :never_used(marks) => any aside in set_aside { aside.used_by is none and aside.marks == marks }
+    :never_used(marks, is_blend) => any aside in set_aside {
+      aside.used_by is none and aside.marks == marks and aside.is_blend == is_blend
+    }
     :left_over(at) => batches.get(at) is some(batch) and batch.has_leftover()
     else => true
   }

@@ -17,9 +17,9 @@ pub type Problem =
   | too_wide
   | nothing_left
   | left_over(batch: Size)
-  | never_used(marks: List<Size>)
+  | never_used(marks: List<Size>, is_blend: Bool)
 
 pub data Flag { mark: Size, problem: Problem }
 
 // True if the problem is why a mark was refused. The others are found once the method has ended.
-pub spec fn Problem.is_refusal(self) -> Bool { self is not :left_over(_) | :never_used(_) }
+pub spec fn Problem.is_refusal(self) -> Bool { self is not :left_over(_) | :never_used(..) }
