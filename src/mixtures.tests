@@ -1,6 +1,6 @@
 // Generated methods that mix sugar with other things, against a plain cook who has a bowl for each
 // part of it.
-import ./helpers { step_text }
+import ./helpers { doubled, said, step_text }
 import ./recipe
 import ./sheet { Sheet }
 
@@ -144,4 +144,13 @@ test "no words give an amount for a portion whose mixture has been used" {
       expect sheet.notices.any(notice => notice.step == 1 and notice.is_mistake) != is_mention
     }
   }
+}
+
+test "a part is shared out if a later mark in its own blend calls it a mixture" {
+  sheet = doubled(
+    "Reserve [all of 100 g sugar]. Mix [half the reserved sugar] with [half the sugar mixture] "
+      + "and [1 egg], and set aside.\nAdd [the reserved sugar].\nAdd [the reserved sugar]."
+  )
+  expect said(sheet, with_steps: true)
+    == ["Step 3: “the reserved sugar” takes more than remains. It's all been used."]
 }

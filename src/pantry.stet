@@ -47,6 +47,9 @@ pub type Source = bought | made | reserved(PortionId)
 // first measured portion of a twin leaves all the batches of its origin `settled` on one measure.
 // For a range, `division` shares out the low end, and `spread` what the high end has beyond that.
 //
+// A reserve `was_set_aside` unless it was only cut out to be a mixture. One that was set aside
+// `became_mixture_later` if it's a mixture now, but was a plain amount when its portion was taken.
+//
 // A reserve `is_in_blend` if it, or one that it came from, was set aside with another ingredient.
 // `spent_by` is the mark that used that blend by way of something else in it. Only its shares as
 // a mixture can be taken after that.
@@ -61,6 +64,8 @@ pub data Batch {
   spread: Division = Division.new(),
   takers: List<Size> = [],
   mixture: Size? = none,
+  was_set_aside: Bool = false,
+  became_mixture_later: Bool = false,
   is_in_blend: Bool = false,
   spent_by: Size? = none,
 }
@@ -323,7 +328,7 @@ fn Pantry.spend(edit self, batch: Size, at: Size) {
 // "the reserved sugar", it's enough that some has been used as "the sugar mixture".
 fn Pantry.is_spent_for(self, batch: Size, mark: Mark) -> Bool {
   kept = @batches[batch]
-  is_shared_out = kept.is_in_blend and kept.mixture is some(named) and named > kept.mark
+  is_shared_out = kept.is_in_blend and kept.became_mixture_later
   is_used = kept.spent_by is not none or mark.is_reserved and is_shared_out
   is_used and not @calls_mixture(kept.ingredient, mark)
 }
@@ -470,7 +475,11 @@ fn Pantry.mixture_from(edit self, batch: Size, at: Size, is_of_rest: Bool) -> Si
 
   is_whole = @batches[batch].mixture is not none or @batches[batch].takers.is_empty()
   mixed = if is_whole { batch } else { @mixed_part(batch, at, is_of_rest) }
-  @batches[mixed].mixture = @batches[mixed].mixture else at
+  if @batches[mixed].mixture is none {
+    @batches[mixed].mixture = at
+    @batches[mixed].became_mixture_later = @batches[mixed].was_set_aside
+  }
+
   mixed
 }
 
@@ -502,7 +511,7 @@ fn Pantry.mixed_part(edit self, batch: Size, at: Size, is_of_rest: Bool) -> Size
     latest else portions[portions.size - 1]
   }
 
-  @reserve_of(mixed) else @add_reserve(ingredient, at, mixed)
+  @reserve_of(mixed) else @add_reserve(ingredient, at, mixed, :mixture)
 }
 
 fn Pantry.take_rest(edit self, batch: Size, at: Size) -> PortionId {
@@ -528,9 +537,8 @@ fn Pantry.reserve_of(self, id: PortionId) -> Size? {
   reserves.first_where(reserve => @batches[reserve].source == :reserved(id))
 }
 
-// For a portion of a plain amount. One that only got its batch to be a mixture wasn't set aside.
 pub fn Pantry.is_set_aside(self, id: PortionId) -> Bool {
-  @reserve_of(id) is some(reserve) and @batches[reserve].mixture != @batches[reserve].mark
+  @reserve_of(id) is some(reserve) and @batches[reserve].was_set_aside
 }
 
 pub fn Pantry.takes_from_mixture(self, at: Size) -> Bool {
@@ -558,7 +566,7 @@ fn Pantry.put_aside(edit self, group: Group) {
     aside.marks.push(at)
     aside.members.push(
       if use.batch is some(batch) and use.portion is some(index) {
-        reserve = @add_reserve(use.ingredient, at, PortionId { batch, index }, is_blend)
+        reserve = @add_reserve(use.ingredient, at, PortionId { batch, index }, :set_aside(is_blend))
         Use { ingredient: use.ingredient, batch: reserve }
       } else if @ingredients[use.ingredient].extras.has(at) {
         use
@@ -591,12 +599,15 @@ fn Pantry.undivided_batch(self, ingredient: Size) -> Size? {
   if @batches[latest].takers.is_empty() { latest } else { none }
 }
 
+// Why a portion becomes a batch of its own.
+type Purpose = set_aside(is_blend: Bool) | mixture
+
 fn Pantry.add_reserve(
   edit self,
   ingredient: Size,
   at: Size,
   parent: PortionId,
-  is_blend: Bool = false,
+  purpose: Purpose,
 ) -> Size {
   claim if (old self).is_between_marks() { @is_between_marks() }
   claim @set_aside == old @set_aside
@@ -607,6 +618,9 @@ fn Pantry.add_reserve(
     and added.source == :reserved(parent)
 
   from = @batches[parent.batch]
+
+  // A group is put aside after its last mark, which may be the one that first says "mixture".
+  became_mixture_later = from.mixture is some(named_by) and named_by > at
   batch = @batches.size
   @batches.push(Batch {
     ingredient,
@@ -616,7 +630,9 @@ fn Pantry.add_reserve(
     origin: from.origin,
     settled: from.settled,
     mixture: from.mixture,
-    is_in_blend: is_blend or from.is_in_blend,
+    was_set_aside: purpose is :set_aside(_),
+    became_mixture_later,
+    is_in_blend: purpose is :set_aside(true) or from.is_in_blend,
     spent_by: from.spent_by,
   })
 
