@@ -1,4 +1,5 @@
-// The terms that the pantry's claims use. None of this is built into the program.
+// The terms that the pantry's claims use, apart from those in pantry_flags.stet. None of this is
+// built into the program.
 part of pantry
 
 pub spec fn is_rest(mark: Mark) -> Bool { mark.meaning is :rest_after(_) }
@@ -237,47 +238,11 @@ spec fn is_reserve(use: Use, batches: [Batch]) -> Bool {
   use.batch is some(number) and batches.get(number)?.source is some(:reserved(_))
 }
 
-// True if there's a flag for each thing that's set aside and not used, and for each divided amount
-// that has some left, and for nothing else but refusals.
-spec fn Pantry.flags_what_is_unused(self) -> Bool {
-  @flags_asides(@set_aside.size)
-    and @flags_leftovers(@batches.size)
-    and every flag in @flags { is_true_of_end(flag.problem, @set_aside, @batches) }
-}
-
-spec fn Pantry.flags_asides(self, count: Int) -> Bool {
-  every at, aside in @set_aside {
-    if at < count and aside.used_by is none {
-      any flag in @flags { flag.problem == :never_used(aside.marks, aside.is_blend) }
-    }
-  }
-}
-
-spec fn Pantry.flags_leftovers(self, count: Int) -> Bool {
-  every at, batch in @batches {
-    if at < count and batch.has_leftover() {
-      any flag in @flags { flag.problem is :left_over(number) and number == at }
-    }
-  }
-}
-
-spec fn Batch.has_leftover(self) -> Bool { @takers.size > 0 and @has_some_left() }
-
 pub spec fn Batch.has_some_left(self) -> Bool {
   @division.left.value() > 0
     or @total is :range(_)
       and @total.value(:first).is_below(@total.value(:second))
       and @spread.left.value() > 0
-}
-
-spec fn is_true_of_end(problem: Problem, set_aside: [Aside], batches: [Batch]) -> Bool {
-  match problem {
-    :never_used(marks, is_blend) => any aside in set_aside {
-      aside.used_by is none and aside.marks == marks and aside.is_blend == is_blend
-    }
-    :left_over(at) => batches.get(at) is some(batch) and batch.has_leftover()
-    else => true
-  }
 }
 
 // The rest are about the mark that's being read, and only carry the proofs from one mark to the
