@@ -1,10 +1,12 @@
 // Makes a mark of "the rest" or "the remainder" where the method sets it aside, so that it's
 // followed as if it had brackets. Each one is read as a mark first, and most turn back into prose.
-import ./asides { Token }
+import ./asides
+import ./cues
 import ./marks { Mark }
 import ./measure { next_word, word_set }
 import ./names
 import ./recipe { Placed, Recipe }
+import ./sentences { Token }
 
 // `name` is the key of the name in "the rest of the cheese", and `after` is what follows that. If
 // the name is in brackets then `mark` is its mark, so that the cheese isn't set aside twice.
@@ -13,12 +15,6 @@ data Rest { mark: Size, name: Text? = none, after: [Token] }
 // After one of these, a later "set aside" is about the rest.
 const handling_verbs =
   word_set("put chill chop cover grate place refrigerate slice store tip transfer wrap")
-
-// After one of these it may not be, as in "brown [A] in [B], saving the rest, and set aside".
-const keeping_words = word_set(
-  "aside back side later reserve reserving set setting putting keep keeping leave leaving "
-    + "save saving hold holding"
-)
 
 // These end the name in "the rest of the cheese".
 const name_ends = word_set("aside back and , for to in into on with is can may should will")
@@ -78,7 +74,7 @@ fn find_portions(recipe: Recipe) -> Map<Size, Size> {
 
   // `portions` has those of the sentence before, and then this one's so far.
   var found = Map<Size, Size>(), portions = List<Size>()
-  for sentence in recipe.steps.flat_map(step => asides.sentences(step, full_stops)) {
+  for sentence in recipe.steps.flat_map(step => sentences.split(step, full_stops)) {
     if sentence.is_empty() { continue }
 
     earlier = portions.size
@@ -117,7 +113,7 @@ fn Rest.read(mark: Size, after: [Token], recipe: Recipe) -> Rest? {
     [:word("of"), ..] => {
       end = after.find_where(token => token is not :word(word) or name_ends.has(word))
         else after.size
-      name = asides.words_of(after[1..end]).join(" ")
+      name = sentences.words_of(after[1..end]).join(" ")
       Rest { mark, name: names.key(name.trim_prefix("the ")), after: after[end..] }
     }
     else => Rest { mark, after }
@@ -127,15 +123,19 @@ fn Rest.read(mark: Size, after: [Token], recipe: Recipe) -> Rest? {
 // Returns true if the words on either side say that the rest is being kept. In "mix with the rest
 // and set aside", it's only going into something that is.
 fn Rest.is_kept(self, before: [Token], is_alone: Bool) -> Bool {
+  // After a cue's own word, a "set aside" that covers more isn't about the rest, as in "brown [A]
+  // in
+  // [B], saving the rest, and set aside".
   lead = before.last_where(token => token is not :word("all" | "of"))
   if lead is some(:word(word))
-      and (handling_verbs.has(word) or is_alone and keeping_words.has(word)) {
+      and (handling_verbs.has(word) or is_alone and cues.leads_to_object(word)) {
     return true
   }
 
+  if cues.begins_with_place(@after) { return true }
+
   match @after {
-    [:word("aside" | "is"), ..] | [_, :word("be"), ..] => true
-    [:word("for"), :word("later"), ..] | [:word("to"), :word("one"), ..] => true
+    [:word("is"), ..] | [_, :word("be"), ..] => true
     [] | [:word("for"), ..] => lead is some(:word("and" | ","))
     else => false
   }
