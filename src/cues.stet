@@ -1,5 +1,5 @@
-// The words that set something aside, and the marks that they name. README.md lists them.
-import ./sentences { Token, begins_with, ends_with, words_of }
+// The words that set something aside, and the things that they name. README.md lists them.
+import ./sentences { Thing, Token, begins_with, ends_with, words_of }
 
 // "Reserve" is a cue by itself.
 const reserving_verbs: List<Text> = ["reserve", "reserving"]
@@ -14,7 +14,7 @@ const places: List<List<Token>> = [
   [:word("to"), :word("one"), :word("side")],
 ]
 
-// The marks between one of these and its cue are what's set aside.
+// The things between one of these and its cue are what's set aside.
 pub const verbs: List<Text> =
   holding_verbs + ["set", "setting", "put", "putting", "leave", "leaving", "save", "saving"]
 
@@ -41,9 +41,9 @@ pub fn begins_with_place(tokens: [Token]) -> Bool {
   places.any(place => tokens.first_items(min(place.size, 2)) == place.first_items(2))
 }
 
-// If these tokens end with words that set something aside, returns the marks inside those words,
+// If these tokens end with words that set something aside, returns the things inside those words,
 // as in "put [A] aside" or "keep [A] for later".
-pub fn objects_before(tokens: [Token], after: [Token]) -> List<Size>? {
+pub fn objects_before(tokens: [Token], after: [Token]) -> List<Thing>? {
   :word(last) = tokens[tokens.size - 1] else return none
   if reserving_verbs.has(last) { return [] }
 
@@ -55,7 +55,7 @@ pub fn objects_before(tokens: [Token], after: [Token]) -> List<Size>? {
   if not is_cue { return none }
 
   verb = tokens.find_last_where(token => token is :word(word) and verbs.has(word)) else return []
-  tokens[verb..].filter_map(token => if token is :mark(mark) { mark } else { none })
+  tokens[verb..].filter_map(token => if token is :thing(thing) { thing } else { none })
 }
 
 // Returns true if the tokens end with "keep" or "hold", and then no more than what's kept. So
@@ -71,21 +71,21 @@ fn ends_with_holding(tokens: [Token]) -> Bool {
     :word(word) = token else continue
     if not clause_words.has(word) { continue }
     is_in_list = word is "and" | ","
-      and kept[..at].last_where(earlier => earlier != :word(",")) is some(:mark(_))
-      and kept[at..].any(later => later is :mark(_))
+      and kept[..at].last_where(earlier => earlier != :word(",")) is some(:thing(_))
+      and kept[at..].any(later => later is :thing(_))
     if not is_in_list { return false }
   }
 
   true
 }
 
-// Returns the marks in "[A], [B] for the top and about [C]", if the tokens begin with such a list.
-pub fn objects_after(tokens: [Token]) -> List<Size> {
-  var objects = List<Size>(), is_in_purpose = false
+// Returns the things in "[A], [B] for the top and about [C]", if the tokens begin with such a list.
+pub fn objects_after(tokens: [Token]) -> List<Thing> {
+  var objects = List<Thing>(), is_in_purpose = false
   for token in tokens {
     match token {
-      :mark(_) if is_in_purpose => break
-      :mark(mark) => objects.push(mark)
+      :thing(_) if is_in_purpose => break
+      :thing(thing) => objects.push(thing)
       :word(word) if objects.is_empty() => if clause_words.has(word) { break }
       :word("and" | ",") => is_in_purpose = false
       :word("for" | "to") => is_in_purpose = true

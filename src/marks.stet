@@ -16,7 +16,7 @@ pub type Meaning =
   | unmeasured                       // salt
   | mention                          // the sugar
   | portion(Portion)
-  | rest_after(Size)  // the rest, with no brackets, after the portion at that mark
+  | rest_after(Size)  // the rest, or the rest of [the sugar], after the portion at that mark
   | misread(Misread)
 
 // A part of an amount that the method has already given.

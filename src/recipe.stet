@@ -22,12 +22,18 @@ pub data HighEnd { link: Text, count: Servings }
 // A mark is named by its position in the recipe's `marks`.
 pub type Piece = prose(Text) | mark(Size)
 
-// `line` counts all of the text's lines, from 0.
-pub data Step { line: Size, pieces: List<Piece>, has_stray_bracket: Bool }
+// `line` counts all of the text's lines, from 0. `start` and `end` are offsets in the text.
+pub data Step {
+  line: Size,
+  start: Size,
+  end: Size,
+  pieces: List<Piece> = [],
+  has_stray_bracket: Bool,
+}
 
 // `step` counts from 0. `start` and `end` are offsets in the text, and take in the brackets. Only
 // "the rest" can be a mark without them.
-pub data Placed { mark: Mark, step: Size, start: Size, end: Size, has_brackets: Bool = true }
+pub data Placed { mark: Mark, step: Size, start: Size, end: Size }
 
 pub data Recipe {
   title: Text? = none,
@@ -52,7 +58,12 @@ pub fn read(text: Str) -> Recipe {
   }
 
   bare_shares.settle(edit recipe.marks)
-  rests.settle(edit recipe)
+  recipe.cut_into_pieces(text)
+  if rests.add_to_marks(recipe, text) is some(with_rests) {
+    recipe.marks = with_rests
+    recipe.cut_into_pieces(text)
+  }
+
   recipe
 }
 
@@ -163,7 +174,7 @@ fn without_number(line: Str) -> Str {
 }
 
 fn Recipe.add_step(edit self, line: Str, number: Size, offset: Size) {
-  var pieces = List<Piece>(), done: Size = 0, opening: Size? = none, has_stray_bracket = false
+  var opening: Size? = none, has_stray_bracket = false
   for at, byte in line.bytes {
     if byte == '[' {
       if opening is not none { has_stray_bracket = true }
@@ -174,37 +185,31 @@ fn Recipe.add_step(edit self, line: Str, number: Size, offset: Size) {
         continue
       }
 
-      @add_prose(edit pieces, line[done..start], offset + done)
-      pieces.push(:mark(@marks.size))
-      done = at + 1
       mark = marks.read(line[start + 1..at])
-      @marks.push(Placed { mark, step: @steps.size, start: offset + start, end: offset + done })
+      @marks.push(Placed { mark, step: @steps.size, start: offset + start, end: offset + at + 1 })
     }
   }
 
-  @add_prose(edit pieces, line[done..], offset + done)
   @steps.push(Step {
     line: number,
-    pieces,
+    start: offset,
+    end: offset + line.size,
     has_stray_bracket: has_stray_bracket or opening is not none,
   })
 }
 
-fn Recipe.add_prose(edit self, edit pieces: List<Piece>, prose: Str, offset: Size) {
-  var done: Size = 0
-  for (start, end) in rests.find(prose) {
-    pieces.push(:prose(prose[done..start]))
-    pieces.push(:mark(@marks.size))
-    done = end
-    mark = Mark { words: prose[start..end], meaning: :misread(:stand_in) }
-    @marks.push(Placed {
-      mark,
-      step: @steps.size,
-      start: offset + start,
-      end: offset + end,
-      has_brackets: false,
-    })
-  }
+// Cuts each step at its marks.
+fn Recipe.cut_into_pieces(edit self, text: Str) {
+  var next: Size = 0
+  for number, edit step in @steps {
+    var pieces = List<Piece>(), done = step.start
+    while @marks.get(next) is some(placed) and placed.step == number {
+      pieces.push(:prose(text[done..placed.start]))
+      pieces.push(:mark(next))
+      (done, next) = (placed.end, next + 1)
+    }
 
-  pieces.push(:prose(prose[done..]))
+    pieces.push(:prose(text[done..step.end]))
+    step.pieces = pieces
+  }
 }

@@ -1,16 +1,20 @@
 // Makes a mark of "the rest" or "the remainder" where the method sets it aside, so that it's
-// followed as if it had brackets. Each one is read as a mark first, and most turn back into prose.
+// followed as if it had brackets. Any other stays prose.
 import ./asides
 import ./cues
-import ./marks { Mark }
-import ./measure { next_word, word_set }
+import ./marks { Mark, Meaning }
+import ./measure { word_set }
 import ./names
 import ./recipe { Placed, Recipe }
-import ./sentences { Token }
+import ./sentences { Thing, Token }
 
-// `name` is the key of the name in "the rest of the cheese", and `after` is what follows that. If
-// the name is in brackets then `mark` is its mark, so that the cheese isn't set aside twice.
-data Rest { mark: Size, name: Text? = none, after: [Token] }
+// `thing` is the words "the rest" themselves. But in "the rest of [the cheese]" it's the mark, so
+// that the cheese isn't set aside twice. `name` is the key of the name that follows "of", and
+// `after` is what follows that.
+data Rest { thing: Thing, name: Text? = none, after: [Token] }
+
+// A rest that's set aside, in step `step`. It's what's left after the mark at `portion`.
+data Kept { thing: Thing, step: Size, portion: Size }
 
 // After one of these, a later "set aside" is about the rest.
 const handling_verbs =
@@ -21,77 +25,74 @@ const name_ends = word_set("aside back and , for to in into on with is can may s
 
 const full_stops = ascii_set(".!?")
 
-// Returns the start and the end of each "the rest" or "the remainder".
-pub fn find(prose: Str) -> List<(Size, Size)> {
-  lower = prose.lower_ascii()
-  var found = List<(Size, Size)>(), at: Size = 0
-  while lower[at..].find_bytes("the ") is some(offset) {
-    start = at + offset
-    at = start + "the ".size
-    (word, after) = next_word(lower[at..])
-    if word is "rest" | "remainder" and lower.get(start - 1) is not some('a'..='z') {
-      found.push((start, lower.size - after.size))
+// Returns the recipe's marks with the rests among them, or none if no rest is set aside after a
+// portion. `text` is what the recipe was read from.
+pub fn add_to_marks(recipe: Recipe, text: Str) -> List<Placed>? {
+  if not recipe.steps.any(sentences.mentions_rest) { return none }
+
+  rests = find_kept(recipe)
+  if rests.is_empty() { return none }
+
+  var all = List<Placed>(), next: Size = 0
+  for Kept { thing, step, portion } in rests {
+    (words, start, end) = match thing {
+      :mark(at) => (recipe.marks[at].mark.words[..], recipe.marks[at].start, recipe.marks[at].end)
+      :rest(start, end) => (text[start..end], start, end)
     }
+
+    while recipe.marks.get(next) is some(placed) and placed.start < end {
+      if thing != :mark(next) { all.push(placed) }
+      next += 1
+    }
+
+    taken = recipe.marks[portion]
+    meaning = Meaning.rest_after(all.partition_point(placed => placed.start < taken.start))
+    all.push(Placed {
+      mark: Mark { words, meaning, name: taken.mark.distinct_name() },
+      step,
+      start,
+      end,
+    })
   }
 
-  found
+  all.extend(recipe.marks[next..])
+  all
 }
 
-// Gives its meaning to each rest that's set aside after a portion, and drops the others.
-pub fn settle(edit recipe: Recipe) {
-  if recipe.marks.all(placed => placed.has_brackets) { return }
-
-  portions = find_portions(recipe)
-  var kept = List<Placed>(), positions = Map<Size, Size>()
-  for edit step in recipe.steps {
-    for edit piece in step.pieces {
-      :mark(at) = piece else continue
-      Placed { mark, has_brackets, .. } = recipe.marks[at]
-      if not has_brackets and not portions.has(at) {
-        piece = :prose(mark.words)
-        continue
-      }
-
-      positions[at] = kept.size
-      piece = :mark(kept.size)
-      kept.push(recipe.marks[at])
-      if portions.get(at) is some(portion) {
-        position = positions.get(portion) else panic("a portion comes before its rest")
-        name = kept[position].mark.distinct_name()
-        kept[kept.size - 1].mark = Mark { words: mark.words, meaning: :rest_after(position), name }
-      }
-    }
-  }
-
-  recipe.marks = kept
-}
-
-// Returns the portion that each rest is left from, for the rests that are set aside.
-fn find_portions(recipe: Recipe) -> Map<Size, Size> {
-  // For the last mark of each thing that's set aside, this says whether it's the only one.
-  set_aside =
-    Map.of(asides.find(recipe), group => (group.marks[group.marks.size - 1], group.marks.size == 1))
+// Returns the rests in the order that they're written.
+fn find_kept(recipe: Recipe) -> List<Kept> {
+  // For the last thing of each phrase that sets something aside, this says whether it's the only
+  // one.
+  set_aside = Map.of(
+    asides.find_phrases(recipe, sees_rests: true),
+    phrase => (phrase.things[phrase.things.size - 1], phrase.things.size == 1),
+  )
 
   // `portions` has those of the sentence before, and then this one's so far.
-  var found = Map<Size, Size>(), portions = List<Size>()
-  for sentence in recipe.steps.flat_map(step => sentences.split(step, full_stops)) {
-    if sentence.is_empty() { continue }
+  var found = List<Kept>(), portions = List<Size>()
+  for step, written in recipe.steps {
+    for sentence in sentences.split(written, recipe.marks, full_stops, sees_rests: true) {
+      if sentence.is_empty() { continue }
 
-    earlier = portions.size
-    for at, token in sentence {
-      :mark(mark) = token else continue
-      if is_portion(recipe.marks[mark].mark) { portions.push(mark) }
-      if recipe.marks[mark].has_brackets { continue }
+      earlier = portions.size
+      for at, token in sentence {
+        :thing(thing) = token else continue
+        if thing is :mark(mark) {
+          if is_portion(recipe.marks[mark].mark) { portions.push(mark) }
+          continue
+        }
 
-      rest = Rest.read(mark, sentence[at + 1..], recipe) else continue
-      is_alone = set_aside.get(rest.mark) else continue
-      if not rest.is_kept(sentence[..at], is_alone) { continue }
-      found[rest.mark] = portions.last_where(
-        taken => rest.name is not some(key) or fits(key, recipe.marks[taken].mark.key())
-      ) else continue
+        rest = Rest.read(thing, sentence[at + 1..], recipe) else continue
+        is_alone = set_aside.get(rest.thing) else continue
+        if not rest.is_kept(sentence[..at], is_alone) { continue }
+        portion = portions.last_where(
+          taken => rest.name is not some(key) or fits(key, recipe.marks[taken].mark.key())
+        ) else continue
+        found.push(Kept { thing: rest.thing, step, portion })
+      }
+
+      portions.remove_range(0, earlier)
     }
-
-    portions.remove_range(0, earlier)
   }
 
   found
@@ -102,21 +103,22 @@ fn is_portion(mark: Mark) -> Bool {
   mark.meaning is :portion(_) | :fresh_share(..) | :misread(:vague_portion) or mark.is_reserved
 }
 
-fn Rest.read(mark: Size, after: [Token], recipe: Recipe) -> Rest? {
+fn Rest.read(thing: Thing, after: [Token], recipe: Recipe) -> Rest? {
   match after {
-    [:word("of"), :word("it" | "them"), ..] => Rest { mark, after: after[2..] }
-    [:word("of"), :mark(named), ..] => {
+    [:word("of"), :word("it" | "them"), ..] => Rest { thing, after: after[2..] }
+    [:word("of"), :thing(:rest(..)), ..] => none
+    [:word("of"), :thing(:mark(named)), ..] => {
       written = recipe.marks[named].mark
       if written.meaning is not :mention or written.is_reserved { return none }
-      Rest { mark: named, name: written.key(), after: after[2..] }
+      Rest { thing: :mark(named), name: written.key(), after: after[2..] }
     }
     [:word("of"), ..] => {
       end = after.find_where(token => token is not :word(word) or name_ends.has(word))
         else after.size
       name = sentences.words_of(after[1..end]).join(" ")
-      Rest { mark, name: names.key(name.trim_prefix("the ")), after: after[end..] }
+      Rest { thing, name: names.key(name.trim_prefix("the ")), after: after[end..] }
     }
-    else => Rest { mark, after }
+    else => Rest { thing, after }
   }
 }
 
