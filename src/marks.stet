@@ -1,7 +1,7 @@
 // What the words between a pair of square brackets mean.
 import unicode
 import ./fraction { Fraction }
-import ./measure { Measure, next_word }
+import ./measure { Measure }
 import ./names
 import ./numbers
 import ./quantity { Quantity, Side }
@@ -9,6 +9,7 @@ import ./ranges { Range }
 import ./twins { Twin }
 import ./units
 import ./unscaled
+import ./wording { after, after_any, next_word }
 
 pub type Meaning =
   | fresh(Quantity)                  // 200 g of sugar
@@ -79,21 +80,6 @@ fn with_plain_spaces(text: Str) -> Text {
   }
 
   plain
-}
-
-// Returns what follows the phrase, if the text begins with it in any case.
-fn after(text: Str, phrase: Str) -> Str? {
-  start = text.trim_start()
-  if not start.first_bytes(phrase.size + 1).equals_no_case_ascii("{phrase} ") { return none }
-  start[phrase.size + 1..]
-}
-
-fn after_any(text: Str, phrases: [Text]) -> Str? {
-  for phrase in phrases {
-    if after(text, phrase) is some(rest) { return rest }
-  }
-
-  none
 }
 
 // Reads "half", "a third", "two-thirds", "all of" or "1/3 of", and returns the share and what

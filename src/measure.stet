@@ -1,8 +1,8 @@
 // An amount with its unit, such as 100 g or 1 lb 2 oz: how one is read, and how it's written.
-import unicode
 import ./fraction { Fraction }
 import ./numbers
 import ./units { Unit }
+import ./wording { next_word, word_set }
 
 // `amount` is in the base unit of `unit`'s family, and `unit` is the one that the cook chose.
 pub data Measure { amount: Fraction, unit: Unit }
@@ -47,14 +47,6 @@ pub fn write_share(share: Fraction) -> Text {
 
 // Returns true for a number in words, even one that's too large for `read_count`.
 pub fn is_number_word(word: Str) -> Bool { number_words.has(word) or large_numbers.has(word) }
-
-pub fn word_set(words: Str) -> Set<Text> { Set.of(words.words().map(word => copy word)) }
-
-// Returns the letters at the start of the text, in lower case, and the text that follows them.
-pub fn next_word(text: Str) -> (Text, Str) {
-  (word, rest) = unicode.split_prefix_where(text.trim_start(), unicode.is_letter)
-  (unicode.lower(word), rest)
-}
 
 // Reads a number in figures or in words. The "a" of "a lemon" is one, but not that of "a little".
 fn read_number(text: Str) -> (Fraction, Str)? {

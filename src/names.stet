@@ -5,6 +5,7 @@ import ./numbers
 import ./preparation
 import ./sizes
 import ./units
+import ./wording { next_word, word_set }
 
 // Each is a singular and its plural.
 const irregular: List<(Text, Text)> = [
@@ -37,14 +38,14 @@ const irregular: List<(Text, Text)> = [
 const note_starts: List<Text> = [",", " (", " at ", " for ", " to ", " from "]
 
 // These may come before a size, as in "2 large (6 oz) steaks".
-const adjectives = measure.word_set(
+const adjectives = word_set(
   "large small medium big extra mini jumbo thick thin whole fresh frozen ripe lean "
     + "boneless skinless bone-in skin-on free-range"
 )
 
 // These describe a food too, if they come before it. After it they may be any note, as in "milk,
 // warm" or "cheddar, a good one".
-const qualities = measure.word_set(
+const qualities = word_set(
   "cold cool warm hot lukewarm ice-cold plain good good-quality organic ready extra-large "
     + "firm raw salted unsalted"
 )
@@ -160,7 +161,7 @@ pub fn only_describes(text: Str) -> Bool {
 pub fn begins_note(text: Str) -> Bool {
   if numbers.starts_number(text.trim_start()) { return false }
 
-  word = measure.next_word(text).0
+  word = next_word(text).0
   word is "" | "with" | "without" | "in" | "or" | "and" | "plus" | "if"
     or note_starts.has(" {word} ")
     or is_only_note(text)

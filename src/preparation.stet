@@ -1,6 +1,6 @@
 // The words that say how an ingredient is prepared, such as "peeled and finely chopped". They're
 // fixed lists, since no ending tells "cardamom seed" from "onion sliced". README.md gives them.
-import ./measure { word_set }
+import ./wording { word_set }
 
 const actions = word_set(
   "baked beaten blanched boiled bruised chilled chopped cleaned cooked cooled cored cracked "

@@ -1,8 +1,9 @@
 // An amount such as "2-3 cloves": how one is read, and how it's written.
 import ./fraction { Fraction }
-import ./measure { Measure, next_word }
+import ./measure { Measure }
 import ./numbers
 import ./units
+import ./wording { next_word }
 
 // The ends may meet once they're rounded, and the low end of what remains may be nothing.
 pub data Range { low: Measure, high: Measure }

@@ -10,6 +10,7 @@ import ./numbers
 import ./rests
 import ./rounding
 import ./units
+import ./wording { next_word }
 
 pub type Servings = Int where it >= 1
 
@@ -164,7 +165,7 @@ fn has_number(text: Str) -> Bool {
 
 // The 20 of "Makes 20 cm cake" is a size, and amounts don't grow in step with it.
 fn begins_with_length(text: Str) -> Bool {
-  text.starts_with("\"") or units.is_length(measure.next_word(text.trim_prefix("-")).0)
+  text.starts_with("\"") or units.is_length(next_word(text.trim_prefix("-")).0)
 }
 
 // Steps are numbered for the cook, so a "3. " that's typed isn't shown twice.

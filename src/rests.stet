@@ -3,10 +3,10 @@
 import ./asides
 import ./cues
 import ./marks { Mark, Meaning }
-import ./measure { word_set }
 import ./names
 import ./recipe { Placed, Recipe }
 import ./sentences { Thing, Token }
+import ./wording { word_set }
 
 // `thing` is the words "the rest" themselves. But in "the rest of [the cheese]" it's the mark, so
 // that the cheese isn't set aside twice. `name` is the key of the name that follows "of", and

@@ -1,7 +1,7 @@
 // Splits a step into sentences of words and things, for finding what it sets aside.
 import unicode
-import ./measure { next_word }
 import ./recipe { Placed, Step }
+import ./wording { next_word }
 
 // What a sentence can set aside: a mark, or a "the rest" in the prose, between these offsets in the
 // recipe's text.

@@ -1,8 +1,9 @@
 // Finds the words of a name that only give its size, such as the "3 cm" of "3 cm piece of ginger".
 import unicode
-import ./measure { next_word }
+import ./measure
 import ./numbers
 import ./units
+import ./wording { next_word }
 
 // These may follow a number in a size, as in "2 to 3 cm long".
 const links: List<Text> = ["x", "by", "to", "or", "fl", "long", "wide", "thick"]

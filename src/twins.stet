@@ -1,10 +1,11 @@
 // Finds the second measure of a twin, such as the "8oz" of "225g/8oz butter" or the "1 kg" of
 // "8 thighs (about 1 kg)".
 import ./marks
-import ./measure { Measure, next_word }
+import ./measure { Measure }
 import ./names
 import ./units { Unit }
 import ./unscaled
+import ./wording { next_word }
 
 // The offsets are in the mark's words. `amount` is the range that a change of servings rewrites,
 // and `start` and `end` also take in the slash or the parentheses.

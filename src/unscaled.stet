@@ -1,10 +1,11 @@
 // Finds amounts in the words of a mark that a change of servings leaves alone. They only have to be
 // noticed and not read, so this knows more ways to write one than `measure` does.
 import unicode
-import ./measure { next_word }
+import ./measure
 import ./names
 import ./numbers
 import ./units { Unit }
+import ./wording { next_word }
 
 type Term =
   | count    // 2, two, or the "half" of "half a lemon"
