@@ -1,10 +1,10 @@
 // What the words between a pair of square brackets mean.
-import unicode
 import ./fraction { Fraction }
 import ./measure { Measure }
 import ./names
 import ./numbers
 import ./quantity { Quantity, Side }
+import ./range_links
 import ./ranges { Range }
 import ./twins { Twin }
 import ./units
@@ -291,9 +291,7 @@ fn is_time_or_heat(count: Fraction, name: Str) -> Bool {
 
 // Returns true for the "to 3" or the "– three" that makes a range of the number before it.
 fn continues_range(text: Str) -> Bool {
-  (sign, after_sign) =
-    unicode.split_prefix_where(text.trim_start(), c => c is '-' | '–' | '—' | '/')
-  other = if sign.is_empty() { after_any(text, ["to", "or"]) else return false } else { after_sign }
+  other = range_links.after_any_link(text) else return false
   (word, _) = next_word(other)
   measure.read(other.trim_start()) is not none
     or measure.is_number_word(word)

@@ -85,17 +85,6 @@ pub fn read_count(text: Str) -> (Fraction, Str)? {
   (count.plus(part), rest)
 }
 
-// Returns what follows the hyphen, en dash, "to" or "or" that joins the numbers of a range.
-pub fn after_range_link(text: Str) -> Str? {
-  start = text.trim_start()
-  if (start.strip_prefix("-") else start.strip_prefix("–")) is some(rest) {
-    return rest.trim_start()
-  }
-
-  (word, rest) = next_word(text)
-  if word is "to" | "or" { rest.trim_start() } else { none }
-}
-
 // Reads "heaped tbsp" or "firmly packed cups".
 pub fn read_filled_unit(text: Str) -> (Unit, Str)? {
   (first, after_first) = next_word(text)

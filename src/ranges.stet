@@ -2,6 +2,7 @@
 import ./fraction { Fraction }
 import ./measure { Measure }
 import ./numbers
+import ./range_links
 import ./units
 import ./wording { next_word }
 
@@ -12,7 +13,7 @@ pub data Range { low: Measure, high: Measure }
 // Reads the range at the start of the text, and returns it with the text that follows it.
 pub fn read(text: Str) -> (Range, Str)? {
   (low, after_low) = try read_low_end(text)
-  after_link = try measure.after_range_link(after_low)
+  after_link = try range_links.after_read_link(after_low)
   (high, after_high) = try measure.read_count(after_link)
 
   // The numbers of "¼ to a half lemon" or "one or two thirds" aren't its ends.
@@ -32,7 +33,7 @@ pub fn read(text: Str) -> (Range, Str)? {
 }
 
 // Returns the text from a range's second number on.
-pub fn after_low_end(text: Str) -> Str? { measure.after_range_link((try read_low_end(text)).1) }
+pub fn after_low_end(text: Str) -> Str? { range_links.after_read_link((try read_low_end(text)).1) }
 
 // A number in words needs a space after it, which "two-three" hasn't.
 fn read_low_end(text: Str) -> (Fraction, Str)? {

@@ -7,6 +7,7 @@ import ./marks { Mark }
 import ./measure
 import ./names
 import ./numbers
+import ./range_links
 import ./rests
 import ./rounding
 import ./units
@@ -89,7 +90,7 @@ fn read_yield(line: Str) -> Yield? {
 
   (count, after_count) = try read_servings(after_verb.trim_start())
   var found = Yield { verb, count, rest: after_count }
-  if measure.after_range_link(after_count) is some(number)
+  if range_links.after_read_link(after_count) is some(number)
       and read_servings(number) is some((high, after_high))
       and count < high {
     found.high = HighEnd { link: after_count[..after_count.size - number.size], count: high }

@@ -4,6 +4,7 @@ import unicode
 import ./measure
 import ./names
 import ./numbers
+import ./range_links
 import ./units { Unit }
 import ./wording { next_word }
 
@@ -25,13 +26,11 @@ const unit_adjectives: List<Text> = [
 ]
 
 // These join the parts of one size, as in "150-200 g" or "150 g (5 oz)".
-const size_links: List<Text> = ["-", "–", "/", "to", "or", "(", ")"]
-
-const range_links: List<Text> = ["-", "–", "—", "to", "or"]
+const size_links: List<Text> = range_links.read + ["/", "(", ")"]
 
 // These follow a number that doesn't grow with the servings, as in "one at a time" or "3 x 2 cm".
 const after_other_numbers: List<Text> =
-  range_links + ["each", "per", "at", "by", "after", "x", "×", "in", "\"", "”"]
+  range_links.noticed + ["each", "per", "at", "by", "after", "x", "×", "in", "\"", "”"]
 
 // These may come between a count and its name, as in "2 x 400 g tins" or "2 of the 6 oz steaks".
 const name_links: List<Text> = ["x", "×", "of", "the", "remaining", "reserved"]
@@ -70,7 +69,8 @@ fn is_own_count(terms: [Term], at: Size) -> Bool {
 
 // Returns the terms that come before the one at `at`, or before the range that it ends.
 fn before_amount(terms: [Term], at: Size) -> [Term] {
-  is_top_of_range = terms[..at].last_items(2) is [:count, link] and link.is_one_of(range_links)
+  is_top_of_range =
+    terms[..at].last_items(2) is [:count, link] and link.is_one_of(range_links.noticed)
   terms[..if is_top_of_range { at - 2 } else { at }]
 }
 
