@@ -1,4 +1,5 @@
 // An amount with its unit, such as 100 g or 1 lb 2 oz: how one is read, and how it's written.
+import ./descriptions
 import ./fraction { Fraction }
 import ./numbers
 import ./units { Unit }
@@ -95,7 +96,7 @@ pub fn read_filled_unit(text: Str) -> (Unit, Str)? {
     (first, after_first)
   }
 
-  if not units.is_fill(last) { return none }
+  if not descriptions.is_fill(last) { return none }
 
   (word, rest) = next_word(after_fill)
   fill = text[..text.size - after_fill.size].trim_start().lower_ascii()

@@ -1,11 +1,12 @@
 // The English in ingredients' names: plurals, and when two names mean the same thing.
 import unicode
+import ./descriptions
 import ./measure
 import ./numbers
 import ./preparation
 import ./sizes
 import ./units
-import ./wording { next_word, word_set }
+import ./wording { next_word }
 
 // Each is a singular and its plural.
 const irregular: List<(Text, Text)> = [
@@ -37,19 +38,6 @@ const irregular: List<(Text, Text)> = [
 // These words begin a note, as in "water at 40 °C" or "oil for frying".
 const note_starts: List<Text> = [",", " (", " at ", " for ", " to ", " from "]
 
-// These may come before a size, as in "2 large (6 oz) steaks".
-const adjectives = word_set(
-  "large small medium big extra mini jumbo thick thin whole fresh frozen ripe lean "
-    + "boneless skinless bone-in skin-on free-range"
-)
-
-// These describe a food too, if they come before it. After it they may be any note, as in "milk,
-// warm" or "cheddar, a good one".
-const qualities = word_set(
-  "cold cool warm hot lukewarm ice-cold plain good good-quality organic ready extra-large "
-    + "firm raw salted unsalted"
-)
-
 // These speak of some part of an ingredient, and don't say of which.
 const stand_ins: List<Text> = [
   "that", "this", "those", "these", "all", "it", "them", "rest", "remainder", "remaining", "other",
@@ -60,8 +48,6 @@ const stand_ins: List<Text> = [
 const stand_in_links: List<Text> = [
   "the", "a", "an", "of", "first", "second", "set", "what", "what's", "what’s", "is",
 ]
-
-pub fn is_adjective(word: Str) -> Bool { adjectives.has(word.lower_ascii()) }
 
 fn takes_es(word: Str) -> Bool {
   ["ch", "sh", "ss", "x"].any(ending => word.ends_with(ending))
@@ -92,7 +78,9 @@ fn plural(word: Str) -> Text {
 
 pub fn looks_plural(word: Str) -> Bool { singular(word) != word }
 
-fn describes(word: Str) -> Bool { is_adjective(word) or preparation.is_known(word) }
+fn describes(word: Str) -> Bool {
+  descriptions.is_adjective(word) or preparation.is_known(word)
+}
 
 // Returns the position of the first word that doesn't just describe what follows. A description
 // takes in a "to" and the word after it, as in "medium to large" or "ready to roll".
@@ -103,7 +91,7 @@ fn description_end(words: [Str]) -> Size? {
     if word == "to" and at > 0 and not words[at - 1].ends_with(",") {
       after_link = at + 1
     } else if at != after_link
-        and not (describes(word) or qualities.has(word) or units.is_fill(word)) {
+        and not (describes(word) or descriptions.is_quality(word) or descriptions.is_fill(word)) {
       return at
     }
   }
@@ -154,7 +142,7 @@ pub fn is_only_note(words: Str) -> Bool {
 pub fn only_describes(text: Str) -> Bool {
   spaced = text.lower_ascii().replace(",", " ")
   words = spaced.words().list()
-  sizes.other_words(words).all(at => describes(words[at]) or units.is_fill(words[at]))
+  sizes.other_words(words).all(at => describes(words[at]) or descriptions.is_fill(words[at]))
 }
 
 // Returns true if the text, which follows a name, is surely no more of that name.
@@ -193,8 +181,9 @@ pub fn counts_eggs(name: Str) -> Bool {
   noun = find_noun(words) else return false
   for at in 0..=noun {
     // What follows the eggs may have been taken for the noun, as in "eggs room temperature".
-    is_counted = words[at + 1..=noun].all(word => is_adjective(word) or is_participle(word))
-      or looks_plural(words[at]) and not looks_plural(words[noun])
+    is_counted = words[at + 1..=noun].all(
+      word => descriptions.is_adjective(word) or descriptions.is_participle(word)
+    ) or looks_plural(words[at]) and not looks_plural(words[noun])
     if is_counted and is_egg(words, at) { return true }
   }
 
@@ -217,13 +206,11 @@ fn is_of_eggs(words: [Str]) -> Bool {
 // Returns the singulars of the last two words, which are split at any hyphen.
 fn last_parts(words: [Str]) -> List<Text> { words.last_items(2).join("-").split('-').map(singular) }
 
-fn is_participle(word: Str) -> Bool {
-  word.size > 4 and word.ends_with("ed") and not word.ends_with("eed")
-}
-
 // "Blitzed" and the "on" of "skin on" are surely no nouns, though `preparation` doesn't know them.
 fn can_inflect(word: Str) -> Bool {
-  is_no_noun = is_participle(word) or preparation.is_known(word) or word is "" | "on" | "in" | "off"
+  is_no_noun = descriptions.is_participle(word)
+    or preparation.is_known(word)
+    or word is "" | "on" | "in" | "off"
   not is_no_noun and word.chars.all(unicode.is_letter)
 }
 
@@ -381,9 +368,7 @@ pub fn without_treatment(name_key: Str) -> Str? {
   if name_key.strip_suffix(" mixture") is some(name) { return name }
 
   (first, rest) = name_key.cut(' ')
-  is_treatment =
-    is_participle(first) or first is "pureed" | "sauteed" | "beaten" | "warm" | "hot" | "cold"
-  if is_treatment { rest } else { none }
+  if descriptions.is_treatment(first) { rest } else { none }
 }
 
 // Returns true for keys such as "salted butter" and "unsalted butter".

@@ -73,10 +73,6 @@ fn counted_unit(word: Str, singulars: Str) -> Unit? {
   none
 }
 
-pub fn is_fill(word: Str) -> Bool {
-  word is "heaped" | "heaping" | "level" | "rounded" | "scant" | "generous" | "packed"
-}
-
 // Returns the spoon or the cup that `word` names, as a unit of its own that begins with `fill`.
 pub fn filled(fill: Str, word: Str) -> Unit? {
   plain = if named(word) is some(unit) and unit.family is :spoons {

@@ -1,6 +1,7 @@
 // Finds amounts in the words of a mark that a change of servings leaves alone. They only have to be
 // noticed and not read, so this knows more ways to write one than `measure` does.
 import unicode
+import ./descriptions
 import ./measure
 import ./names
 import ./numbers
@@ -18,12 +19,6 @@ type Term =
 
 const joiners: List<Text> = ["plus", "and", "+", "&"]
 const hedges: List<Text> = ["about", "roughly", "around", "approx", "approximately", "~", "."]
-
-// These may come between a number and its unit, as in "a generous pint" or "8 fl. oz".
-const unit_adjectives: List<Text> = [
-  "heaped", "heaping", "level", "rounded", "scant", "generous", "good", "full", "packed", "large",
-  "small", "more", "extra", "us", "metric", "fl", "fluid",
-]
 
 // These join the parts of one size, as in "150-200 g" or "150 g (5 oz)".
 const size_links: List<Text> = range_links.read + ["/", "(", ")"]
@@ -80,7 +75,7 @@ fn is_choice(terms: [Term], at: Size, is_before_name: Bool, is_counted: Bool) ->
   if terms[at] is :word(_) { return false }
 
   (before, after) = (before_amount(terms, at), terms[at + 1..])
-  is_described = after.first() is some(:word(next)) and names.is_adjective(next)
+  is_described = after.first() is some(:word(next)) and descriptions.is_adjective(next)
   if not follows(before, ["or"]) {
     return terms[at] is :count
       and is_before_name
@@ -146,7 +141,9 @@ fn has_count_as_note(terms: [Term]) -> Bool {
   for at, term in terms {
     if term is not :count | :article or not follows(terms[..at], ["(", ","]) { continue }
     some(:word(next)) = terms.get(at + 1) else return true
-    if next == ")" or names.is_adjective(next) or units.named(next) is not none { return true }
+    if next == ")" or descriptions.is_adjective(next) or units.named(next) is not none {
+      return true
+    }
   }
 
   false
@@ -175,7 +172,7 @@ fn find_name(terms: [Term]) -> Size? {
     :word(word) = term else continue
     if word is "(" | ")" { is_in_parentheses = word == "(" }
     is_link = size_links.has(word) or name_links.has(word) or hedges.has(word)
-    if not is_in_parentheses and not is_link and not names.is_adjective(word) { return at }
+    if not is_in_parentheses and not is_link and not descriptions.is_adjective(word) { return at }
   }
 
   none
@@ -204,7 +201,9 @@ fn read_terms(text: Str) -> List<Term> {
 
 // Returns a word, or else one sign, and what follows it.
 fn read_word(text: Str) -> (Str, Str) {
-  if text.cut(' ') is (first, some(rest)) and names.is_adjective(first) { return (first, rest) }
+  if text.cut(' ') is (first, some(rest)) and descriptions.is_adjective(first) {
+    return (first, rest)
+  }
 
   letters = unicode.split_prefix_where(text, c => unicode.is_letter(c) or c.is_digit()).0
   word = if letters.is_empty() { text.first_chars(1) } else { letters }
@@ -242,7 +241,7 @@ fn read_unit(text: Str) -> (Term, Str)? {
   if measure.read_filled_unit(text) is some((_, rest)) { return (:bulk, rest) }
 
   (first, after_first) = next_word(text)
-  (word, rest) = if unit_adjectives.has(first) {
+  (word, rest) = if descriptions.is_unit_adjective(first) {
     next_word(after_first.trim_prefix("."))
   } else {
     (first, after_first)
