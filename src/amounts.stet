@@ -1,6 +1,7 @@
 // The amounts to show for a number of servings. They're always worked out from the recipe as it's
 // written, and never from amounts that were rounded before.
 import ./division { Division }
+import ./egg_names
 import ./fraction { Fraction }
 import ./marks { Mark }
 import ./names
@@ -28,7 +29,7 @@ pub fn Amounts.names_egg(self, mark: Mark, pantry: Pantry) -> Bool {
   if pantry.ingredient_named(mark.name) is some(found) {
     @is_egg(found)
   } else {
-    names.counts_eggs(mark.name)
+    egg_names.counts_eggs(mark.name)
   }
 }
 
@@ -161,7 +162,7 @@ pub fn Amounts.new(recipe: Recipe, pantry: Pantry, servings: Servings?) -> Amoun
   // Only an ingredient that's named as eggs is rounded as eggs are.
   claim every at, ingredient in pantry.ingredients {
     recipe.marks.get(ingredient.mark) is some(placed)
-      and result.is_egg(at) == names.counts_eggs(placed.mark.name)
+      and result.is_egg(at) == egg_names.counts_eggs(placed.mark.name)
   }
 
   factor: Fraction? = if recipe.yield is some(written)
@@ -172,8 +173,9 @@ pub fn Amounts.new(recipe: Recipe, pantry: Pantry, servings: Servings?) -> Amoun
     none
   }
 
-  eggs =
-    pantry.ingredients.map(ingredient => names.counts_eggs(recipe.marks[ingredient.mark].mark.name))
+  eggs = pantry.ingredients.map(
+    ingredient => egg_names.counts_eggs(recipe.marks[ingredient.mark].mark.name)
+  )
   var batches = List<Shown>()
   for at, batch in pantry.batches {
     invariant batches.size == at

@@ -1,6 +1,8 @@
 // Settles marks such as "half sugar" and "half lemon". Only the earlier marks can tell that the
 // first is a portion, and that the second is half of one more.
+import ./name_keys
 import ./names
+import ./peppers
 import ./quantity { Quantity }
 import ./recipe { Placed }
 
@@ -13,7 +15,7 @@ pub fn settle(edit marks: List<Placed>) {
   var earlier = List<Measured>()
   for edit placed in marks {
     edit mark = placed.mark
-    if mark.bare_share is some(share) and is_bulk(names.key(mark.name), earlier) {
+    if mark.bare_share is some(share) and is_bulk(name_keys.key(mark.name), earlier) {
       mark.meaning = if mark.twin is none {
         :portion(:of_total(share))
       } else {
@@ -38,12 +40,12 @@ fn is_weighed_or_poured(amount: Quantity) -> Bool {
 fn is_bulk(written: Text, earlier: [Measured]) -> Bool {
   var key = copy written
   loop {
-    keys: List<Text> = [key, names.as_vegetable(key) else key]
+    keys: List<Text> = [key, peppers.as_vegetable(key) else key]
     endings = keys.map(name => " {name}")
     found = earlier.last_where(measured => keys.has(measured.key))
       else earlier.last_where(measured => endings.any(ending => measured.key.ends_with(ending)))
     if found is some(measured) { return measured.is_bulk }
 
-    key = copy names.without_treatment(key) else return false
+    key = copy name_keys.without_treatment(key) else return false
   }
 }

@@ -1,6 +1,7 @@
 // Generated methods that divide some eggs, against the plain rule: each count is the nearest whole
 // number, or is what a count of trout would be if it's less than one.
 import ./card
+import ./egg_names { counts_eggs }
 import ./fraction { Fraction }
 import ./helpers { UpToEleven }
 import ./numbers
@@ -173,4 +174,52 @@ test "no amount is shown as 0, however reserves are divided" (
   sheet = Sheet.new(recipe.read(method), servings)
   text = card.write(sheet) + sheet.items[0].parts.map(part => " {part.amount} ").join("")
   expect not text.replace("“", " ").split_in(ascii_set(" \n()-")).has("0")
+}
+
+test "an egg, a yolk or an egg white is counted, whatever words describe it" {
+  expect counts_eggs(
+    each(
+      "egg",
+      "Large Eggs",
+      "hard-boiled eggs",
+      "large, free-range hen’s eggs",
+      "(60 g) eggs",
+      "quail eggs in their shells",
+      "eggs room temperature",
+      "egg large",
+      "egg blitzed",
+      "yolks",
+      "large egg yolk",
+      "yolks of egg",
+      "egg whites",
+      "duck egg white",
+      "egg-whites",
+      "whites of large eggs",
+    )
+  )
+}
+
+test "nothing else is" {
+  expect not counts_eggs(
+    each(
+      "eggplant",
+      "egg plants",
+      "egg noodle nests",
+      "egg noodles",
+      "egg white omelette",
+      "eggs benedict muffins",
+      "nutmeggs",
+      "boxes of eggs",
+      "400 g cans quail eggs",
+      "large dozen eggs",
+      "rolls with egg",
+      "whites",
+      "leek whites",
+      "whites of leeks with egg",
+    )
+  )
+}
+
+test "no words after a preposition change what's counted" (words: Text) {
+  expect counts_eggs("eggs in {words}") and not counts_eggs("box of {words} eggs")
 }

@@ -1,11 +1,14 @@
 // What the words between a pair of square brackets mean.
 import ./fraction { Fraction }
 import ./measure { Measure }
+import ./name_keys
 import ./names
+import ./nouns
 import ./numbers
 import ./quantity { Quantity, Side }
 import ./range_links
 import ./ranges { Range }
+import ./stand_ins
 import ./twins { Twin }
 import ./units
 import ./unscaled
@@ -129,7 +132,7 @@ fn Mark.interpret(edit self, words: Str) {
   added = after_any(words, additions)
   text = added else after_any(words, fillers) else words
   if is_vague_portion(text) { fail Misread.vague_portion }
-  if names.is_stand_in(names.without_note(text)) { fail Misread.stand_in }
+  if stand_ins.is_stand_in(names.without_note(text)) { fail Misread.stand_in }
   if read_share(text) is some((share, rest)) {
     @read_after_share(text, share, rest)
     if added is not none { @bare_share = none }  // "An extra half onion" is never a portion.
@@ -215,7 +218,7 @@ fn Mark.read_after_range(edit self, text: Str, range: Range, rest: Str) {
 fn Mark.read_name(edit self, text: Str, amount: Quantity, rest: Str) {
   named = after(rest, "of") else rest
   source = after(named, "from") else named
-  if is_reference(source) or names.is_stand_in(names.without_note(source)) {
+  if is_reference(source) or stand_ins.is_stand_in(names.without_note(source)) {
     @set_name(@skip_reference(source).rest)
     @meaning = measured_portion(amount)
   } else if names.is_only_note(named) and amount.first().unit.family is :counted {
@@ -399,17 +402,17 @@ pub fn Mark.distinct_name(self) -> Text {
   is_counted_pepper = @name.lower_ascii().words().has("pepper")
     and @amount() is some(amount)
     and (amount.first().unit == units.item or amount.at(:second).unit == units.item)
-  if is_counted_pepper { names.inflect(@name, is_plural: true) } else { @name }
+  if is_counted_pepper { nouns.inflect(@name, is_plural: true) } else { @name }
 }
 
 // Two marks have one name if their keys are equal.
-pub fn Mark.key(self) -> Text { names.key(@distinct_name()) }
+pub fn Mark.key(self) -> Text { name_keys.key(@distinct_name()) }
 
 pub fn Mark.written_quantity(self) -> Str { @words[@quantity.0..@quantity.1] }
 
 // True if the words are the same, but for one at most if the amount is a bare count.
 spec fn keeps_words(before: [u8], after: [u8], amount: Measure) -> Bool {
-  after == before or amount.unit == units.item and names.changes_one_word_at_most(before, after)
+  after == before or amount.unit == units.item and nouns.changes_one_word_at_most(before, after)
 }
 
 // Makes the thing that's counted in `words` agree with an amount that replaces the written one.
@@ -419,7 +422,7 @@ fn agree(words: Str, written: Measure, amount: Measure) -> Text {
   is_plural = Fraction.of(1).is_below(amount.amount)
   is_changed = is_plural != Fraction.of(1).is_below(written.amount)
   is_counted = amount.unit == units.item and after(words, "of") is none
-  if is_counted and is_changed { names.inflect(words, is_plural) } else { words }
+  if is_counted and is_changed { nouns.inflect(words, is_plural) } else { words }
 }
 
 pub fn Mark.name_for(self, amount: Measure) -> Text {

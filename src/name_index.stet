@@ -1,6 +1,9 @@
 // Finds the ingredient that a name means, among those that the method has brought in so far.
+import ./name_keys
 import ./names
+import ./peppers
 import ./problems { Problem }
+import ./stand_ins
 
 // Ingredients are numbered in the order that they're added. `by_word` has the keys that each word
 // is in, so that a shortened name isn't tried against them all.
@@ -18,19 +21,19 @@ spec fn is_indexed(key: Text, by_word: Map<Text, List<Text>>) -> Bool {
 }
 
 spec fn fits_nothing(key: Text, by_key: Map<Text, Size>) -> Bool {
-  not by_key.has(key) and every full, _ in by_key { not names.is_run_of(key, full) }
+  not by_key.has(key) and every full, _ in by_key { not name_keys.is_run_of(key, full) }
 }
 
 // True if the ingredient has just this key, or is the vegetable whose singular it is.
 pub spec fn is_named(key: Text, ingredient: Int, by_key: Map<Text, Size>) -> Bool {
   by_key.get(key) == ingredient
-    or names.as_vegetable(key) is some(plural) and by_key.get(plural) == ingredient
+    or peppers.as_vegetable(key) is some(plural) and by_key.get(plural) == ingredient
 }
 
 // True if the ingredient has just this name, or else no other has the key or the words of it.
 pub spec fn is_only_fit(key: Text, ingredient: Int, by_key: Map<Text, Size>) -> Bool {
   is_named(key, ingredient, by_key) or every full, other in by_key {
-    if full == key or names.is_run_of(key, full) { other == ingredient }
+    if full == key or name_keys.is_run_of(key, full) { other == ingredient }
   }
 }
 
@@ -76,26 +79,26 @@ fn add_words(edit by_word: Map<Text, List<Text>>, key: Text) {
 pub fn NameIndex.find(self, name: Str) -> Size {
   claim if succeeds { result < @by_key.size }
   claim if fails problem { problem is :misread(_) | :unknown | :ambiguous(..) }
-  claim if succeeds { is_only_fit(names.key(name), result, @by_key) }
+  claim if succeeds { is_only_fit(name_keys.key(name), result, @by_key) }
 
-  if names.is_stand_in(name) { fail Problem.misread(:stand_in) }
+  if stand_ins.is_stand_in(name) { fail Problem.misread(:stand_in) }
 
-  written = names.key(name)
+  written = name_keys.key(name)
   var key = copy written
   loop {
-    invariant key == names.key(name) or fits_nothing(names.key(name), @by_key)
+    invariant key == name_keys.key(name) or fits_nothing(name_keys.key(name), @by_key)
 
     if @find_by_key(key) is some(ingredient) {
       if key != written and @is_opposite_of(written, ingredient) { fail Problem.unknown }
       return ingredient
     }
 
-    key = copy names.without_treatment(key) else fail Problem.unknown
+    key = copy name_keys.without_treatment(key) else fail Problem.unknown
   }
 }
 
 fn NameIndex.is_opposite_of(self, key: Str, ingredient: Size) -> Bool {
-  @by_key.any((full, known) => known == ingredient and names.are_opposed(key, full))
+  @by_key.any((full, known) => known == ingredient and name_keys.are_opposed(key, full))
 }
 
 // Returns none if the key fits no ingredient.
@@ -110,7 +113,7 @@ fn NameIndex.find_by_key(self, key: Text) -> Size? {
   }
 
   // "The pepper" is never taken for one if there are both.
-  claim if @by_key.has(key) and names.as_vegetable(key) is some(plural) and @by_key.has(plural) {
+  claim if @by_key.has(key) and peppers.as_vegetable(key) is some(plural) and @by_key.has(plural) {
     fails
   }
 
@@ -124,7 +127,7 @@ fn NameIndex.find_by_key(self, key: Text) -> Size? {
 // Returns each ingredient that the key may mean. "Pepper" is the vegetable's exact name too, so
 // only the spice can rival that.
 fn NameIndex.candidates(self, key: Text) -> List<Size> {
-  plural = names.as_vegetable(key) else return @fitting(key)
+  plural = peppers.as_vegetable(key) else return @fitting(key)
   if @by_key.get(plural) is some(vegetable)
       and not @by_key.has(key)
       and not @is_short_for_spice(key) {
@@ -136,7 +139,7 @@ fn NameIndex.candidates(self, key: Text) -> List<Size> {
 
 fn NameIndex.is_short_for_spice(self, key: Text) -> Bool {
   @by_word.get("pepper") is some(keys)
-    and keys.any(full => names.is_spice(full) and names.is_short_for(key, full))
+    and keys.any(full => peppers.is_spice(full) and name_keys.is_short_for(key, full))
 }
 
 // An ingredient with just this key wins over those that it's short for.
@@ -148,19 +151,19 @@ fn NameIndex.fitting(self, key: Text) -> List<Size> {
 pub fn NameIndex.shortened_to(self, key: Text) -> List<Size> {
   claim every found in result { found < @by_key.size }
   claim every full, ingredient in @by_key {
-    if names.is_run_of(key, full) { result.has(ingredient) }
+    if name_keys.is_run_of(key, full) { result.has(ingredient) }
   }
 
   proof {
     prove every full, _ in @by_key {
-      if names.is_run_of(key, full) {
+      if name_keys.is_run_of(key, full) {
         @by_word.get(key.cut(' ').0) is some(keys) and keys.has(full)
       }
     } by {
-      names.run_has_first_word(key, full)
+      name_keys.run_has_first_word(key, full)
     }
   }
 
   keys = @by_word.get(key.cut(' ').0) else return []
-  keys.filter_map(full => if names.is_short_for(key, full) { @by_key.get(full) } else { none })
+  keys.filter_map(full => if name_keys.is_short_for(key, full) { @by_key.get(full) } else { none })
 }

@@ -9,6 +9,7 @@ import ./fraction { Fraction }
 import ./marks { Mark, Portion }
 import ./measure { Measure }
 import ./name_index { NameIndex }
+import ./name_keys
 import ./names
 import ./problems { Flag, Problem }
 import ./quantity { Quantity, Side }

@@ -14,7 +14,7 @@ pub data Aside {
 
 // Returns true if the name, such as "melted butter", says what was done to this.
 fn Aside.is_described_by(self, name_key: Str) -> Bool {
-  @is_blend and names.is_mixture(name_key) or names.is_result_of(name_key, @words)
+  @is_blend and name_keys.is_mixture(name_key) or name_keys.is_result_of(name_key, @words)
 }
 
 // Returns true if using this batch of the ingredient, or with none just mentioning it, uses what

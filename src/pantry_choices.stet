@@ -94,13 +94,13 @@ fn Pantry.choose_among(self, batches: [Size], mark: Mark, portion: Portion) -> S
 // Returns the set-aside batches that the mark's words point to, as "reserved" or "melted" may.
 fn Pantry.described_batches(self, ingredient: Size, mark: Mark) -> List<Size> {
   claim every batch in result { @batches.get(batch)?.ingredient == ingredient }
-  claim if not mark.is_reserved and names.without_treatment(mark.key()) is none {
+  claim if not mark.is_reserved and name_keys.without_treatment(mark.key()) is none {
     result.is_empty()
   }
 
   key = mark.key()
-  if names.without_treatment(key) is not none and not @index.by_key.has(key) {
-    may_mean_part = mark.is_reserved and names.is_mixture(key)
+  if name_keys.without_treatment(key) is not none and not @index.by_key.has(key) {
+    may_mean_part = mark.is_reserved and name_keys.is_mixture(key)
     described = @set_aside_batches(ingredient, aside => {
       aside.is_described_by(key) or may_mean_part and aside.marks.any(at => @takes_from_mixture(at))
     })

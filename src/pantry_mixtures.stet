@@ -3,7 +3,7 @@ part of pantry
 
 // Returns true for "the flour mixture", but not for something that's listed as "stuffing mixture".
 fn Pantry.calls_mixture(self, ingredient: Size, mark: Mark) -> Bool {
-  names.is_mixture(mark.key()) and not @index.shortened_to("mixture").has(ingredient)
+  name_keys.is_mixture(mark.key()) and not @index.shortened_to("mixture").has(ingredient)
 }
 
 pub fn Pantry.takes_from_mixture(self, at: Size) -> Bool {

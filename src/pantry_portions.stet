@@ -67,7 +67,7 @@ fn Pantry.mention(edit self, ingredient: Size, at: Size, mark: Mark) -> Use {
   }
 
   means_unblended = mark.is_reserved
-    and names.without_treatment(mark.key()) is none
+    and name_keys.without_treatment(mark.key()) is none
     and @unblended_batches(ingredient) is not none
   var was_waiting = false
   for edit aside in @set_aside {

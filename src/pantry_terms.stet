@@ -184,7 +184,7 @@ spec fn has_no_rival(
   ingredients: [Ingredient],
 ) -> Bool {
   name_index.is_named(key, ingredient, by_key) or every full, other in by_key {
-    if (full == key or names.is_run_of(key, full))
+    if (full == key or name_keys.is_run_of(key, full))
         and ingredients.get(other) is some(rival)
         and rival.mark < at {
       other == ingredient

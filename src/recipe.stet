@@ -6,6 +6,7 @@ import ./fraction { Fraction }
 import ./marks { Mark }
 import ./measure
 import ./names
+import ./nouns
 import ./numbers
 import ./range_links
 import ./rests
@@ -128,7 +129,7 @@ pub fn Yield.line_for(self, count: Servings) -> Text {
   }
 
   counted = @counted_words()
-  "{@verb} {figures}{names.inflect(counted, is_plural)}{@rest[counted.size..]}"
+  "{@verb} {figures}{nouns.inflect(counted, is_plural)}{@rest[counted.size..]}"
 }
 
 fn scale_high_end(high: Servings, written: Servings, wanted: Servings) -> Nat {

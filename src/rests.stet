@@ -3,6 +3,7 @@
 import ./asides
 import ./cues
 import ./marks { Mark, Meaning }
+import ./name_keys
 import ./names
 import ./recipe { Placed, Recipe }
 import ./sentences { Thing, Token }
@@ -116,7 +117,7 @@ fn Rest.read(thing: Thing, after: [Token], recipe: Recipe) -> Rest? {
       end = after.find_where(token => token is not :word(word) or name_ends.has(word))
         else after.size
       name = sentences.words_of(after[1..end]).join(" ")
-      Rest { thing, name: names.key(name.trim_prefix("the ")), after: after[end..] }
+      Rest { thing, name: name_keys.key(name.trim_prefix("the ")), after: after[end..] }
     }
     else => Rest { thing, after }
   }
@@ -145,7 +146,7 @@ fn Rest.is_kept(self, before: [Token], is_alone: Bool) -> Bool {
 
 // "The rest of the milk" is never what's left of the cheese.
 fn fits(name_key: Str, portion_key: Str) -> Bool {
-  names.is_short_for(name_key, portion_key)
-    or names.is_short_for(portion_key, name_key)
-    or names.without_treatment(name_key) is some(plain) and fits(plain, portion_key)
+  name_keys.is_short_for(name_key, portion_key)
+    or name_keys.is_short_for(portion_key, name_key)
+    or name_keys.without_treatment(name_key) is some(plain) and fits(plain, portion_key)
 }

@@ -3,6 +3,7 @@
 import ./marks
 import ./measure { Measure }
 import ./names
+import ./nouns
 import ./units { Unit }
 import ./unscaled
 import ./wording { next_word }
@@ -94,7 +95,7 @@ fn place_between(before: Str, after: Str, first: Unit) -> Place? {
   if first == units.item {
     is_measure = units.named(last) is not none or next_word(after).0 == "of"
     if is_measure { return :within_name }
-    if names.looks_plural(last) { :after_name } else { none }
+    if nouns.looks_plural(last) { :after_name } else { none }
   } else {
     if last is "or" | "and" | "&" { none } else { :after_name }
   }
