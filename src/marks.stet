@@ -8,6 +8,8 @@ import ./numbers
 import ./quantity { Quantity, Side }
 import ./range_links
 import ./ranges { Range }
+import ./references { Reference, is_reference }
+import ./shares
 import ./stand_ins
 import ./twins { Twin }
 import ./units
@@ -47,15 +49,10 @@ pub data Mark {
   bare_share: Fraction? = none,
 }
 
-// Words such as "the rest of the reserved", and the text that follows them.
-data Reference { rest: Str, is_remainder: Bool = false, is_reserved: Bool = false }
-
 const coolest_oven = 50  // in °C
 
 const fillers: List<Text> = ["about", "roughly"]
 const additions: List<Text> = ["another", "a further", "an extra"]
-const pointers: List<Text> = ["the", "that", "this", "those", "these"]
-const remainders: List<Text> = ["remaining", "rest of", "remainder of", "last of"]
 
 // "Of" always makes one of these a portion, but "a bit of butter" is just some butter.
 const vague_parts: List<Text> = ["some", "most", "any", "much", "more", "part", "a little", "a few"]
@@ -85,55 +82,13 @@ fn with_plain_spaces(text: Str) -> Text {
   plain
 }
 
-// Reads "half", "a third", "two-thirds", "all of" or "1/3 of", and returns the share and what
-// follows. There's none in "half-and-half", "half fat milk" or "2 half inch slices".
-fn read_share(text: Str) -> (Fraction, Str)? {
-  if after(text, "all") is some(rest) and (after(rest, "of") is not none or is_reference(rest)) {
-    return (Fraction.of(1), rest)
-  }
-
-  spaced = text.replace_first("-", " ")
-  (count, after_count) = measure.read_count(spaced) else (Fraction.of(1), spaced[..])
-  (word, rest) = next_word(after_count)
-  (next, after_next) = next_word(rest)
-  is_name = not text.last_bytes(rest.size).starts_with(" ") or next is "and" | "fat"
-  is_size = after_count != spaced and units.is_length(next) and after(after_next, "of") is none
-  if measure.share_size(word) is some(size) and not is_name and not is_size {
-    return (count.over(Fraction.of(size)), text.last_bytes(rest.size))
-  }
-
-  (number, after_number) = try numbers.read(text)
-  is_share = number.is_below(Fraction.of(1))
-    and after_any(after_number, ["of", "the", "a", "an"]) is not none
-  if is_share { (number, after_number) } else { none }
-}
-
-// "Half a cup" and "a half cup" are amounts of their own, and not parts of a larger one.
-fn read_share_of_one(text: Str, share: Fraction, after_share: Str) -> (Measure, Str)? {
-  after_of = after(after_share, "of")
-  rest = after_of else after_share.trim_start()
-  after_article = after_any(rest, ["a", "an"])
-  if after_article is none and (after_of is not none or numbers.starts_number(rest)) { return none }
-
-  counted = "one {after_article else rest}"
-  (one, after_one) = measure.read(counted) else panic("it begins with a number")
-  (Measure { ..one, amount: one.amount.times(share) }, text.last_bytes(after_one.size))
-}
-
-// Reads "half a stick" or "a quarter of a cup".
-pub fn read_share_of_unit(text: Str) -> (Measure, Str)? {
-  (share, after_share) = try read_share(text)
-  (amount, rest) = try read_share_of_one(text, share, after_share)
-  if amount.unit == units.item { none } else { (amount, rest) }
-}
-
 // In these methods, `text` is the end of the mark's words that hasn't been read yet.
 fn Mark.interpret(edit self, words: Str) {
   added = after_any(words, additions)
   text = added else after_any(words, fillers) else words
   if is_vague_portion(text) { fail Misread.vague_portion }
   if stand_ins.is_stand_in(names.without_note(text)) { fail Misread.stand_in }
-  if read_share(text) is some((share, rest)) {
+  if shares.read(text) is some((share, rest)) {
     @read_after_share(text, share, rest)
     if added is not none { @bare_share = none }  // "An extra half onion" is never a portion.
     return
@@ -152,11 +107,6 @@ fn Mark.interpret(edit self, words: Str) {
   @set_name(after_any(text, ["a little", "a few", "a bit of", "some"]) else text)
 }
 
-fn is_reference(text: Str) -> Bool {
-  (after_any(text, pointers) else after_any(text, remainders) else after(text, "reserved"))
-    is not none
-}
-
 fn is_vague_portion(text: Str) -> Bool {
   if after_any(text, vague_parts) is some(rest)
       and (after(rest, "of") is not none or is_reference(rest)) {
@@ -171,7 +121,7 @@ fn Mark.read_after_share(edit self, text: Str, share: Fraction, after_share: Str
   rest = after(after_share, "of") else after_share.trim_start()
   if is_reference(rest) { return @read_reference(rest, share) }
 
-  if read_share_of_one(text, share, after_share) is some((amount, after_one)) {
+  if shares.read_of_one(text, share, after_share) is some((amount, after_one)) {
     is_before_name = after_one.trim_start() == rest
     if is_before_name and share.is_below(Fraction.of(1)) { @bare_share = share }
     return @read_after_measure(text, amount, after_one)
@@ -301,22 +251,6 @@ fn continues_range(text: Str) -> Bool {
     or measure.share_size(word) is not none
 }
 
-fn Reference.read(text: Str) -> Reference {
-  var found = Reference { rest: text }
-  loop {
-    if after_any(found.rest, pointers) is some(next) {
-      found.rest = next
-    } else if (after_any(found.rest, remainders) else after_any(found.rest, ["other", "last"]))
-        is some(next) {
-      (found.rest, found.is_remainder) = (next, true)
-    } else if after_any(found.rest, ["reserved", "set-aside"]) is some(next) {
-      (found.rest, found.is_reserved) = (next, true)
-    } else {
-      return found
-    }
-  }
-}
-
 fn Mark.skip_reference(edit self, text: Str) -> Reference {
   found = Reference.read(text)
   @is_remainder = @is_remainder or found.is_remainder
@@ -328,7 +262,7 @@ fn Mark.read_reference(edit self, text: Str, share: Fraction?) {
   Reference { rest, is_remainder, is_reserved } = @skip_reference(text)
 
   // "The other half of the sugar" has a share, but "the third egg" only has a name.
-  if read_share(rest) is some((part, after_part))
+  if shares.read(rest) is some((part, after_part))
       and (is_remainder or is_reserved or after(after_part, "of") is not none) {
     if share is not none { fail Misread.unclear_amount }
     @read_after_share(rest, part, after_part)

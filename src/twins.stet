@@ -1,9 +1,9 @@
 // Finds the second measure of a twin, such as the "8oz" of "225g/8oz butter" or the "1 kg" of
 // "8 thighs (about 1 kg)".
-import ./marks
 import ./measure { Measure }
 import ./names
 import ./nouns
+import ./shares
 import ./units { Unit }
 import ./unscaled
 import ./wording { next_word }
@@ -72,7 +72,7 @@ fn read_at(words: Str, from: Size, opening: Size, first: Unit) -> (Measure, Twin
 // Returns the measure that the text begins with, and the size of its words.
 fn read_measure(text: Str) -> (Measure, Size)? {
   spaced = "{text} "  // A number in words needs a space after it.
-  (found, rest) = try (marks.read_share_of_unit(spaced) else measure.read(spaced))
+  (found, rest) = try (shares.read_of_unit(spaced) else measure.read(spaced))
   if found.amount.is_zero() { none } else { (found, spaced.size - rest.size) }
 }
 
