@@ -22,7 +22,7 @@ pub fn settle(edit marks: List<Placed>) {
         :misread(:unclear_amount)
       }
 
-      (mark.quantity, mark.twin) = ((0, 0), none)
+      (mark.amount_start, mark.amount_end, mark.twin) = (0, 0, none)
     } else if mark.amount() is some(amount) {
       earlier.push(Measured { key: mark.key(), is_bulk: is_weighed_or_poured(amount) })
     }

@@ -34,7 +34,7 @@ pub type Portion =
 
 pub type Misread = time_or_heat | unclear_amount | vague_portion | no_name | stand_in
 
-// `quantity` is the range of `words` that a change of servings rewrites, and is empty if no
+// A change of servings rewrites `words` from `amount_start` to `amount_end`, which are equal if no
 // amount is written. `is_reserved` says that the mark names what was set aside, and `is_remainder`
 // that it names what's left of an amount. `bare_share` is the half of "half lemon", which is read
 // as a count until `bare_shares` settles it. `twin` says where a second measure is written.
@@ -42,7 +42,8 @@ pub data Mark {
   words: Text,
   meaning: Meaning,
   name: Text = "",
-  quantity: (Size, Size) = (0, 0),
+  amount_start: Size = 0,
+  amount_end: Size = 0,
   twin: Twin? = none,
   is_reserved: Bool = false,
   is_remainder: Bool = false,
@@ -145,14 +146,14 @@ fn Mark.read_amount(edit self, text: Str) -> Bool {
 }
 
 fn Mark.read_after_measure(edit self, text: Str, first: Measure, after_first: Str) {
-  @quantity = (@words.size - text.size, @words.size - after_first.size)
+  (@amount_start, @amount_end) = (@words.size - text.size, @words.size - after_first.size)
   (amount, rest) = @read_twin(first) else (Quantity.plain(first), copy after_first)
   if measure_problem(first, rest) is some(problem) { fail problem }
   @read_name(text, amount, rest)
 }
 
 fn Mark.read_after_range(edit self, text: Str, range: Range, rest: Str) {
-  @quantity = (@words.size - text.size, @words.size - rest.size)
+  (@amount_start, @amount_end) = (@words.size - text.size, @words.size - rest.size)
   if measure_problem(range.high, rest) is some(problem) { fail problem }
 
   // "2-400 g cans" and "14-16 oz can" give a container's size.
@@ -181,8 +182,8 @@ fn Mark.read_name(edit self, text: Str, amount: Quantity, rest: Str) {
 
 // If a second measure follows the first, returns both, and the words that have the name.
 fn Mark.read_twin(edit self, first: Measure) -> (Quantity, Text)? {
-  (second, twin) = try twins.find(@words, @quantity.1, first.unit)
-  others = twin.other_words(@words, @quantity.1)
+  (second, twin) = try twins.find(@words, @amount_end, first.unit)
+  others = twin.other_words(@words, @amount_end)
   if measure_problem(first, others) is some(problem) { fail problem }
   if twins.find(others, 0, first.unit) is not none { fail Misread.unclear_amount }
   if twin.place is :before_name and measure_problem(second, others) == :time_or_heat {
@@ -190,7 +191,7 @@ fn Mark.read_twin(edit self, first: Measure) -> (Quantity, Text)? {
   }
 
   @twin = twin
-  (:twin(first, second), twin.naming_words(@words, @quantity.1))
+  (:twin(first, second), twin.naming_words(@words, @amount_end))
 }
 
 // In "4 cloves", what looked like a unit is the ingredient.
@@ -204,7 +205,7 @@ fn Mark.read_unit_as_name(edit self, text: Str, amount: Quantity) {
   (count, noun) = measure.read_count(last_number) else fail Misread.no_name
   if count != amount.most().amount { fail Misread.no_name }
 
-  @quantity.1 = @words.size - noun.size
+  @amount_end = @words.size - noun.size
   first = Measure { ..amount.first(), unit: units.item }
   (counted, named) = match amount {
     :plain(_) => (Quantity.plain(first), copy noun)
@@ -342,7 +343,7 @@ pub fn Mark.distinct_name(self) -> Text {
 // Two marks have one name if their keys are equal.
 pub fn Mark.key(self) -> Text { name_keys.key(@distinct_name()) }
 
-pub fn Mark.written_quantity(self) -> Str { @words[@quantity.0..@quantity.1] }
+pub fn Mark.amount_words(self) -> Str { @words[@amount_start..@amount_end] }
 
 // True if the words are the same, but for one at most if the amount is a bare count.
 spec fn keeps_words(before: [u8], after: [u8], amount: Measure) -> Bool {
@@ -375,18 +376,18 @@ pub fn Mark.with_amount(self, amount: Quantity) -> Text {
   require @amount() is not none
 
   // All that's new is each measure, any "x" or "of one" after it, and the noun's ending.
-  claim @quantity.0 <= @words.size and @quantity.1 <= @words.size
+  claim @amount_start <= @words.size and @amount_end <= @words.size
   claim any following: Text {
     @keeps_following(following, amount) and any link in ["", " x", " of one"] {
       (link != " of one" or amount.most().is_part_of_one())
         and is_trimmed_from(
           result,
-          @words[..@quantity.0].trim_end() + " " + amount.write_start() + link + following,
+          @words[..@amount_start].trim_end() + " " + amount.write_start() + link + following,
         )
     }
   }
 
-  before = @words[..@quantity.0].trim_end()
+  before = @words[..@amount_start].trim_end()
   rest = @following_for(amount)
   is_of_one =
     amount.most().is_part_of_one() and after(rest, "of") is some(whole) and is_reference(whole)
@@ -398,38 +399,38 @@ pub fn Mark.with_amount(self, amount: Quantity) -> Text {
 spec fn Mark.keeps_following(self, following: [u8], amount: Quantity) -> Bool {
   opaque
   words = @words.bytes
-  twin = @twin else return @quantity.1 <= words.size
-    and keeps_words(words[@quantity.1..], following, amount.most())
-  twin.start <= twin.amount.0 <= words.size
-    and twin.amount.1 <= twin.end <= words.size
+  twin = @twin else return @amount_end <= words.size
+    and keeps_words(words[@amount_end..], following, amount.most())
+  twin.start <= twin.amount_start <= words.size
+    and twin.amount_end <= twin.end <= words.size
     and any around: (Text, Text) {
       @keeps_around(twin, around, amount) and any link in ["", " x"] {
         following
           == around.0
-            + words[twin.start..twin.amount.0]
+            + words[twin.start..twin.amount_start]
             + amount.at(:second).write()
             + link
-            + words[twin.amount.1..twin.end]
+            + words[twin.amount_end..twin.end]
             + around.1
       }
     }
 }
 
 fn Mark.following_for(self, amount: Quantity) -> Text {
-  claim @quantity.1 <= @words.size and @keeps_following(result, amount)
+  claim @amount_end <= @words.size and @keeps_following(result, amount)
 
   written = @amount() else panic("only an amount is rewritten")
-  twin = @twin else return agree(@words[@quantity.1..], written.most(), amount.most())
+  twin = @twin else return agree(@words[@amount_end..], written.most(), amount.most())
   second = amount.at(:second)
   (head, tail) = @words_around(twin, written, amount)
-  (opening, closing) = (@words[twin.start..twin.amount.0], @words[twin.amount.1..twin.end])
-  "{head}{opening}{second.write()}{second.separator(@words[twin.amount.1..])}{closing}{tail}"
+  (opening, closing) = (@words[twin.start..twin.amount_start], @words[twin.amount_end..twin.end])
+  "{head}{opening}{second.write()}{second.separator(@words[twin.amount_end..])}{closing}{tail}"
 }
 
 // True if these are the words before and after a second measure, but for one at most.
 spec fn Mark.keeps_around(self, twin: Twin, around: (Text, Text), amount: Quantity) -> Bool {
   opaque
-  head = @words.bytes.slice(@quantity.1, twin.start) else return false
+  head = @words.bytes.slice(@amount_end, twin.start) else return false
   tail = @words.bytes.slice(twin.end, @words.size) else return false
   if around.1 == tail { return keeps_words(head, around.0, amount.first()) }
   around.0 == head
@@ -439,9 +440,9 @@ spec fn Mark.keeps_around(self, twin: Twin, around: (Text, Text), amount: Quanti
 
 // Returns the words before and after a second measure. A count only agrees with a later noun.
 fn Mark.words_around(self, twin: Twin, written: Quantity, amount: Quantity) -> (Text, Text) {
-  claim @quantity.1 <= @words.size and @keeps_around(twin, result, amount)
+  claim @amount_end <= @words.size and @keeps_around(twin, result, amount)
 
-  (head, tail) = (@words[@quantity.1..twin.start], @words[twin.end..])
+  (head, tail) = (@words[@amount_end..twin.start], @words[twin.end..])
   if twin.place is not :before_name { return (agree(head, written.first(), amount.first()), tail) }
 
   side = if amount.at(:second).unit == units.item { Side.second } else { Side.first }

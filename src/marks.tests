@@ -106,7 +106,7 @@ const vocabulary: List<Text> = [
 
 test "any mix of a cook's words can be read and rewritten" (choices: List<u8>) {
   mark = read(choices.first_items(8).map(choice => vocabulary[choice % vocabulary.size]).join(""))
-  expect (mark.amount() is none) == mark.written_quantity().is_empty()
+  expect (mark.amount() is none) == mark.amount_words().is_empty()
   expect mark.meaning is :misread(_) or not mark.name.is_empty()
   expect mark.amount() is none or mark.with_amount(:plain(items(7))).contains("7")
 }

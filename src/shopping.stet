@@ -150,7 +150,7 @@ fn as_typed(mark: Mark) -> Text? {
   if mark.amount() is some(:range(range)) {
     range.write_in_own_unit()
   } else {
-    in_figures(mark.written_quantity())
+    in_figures(mark.amount_words())
   }
 }
 
@@ -195,7 +195,7 @@ fn second_measure(batches: [Size], recipe: Recipe, pantry: Pantry, amounts: Amou
     mark = recipe.marks[pantry.batches[batch].mark].mark
     twin = try mark.twin
     is_about = is_about or twin.is_about
-    typed = in_figures(mark.words[twin.amount.0..twin.amount.1])
+    typed = in_figures(mark.words[twin.amount_start..twin.amount_end])
   }
 
   [sum] = add_up(shown_totals(batches, amounts, :second)) else return none

@@ -8,9 +8,16 @@ import ./units { Unit }
 import ./unscaled
 import ./wording { next_word }
 
-// The offsets are in the mark's words. `amount` is the range that a change of servings rewrites,
-// and `start` and `end` also take in the slash or the parentheses.
-pub data Twin { start: Size, amount: (Size, Size), end: Size, is_about: Bool, place: Place }
+// The offsets are in the mark's words. A change of servings rewrites them from `amount_start` to
+// `amount_end`, and `start` and `end` also take in the slash or the parentheses.
+pub data Twin {
+  start: Size,
+  amount_start: Size,
+  amount_end: Size,
+  end: Size,
+  is_about: Bool,
+  place: Place,
+}
 
 pub type Place =
   | before_name  // 1 cup (120 g) flour
@@ -60,7 +67,8 @@ fn read_at(words: Str, from: Size, opening: Size, first: Unit) -> (Measure, Twin
   before = words[from..opening].trim_end()
   twin = Twin {
     start: from + before.size,
-    amount: (words.size - text.size, words.size - rest.size),
+    amount_start: words.size - text.size,
+    amount_end: words.size - rest.size,
     end: words.size - after.size,
     is_about,
     place: try place_between(before, after, first),

@@ -6,7 +6,7 @@ fn found(words: Str) -> (Text, Text)? {
   from = words.size - rest.size
   (_, twin) = try find(words, from, first.unit)
   naming = twin.naming_words(words, from)
-  (copy words[twin.amount.0..twin.amount.1], copy names.without_note(naming))
+  (copy words[twin.amount_start..twin.amount_end], copy names.without_note(naming))
 }
 
 test "a second measure follows a slash, or stands alone in parentheses" {
