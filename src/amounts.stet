@@ -4,7 +4,6 @@ import ./division { Division }
 import ./egg_names
 import ./fraction { Fraction }
 import ./marks { Mark }
-import ./names
 import ./pantry { Batch, Pantry, PortionId }
 import ./portions { Portions }
 import ./quantity { Quantity, Side }

@@ -1,7 +1,6 @@
 // Settles marks such as "half sugar" and "half lemon". Only the earlier marks can tell that the
 // first is a portion, and that the second is half of one more.
 import ./name_keys
-import ./names
 import ./peppers
 import ./quantity { Quantity }
 import ./recipe { Placed }

@@ -1,3 +1,5 @@
+import ./rewriting
+
 fn grams(amount: u64) -> Measure { Measure { amount: Fraction.of(amount), unit: units.gram } }
 
 fn items(top: u64, bottom: u64 = 1) -> Measure {
@@ -12,7 +14,7 @@ fn means(words: Str, name: Str, meaning: Meaning) -> Bool {
 fn scaled(words: Str, top: u64, bottom: u64 = 1) -> Text {
   mark = read(words)
   written = mark.amount() else panic("it has no quantity")
-  mark.with_amount(written.times(Fraction.of(top, bottom)))
+  rewriting.with_amount(mark, written.times(Fraction.of(top, bottom)))
 }
 
 test "an amount brings in an ingredient" {
@@ -108,7 +110,7 @@ test "any mix of a cook's words can be read and rewritten" (choices: List<u8>) {
   mark = read(choices.first_items(8).map(choice => vocabulary[choice % vocabulary.size]).join(""))
   expect (mark.amount() is none) == mark.amount_words().is_empty()
   expect mark.meaning is :misread(_) or not mark.name.is_empty()
-  expect mark.amount() is none or mark.with_amount(:plain(items(7))).contains("7")
+  expect mark.amount() is none or rewriting.with_amount(mark, :plain(items(7))).contains("7")
 }
 
 test "other numbers in a note are no second amount" {

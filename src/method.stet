@@ -7,6 +7,7 @@ import ./numbers
 import ./pantry { Pantry, PortionId, Use }
 import ./quantity { Quantity }
 import ./recipe { Piece, Placed, Recipe, Step }
+import ./rewriting
 
 // `worked_out` is the amount of a share, such as the 100 g that "half the sugar" comes to.
 pub data Span { words: Text, mark: Size? = none, worked_out: Text? = none }
@@ -117,7 +118,8 @@ pub spec fn shows_amounts(span: Span, at: Int, pantry: Pantry, amounts: Amounts)
   use = pantry.uses.get(at) else return false
   has_words = if amounts.times() is not none and mark.amount() is not none {
     any shown: Quantity {
-      span.words == mark.with_amount(shown) and is_scaled(shown, mark, use, pantry, amounts)
+      span.words == rewriting.with_amount(mark, shown)
+        and is_scaled(shown, mark, use, pantry, amounts)
     }
   } else {
     span.words == mark.words
@@ -175,7 +177,7 @@ pub fn write_mark(at: Size, mark: Mark, pantry: Pantry, amounts: Amounts) -> Spa
 
   use = pantry.uses[at]
   words = if amounts.factor is not none and mark.amount() is some(written) {
-    mark.with_amount(scaled_quantity(at, mark, written, pantry, amounts))
+    rewriting.with_amount(mark, scaled_quantity(at, mark, written, pantry, amounts))
   } else {
     copy mark.words
   }

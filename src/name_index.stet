@@ -1,6 +1,5 @@
 // Finds the ingredient that a name means, among those that the method has brought in so far.
 import ./name_keys
-import ./names
 import ./peppers
 import ./problems { Problem }
 import ./stand_ins

@@ -1,6 +1,5 @@
 // Where an ingredient's name ends, and a note such as "softened" or "for frying" begins.
 import ./descriptions
-import ./measure
 import ./numbers
 import ./preparation
 import ./sizes

@@ -7,6 +7,7 @@ import ./pantry { Pantry }
 import ./problems { Flag }
 import ./quantity { Quantity }
 import ./recipe { Recipe }
+import ./rewriting
 
 // `step` counts from 0. A mistake makes an amount wrong or unknown. Any other notice is about
 // something that's never used.
@@ -109,7 +110,7 @@ fn write_left(batch: Size, recipe: Recipe, pantry: Pantry, amounts: Amounts) -> 
   if not count.is_part_of_one() { return "{amount} of the {mark.name}" }
 
   // "½ of the lemon" can't be misread if there's just the one.
-  plural = mark.name_for(Measure { ..count, amount: Fraction.of(2) })
+  plural = rewriting.name_for(mark, Measure { ..count, amount: Fraction.of(2) })
   is_only_one = plural != mark.name and amounts.divided(batch).at(:second).amount == Fraction.of(1)
   if is_only_one { "{amount} of the {mark.name}" } else { "{amount} of one of the {plural}" }
 }

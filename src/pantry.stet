@@ -10,7 +10,6 @@ import ./marks { Mark, Portion }
 import ./measure { Measure }
 import ./name_index { NameIndex }
 import ./name_keys
-import ./names
 import ./problems { Flag, Problem }
 import ./quantity { Quantity, Side }
 import ./ranges { Range }

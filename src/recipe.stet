@@ -5,7 +5,6 @@ import ./bare_shares
 import ./fraction { Fraction }
 import ./marks { Mark }
 import ./measure
-import ./names
 import ./nouns
 import ./numbers
 import ./range_links

@@ -4,7 +4,6 @@ import ./asides
 import ./cues
 import ./marks { Mark, Meaning }
 import ./name_keys
-import ./names
 import ./recipe { Placed, Recipe }
 import ./sentences { Thing, Token }
 import ./wording { word_set }

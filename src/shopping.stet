@@ -8,6 +8,7 @@ import ./quantity { Side }
 import ./ranges { Range }
 import ./ratio { Ratio }
 import ./recipe { Recipe }
+import ./rewriting
 import ./units { Family, Unit }
 
 // `step` counts from 0, and is none for what's left over.
@@ -79,7 +80,7 @@ pub spec fn lists(
             are_sums(totals, shown_totals(batches, amounts, :first))
               and are_sums(highs, shown_high_ends(batches, amounts))
               and highs.last() is some(last)
-              and item.name == placed.mark.name_for(last)
+              and item.name == rewriting.name_for(placed.mark, last)
               and (item.amount.starts_with(write_all(totals, highs))
                 or amounts.factor is none
                   and batches.size == 1
@@ -175,7 +176,7 @@ fn item(ingredient: Ingredient, recipe: Recipe, pantry: Pantry, amounts: Amounts
   amount = typed else write_all(totals, highs)
 
   last = highs[highs.size - 1]
-  name = mark.name_for(last)
+  name = rewriting.name_for(mark, last)
   parts = batches.flat_map(batch => parts_of(batch, recipe, pantry, amounts))
   Item {
     amount: amount + if ingredient.extras.is_empty() { last.separator(name) } else { " + extra" },
