@@ -58,22 +58,6 @@ pub fn Division.share_of(self, portion: Size) -> Fraction {
 // Takes this share of the total as a new portion. Returns false if that's more than remains.
 pub fn Division.take_share(edit self, share: Fraction) -> Bool {
   // It's refused if it's more than remains, and only then.
-  claim result
-    == (share.top.value() * (old @whole).value() <= (old @left).value() * share.bottom.value())
-  claim if not result { identical(self, old self) }
-
-  // The new portion is exactly the share that was asked for, and no earlier one grows or shrinks.
-  claim if result {
-    @portions.size == (old @portions).size + 1
-      and @portions[@portions.size - 1].value() * share.bottom.value()
-        == share.top.value() * @whole.value()
-  }
-
-  claim every at, portion in old @portions {
-    @portions[at].value() * (old @whole).value() == portion.value() * @whole.value()
-  }
-
-  // The same again, as ratios.
   claim result == not (old self).rest().is_below(share.value()) by {
     ratios.order_of(
       (old @left).value(),
@@ -83,6 +67,9 @@ pub fn Division.take_share(edit self, share: Fraction) -> Bool {
     )
   }
 
+  claim if not result { identical(self, old self) }
+
+  // The new portion is exactly the share that was asked for, and no earlier one grows or shrinks.
   claim if result { @shares() == (old self).shares() + [share.value()] }
 
   // Each part is cut into `finer` smaller ones, so that the share is a whole number of them.

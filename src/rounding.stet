@@ -37,8 +37,6 @@ pub fn Rounded.part(self, index: Size) -> Fraction {
   @step.times(Fraction.whole(@parts[index]))
 }
 
-pub fn Rounded.left(self) -> Fraction { @part(@parts.size - 1) }
-
 // True if these amounts are just that total, its portions and what's left.
 pub spec fn Rounded.is_exact_for(self, division: Division, total: Ratio) -> Bool {
   @parts.size == division.portions.size + 1
