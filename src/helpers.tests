@@ -1,4 +1,5 @@
-// What the tests share: types to draw numbers from, and ways to make a sheet and read it back.
+// What the tests share: types to draw numbers from, and ways to make a sheet and read it back,
+// and the checks and wordings that several subjects use.
 import ./card
 import ./fraction { Fraction }
 import ./measure { Measure }
@@ -41,4 +42,48 @@ pub fn parts_shown(sheet: Sheet) -> List<Text> {
 // Returns the notices. With their steps, they begin as in "Step 2: ".
 pub fn said(sheet: Sheet, with_steps: Bool = false) -> List<Text> {
   sheet.notices.map(notice => if with_steps { notice.text() } else { copy notice.message })
+}
+
+// True if the mark is neither listed nor scaled, and the cook is told so.
+pub fn is_refused(words: Str) -> Bool {
+  sheet = doubled("[{words}]")
+  sheet.items.is_empty()
+    and step_text(sheet) == words
+    and said(sheet) == ["“{words}” isn't listed or scaled. Begin it with one plain amount."]
+}
+
+// True if both measures are scaled as plain ones are. The second goes in place of the "_".
+pub fn is_twin(words: Str, second: Str) -> Bool {
+  sheet = doubled("[{words.replace("_", second)}]")
+  scaled = step_text(doubled("[{second} fish]"))
+  step_text(sheet) == step_text(doubled("[{words}]")).replace("_", scaled.trim_suffix(" fish"))
+    and sheet.items.size == 1
+    and said(sheet).is_empty()
+}
+
+pub type Letters = List<u8> where 1 <= it.size <= 8
+
+pub const forgotten_cheese =
+  "set aside and never used again: the cheese. Use it as [the reserved cheese]."
+
+// Checks the step and the list, as one of a thing is doubled and as two are halved. Only the noun's
+// ending may change, and the note isn't listed.
+pub fn expect_counted(before: Str, one: Str, several: Str, after: Str = "", note: Str = "") {
+  for (written, servings, shown) in [
+    ("1 {before}{one}{after}", 8, "2 {before}{several}{after}"),
+    ("2 {before}{several}{after}", 2, "1 {before}{one}{after}"),
+  ] {
+    sheet = for_servings("[{written}{note}]", Servings(servings))
+    expect step_text(sheet) == "{shown}{note}"
+    expect to_buy(sheet) == shown and said(sheet).is_empty()
+  }
+}
+
+pub fn without_brackets(step: Str) -> Text { step.replace("[", "").replace("]", "") }
+
+// Returns the list and the step of a method that has no notice.
+pub fn shown_for(step: Str, servings: Servings) -> (Text, Text) {
+  sheet = for_servings(step, servings)
+  expect said(sheet).is_empty()
+  (listed(sheet).join("; "), step_text(sheet))
 }

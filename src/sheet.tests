@@ -2,7 +2,8 @@
 import ./card
 import ./fraction { Fraction }
 import ./helpers {
-  UpToEleven, UpToTwelve, doubled, for_servings, listed, parts_shown, said, step_text, to_buy,
+  Letters, UpToEleven, UpToTwelve, doubled, expect_counted, for_servings, forgotten_cheese,
+  is_refused, is_twin, listed, parts_shown, said, shown_for, step_text, to_buy,
 }
 import ./marks
 import ./measure
@@ -31,29 +32,12 @@ test "a whole number and a fraction come to their sum, however they're worded" (
   expect said(sheet).is_empty()
 }
 
-// True if the mark is neither listed nor scaled, and the cook is told so.
-fn is_refused(words: Str) -> Bool {
-  sheet = doubled("[{words}]")
-  sheet.items.is_empty()
-    and step_text(sheet) == words
-    and said(sheet) == ["“{words}” isn't listed or scaled. Begin it with one plain amount."]
-}
-
 test "a mark with a second amount is flagged, unless it's a twin" {
   sheet = doubled("Add [1 cup flour (120 g)], [1 cup (2 sticks) butter] and [2 eggs plus 1 yolk].")
   expect to_buy(sheet) == "2 cups flour (240 g); 2 cups butter (4 sticks)"
   expect step_text(sheet)
     == "Add 2 cups flour (240 g), 2 cups (4 sticks) butter and 2 eggs plus 1 yolk."
   expect said(sheet).size == 1 and is_refused("2 eggs plus 1 yolk")
-}
-
-// True if both measures are scaled as plain ones are. The second goes in place of the "_".
-fn is_twin(words: Str, second: Str) -> Bool {
-  sheet = doubled("[{words.replace("_", second)}]")
-  scaled = step_text(doubled("[{second} fish]"))
-  step_text(sheet) == step_text(doubled("[{words}]")).replace("_", scaled.trim_suffix(" fish"))
-    and sheet.items.size == 1
-    and said(sheet).is_empty()
 }
 
 test "a size is no second amount" {
@@ -294,8 +278,6 @@ test "a part that can't be measured is flagged, and is never bought" {
   expect takes_nothing_and_says_so("{part} {whole}")
 }
 
-type Letters = List<u8> where 1 <= it.size <= 8
-
 test "no word for a part of an earlier amount puts it on the list" (letters: Letters) {
   word = letters.map(letter => "{Char('a' + letter % 26)}").join("")
   count = each("", "a ", "2 ", "1 cup ", "some ")
@@ -307,9 +289,6 @@ test "a name with of in it is still listed" {
   expect to_buy(sheet) == "200 g hen of the woods; fruits of the forest; butter; salt"
   expect said(sheet).is_empty()
 }
-
-const forgotten_cheese =
-  "set aside and never used again: the cheese. Use it as [the reserved cheese]."
 
 test "what I keep back is flagged until I use it" {
   start =
@@ -411,19 +390,6 @@ test "a comma before the noun doesn't hide the name" {
     == "2 boneless, skinless chicken breasts 1 litre chicken stock half the chicken"
   expect said(sheet)
     == ["“half the chicken” could be the boneless, skinless chicken breast or the chicken stock."]
-}
-
-// Checks the step and the list, as one of a thing is doubled and as two are halved. Only the noun's
-// ending may change, and the note isn't listed.
-fn expect_counted(before: Str, one: Str, several: Str, after: Str = "", note: Str = "") {
-  for (written, servings, shown) in [
-    ("1 {before}{one}{after}", 8, "2 {before}{several}{after}"),
-    ("2 {before}{several}{after}", 2, "1 {before}{one}{after}"),
-  ] {
-    sheet = for_servings("[{written}{note}]", Servings(servings))
-    expect step_text(sheet) == "{shown}{note}"
-    expect to_buy(sheet) == shown and said(sheet).is_empty()
-  }
 }
 
 test "words that describe a thing are part of its name, with or without commas" {
@@ -869,21 +835,6 @@ test "a count that scaling would leave behind is flagged" {
   expect is_refused("up to 2 eggs")
   expect step_text(doubled("[⅕ cup oil]")) != "⅕ cup oil"
 }
-
-test "a range is scaled whole or flagged, however it's joined and spaced" {
-  (low, high) = (each("2", "ten", "1½"), each("12", "twelve", "fifteen", "twenty-four"))
-  link = each(" to ", " or ", each("", " ") + each("-", "–", "—") + each("", " "))
-  expect is_refused("{high}{link}{low} olives") and is_refused("up to {high} olives")
-  if link.contains("—") or high is "fifteen" | "twenty-four" {
-    expect is_refused("{low}{link}{high} olives")
-  } else {
-    sheet = doubled("[{low}{link}{high} olives]")
-    expect step_text(sheet) == step_text(doubled("[{low} olives]")).replace(" ", "-24 ")
-    expect to_buy(sheet) == step_text(sheet) and said(sheet).is_empty()
-  }
-}
-
-expect is_refused("¼ to half a lemon")
 
 test "a count that's given as a note or as a choice is flagged" {
   first = each("500 g potatoes", "2 cups potatoes", "2 large potatoes", "half the potatoes")
@@ -1331,365 +1282,6 @@ test "a range of servings is scaled by its first number" {
   )
   sheet = Sheet.new(recipe.read("{line}\nBoil [100 g rice]."), Servings(servings))
   expect sheet.yield_line == shown and listed(sheet) == [rice] and said(sheet).is_empty()
-}
-
-const twin_step =
-  "Sift [1 cup (120 g) flour]. Beat [225g/8oz butter]. Add [1/2 cup milk (120 ml), warmed]. "
-    + "Brown [8 chicken thighs (about 1 kg)] and [500 g potatoes (about 4)]."
-
-fn without_brackets(step: Str) -> Text { step.replace("[", "").replace("]", "") }
-
-test "both measures of a twin are scaled and listed" {
-  sheet = doubled(twin_step)
-  expect listed(sheet) == [
-    "2 cups flour (240 g)",
-    "450 g butter (1 lb)",
-    "1 cup milk (240 ml)",
-    "16 chicken thighs (about 2 kg)",
-    "1 kg potatoes (about 8)",
-  ]
-  expect step_text(sheet)
-    == "Sift 2 cups (240 g) flour. Beat 450 g/1 lb butter. Add 1 cup milk (240 ml), warmed. Brown 16 chicken thighs (about 2 kg) and 1 kg potatoes (about 8)."
-  expect said(sheet).is_empty()
-  expect listed(for_servings(twin_step, 3))[0] == "¾ cup flour (90 g)"
-  expect step_text(for_servings(twin_step, 4)) == without_brackets(twin_step)
-  expect listed(for_servings(twin_step, 4))[1] == "225g butter (8oz)"
-}
-
-test "a share of a twin shows both measures" {
-  sheet = doubled(
-    "Sift [1 cup (120 g) flour]. Set aside [a quarter of the flour]. Add [the remaining flour], then [the reserved flour]."
-  )
-  expect listed(sheet) == ["2 cups flour (240 g), divided"] and said(sheet).is_empty()
-  expect step_text(sheet).ends_with(
-    "the flour (½ cup / 60 g). Add the remaining flour (1½ cups / 180 g), then the reserved flour (½ cup / 60 g)."
-  )
-  expect parts_shown(sheet) == ["½ cup / 60 g", "1½ cups / 180 g"]
-  expect said(doubled("[half of 1 cup (120 g) flour] [three quarters of the flour]")) == [
-    "1 cup / 120 g of the flour is left over, and never used.",
-    "“three quarters of the flour” takes ½ cup / 60 g more than remains.",
-  ]
-}
-
-test "a share of its mixture shows neither" {
-  sheet = doubled(
-    "Mix [1 cup (120 g) flour] with [1 tsp salt] and set aside. Add [half the flour mixture], then [the remaining flour mixture]."
-  )
-  expect listed(sheet) == ["2 cups flour (240 g)", "2 tsp salt"] and said(sheet).is_empty()
-  expect step_text(sheet).ends_with("Add half the flour mixture, then the remaining flour mixture.")
-}
-
-test "second measures are summed only if each amount has one, and they can be added" {
-  sheet = doubled(
-    "Beat [100g/4oz sugar]. Add [50g/2oz sugar]. Sift [1 cup (120 g) flour]. Dust with [1 tbsp flour]."
-  )
-  expect listed(sheet) == ["300 g sugar (12 oz), divided", "2 cups + 2 tbsp flour, divided"]
-  expect step_text(sheet).contains("Sift 2 cups (240 g) flour.") and said(sheet).is_empty()
-  expect to_buy(doubled("[1 cup (120 g) oats] [1 cup (4 oz) oats]")) == "4 cups oats"
-  expect to_buy(doubled("[1 yam (about 1 kg)] [1 yam (600 g)] [yams]"))
-    == "4 + extra yams (about 3.2 kg)"
-}
-
-test "a twin's count gives its noun an ending, if it comes before the noun" {
-  (one, two) = each(
-    ("1 large onion (150 g), sliced", "2 large onions (300 g), sliced"),
-    ("1 onion, sliced(150 g)", "2 onions, sliced(300 g)"),
-    ("150 g (1) large, ripe pear", "300 g (2) large, ripe pears"),
-    ("150 g/1 pear", "300 g/2 pears"),
-    ("150 g pear (1)", "300 g pear (2)"),
-    ("1 small bunch (30 g) parsley", "2 small bunches (60 g) parsley"),
-    ("1 clove (2 g), crushed", "2 cloves (4 g), crushed"),
-    ("1 clove (5 g) of garlic", "2 cloves (10 g) of garlic"),
-  )
-  expect step_text(doubled("[{one}]")) == two and step_text(for_servings("[{two}]", 2)) == one
-}
-
-test "a third measure is flagged, and so is a twin as a portion" {
-  words = each(
-    "225g/8oz/1 cup butter",
-    "225g/8oz butter (1 cup)",
-    "1 cup (225 g/8 oz) butter",
-    "15 g (1 tbsp) butter (a knob)",
-    "1 cup butter (225 g) plus 1 tbsp",
-    "1 cup butter (or 200 ml oil)",
-    "1 tbsp (15 g) of the butter",
-    "the remaining 15 g butter (a knob)",
-    "the other half cup (100 g) butter",
-    "half butter (100 g)",
-  )
-  sheet = doubled("[200 g butter] [{words}]")
-  expect listed(sheet) == ["400 g butter"] and step_text(sheet) == "400 g butter {words}"
-  expect said(sheet) == ["“{words}” isn't listed or scaled. Begin it with one plain amount."]
-}
-
-test "a twin's second measure can show that half butter is a portion, or that a pepper is counted" {
-  expect step_text(doubled("[1 stick (113 g) butter] [half butter]")).ends_with("(1 stick / 113 g)")
-  expect to_buy(doubled("[1 lemon (100 g)] [half lemon]")) == "3 lemons"
-  expect doubled("[150 g pepper (1)] [2 g pepper]").items.size == 2
-}
-
-test "a measured portion of a twin may use either measure" {
-  sheet = doubled(
-    "Melt [1 stick (8 tbsp) butter]. Add [2 tbsp of the butter], then [the remaining butter]."
-  )
-  expect listed(sheet) == ["2 sticks butter (1 cup), divided"] and said(sheet).is_empty()
-  expect step_text(sheet)
-    .ends_with("Add 4 tbsp of the butter, then the remaining butter (12 tbsp).")
-}
-
-test "it uses the one in its own unit, or else the first that it converts to" {
-  (total, portion, rest) = each(
-    ("1 cup (250 ml)", "50 ml", "400 ml"),
-    ("1 cup (250 ml)", "2 tbsp", "1¾ cups"),
-    ("250 ml (1 cup)", "2 tbsp", "440 ml"),
-    ("250 ml (1 cup)", "½ cup", "1 cup"),
-    ("500 g (about 4)", "1", "6"),
-  )
-  sheet = doubled("[{total} plums] [{portion} of the plums] [the remaining plums]")
-  expect step_text(sheet).ends_with("({rest})") and said(sheet).is_empty()
-}
-
-test "the first measured portion settles the measure" {
-  sheet = doubled(
-    "Sift [2 cups (250 g) flour]. Dust with [30 g of the flour]. Add [1 tbsp of the flour], then [the remaining flour]."
-  )
-  expect listed(sheet) == ["4 cups flour (500 g), divided"]
-    and step_text(sheet).ends_with("(440 g).")
-  expect said(sheet)
-    == ["“2 tbsp of the flour” can't be taken from 500 g. Use the same kind of unit."]
-}
-
-test "one that's refused settles nothing, and nor does a portion of another amount" {
-  start = each(
-    "[1 cup (120 g) oats] [200 g of the oats]",
-    "[1 cup (90 g) oats] [90 g of the oats] [1 cup (120 g) oats]",
-  )
-  expect step_text(doubled("{start} [all the oats]")).ends_with("(2 cups / 240 g)")
-}
-
-test "it settles earlier portions too, and all that's set aside" {
-  sheet = doubled(
-    "Reserve [half of 1 cup (120 g) oats]. Reserve [the remaining oats]. Add [the reserved oats], [20 g of the reserved oats] and [the reserved oats]."
-  )
-  expect sheet.steps[0].filter_map(span => copy span.worked_out)
-    == ["120 g", "120 g", "120 g", "80 g"]
-  expect parts_shown(sheet) == ["120 g", "120 g"] and said(sheet).is_empty()
-  expect said(doubled("[1 cup (120 g) oats] [30 g of the oats] [all the oats]")) == [
-    "180 g of the oats is left over, and never used.",
-    "“all the oats” takes 60 g more than remains.",
-  ]
-}
-
-test "portions in one measure don't change how the other is rounded" (servings: UpToTwelve) {
-  divided = for_servings("[2 cups (250 g) flour] [1 g of the flour]", servings)
-  expect divided.items[0].amount == for_servings("[2 cups flour]", servings).items[0].amount
-}
-
-test "both ends of a range are scaled, and the list adds end to end" {
-  step = "Fry [2-3 cloves garlic], [1 or 2 chillies] and [400 to 600 g beef]. Add [1 clove garlic]."
-  sheet = doubled(step)
-  expect listed(sheet) == ["6-8 cloves garlic, divided", "2-4 chillies", "800 g to 1.2 kg beef"]
-  expect step_text(sheet)
-    == "Fry 4-6 cloves garlic, 2-4 chillies and 800 g to 1.2 kg beef. Add 2 cloves garlic."
-  expect said(sheet).is_empty()
-  expect step_text(for_servings(step, 4)) == without_brackets(step)
-  expect to_buy(for_servings(step, 4)) == "3-4 cloves garlic; 1-2 chillies; 400-600 g beef"
-  expect to_buy(for_servings("[2-3 tsp salt]", 4)) == "2-3 tsp salt"
-  expect to_buy(doubled("[1-2 tbsp oil] [50 g (2 oz) oil] [2-4 tbsp oil]"))
-    == "6-12 tbsp + 100 g oil"
-}
-
-test "the ending follows a range's high end" {
-  (few, more) = each(
-    ("½-1 large lemon", "1-2 large lemons"),
-    ("½-1 clove", "1-2 cloves"),
-    ("½-1 x 400 g can", "1-2 x 400 g cans"),
-  )
-  for (sheet, shown) in [(doubled("[{few}]"), more), (for_servings("[{more}]", 2), few)] {
-    expect step_text(sheet) == shown and to_buy(sheet) == shown
-  }
-
-  expect step_text(for_servings("[4-5 pinches salt]", 1)) == "1 pinch salt"
-}
-
-fn oil_after(portion: Str) -> Sheet {
-  doubled("Take [2-3 tbsp oil]. Heat [{portion}]. Add [the remaining oil].")
-}
-
-test "a share is taken of each end, and a measured portion comes off both" {
-  (portion, shown, rest) = each(
-    ("1 tbsp of the oil", "2 tbsp of the oil", "2-4 tbsp"),
-    ("half the oil", "half the oil (2-3 tbsp)", "2-3 tbsp"),
-    ("2 tbsp of the oil", "4 tbsp of the oil", "up to 2 tbsp"),
-  )
-  sheet = oil_after(portion)
-  expect listed(sheet) == ["4-6 tbsp oil, divided"] and said(sheet).is_empty()
-  expect step_text(sheet).ends_with("Heat {shown}. Add the remaining oil ({rest}).")
-}
-
-test "a portion is too much if it's more than remains at the low end" {
-  sheet = oil_after("3 tbsp of the oil")
-  expect said(sheet) == ["“6 tbsp of the oil” takes 2 tbsp more than remains."]
-  expect step_text(sheet).ends_with("the remaining oil (4-6 tbsp).")
-}
-
-test "a rest whose low end is nothing can be left over, set aside or mixed" {
-  start = "Take [2-3 tbsp oil]. Heat [2 tbsp of the oil]."
-  expect said(doubled(start)) == ["up to 2 tbsp of the oil is left over, and never used."]
-  expect parts_shown(doubled(start)) == ["4 tbsp", "up to 2 tbsp"]
-
-  kept = "{start} Reserve [the remaining oil]."
-  sheet = doubled("{kept} Add [half the reserved oil], then [the reserved oil].")
-  expect step_text(sheet).ends_with("(up to 1 tbsp), then the reserved oil (up to 1 tbsp).")
-  expect said(sheet).is_empty()
-  for portion in ["1 tbsp of the reserved oil", "the reserved half of the oil"] {
-    expect said(doubled("{kept} Add [{portion}].")) is [message]
-      and message.ends_with("takes 2 tbsp more than remains.")
-  }
-
-  expect said(doubled("{kept} Add [half the reserved oil] and [all the reserved oil]."))
-    .has("“all the reserved oil” takes up to 1 tbsp more than remains.")
-  expect said(doubled("{start} Add [the other half of the oil mixture]."))
-    == ["half of the oil mixture is left over, and never used."]
-}
-
-test "a share of a whole range can come from a share that was set aside, but not from a measure" {
-  method = "Take [2-3 tbsp oil]. Reserve [_ of the oil]. Add [the remaining oil] and [the reserved half of the oil]."
-  sheet = doubled(method.replace("_", "half"))
-  expect step_text(sheet).ends_with("half of the oil (2-3 tbsp).") and said(sheet).is_empty()
-  expect said(doubled(method.replace("_", "1½ tbsp"))) == [
-    "“the reserved half of the oil” is a wider range than remains. Give a measure, or a share of what's left.",
-  ]
-}
-
-test "a measured part is taken from the reserve that has just that much at both ends" {
-  sheet = doubled(
-    "Take [2-3 tbsp oil]. Reserve [1 tbsp of the oil] and [the remaining oil]. Add [the reserved 1 tbsp oil], then [the reserved oil]."
-  )
-  expect step_text(sheet).ends_with("(2-4 tbsp).") and said(sheet).is_empty()
-}
-
-test "sizes and mixed numbers are neither twins nor ranges" {
-  sheet = doubled(
-    "Add [1-1/2 cups flour], [a 2-3 cm piece of ginger], [2 x 400g/14oz cans tomatoes], [1 can beans (400 g)], [2 fillets (150 g each)] and [4 (6 oz) steaks]."
-  )
-  expect said(sheet).is_empty()
-    and listed(sheet) == [
-      "3 cups flour",
-      "2 x 2-3 cm pieces of ginger",
-      "4 x 400g/14oz cans tomatoes",
-      "2 cans beans",
-      "4 fillets",
-      "8 (6 oz) steaks",
-    ]
-}
-
-test "a time or a temperature isn't scaled as a twin or a range" {
-  words = each(
-    "10-12 minutes",
-    "180C/350F",
-    "200 C (180 fan)",
-    "200 C (400)",
-    "1 to 2 hours",
-    "180-200°C",
-    "40-60 oven setting",
-  )
-  sheet = doubled("[{words}]")
-  expect step_text(sheet) == words and sheet.items.is_empty()
-  expect said(sheet) is [message] and message.contains("is a time or a temperature")
-}
-
-test "a range that can't be scaled whole is flagged" {
-  expect is_refused(
-    each(
-      "3-2 eggs",
-      "0-2 eggs",
-      "2-3-4 eggs",
-      "2-400 g cans",
-      "1-2 lb 4 oz beef",
-      "2-3 tbsp (30-45 ml) oil",
-      "2-3 onions (about 400 g)",
-      "1-2 g salt (a pinch)",
-      "1 cup milk (or 200 ml cream)",
-      "1 onion or 2 shallots",
-    )
-  )
-}
-
-test "so is a range as a portion, which takes nothing" {
-  words = each("2-3 tbsp of the oil", "the remaining 2-3 tbsp oil", "¼ to ½ of the oil")
-  sheet = doubled("[100 ml oil] [{words}] [the remaining oil]")
-  expect step_text(sheet) == "200 ml oil {words} the remaining oil (200 ml)"
-  expect said(sheet) == ["“{words}” isn't listed or scaled. Begin it with one plain amount."]
-}
-
-const printed_vocabulary: List<Text> = [
-  " g", " cups", " cloves", " large", " of", " the", " plums", " chopped", " é", ",", " (", ")",
-  "/", "-", "–", " or ", "about ", " minutes",
-]
-
-test "whatever is around the numbers of a twin or a range, both are scaled or I'm told" (
-  before: List<u8>,
-  after: List<u8>,
-) {
-  around = [before, after].map(
-    choices => choices.first_items(2)
-      .map(choice => printed_vocabulary[choice % printed_vocabulary.size])
-      .join("")
-  )
-  (head, tail) = (around[0], around[1])
-  words = each(
-    "3-7{head} plums{tail}",
-    "3 ml/7{head} plums{tail}",
-    "3{head} plums (7 oz){tail}",
-    "3 ml{head} (7){tail} plums",
-  )
-  sheet = doubled("[{words}]")
-  if step_text(sheet).starts_with("6") and step_text(sheet).contains("(7 oz)") {
-    // A parenthesis that's left open puts the weight before the name, where it's a size.
-    expect head.contains("(")
-  } else if said(sheet).is_empty() {
-    expect step_text(sheet).starts_with("6") and step_text(sheet).contains("14")
-  } else {
-    expect step_text(sheet).starts_with("3") == step_text(sheet).contains("7")
-  }
-}
-
-test "a mark can give a range and take a share of it" {
-  sheet = doubled("Heat [half of 2-3 tbsp oil], then [the remaining oil].")
-  expect step_text(sheet)
-    == "Heat half of 4-6 tbsp oil (2-3 tbsp), then the remaining oil (2-3 tbsp)."
-  expect listed(sheet) == ["4-6 tbsp oil, divided"] and said(sheet).is_empty()
-  expect step_text(doubled("[half of 2-4 cloves]")) == "half of 4-8 cloves (2-4)"
-  expect is_refused("the other half of 2-3 tbsp oil")
-}
-
-// At 1, the ends of the reserve meet, and the measured portion takes all of it.
-const garlic_start = "Take [8-9 cloves garlic]. Reserve [a quarter of the garlic]. "
-  + "Add [the remaining garlic]. Add [2 cloves of the reserved garlic]"
-
-test "a rest that rounding leaves with nothing has no amount in its step" {
-  step = "{garlic_start}, then [the reserved garlic]."
-  sheet = for_servings(step, 1)
-  expect listed(sheet) == ["2-2¼ cloves garlic, divided"] and said(sheet).is_empty()
-  expect step_text(sheet).ends_with("Add ½ clove of the reserved garlic, then the reserved garlic.")
-  expect step_text(for_servings(step, 2)).ends_with("then the reserved garlic (up to ¼ clove).")
-  expect said(for_servings(step, 2)).is_empty()
-}
-
-test "nor has it in a notice" {
-  expect said(for_servings("{garlic_start}.", 1))
-    == ["the rest of the garlic is left over, and never used."]
-  again = "{garlic_start}. Reserve [the reserved garlic]. Add [4 g of the reserved garlic]."
-  expect said(for_servings(again, 1))
-    == ["“1 g of the reserved garlic” can't be taken from the rest. Use the same kind of unit."]
-}
-
-// Returns the list and the step of a method that has no notice.
-fn shown_for(step: Str, servings: Servings) -> (Text, Text) {
-  sheet = for_servings(step, servings)
-  expect said(sheet).is_empty()
-  (listed(sheet).join("; "), step_text(sheet))
 }
 
 test "a count of eggs is the nearest whole number, and a half goes up" {
