@@ -1,7 +1,24 @@
-// An unmarked rest that's set aside, against the same method with the rest marked.
-import ./helpers { for_servings, listed, said, step_text }
+// An unmarked "the rest" that's set aside.
+import ./helpers { doubled, for_servings, forgotten_cheese, listed, said, step_text }
 import ./recipe { Servings }
 import ./sheet { Sheet }
+
+test "the rest that I set aside is the cheese that I didn't stir in" {
+  name = each("the reserved cheese", "the remaining cheese")
+  sheet = doubled(
+    "Grate [200 g cheese].\nStir in [150 g of the cheese] and set the rest aside.\nTop with [{name}]."
+  )
+  expect step_text(sheet, 1) == "Stir in 300 g of the cheese and set the rest aside."
+  expect step_text(sheet, 2) == "Top with {name} (100 g)." and said(sheet).is_empty()
+}
+
+test "a rest that I reserve has a reminder, and isn't left over" {
+  sheet =
+    doubled("Grate [200 g cheese].\nStir in [150 g of the cheese], reserving the rest.\nServe.")
+  expect said(sheet, with_steps: true) == ["Step 2: {forgotten_cheese}"]
+}
+
+// An unmarked rest that's set aside, against the same method with the rest marked.
 
 // Expects the two methods to differ in nothing but the words of the step that has the "_", which
 // is where the unmarked rest goes.

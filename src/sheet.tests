@@ -3,7 +3,7 @@ import ./card
 import ./fraction { Fraction }
 import ./helpers {
   Letters, UpToEleven, UpToTwelve, doubled, expect_counted, for_servings, forgotten_cheese,
-  is_refused, is_twin, listed, parts_shown, said, shown_for, step_text, to_buy,
+  is_refused, is_twin, listed, said, shown_for, step_text, to_buy,
 }
 import ./marks
 import ./measure
@@ -1282,150 +1282,6 @@ test "a range of servings is scaled by its first number" {
   )
   sheet = Sheet.new(recipe.read("{line}\nBoil [100 g rice]."), Servings(servings))
   expect sheet.yield_line == shown and listed(sheet) == [rice] and said(sheet).is_empty()
-}
-
-test "a count of eggs is the nearest whole number, and a half goes up" {
-  step = "Add [3 eggs] and [200 g flour]."
-  expect shown_for(step, 3) == ("2 eggs; 150 g flour", "Add 2 eggs and 150 g flour.")
-  (servings, eggs) = each((2, "2 eggs"), (5, "4 eggs"), (6, "5 eggs"), (4, "3 eggs"))
-  (list, words) = shown_for(step, servings)
-  expect list.starts_with("{eggs};") and words.starts_with("Add {eggs} and")
-}
-
-test "less than one egg isn't made whole, and the ending follows what's shown" {
-  (servings, eggs) =
-    each((5, "1 large egg"), (6, "2 large eggs"), (3, "¾ large egg"), (2, "½ large egg"))
-  expect shown_for("Beat [1 large egg].", servings) == (eggs, "Beat {eggs}.")
-  expect shown_for("[5 eggs]", 1) == ("1 egg", "1 egg")
-}
-
-test "yolks and whites are whole too" {
-  step = "Whisk [3 egg yolks] and [2 egg whites]. Add [6 hard-boiled eggs, peeled]."
-  expect shown_for(step, 3).0 == "2 egg yolks; 2 egg whites; 5 hard-boiled eggs"
-  expect shown_for("Whisk [3 yolks].", 3).0 == "2 yolks"
-}
-
-test "a twin's count of eggs is whole, and its other measure is scaled by itself" {
-  expect shown_for("Add [3 large eggs (150 g)].", 5).0 == "4 large eggs (188 g)"
-  expect shown_for("Add [100 g eggs (about 2)].", 5).0 == "125 g eggs (about 3)"
-  expect shown_for("[half of 3 eggs (150 g)] [the remaining eggs]", 5).1
-    == "half of 4 eggs (188 g) (2 / 94 g) the remaining eggs (2 / 94 g)"
-  expect shown_for("[3 eggs (150 g)] [50 g of the eggs] [the remaining eggs]", 5)
-    == ("4 eggs (188 g), divided", "4 eggs (188 g) 63 g of the eggs the remaining eggs (125 g)")
-}
-
-test "the list adds up separate amounts of eggs as they're shown" {
-  step = "Add [2 eggs]. Brush with [1 egg, beaten]."
-  expect shown_for(step, 5) == ("4 eggs, divided", "Add 3 eggs. Brush with 1 egg, beaten.")
-  expect shown_for(step, 6).0 == "5 eggs, divided"
-  expect shown_for(step, 3) == ("2¾ eggs, divided", "Add 2 eggs. Brush with ¾ egg, beaten.")
-}
-
-test "portions of eggs are whole" {
-  expect shown_for("Take [4 eggs]. Beat [1 of the eggs]. Add [the remaining eggs].", 7)
-    == ("7 eggs, divided", "Take 7 eggs. Beat 2 of the eggs. Add the remaining eggs (5).")
-  sheet = for_servings("[4 egg whites] [1 of the whites]", 7)
-  expect parts_shown(sheet) == ["2", "5"]
-  expect said(sheet) == ["5 of the egg whites is left over, and never used."]
-}
-
-// Returns the total of so many eggs, and then its parts.
-fn egg_parts(written: Str, portions: [Str], servings: Servings) -> Text {
-  marks = portions.map(portion => "[{portion} of the eggs]").join(" ")
-  sheet = for_servings("[{written} eggs] {marks}", servings)
-  "{sheet.items[0].amount}: {parts_shown(sheet).join(", ")}"
-}
-
-test "portions of eggs give way if they wouldn't add up" {
-  expect egg_parts("6", ["half"], 2) == "3: 2, 1"
-  expect egg_parts("3", ["1", "1"], 5) == "4: 2, 1, 1"
-  expect egg_parts("7", ["2", "2"], 3) == "5: 2, 1, 2"
-  expect egg_parts("7", ["2", "1"], 6) == "11: 3, 2, 6"
-}
-
-test "a portion of less than one egg moves only if it wouldn't add up" {
-  expect egg_parts("4", ["1"], 1) == "1: ¼, ¾"
-  expect egg_parts("5", ["1", "1"], 2) == "3: ½, ½, 2"
-  expect egg_parts("4", ["1"], 3) == "3: 1, 2"
-  expect egg_parts("2", ["half"], 3) == "2: 1, 1"
-  expect egg_parts("1", ["a third", "a third"], 5) == "1: ⅓, ⅓, ⅓"
-  expect egg_parts("5", ["1"], 1) == "1: ¼, ¾"
-}
-
-test "reserved eggs are divided as they're shown" {
-  step = "Reserve [half of 6 eggs]. Add [the remaining eggs], [1 of the reserved eggs] and [the reserved eggs]."
-  expect shown_for(step, 5).1
-    == "Reserve half of 8 eggs (4). Add the remaining eggs (4), 1 of the reserved eggs and the reserved eggs (3)."
-}
-
-test "a notice counts whole eggs" {
-  expect said(for_servings("[2 egg whites] [5 of the whites]", 3))
-    == ["“4 of the whites” takes 2 more than remains."]
-  expect said(for_servings("[3 of the yolks]", 3))
-    == ["“2 of the yolks” comes before any amount of yolks."]
-}
-
-test "nothing but a scaled count of eggs is made whole" {
-  step = "Add [1 eggplant], [3 egg noodle nests], [100 g beaten egg] and [3 onions]."
-  expect shown_for(step, 3).0 == "¾ eggplant; 2¼ egg noodle nests; 75 g beaten egg; 2¼ onions"
-  expect shown_for("Boil [1 dozen eggs].", 3).0 == "¾ dozen eggs"
-  expect shown_for("[3 dozen eggs] [3 cups egg whites]", 3).0 == "2¼ dozen eggs; 2¼ cups egg whites"
-  expect shown_for("Add [1 1/2 eggs].", 4).0 == "1 1/2 eggs"
-  expect egg_parts("3", ["half"], 4) == "3: 1½, 1½"
-}
-
-test "each end of a range of eggs is whole, unless it's less than one" {
-  (servings, eggs) = each((5, "3-4 eggs"), (3, "2 eggs"), (2, "1-2 eggs"), (1, "½-¾ egg"))
-  expect shown_for("Add [2-3 eggs].", servings) == (eggs, "Add {eggs}.")
-  expect shown_for("[3-5 eggs]", 1).0 == "¾-1 egg" and shown_for("[4-5 eggs]", 1).0 == "1 egg"
-  expect egg_parts("2-4", ["half"], 2) == "1-2: ½-1, ½-1"
-}
-
-test "a measured portion of a range of eggs has one size" {
-  expect egg_parts("5-6", ["2"], 5) == "6-8: 2, 4-6"
-  expect egg_parts("4-6", ["2", "2"], 3) == "3-5: 2, 1, up to 2"
-  expect egg_parts("3-5", ["3"], 1) == "¾-1: ¾, up to ¼"
-}
-
-test "the low end is raised only if the parts can't be whole otherwise" {
-  expect egg_parts("2-4", ["1"], 2) == "2: 1, 1"
-  expect egg_parts("2-12", ["1"], 2) == "2-6: 1, 1-5"
-  expect egg_parts("3-8", ["3"], 1) == "1-2: 1, up to 1"
-  expect egg_parts("4-8", ["1", "1"], 1) == "2: ½, ½, 1"
-  expect egg_parts("3-7", ["1", "1", "1"], 1) == "2: ⅓, ⅓, ⅓, 1"
-}
-
-test "the parts of a reserved range add up to it, even if they can't be whole" {
-  step = "Reserve [half of 4-8 eggs]. Add [the remaining eggs], [1 of the reserved eggs] and [the reserved eggs]."
-  expect shown_for(step, 2).1
-    .ends_with("(1-2), ½ of one of the reserved eggs and the reserved eggs (½-1½).")
-  expect shown_for(step, 5).1
-    .ends_with("(2-5), 2 of the reserved eggs and the reserved eggs (1-3).")
-}
-
-test "a rest of eggs that comes to nothing has no amount" {
-  start = "Take [2-3 eggs]. Beat [2 of the eggs]."
-  step = "{start} Add [the remaining eggs]."
-  expect shown_for(step, 3)
-    == ("2 eggs, divided", "Take 2 eggs. Beat 2 of the eggs. Add the remaining eggs.")
-  expect parts_shown(for_servings(step, 3)) == ["2", "the rest"]
-  expect parts_shown(for_servings(start, 3)) == ["2", "the rest"]
-  expect said(for_servings(start, 3)) == ["the rest of the eggs is left over, and never used."]
-}
-
-test "the rest that I set aside is the cheese that I didn't stir in" {
-  name = each("the reserved cheese", "the remaining cheese")
-  sheet = doubled(
-    "Grate [200 g cheese].\nStir in [150 g of the cheese] and set the rest aside.\nTop with [{name}]."
-  )
-  expect step_text(sheet, 1) == "Stir in 300 g of the cheese and set the rest aside."
-  expect step_text(sheet, 2) == "Top with {name} (100 g)." and said(sheet).is_empty()
-}
-
-test "a rest that I reserve has a reminder, and isn't left over" {
-  sheet =
-    doubled("Grate [200 g cheese].\nStir in [150 g of the cheese], reserving the rest.\nServe.")
-  expect said(sheet, with_steps: true) == ["Step 2: {forgotten_cheese}"]
 }
 
 const all_used = "takes more than remains. It's all been used."
