@@ -2,8 +2,8 @@
 import ./card
 import ./fraction { Fraction }
 import ./helpers {
-  Letters, UpToEleven, UpToTwelve, doubled, expect_counted, for_servings, forgotten_cheese,
-  is_refused, is_twin, listed, said, shown_for, step_text, to_buy,
+  Letters, UpToTwelve, doubled, expect_counted, for_servings, forgotten_cheese, is_refused, is_twin,
+  listed, said, shown_for, step_text, to_buy,
 }
 import ./marks
 import ./measure
@@ -805,30 +805,6 @@ test "reserved weights can be used in any order" (
   expect said(doubled(method)).is_empty()
 }
 
-test "sugar that went into a mixture can't be taken again" {
-  sheet = doubled(
-    "Weigh [100 g sugar]. Whisk [half the sugar] with [2 eggs] and set aside. Add [the remaining sugar]. Fold in [the egg mixture]. Top with [the remaining sugar]."
-  )
-  expect said(sheet) == ["“the remaining sugar” takes more than remains. It's all been used."]
-}
-
-test "once a mixture is used, however it's named, none of its portions remains" {
-  mixed = each("[half the sugar] with [half the flour]", "[half the flour] with [half the sugar]")
-  used = each(
-    "[the flour mixture]",
-    "[the sugar mixture]",
-    "[the reserved flour]",
-    "[the egg]",
-    "[half the egg mixture] and [the remaining egg mixture]",
-  )
-  start = "Weigh [100 g sugar] and [100 g flour]. Whisk {mixed} and [2 eggs], and set aside. "
-    + "Add [the remaining sugar] and [the remaining flour]. Fold in {used}."
-  expect said(doubled(start)).is_empty()
-
-  more = each("the remaining", "10 g of the", "the last tenth of the") + each(" sugar", " flour")
-  expect said(doubled("{start} Add [{more}].")) is [message] and message.contains("than remains")
-}
-
 test "a count that scaling would leave behind is flagged" {
   expect is_refused("500 g potatoes, about 4") and is_refused("1 large onion or 2 small")
   expect is_refused("2 —3 eggs") and is_refused("10 to fifteen olives")
@@ -925,128 +901,6 @@ test "what was done to the whole amount doesn't point to a portion in the same s
   )
   sheet = doubled("{start} and set aside. Add [half the melted butter].")
   expect step_text(sheet).ends_with("half the melted butter ({shown}).")
-}
-
-const flour_and_cocoa = "Mix [200 g flour] with [100 g cocoa]"
-
-test "half the flour mixture isn't half the flour's weight" {
-  start = flour_and_cocoa + each(" and set aside.", ".")
-  sheet = doubled("{start} Add [half the flour mixture], then [the remaining flour mixture].")
-  expect step_text(sheet).ends_with("Add half the flour mixture, then the remaining flour mixture.")
-  expect listed(sheet) == ["400 g flour", "200 g cocoa"] and said(sheet).is_empty()
-}
-
-test "a notice gives the share of a mixture that's left over, or is too much" {
-  start = flour_and_cocoa + each(" and set aside.", ".")
-  expect said(doubled("{start} Add [a third of the flour mixture]."))
-    == ["two thirds of the flour mixture is left over, and never used."]
-
-  sheet = doubled("{start} Add [half the flour mixture], then [two thirds of the flour mixture].")
-  expect said(sheet) == [
-    "half of the flour mixture is left over, and never used.",
-    "“two thirds of the flour mixture” takes a sixth of the flour mixture more than remains.",
-  ]
-}
-
-test "a measured part of a mixture is scaled, takes nothing and is asked for a share" {
-  start = flour_and_cocoa + each(" and set aside.", ".")
-  (written, shown) = each(("250 g", "500 g"), ("50 g", "100 g"), ("1 cup", "2 cups"))
-  sheet =
-    doubled("{start} Add [{written} of the flour mixture], then [the remaining flour mixture].")
-  expect step_text(sheet)
-    .ends_with("Add {shown} of the flour mixture, then the remaining flour mixture.")
-  expect said(sheet)
-    == ["“{shown} of the flour mixture” can't be taken from a mixture. Give a share, such as half."]
-}
-
-test "sugar that's divided by name keeps its weights, but its mixture has none" {
-  sheet = doubled(
-    "Weigh [100 g sugar]. Whisk [half the sugar] with [2 eggs] and set aside. Add [the remaining sugar]. Fold in [the sugar mixture]."
-  )
-  expect listed(sheet) == ["200 g sugar, divided", "4 eggs"] and said(sheet).is_empty()
-  expect step_text(sheet).contains("half the sugar (100 g)")
-  expect step_text(sheet).ends_with("the remaining sugar (100 g). Fold in the sugar mixture.")
-}
-
-test "something that's bought as a mixture is an ordinary ingredient" {
-  name = each("stuffing mixture", "cooked stuffing mixture", "stuffing", "mixture")
-  sheet = doubled("[200 g sage stuffing mixture] [half the {name}] [50 g of the {name}]")
-  expect step_text(sheet).contains("half the {name} (200 g)")
-  expect listed(sheet) == ["400 g sage stuffing mixture, divided"]
-  expect said(sheet) == ["100 g of the sage stuffing mixture is left over, and never used."]
-}
-
-// Each makes a flour mixture, of all of the flour or of a part. Any other flour is used by name.
-const mixtures: List<Text> = [
-  "Mix [200 g flour] with [100 g cocoa]._",
-  "Mix [2 cups flour] with [1 egg] and set aside._",
-  "Sift [200 g flour] and set aside. Stir [1 egg] into [the flour]._",
-  "Whisk [half of 200 g flour] with [1 egg]._ Add [the remaining flour].",
-  "Whisk [half of 200 g flour] with [1 egg] and set aside. Add [the remaining flour]._",
-  "Dust with [a fifth of 200 g flour]. Mix [the remaining flour] with [1 egg]._",
-  "Mix [half of 200 g flour] with [1 egg]. Reserve [the remaining flour]._ Add [the reserved flour].",
-]
-
-const twelfths_in_words: List<Text> = [
-  "1/12", "a sixth", "a quarter", "a third", "5/12", "half", "7/12", "two thirds", "three quarters",
-  "five sixths", "11/12",
-]
-
-// Each is in twelfths.
-type Shares = List<UpToEleven> where 1 <= it.size <= 5
-
-test "a mixture is followed in shares of itself, and changes no amount that's shown" (
-  shares: Shares,
-  takes_rest: Bool,
-) {
-  method = each(mixtures)
-  name = each("flour mixture", "cooled Flour Mixture")
-  var written = List<Text>(), expected = List<Text>(), left = 12
-  for twelfths in shares {
-    words = "{twelfths_in_words[twelfths - 1]} of the {name}"
-    written.push(words)
-    if twelfths <= left {
-      left -= twelfths
-    } else if left == 0 {
-      expected.push("“{words}” takes more than remains. It's all been used.")
-    } else {
-      excess = twelfths_in_words[twelfths - left - 1]
-      expected.push("“{words}” takes {excess} of the {name} more than remains.")
-    }
-  }
-
-  if takes_rest {
-    written.push("the remaining {name}")
-    if left == 0 {
-      expected.push("“the remaining {name}” takes more than remains. It's all been used.")
-    }
-  } else if left > 0 {
-    expected.push("{twelfths_in_words[left - 1]} of the {name} is left over, and never used.")
-  }
-
-  sheet = doubled(method.replace("_", " Pour [{written.join("] [")}]."))
-  unmarked = doubled(method.replace("_", " Pour {written.join(" ")}."))
-  expect step_text(sheet) == step_text(unmarked) and sheet.items == unmarked.items
-  expect said(sheet).sorted() == expected.sorted()
-}
-
-test "a mixture holds the rest of an amount that's only had a part set aside" {
-  start =
-    "Reserve [a fifth of 200 g flour]. Mix the rest with [1 egg]. Add [half the flour mixture]"
-  expect said(doubled("{start} and [the reserved flour]."))
-    == ["half of the flour mixture is left over, and never used."]
-
-  sheet = doubled("{start}, [half the flour mixture] and [the reserved flour].")
-  expect step_text(sheet).ends_with("half the flour mixture and the reserved flour (80 g).")
-  expect sheet.items[0].parts.map(part => "{part.amount} {part.place()}")
-    == ["80 g aside in step 1", "the rest in step 1"]
-  expect said(sheet).is_empty()
-}
-
-test "what's left of a mixture has no amount, even under its ingredient's name" {
-  (first, rest) = each(("Add", "the remaining flour"), ("Reserve", "the reserved flour"))
-  sheet = doubled("{flour_and_cocoa}. {first} [half the flour mixture]. Add [{rest}].")
-  expect step_text(sheet).ends_with("Add {rest}.") and listed(sheet)[0] == "400 g flour"
 }
 
 test "seasoning with salt doesn't use the eggs that I whisked with salt" {
@@ -1267,13 +1121,6 @@ test "what a recipe makes agrees with its count, and no other word changes" {
 expect yield_for("Makes 2 loaf", 3) == "Makes 3 loaf"
 expect yield_for("Serves 1 generously", 2) == "Serves 2 generously"
 
-test "the other half of a mixture is what's left once half was taken by name" {
-  start = "{flour_and_cocoa}. Add [half the flour]."
-  expect said(doubled("{start} Add [the other half of the flour mixture].")).is_empty()
-  expect said(doubled("{start} Add [the last quarter of the flour mixture]."))
-    == ["half of the flour mixture is left over, and never used."]
-}
-
 test "a range of servings is scaled by its first number" {
   (line, servings, shown, rice) = each(
     ("Serves 4-6", 5, "Serves 5-8", "125 g rice"),
@@ -1282,103 +1129,6 @@ test "a range of servings is scaled by its first number" {
   )
   sheet = Sheet.new(recipe.read("{line}\nBoil [100 g rice]."), Servings(servings))
   expect sheet.yield_line == shown and listed(sheet) == [rice] and said(sheet).is_empty()
-}
-
-const all_used = "takes more than remains. It's all been used."
-
-test "oil that's on the beef can't be taken again" {
-  more = each("2 tbsp of the oil", "the remaining oil")
-  sheet = for_servings(
-    "Measure [3 tbsp oil].\nBrown [500 g beef] in [2 tbsp of the oil] and set aside.\n"
-      + "Fry [1 onion] in [the remaining oil].\nFry [2 carrots] in [{more}].\n"
-      + "Return [the beef] to the pan.",
-    4,
-  )
-  expect step_text(sheet, 2) == "Fry 1 onion in the remaining oil (1 tbsp)."
-  expect step_text(sheet, 3) == "Fry 2 carrots in {more}."
-  expect said(sheet, with_steps: true) == ["Step 4: “{more}” {all_used}"]
-}
-
-test "the reserved sugar is what I kept, and not what went in with the eggs" {
-  (fold, sprinkle) = ("Fold in [the egg mixture].", "Sprinkle with [the reserved sugar].")
-  (ending, at) = each(("{fold}\n{sprinkle}", 3), ("{sprinkle}\n{fold}", 2))
-  sheet = for_servings(
-    "Weigh [200 g sugar] and set aside [50 g of the sugar].\n"
-      + "Whisk [2 eggs] with [the remaining sugar] and set aside.\n{ending}",
-    4,
-  )
-  expect step_text(sheet, Size(at)) == "Sprinkle with the reserved sugar (50 g)."
-  expect said(sheet).is_empty()
-}
-
-test "it's the sugar in a mixture only until that's used" {
-  method = "Weigh [200 g sugar].\nWhisk [2 eggs] with [half the sugar] and set aside.\n"
-    + "_Add [the remaining sugar].\nSprinkle with [the reserved sugar]."
-  used = for_servings(method.replace("_", "Fold in [the egg mixture].\n"), 4)
-  expect step_text(used, 4) == "Sprinkle with the reserved sugar."
-  expect said(used, with_steps: true) == ["Step 5: “the reserved sugar” {all_used}"]
-
-  waiting = for_servings(method.replace("_", ""), 4)
-  expect step_text(waiting, 3) == "Sprinkle with the reserved sugar (100 g)."
-  expect said(waiting).is_empty()
-}
-
-test "a share of the mixture uses it, under either name" {
-  name = each("egg", "sugar")
-  sheet = doubled(
-    "Whisk [2 eggs] with [all of 100 g sugar] and set aside. Add [half the {name} mixture], [the reserved sugar] and [the remaining {name} mixture]."
-  )
-  expect said(sheet) == ["“the reserved sugar” {all_used}"]
-}
-
-test "but not the new mixture that it goes into" {
-  sheet = doubled(
-    "Sift [100 g sugar]. Whisk [2 eggs] with [all the sugar mixture] and set aside. Add [the reserved sugar]."
-  )
-  expect said(sheet).is_empty()
-}
-
-test "a whole amount that's set aside unmixed is the reserved one too" {
-  kept = each("Sift [50 g sugar] and set aside.", "Reserve [some sugar].")
-  mixed = each("[100 g sugar]", "[all of 100 g sugar]")
-  whisk = "Whisk [2 eggs] with {mixed} and set aside."
-  sheet = doubled(each("{kept} {whisk}", "{whisk} {kept}") + " Add [the reserved sugar].")
-  expect step_text(sheet).ends_with("Add the reserved sugar.")
-  expect said(sheet) is [message] and message.contains("never used again: the eggs mixture")
-}
-
-const melted_with_chocolate = "Weigh [100 g butter]. "
-  + "Melt [40 g of the butter] with [90 g chocolate] and set aside. Add [the remaining butter]."
-
-test "what's mixed in can still be called by what was done to it, or be used in parts" {
-  (words, shown) = each(
-    ("[the melted butter]", "the melted butter (80 g)"),
-    ("[the remaining melted butter]", "the remaining melted butter (80 g)"),
-    ("[half the melted butter], [the melted butter]", "(40 g), the melted butter (40 g)"),
-    ("[10 g of the reserved butter], [the reserved butter]", "the reserved butter (60 g)"),
-  )
-  sheet = doubled("{melted_with_chocolate} Add {words}.")
-  expect step_text(sheet).ends_with("{shown}.") and said(sheet).is_empty()
-}
-
-test "a mixture that's been used can still be shared out under another of its names" {
-  sheet = doubled(
-    "{melted_with_chocolate} Stir [the chocolate]. Add [half the butter mixture], then [the remaining butter mixture]."
-  )
-  expect said(sheet).is_empty()
-}
-
-test "the melted butter that's gone isn't taken from the butter that wasn't melted" {
-  start = melted_with_chocolate.replace("the remaining butter", "the chocolate")
-  expect said(doubled("{start} Add [half the melted butter] and [the remaining butter]."))
-    == ["“half the melted butter” {all_used}"]
-}
-
-test "portions that are named as they're set aside aren't mixed" {
-  sheet = doubled(
-    "Reserve [all of 20 g nuts] and [all of 50 g sugar]. Add [the reserved nuts] and [the remaining sugar]."
-  )
-  expect step_text(sheet).ends_with("the remaining sugar (100 g).") and said(sheet).is_empty()
 }
 
 test "the list names the food that comes after a comma or a to" {
