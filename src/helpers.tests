@@ -3,6 +3,8 @@
 import ./card
 import ./fraction { Fraction }
 import ./measure { Measure }
+import ./pantry { Pantry }
+import ./problems { Problem }
 import ./recipe { Servings }
 import ./sheet { Sheet }
 
@@ -86,4 +88,19 @@ pub fn shown_for(step: Str, servings: Servings) -> (Text, Text) {
   sheet = for_servings(step, servings)
   expect said(sheet).is_empty()
   (listed(sheet).join("; "), step_text(sheet))
+}
+
+pub fn followed(method: Str) -> Pantry { pantry.follow(recipe.read(method)) }
+
+pub fn problems_in(method: Str) -> List<Problem> {
+  followed(method).flags.map(flag => flag.problem)
+}
+
+// Returns the exact size of each portion of a batch, in its base unit.
+pub fn exact_portions(method: Str, batch: Size = 0) -> List<Fraction> {
+  found = followed(method).batches[batch]
+  List.filled_by(
+    found.takers.size,
+    at => found.division.share_of(at).times(found.total.first().amount),
+  )
 }

@@ -1,17 +1,4 @@
-import ./helpers { doubled, said, step_text }
-
-fn followed(method: Str) -> Pantry { follow(recipe.read(method)) }
-
-fn problems_in(method: Str) -> List<Problem> { followed(method).flags.map(flag => flag.problem) }
-
-// Returns the exact size of each portion of a batch, in its base unit.
-fn portions(method: Str, batch: Size = 0) -> List<Fraction> {
-  found = followed(method).batches[batch]
-  List.filled_by(
-    found.takers.size,
-    at => found.division.share_of(at).times(found.total.first().amount),
-  )
-}
+import ./helpers { doubled, exact_portions, followed, problems_in, said, step_text }
 
 test "ingredients are gathered once each, in the order of their first use" {
   pantry = followed("[2 eggs], [salt], [100 g flour], [an Egg] and [salt]")
@@ -25,26 +12,28 @@ test "ingredients are gathered once each, in the order of their first use" {
 
 test "shares, weights and what remains use up the total" {
   method = "[200 g caster sugar] [half the sugar] [40 g of the sugar] [a third of the remaining sugar] [the rest of the sugar]"
-  expect portions(method) == [Fraction.of(100), Fraction.of(40), Fraction.of(20), Fraction.of(40)]
+  expect exact_portions(method)
+    == [Fraction.of(100), Fraction.of(40), Fraction.of(20), Fraction.of(40)]
   expect problems_in(method).is_empty()
 }
 
 test "a mark can give the total and take the first portion" {
-  expect portions("[a third of 90 g flour] [the remaining flour]")
+  expect exact_portions("[a third of 90 g flour] [the remaining flour]")
     == [Fraction.of(30), Fraction.of(60)]
 }
 
 test "a portion comes from the latest amount of its ingredient" {
-  expect portions("[100 g butter] [50 g butter] [half the butter]", batch: 1) == [Fraction.of(25)]
+  expect exact_portions("[100 g butter] [50 g butter] [half the butter]", batch: 1)
+    == [Fraction.of(25)]
 }
 
 test "what remains is of the amount that was divided, even if another came since" {
   method = "[300 g flour] [half the flour] dust with [2 tbsp flour] [the remaining flour]"
-  expect portions(method) == [Fraction.of(150), Fraction.of(150)]
+  expect exact_portions(method) == [Fraction.of(150), Fraction.of(150)]
 }
 
 test "spoons can be taken from millilitres, but not from grams" {
-  expect portions("[300 ml milk] [2 tbsp of the milk]") == [Fraction.of(30)]
+  expect exact_portions("[300 ml milk] [2 tbsp of the milk]") == [Fraction.of(30)]
   expect problems_in("[300 g flour] [2 tbsp of the flour]") == [:wrong_unit(0)]
 }
 
@@ -52,7 +41,7 @@ test "taking more than remains is flagged, and takes nothing" {
   method = "[100 g sugar] [half the sugar] [50.01 g of the sugar] [the remaining sugar]"
   problem = Problem.too_much(0, Fraction.of(5001, 10000), Fraction.of(1, 2))
   expect followed(method).flags == [Flag { mark: 2, problem }]
-  expect portions(method) == [Fraction.of(50), Fraction.of(50)]
+  expect exact_portions(method) == [Fraction.of(50), Fraction.of(50)]
   expect problems_in("[1 cup milk] [all the milk] [the remaining milk]") == [:nothing_left]
 }
 
@@ -91,61 +80,9 @@ test "exactly the portions that overdraw are flagged" (takes: List<Twelfths>) {
   expect followed(method).batches[0].division.share_left() == Fraction.of(u64(left), 12)
 }
 
-test "what's set aside is flagged until it's used again" {
-  (start, later) = each(
-    ("Melt [100 g butter] and set aside.", "Add [the melted butter]."),
-    ("Melt [100 g butter] and set aside.", "Add [the butter]."),
-    ("Sift [100 g flour] and set aside.", "Add [half the flour], then [the remaining flour]."),
-    ("Mix [2 eggs] and [salt]. Set aside.", "Add [the egg mixture]."),
-    ("Set aside [half of 100 g sugar]. Add [the remaining sugar].", "Add [the reserved sugar]."),
-    ("Set aside [half of 100 g sugar]. Add [half the sugar].", "Add [the remaining sugar]."),
-    ("Set aside [half of 100 g sugar]. Add [half the sugar].", "Add [50 g of the sugar]."),
-    ("Whisk well, and set [the custard] aside.", "Pour on [the custard]."),
-    ("Drain, reserving [a cup of the pasta water].", "Add [the reserved water]."),
-  )
-  expect problems_in(start) is [:never_used(..)]
-  expect problems_in("{start}\n{later}").is_empty()
-}
-
-test "using another part of an ingredient doesn't use what was set aside" {
-  start = "Weigh [100 g sugar], and set aside [20 g of the sugar]. Beat in [the remaining sugar]"
-  later = each("until [the sugar] dissolves.", "and [10 g sugar].")
-  expect problems_in("{start} {later}") == [:never_used([1], false)]
-  expect problems_in("Melt [50 g butter] and set aside. Add [50 g butter].")
-    == [:never_used([0], false)]
-}
-
-test "what's set aside a second time has to be used a second time" {
-  expect problems_in("Melt [50 g butter] and set aside. Strain [the butter] and set aside.")
-    == [:never_used([1], false)]
-}
-
-test "a reserved portion can be divided, and overdrawn" {
-  method = "Weigh [100 g sugar]. Reserve [40 g of the sugar]. Add [the remaining sugar], and [a quarter of the reserved sugar]"
-  expect portions(method, batch: 1) == [Fraction.of(10)]
-  expect problems_in(method) == [:left_over(1)]
-  expect portions("{method} [the reserved sugar]", batch: 1) == [Fraction.of(10), Fraction.of(30)]
-  expect problems_in("{method} [31 g of the reserved sugar]")
-    .any(problem => problem is :too_much(1, _, _))
-}
-
 test "what's made along the way isn't bought" {
   pantry = followed("Boil [200 g spaghetti], reserving [100 ml of the pasta water].")
   expect pantry.ingredients.map(ingredient => ingredient.is_bought) == [true, false]
-}
-
-test "a reserved portion can't be used twice" {
-  start = "Reserve [half of 2 cups milk]. Add [the remaining milk] and [the reserved milk]."
-  expect problems_in("{start} Add [the reserved milk].") == [:nothing_left]
-}
-
-test "the reserved half is half of the total, and half the reserved sugar is half of that" {
-  start = "Weigh [100 g sugar]. Reserve [half the sugar]."
-  expect portions("{start} [the reserved half of the sugar]", batch: 1) == [Fraction.of(50)]
-  expect portions(
-    "{start} [half the reserved sugar] [the other half of the reserved sugar]",
-    batch: 1,
-  ) == [Fraction.of(25), Fraction.of(25)]
 }
 
 test "the remaining half is flagged if less than half remains" {

@@ -2,8 +2,8 @@
 import ./card
 import ./fraction { Fraction }
 import ./helpers {
-  Letters, UpToTwelve, doubled, expect_counted, for_servings, forgotten_cheese, is_refused, is_twin,
-  listed, said, shown_for, step_text, to_buy,
+  Letters, UpToTwelve, doubled, expect_counted, for_servings, is_refused, is_twin, listed, said,
+  shown_for, step_text, to_buy,
 }
 import ./marks
 import ./measure
@@ -288,31 +288,6 @@ test "a name with of in it is still listed" {
   sheet = doubled("[100 g hen of the woods] [fruits of the forest] [a bit of butter] [some salt]")
   expect to_buy(sheet) == "200 g hen of the woods; fruits of the forest; butter; salt"
   expect said(sheet).is_empty()
-}
-
-test "what I keep back is flagged until I use it" {
-  start =
-    "Grate [100 g cheese]. Keep [a quarter of the cheese] back. Stir in [the remaining cheese]."
-  expect said(doubled(start)) == [forgotten_cheese]
-
-  sheet = doubled("{start} Top with [the reserved cheese].")
-  expect said(sheet).is_empty() and step_text(sheet).ends_with("the reserved cheese (50 g).")
-}
-
-test "each way to set something aside gives one notice, which using it clears" {
-  verb = each("Keep", "Then hold", "Stir, keeping", "Stir well, holding about")
-  cue = each("back", "aside", "to one side")
-  mark = "[a quarter of the cheese]"
-  for words in [
-    "{mark} {cue}",
-    "{cue} {mark}",
-    "{mark} {cue} for later",
-    "{cue} {mark} for later",
-  ] {
-    start = "Grate [100 g cheese]. {verb} {words}, and stir in [the remaining cheese]."
-    expect said(doubled(start)) == [forgotten_cheese]
-    expect said(doubled("{start} Top with [the reserved cheese].")).is_empty()
-  }
 }
 
 const vocabulary: List<Text> = [
@@ -693,118 +668,6 @@ test "whatever follows a count, scaling changes the end of one word at most" (ch
   }
 }
 
-test "a portion that's set aside as its amount is weighed isn't used along with the rest" {
-  start = "Grate [100 g cheese], take out [a quarter of the cheese] and set aside."
-  rest = "Stir in [the remaining cheese] until [the cheese] melts."
-  expect said(doubled("{start} {rest}")) == [forgotten_cheese]
-  expect said(doubled("{start} {rest} Top with [the reserved cheese].")).is_empty()
-}
-
-test "the nuts that I chopped aren't the ones that I reserved" {
-  sheet = doubled(
-    "Weigh [100 g nuts]. Reserve [a fifth of the nuts]. Chop [the remaining nuts]. Stir in [the chopped nuts]."
-  )
-  expect step_text(sheet).ends_with("Stir in the chopped nuts.")
-  expect said(sheet) == ["set aside and never used again: the nuts. Use it as [the reserved nuts]."]
-}
-
-// Each is something that's done to some cheese, and what that cheese is then called.
-const treatments: List<(Text, Text)> = [
-  ("Melt _", "melted cheese"),
-  ("Finely chop _", "chopped cheese"),
-  ("Slice _", "sliced cheese"),
-  ("Fry _", "fried cheese"),
-  ("Put _ in a bowl, beat it well", "beaten cheese"),
-  ("Warm _", "warm cheese"),
-  ("Grill _. Leave to cool", "cooled grilled cheese"),
-  ("Stir _ into [2 eggs]", "cheese mixture"),
-  ("Mix _ with water", "cheese mixture"),
-]
-
-test "what was done to a part picks up a set-aside portion only if it was done to that portion" {
-  (action, name) = each(treatments)
-  (quarter, rest) = ("[a quarter of the cheese]", "[the remaining cheese]")
-  treated = doubled(
-    "Weigh [100 g cheese]. {action.replace("_", quarter)} and set aside. Add {rest}, then [the {name}]."
-  )
-  amount = if name == "cheese mixture" { "" } else { " (50 g)" }
-  expect step_text(treated).ends_with("the {name}{amount}.") and said(treated).is_empty()
-
-  for put_by in ["Reserve {quarter}.", "Measure out {quarter} and set aside."] {
-    plain = doubled("Weigh [100 g cheese]. {put_by} {action.replace("_", rest)}. Add [the {name}].")
-    expect step_text(plain).ends_with("the {name}.") and said(plain) == [forgotten_cheese]
-  }
-}
-
-test "half the melted butter is half of what I melted" {
-  sheet = doubled(
-    "Weigh [100 g butter]. Melt [40 g of the butter] and set aside. Add [half the melted butter]."
-  )
-  expect step_text(sheet).ends_with("half the melted butter (40 g).")
-}
-
-test "half the reserved sugar is half of what I set aside, though more was weighed since" {
-  sheet =
-    doubled("Sift [100 g sugar] and set aside. Add [40 g sugar] and [half the reserved sugar].")
-  expect step_text(sheet).ends_with("half the reserved sugar (100 g).")
-}
-
-test "two reserved weights can be used in the order that they were set aside" {
-  sheet = doubled(
-    "Weigh [50 g sugar]. Reserve [30 g of the sugar]. Reserve [20 g of the sugar]. Add [the reserved 30 g sugar], then [the reserved 20 g sugar]."
-  )
-  expect said(sheet).is_empty()
-}
-
-test "using all of the parsley in parts uses the parsley that I set aside" {
-  sheet = doubled(
-    "Chop [20 g parsley]. Set [the parsley] aside. Add [half the parsley], then [the remaining parsley]."
-  )
-  expect said(sheet).is_empty()
-}
-
-// Each melts 40 g of butter and sets it aside, and then uses any other butter.
-const melted_and_kept: List<Text> = [
-  "Melt [40 g butter] and set aside. _",
-  "Weigh [40 g butter]. Melt [the butter] and set aside. _",
-  "Weigh [100 g butter]. Melt [40 g of the butter] and set aside. Add [the remaining butter]. _",
-  "Weigh [100 g butter]. Melt [two fifths of the butter] and set aside. _ Add [the remaining butter].",
-]
-
-test "what was set aside is divided by itself, whatever other amounts there are" {
-  method = each(melted_and_kept)
-  (before, between) = (each("", "Add [7 g butter]. "), each("", "Add [9 g butter]. "))
-  name = each("reserved butter", "melted butter", "reserved melted butter")
-  (part, shown) = each(
-    ("a quarter of the {name}", "a quarter of the {name} (20 g)"),
-    ("10 g of the {name}", "20 g of the {name}"),
-  )
-  rest = each("the remaining {name}", "three quarters of the {name}")
-  uses = "{between}Add [{part}], then [{rest}]."
-  sheet = doubled(before + method.replace("_", uses))
-  expect step_text(sheet).contains("Add {shown}, then {rest} (60 g).") and said(sheet).is_empty()
-
-  overdrawn = doubled(before + method.replace("_", "{uses} Add [1 g of the {name}]."))
-  expect said(overdrawn) == ["“2 g of the {name}” takes more than remains. It's all been used."]
-}
-
-test "reserved weights can be used in any order" (
-  first: UpToTwelve,
-  second: UpToTwelve,
-  third: UpToTwelve,
-) {
-  weights = [Int(first), Int(second), Int(third)]
-  var method = "Weigh [{weights.sum()} g sugar]."
-  for grams in weights { method.add(" Reserve [{grams} g of the sugar].") }
-
-  which = each("the reserved", "the")
-  for at in each([0, 1, 2], [0, 2, 1], [1, 0, 2], [1, 2, 0], [2, 0, 1], [2, 1, 0]) {
-    method.add(" Add [{weights[at]} g of {which} sugar].")
-  }
-
-  expect said(doubled(method)).is_empty()
-}
-
 test "a count that scaling would leave behind is flagged" {
   expect is_refused("500 g potatoes, about 4") and is_refused("1 large onion or 2 small")
   expect is_refused("2 —3 eggs") and is_refused("10 to fifteen olives")
@@ -894,48 +757,10 @@ test "a quiche and two quiches are one item" {
   expect to_buy(for_servings("[2 quiches] [2 smoothies]", 2)) == "1 quiche; 1 smoothie"
 }
 
-test "what was done to the whole amount doesn't point to a portion in the same sentence" {
-  (start, shown) = each(
-    ("Melt [100 g butter], spoon [20 g of the butter] into a cup", "100 g"),
-    ("Weigh [100 g butter], melt [20 g of the butter] in a cup", "20 g"),
-  )
-  sheet = doubled("{start} and set aside. Add [half the melted butter].")
-  expect step_text(sheet).ends_with("half the melted butter ({shown}).")
-}
-
-test "seasoning with salt doesn't use the eggs that I whisked with salt" {
-  start = "Whisk [2 eggs] with [1 tsp salt] and set aside. Fry [1 onion] with [salt], and season with [salt]."
-  sheet = doubled(start)
-  expect said(sheet)
-    == ["set aside and never used again: the eggs mixture. Use it as [the reserved eggs mixture]."]
-  expect listed(sheet) == ["4 eggs", "2 tsp + extra salt", "2 onions"]
-  expect said(doubled("{start} Add [the eggs].")).is_empty()
-}
-
-test "no way to add more of an ingredient changes a reminder" {
-  start = each(
-    "Sift [100 g sugar] and set aside.",
-    "Toss [2 plums] with [sugar] and set aside.",
-    "Reserve [half of 100 g sugar]. Add [the remaining sugar].",
-    "Whisk [half of 100 g sugar] with [1 egg] and set aside. Add [the remaining sugar].",
-    "Melt [the sugar] and set aside.",
-  )
-  more = each("", "some ", "a little ", "20 g ", "another 20 g ", "all of 20 g ")
-  name = each("sugar", "Sugars, to taste", "melted sugar", "sugar mixture")
-  expect said(doubled(start)).size == 1
-  expect said(doubled("{start} Add [{more}{name}].")) == said(doubled(start))
-}
-
 test "bare names add one extra to a measured item, wherever they come" {
   (before, after) = (each(0..3), each(0..3))
   sheet = doubled("{"[salt] ".repeat(before)}[1 tsp salt]{" [salt]".repeat(after)} [the salt]")
   expect listed(sheet) == [if before + after == 0 { "2 tsp salt" } else { "2 tsp + extra salt" }]
-}
-
-test "a bare name that's set aside isn't the amount that was measured before" {
-  sheet =
-    doubled("Weigh [100 g sugar]. Toss [2 plums] with [sugar] and set aside. Add [all the sugar].")
-  expect said(sheet) is [message] and message.contains("never used again: the plums mixture")
 }
 
 test "peppers and pepper are two items" {
