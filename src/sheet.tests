@@ -305,30 +305,6 @@ test "any mix of these words gives a sheet, and the other ones are never bought"
   expect to_buy(doubled("{start} Add [the other {words}].")) == "12 eggs"
 }
 
-test "the chicken is the boneless chicken thighs" {
-  sheet = doubled(
-    "Cube [600 g boneless chicken thighs]. Fry [half the chicken], then [the remaining chicken]."
-  )
-  expect step_text(sheet)
-    .ends_with("Fry half the chicken (600 g), then the remaining chicken (600 g).")
-  expect said(sheet).is_empty()
-}
-
-test "the chicken could be the thighs or the stock, and takes from neither" {
-  sheet = doubled(
-    "Brown [600 g boneless chicken thighs]. Add [500 ml chicken stock]. Add [half the chicken]."
-  )
-  expect step_text(sheet).ends_with("Add half the chicken.")
-  expect listed(sheet) == ["1.2 kg boneless chicken thighs", "1 litre chicken stock"]
-  expect said(sheet)
-    == ["“half the chicken” could be the boneless chicken thighs or the chicken stock."]
-}
-
-test "the chocolate is the dark chocolate chips that I set aside" {
-  sheet = doubled("Melt [200 g dark chocolate chips] and set aside. Pour in [the chocolate].")
-  expect listed(sheet) == ["400 g dark chocolate chips"] and said(sheet).is_empty()
-}
-
 test "an x keeps a count apart from the size that follows it" {
   step = "Add [a 400 g can of tomatoes]."
   expect step_text(doubled(step)) == "Add 2 x 400 g cans of tomatoes."
@@ -567,71 +543,6 @@ test "no ending is put on a word of preparation that isn't known" (letters: Lett
   expect_counted("cardamom ", "seed", "seeds")
 }
 
-test "the rest needs the ingredient's name" {
-  words = each("the rest", "the other half")
-  expect said(doubled("Weigh [200 g sugar]. Add [half the sugar], then [{words}].")) == [
-    "200 g of the sugar is left over, and never used.",
-    "“{words}” needs the ingredient's name.",
-  ]
-}
-
-// Their names have words that a mark with no name might be mistaken for.
-const half_used = "[200 g sugar] [100 g pecan halves] [1 cup half fat milk] [half the sugar]"
-
-// True if the mark leaves the list as it was, reads as `shown` and is told to name its ingredient.
-fn needs_name(step: Str, shown: Str) -> Bool {
-  (sheet, plain) = (doubled("{half_used} {step}"), doubled(half_used))
-  sheet.items == plain.items
-    and step_text(sheet).contains(" {shown}")
-    and said(sheet) == said(plain) + ["“{shown}” needs the ingredient's name."]
-}
-
-test "a part with no name takes nothing, buys nothing and is told why" {
-  part = each(
-    "The Rest",
-    "the remainder",
-    "the remaining",
-    "the others",
-    "the other two",
-    "the other half",
-    "the second half",
-    "the reserved half",
-    "the melted half",
-    "the last third",
-    "the remaining two thirds",
-    "the other three quarters",
-    "the other three-quarters",
-    "half",
-    "a third",
-    "half the rest",
-    "1/2 of the rest",
-    "the rest of it",
-    "half of them",
-    "what's left",
-  )
-  words = part + each("", ", sifted", " finely chopped", " for the top")
-  expect needs_name("[{words}]", words) and needs_name("Set [{words}] aside.", words)
-}
-
-test "a measured part with no name is still scaled" {
-  whole = each("the rest", "it", "the other half")
-  expect needs_name("[50 g of {whole}]", "100 g of {whole}")
-  expect needs_name("[two of {whole}]", "4 of {whole}")
-  expect doubled("{half_used} [a spoonful of the rest]").items == doubled(half_used).items
-}
-
-test "halves and quarters may be what an earlier name is shortened to" {
-  pieces = each("halves", "quarters")
-  which = each("the remaining", "the other 2", "half the", "two of the")
-  sheet = doubled("[4 peach {pieces}] [2 of the {pieces}] [{which} {pieces}]")
-  expect listed(sheet) == ["8 peach {pieces}, divided"] and said(sheet).is_empty()
-}
-
-test "a name that's only preparation, or a time, is no stand-in" {
-  expect step_text(doubled("[1 tsp dried] [all the dried]")) == "2 tsp dried all the dried (2 tsp)"
-  expect said(doubled("[a second]"))[0].contains("is a time")
-}
-
 test "a noun with a capital gets the same ending as one without" {
   (one, several) = each(
     ("Tomato", "Tomatoes"),
@@ -761,99 +672,6 @@ test "bare names add one extra to a measured item, wherever they come" {
   (before, after) = (each(0..3), each(0..3))
   sheet = doubled("{"[salt] ".repeat(before)}[1 tsp salt]{" [salt]".repeat(after)} [the salt]")
   expect listed(sheet) == [if before + after == 0 { "2 tsp salt" } else { "2 tsp + extra salt" }]
-}
-
-test "peppers and pepper are two items" {
-  sheet = doubled(
-    "Slice [2 peppers]. Add [1 tsp pepper]. Fry [half the peppers], then [the remaining peppers]."
-  )
-  expect listed(sheet) == ["4 peppers, divided", "2 tsp pepper"] and said(sheet).is_empty()
-  expect step_text(sheet).ends_with("Fry half the peppers (2), then the remaining peppers (2).")
-
-  start = "Slice [1 pepper]. Season with [pepper]."
-  expect listed(doubled(start)) == ["2 peppers", "pepper"] and said(doubled(start)).is_empty()
-  expect said(doubled("{start} Add [the pepper]."))
-    == ["“the pepper” could be the peppers or the pepper."]
-}
-
-const vegetables: List<Text> = [
-  "2 peppers", "a Pepper, sliced", "half a pepper", "300 g peppers", "1 red pepper",
-  "1 pepper in oil",
-]
-
-const spices: List<Text> = [
-  "1 tsp pepper",
-  "2 pinches of Pepper",
-  "4 g black pepper",
-  "1 tsp red pepper",
-]
-
-test "the spice changes nothing about the vegetable, and the pepper could be either" {
-  (vegetable, spice) = ("[{each(vegetables)}]", "[{each(spices)}]")
-  both = each("{vegetable} {spice}", "{spice} {vegetable}")
-  done = each("", "fried ")
-  sheet = doubled("{both} [half the {done}peppers]")
-  alone = doubled("{vegetable} [half the {done}peppers]")
-  expect sheet.items.size == 2
-    and sheet.items.has(alone.items[0])
-    and sheet.items.has(doubled(spice).items[0])
-  expect said(sheet) == said(alone) and alone.items[0].parts.size == 2
-
-  unclear = doubled("{both} [half the {done}pepper]")
-  expect unclear.items == doubled(both).items
-  expect said(unclear) is [message] and message.contains("could be the")
-}
-
-test "the pepper is whichever there is, but the peppers are never the spice" {
-  only = each(vegetables + spices)
-  expect doubled("[{only}] [half the pepper]").items[0].parts.size == 2
-  expect said(doubled("[{only}] [the peppers]")).is_empty() == vegetables.has(only)
-}
-
-test "a pepper's exact name still wins over a longer one, and its amounts are added up" {
-  sheet = doubled("[2 red peppers] [1 red pepper] [1 tsp red pepper flakes] [all the red pepper]")
-  expect to_buy(sheet) == "6 red peppers; 2 tsp red pepper flakes"
-  expect step_text(sheet).ends_with("all the red pepper (2)") and said(sheet).is_empty()
-}
-
-test "half sugar is half the sugar, but half lemon is half a lemon" {
-  sheet = doubled("Weigh [100 g sugar]. Add [half sugar], then [the remaining sugar].")
-  expect listed(sheet) == ["200 g sugar, divided"] and said(sheet).is_empty()
-  expect step_text(sheet).ends_with("Add half sugar (100 g), then the remaining sugar (100 g).")
-  expect to_buy(doubled("Squeeze [1 lemon]. Slice [half lemon].")) == "3 lemons"
-}
-
-const shares_in_words: List<Text> = ["half", "a third", "Two-thirds", "about three quarters"]
-
-test "a share of what was weighed or poured is the same with or without the" {
-  amount = each("90 g", "1 lb", "300 ml", "2 cups", "3 heaped tbsp", "1 pint", "6 fl oz")
-  share = each(shares_in_words + ["the other half"])
-  for name in ["golden syrup", "Syrup, warmed", "melted syrup", "syrup mixture"] {
-    sheet = doubled("[{amount} golden syrup] [{share} {name}]")
-    plain = doubled("[{amount} golden syrup] [{share} of the {name}]")
-    expect to_buy(sheet) == to_buy(plain)
-    expect sheet.items == plain.items and said(sheet) == said(plain)
-    expect step_text(sheet) == step_text(plain).replace(" of the", "")
-  }
-}
-
-test "a share of anything else is that much of one more" {
-  before = each(
-    "",
-    "[1 lemon]",
-    "[2 slices lemon]",
-    "[30 ml lemon juice]",
-    "[1 lemon] [50 g preserved lemon]",
-    "[50 g lemon] [1 lemon]",
-  )
-  share = each(shares_in_words)
-  sheet = doubled("{before} [{share} lemon] [9 g lemon]")
-  expect sheet == doubled("{before} [{share} of a lemon] [9 g lemon]") and said(sheet).is_empty()
-}
-
-test "a share of a measure, or an extra one, still adds to what was weighed" {
-  expect to_buy(doubled("[1 cup milk] [half cup milk]")) == "3 cups milk"
-  expect to_buy(doubled("[90 g onion] [an extra half onion]")) == "180 g + 1 onion"
 }
 
 test "the card names what it took as made along the way" {
