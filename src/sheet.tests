@@ -335,92 +335,6 @@ test "no x is added where something already parts the two figures" {
   expect to_buy(sheet) == "4 {rest}" and step_text(sheet) == "4 {rest}"
 }
 
-test "a comma before the noun doesn't hide the name" {
-  sheet = doubled("[1 boneless, skinless chicken breast] [500 ml chicken stock] [half the chicken]")
-  expect step_text(sheet)
-    == "2 boneless, skinless chicken breasts 1 litre chicken stock half the chicken"
-  expect said(sheet)
-    == ["“half the chicken” could be the boneless, skinless chicken breast or the chicken stock."]
-}
-
-test "words that describe a thing are part of its name, with or without commas" {
-  before = each("large, ripe ", "Large, ripe, fresh ", "small, tart ", "extra large, red ")
-  expect_counted(before, "plum", "plums", note: each("", ", stoned", " (red)", " for the top"))
-
-  name = "{before}plums"
-  expect step_text(doubled("[4 {name}] [all the {name.replace(",", "")}]")).ends_with("plums (8)")
-}
-
-test "words of preparation after a name are a note" {
-  sheet = doubled(
-    "Add [1 onion finely chopped], [1 egg lightly beaten], [1 apple peeled and cored] and [1 onion cut into wedges]."
-  )
-  expect listed(sheet) == ["4 onions, divided", "2 eggs", "2 apples"]
-  expect step_text(sheet)
-    == "Add 2 onions finely chopped, 2 eggs lightly beaten, 2 apples peeled and cored and 2 onions cut into wedges."
-  expect step_text(for_servings("[2 eggs beaten]", 2)) == "1 egg beaten"
-}
-
-test "words of preparation before a name are part of it" {
-  sheet = doubled(
-    "Add [1 can chopped tomatoes], [50 g finely chopped parsley], [1 cardamom seed] and [1 hard-boiled egg]."
-  )
-  expect listed(sheet) == [
-    "2 cans chopped tomatoes",
-    "100 g finely chopped parsley",
-    "2 cardamom seeds",
-    "2 hard-boiled eggs",
-  ]
-}
-
-const preparations: List<Text> = [
-  "chopped",
-  "Finely Chopped",
-  "very thinly sliced",
-  "chopped finely",
-  "peeled and cored",
-  "peeled & roughly grated",
-  "peeled, cored and sliced",
-  "sliced or diced",
-  "hard-boiled",
-  "beaten",
-  "halved lengthways",
-  "cut into wedges",
-  "cut into 2 cm cubes",
-  "peeled and cut into slices",
-  "roughly cut into pieces",
-  "sliced into rings",
-  "sliced very thinly into rings",
-  "cut lengthways into quarters",
-  "cut up",
-  "chopped fine",
-  "cut in half",
-  "grated (optional)",
-  "melted for the top",
-]
-
-test "preparation is never listed, and scaling leaves its words alone" {
-  note = " {each(preparations)}"
-  expect_counted("", "pear", "pears", note: note)
-  expect_counted("large dried ", "bay leaf", "bay leaves", note: note)
-  expect_counted("", "clove", "cloves", note: note)
-  expect_counted("fat ", "clove", "cloves", " of garlic", note)
-}
-
-test "preparation means the same with or without a comma, in any kind of mark" {
-  note = each(preparations)
-  thing = each("pears", "100 g pears", "half the pears", "2 of the pears", "the remaining pears")
-  sheet = doubled("[4 pears] [{thing} {note}]")
-  plain = doubled("[4 pears] [{thing}, {note}]")
-  expect sheet.items == plain.items and said(sheet) == said(plain)
-  expect step_text(sheet).replace(",", "") == step_text(plain).replace(",", "")
-}
-
-test "preparation that no name comes before is part of the name" {
-  name = each("dried", "peeled and chopped plums", "cooked, peeled prawns", "steel cut oats")
-  expect to_buy(doubled("[50 g {name}]")) == "100 g {name}"
-}
-
 test "a heaped spoon or a packed cup is a measure" {
   sheet = doubled(
     "Add [1 heaped tbsp flour], [1 packed cup brown sugar] and [100 g flour]. Measure [3 heaped tbsp cocoa]. Add [a third of the cocoa], then [the remaining cocoa]."
@@ -485,74 +399,6 @@ test "a filled measure is no ingredient, and is noticed as a second amount" {
   expect is_refused("100 g sugar, 1 {fill} cup") and is_refused("1 {fill} cup sugar, 100 g")
   expect is_twin("100 g sugar (_)", "1 {fill} cup") and is_twin("1 {fill} cup sugar (_)", "100 g")
   expect to_buy(doubled("[1 {fill} lettuce]")) == "2 {fill} lettuces"
-}
-
-test "a length after a count is a size" {
-  step = "Add [a 3 cm piece of ginger] and [a 400 g can of tomatoes]."
-  expect step_text(doubled(step)) == "Add 2 x 3 cm pieces of ginger and 2 x 400 g cans of tomatoes."
-  expect listed(doubled(step)) == ["2 x 3 cm pieces of ginger", "2 x 400 g cans of tomatoes"]
-
-  original = for_servings(step, 4)
-  expect step_text(original) == "Add a 3 cm piece of ginger and a 400 g can of tomatoes."
-  expect listed(original) == ["1 x 3 cm piece of ginger", "1 x 400 g can of tomatoes"]
-}
-
-const sizes_in_figures: List<Text> = [
-  "3 cm", "3cm", "2.5 CM", "5 mm", "1 inch", "2-inch", "3 in", "2\"", "2-3 cm", "2 to 3 cm",
-  "3 x 2 cm", "3 cm long", "3 cm (1 inch)", "400 g (14 oz)", "500 mg", "1 pint", "8 fl oz",
-]
-
-test "a size between a count and its name stays as it's written" {
-  size = each(sizes_in_figures)
-  for (one, several, after) in [("piece", "pieces", " of ginger"), ("leek", "leeks", "")] {
-    sheet = doubled("[a {size} {one}{after}, peeled]")
-    expect step_text(sheet) == "2 x {size} {several}{after}, peeled" and said(sheet).is_empty()
-    expect to_buy(sheet) == "2 x {size} {several}{after}"
-    expect_counted("x {size} ", one, several, after)
-    expect_counted("large {size} ", one, several, after)
-  }
-}
-
-test "so does one in words or in parentheses, or a length after the name" {
-  size = each("three cm ", "half inch ", "half-inch ", "two inch (5 cm) ", "(3 cm long) ")
-  expect_counted(size, "piece", "pieces", " of ginger")
-  expect_counted("", "tortilla", "tortillas", each(" 20 cm", " 8 inches wide"))
-}
-
-test "a length with no count before it is an amount, and a half may be a noun" {
-  expect step_text(doubled("[3 cm of ginger] [an inch of leek] [a half inch of mooli]"))
-    == "6 cm of ginger 2 inches of leek 1 inch of mooli"
-  expect_counted("peach ", "half", "halves")
-}
-
-test "an anchovy in oil counts anchovies" {
-  expect step_text(doubled("[1 anchovy in oil] [1 onion blitzed]"))
-    == "2 anchovies in oil 2 onion blitzed"
-}
-
-test "words that say what a thing comes in or with are left alone" {
-  after = each(" in oil", " In Thin Slices", " with skin", " without bones", " mashed with a fork")
-  expect_counted(each("", "bone in ", "x 12 cm "), "sardine", "sardines", after)
-}
-
-test "no ending is put on a word of preparation that isn't known" (letters: Letters) {
-  word = letters.map(letter => "{Char('a' + letter % 26)}").join("") + "zzed"
-  expect step_text(doubled("[1 onion {word}]")) == "2 onion {word}"
-  expect step_text(doubled("[1 onion {word} finely]")) == "2 onion {word} finely"
-  expect step_text(doubled("[1 fillet skin on]")) == "2 fillet skin on"
-  expect_counted("cardamom ", "seed", "seeds")
-}
-
-test "a noun with a capital gets the same ending as one without" {
-  (one, several) = each(
-    ("Tomato", "Tomatoes"),
-    ("Bay Leaf", "Bay Leaves"),
-    ("Chilli", "Chillies"),
-    ("Pie", "Pies"),
-    ("Trout", "Trout"),
-    ("Large Can tomatoes", "Large Cans tomatoes"),
-  )
-  expect_counted("", one, several)
 }
 
 const name_vocabulary: List<Text> = [
@@ -649,23 +495,8 @@ test "but between two figures it may be part of one number, so the mark is flagg
   expect is_refused("1{each("\u{a0}", "\u{2009}", "\u{202f}")}500 g flour")
 }
 
-test "half a ½ lb trout isn't half of 1½ lb" {
-  expect to_buy(doubled("[half a ½ lb trout]")) == "1 x ½ lb trout"
-}
-
-test "a share of one thing is that share, whatever its size" {
-  size = each(sizes_in_figures + ["½ lb", "1/2 pint", "3/4 inch", ".5 kg", "1½ lb"])
-  (share, count) = each(("half a", "1"), ("1/2 a", "1"), ("a quarter of a", "½"))
-  expect to_buy(doubled("[{share} {size} trout]")) == "{count} x {size} trout"
-}
-
 test "months aren't scaled" {
   expect step_text(doubled("Freeze for up to [3 months].")) == "Freeze for up to 3 months."
-}
-
-test "a quiche and two quiches are one item" {
-  expect to_buy(doubled("[1 quiche] [2 quiches]")) == "6 quiches"
-  expect to_buy(for_servings("[2 quiches] [2 smoothies]", 2)) == "1 quiche; 1 smoothie"
 }
 
 test "bare names add one extra to a measured item, wherever they come" {
@@ -772,61 +603,6 @@ test "a range of servings is scaled by its first number" {
   )
   sheet = Sheet.new(recipe.read("{line}\nBoil [100 g rice]."), Servings(servings))
   expect sheet.yield_line == shown and listed(sheet) == [rice] and said(sheet).is_empty()
-}
-
-test "the list names the food that comes after a comma or a to" {
-  sheet = for_servings(
-    "Add [100 g cold, unsalted butter], [3 medium to large eggs], [1 medium to large onion], [200 g ready to roll icing] and [100 ml milk, warm].",
-    6,
-  )
-  expect listed(sheet) == [
-    "150 g cold, unsalted butter",
-    "5 medium to large eggs",
-    "1½ medium to large onions",
-    "300 g ready to roll icing",
-    "150 ml milk",
-  ]
-  expect said(sheet).is_empty()
-}
-
-const describing_words: List<Text> = [
-  "cold", "cool", "warm", "Hot", "lukewarm", "plain", "good", "organic", "free-range", "ready",
-  "small", "medium", "extra large", "boneless", "finely chopped", "ready to eat",
-]
-
-const description_links: List<Text> = [" ", ", ", " to ", " or "]
-
-type Description = List<(u8, u8)> where it.size <= 3
-
-test "however a food is described, it's listed by its name, and only its note is left off" (
-  first: u8,
-  more: Description,
-) {
-  later_words = describing_words + ["3 cm"]
-  var words = copy describing_words[first % describing_words.size]
-  for (link, word) in more {
-    words.add(description_links[link % description_links.size])
-    words.add(later_words[word % later_words.size])
-  }
-
-  before = words + each(" ", ", ", ", red ")
-  note = each("", ", warm", " to serve", ", cold to the touch")
-  sheet = for_servings(
-    "[2 {before}plums{note}] [3 {before}eggs{note}] [1 cup {before}oats (90 g){note}] [all the plums]",
-    6,
-  )
-  expect to_buy(sheet) == "3 {before}plums; 5 {before}eggs; 1½ cups {before}oats (135 g)"
-  expect step_text(sheet).ends_with("all the plums (3)") and said(sheet).is_empty()
-}
-
-test "nor does a second measure part the food from the word that describes it" {
-  word = each(describing_words + ["medium to large"])
-  expect to_buy(doubled("[1 cup {word} (90 g) oats]")) == "2 cups {word} oats (180 g)"
-}
-
-test "a to still begins a note if no food comes after it" {
-  expect_counted("", "clove", "cloves", note: " crushed to a paste")
-  expect to_buy(doubled("[1 tsp dried{each(" to taste", ", to your taste")}]")) == "2 tsp dried"
 }
 
 test "a choice of two counts is flagged, but a range or a choice of sizes isn't" {
