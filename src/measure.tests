@@ -1,3 +1,5 @@
+import ./helpers { UpToTwelve, doubled, said, step_text, to_buy }
+
 type Small = u8 where it > 0
 
 // Reads a measure, multiplies it and writes it again.
@@ -49,3 +51,46 @@ test "a fraction of something else isn't added to the unit before it" {
 }
 
 expect write_share(Fraction.of(1)) == "all" and write_share(Fraction.of(2)) == "2 lots"
+
+test "a number and a half is one amount" {
+  sheet = doubled("Add [1 and 1/2 cups milk] and [a cup and a half of cream].")
+  expect to_buy(sheet) == "3 cups milk; 3 cups cream"
+  expect step_text(sheet) == "Add 3 cups milk and 3 cups of cream."
+  expect said(sheet).is_empty()
+}
+
+test "a whole number and a fraction come to their sum, however they're worded" (whole: UpToTwelve) {
+  (part, figures) = each(
+    ("1/2", "1/2"),
+    ("¾", "3/4"),
+    ("a half", "1/2"),
+    ("a quarter", "1/4"),
+    ("two thirds", "2/3"),
+    ("three-quarters", "3/4"),
+  )
+  unit = each("cups", "lb", "pints")
+  words = each("{whole} and {part} {unit}", "{whole} {unit} and {part}")
+  sheet = doubled("[{words} of milk]")
+  plain = doubled("[{whole} {figures} {unit} of milk]")
+  expect (to_buy(sheet), step_text(sheet)) == (to_buy(plain), step_text(plain))
+  expect said(sheet).is_empty()
+}
+
+test "an amount in two units is still one amount" {
+  sheet = doubled("[1 lb 2 oz beef] [1 cup plus 2 tbsp milk]")
+  expect to_buy(sheet) == "2¼ lb beef; 2¼ cups milk" and said(sheet).is_empty()
+}
+
+test "each fraction that has a character of its own is scaled" {
+  (glyph, figures) = each(
+    ("⅕", "1/5"),
+    ("⅖", "2/5"),
+    ("⅗", "3/5"),
+    ("⅘", "4/5"),
+    ("⅐", "1/7"),
+    ("⅑", "1/9"),
+    ("⅒", "1/10"),
+  )
+  whole = each("", "1 ")
+  expect doubled("[{whole}{glyph} kg flour]") == doubled("[{whole}{figures} kg flour]")
+}

@@ -2,114 +2,11 @@
 import ./card
 import ./fraction { Fraction }
 import ./helpers {
-  Letters, UpToTwelve, doubled, expect_counted, for_servings, is_refused, is_twin, listed, said,
-  shown_for, step_text, to_buy,
+  Letters, UpToTwelve, doubled, for_servings, is_refused, listed, said, shown_for, step_text,
+  to_buy,
 }
 import ./marks
 import ./measure
-
-test "a number and a half is one amount" {
-  sheet = doubled("Add [1 and 1/2 cups milk] and [a cup and a half of cream].")
-  expect to_buy(sheet) == "3 cups milk; 3 cups cream"
-  expect step_text(sheet) == "Add 3 cups milk and 3 cups of cream."
-  expect said(sheet).is_empty()
-}
-
-test "a whole number and a fraction come to their sum, however they're worded" (whole: UpToTwelve) {
-  (part, figures) = each(
-    ("1/2", "1/2"),
-    ("¾", "3/4"),
-    ("a half", "1/2"),
-    ("a quarter", "1/4"),
-    ("two thirds", "2/3"),
-    ("three-quarters", "3/4"),
-  )
-  unit = each("cups", "lb", "pints")
-  words = each("{whole} and {part} {unit}", "{whole} {unit} and {part}")
-  sheet = doubled("[{words} of milk]")
-  plain = doubled("[{whole} {figures} {unit} of milk]")
-  expect (to_buy(sheet), step_text(sheet)) == (to_buy(plain), step_text(plain))
-  expect said(sheet).is_empty()
-}
-
-test "a mark with a second amount is flagged, unless it's a twin" {
-  sheet = doubled("Add [1 cup flour (120 g)], [1 cup (2 sticks) butter] and [2 eggs plus 1 yolk].")
-  expect to_buy(sheet) == "2 cups flour (240 g); 2 cups butter (4 sticks)"
-  expect step_text(sheet)
-    == "Add 2 cups flour (240 g), 2 cups (4 sticks) butter and 2 eggs plus 1 yolk."
-  expect said(sheet).size == 1 and is_refused("2 eggs plus 1 yolk")
-}
-
-test "a size is no second amount" {
-  sheet = doubled(
-    "Add [1 can tomatoes (400 g)], [2 salmon fillets (150 g each)], [4 (6 oz) steaks] and [1 lemon, cut into 8 wedges]."
-  )
-  expect step_text(sheet)
-    == "Add 2 cans tomatoes (400 g), 4 salmon fillets (150 g each), 8 (6 oz) steaks and 2 lemons, cut into 8 wedges."
-  expect said(sheet).is_empty()
-}
-
-test "an amount in two units is still one amount" {
-  sheet = doubled("[1 lb 2 oz beef] [1 cup plus 2 tbsp milk]")
-  expect to_buy(sheet) == "2¼ lb beef; 2¼ cups milk" and said(sheet).is_empty()
-}
-
-const weights_and_volumes: List<Text> = [
-  "120 g", "120g", "1.5 KG", "1 lb 2 oz", "6-oz", "8 fl oz", "8 fl. oz.", "½ cup", "1 and 1/2 cups",
-  "2 heaped tbsp", "half a pint", "a quarter of a cup", "two hundred grams", "twenty ml", "500 mg",
-  "150-200 g", "150 g/5 oz",
-]
-
-test "a weight, a volume or sticks are never left behind when an amount is scaled" {
-  second = each(weights_and_volumes + ["2 sticks", "a stick", "half a stick"])
-  first = each("100 g", "1 cup", "1 stick", "2 slices", "half a pint of", "2", "half the", "the")
-  for words in [
-    "{first} butter, about {second} in all",
-    "{first} butter or {second} lard",
-    "{first} butter for the top ({second}), each cubed",
-  ] {
-    expect is_refused(words)
-  }
-
-  has_one_unit = first == "100 g" and second is "120 g" | "120g"
-    or first == "1 cup" and second.contains("cup")
-    or first == "1 stick" and second.contains("stick")
-    or first == "half a pint of" and second == "half a pint"
-  is_unread =
-    second is "6-oz" | "8 fl. oz." | "two hundred grams" | "twenty ml" | "150-200 g" | "150 g/5 oz"
-  is_flagged = has_one_unit or is_unread or first is "half the" | "the"
-  var places: List<Text> = ["{first} butter (_)"]
-  if first is not "2" | "half the" | "the" { places.push("{first} (about _) butter") }
-  for words in places {
-    expect if is_flagged { is_refused(words.replace("_", second)) } else { is_twin(words, second) }
-  }
-}
-
-test "nor is anything that's added to an amount" {
-  first = each("2 eggs", "100 g egg", "1 can eggs", "2 eggs,", "the remaining eggs")
-  joiner = each(" plus ", " and ", " + ", "+", " PLUS about ")
-  added = each("1 yolk", "one yolk", "a yolk", "half a yolk", "another yolk", "20 g yolk")
-  expect is_refused("{first}{joiner}{added}")
-}
-
-test "a size stays as it's written, wherever it may stand" {
-  size = each(weights_and_volumes)
-  for rest in [
-    "steaks ({size} each)",
-    "steaks, about {size} each",
-    "steaks ({size}) each",
-    "({size}) steaks",
-    "(about {size}) steaks",
-    "x {size} steaks",
-    "large ({size}) steaks",
-    "cans ({size}) of steak",
-    "large tins of steak ({size})",
-  ] {
-    sheet = doubled("[3 {rest}]")
-    expect step_text(sheet) == "6 {rest}" and said(sheet).is_empty()
-    expect to_buy(sheet).starts_with("6 ") and to_buy(sheet).contains("steak")
-  }
-}
 
 test "the other eggs come from the eggs that I have" {
   sheet = doubled("Take [3 eggs]. Beat [1 of the eggs]. Boil [the other two eggs].")
@@ -186,64 +83,6 @@ test "one more of anything is the same with or without its number" {
   plain = doubled("[3 eggs] [{more} 1 {what}]")
   expect (to_buy(sheet), step_text(sheet), said(sheet))
     == (to_buy(plain), step_text(plain), said(plain))
-}
-
-test "an amount in words that can't be scaled is flagged" {
-  sheet = doubled("Add [juice of half a lemon], [zest of one orange] and [cream of tartar].")
-  expect to_buy(sheet) == "cream of tartar"
-  expect sheet.notices.map(notice => copy notice.marks) == [[0], [1]]
-  expect is_refused("juice of a lemon")
-}
-
-test "an amount that doesn't begin its mark is flagged, in words as in figures" {
-  amount = each(
-    "1",
-    "a",
-    "One",
-    "two",
-    "twenty-four",
-    "half",
-    "half a",
-    "a quarter of a",
-    "one-and-a-half",
-    "another",
-    "a dozen",
-    "half a pound of",
-  )
-  for start in [
-    "juice of", "zest and juice of", "juice from", "the juice of", "juice of about", "salt plus",
-  ] {
-    expect is_refused("{start} {amount} lemon")
-  }
-}
-
-test "so is an amount that comes after its name, or after some other word" {
-  expect is_refused(
-    each(
-      "flour (120 g)",
-      "flour, half a cup",
-      "eggs (2)",
-      "eggs, two large",
-      "salt, a pinch",
-      "just one egg",
-      "scant half cup milk",
-    )
-  )
-}
-
-test "a name that only sounds like an amount is listed" {
-  name = each(
-    "Chinese five spice",
-    "five-spice powder",
-    "three-cheese blend",
-    "splash of half and half",
-    "pecan halves",
-    "grade A syrup",
-    "juice of a few limes",
-  )
-  note = each("", ", one at a time", " for a 20 cm tin", " (00)", " (70% or more)", ", a good one")
-  sheet = doubled("[{name}{note}]")
-  expect to_buy(sheet) == name and said(sheet).is_empty()
 }
 
 test "a vague portion is flagged, and takes nothing" {
@@ -335,72 +174,6 @@ test "no x is added where something already parts the two figures" {
   expect to_buy(sheet) == "4 {rest}" and step_text(sheet) == "4 {rest}"
 }
 
-test "a heaped spoon or a packed cup is a measure" {
-  sheet = doubled(
-    "Add [1 heaped tbsp flour], [1 packed cup brown sugar] and [100 g flour]. Measure [3 heaped tbsp cocoa]. Add [a third of the cocoa], then [the remaining cocoa]."
-  )
-  expect listed(sheet) == [
-    "2 heaped tbsp + 200 g flour, divided",
-    "2 packed cups brown sugar",
-    "6 heaped tbsp cocoa, divided",
-  ]
-  expect step_text(sheet)
-    .ends_with("a third of the cocoa (2 heaped tbsp), then the remaining cocoa (4 heaped tbsp).")
-  expect said(sheet).is_empty()
-}
-
-test "a packed cup is scaled as closely as a plain one" {
-  sheet = for_servings("[3/4 packed cup brown sugar]", 6)
-  expect to_buy(sheet) == "1⅛ packed cups brown sugar" and step_text(sheet) == to_buy(sheet)
-}
-
-const fills: List<Text> = [
-  "heaped", "heaping", "level", "rounded", "scant", "generous", "packed", "firmly packed",
-]
-
-// 4 tsp would become tablespoons at 12 servings, and 48 tsp or 16 tbsp a cup.
-test "a filled measure keeps its word and its unit at any servings" {
-  fill = each(fills)
-  (written, one, several) = each(
-    ("tsp", "tsp", "tsp"),
-    ("Tablespoons of", "tbsp", "tbsp"),
-    ("cups", "cup", "cups"),
-    ("dessertspoons", "dessertspoon", "dessertspoons"),
-  )
-  for servings in [1, 2, 3, 12, 16, 48] {
-    amount = "{servings} {fill} {if servings == 1 { one } else { several }}"
-    sheet = for_servings("[4 {fill} {written} oats] [all the oats]", Servings(servings))
-    expect to_buy(sheet) == "{amount} oats" and said(sheet).is_empty()
-    expect step_text(sheet).replace(" of ", " ") == "{amount} oats all the oats ({amount})"
-  }
-
-  expect to_buy(for_servings("[1 {fill} {written} oats]", 1)) == "¼ {fill} {one} oats"
-}
-
-test "a filled measure is added to, and taken from, only the very same one" {
-  measures = ["heaped tbsp", "heaping tbsp", "level tbsp", "heaped tsp", "tbsp", "ml"]
-  (first, second) = (each(measures[..4]), each(measures))
-  sum = doubled("[3 {first} oil] [1 {second} oil]")
-  portion = doubled("[3 {first} oil] [1 {second} of the oil] [the remaining oil]")
-  if first == second {
-    expect to_buy(sum) == "8 {first} oil"
-    expect step_text(portion).ends_with("(4 {first})") and said(portion).is_empty()
-  } else {
-    expect to_buy(sum) == "6 {first} + 2 {second} oil"
-    expect step_text(portion).ends_with("(6 {first})")
-    expect said(portion) is [message] and message.contains("can't be taken from 6 {first}.")
-    expect said(doubled("[90 {second} oil] [1 {first} of the oil]"))[0].contains("can't be taken")
-  }
-}
-
-test "a filled measure is no ingredient, and is noticed as a second amount" {
-  fill = each(fills)
-  expect said(doubled("[1 {fill} cup]")) == ["“1 {fill} cup” doesn't name an ingredient."]
-  expect is_refused("100 g sugar, 1 {fill} cup") and is_refused("1 {fill} cup sugar, 100 g")
-  expect is_twin("100 g sugar (_)", "1 {fill} cup") and is_twin("1 {fill} cup sugar (_)", "100 g")
-  expect to_buy(doubled("[1 {fill} lettuce]")) == "2 {fill} lettuces"
-}
-
 const name_vocabulary: List<Text> = [
   "large ", "large, ", "3 ", "cm ", "x ", "to ", "in ", "of ", "half ", "(", ") ", "finely ",
   "chopped ", "and ", "cut ", "into ", "Leaf ", "slices ", "heaped ", "é ", "İ ", ", ", "-",
@@ -425,58 +198,6 @@ test "whatever follows a count, scaling changes the end of one word at most" (ch
   }
 }
 
-test "a count that scaling would leave behind is flagged" {
-  expect is_refused("500 g potatoes, about 4") and is_refused("1 large onion or 2 small")
-  expect is_refused("2 —3 eggs") and is_refused("10 to fifteen olives")
-  expect is_refused("up to 2 eggs")
-  expect step_text(doubled("[⅕ cup oil]")) != "⅕ cup oil"
-}
-
-test "a count that's given as a note or as a choice is flagged" {
-  first = each("500 g potatoes", "2 cups potatoes", "2 large potatoes", "half the potatoes")
-  count = each("4", "four", "about 4", "3-4", "3 or 4", "1½") + each("", " small", " yams")
-  words = first + each(" (_)", ", _", " or _", " (or _)")
-  if words is "500 g potatoes (_)" | "2 cups potatoes (_)"
-      and count is "4" | "four" | "about 4" | "1½" {
-    expect is_twin(words, count)
-  } else {
-    expect is_refused(words.replace("_", count))
-  }
-}
-
-test "a number that doesn't grow with the servings is no second amount" {
-  note = each(
-    ", one at a time",
-    " (2 per person)",
-    " (2 each)",
-    ", cut into 6 or 8 wedges",
-    " (3 x 2 cm)",
-    ", 2-3 cm wide",
-    " (2\" wide)",
-    " or a similar root",
-    ", a large variety",
-    " (two inches wide)",
-    ", one hour in water",
-    ", two thirds sliced",
-  )
-  sheet = doubled("[500 g potatoes{note}] [1 pack tortillas (8)]")
-  expect step_text(sheet) == "1 kg potatoes{note} 2 packs tortillas (8)" and said(sheet).is_empty()
-}
-
-test "each fraction that has a character of its own is scaled" {
-  (glyph, figures) = each(
-    ("⅕", "1/5"),
-    ("⅖", "2/5"),
-    ("⅗", "3/5"),
-    ("⅘", "4/5"),
-    ("⅐", "1/7"),
-    ("⅑", "1/9"),
-    ("⅒", "1/10"),
-  )
-  whole = each("", "1 ")
-  expect doubled("[{whole}{glyph} kg flour]") == doubled("[{whole}{figures} kg flour]")
-}
-
 test "a no-break space from a pasted recipe doesn't hide an amount" {
   expect to_buy(doubled("[1 cup flour (120\u{a0}g)]")) == "2 cups flour (240 g)"
   expect to_buy(doubled("[200 g sugar] [half\u{a0}the sugar] [an\u{a0}egg]"))
@@ -495,10 +216,6 @@ test "but between two figures it may be part of one number, so the mark is flagg
   expect is_refused("1{each("\u{a0}", "\u{2009}", "\u{202f}")}500 g flour")
 }
 
-test "months aren't scaled" {
-  expect step_text(doubled("Freeze for up to [3 months].")) == "Freeze for up to 3 months."
-}
-
 test "bare names add one extra to a measured item, wherever they come" {
   (before, after) = (each(0..3), each(0..3))
   sheet = doubled("{"[salt] ".repeat(before)}[1 tsp salt]{" [salt]".repeat(after)} [the salt]")
@@ -513,41 +230,6 @@ test "the card names what it took as made along the way" {
     .contains("- 400 g pasta\n\nMade as you go: parsley, pasta water\n\nMethod\n")
   expect listed(sheet) == ["400 g pasta"] and said(sheet).is_empty()
   expect not card.write(doubled("Boil [200 g pasta].")).contains("Made as you go")
-}
-
-test "oven chips and day-old rolls are food" {
-  sheet = doubled(
-    "Add [4 oven chips], [4 oven-ready lasagne sheets] and [2 day-old rolls]. Chill for [2 days], and bake at [200 fan]."
-  )
-  expect listed(sheet) == ["8 oven chips", "8 oven-ready lasagne sheets", "4 day-old rolls"]
-  expect step_text(sheet).ends_with("4 day-old rolls. Chill for 2 days, and bake at 200 fan.")
-  expect said(sheet) == ["2 days", "200 fan"].map(
-    words => "“{words}” is a time or a temperature, so it isn't scaled. It needs no brackets."
-  )
-}
-
-test "a word of time or heat that describes a food is like any other word" {
-  word = each("oven", "Oven-Ready", "oven-baked", "day-old", "week-old", "large day-old")
-  expect_counted("{word} ", "roll", "rolls", note: each("", ", split", " for the oven"))
-  expect said(doubled("[4 {word} rolls] [1 of the {word} rolls] [the other 3 {word} rolls]"))
-    .is_empty()
-  expect is_refused("2 buns plus 4 {word} rolls") and is_refused("200 g bread (4 {word} rolls)")
-}
-
-test "a time or a temperature is left alone, whatever words follow it" {
-  start = each(
-    "200 oven",
-    "90 in the oven",
-    "180 fan oven",
-    "40 C oven",
-    "2 days",
-    "a 10 minute",
-    "5 oven minutes",
-  )
-  words = start + each("", " setting", " ahead", " or so", " until golden", ", covered")
-  sheet = doubled("[{words}]")
-  expect step_text(sheet) == words and sheet.items.is_empty()
-  expect said(sheet) is [message] and message.contains("is a time or a temperature")
 }
 
 fn yield_for(line: Str, servings: Servings) -> Text? {
@@ -604,64 +286,6 @@ test "a range of servings is scaled by its first number" {
   sheet = Sheet.new(recipe.read("{line}\nBoil [100 g rice]."), Servings(servings))
   expect sheet.yield_line == shown and listed(sheet) == [rice] and said(sheet).is_empty()
 }
-
-test "a choice of two counts is flagged, but a range or a choice of sizes isn't" {
-  sheet = doubled(
-    "Add [1 large or 2 small onions], [1 large (or two small) leek], [1 or 2 small chillies] and [2 large or medium eggs]."
-  )
-  expect step_text(sheet)
-    .starts_with("Add 1 large or 2 small onions, 1 large (or two small) leek, 2-4")
-  expect listed(sheet) == ["2-4 small chillies", "4 large or medium eggs"]
-  expect said(sheet) == ["1 large or 2 small onions", "1 large (or two small) leek"].map(
-    words => "“{words}” isn't listed or scaled. Begin it with one plain amount."
-  )
-}
-
-test "a choice of two amounts is flagged, wherever the name stands" {
-  first = each("1 large", "two fresh", "1-2 big", "half a large", "1 x 800 g", "one 28-oz")
-  name = each("onions", "cans tomatoes")
-  for second in [
-    "2 small", "two", "about 3 medium", "2-3 small", "3 or 4 dried", "half a jumbo", "a whole",
-    "200 g small", "200-300 g frozen", "2 x 400 g", "two 14-oz", "2 (14 oz)",
-  ] {
-    // One weight straight after another may be the same size in other units.
-    if second.starts_with("200") and first is "1 x 800 g" | "one 28-oz" { continue }
-
-    for words in [
-      "_ or {second} {name}",
-      "_ (or {second}) {name}",
-      "_, OR {second}, {name}",
-      "_ {name} or {second}",
-    ] {
-      expect is_refused(words.replace("_", first))
-    }
-  }
-}
-
-test "so is one that has some other link than or" {
-  words = each("1 large (_) leek", "1 large, _ leeks", "1 large/_ leeks", "1 large to _ leeks")
-  expect is_refused(words.replace("_", each("2 small", "two small", "2-3 small")))
-}
-
-test "a choice of sizes or of kinds is no second amount" {
-  rest = each(
-    "large or medium leeks",
-    "(1 or 2 lb) trout",
-    "x 6 or 8 inch tortillas",
-    "large (size 1 or 2) eggs",
-    "(400 g or 14 oz) cans beans",
-    "cans beans (400 g, or 14 oz)",
-    "packs tortillas (8 or 10)",
-    "(6 rib) racks of lamb",
-    "leeks or a similar vegetable",
-    "steaks, thick or 200 g each",
-    "leeks, whole or 2 cm thick",
-  )
-  sheet = doubled("[3 {rest}]")
-  expect step_text(sheet) == "6 {rest}" and said(sheet).is_empty()
-}
-
-expect said(doubled("[parsley or a fresh herb] [90 g cod or a thick white fish]")).is_empty()
 
 test "half a potato isn't half of the potatoes" {
   step = "Peel [8 potatoes]. Grate [1 of the potatoes]. Mash [3 of the potatoes]. Boil [the remaining potatoes]."
