@@ -1,4 +1,4 @@
-import ./helpers { UpTo255 }
+import ./helpers { UpTo255, doubled, listed, said }
 import ./recipe
 
 const crumble = """
@@ -137,4 +137,13 @@ test "whatever is marked is named above the method, or has a notice of a mistake
       expect card.cut_text("Method\n").0.contains(foods[food % foods.size])
     }
   }
+}
+
+test "the card names what it took as made along the way" {
+  sheet = doubled(
+    "Chop [the parsley] and set aside. Boil [200 g pasta]. Reserve [100 ml of the pasta water]. Add [the reserved pasta water] and [the parsley]."
+  )
+  expect write(sheet).contains("- 400 g pasta\n\nMade as you go: parsley, pasta water\n\nMethod\n")
+  expect listed(sheet) == ["400 g pasta"] and said(sheet).is_empty()
+  expect not write(doubled("Boil [200 g pasta].")).contains("Made as you go")
 }

@@ -2,10 +2,12 @@
 // and the checks and wordings that several subjects use.
 import ./card
 import ./fraction { Fraction }
+import ./marks
 import ./measure { Measure }
 import ./pantry { Pantry }
 import ./problems { Problem }
 import ./recipe { Servings }
+import ./rewriting
 import ./sheet { Sheet }
 
 pub type UpToEleven = u8 where 1 <= it <= 11
@@ -103,4 +105,10 @@ pub fn exact_portions(method: Str, batch: Size = 0) -> List<Fraction> {
     found.takers.size,
     at => found.division.share_of(at).times(found.total.first().amount),
   )
+}
+
+pub fn scaled_mark(words: Str, top: u64, bottom: u64 = 1) -> Text {
+  mark = marks.read(words)
+  written = mark.amount() else panic("it has no quantity")
+  rewriting.with_amount(mark, written.times(Fraction.of(top, bottom)))
 }

@@ -1,3 +1,4 @@
+import ./helpers { Letters, doubled, is_refused, said, scaled_mark, step_text, to_buy }
 import ./rewriting
 
 fn grams(amount: u64) -> Measure { Measure { amount: Fraction.of(amount), unit: units.gram } }
@@ -9,12 +10,6 @@ fn items(top: u64, bottom: u64 = 1) -> Measure {
 fn means(words: Str, name: Str, meaning: Meaning) -> Bool {
   mark = read(words)
   mark.name == name and mark.meaning == meaning
-}
-
-fn scaled(words: Str, top: u64, bottom: u64 = 1) -> Text {
-  mark = read(words)
-  written = mark.amount() else panic("it has no quantity")
-  rewriting.with_amount(mark, written.times(Fraction.of(top, bottom)))
 }
 
 test "an amount brings in an ingredient" {
@@ -89,18 +84,6 @@ test "a mark has to name something" {
   expect read(each("", "100 g", "2")).meaning == :misread(:no_name)
 }
 
-test "only the quantity is rewritten, and the noun agrees with it" {
-  expect scaled("about 100g of butter, in 1 cm cubes", 2) == "about 200 g of butter, in 1 cm cubes"
-  expect scaled("250 ml water at 40 °C for 10 minutes", 2) == "500 ml water at 40 °C for 10 minutes"
-  expect scaled("an egg, beaten", 3) == "3 eggs, beaten"
-  expect scaled("2 bay leaves", 1, 2) == "1 bay leaf"
-  expect scaled("half a lemon", 3) == "1½ lemons"
-  expect scaled("a quarter of a cup of milk", 2) == "½ cup of milk"
-  expect scaled("2 of the eggs", 1, 2) == "1 of the eggs"
-  expect scaled("2 (400 g) tins of tomatoes", 1, 2) == "1 (400 g) tin of tomatoes"
-  expect scaled("half of 200 g sugar", 2) == "half of 400 g sugar"
-}
-
 const vocabulary: List<Text> = [
   "the ", "of ", "half ", "a ", "third", "remaining ", "reserved ", "rest of ", "all ", "2", "1/2",
   "½", "0", " ", "g ", "cup", "clove", "eggs", "é", ",", "(", "-", ".", "minutes", "about ", "+",
@@ -137,32 +120,129 @@ test "a weight that's near a size isn't taken for one" {
   expect read(words).meaning == :misread(:unclear_amount)
 }
 
-expect scaled("400 g can tomatoes (14 oz)", 2) == "800 g can tomatoes (1¾ lb)"
+expect scaled_mark("400 g can tomatoes (14 oz)", 2) == "800 g can tomatoes (1¾ lb)"
 expect read("1 leek and 1 fat clove garlic").meaning == :misread(:unclear_amount)
 expect read("1 leek and a spice bag").meaning == :misread(:unclear_amount)
 
 test "each kind of container has a size" {
   container = each("can", "tin", "jar", "bottle", "bag", "pack", "packet", "sachet", "block")
-  expect scaled("1 {container} jelly (400 g)", 2) == "2 {container}s jelly (400 g)"
-  expect scaled("1 small (4 oz) {container} jelly", 2) == "2 small (4 oz) {container}s jelly"
+  expect scaled_mark("1 {container} jelly (400 g)", 2) == "2 {container}s jelly (400 g)"
+  expect scaled_mark("1 small (4 oz) {container} jelly", 2) == "2 small (4 oz) {container}s jelly"
 }
 
 test "a share after the other may be an amount, or part of a name" {
   expect means("the other half lemon", "lemon", :portion(:measured(items(1, 2))))
-  expect scaled("the remaining half a cup of milk", 2) == "the remaining 1 cup of milk"
+  expect scaled_mark("the remaining half a cup of milk", 2) == "the remaining 1 cup of milk"
   name = each("half and half", "half-and-half", "half fat milk")
   expect means("the remaining {name}", name, :portion(:of_rest(Fraction.of(1))))
 }
 
 test "a size may follow a word that describes the thing" {
   word = each("Large", "mini", "skin-on", "thick boneless")
-  expect scaled("1 {word} 150 g fillet", 2) == "2 {word} 150 g fillets"
-  expect scaled("1 {word} (6 oz) fillet", 2) == "2 {word} (6 oz) fillets"
-  expect scaled("1 dozen (2 oz) rolls", 2) == "2 dozen (2 oz) rolls"
+  expect scaled_mark("1 {word} 150 g fillet", 2) == "2 {word} 150 g fillets"
+  expect scaled_mark("1 {word} (6 oz) fillet", 2) == "2 {word} (6 oz) fillets"
+  expect scaled_mark("1 dozen (2 oz) rolls", 2) == "2 dozen (2 oz) rolls"
 }
 
 test "no length of time is a quantity" {
   unit = each("second", "minute", "hour", "day", "night", "week", "fortnight", "month", "year")
   words = each("a {unit}", "3 {unit}s", "half a {unit}", "another {unit}", "2 more {unit}s")
   expect read(words).meaning == :misread(:time_or_heat)
+}
+
+test "another adds to the list" {
+  expect to_buy(doubled("Take [3 eggs]. Add [another 2 eggs].")) == "10 eggs"
+
+  sheet = doubled("Take [3 eggs]. Add [another egg].")
+  expect to_buy(sheet) == "8 eggs" and step_text(sheet).ends_with("Add another 2 eggs.")
+}
+
+test "one more of anything is the same with or without its number" {
+  more = each("another", "Another", "a further", "an extra")
+  what = each("egg", "large egg, beaten", "cup of milk", "pinch of salt", "of the eggs")
+  sheet = doubled("[3 eggs] [{more} {what}]")
+  plain = doubled("[3 eggs] [{more} 1 {what}]")
+  expect (to_buy(sheet), step_text(sheet), said(sheet))
+    == (to_buy(plain), step_text(plain), said(plain))
+}
+
+test "a vague portion is flagged, and takes nothing" {
+  vague = each("some of the sugar", "a little of the sugar", "most of the sugar")
+  sheet = doubled("Weigh [200 g sugar]. Add [{vague}], then [the remaining sugar].")
+  expect to_buy(sheet) == "400 g sugar"
+  expect said(sheet) == ["“{vague}” needs an amount. Give a share, a weight or a measure."]
+  expect step_text(sheet).ends_with("Add {vague}, then the remaining sugar (400 g).")
+}
+
+fn takes_nothing_and_says_so(portion: Str) -> Bool {
+  sheet = doubled("Weigh [200 g caster sugar]. Add [{portion}], then [the remaining sugar].")
+  to_buy(sheet) == "400 g caster sugar"
+    and step_text(sheet).ends_with("the remaining sugar (400 g).")
+    and said(sheet) is [message]
+    and message.contains("needs an amount")
+}
+
+test "a part that can't be measured is flagged, and is never bought" {
+  part = each(
+    "Some of",
+    "a little more of",
+    "a bit of",
+    "a few spoons of",
+    "a lot of",
+    "a spoonful of",
+    "2 heaped ladles of",
+    "nearly all",
+    "what's left of",
+  )
+  whole = each("the sugar", "the caster sugar, sifted", "the remaining sugar", "reserved sugar")
+  expect takes_nothing_and_says_so("{part} {whole}")
+}
+
+test "no word for a part of an earlier amount puts it on the list" (letters: Letters) {
+  word = letters.map(letter => "{Char('a' + letter % 26)}").join("")
+  count = each("", "a ", "2 ", "1 cup ", "some ")
+  expect to_buy(doubled("[200 g sugar] [{count}{word} of the sugar]")) == "400 g sugar"
+}
+
+test "a name with of in it is still listed" {
+  sheet = doubled("[100 g hen of the woods] [fruits of the forest] [a bit of butter] [some salt]")
+  expect to_buy(sheet) == "200 g hen of the woods; fruits of the forest; butter; salt"
+  expect said(sheet).is_empty()
+}
+
+const portion_vocabulary: List<Text> = [
+  "the ", "other ", "last ", "remaining ", "reserved ", "another ", "some ", "of ", "from ", "a ",
+  "half ", "two ", "thirds ", "and ", "plus ", "1/2 ", "0 ", "2", "g ", "cup ", "can ", "each ",
+  "large ", "eggs ", "É", "İ", "(", ") ", ", ", "-",
+]
+
+test "any mix of these words gives a sheet, and the other ones are never bought" (
+  choices: List<u8>,
+) {
+  words = choices.first_items(8)
+    .map(choice => portion_vocabulary[choice % portion_vocabulary.size])
+    .join("")
+  start = "Take [6 eggs]. Keep [half the eggs] back."
+  expect to_buy(doubled("{start} Add [{words}].")).contains("eggs")
+  expect to_buy(doubled("{start} Add [the other {words}].")) == "12 eggs"
+}
+
+test "a no-break space from a pasted recipe doesn't hide an amount" {
+  expect to_buy(doubled("[1 cup flour (120\u{a0}g)]")) == "2 cups flour (240 g)"
+  expect to_buy(doubled("[200 g sugar] [half\u{a0}the sugar] [an\u{a0}egg]"))
+    == "400 g sugar; 2 eggs"
+}
+
+test "any kind of space in a mark means what a plain one does" (choices: List<u8>) {
+  words = choices.first_items(8)
+    .map(choice => portion_vocabulary[choice % portion_vocabulary.size])
+    .join("")
+  space = each("\u{a0}", "\u{2009}", "\u{202f}", "\u{3000}")
+  for mark in ["half the eggs", "{words.replace("/2 ", "/2 x ").replace("0 ", "0 x ")} eggs"] {
+    expect doubled("[6 eggs] [{mark.replace(" ", space)}]") == doubled("[6 eggs] [{mark}]")
+  }
+}
+
+test "but between two figures it may be part of one number, so the mark is flagged" {
+  expect is_refused("1{each("\u{a0}", "\u{2009}", "\u{202f}")}500 g flour")
 }

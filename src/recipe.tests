@@ -1,3 +1,6 @@
+import ./helpers { listed, said, step_text }
+import ./sheet { Sheet }
+
 test "a recipe has a title, servings and a step on each line" {
   text =
     "# Toffee\r\nMakes 12 squares\n\n 1. Melt [100 g of butter] gently.\nBoil for 10 minutes.\n"
@@ -71,3 +74,56 @@ test "the ending follows the second number, which is left out if the two meet" {
 }
 
 expect line_for("Serves 1-9000000000000000000", 3) == "Serves 3-27000000000000000000"
+
+fn yield_for(line: Str, servings: Servings) -> Text? { Sheet.new(read(line), servings).yield_line }
+
+test "one loaf and one knife have their endings" {
+  expect yield_for("Makes 1 loaf", 2) == "Makes 2 loaves"
+
+  sheet = Sheet.new(read("Makes 2 loaves\nUse [2 knives]."), 1)
+  expect sheet.yield_line == "Makes 1 loaf"
+  expect listed(sheet) == ["1 knife"] and step_text(sheet) == "Use 1 knife."
+}
+
+test "what a recipe makes agrees with its count, and no other word changes" {
+  (one, several) = each(
+    ("large Loaf", "large Loaves"),
+    ("meatloaf", "meatloaves"),
+    ("marzipan knife", "marzipan knives"),
+    ("pasty", "pasties"),
+    ("jar of jam", "jars of jam"),
+    ("litre soup", "litres soup"),
+    ("pound of fudge", "pounds of fudge"),
+    ("kg jam", "kg jam"),
+    ("L", "L"),
+    ("dozen buns", "dozen buns"),
+    ("", ""),
+  )
+  after = each(
+    "",
+    ".",
+    ", sliced",
+    " (small)",
+    " for the table",
+    " as a starter",
+    " per person",
+    " - freezes well",
+  )
+  verb = each("Makes", "makes:")
+  (single, pair) = ("{verb} 1 {one}".trim_end() + after, "{verb} 2 {several}".trim_end() + after)
+  expect yield_for(single, 2) == pair and yield_for(pair, 1) == single
+  expect yield_for(single, 1) == single and yield_for(pair, 3) == pair.replace("2", "3")
+}
+
+expect yield_for("Makes 2 loaf", 3) == "Makes 3 loaf"
+expect yield_for("Serves 1 generously", 2) == "Serves 2 generously"
+
+test "a range of servings is scaled by its first number" {
+  (line, servings, shown, rice) = each(
+    ("Serves 4-6", 5, "Serves 5-8", "125 g rice"),
+    ("Makes 12 to 16 buns", 9, "Makes 9 to 12 buns", "75 g rice"),
+    ("Serves 4 or 5", 1, "Serves 1", "25 g rice"),
+  )
+  sheet = Sheet.new(read("{line}\nBoil [100 g rice]."), Servings(servings))
+  expect sheet.yield_line == shown and listed(sheet) == [rice] and said(sheet).is_empty()
+}

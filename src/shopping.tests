@@ -1,5 +1,5 @@
 import ./fraction { Fraction }
-import ./helpers { UpToTwelve, amount_in, for_servings }
+import ./helpers { UpToTwelve, amount_in, doubled, for_servings, listed }
 import ./recipe { Servings }
 
 fn items(text: Str, servings: Servings = 4) -> List<Item> { for_servings(text, servings).items }
@@ -50,4 +50,10 @@ test "the parts on the list add up to its total, as a cook would read them" (
   var sum = Fraction.of(0)
   for part in plums.parts { sum = sum.plus(amount_in(part.amount)) }
   expect sum == amount_in(plums.amount)
+}
+
+test "bare names add one extra to a measured item, wherever they come" {
+  (before, after) = (each(0..3), each(0..3))
+  sheet = doubled("{"[salt] ".repeat(before)}[1 tsp salt]{" [salt]".repeat(after)} [the salt]")
+  expect listed(sheet) == [if before + after == 0 { "2 tsp salt" } else { "2 tsp + extra salt" }]
 }
