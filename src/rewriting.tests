@@ -1,7 +1,7 @@
 import ./helpers {
   UpToTwelve, doubled, for_servings, listed, said, scaled_mark, shown_for, step_text, to_buy,
 }
-import ./recipe
+import ./recipe { Servings }
 
 test "only the quantity is rewritten, and the noun agrees with it" {
   expect scaled_mark("about 100g of butter, in 1 cm cubes", 2)
@@ -57,7 +57,7 @@ test "whatever follows a count, scaling changes the end of one word at most" (ch
     choices.first_items(8).map(choice => name_vocabulary[choice % name_vocabulary.size]).join("")
   for (count, servings) in [(1, 8), (2, 2)] {
     written = "fat {rest} egg".words().map(word => copy word)
-    shown = step_text(for_servings("[{count} fat {rest} egg]", recipe.Servings(servings)))
+    shown = step_text(for_servings("[{count} fat {rest} egg]", Servings(servings)))
       .words()
       .map(word => copy word)
     expect shown.size == written.size + 1
@@ -121,6 +121,6 @@ test "a notice gives part of one as a share only if there's just the one" {
     (2, "⅛ of one of the lemons"),
     (16, "1 of the lemon"),
   )
-  expect said(for_servings("[1 lemon] [three quarters of the lemon]", recipe.Servings(servings)))
+  expect said(for_servings("[1 lemon] [three quarters of the lemon]", Servings(servings)))
     == ["{left} is left over, and never used."]
 }

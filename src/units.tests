@@ -1,7 +1,7 @@
 import ./helpers {
   doubled, expect_counted, for_servings, is_refused, is_twin, listed, said, step_text, to_buy,
 }
-import ./recipe
+import ./recipe { Servings }
 
 test "a heaped spoon or a packed cup is a measure" {
   sheet = doubled(
@@ -37,7 +37,7 @@ test "a filled measure keeps its word and its unit at any servings" {
   )
   for servings in [1, 2, 3, 12, 16, 48] {
     amount = "{servings} {fill} {if servings == 1 { one } else { several }}"
-    sheet = for_servings("[4 {fill} {written} oats] [all the oats]", recipe.Servings(servings))
+    sheet = for_servings("[4 {fill} {written} oats] [all the oats]", Servings(servings))
     expect to_buy(sheet) == "{amount} oats" and said(sheet).is_empty()
     expect step_text(sheet).replace(" of ", " ") == "{amount} oats all the oats ({amount})"
   }
