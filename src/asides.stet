@@ -30,16 +30,14 @@ pub fn find(recipe: Recipe) -> List<Group> {
     every at in 0..later { last_of(result[at]) <= last_of(group) }
   }
 
-  groups = find_phrases(recipe, sees_rests: false).map(phrase => Group {
-    marks: phrase.things.map(thing => if thing is :mark(mark) {
-      mark
-    } else {
-      panic("it saw no rests")
-    }),
-    story: phrase.story,
-  })
+  find_phrases(recipe, sees_rests: false)
+    .map(phrase => Group { marks: phrase.things.map(as_mark), story: phrase.story })
+    .sorted_by(group => group.marks[group.marks.size - 1])
+}
 
-  groups.sorted_by(group => group.marks[group.marks.size - 1])
+fn as_mark(thing: Thing) -> Size {
+  :mark(mark) = thing else panic("any rest that's set aside is a mark by now")
+  mark
 }
 
 // Returns what's set aside, in the order of the words that do so.
@@ -103,5 +101,5 @@ fn read_sentence(
     (latest, after_cue) = (Phrase {}, at + 1)
   }
 
-  latest.story.extend(sentence[after_cue..])
+  if not latest.things.is_empty() { latest.story.extend(sentence[after_cue..]) }
 }

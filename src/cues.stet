@@ -1,18 +1,20 @@
 // The words that set something aside, and the things that they name. README.md lists them.
 import ./sentences { Thing, Token, begins_with, ends_with, words_of }
 
-// "Reserve" is a cue by itself.
-const reserving_verbs: List<Text> = ["reserve", "reserving"]
+type Cue = reserve | aside | for_later | to_one_side | back
+
+// A cue is known by its last word, since every word of every step is tried.
+table cue_ending_in(word: Str) -> Cue? {
+  "reserve" or "reserving" => :reserve
+  "aside"                  => :aside
+  "later"                  => :for_later
+  "side"                   => :to_one_side
+  "back"                   => :back
+  else                     => none
+}
 
 // "Back" is a cue only after one of these.
 const holding_verbs: List<Text> = ["keep", "keeping", "hold", "holding"]
-
-// Each of these is a cue after any verb.
-const places: List<List<Token>> = [
-  [:word("aside")],
-  [:word("for"), :word("later")],
-  [:word("to"), :word("one"), :word("side")],
-]
 
 // The things between one of these and its cue are what's set aside.
 pub const verbs: List<Text> =
@@ -29,29 +31,30 @@ const list_words: List<Text> = [
 ]
 
 // Returns true for a cue's verb or its last word, which what's set aside may follow.
-pub fn leads_to_object(word: Str) -> Bool {
-  verbs.has(word)
-    or reserving_verbs.has(word)
-    or word == "back"
-    or places.any(place => place.last() is some(:word(last)) and last == word)
-}
+pub fn leads_to_object(word: Str) -> Bool { verbs.has(word) or cue_ending_in(word) is not none }
 
-// Only two words of the place are looked at, so "to one bowl" counts as "to one side" does.
+// Returns true if the tokens begin with a cue that needs no verb of its own. Two words are enough,
+// so "to one bowl" counts as "to one side" does.
 pub fn begins_with_place(tokens: [Token]) -> Bool {
-  places.any(place => tokens.first_items(min(place.size, 2)) == place.first_items(2))
+  tokens is [:word("aside"), ..]
+    | [:word("for"), :word("later"), ..]
+    | [:word("to"), :word("one"), ..]
 }
 
 // If these tokens end with words that set something aside, returns the things inside those words,
 // as in "put [A] aside" or "keep [A] for later".
 pub fn objects_before(tokens: [Token], after: [Token]) -> List<Thing>? {
   :word(last) = tokens[tokens.size - 1] else return none
-  if reserving_verbs.has(last) { return [] }
+  before = tokens[..tokens.size - 1]
+  is_cue = match try cue_ending_in(last) {
+    :reserve => return []
+    :aside => true
+    :for_later => ends_with(before, ["for"])
+    :to_one_side =>
+      before.last_items(2) == [:word("to"), :word("one")] and not begins_with(after, ["of"])
+    :back => ends_with_holding(before)
+  }
 
-  // "To one side of the pan" isn't out of the way.
-  if last == "side" and begins_with(after, ["of"]) { return none }
-
-  is_cue = places.any(place => tokens.last_items(place.size) == place)
-    or last == "back" and ends_with_holding(tokens[..tokens.size - 1])
   if not is_cue { return none }
 
   verb = tokens.find_last_where(token => token is :word(word) and verbs.has(word)) else return []

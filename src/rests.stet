@@ -61,8 +61,7 @@ pub fn add_to_marks(recipe: Recipe, text: Str) -> List<Placed>? {
 
 // Returns the rests in the order that they're written.
 fn find_kept(recipe: Recipe) -> List<Kept> {
-  // For the last thing of each phrase that sets something aside, this says whether it's the only
-  // one.
+  // For the last thing of each phrase, this says whether it's the only one.
   set_aside = Map.of(
     asides.find_phrases(recipe, sees_rests: true),
     phrase => (phrase.things[phrase.things.size - 1], phrase.things.size == 1),
@@ -126,8 +125,7 @@ fn Rest.read(thing: Thing, after: [Token], recipe: Recipe) -> Rest? {
 // and set aside", it's only going into something that is.
 fn Rest.is_kept(self, before: [Token], is_alone: Bool) -> Bool {
   // After a cue's own word, a "set aside" that covers more isn't about the rest, as in "brown [A]
-  // in
-  // [B], saving the rest, and set aside".
+  // in [B], saving the rest, and set aside".
   lead = before.last_where(token => token is not :word("all" | "of"))
   if lead is some(:word(word))
       and (handling_verbs.has(word) or is_alone and cues.leads_to_object(word)) {

@@ -23,11 +23,14 @@ pub fn split(step: Step, marks: [Placed], ends: AsciiSet, sees_rests: Bool) -> L
     }
   }
 
-  splitter.finished + [splitter.tokens]
+  splitter.end_sentence()
+  splitter.finished
 }
 
 // `tokens` has the sentence that isn't finished yet.
 type Splitter { ends: AsciiSet, finished: List<List<Token>> = [], tokens: List<Token> = [] }
+
+fn Splitter.end_sentence(edit self) { @finished.push(replace(edit @tokens, [])) }
 
 // The point of "1.5" doesn't end a sentence.
 fn Splitter.add_words(edit self, prose: Str) {
@@ -35,7 +38,7 @@ fn Splitter.add_words(edit self, prose: Str) {
   for at, clause in prose.split_in(@ends) {
     is_in_number = follows_figure and clause.get(0) is some('0'..='9')
     follows_figure = clause.bytes.last() is some('0'..='9')
-    if at > 0 and not is_in_number { @finished.push(replace(edit @tokens, [])) }
+    if at > 0 and not is_in_number { @end_sentence() }
 
     spaced = unicode.lower(clause).replace(",", " , ")
     for word in unicode.split_where(spaced, c => not unicode.is_letter(c) and c != ',') {
