@@ -214,3 +214,38 @@ test "the side panel has both measures of a twin" {
   screen = kitchen.press("Sift [1 cup (120 g) flour].\rAdd [half the flour]\t++++")
   expect screen.contains("│ 2 cups flour (240 g)") and screen.contains("1 cup / 120 g in step 2")
 }
+
+test "the example in README.md runs as it's shown" {
+  pancakes = """
+    # Pancakes
+    Serves 4
+
+    Whisk [200 g flour], [2 eggs] and [400 ml milk] into a batter.
+    Melt [40 g butter], and stir [half the butter] into the batter.
+    Fry in [the remaining butter] for 2 minutes on each side.
+    """
+  var kitchen = Kitchen.new(pancakes)
+  _ = kitchen.press("\t++sq")
+  expect kitchen.session.has_quit() and saved("dish.txt") == pancakes
+  expect saved("dish.card.txt") == """
+    Pancakes
+    ========
+    Serves 6
+
+    Ingredients
+    -----------
+    - 300 g flour
+    - 3 eggs
+    - 600 ml milk
+    - 60 g butter, divided
+
+    Method
+    ------
+    1. Whisk 300 g flour, 3 eggs and 600 ml milk into a batter.
+
+    2. Melt 60 g butter, and stir half the butter (30 g) into the batter.
+
+    3. Fry in the remaining butter (30 g) for 2 minutes on each side.
+
+    """
+}
