@@ -1,4 +1,5 @@
-// How far rounding may move an amount. NOTES.md gives these limits.
+// How far rounding may move an amount. README.md gives these limits, and NOTES.md says what's
+// small.
 import big { Nat }
 import ./fraction { Fraction }
 import ./ratio as ratios { Ratio, ratio }
